@@ -1,0 +1,121 @@
+// A history is the roll on the day that the registry opened, and the dated changes since. It may
+// have faults, as when it shows what would happen if a bundle were approved.
+import json { Json }
+import time { Date }
+import ./person { HouseholdId }
+import ./roll { Change, Misfit, Roll }
+
+pub type RequestId = distinct Int
+
+// A change, the day when it takes effect, and the requests that asked for it.
+pub data Entry { date: Date, change: Change, requests: List<RequestId> }
+pub Entry is Json
+
+pub data History { opened: Date, start: Roll, entries: List<Entry> = [] }
+pub History is Json
+
+pub type Fault =
+  | too_early(entry: Entry)
+  | misfit(entry: Entry, reason: Misfit)
+  | unattended(household: HouseholdId, since: Date)
+
+fn changed(roll: Roll, entry: Entry) -> Roll {
+  var next = copy roll
+  next.apply(entry.change, entry.date)
+  next
+}
+
+// What the entries up to `day` make of a roll.
+spec fn replayed(start: Roll, entries: [Entry], day: Date) -> Roll {
+  last = entries.last() else return start
+  before = replayed(start, entries[..entries.size - 1], day)
+  if last.date <= day { changed(before, last) } else { before }
+}
+
+// The roll at the end of a day.
+pub fn History.on(self, day: Date) -> Roll {
+  claim identical(result, replayed(@start, @entries, day))
+
+  var roll = copy @start
+  for at, entry in @entries {
+    invariant identical(roll, replayed(@start, @entries[..at], day))
+
+    if entry.date <= day { roll.apply(entry.change, entry.date) }
+  }
+
+  roll
+}
+
+pub spec fn History.always_protects_children(self) -> Bool {
+  every day: Date {
+    day < @opened or replayed(@start, @entries, day).protects_children(day)
+  }
+}
+
+// People only get older, so a roll that's safe today stays safe until it's changed.
+proof fn stays_safe(roll: Roll, today: Date) {
+  require roll.protects_children(today)
+  claim every day: Date { day < today or roll.protects_children(day) }
+}
+
+// Replays the whole history, so a backdated change is also tried against those that come after it.
+// Children are looked at once a day is over, which lets a mother and her baby move on the same day.
+pub fn History.faults(self) -> List<Fault> {
+  claim if result.is_empty() { @always_protects_children() }
+
+  var faults = List<Fault>(), roll = copy @start, today = @opened
+  for at, entry in @entries {
+    invariant today >= @opened
+    invariant if faults.is_empty() {
+      every day: Date {
+        spec then = replayed(@start, @entries[..at], day)
+        if day >= today {
+          identical(then, roll)
+        } else {
+          day < @opened or then.protects_children(day)
+        }
+      }
+    }
+
+    if entry.date < today {
+      faults.push(:too_early(entry))
+      continue
+    }
+
+    if entry.date > today { note_unattended(edit faults, roll, today) }
+    today = entry.date
+    if roll.misfit(entry.change, today) is some(reason) { faults.push(:misfit(entry, reason)) }
+    roll.apply(entry.change, today)
+  }
+
+  note_unattended(edit faults, roll, today)
+  faults
+}
+
+// Each household is reported once, on the first day that its children have nobody.
+fn note_unattended(edit faults: List<Fault>, roll: Roll, today: Date) {
+  claim if faults.is_empty() {
+    (old faults).is_empty() and every day: Date { day < today or roll.protects_children(day) }
+  }
+
+  households = roll.unattended(today)
+  for household in households {
+    invariant if faults.is_empty() {
+      (old faults).is_empty() and every other in households { _rest.has(other) }
+    }
+
+    if not faults.any(fault => fault is :unattended(known, _) and known == household) {
+      faults.push(:unattended(household, today))
+    }
+  }
+
+  proof if faults.is_empty() { stays_safe(roll, today) }
+}
+
+// The history with more entries. On any one day, they come after those that were there already.
+pub fn History.plus(self, more: [Entry]) -> History {
+  claim result.opened == @opened and identical(result.start, @start)
+  claim is_permutation(result.entries, @entries + more)
+
+  History { ..self, entries: (@entries + more).sorted_by(entry => entry.date) }
+}

@@ -1,0 +1,38 @@
+// The registry is a history that has been checked. Eligibility is worked out from it alone.
+import json { Json }
+import time { Date }
+import ./history { Fault, History }
+import ./roll { Roll }
+
+pub data Unsound { faults: List<Fault> }
+
+pub type Registry { pub readonly history: History }
+  claim @history.always_protects_children()
+
+// This is the only way to make a registry, so every approval and every file goes through it.
+pub fn Registry.of(take history: History) -> Registry {
+  claim succeeds == history.faults().is_empty()
+  claim if succeeds { identical(result.history, history) }
+
+  faults = history.faults()
+  if not faults.is_empty() { fail Unsound { faults } }
+  Registry { history }
+}
+
+pub fn Registry.on(self, day: Date) -> Roll {
+  // No child is ever in a household without a responsible person, on any day past or future.
+  claim if day >= @history.opened { result.protects_children(day) }
+
+  @history.on(day)
+}
+
+// What's saved is checked again as it's read, in case it has been edited by hand.
+pub Registry is StandIn {
+  fn stand_in(self) -> History { copy @history }
+
+  fn from_stand_in(take history: History) -> Registry? {
+    Registry.of(history) catch _ { return none }
+  }
+}
+
+pub Registry is Json
