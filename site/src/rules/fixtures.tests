@@ -1,5 +1,6 @@
 // A small town that the rules' tests share.
 import time { Date }
+import ./bands { Band, Bands }
 import ./person { HouseholdId, Income, Person, PersonId }
 import ./roll { Roll }
 
@@ -31,5 +32,15 @@ pub fn town() -> Roll {
       (rui, born("1990-01-01", costa, income: 900)),
     ]),
     responsible: Map.of_pairs([(silva, maria), (costa, rui)]),
+  }
+}
+
+pub fn usual_bands() -> Bands {
+  Bands.of([
+    Band { name: "Extreme", up_to: 109, is_eligible: true },
+    Band { name: "Poor", up_to: 218, is_eligible: true },
+    Band { name: "Low", up_to: 810.50, is_eligible: false },
+  ]) catch _ {
+    panic("these bands are in order")
   }
 }

@@ -1,0 +1,53 @@
+// A household's standing is its size, its income and its band on one day.
+import ./bands { Bands }
+import ./person { HouseholdId, Reais }
+import ./roll { Roll }
+
+pub data Standing { size: Size, total: Reais, per_person: Reais, rank: Size, is_eligible: Bool }
+
+// How a household's standing differs between two rolls.
+pub type Shift = gains | loses | changes_band | stays
+
+// Rounding up to the centavo means that the figure on the screen is within a limit just when the
+// exact share is.
+fn share(total: Reais, size: Size) -> Reais {
+  require size >= 1
+  claim every limit: Reais { (result <= limit) == (total.units <= limit.units * size) }
+
+  Reais.units(total.units.ceil_div(size))
+}
+
+// It's none for a household that has nobody in it.
+pub fn of(roll: Roll, household: HouseholdId, bands: Bands) -> Standing? {
+  spec members = roll.members(household).values()
+  claim (result is none) == members.is_empty()
+  claim if result is some(standing) {
+    standing.size == members.size and standing.total.units == members.sum(it => it.income.units)
+  }
+
+  claim if result is some(standing) {
+    standing.is_eligible == any band in bands.list {
+      band.is_eligible and standing.total.units <= band.up_to.units * standing.size
+    }
+  }
+
+  people = roll.members(household).values()
+  if people.is_empty() { return none }
+  total = Reais.units(people.sum(person => person.income.units))
+  per_person = share(total, people.size)
+  Standing {
+    size: people.size,
+    total,
+    per_person,
+    rank: bands.rank(per_person),
+    is_eligible: bands.is_eligible(per_person),
+  }
+}
+
+pub fn shift(before: Standing?, after: Standing?) -> Shift {
+  match (before?.is_eligible else false, after?.is_eligible else false) {
+    (false, true) => :gains
+    (true, false) => :loses
+    else => if before?.rank == after?.rank { :stays } else { :changes_band }
+  }
+}
