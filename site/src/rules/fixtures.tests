@@ -1,8 +1,10 @@
 // A small town that the rules' tests share.
 import time { Date }
 import ./bands { Band, Bands }
+import ./history { RequestId }
 import ./person { HouseholdId, Income, Person, PersonId }
-import ./roll { Roll }
+import ./request { Ask, Request }
+import ./roll { Change, Roll }
 
 pub const silva = HouseholdId("silva")
 pub const costa = HouseholdId("costa")
@@ -43,4 +45,13 @@ pub fn usual_bands() -> Bands {
   ]) catch _ {
     panic("these bands are in order")
   }
+}
+
+pub fn ask(date: Str, filed_by: HouseholdId, change: Change) -> Ask {
+  Ask { date: day(date), filed_by, change }
+}
+
+// Numbers the requests from 1.
+pub fn numbered(asks: [Ask]) -> List<Request> {
+  List.filled_by(asks.size, at => Request { id: RequestId(at + 1), ask: asks[at] })
 }

@@ -1,0 +1,92 @@
+// Turns a bundle's requests into the entries that approving it would add to the history.
+import ./history { Entry }
+import ./request { Request }
+import ./roll { Change }
+
+// `lone` has the halves of moves that the other household hasn't confirmed. They have no entries.
+pub data Draft { entries: List<Entry>, lone: List<Request> }
+
+fn are_halves(first: Request, second: Request) -> Bool {
+  first.ask.change == second.ask.change and first.ask.filed_by != second.ask.filed_by
+}
+
+// The entry is one move that both of its households asked for, on the later of their two dates.
+pub spec fn joins(entry: Entry, first: Request, second: Request) -> Bool {
+  entry.change is :move(_, from, to)
+    and first.ask.change == entry.change
+    and second.ask.change == entry.change
+    and (first.ask.filed_by == from or second.ask.filed_by == from)
+    and (first.ask.filed_by == to or second.ask.filed_by == to)
+    and entry.requests == [first.id, second.id]
+    and entry.date >= first.ask.date
+    and entry.date >= second.ask.date
+    and (entry.date == first.ask.date or entry.date == second.ask.date)
+}
+
+// Every move has both of its halves among the requests, and any other entry is just as it was
+// asked.
+pub spec fn is_asked_for(entry: Entry, requests: [Request]) -> Bool {
+  if entry.change is :move(_, _, _) {
+    any first in requests {
+      any second in requests { joins(entry, first, second) }
+    }
+  } else {
+    any request in requests {
+      request.ask.change == entry.change and request.ask.date == entry.date
+    }
+  }
+}
+
+pub spec fn is_granted(request: Request, entries: [Entry]) -> Bool {
+  any entry in entries {
+    entry.requests.has(request.id) and entry.change == request.ask.change
+  }
+}
+
+pub fn entry_for(request: Request) -> Entry {
+  Entry { date: request.ask.date, change: request.ask.change, requests: [request.id] }
+}
+
+// On one day, people enter before they can move, and arrive before they can be made responsible.
+table turn(change: Change) -> Int {
+  :enter(_, _)       => 0
+  :income(_, _)      => 1
+  :move(_, _, _)     => 2
+  :responsible(_, _) => 3
+  :exit(_, _)        => 4
+}
+
+pub fn in_order(entries: [Entry]) -> List<Entry> {
+  claim is_permutation(result, entries)
+
+  entries.sorted_by(entry => (entry.date, turn(entry.change)))
+}
+
+// If someone makes the same move twice, the halves are paired in order of date.
+pub fn of(requests: [Request]) -> Draft {
+  claim every entry in result.entries { is_asked_for(entry, requests) }
+  claim every request in requests {
+    result.lone.has(request) or is_granted(request, result.entries)
+  }
+
+  var entries = List<Entry>(), lone = List<Request>()
+  by_date = requests.sorted_by(request => request.ask.date)
+  for done, request in by_date {
+    invariant every half in lone { requests.has(half) }
+    invariant every entry in entries { is_asked_for(entry, requests) }
+    invariant every seen in by_date[..done] { lone.has(seen) or is_granted(seen, entries) }
+
+    if request.ask.change is not :move(_, _, _) {
+      entries.push(entry_for(request))
+    } else if lone.find_where(other => are_halves(other, request)) is some(at) {
+      first = lone.remove(at)
+      date = if first.ask.date > request.ask.date { first.ask.date } else { request.ask.date }
+      entries.push(Entry { date, change: request.ask.change, requests: [first.id, request.id] })
+      prove joins(entries[entries.size - 1], first, request)
+    } else {
+      lone.push(request)
+    }
+  }
+
+  Draft { entries: in_order(entries), lone }
+}
