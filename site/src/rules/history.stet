@@ -2,7 +2,7 @@
 // have faults, as when it shows what would happen if a bundle were approved.
 import json { Json }
 import time { Date }
-import ./person { HouseholdId }
+import ./person { HouseholdId, PersonId }
 import ./roll { Change, Misfit, Roll }
 
 pub type RequestId = distinct Int
@@ -118,4 +118,23 @@ pub fn History.plus(self, more: [Entry]) -> History {
   claim is_permutation(result.entries, @entries + more)
 
   History { ..self, entries: (@entries + more).sorted_by(entry => entry.date) }
+}
+
+// The households that someone is in on a day or at any time after it. If they've left the registry
+// by then, it has the last one that they were in.
+pub fn History.homes_since(self, id: PersonId, day: Date) -> List<HouseholdId> {
+  var homes = List<HouseholdId>()
+  if @start.people.get(id) is some(person) { homes.push(person.home) }
+  for entry in @entries {
+    home = match entry.change {
+      :enter(who, person) if who == id => person.home
+      :move(who, _, to) if who == id => to
+      else => continue
+    }
+
+    if entry.date <= day { homes.clear() }
+    homes.push(home)
+  }
+
+  homes
 }
