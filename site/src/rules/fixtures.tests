@@ -1,8 +1,10 @@
 // A small town that the rules' tests share.
 import time { Date }
 import ./bands { Band, Bands }
-import ./history { RequestId }
+import ./history { History, RequestId }
+import ./office { Office }
 import ./person { HouseholdId, Income, Person, PersonId }
+import ./registry { Registry }
 import ./request { Ask, Request }
 import ./roll { Change, Roll }
 
@@ -54,4 +56,23 @@ pub fn ask(date: Str, filed_by: HouseholdId, change: Change) -> Ask {
 // Numbers the requests from 1.
 pub fn numbered(asks: [Ask]) -> List<Request> {
   List.filled_by(asks.size, at => Request { id: RequestId(at + 1), ask: asks[at] })
+}
+
+// The town's office, which opened on 1 January 2026, with these requests in its queue.
+pub fn office_with(asks: [Ask]) -> Office {
+  names = Map.of([silva, costa, new_home], household => (household, Text(household)))
+  registry = Registry.of(History { opened: day("2026-01-01"), start: town() })
+  var office = Office(names, registry, usual_bands())
+  for each_ask in asks { _ = office.file(each_ask) }
+
+  office
+}
+
+pub fn both_halves(date: Str, id: PersonId, from: HouseholdId, to: HouseholdId) -> List<Ask> {
+  [ask(date, from, :move(id, from, to)), ask(date, to, :move(id, from, to))]
+}
+
+// Ana moves to a home of her own with her baby, but nobody has been made responsible for it.
+pub fn ana_moves_out() -> List<Ask> {
+  both_halves("2026-03-10", ana, silva, new_home) + both_halves("2026-03-10", baby, silva, new_home)
 }

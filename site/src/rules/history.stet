@@ -138,3 +138,21 @@ pub fn History.homes_since(self, id: PersonId, day: Date) -> List<HouseholdId> {
 
   homes
 }
+
+// Everyone who is ever in one of these households.
+pub fn History.residents(self, households: [HouseholdId]) -> Set<PersonId> {
+  var found = Set<PersonId>()
+  for id, person in @start.people {
+    if households.has(person.home) { found.add(id) }
+  }
+
+  for entry in @entries {
+    match entry.change {
+      :enter(id, person) if households.has(person.home) => found.add(id)
+      :move(id, _, to) if households.has(to) => found.add(id)
+      else => {}
+    }
+  }
+
+  found
+}

@@ -1,0 +1,178 @@
+// The office has the registry, the bands and the queue, and everything that a clerk can do to them.
+import json { Json }
+import time { Date }
+import ./bands { Bands }
+import ./bundles
+import ./draft
+import ./history { RequestId }
+import ./obstacles
+import ./person { HouseholdId }
+import ./registry { Registry }
+import ./request { Ask, Request }
+
+pub type Document = identity | birth | address | income | custody | death
+
+pub type Verdict = approved | returned(reason: Text) | held(documents: List<Document>) | released
+
+pub data Decision { on: Date, verdict: Verdict, requests: List<Request> }
+
+pub type Refusal =
+  | unknown_household
+  | before_opening
+  | not_born_yet
+  | already_filed
+  | out_of_date  // The requests have been decided or regrouped since the clerk saw them.
+  | on_hold
+  | has_obstacles
+
+pub type Office {
+  pub readonly households: Map<HouseholdId, Text>,  // The name of each, including the empty ones.
+  pub readonly registry: Registry,
+  pub readonly bands: Bands,
+  pub readonly open: List<Request> = [],
+  pub readonly awaited: Map<RequestId, List<Document>> = Map(),  // For the requests on hold.
+  pub readonly decisions: List<Decision> = [],
+  pub readonly next_id: Int = 1,
+}
+  // Eligibility comes from these two alone. So filing, correcting, holding or returning a request
+  // can't change it, and nor can any method that's added later.
+  claim every method except [approve] { identical(@registry, old @registry) }
+  claim every method except [set_bands] { identical(@bands, old @bands) }
+
+pub Office is Json
+
+pub fn Office.new(households: Map<HouseholdId, Text>, registry: Registry, bands: Bands) -> Office {
+  Office { households, registry, bands }
+}
+
+pub fn Office.set_bands(edit self, bands: Bands) { @bands = bands }
+
+// Adds a household that has nobody in it yet, under the next free code.
+pub fn Office.add_household(edit self, name: Str) -> HouseholdId {
+  var number = @households.size + 1
+  while @households.has(HouseholdId("H{number.zero_pad(2)}")) { number += 1 }
+  id = HouseholdId("H{number.zero_pad(2)}")
+  @households[id] = name
+  id
+}
+
+pub fn Office.bundles(self) -> List<List<Request>> { bundles.gather(@open, @registry.history) }
+
+pub fn Office.is_held(self, bundle: [Request]) -> Bool {
+  bundle.any(request => @awaited.has(request.id))
+}
+
+fn Office.check_ask(self, ask: Ask, replacing: RequestId? = none) {
+  if (ask.change.households() + [ask.filed_by]).any(household => not @households.has(household)) {
+    fail Refusal.unknown_household
+  }
+
+  if ask.date < @registry.history.opened { fail Refusal.before_opening }
+  if ask.change is :enter(_, person) and person.born > ask.date { fail Refusal.not_born_yet }
+
+  is_open = @open.any(request => request.id != replacing and request.ask.repeats(ask))
+  is_approved = @decisions.any(
+    decision => decision.verdict is :approved
+      and decision.requests.any(request => request.ask.repeats(ask))
+  )
+  if is_open or is_approved { fail Refusal.already_filed }
+}
+
+pub fn Office.file(edit self, ask: Ask) -> RequestId {
+  claim if fails {
+    identical(self, old self)
+  } else {
+    @open == old @open + [Request { id: result, ask }]
+  }
+
+  @check_ask(ask)
+  id = RequestId(@next_id)
+  @open.push(Request { id, ask })
+  @next_id += 1
+  id
+}
+
+// A request that's on hold stays on hold.
+pub fn Office.correct(edit self, seen: Request, ask: Ask) {
+  at = @open.find(seen) else fail Refusal.out_of_date
+  @check_ask(ask, replacing: seen.id)
+  @open[at].ask = ask
+}
+
+// `bundle` is what the clerk saw, so nothing is approved that wasn't on the screen.
+pub fn Office.approve(edit self, bundle: List<Request>, today: Date) {
+  spec was = old @registry.history
+  spec added = draft.of(bundle).entries
+  claim if fails { identical(self, old self) }
+
+  // The history gains what the bundle asked for, with both halves of each move in one entry.
+  claim if succeeds {
+    is_permutation(@registry.history.entries, was.entries + added)
+      and identical(@registry.history.start, was.start)
+  }
+
+  claim if succeeds {
+    every entry in added { draft.is_asked_for(entry, bundle) }
+  }
+
+  claim if succeeds {
+    every request in bundle { draft.is_granted(request, added) }
+  }
+
+  // Only open requests are approved, none of them is on hold, and nothing related is left behind.
+  claim if succeeds {
+    every request in bundle {
+      (old @open).has(request) and not (old @awaited).has(request.id)
+    }
+  }
+
+  claim if succeeds {
+    every left in @open {
+      not bundle.has(left)
+        and every request in bundle { not bundles.are_related(request, left, was) }
+    }
+  }
+
+  if not @bundles().has(bundle) { fail Refusal.out_of_date }
+  if @is_held(bundle) { fail Refusal.on_hold }
+
+  proposed = @registry.history.plus(draft.of(bundle).entries)
+  if not obstacles.in_requests(bundle, proposed).is_empty() { fail Refusal.has_obstacles }
+  @registry = Registry.of(proposed) catch _ { fail Refusal.has_obstacles }
+  @close(Decision { on: today, verdict: :approved, requests: bundle })
+}
+
+// This may be part of a bundle, so that one bad request needn't keep the others waiting.
+pub fn Office.send_back(edit self, requests: List<Request>, reason: Str, today: Date) {
+  @check_open(requests)
+  @close(Decision { on: today, verdict: :returned(reason), requests })
+}
+
+pub fn Office.hold(edit self, requests: List<Request>, documents: List<Document>, today: Date) {
+  claim if succeeds {
+    every request in requests { @awaited.has(request.id) }
+  }
+
+  @check_open(requests)
+  for request in requests { @awaited[request.id] = documents }
+  @decisions.push(Decision { on: today, verdict: :held(documents), requests })
+}
+
+pub fn Office.release(edit self, requests: List<Request>, today: Date) {
+  @check_open(requests)
+  if not @is_held(requests) { fail Refusal.out_of_date }
+  for request in requests { @awaited.swap_remove(request.id) }
+  @decisions.push(Decision { on: today, verdict: :released, requests })
+}
+
+fn Office.check_open(self, requests: [Request]) {
+  if requests.is_empty() or requests.any(request => not @open.has(request)) {
+    fail Refusal.out_of_date
+  }
+}
+
+fn Office.close(edit self, take decision: Decision) {
+  @open.retain(request => not decision.requests.has(request))
+  for request in decision.requests { @awaited.swap_remove(request.id) }
+  @decisions.push(decision)
+}

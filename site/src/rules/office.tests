@@ -1,0 +1,86 @@
+import json
+import ./fixtures {
+  ana, ana_moves_out, ask, baby, born, both_halves, costa, day, maria, new_home, office_with, pedro,
+  rui, silva,
+}
+import ./person { PersonId }
+
+const today = Date { year: 2026, month: 12, day: 1 }
+
+fn Office.approve_first(edit self) { @approve(copy @bundles()[0], today) }
+
+test "a mother and her baby can move out once she is made responsible" {
+  var office = office_with(ana_moves_out())
+  expect office.approve_first() fails Refusal.has_obstacles
+  _ = office.file(ask("2026-03-10", new_home, :responsible(ana, new_home)))
+  office.approve_first()
+  expect office.open == [] and office.decisions.size == 1
+  expect office.registry.on(day("2026-03-09")).members(new_home).is_empty()
+  expect office.registry.on(day("2026-03-10")).members(new_home).keys() == [ana, baby]
+}
+
+test "half a move, two incomes for one day and a stranger's income can't be approved" {
+  for asks in [
+    both_halves("2026-03-10", ana, silva, costa).filter(half => half.filed_by == costa),
+    [ask("2026-03-10", silva, :income(ana, 1)), ask("2026-03-10", silva, :income(ana, 2))],
+    [
+      ask("2026-07-01", silva, :responsible(ana, silva)),
+      ask("2026-07-01", silva, :responsible(pedro, silva)),
+    ],
+    [ask("2026-03-10", silva, :income(rui, 1))],
+  ] {
+    var office = office_with(asks)
+    expect office.approve_first() fails Refusal.has_obstacles
+  }
+}
+
+test "a bundle can't be approved twice, in part, or after another request has joined it" {
+  var office = office_with(both_halves("2026-03-10", ana, silva, costa))
+  seen = copy office.open
+  _ = office.file(ask("2026-04-01", costa, :income(rui, 0)))
+  expect office.approve(seen, today) fails Refusal.out_of_date
+
+  whole = copy office.open
+  office.approve(whole, today)
+  expect office.approve(whole, today) fails Refusal.out_of_date
+  expect office.send_back(whole, "Too late", today) fails Refusal.out_of_date
+}
+
+test "a hold covers a request that joins the bundle later, and outlasts a correction" {
+  var office = office_with([ask("2026-03-10", silva, :income(ana, 0))])
+  office.hold(copy office.open, [:income], today)
+  office.correct(copy office.open[0], ask("2026-03-11", silva, :income(ana, 0)))
+  _ = office.file(ask("2026-04-01", silva, :income(maria, 0)))
+  expect office.approve_first() fails Refusal.on_hold
+  office.release(copy office.open, today)
+  office.approve_first()
+}
+
+test "a request can be filed again if it was returned, but not if it's open or approved" {
+  raise = ask("2026-03-10", silva, :income(ana, 500))
+  var office = office_with([raise])
+  expect office.file(Ask { ..raise, note: "Again" }) fails Refusal.already_filed
+  office.send_back(copy office.open, "Unsigned", today)
+  _ = office.file(raise)
+  office.approve_first()
+  expect office.file(raise) fails Refusal.already_filed
+}
+
+test "a request that could never be approved isn't filed" {
+  var office = office_with([])
+  expect office.file(ask("2025-12-31", silva, :income(ana, 0))) fails Refusal.before_opening
+  expect office.file(
+    ask("2026-03-10", silva, :move(ana, silva, HouseholdId("typo")))
+  ) fails Refusal.unknown_household
+  expect office.file(
+    ask("2026-03-10", silva, :enter(PersonId("x"), born("2026-03-11", silva)))
+  ) fails Refusal.not_born_yet
+}
+
+test "an office reads back as it was saved" {
+  var office = office_with(both_halves("2026-03-10", ana, silva, costa))
+  office.approve_first()
+  _ = office.file(ask("2026-04-01", office.add_household("Lima"), :income(rui, 0)))
+  office.hold(copy office.open, [:income], today)
+  expect json.try_decode<Office>(json.encode(office)) == office
+}
