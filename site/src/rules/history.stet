@@ -156,3 +156,16 @@ pub fn History.residents(self, households: [HouseholdId]) -> Set<PersonId> {
 
   found
 }
+
+// The part of the history that's about these people. It gives the same answers as the whole for
+// any household whose residents are all among them, and is much quicker to replay.
+pub fn History.about(self, people: Set<PersonId>) -> History {
+  History {
+    opened: @opened,
+    start: Roll {
+      people: @start.people.filter((id, _) => people.has(id)),
+      responsible: @start.responsible.filter((_, id) => people.has(id)),
+    },
+    entries: @entries.filter(entry => people.has(entry.change.subject())),
+  }
+}

@@ -1,0 +1,114 @@
+// What a clerk sees before deciding: what a bundle would do to each household, and what's in its
+// way.
+import time { Date, YearMonth }
+import ./bands { Bands }
+import ./bundles
+import ./draft
+import ./history { Entry, History, RequestId }
+import ./obstacles { Obstacle }
+import ./office { Document, Office }
+import ./person { HouseholdId }
+import ./request { Request }
+import ./standing { Shift, Standing }
+
+const most_months = 12
+
+// One household on one day, without the bundle and with it.
+pub data Effect { key household: HouseholdId, before: Standing?, after: Standing? }
+
+pub fn Effect.shift(self) -> Shift { standing.shift(@before, @after) }
+
+pub type Stage = ready | blocked | held
+
+pub data Review {
+  key id: RequestId,  // That of its first request.
+  requests: List<Request>,
+  entries: List<Entry>,
+  stage: Stage,
+  obstacles: List<Obstacle>,
+  awaited: List<Document>,
+  day: Date,  // The day of its last change, which is when `effects` are measured.
+  effects: List<Effect>,
+  before: History,  // These two have only the people who ever live in the bundle's households.
+  after: History,
+}
+
+// The oldest change comes first.
+pub fn queue(office: Office) -> List<Review> {
+  office.bundles().map(bundle => of(bundle, office)).sorted_by(review => review.entries[0].date)
+}
+
+fn of(bundle: [Request], office: Office) -> Review {
+  whole = office.registry.history
+  households = Set.of(bundle.flat_map(request => bundles.households_touched(request.ask, whole)))
+  var people = whole.residents(households.keys())
+  for request in bundle { people.add(request.ask.change.subject()) }
+
+  // Half a move is shown as if it had been confirmed, so that the clerk sees what's at stake.
+  paired = draft.of(bundle)
+  entries = draft.in_order(paired.entries + paired.lone.map(half => draft.entry_for(half)))
+  before = whole.about(people)
+  after = before.plus(entries)
+
+  found = obstacles.in_requests(bundle, after) + faults_among(households, after)
+  awaited = bundle.flat_map(request => office.awaited.get(request.id) else [])
+  day = entries[entries.size - 1].date
+  Review {
+    id: bundle[0].id,
+    requests: bundle,
+    entries,
+    stage: if office.is_held(bundle) {
+      :held
+    } else if found.is_empty() {
+      :ready
+    } else {
+      :blocked
+    },
+    obstacles: found,
+    awaited: Document.all.filter(document => awaited.has(document)),
+    day,
+    effects: households.keys()
+      .map(household => effect(household, before, after, day, office.bands)),
+    before,
+    after,
+  }
+}
+
+// Other households are only partly in this history, so they may seem to have nobody responsible.
+fn faults_among(households: Set<HouseholdId>, history: History) -> List<Obstacle> {
+  history.faults().filter_map(fault => match fault {
+    :unattended(household, _) if not households.has(household) => none
+    else => some(Obstacle.fault(fault))
+  })
+}
+
+fn effect(
+  household: HouseholdId,
+  before: History,
+  after: History,
+  day: Date,
+  bands: Bands,
+) -> Effect {
+  Effect {
+    household,
+    before: standing.of(before.on(day), household, bands),
+    after: standing.of(after.on(day), household, bands),
+  }
+}
+
+pub fn Review.effect_in(self, month: YearMonth, household: HouseholdId, bands: Bands) -> Effect {
+  effect(household, @before, @after, month.last_day(), bands)
+}
+
+// The months that show the bundle's effect, including how it meets changes that are approved for
+// later. If that's more than a year of them, those in which nothing happens are left out.
+pub fn Review.months(self) -> List<YearMonth> {
+  first = @entries[0].date.year_month()
+  eventful = @after.entries.map(entry => entry.date.year_month()).filter(month => month >= first)
+  last = eventful[eventful.size - 1]
+
+  from = if first > @after.opened.year_month() { first.plus_months(-1) else first } else { first }
+  to = last.plus_months(max(1, 5 - from.months_until(last))) else last
+  if from.months_until(to) < most_months { return from.through(to) }
+  Set.of([from] + eventful).keys()
+}

@@ -1,0 +1,48 @@
+import ./fixtures {
+  ana, ana_moves_out, ask, both_halves, costa, day, maria, new_home, office_with, pedro, rui, silva,
+}
+
+fn per_person(effect: Effect) -> Text {
+  (before, after) = (effect.before?.per_person.text(), effect.after?.per_person.text())
+  "{Text(effect.household)} {before else "-"} {after else "-"} {effect.shift().name}"
+}
+
+test "a move is shown for both households, along with what blocks it" {
+  [review] = queue(office_with(ana_moves_out())) else panic("there's one bundle")
+  expect review.effects.map(per_person) == ["silva 250.00 300.00 stays", "new - 200.00 gains"]
+  expect review.obstacles == [:fault(:unattended(new_home, day("2026-03-10")))]
+  expect review.stage == :blocked
+}
+
+test "half a move is shown as if it were confirmed" {
+  review = queue(office_with([ask("2026-03-10", silva, :move(ana, silva, costa))]))[0]
+  expect review.effects.map(per_person)
+    == ["silva 250.00 200.00 gains", "costa 900.00 650.00 changes_band"]
+  expect review.obstacles == [:lone_half(review.requests[0])]
+}
+
+test "a child who has since moved elsewhere doesn't block a bundle" {
+  var office = office_with(both_halves("2026-03-10", pedro, silva, costa))
+  office.approve(copy office.open, day("2026-04-01"))
+  _ = office.file(ask("2026-05-01", silva, :income(maria, 0)))
+  expect queue(office)[0].stage == :ready
+}
+
+test "the queue starts with the oldest change" {
+  office = office_with([
+    ask("2026-05-01", silva, :income(maria, 0)),
+    ask("2026-04-01", costa, :income(rui, 0)),
+  ])
+  expect queue(office).map(review => Int(review.id)) == [2, 1]
+}
+
+fn months_for(dates: [Str]) -> Text {
+  office = office_with(dates.map(date => ask(date, costa, :income(rui, 0))))
+  queue(office)[0].months().map(month => "{month}").join(" ")
+}
+
+test "the months run from just before a bundle to a while after it" {
+  expect months_for(["2026-03-10"]) == "2026-02 2026-03 2026-04 2026-05 2026-06 2026-07"
+  expect months_for(["2026-01-01"]).starts_with("2026-01 2026-02")
+  expect months_for(["2026-03-10", "9999-12-31"]) == "2026-02 2026-03 9999-12"
+}
