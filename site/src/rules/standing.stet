@@ -1,6 +1,6 @@
 // A household's standing is its size, its income and its band on one day.
 import ./bands { Bands }
-import ./person { HouseholdId, Reais }
+import ./person { HouseholdId, Person, Reais }
 import ./roll { Roll }
 
 pub data Standing { size: Size, total: Reais, per_person: Reais, rank: Size, is_eligible: Bool }
@@ -31,7 +31,20 @@ pub fn of(roll: Roll, household: HouseholdId, bands: Bands) -> Standing? {
     }
   }
 
-  people = roll.members(household).values()
+  among(roll.members(household).values(), bands)
+}
+
+// The standing of every household that has anyone in it, in one pass over the roll.
+pub fn of_all(roll: Roll, bands: Bands) -> Map<HouseholdId, Standing> {
+  var members = Map<HouseholdId, List<Person>>()
+  for _, person in roll.people { members.get_or_insert(person.home, []).push(person) }
+
+  Map.of_pairs(
+    members.filter_map((household, people) => some((household, try among(people, bands))))
+  )
+}
+
+fn among(people: [Person], bands: Bands) -> Standing? {
   if people.is_empty() { return none }
   total = Reais.units(people.sum(person => person.income.units))
   per_person = share(total, people.size)
