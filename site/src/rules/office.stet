@@ -112,7 +112,9 @@ pub fn Office.approve(edit self, bundle: List<Request>, today: Date) {
   }
 
   claim if succeeds {
-    every entry in added { draft.is_asked_for(entry, bundle) }
+    every entry in @registry.history.entries {
+      was.entries.has(entry) or draft.is_asked_for(entry, bundle)
+    }
   }
 
   claim if succeeds {
