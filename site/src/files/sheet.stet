@@ -27,6 +27,7 @@ pub table Column  | portuguese: Str {
 pub type Mistake =
   | not_csv
   | unknown_file
+  | second_file  // Only one file of families and one of bands can be loaded at a time.
   | no_rows
   | blank(Column)
   | unreadable(Column, cell: Text)
@@ -42,13 +43,21 @@ pub type Mistake =
 // There's no line if it's the whole file that's wrong.
 pub data Problem { line: Int?, mistake: Mistake }
 
+pub data Rejected { problems: List<Problem> }
+
+pub fn whole_file(mistake: Mistake) -> Rejected {
+  Rejected { problems: [Problem { line: none, mistake }] }
+}
+
 pub data Row { line: Int, cells: Map<Column, Text> }
 
 pub data Sheet { columns: List<Column>, rows: List<Row> }
 
 // Columns that it doesn't know are ignored, and so are rows with nothing in them.
 pub fn read(text: Str) -> Sheet {
-  read_rows(text) catch error { fail Problem { line: error.line, mistake: :not_csv } }
+  read_rows(text) catch error {
+    fail Rejected { problems: [Problem { line: error.line, mistake: :not_csv }] }
+  }
 }
 
 fn read_rows(text: Str) -> Sheet fails csv.ParseError {
@@ -97,11 +106,11 @@ pub fn Row.is_ticked(self, column: Column) -> Bool {
 }
 
 // Carries on past a bad row, so that staff can mend them all in one go.
-pub fn Sheet.each_row(self, read_row: fn(Row) fails Mistake) -> List<Problem> {
+pub fn Sheet.each_row(self, read_row: fn(Row) fails Mistake) {
   var problems = List<Problem>()
   for row in @rows {
     read_row(row) catch mistake { problems.push(Problem { line: row.line, mistake }) }
   }
 
-  problems
+  if not problems.is_empty() { fail Rejected { problems } }
 }

@@ -7,5 +7,10 @@ test "a Brazilian spreadsheet is read by its headings" {
 }
 
 test "a row with a stray comma is reported by its line" {
-  expect read("household,income\nH01,5\nH02,1,50\n") fails Problem { line: 3, mistake: :not_csv }
+  _ = read("household,income\nH01,5\nH02,1,50\n") catch rejected {
+    expect rejected.problems == [Problem { line: 3, mistake: :not_csv }]
+    return
+  }
+
+  panic("it was read")
 }

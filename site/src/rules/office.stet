@@ -56,6 +56,11 @@ pub fn Office.add_household(edit self, name: Str) -> HouseholdId {
   id
 }
 
+// The same, for a household that a file has given a code. One that's known already keeps its name.
+pub fn Office.note_household(edit self, id: HouseholdId, name: Str) {
+  if not @households.has(id) { @households[id] = name }
+}
+
 pub fn Office.bundles(self) -> List<List<Request>> { bundles.gather(@open, @registry.history) }
 
 pub fn Office.is_held(self, bundle: [Request]) -> Bool {

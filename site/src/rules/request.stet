@@ -28,7 +28,11 @@ pub fn may_file(household: HouseholdId, change: Change) -> Bool {
 
 pub fn Ask.kind(self) -> Kind {
   match @change {
-    :enter(_, person) => if person.born == @date { :birth } else { :newcomer }
+    :enter(_, person) => if person.born == @date and person.income == 0 {
+      :birth
+    } else {
+      :newcomer
+    }
     :move(_, from, _) => if @filed_by == from { :move_out } else { :move_in }
     :income(_, _) => :income
     :responsible(_, _) => :responsible

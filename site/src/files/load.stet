@@ -1,0 +1,81 @@
+// Loads the files that staff have chosen. Either all of them go in, or nothing changes.
+import time { Date }
+import ../rules/bands { Band, Bands }
+import ../rules/office { Office }
+import ./families
+import ./requests
+import ./sheet { Problem, Rejected, Sheet }
+
+pub data Upload { name: Text, text: Text }
+
+// This is also the order that they're loaded in.
+pub type Content = families | bands | requests
+
+// What became of one file. `content` is none if it couldn't be told what the file holds.
+pub data Report {
+  name: Text,
+  content: Content? = none,
+  rows: Int = 0,
+  repeats: Int = 0,
+  problems: List<Problem> = [],
+}
+
+// `office` is what the office would become, and is none if any file has a problem.
+pub data Outcome { reports: List<Report>, office: Office? }
+
+pub fn content_of(upload: Upload) -> Content? {
+  columns = (sheet.read(upload.text) catch _ { return none }).columns
+  if columns.has(:kind) { return :requests }
+  if columns.has(:up_to) { return :bands }
+  if columns.has(:person) and columns.has(:born) { :families } else { none }
+}
+
+// A file of families starts the office afresh from `opened`, and keeps only its bands.
+pub fn all(uploads: [Upload], current: Office, opened: Date) -> Outcome {
+  var office = copy current, reports = List<Report>()
+  for upload in uploads.sorted_by(upload => Int(content_of(upload) else Content.families)) {
+    var report = Report { name: upload.name, content: content_of(upload) }
+    load(upload, edit report, edit office, opened, reports) catch rejected {
+      report.problems = rejected.problems
+    }
+
+    reports.push(report)
+  }
+
+  is_clean = reports.all(report => report.problems.is_empty())
+  Outcome { reports, office: if is_clean { office } else { none } }
+}
+
+fn load(upload: Upload, edit report: Report, edit office: Office, opened: Date, earlier: [Report]) {
+  file = sheet.read(upload.text)
+  content = report.content else fail sheet.whole_file(:unknown_file)
+  if file.rows.is_empty() { fail sheet.whole_file(:no_rows) }
+  if content != :requests and earlier.any(other => other.content == content) {
+    fail sheet.whole_file(:second_file)
+  }
+
+  report.rows = file.rows.size
+  match content {
+    :families => {
+      loaded = families.read(file, opened)
+      office = Office(loaded.names, loaded.registry, office.bands)
+    }
+    :bands => office.set_bands(read_bands(file))
+    :requests => report.repeats = requests.file_all(file, edit office)
+  }
+}
+
+pub fn read_bands(file: Sheet) -> Bands {
+  var list = List<Band>()
+  file.each_row(row => {
+    // A blank could be a forgotten yes, which would take the transfer from a whole band.
+    _ = row.needed(:eligible)
+    list.push(Band {
+      name: row.needed(:band),
+      up_to: row.income(:up_to),
+      is_eligible: row.is_ticked(:eligible),
+    })
+  })
+
+  Bands.of(list) catch bad { fail sheet.whole_file(:bad_bands(bad)) }
+}

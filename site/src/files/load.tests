@@ -1,0 +1,98 @@
+import ../rules/fixtures { day, office_with }
+import ../rules/person { HouseholdId }
+import ../rules/request { Kind }
+import ../rules/slip { Slip }
+import ./sheet { Mistake }
+
+const family_heading = "household,person,name,born,income,responsible\n"
+const request_heading = "date,household,kind,person,other_household,income,name,born\n"
+
+fn loading(texts: [Str]) -> Outcome {
+  all(texts.map(text => Upload { name: "a.csv", text }), office_with([]), day("2026-02-01"))
+}
+
+fn problems_in(text: Str) -> List<(Int?, Mistake)> {
+  outcome = loading([text])
+  expect outcome.office is none
+  outcome.reports[0].problems.map(problem => (problem.line, problem.mistake))
+}
+
+test "files are told apart by their headings, and loaded in an order that works" {
+  office = loading([
+    "data;família;tipo;pessoa;outra família\n10/03/2026;A;Saída;1;B\n",
+    "band,up_to,eligible\nLow,300,yes\n",
+    "{family_heading}A,1,Eva,1990-01-01,100,yes\n",
+  ]).office else panic("they're all good")
+
+  expect office.households.keys() == [HouseholdId("A"), HouseholdId("B")]
+  expect office.registry.history.opened == day("2026-02-01") and office.bands.ceiling() == 300
+  expect office.open.map(request => request.ask.kind()) == [:move_out]
+}
+
+test "every mistake in the families is reported, with its line" {
+  expect problems_in("""
+    {family_heading}A,1,Eva,1990-01-01,100,yes
+    B,1,Eva,1990-01-01,100,yes
+    A,2,Ivo,1990-01-01,100,yes
+    C,3,Lia,2010-02-02,0,yes
+    C,4,Noa,2026-02-02,0,
+    C,5,Rui,1990-01-01,,
+    C,6,Téo,1990-02-30,0,
+    """)
+    == [
+      (3, :listed_twice("1")),
+      (4, :second_responsible("A")),
+      (5, :too_young("Lia")),
+      (6, :born_later("Noa")),
+      (7, :blank(:income)),
+      (8, :unreadable(:born, "1990-02-30")),
+    ]
+}
+
+test "families can't be loaded with children who have nobody" {
+  expect problems_in("{family_heading}A,1,Eva,1990-01-01,0,\nA,2,Lia,2020-01-01,0,\n")
+    == [(2, :unattended("A"))]
+}
+
+test "every mistake in the requests is reported, with its line" {
+  expect problems_in("""
+    {request_heading}2026-03-01,silva,wedding,ana,,,,
+    2026-03-01,silva,move_out,ana,,,,
+    2026-03-01,silva,move_out,ana,silva,,,
+    2025-03-01,silva,income,ana,,5,,
+    2026-03-01,typo,income,ana,,5,,
+    """)
+    == [
+      (2, :unreadable(:kind, "wedding")),
+      (3, :blank(:other_household)),
+      (4, :same_household),
+      (5, :refused(:before_opening)),
+      (6, :refused(:unknown_household)),
+    ]
+}
+
+test "a file that can't be used at all says why" {
+  expect problems_in("hello\nworld\n") == [(none, :unknown_file)]
+  expect problems_in("") == [(none, :unknown_file)]
+  expect problems_in(family_heading) == [(none, :no_rows)]
+  expect problems_in("band,up_to,eligible\nA,1,no\nB,2,yes\n")
+    == [(none, :bad_bands(:gap_in_eligibility))]
+  expect problems_in("band,up_to\nA,1\n") == [(2, :blank(:eligible))]
+}
+
+test "loading the same requests twice files them once, and each fills its slip again" {
+  text = """
+    {request_heading}2026-03-01,silva,birth,x,,,Lia,
+    2026-03-01,silva,newcomer,y,,50,Ivo,1990-01-01
+    2026-03-01,silva,move_out,ana,costa,,,
+    2026-03-01,costa,move_in,ana,silva,,,
+    2026-03-01,silva,income,maria,,5,,
+    2026-03-01,silva,responsible,y,,,,
+    2026-03-01,silva,exit,maria,,,,
+    """
+  outcome = loading([text, text])
+  expect outcome.reports.map(report => report.repeats) == [0, 7]
+  open = outcome.office?.open else []
+  expect open.map(request => request.ask.kind()) == Kind.all
+  for filed in open { expect Slip.of(filed.ask).ask() == filed.ask }
+}

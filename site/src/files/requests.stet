@@ -1,0 +1,65 @@
+// Reads a file of requests into the queue.
+import ../rules/office { Office, Refusal }
+import ../rules/person { HouseholdId }
+import ../rules/request { Ask, Kind }
+import ../rules/slip { BadSlip, Slip }
+import ./cells
+import ./sheet { Column, Mistake, Row, Sheet }
+
+pub table portuguese(kind: Kind) -> Str {
+  :birth       => "nascimento"
+  :newcomer    => "inclusao"
+  :move_out    => "saida"
+  :move_in     => "entrada"
+  :income      => "renda"
+  :responsible => "responsavel"
+  :exit        => "exclusao"
+}
+
+// Returns how many rows were skipped because they're in the queue or approved already, which makes
+// it harmless to load a file twice. A code that isn't known starts a new, empty household.
+pub fn file_all(file: Sheet, edit office: Office) -> Int {
+  for row in file.rows {
+    name = row.text(:household_name)
+    if not name.is_empty() {
+      office.note_household(HouseholdId(row.text(:household)), name)
+    }
+  }
+
+  var repeats = 0
+  file.each_row(row => {
+    ask = ask_in(row)
+    for household in ask.change.households() { office.note_household(household, Text(household)) }
+
+    _ = office.file(ask) catch refusal {
+      if refusal != Refusal.already_filed { fail Mistake.refused(refusal) }
+      repeats += 1
+      return
+    }
+  })
+
+  repeats
+}
+
+fn ask_in(row: Row) -> Ask {
+  word = cells.word(row.needed(:kind))
+  kind = Kind.all.first_where(it => it.name == word or portuguese(it) == word)
+    else fail Mistake.unreadable(:kind, row.text(:kind))
+
+  slip = Slip {
+    kind,
+    date: row.date(:date),
+    household: row.text(:household),
+    person: row.text(:person),
+    other_household: row.text(:other_household),
+    income: if row.text(:income).is_empty() { none } else { row.income(:income) },
+    name: row.text(:name),
+    born: if row.text(:born).is_empty() { none } else { row.date(:born) },
+    note: row.text(:note),
+  }
+
+  slip.ask() catch bad {
+    :blank(field) = bad else fail Mistake.same_household
+    fail Mistake.blank(Column.from_name(field.name) else panic("each field has a column"))
+  }
+}

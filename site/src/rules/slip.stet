@@ -1,0 +1,76 @@
+// A slip is a request as flat fields, which is how both a form and a row of a file hold one.
+import time { Date }
+import ./person { HouseholdId, Income, Person, PersonId }
+import ./request { Ask, Kind }
+import ./roll { Change }
+
+pub data Slip {
+  kind: Kind,
+  date: Date? = none,
+  household: Text = "",
+  person: Text = "",
+  other_household: Text = "",
+  income: Income? = none,
+  name: Text = "",
+  born: Date? = none,
+  note: Text = "",
+}
+
+pub type Field = date | household | person | other_household | income | name | born
+
+pub type BadSlip = blank(Field) | same_household
+
+pub fn Slip.ask(self) -> Ask {
+  date = @date else fail BadSlip.blank(:date)
+  filed_by = HouseholdId(needed(@household, :household))
+  id = PersonId(needed(@person, :person))
+  change: Change = match @kind {
+    :birth =>
+      :enter(id, Person { name: needed(@name, :name), born: date, income: 0, home: filed_by })
+    :newcomer => :enter(id, Person {
+      name: needed(@name, :name),
+      born: @born else fail BadSlip.blank(:born),
+      income: @income else fail BadSlip.blank(:income),
+      home: filed_by,
+    })
+    :move_out => :move(id, filed_by, @other_than(filed_by))
+    :move_in => :move(id, @other_than(filed_by), filed_by)
+    :income => :income(id, @income else fail BadSlip.blank(:income))
+    :responsible => :responsible(id, filed_by)
+    :exit => :exit(id, filed_by)
+  }
+
+  Ask { date, filed_by, change, note: @note.trim() }
+}
+
+fn Slip.other_than(self, own: HouseholdId) -> HouseholdId {
+  other = HouseholdId(needed(@other_household, :other_household))
+  if other == own { fail BadSlip.same_household }
+  other
+}
+
+fn needed(text: Str, field: Field) -> Text {
+  if text.is_blank() { fail BadSlip.blank(field) }
+  text.trim()
+}
+
+pub fn Slip.of(ask: Ask) -> Slip {
+  var slip = Slip {
+    kind: ask.kind(),
+    date: ask.date,
+    household: Text(ask.filed_by),
+    person: Text(ask.change.subject()),
+    note: ask.note,
+  }
+
+  match ask.change {
+    :enter(_, person) => {
+      (slip.name, slip.born, slip.income) = (person.name, person.born, person.income)
+    }
+    :move(_, from, to) => slip.other_household = Text(if from == ask.filed_by { to } else { from })
+    :income(_, amount) => slip.income = amount
+    :responsible(_, _) | :exit(_, _) => {}
+  }
+
+  slip
+}
