@@ -112,3 +112,8 @@ pub fn Review.months(self) -> List<YearMonth> {
   if from.months_until(to) < most_months { return from.through(to) }
   Set.of([from] + eventful).keys()
 }
+
+// The change that says most about the bundle, which is its first move if it has one.
+pub fn Review.headline(self) -> Entry {
+  @entries.first_where(entry => entry.change is :move(_, _, _) | :exit(_, _)) else @entries[0]
+}

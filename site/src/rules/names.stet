@@ -1,0 +1,24 @@
+// Looks up the name of anyone whom the office has heard of, even if they've left or aren't in yet.
+import ./office { Office }
+import ./person { HouseholdId, PersonId }
+
+pub type Names { people: Map<PersonId, Text>, households: Map<HouseholdId, Text> }
+
+// The registry's name for a person comes before any that a request gives them.
+pub fn Names.of(office: Office) -> Names {
+  history = office.registry.history
+  var people = Map.of_pairs(history.start.people.map((id, person) => (id, person.name)))
+  changes = history.entries.map(entry => entry.change)
+    + office.open.map(request => request.ask.change)
+    + office.decisions.flat_map(decision => decision.requests.map(request => request.ask.change))
+  for change in changes {
+    if change is :enter(id, person) and not people.has(id) { people[id] = person.name }
+  }
+
+  Names { people, households: office.households }
+}
+
+// A code that isn't known stands for itself.
+pub fn Names.person(self, id: PersonId) -> Text { @people.get(id) else Text(id) }
+
+pub fn Names.household(self, id: HouseholdId) -> Text { @households.get(id) else Text(id) }

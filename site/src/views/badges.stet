@@ -1,0 +1,42 @@
+// Small labels that mean the same thing on every screen.
+import icons { Icon }
+import messages
+import ../rules/review { Stage }
+import ../rules/standing { Shift }
+
+table Say      | text: Literal? {
+  ready        | `Ready`
+  blocked      | `Blocked`
+  held         | `On hold`
+  gains        | `Becomes eligible`
+  loses        | `Loses eligibility`
+  changes_band | `Changes band`
+  stays        | `Same band`
+}
+
+Say is translated
+
+pub view StageBadge(stage: Stage) {
+  match stage {
+    :ready => <span class="status success">{say(:ready)}</span>
+    :blocked => <span class="status danger">{say(:blocked)}</span>
+    :held => <span class="status warning">{say(:held)}</span>
+  }
+}
+
+pub fn shift_text(shift: Shift) -> Text {
+  say(match shift {
+    :gains => :gains
+    :loses => :loses
+    :changes_band => :changes_band
+    :stays => :stays
+  })
+}
+
+pub view ShiftBadge(shift: Shift) {
+  <span class="badge shift" class.success={shift == :gains} class.danger={shift == :loses}>
+    if shift == :gains { <Icon name={icons.circle_plus}/> }
+    if shift == :loses { <Icon name={icons.circle_minus}/> }
+    {shift_text(shift)}
+  </span>
+}

@@ -1,0 +1,19 @@
+ul { list-style: none; margin: 1rem 0 0; padding: 0 }
+li { padding-bottom: .5rem }
+
+.bundle-card {
+  display: grid;
+  gap: .3rem;
+  padding: .7rem .85rem;
+  border: 1px solid var(--border);
+  border-radius: var(--radius);
+  background: var(--card);
+  color: inherit;
+  text-decoration: none;
+}
+.bundle-card:hover { border-color: var(--primary) }
+.bundle-card[aria-current] { border-color: var(--primary); box-shadow: inset 4px 0 var(--primary) }
+.bundle-card header, .bundle-card footer { display: flex; gap: .4rem; align-items: baseline }
+.bundle-card strong, .bundle-card small { flex: 1 }
+.bundle-card small { color: var(--muted-foreground) }
+.bundle-card p { margin: 0; font-size: .9rem }

@@ -1,0 +1,47 @@
+// The wording that several screens share.
+import locale
+import messages
+import time { YearMonth }
+import ../desk
+import ../rules/history { Entry }
+import ../rules/person { HouseholdId, Reais }
+import ../rules/standing { Standing }
+
+table Say                                     | text: Literal? {
+  born(name: Text, home: Text)                | `{name} is born into {home}`
+  joins(name: Text, home: Text, income: Text) | `{name} joins {home} from outside the registry, with {income} a month`
+  moves(name: Text, from: Text, to: Text)     | `{name} moves from {from} to {to}`
+  earns(name: Text, income: Text)             | `{name}’s income becomes {income}`
+  answers(name: Text, home: Text)             | `{name} becomes responsible for {home}`
+  exits(name: Text)                           | `{name} leaves the registry`
+  above_bands                                 | `Above the bands`
+  nobody                                      | `No members`
+}
+
+Say is translated
+
+pub fn money(amount: Reais) -> Text { locale.money(amount, "BRL") }
+
+pub fn month(month: YearMonth) -> Text {
+  "{locale.month_name(month.month, short: true)} {month.year}"
+}
+
+pub fn household(id: HouseholdId) -> Text { desk.names.household(id) }
+
+pub fn band_at(rank: Size) -> Text {
+  desk.office.bands.list.get(rank)?.name else say(:above_bands)
+}
+
+pub fn band(standing: Standing?) -> Text { band_at(standing?.rank else return say(:nobody)) }
+
+pub fn entry(entry: Entry) -> Text {
+  name = desk.names.person(entry.change.subject())
+  say(match entry.change {
+    :enter(_, person) if person.born == entry.date => :born(person.name, household(person.home))
+    :enter(_, person) => :joins(person.name, household(person.home), money(person.income))
+    :move(_, from, to) => :moves(name, household(from), household(to))
+    :income(_, amount) => :earns(name, money(amount))
+    :responsible(_, home) => :answers(name, household(home))
+    :exit(_, _) => :exits(name)
+  })
+}
