@@ -5,3 +5,15 @@
 :root {
   --font-heading: "Iowan Old Style", Charter, Georgia, "Liberation Serif", serif;
 }
+
+/* The bands' colors, which views/tones.stet hands out. Text can be read on each of them. */
+.tone-green-1 { --tone: light-dark(#b5e2cf, #1d4f41) }
+.tone-green-2 { --tone: light-dark(#74c4a6, #22705a) }
+.tone-green-3 { --tone: light-dark(#48ab89, #1f8265) }
+.tone-sand-1 { --tone: light-dark(#edeae3, #302e2a) }
+.tone-sand-2 { --tone: light-dark(#ecdcb9, #4f4530) }
+.tone-sand-3 { --tone: light-dark(#dcc28a, #6b5a33) }
+.tone-none { --tone: transparent }
+
+.shell > header { padding-inline: 1rem }
+.status { white-space: nowrap }

@@ -41,7 +41,11 @@ pub type Office {
 
 pub Office is Json
 
-pub fn Office.new(households: Map<HouseholdId, Text>, registry: Registry, bands: Bands) -> Office {
+pub fn Office.new(
+  households: Map<HouseholdId, Text>,
+  registry: Registry,
+  take bands: Bands,
+) -> Office {
   Office { households, registry, bands }
 }
 

@@ -17,3 +17,21 @@ li { padding-bottom: .5rem }
 .bundle-card strong, .bundle-card small { flex: 1 }
 .bundle-card small { color: var(--muted-foreground) }
 .bundle-card p { margin: 0; font-size: .9rem }
+
+.workbench {
+  display: grid;
+  grid-template-columns: 23rem minmax(0, 1fr);
+  height: calc(100dvh - var(--look-bars));
+}
+.queue { overflow-y: auto; padding: 1.25rem 1rem; border-right: 1px solid var(--border); background: var(--sidebar) }
+article { container-type: inline-size; overflow-y: auto; display: flex; flex-direction: column; --label-width: 16rem }
+.back { display: none; gap: .3rem; align-items: center; padding: 1rem 1rem 0 }
+
+@media (width < 56rem) {
+  .workbench { display: block; height: auto }
+  .queue { border: 0; background: none }
+  .has-choice .queue, .workbench:not(.has-choice) article { display: none }
+  .bundle-card[aria-current] { border-color: var(--border); box-shadow: none }
+  article { overflow: visible }
+  .back { display: flex }
+}

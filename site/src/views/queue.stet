@@ -1,9 +1,12 @@
-// The list of bundles that are waiting for a decision.
+// The bundles that are waiting for a decision, beside the one that's open.
+import icons { Icon }
 import locale
 import messages
 import ../desk
 import ../rules/review { Review }
 import ./badges { StageBadge }
+import ./bundle { Bundle }
+import ./layout { Layout }
 import ./words
 
 table Say                              | text: Literal? {
@@ -16,30 +19,40 @@ table Say                              | text: Literal? {
 
 Say is translated
 
-pub fn title(review: Review) -> Text {
-  locale.list(review.effects.map(effect => words.household(effect.household)))
+// `request` is any request of the bundle that's open. Without one, a wide screen opens the oldest
+// bundle and a phone shows the list.
+pub view QueueScreen(request: Int? = none) at "/" in Layout {
+  live chosen = desk.queue.first_where(it => it.requests.any(own => Int(own.id) == request))
+  live shown = @chosen else desk.queue.first()
+
+  <title>{say(:queue)}</title>
+  <main class="workbench" class.has-choice={@chosen is not none}>
+    <section class="queue">
+      <hgroup>
+        <h1>{say(:queue)}</h1>
+        <p>{say(:summary(desk.office.open.size, desk.queue.size))}</p>
+      </hgroup>
+      <ul>
+        for review in desk.queue {
+          <li><Card review={review} is_open={review.id == @shown?.id}/></li>
+        }
+      </ul>
+    </section>
+    if @shown is some(review) {
+      <article key={review.id}>
+        <a class="back" href="/"><Icon name={icons.arrow_left}/>{say(:queue)}</a>
+        <Bundle review={review}/>
+      </article>
+    }
+  </main>
 }
 
-pub view Queue() {
-  <section class="queue">
-    <hgroup>
-      <h1>{say(:queue)}</h1>
-      <p>{say(:summary(desk.office.open.size, desk.queue.size))}</p>
-    </hgroup>
-    <ul>
-      for review in desk.queue row_height 104 {
-        <li><Card review={review}/></li>
-      }
-    </ul>
-  </section>
-}
-
-view Card(review: Review) {
+view Card(review: Review, is_open: Bool) {
   gains = review.effects.count(effect => effect.shift() == :gains)
   losses = review.effects.count(effect => effect.shift() == :loses)
 
-  <a class="bundle-card" href="/bundles/{Int(review.id)}">
-    <header><strong>{title(review)}</strong><StageBadge stage={review.stage}/></header>
+  <a class="bundle-card" href="/?request={Int(review.id)}" aria-current={if is_open { "true" }}>
+    <header><strong>{words.title(review)}</strong><StageBadge stage={review.stage}/></header>
     <p>{words.entry(review.headline())}</p>
     <footer>
       <small>

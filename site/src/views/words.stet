@@ -5,6 +5,7 @@ import time { YearMonth }
 import ../desk
 import ../rules/history { Entry }
 import ../rules/person { HouseholdId, Reais }
+import ../rules/review { Review }
 import ../rules/standing { Standing }
 
 table Say                                     | text: Literal? {
@@ -21,6 +22,8 @@ table Say                                     | text: Literal? {
 Say is translated
 
 pub fn money(amount: Reais) -> Text { locale.money(amount, "BRL") }
+
+pub fn per_person(standing: Standing?) -> Text { money(standing?.per_person else return "—") }
 
 pub fn month(month: YearMonth) -> Text {
   "{locale.month_name(month.month, short: true)} {month.year}"
@@ -44,4 +47,8 @@ pub fn entry(entry: Entry) -> Text {
     :responsible(_, home) => :answers(name, household(home))
     :exit(_, _) => :exits(name)
   })
+}
+
+pub fn title(review: Review) -> Text {
+  locale.list(review.effects.map(effect => household(effect.household)))
 }

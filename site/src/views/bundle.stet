@@ -1,0 +1,35 @@
+// One bundle, laid out for a decision.
+import messages
+import time { Date }
+import ../rules/review { Review }
+import ./badges { StageBadge }
+import ./ruler { Ruler }
+import ./strips { Strips }
+import ./words
+
+table Say             | text: Literal? {
+  per_person          | `Income per person`
+  measured(day: Date) | `On {day, date, long}: ○ as the registry stands, and ● with this bundle.`
+  by_month            | `Month by month`
+  by_month_hint       | `Income per person at the end of each month. Green months are eligible.`
+}
+
+Say is translated
+
+pub view Bundle(review: Review) {
+  <header>
+    <hgroup>
+      <h2>{words.title(review)}</h2>
+      <p>{words.entry(review.headline())}</p>
+    </hgroup>
+    <StageBadge stage={review.stage}/>
+  </header>
+  <section>
+    <hgroup><h3>{say(:per_person)}</h3><p>{say(:measured(review.day))}</p></hgroup>
+    <Ruler effects={review.effects}/>
+  </section>
+  <section>
+    <hgroup><h3>{say(:by_month)}</h3><p>{say(:by_month_hint)}</p></hgroup>
+    <Strips review={review}/>
+  </section>
+}
