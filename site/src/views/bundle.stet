@@ -3,6 +3,7 @@ import messages
 import time { Date }
 import ../rules/review { Review }
 import ./badges { StageBadge }
+import ./flow { Flow }
 import ./ruler { Ruler }
 import ./strips { Strips }
 import ./words
@@ -10,6 +11,8 @@ import ./words
 table Say             | text: Literal? {
   per_person          | `Income per person`
   measured(day: Date) | `On {day, date, long}: ○ as the registry stands, and ● with this bundle.`
+  who                 | `Who lives where`
+  who_hint            | `A person’s income goes with them. The key marks whoever is responsible for the household.`
   by_month            | `Month by month`
   by_month_hint       | `Income per person at the end of each month. Green months are eligible.`
 }
@@ -27,6 +30,10 @@ pub view Bundle(review: Review) {
   <section>
     <hgroup><h3>{say(:per_person)}</h3><p>{say(:measured(review.day))}</p></hgroup>
     <Ruler effects={review.effects}/>
+  </section>
+  <section>
+    <hgroup><h3>{say(:who)}</h3><p>{say(:who_hint)}</p></hgroup>
+    <Flow review={review}/>
   </section>
   <section>
     <hgroup><h3>{say(:by_month)}</h3><p>{say(:by_month_hint)}</p></hgroup>

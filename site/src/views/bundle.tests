@@ -32,3 +32,31 @@ test "the months show the birth counting before the move does" {
   expect tab.count(css(".strip:first-child .cell:not(:last-child).tone-sand-2")) == 6
   expect tab.count(css(".strip:last-child .cell.tone-green-1")) == 3
 }
+
+test "the lines take each person from where they were to where they'll be" {
+  tab = open_tab("/")
+  expect tab.texts(css(".home .name")) == [
+    "Maria Silva", "Ana Silva", "Pedro Silva", "Lucas Silva",
+    "Maria Silva", "Pedro Silva", "Lucas Silva",
+    "Ana Silva", "Helena Silva",
+  ]
+  expect tab.texts(css(".home footer")) == [
+    "R$980.00 ÷ 4 = R$245.00",
+    "R$600.00 ÷ 3 = R$200.00",
+    "No members",
+    "R$380.00 ÷ 2 = R$190.00",
+  ]
+  expect tab.texts(css(".home li:has(.key) .name")) == ["Maria Silva", "Maria Silva", "Ana Silva"]
+
+  // Ana is on row 2. The Silvas take up rows 0 to 5, so her new home has its heading on row 7.
+  expect tab.attribute(css("path.moving:not(.loose)"), "d") == "M0 2.5 C50 2.5 50 8.5 100 8.5"
+  expect tab.attribute(css("path.loose"), "d") == "M100 9.5 H70"
+}
+
+test "a changed income and a death are marked" {
+  tab = open_tab("/")
+  tab.click(css(".bundle-card", showing: "Ferreira"))
+  expect tab.texts(css(".income.changed")) == ["R$1,621.00"]
+  tab.click(css(".bundle-card", showing: "Almeida"))
+  expect tab.texts(css(".home li:has(.badge)")) == ["Benedita Almeida 78 years Leaves R$1,621.00"]
+}

@@ -1,10 +1,10 @@
 // The wording that several screens share.
 import locale
 import messages
-import time { YearMonth }
+import time { Date, YearMonth }
 import ../desk
 import ../rules/history { Entry }
-import ../rules/person { HouseholdId, Reais }
+import ../rules/person { HouseholdId, Person, Reais }
 import ../rules/review { Review }
 import ../rules/standing { Standing }
 
@@ -15,6 +15,7 @@ table Say                                     | text: Literal? {
   earns(name: Text, income: Text)             | `{name}’s income becomes {income}`
   answers(name: Text, home: Text)             | `{name} becomes responsible for {home}`
   exits(name: Text)                           | `{name} leaves the registry`
+  years(count: Int)                           | `{count, plural, =0 {baby} one {# year} other {# years}}`
   above_bands                                 | `Above the bands`
   nobody                                      | `No members`
 }
@@ -28,6 +29,8 @@ pub fn per_person(standing: Standing?) -> Text { money(standing?.per_person else
 pub fn month(month: YearMonth) -> Text {
   "{locale.month_name(month.month, short: true)} {month.year}"
 }
+
+pub fn age(person: Person, day: Date) -> Text { say(:years(person.age(day))) }
 
 pub fn household(id: HouseholdId) -> Text { desk.names.household(id) }
 
