@@ -117,3 +117,11 @@ pub fn Review.months(self) -> List<YearMonth> {
 pub fn Review.headline(self) -> Entry {
   @entries.first_where(entry => entry.change is :move(_, _, _) | :exit(_, _)) else @entries[0]
 }
+
+// The households that would have members, but nobody to answer for them.
+pub fn Review.without_responsible(self) -> List<HouseholdId> {
+  roll = @after.on(@day)
+  @effects
+    .filter(effect => effect.after is not none and not roll.has_responsible(effect.household, @day))
+    .map(effect => effect.household)
+}

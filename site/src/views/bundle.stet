@@ -4,8 +4,10 @@ import time { Date }
 import ../rules/review { Review }
 import ./badges { StageBadge }
 import ./flow { Flow }
+import ./notices { Notices }
 import ./ruler { Ruler }
 import ./strips { Strips }
+import ./timeline { Timeline }
 import ./words
 
 table Say             | text: Literal? {
@@ -13,6 +15,7 @@ table Say             | text: Literal? {
   measured(day: Date) | `On {day, date, long}: ○ as the registry stands, and ● with this bundle.`
   who                 | `Who lives where`
   who_hint            | `A person’s income goes with them. The key marks whoever is responsible for the household.`
+  requests            | `What was requested`
   by_month            | `Month by month`
   by_month_hint       | `Income per person at the end of each month. Green months are eligible.`
 }
@@ -27,6 +30,7 @@ pub view Bundle(review: Review) {
     </hgroup>
     <StageBadge stage={review.stage}/>
   </header>
+  <div class="notices"><Notices review={review}/></div>
   <section>
     <hgroup><h3>{say(:per_person)}</h3><p>{say(:measured(review.day))}</p></hgroup>
     <Ruler effects={review.effects}/>
@@ -34,6 +38,10 @@ pub view Bundle(review: Review) {
   <section>
     <hgroup><h3>{say(:who)}</h3><p>{say(:who_hint)}</p></hgroup>
     <Flow review={review}/>
+  </section>
+  <section>
+    <h3>{say(:requests)}</h3>
+    <Timeline entries={review.entries} requests={review.requests}/>
   </section>
   <section>
     <hgroup><h3>{say(:by_month)}</h3><p>{say(:by_month_hint)}</p></hgroup>

@@ -60,3 +60,41 @@ test "a changed income and a death are marked" {
   tab.click(css(".bundle-card", showing: "Almeida"))
   expect tab.texts(css(".home li:has(.badge)")) == ["Benedita Almeida 78 years Leaves R$1,621.00"]
 }
+
+test "the requests are listed by when they take effect, with a move's halves side by side" {
+  tab = open_tab("/")
+  expect tab.texts(css(".timeline time"))
+    == ["Aug 14, 2026", "Oct 5, 2026", "Oct 5, 2026", "Oct 5, 2026"]
+  expect tab.texts(css(".timeline strong")) == [
+    "Helena Silva is born into Silva",
+    "Ana Silva moves from Silva to Silva (Ana)",
+    "Helena Silva moves from Silva to Silva (Ana)",
+    "Ana Silva becomes responsible for Silva (Ana)",
+  ]
+  expect tab.texts(css(".timeline li:nth-child(3) .slip p")) == [
+    "#12 Departure, from Silva, dated Oct 1, 2026",
+    "#14 Arrival, from Silva (Ana), dated Oct 5, 2026",
+  ]
+  expect tab.count(css(".timeline small")) == 2 and tab.count(css(".notice")) == 0
+}
+
+test "a blocked bundle says what's in its way" {
+  tab = open_tab("/")
+  for (household, notice) in [
+    (
+      "Oliveira",
+      "From September 7, 2026, the children in Oliveira would have no responsible person.",
+    ),
+    (
+      "Santos",
+      "Pereira hasn’t confirmed Tiago Santos’s move. Both halves have to take effect together.",
+    ),
+    (
+      "Nascimento",
+      "Requests #27 and #28 give different answers for the same day. Correct or return one of them.",
+    ),
+  ] {
+    tab.click(css(".bundle-card", showing: household))
+    expect tab.texts(css(".notice p")) == [notice]
+  }
+}

@@ -3,8 +3,9 @@ import locale
 import messages
 import time { Date, YearMonth }
 import ../desk
-import ../rules/history { Entry }
+import ../rules/history { Entry, RequestId }
 import ../rules/person { HouseholdId, Person, Reais }
+import ../rules/request { Kind }
 import ../rules/review { Review }
 import ../rules/standing { Standing }
 
@@ -16,6 +17,13 @@ table Say                                     | text: Literal? {
   answers(name: Text, home: Text)             | `{name} becomes responsible for {home}`
   exits(name: Text)                           | `{name} leaves the registry`
   years(count: Int)                           | `{count, plural, =0 {baby} one {# year} other {# years}}`
+  birth                                       | `Birth`
+  newcomer                                    | `New member`
+  move_out                                    | `Departure`
+  move_in                                     | `Arrival`
+  income                                      | `Change of income`
+  responsible                                 | `New responsible person`
+  exit                                        | `Exit from the registry`
   above_bands                                 | `Above the bands`
   nobody                                      | `No members`
 }
@@ -54,4 +62,18 @@ pub fn entry(entry: Entry) -> Text {
 
 pub fn title(review: Review) -> Text {
   locale.list(review.effects.map(effect => household(effect.household)))
+}
+
+pub fn number(id: RequestId) -> Text { "#{Int(id)}" }
+
+pub fn kind(kind: Kind) -> Text {
+  say(match kind {
+    :birth => :birth
+    :newcomer => :newcomer
+    :move_out => :move_out
+    :move_in => :move_in
+    :income => :income
+    :responsible => :responsible
+    :exit => :exit
+  })
 }

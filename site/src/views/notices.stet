@@ -1,0 +1,72 @@
+// Says what stands in a bundle's way.
+import icons { Icon }
+import messages
+import time { Date }
+import ../desk
+import ../rules/obstacles { Obstacle }
+import ../rules/person { responsible_age }
+import ../rules/review { Review }
+import ../rules/roll { Misfit }
+import ./words
+
+table Say                                       | text: Literal? {
+  lone_half(household: Text, name: Text)        | `{household} hasn’t confirmed {name}’s move. Both halves have to take effect together.`
+  conflict(first: Text, second: Text)           | `Requests {first} and {second} give different answers for the same day. Correct or return one of them.`
+  stranger(household: Text, name: Text)         | `{household} gave an income for {name}, who has never lived there.`
+  unattended(household: Text, day: Date)        | `From {day, date, long}, the children in {household} would have no responsible person.`
+  too_early(change: Text)                       | `“{change}” is dated before the registry opened.`
+  misfit(change: Text, day: Date, reason: Text) | `“{change}” can’t happen on {day, date, long}, because {reason}.`
+  upsets(change: Text, day: Date, reason: Text) | `“{change}” is already approved for {day, date, long}. This bundle would make that impossible, because {reason}.`
+  already_registered(household: Text)           | `that person’s code is already in {household}`
+  not_registered                                | `they wouldn’t be in the registry then`
+  lives_elsewhere(household: Text)              | `they would be living in {household} then`
+  too_young(age: Int)                           | `they would be under {age}`
+  nobody_responsible(household: Text)           | `{household} would have no responsible person. That’s allowed, since it would have no children.`
+}
+
+Say is translated
+
+pub view Notices(review: Review) {
+  for at, obstacle in review.obstacles key at {
+    <div class="alert danger notice">
+      <Icon name={icons.octagon_alert}/>
+      <p>{explain(obstacle, review)}</p>
+    </div>
+  }
+  if review.obstacles.is_empty() {
+    for household in review.without_responsible() {
+      <div class="alert notice">
+        <Icon name={icons.info}/>
+        <p>{say(:nobody_responsible(words.household(household)))}</p>
+      </div>
+    }
+  }
+}
+
+fn explain(obstacle: Obstacle, review: Review) -> Text {
+  say(match obstacle {
+    :lone_half(request) => :lone_half(
+      words.household((request.ask.other_half() else panic("it's half of a move")).filed_by),
+      desk.names.person(request.ask.change.subject()),
+    )
+    :conflict(first, second) => :conflict(words.number(first.id), words.number(second.id))
+    :stranger(request) => :stranger(
+      words.household(request.ask.filed_by),
+      desk.names.person(request.ask.change.subject()),
+    )
+    :fault(:unattended(household, since)) => :unattended(words.household(household), since)
+    :fault(:too_early(entry)) => :too_early(words.entry(entry))
+    :fault(:misfit(entry, why)) if review.entries.has(entry) =>
+      :misfit(words.entry(entry), entry.date, reason(why))
+    :fault(:misfit(entry, why)) => :upsets(words.entry(entry), entry.date, reason(why))
+  })
+}
+
+fn reason(misfit: Misfit) -> Text {
+  say(match misfit {
+    :already_registered(home) => :already_registered(words.household(home))
+    :not_registered => :not_registered
+    :lives_elsewhere(home) => :lives_elsewhere(words.household(home))
+    :too_young => :too_young(responsible_age)
+  })
+}
