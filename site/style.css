@@ -17,3 +17,4 @@
 
 .shell > header { padding-inline: 1rem }
 .status { white-space: nowrap }
+.badge.band { background: var(--tone); color: var(--foreground) }

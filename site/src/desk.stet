@@ -1,11 +1,45 @@
 // The page's state. The office is saved in the browser, and is shared by all of its tabs.
+import locale
 import storage
+import time { Date }
+import extra/undo { History }
 import ./rules/names { Names }
+import ./rules/office { Office }
 import ./rules/review
 import ./sample/sample
 
-live saved = storage.slot("office", sample.office())
+const undo_steps = 30
+
+var steps = History<Office>.new(max_steps: undo_steps)
+
+// Undoing after another tab has saved would erase that tab's work.
+live saved = storage.slot("office", sample.office(), on.outside_change: @steps.clear())
 
 pub live office = @saved.value
 pub live queue = review.queue(@office)
 pub live names = Names.of(@office)
+pub live can_undo = @steps.can_undo()
+pub live can_redo = @steps.can_redo()
+
+pub fn today() -> Date { locale.local_date(Clock.now()) else time.date(Clock.now()) }
+
+// Makes a change as one step that can be undone. If it's refused, nothing is saved.
+pub fn change<R: Owned, E>(make: pure fn(edit Office) -> R fails E) -> R fails E {
+  @saved.read_again()
+  before = copy @saved.value
+  answer = @saved.change(make)
+  @steps.record(before)
+  answer
+}
+
+pub fn undo() {
+  @saved.read_again()
+  var current = copy @saved.value
+  if @steps.undo(edit current) { @saved.set(current) }
+}
+
+pub fn redo() {
+  @saved.read_again()
+  var current = copy @saved.value
+  if @steps.redo(edit current) { @saved.set(current) }
+}

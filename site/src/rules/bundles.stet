@@ -7,11 +7,15 @@ import ./request { Ask, Request }
 type Link = person(PersonId) | household(HouseholdId)
 
 // This includes wherever the person goes on to live, since their income goes there too.
-pub fn households_touched(ask: Ask, history: History) -> List<HouseholdId> {
+fn households_touched(ask: Ask, history: History) -> List<HouseholdId> {
   claim result.has(ask.filed_by)
   claim every household in ask.change.households() { result.has(household) }
 
   ask.change.households() + [ask.filed_by] + history.homes_since(ask.change.subject(), ask.date)
+}
+
+pub fn households_of(bundle: [Request], history: History) -> List<HouseholdId> {
+  Set.of(bundle.flat_map(request => households_touched(request.ask, history))).keys()
 }
 
 fn links_of(ask: Ask, history: History) -> List<Link> {

@@ -43,7 +43,7 @@ pub spec fn is_granted(request: Request, entries: [Entry]) -> Bool {
   }
 }
 
-pub fn entry_for(request: Request) -> Entry {
+fn entry_for(request: Request) -> Entry {
   Entry { date: request.ask.date, change: request.ask.change, requests: [request.id] }
 }
 
@@ -56,7 +56,7 @@ table turn(change: Change) -> Int {
   :exit(_, _)        => 4
 }
 
-pub fn in_order(entries: [Entry]) -> List<Entry> {
+fn in_order(entries: [Entry]) -> List<Entry> {
   claim is_permutation(result, entries)
 
   entries.sorted_by(entry => (entry.date, turn(entry.change)))
@@ -89,4 +89,11 @@ pub fn of(requests: [Request]) -> Draft {
   }
 
   Draft { entries: in_order(entries), lone }
+}
+
+// The entries to show a clerk. Half a move appears as if it had been confirmed, so that they can
+// see what's at stake.
+pub fn shown(requests: [Request]) -> List<Entry> {
+  paired = of(requests)
+  in_order(paired.entries + paired.lone.map(half => entry_for(half)))
 }

@@ -187,3 +187,11 @@ fn Office.close(edit self, take decision: Decision) {
   for request in decision.requests { @awaited.swap_remove(request.id) }
   @decisions.push(decision)
 }
+
+// The approval or return that took a request out of the queue.
+pub fn Office.outcome_of(self, id: RequestId) -> Decision? {
+  @decisions.last_where(
+    decision => decision.verdict is :approved | :returned(_)
+      and decision.requests.any(it => it.id == id)
+  )
+}

@@ -40,13 +40,11 @@ pub fn queue(office: Office) -> List<Review> {
 
 fn of(bundle: [Request], office: Office) -> Review {
   whole = office.registry.history
-  households = Set.of(bundle.flat_map(request => bundles.households_touched(request.ask, whole)))
-  var people = whole.residents(households.keys())
+  households = bundles.households_of(bundle, whole)
+  var people = whole.residents(households)
   for request in bundle { people.add(request.ask.change.subject()) }
 
-  // Half a move is shown as if it had been confirmed, so that the clerk sees what's at stake.
-  paired = draft.of(bundle)
-  entries = draft.in_order(paired.entries + paired.lone.map(half => draft.entry_for(half)))
+  entries = draft.shown(bundle)
   before = whole.about(people)
   after = before.plus(entries)
 
@@ -67,15 +65,14 @@ fn of(bundle: [Request], office: Office) -> Review {
     obstacles: found,
     awaited: Document.all.filter(document => awaited.has(document)),
     day,
-    effects: households.keys()
-      .map(household => effect(household, before, after, day, office.bands)),
+    effects: households.map(household => effect(household, before, after, day, office.bands)),
     before,
     after,
   }
 }
 
 // Other households are only partly in this history, so they may seem to have nobody responsible.
-fn faults_among(households: Set<HouseholdId>, history: History) -> List<Obstacle> {
+fn faults_among(households: [HouseholdId], history: History) -> List<Obstacle> {
   history.faults().filter_map(fault => match fault {
     :unattended(household, _) if not households.has(household) => none
     else => some(Obstacle.fault(fault))

@@ -3,6 +3,8 @@ import icons { Icon }
 import messages
 import ../rules/review { Stage }
 import ../rules/standing { Shift }
+import ./tones
+import ./words
 
 table Say      | text: Literal? {
   ready        | `Ready`
@@ -38,5 +40,12 @@ pub view ShiftBadge(shift: Shift) {
     if shift == :gains { <Icon name={icons.circle_plus}/> }
     if shift == :loses { <Icon name={icons.circle_minus}/> }
     {shift_text(shift)}
+  </span>
+}
+
+// The rank is none for a household that has nobody in it.
+pub view BandBadge(rank: Size?) {
+  <span class="badge band {tones.class(rank)}">
+    {if rank is some(at) { words.band_at(at) } else { words.band(none) }}
   </span>
 }

@@ -3,6 +3,7 @@ import messages
 import time { Date }
 import ../rules/review { Review }
 import ./badges { StageBadge }
+import ./decide
 import ./flow { Flow }
 import ./notices { Notices }
 import ./ruler { Ruler }
@@ -47,4 +48,5 @@ pub view Bundle(review: Review) {
     <hgroup><h3>{say(:by_month)}</h3><p>{say(:by_month_hint)}</p></hgroup>
     <Strips review={review}/>
   </section>
+  <decide.Buttons review={review}/>
 }

@@ -72,8 +72,8 @@ test "the requests are listed by when they take effect, with a move's halves sid
     "Ana Silva becomes responsible for Silva (Ana)",
   ]
   expect tab.texts(css(".timeline li:nth-child(3) .slip p")) == [
-    "#12 Departure, from Silva, dated Oct 1, 2026",
-    "#14 Arrival, from Silva (Ana), dated Oct 5, 2026",
+    "#12 Departure Filed by Silva for Oct 1, 2026",
+    "#14 Arrival Filed by Silva (Ana) for Oct 5, 2026",
   ]
   expect tab.count(css(".timeline small")) == 2 and tab.count(css(".notice")) == 0
 }

@@ -2,11 +2,15 @@
 import icons { Icon }
 import messages
 import router
+import widgets/toasts
 import widgets/tooltips
+import ../desk
 
 table Say | text: Literal? {
   app     | `Household Change Requests`
   queue   | `Queue`
+  undo    | `Undo`
+  redo    | `Redo`
 }
 
 Say is translated
@@ -18,9 +22,29 @@ pub view Layout(children: view()) {
       <nav>
         <a href="/" aria-current={current("")}><Icon name={icons.inbox}/>{say(:queue)}</a>
       </nav>
-      <div class="row"></div>
+      <div class="row">
+        <button
+          class="ghost icon"
+          aria-label={say(:undo)}
+          data-tip={say(:undo)}
+          disabled={not desk.can_undo}
+          on.click={desk.undo()}
+        >
+          <Icon name={icons.undo_2}/>
+        </button>
+        <button
+          class="ghost icon"
+          aria-label={say(:redo)}
+          data-tip={say(:redo)}
+          disabled={not desk.can_redo}
+          on.click={desk.redo()}
+        >
+          <Icon name={icons.redo_2}/>
+        </button>
+      </div>
     </header>
     children()
+    <toasts.ToastList/>
     <tooltips.Tooltips/>
   </div>
 }

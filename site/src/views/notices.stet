@@ -1,5 +1,6 @@
 // Says what stands in a bundle's way.
 import icons { Icon }
+import locale
 import messages
 import time { Date }
 import ../desk
@@ -22,11 +23,18 @@ table Say                                       | text: Literal? {
   lives_elsewhere(household: Text)              | `they would be living in {household} then`
   too_young(age: Int)                           | `they would be under {age}`
   nobody_responsible(household: Text)           | `{household} would have no responsible person. That’s allowed, since it would have no children.`
+  awaited(documents: Text)                      | `On hold until the family brings: {documents}.`
 }
 
 Say is translated
 
 pub view Notices(review: Review) {
+  if review.stage == :held {
+    <div class="alert warning notice">
+      <Icon name={icons.file_clock}/>
+      <p>{say(:awaited(locale.list(review.awaited.map(it => words.document(it)))))}</p>
+    </div>
+  }
   for at, obstacle in review.obstacles key at {
     <div class="alert danger notice">
       <Icon name={icons.octagon_alert}/>

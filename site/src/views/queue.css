@@ -35,3 +35,6 @@ article { container-type: inline-size; overflow-y: auto; display: flex; flex-dir
   article { overflow: visible }
   .back { display: flex }
 }
+
+.empty { margin: auto }
+article > :global(*) { flex: none }

@@ -3,10 +3,12 @@ import icons { Icon }
 import locale
 import messages
 import ../desk
+import ../rules/history { RequestId }
 import ../rules/review { Review }
 import ./badges { StageBadge }
 import ./bundle { Bundle }
 import ./layout { Layout }
+import ./receipt { Receipt }
 import ./words
 
 table Say                              | text: Literal? {
@@ -15,6 +17,8 @@ table Say                              | text: Literal? {
   requests(count: Int)                 | `{count, plural, one {# request} other {# requests}}`
   gain(count: Int)                     | `{count, plural, one {# gains} other {# gain}}`
   lose(count: Int)                     | `{count, plural, one {# loses} other {# lose}}`
+  all_done                             | `The queue is empty`
+  all_done_hint                        | `File a new request, or load some from a file.`
 }
 
 Say is translated
@@ -23,10 +27,11 @@ Say is translated
 // bundle and a phone shows the list.
 pub view QueueScreen(request: Int? = none) at "/" in Layout {
   live chosen = desk.queue.first_where(it => it.requests.any(own => Int(own.id) == request))
-  live shown = @chosen else desk.queue.first()
+  live outcome = if request is some(id) { desk.office.outcome_of(RequestId(id)) } else { none }
+  live shown = if @chosen is none and @outcome is none { desk.queue.first() } else { @chosen }
 
   <title>{say(:queue)}</title>
-  <main class="workbench" class.has-choice={@chosen is not none}>
+  <main class="workbench" class.has-choice={@chosen is not none or @outcome is not none}>
     <section class="queue">
       <hgroup>
         <h1>{say(:queue)}</h1>
@@ -42,6 +47,16 @@ pub view QueueScreen(request: Int? = none) at "/" in Layout {
       <article key={review.id}>
         <a class="back" href="/"><Icon name={icons.arrow_left}/>{say(:queue)}</a>
         <Bundle review={review}/>
+      </article>
+    } else if @outcome is some(decision) {
+      <article><Receipt decision={decision}/></article>
+    } else {
+      <article>
+        <div class="empty">
+          <Icon name={icons.inbox}/>
+          <h2>{say(:all_done)}</h2>
+          <p>{say(:all_done_hint)}</p>
+        </div>
       </article>
     }
   </main>

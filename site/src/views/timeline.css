@@ -9,8 +9,8 @@ small { display: block; padding-top: .3rem; line-height: 1.4 }
 
 .slips { display: grid; grid-template-columns: repeat(auto-fill, minmax(min(19rem, 100%), 1fr)); gap: .5rem }
 .slip { display: flex; gap: .5rem; align-items: start; padding: .45rem .65rem; border: 1px solid var(--border); border-radius: var(--radius); background: var(--card); font-size: .85rem; line-height: 1.45 }
-.slip p { flex: 1; margin: 0; overflow-wrap: anywhere }
-.slip q { display: block; color: var(--muted-foreground); font-style: italic }
+.slip p { display: grid; flex: 1; margin: 0; overflow-wrap: anywhere }
+.slip q { color: var(--muted-foreground); font-style: italic }
 .missing { border: 1px dashed var(--destructive); background: none; color: var(--destructive) }
 
 @container (width < 38rem) {

@@ -8,10 +8,10 @@ import ../rules/request { Request }
 import ../rules/roll { Change }
 import ./words
 
-table Say                                        | text: Literal? {
-  filed(kind: Text, household: Text, date: Date) | `{kind}, from {household}, dated {date, date, medium}`
-  later_date                                     | `The two halves give different dates. Both take effect on the later one.`
-  missing_half(household: Text)                  | `Nothing from {household} yet`
+table Say                            | text: Literal? {
+  filed(household: Text, date: Date) | `Filed by {household} for {date, date, medium}`
+  later_date                         | `The two halves give different dates. Both take effect on the later one.`
+  missing_half(household: Text)      | `Nothing from {household} yet`
 }
 
 Say is translated
@@ -58,8 +58,8 @@ view Slip(request: Request) {
 
   <div class="slip">
     <p>
-      <b>"{words.number(request.id)} "</b>
-      {say(:filed(words.kind(ask.kind()), words.household(ask.filed_by), ask.date))}
+      <b>"{words.number(request.id)} {words.kind(ask.kind())}"</b>
+      <span>{say(:filed(words.household(ask.filed_by), ask.date))}</span>
       if not ask.note.is_empty() { <q>{ask.note}</q> }
     </p>
   </div>

@@ -4,6 +4,7 @@ import messages
 import time { Date, YearMonth }
 import ../desk
 import ../rules/history { Entry, RequestId }
+import ../rules/office { Document, Refusal }
 import ../rules/person { HouseholdId, Person, Reais }
 import ../rules/request { Kind }
 import ../rules/review { Review }
@@ -26,6 +27,19 @@ table Say                                     | text: Literal? {
   exit                                        | `Exit from the registry`
   above_bands                                 | `Above the bands`
   nobody                                      | `No members`
+  identity_paper                              | `Identity document`
+  birth_paper                                 | `Birth certificate`
+  address_paper                               | `Proof of address`
+  income_paper                                | `Proof of income`
+  custody_paper                               | `Custody order`
+  death_paper                                 | `Death certificate`
+  unknown_household                           | `That household isn’t in the registry.`
+  before_opening                              | `The date is before the registry opened.`
+  not_born_yet                                | `The date of birth is after the request’s date.`
+  already_filed                               | `That request is already in the queue, or has been approved.`
+  out_of_date                                 | `These requests have changed since you opened them. Have another look.`
+  on_hold                                     | `The bundle is on hold for documents.`
+  has_obstacles                               | `Something in the bundle has to be mended first.`
 }
 
 Say is translated
@@ -75,5 +89,28 @@ pub fn kind(kind: Kind) -> Text {
     :income => :income
     :responsible => :responsible
     :exit => :exit
+  })
+}
+
+pub fn document(document: Document) -> Text {
+  say(match document {
+    :identity => :identity_paper
+    :birth => :birth_paper
+    :address => :address_paper
+    :income => :income_paper
+    :custody => :custody_paper
+    :death => :death_paper
+  })
+}
+
+pub fn refusal(refusal: Refusal) -> Text {
+  say(match refusal {
+    :unknown_household => :unknown_household
+    :before_opening => :before_opening
+    :not_born_yet => :not_born_yet
+    :already_filed => :already_filed
+    :out_of_date => :out_of_date
+    :on_hold => :on_hold
+    :has_obstacles => :has_obstacles
   })
 }

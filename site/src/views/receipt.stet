@@ -1,0 +1,77 @@
+// What became of requests that have been approved or returned.
+import icons { Icon }
+import messages
+import time { Date }
+import ../desk
+import ../rules/bundles
+import ../rules/draft
+import ../rules/office { Decision }
+import ../rules/standing
+import ./badges { BandBadge }
+import ./timeline { Timeline }
+import ./words
+
+table Say                        | text: Literal? {
+  approved(count: Int)           | `{count, plural, one {# request approved} other {# requests approved}}`
+  returned(count: Int)           | `{count, plural, one {# request returned} other {# requests returned}}`
+  decided(day: Date)             | `Decided on {day, date, long}.`
+  unchanged                      | `No household has changed.`
+  households(day: Date)          | `The households on {day, date, long}`
+  share(size: Int, amount: Text) | `{size, plural, one {# person} other {# people}}, {amount} each`
+  next(count: Int)               | `{count, plural, =0 {Back to the queue} other {Next bundle}}`
+}
+
+Say is translated
+
+pub view Receipt(decision: Decision) {
+  entries = draft.shown(decision.requests)
+  next = desk.queue.min_by(review => Int(review.stage))  // One that's ready, if there is one.
+  count = decision.requests.size
+
+  <div class="receipt">
+    <header>
+      <span class="seal" class.approved={decision.verdict is :approved}>
+        <Icon
+          name={if decision.verdict is :approved { icons.check } else { icons.corner_up_left }}
+        />
+      </span>
+      <hgroup role="status">
+        <h2>
+          {say(if decision.verdict is :approved { :approved(count) } else { :returned(count) })}
+        </h2>
+        <p>{say(:decided(decision.on))}</p>
+      </hgroup>
+      <a
+        class="button primary"
+        href={if next is some(review) { "/?request={Int(review.id)}" } else { "/" }}
+        autofocus
+      >
+        {say(:next(desk.queue.size))}<Icon name={icons.arrow_right}/>
+      </a>
+    </header>
+    if decision.verdict is :returned(reason) {
+      <p class="alert"><span><q>{reason}</q>" {say(:unchanged)}"</span></p>
+    } else {
+      <Households decision={decision} day={entries[entries.size - 1].date}/>
+    }
+    <Timeline entries={entries} requests={decision.requests}/>
+  </div>
+}
+
+view Households(decision: Decision, day: Date) {
+  roll = desk.office.registry.on(day)
+
+  <h3>{say(:households(day))}</h3>
+  <ul>
+    for household in bundles.households_of(decision.requests, desk.office.registry.history) {
+      now = standing.of(roll, household, desk.office.bands)
+      <li class="card">
+        <strong>{words.household(household)}</strong>
+        if now is some(it) {
+          <span>{say(:share(it.size, words.money(it.per_person)))}</span>
+        }
+        <BandBadge rank={now?.rank}/>
+      </li>
+    }
+  </ul>
+}
