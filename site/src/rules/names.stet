@@ -22,3 +22,9 @@ pub fn Names.of(office: Office) -> Names {
 pub fn Names.person(self, id: PersonId) -> Text { @people.get(id) else Text(id) }
 
 pub fn Names.household(self, id: HouseholdId) -> Text { @households.get(id) else Text(id) }
+
+pub fn Names.unused_code(self) -> Text {
+  var number = @people.size + 1
+  while @people.has(PersonId("P{number.zero_pad(2)}")) { number += 1 }
+  "P{number.zero_pad(2)}"
+}

@@ -17,6 +17,10 @@ pub Request is Json
 // What a request is called at the counter.
 pub type Kind = birth | newcomer | move_out | move_in | income | responsible | exit
 
+pub fn Kind.enters(self) -> Bool { self is :birth | :newcomer }
+
+pub fn Kind.is_move(self) -> Bool { self is :move_out | :move_in }
+
 pub fn may_file(household: HouseholdId, change: Change) -> Bool {
   match change {
     :move(_, from, to) => from != to and (household == from or household == to)

@@ -1,5 +1,7 @@
 // A slip is a request as flat fields, which is how both a form and a row of a file hold one.
 import time { Date }
+import ./draft
+import ./office { Office }
 import ./person { HouseholdId, Income, Person, PersonId }
 import ./request { Ask, Kind }
 import ./roll { Change }
@@ -73,4 +75,25 @@ pub fn Slip.of(ask: Ask) -> Slip {
   }
 
   slip
+}
+
+// The household that the slip's person is in beforehand.
+pub fn Slip.source(self) -> Text {
+  if @kind == :move_in { @other_household } else { @household }
+}
+
+// Whom the slip could be about. That includes people whom open requests would bring, such as a baby
+// whose birth is still in the queue. `keeping` is offered whether or not they fit.
+pub fn Slip.candidates(self, home: HouseholdId, office: Office, keeping: Str) -> List<PersonId> {
+  history = office.registry.history
+  day = @date else history.opened
+  expected = history.plus(draft.shown(office.open)).on(day).members(home)
+  var found = if @kind == :responsible {
+    Set.of(expected.filter((_, person) => person.may_be_responsible(day)).keys())
+  } else {
+    Set.of(history.on(day).members(home).keys() + expected.keys())
+  }
+
+  if not keeping.is_empty() { found.add(PersonId(keeping)) }
+  found.keys()
 }

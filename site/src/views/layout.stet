@@ -5,6 +5,7 @@ import router
 import widgets/toasts
 import widgets/tooltips
 import ../desk
+import ./filing { Filing }
 
 table Say | text: Literal? {
   app     | `Household Change Requests`
@@ -44,6 +45,7 @@ pub view Layout(children: view()) {
       </div>
     </header>
     children()
+    <Filing/>
     <toasts.ToastList/>
     <tooltips.Tooltips/>
   </div>

@@ -38,3 +38,4 @@ article { container-type: inline-size; overflow-y: auto; display: flex; flex-dir
 
 .empty { margin: auto }
 article > :global(*) { flex: none }
+.queue > header { display: flex; gap: .5rem; align-items: center; justify-content: space-between }

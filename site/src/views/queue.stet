@@ -5,8 +5,10 @@ import messages
 import ../desk
 import ../rules/history { RequestId }
 import ../rules/review { Review }
+import ../rules/slip { Slip }
 import ./badges { StageBadge }
 import ./bundle { Bundle }
+import ./filing
 import ./layout { Layout }
 import ./receipt { Receipt }
 import ./words
@@ -19,6 +21,7 @@ table Say                              | text: Literal? {
   lose(count: Int)                     | `{count, plural, one {# loses} other {# lose}}`
   all_done                             | `The queue is empty`
   all_done_hint                        | `File a new request, or load some from a file.`
+  new_request                          | `New request`
 }
 
 Say is translated
@@ -33,10 +36,15 @@ pub view QueueScreen(request: Int? = none) at "/" in Layout {
   <title>{say(:queue)}</title>
   <main class="workbench" class.has-choice={@chosen is not none or @outcome is not none}>
     <section class="queue">
-      <hgroup>
-        <h1>{say(:queue)}</h1>
-        <p>{say(:summary(desk.office.open.size, desk.queue.size))}</p>
-      </hgroup>
+      <header>
+        <hgroup>
+          <h1>{say(:queue)}</h1>
+          <p>{say(:summary(desk.office.open.size, desk.queue.size))}</p>
+        </hgroup>
+        <button on.click={filing.start(Slip { kind: :move_out, date: desk.today() })}>
+          <Icon name={icons.plus}/>{say(:new_request)}
+        </button>
+      </header>
       <ul>
         for review in desk.queue {
           <li><Card review={review} is_open={review.id == @shown?.id}/></li>

@@ -25,7 +25,7 @@ Say is translated
 
 pub view Receipt(decision: Decision) {
   entries = draft.shown(decision.requests)
-  next = desk.queue.min_by(review => Int(review.stage))  // One that's ready, if there is one.
+  next = desk.queue.filter(review => review.stage == :ready).map(review => Int(review.id)).first()
   count = decision.requests.size
 
   <div class="receipt">
@@ -43,7 +43,7 @@ pub view Receipt(decision: Decision) {
       </hgroup>
       <a
         class="button primary"
-        href={if next is some(review) { "/?request={Int(review.id)}" } else { "/" }}
+        href={if next is some(id) { "/?request={id}" } else { "/" }}
         autofocus
       >
         {say(:next(desk.queue.size))}<Icon name={icons.arrow_right}/>

@@ -1,0 +1,73 @@
+import test_tabs { BrowserTab, css, open_tab }
+
+with test_tabs
+
+fn pick(tab: BrowserTab, field: Str, typed: Str) {
+  tab.type(field, typed)
+  tab.press("enter")
+}
+
+fn begin(tab: BrowserTab, kind: Str, household: Str) {
+  tab.click("New request")
+  tab.type("What happened", kind)
+  tab.type("Date", "2026-12-10")
+  pick(tab, "Filed by", household)
+}
+
+test "a birth is filed, and shows its effect at once" {
+  tab = open_tab("/")
+  begin(tab, "Birth", "araujo")
+  tab.type("Name", "Lia Araújo")
+  tab.click("File request")
+  expect tab.is_visible("20 requests in 8 bundles")
+  expect tab.texts(css(".figures")) == ["R$810.50 → R$540.34"]
+}
+
+test "a request for a household in the queue joins its bundle" {
+  tab = open_tab("/")
+  begin(tab, "Change of income", "H17")
+  expect tab.texts(css("dialog label:nth-of-type(4) option"))
+    == ["Choose…", "Ana Silva", "Helena Silva"]
+  tab.type("Person", "Ana Silva")
+  tab.type("Monthly income (R$)", "436.02")
+  tab.click("File request")
+  expect tab.is_visible("20 requests in 7 bundles")
+  expect tab.texts(css(".figures")) == ["R$245.00 → R$200.00", "No members → R$218.01"]
+}
+
+test "someone can move to a household that's new" {
+  tab = open_tab("/")
+  begin(tab, "Departure", "Cardoso")
+  pick(tab, "Going to", "Cardoso (Elaine)")
+  tab.type("Person", "Elaine Cardoso")
+  tab.click("File request")
+  expect tab.texts(css("article h2")) == ["Cardoso and Cardoso (Elaine)"]
+}
+
+test "a half-filled form says what it needs, and keeps what was typed" {
+  tab = open_tab("/")
+  begin(tab, "Departure", "Cardoso")
+  tab.type("Person", "Elaine Cardoso")
+  tab.click("File request")
+  expect tab.texts(css("dialog .alert")) == ["“Going to” still needs an answer."]
+  pick(tab, "Going to", "H13")
+  tab.click("File request")
+  expect tab.texts(css("dialog .alert")) == ["A move needs two different households."]
+
+  pick(tab, "Going to", "Somewhere new")
+  tab.type("Date", "2025-12-31")
+  tab.click("File request")
+  expect tab.texts(css("dialog .alert")) == ["The date is before the registry opened."]
+  tab.click("Cancel")
+  expect tab.is_visible("19 requests in 7 bundles") and tab.is_disabled("Undo")
+  expect tab.stored(:local, "office") is none
+}
+
+test "a person who was picked from another household isn't filed" {
+  tab = open_tab("/")
+  begin(tab, "Exit from the registry", "Cardoso")
+  tab.type("Person", "Elaine Cardoso")
+  pick(tab, "Filed by", "Gomes")
+  tab.click("File request")
+  expect tab.texts(css("dialog .alert")) == ["“Person” still needs an answer."]
+}
