@@ -1,9 +1,13 @@
 // One bundle, laid out for a decision.
+import icons { Icon }
 import messages
 import time { Date }
+import widgets/menus
+import ../rules/request { Request }
 import ../rules/review { Review }
 import ./badges { StageBadge }
 import ./decide
+import ./filing
 import ./flow { Flow }
 import ./notices { Notices }
 import ./ruler { Ruler }
@@ -19,6 +23,9 @@ table Say             | text: Literal? {
   requests            | `What was requested`
   by_month            | `Month by month`
   by_month_hint       | `Income per person at the end of each month. Green months are eligible.`
+  more(number: Text)  | `More for request {number}`
+  correct             | `Correct…`
+  send_back           | `Return only this request…`
 }
 
 Say is translated
@@ -42,11 +49,32 @@ pub view Bundle(review: Review) {
   </section>
   <section>
     <h3>{say(:requests)}</h3>
-    <Timeline entries={review.entries} requests={review.requests}/>
+    <Timeline entries={review.entries} requests={review.requests} is_open={true}>
+      view buttons(request) {
+        <RequestMenu request={request} bundle={review.requests}/>
+      }
+    </Timeline>
   </section>
   <section>
     <hgroup><h3>{say(:by_month)}</h3><p>{say(:by_month_hint)}</p></hgroup>
     <Strips review={review}/>
   </section>
   <decide.Buttons review={review}/>
+}
+
+view RequestMenu(request: Request, bundle: [Request]) {
+  var returning: Request? = none
+
+  <menus.Menu class="ghost icon small" aria-label={say(:more(words.number(request.id)))}>
+    view label() { <Icon name={icons.ellipsis}/> }
+    <menus.MenuItem on.click={filing.correct(request)}>{say(:correct)}</menus.MenuItem>
+    <menus.MenuItem on.click={@returning = request}>{say(:send_back)}</menus.MenuItem>
+  </menus.Menu>
+  if @returning is some(chosen) {
+    <decide.ReturnDialog
+      requests={[chosen]}
+      stay_on={bundle.first_where(other => other.id != chosen.id) else chosen}
+      on.close={@returning = none}
+    />
+  }
 }

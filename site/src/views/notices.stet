@@ -1,13 +1,16 @@
-// Says what stands in a bundle's way.
+// Says what stands in a bundle's way, and offers the request that would mend it.
 import icons { Icon }
 import locale
 import messages
 import time { Date }
 import ../desk
 import ../rules/obstacles { Obstacle }
-import ../rules/person { responsible_age }
+import ../rules/person { HouseholdId, responsible_age }
+import ../rules/request { Ask, Request }
 import ../rules/review { Review }
 import ../rules/roll { Misfit }
+import ../rules/slip { Slip }
+import ./filing
 import ./words
 
 table Say                                       | text: Literal? {
@@ -24,6 +27,8 @@ table Say                                       | text: Literal? {
   too_young(age: Int)                           | `they would be under {age}`
   nobody_responsible(household: Text)           | `{household} would have no responsible person. That’s allowed, since it would have no children.`
   awaited(documents: Text)                      | `On hold until the family brings: {documents}.`
+  file_half                                     | `File the other half`
+  name_someone                                  | `Name a responsible person`
 }
 
 Say is translated
@@ -39,6 +44,13 @@ pub view Notices(review: Review) {
     <div class="alert danger notice">
       <Icon name={icons.octagon_alert}/>
       <p>{explain(obstacle, review)}</p>
+      match obstacle {
+        :lone_half(request) => <button on.click={filing.start(Slip.of(other_half(request)))}>
+          {say(:file_half)}
+        </button>
+        :fault(:unattended(household, since)) => <NameSomeone household={household} day={since}/>
+        else => {}
+      }
     </div>
   }
   if review.obstacles.is_empty() {
@@ -46,15 +58,28 @@ pub view Notices(review: Review) {
       <div class="alert notice">
         <Icon name={icons.info}/>
         <p>{say(:nobody_responsible(words.household(household)))}</p>
+        <NameSomeone household={household} day={review.day}/>
       </div>
     }
   }
 }
 
+view NameSomeone(household: HouseholdId, day: Date) {
+  <button
+    on.click={filing.start(Slip { kind: :responsible, date: day, household: Text(household) })}
+  >
+    {say(:name_someone)}
+  </button>
+}
+
+fn other_half(request: Request) -> Ask {
+  request.ask.other_half() else panic("it's half of a move")
+}
+
 fn explain(obstacle: Obstacle, review: Review) -> Text {
   say(match obstacle {
     :lone_half(request) => :lone_half(
-      words.household((request.ask.other_half() else panic("it's half of a move")).filed_by),
+      words.household(other_half(request).filed_by),
       desk.names.person(request.ask.change.subject()),
     )
     :conflict(first, second) => :conflict(words.number(first.id), words.number(second.id))

@@ -6,8 +6,10 @@ import ../desk
 import ../rules/bundles
 import ../rules/draft
 import ../rules/office { Decision }
+import ../rules/slip { Slip }
 import ../rules/standing
 import ./badges { BandBadge }
+import ./filing
 import ./timeline { Timeline }
 import ./words
 
@@ -19,6 +21,7 @@ table Say                        | text: Literal? {
   households(day: Date)          | `The households on {day, date, long}`
   share(size: Int, amount: Text) | `{size, plural, one {# person} other {# people}}, {amount} each`
   next(count: Int)               | `{count, plural, =0 {Back to the queue} other {Next bundle}}`
+  file_again                     | `File again`
 }
 
 Say is translated
@@ -54,7 +57,15 @@ pub view Receipt(decision: Decision) {
     } else {
       <Households decision={decision} day={entries[entries.size - 1].date}/>
     }
-    <Timeline entries={entries} requests={decision.requests}/>
+    <Timeline entries={entries} requests={decision.requests} is_open={false}>
+      view buttons(request) {
+        if decision.verdict is :returned(_) {
+          <button class="small" on.click={filing.start(Slip.of(request.ask))}>
+            {say(:file_again)}
+          </button>
+        }
+      }
+    </Timeline>
   </div>
 }
 

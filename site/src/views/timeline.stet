@@ -26,23 +26,29 @@ fn icon(change: Change) -> Drawing {
   }
 }
 
-pub view Timeline(entries: [Entry], requests: [Request]) {
+// `buttons` draws what can be done with one request. Only an open bundle waits for a missing half.
+pub view Timeline(entries: [Entry], requests: [Request], is_open: Bool, buttons: view(Request)) {
   <ol class="timeline">
     for entry in entries key entry.requests[0] {
-      <Step entry={entry} requests={requests.filter(request => entry.requests.has(request.id))}/>
+      <Step
+        entry={entry}
+        requests={requests.filter(request => entry.requests.has(request.id))}
+        is_open={is_open}
+        buttons={buttons}
+      />
     }
   </ol>
 }
 
-view Step(entry: Entry, requests: [Request]) {
+view Step(entry: Entry, requests: [Request], is_open: Bool, buttons: view(Request)) {
   <li>
     <time>{locale.date(entry.date)}</time>
     <span class="dot"><Icon name={icon(entry.change)}/></span>
     <div>
       <strong>{words.entry(entry)}</strong>
       <div class="slips">
-        for request in requests { <Slip request={request}/> }
-        if requests is [half] and half.ask.other_half() is some(missing) {
+        for request in requests { <Slip request={request}>buttons(request)</Slip> }
+        if is_open and requests is [half] and half.ask.other_half() is some(missing) {
           <div class="slip missing">{say(:missing_half(words.household(missing.filed_by)))}</div>
         }
       </div>
@@ -53,7 +59,7 @@ view Step(entry: Entry, requests: [Request]) {
   </li>
 }
 
-view Slip(request: Request) {
+view Slip(request: Request, children: view()) {
   ask = request.ask
 
   <div class="slip">
@@ -62,5 +68,6 @@ view Slip(request: Request) {
       <span>{say(:filed(words.household(ask.filed_by), ask.date))}</span>
       if not ask.note.is_empty() { <q>{ask.note}</q> }
     </p>
+    children()
   </div>
 }

@@ -1,0 +1,71 @@
+import test_tabs { css, open_tab }
+
+with test_tabs
+
+test "children who'd be left with nobody are unblocked by naming their grandmother" {
+  tab = open_tab("/?request=16")
+  tab.click("Name a responsible person")
+
+  // Rita will have gone by then, and the children are too young.
+  expect tab.texts(css("dialog label:nth-of-type(4) option")) == ["Choose…", "Aparecida Oliveira"]
+  tab.type("Person", "Aparecida Oliveira")
+  tab.click("File request")
+  tab.click("Approve all 3")
+  expect tab.texts(css(".receipt li.card")) == [
+    "Oliveira 3 people, R$100.00 each Extreme poverty",
+    "Souza 2 people, R$1,500.00 each Above the bands",
+  ]
+}
+
+test "half a move is unblocked by filing the other half" {
+  tab = open_tab("/?request=18")
+  expect tab.is_visible("Nothing from Pereira yet")
+  tab.click("File the other half")
+  tab.click("File request")
+  expect not tab.is_visible("Nothing from Pereira yet") and not tab.is_disabled("Approve all 2")
+}
+
+test "a conflict is unblocked by returning one side, which can't then be filed twice" {
+  tab = open_tab("/?request=27")
+  tab.click("More for request #27")
+  tab.click("Return only this request…")
+  tab.type("What should the family be told?", "The visit found otherwise.")
+  tab.click("Return to the family")
+  expect tab.texts(css(".figures")) == ["R$206.67 → R$323.34"] and not tab.is_disabled("Approve")
+
+  for _ in 0..2 {
+    tab.visit("/?request=27")
+    tab.click("File again")
+    tab.click("File request")
+  }
+
+  expect tab.texts(css("dialog .alert"))
+    == ["That request is already in the queue, or has been approved."]
+}
+
+test "correcting a date so that the baby moves before she's born blocks the bundle" {
+  tab = open_tab("/")
+  tab.click("More for request #10")
+  tab.click("Correct…")
+  expect tab.value("Name") == "Helena Silva"
+  tab.type("Date", "2026-10-06")
+  tab.click("Save correction")
+  expect tab.texts(css(".notice p")) == [
+    "“Helena Silva moves from Silva to Silva (Ana)” can’t happen on October 5, 2026, because they wouldn’t be in the registry then.",
+  ]
+  expect tab.is_disabled("Approve all 6")
+}
+
+test "a backdated exit can't undo a move that has been approved" {
+  tab = open_tab("/")
+  tab.click("New request")
+  tab.type("What happened", "Exit from the registry")
+  tab.type("Date", "2026-03-01")
+  tab.type("Filed by", "Gomes")
+  tab.press("enter")
+  tab.type("Person", "Ravi Gomes")
+  tab.click("File request")
+  expect tab.texts(css(".notice p")) == [
+    "“Ravi Gomes moves from Gomes to Teixeira” is already approved for April 20, 2026. This bundle would make that impossible, because they wouldn’t be in the registry then.",
+  ]
+}
