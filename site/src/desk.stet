@@ -3,6 +3,7 @@ import locale
 import storage
 import time { Date }
 import extra/undo { History }
+import ./files/save { Style }
 import ./rules/names { Names }
 import ./rules/office { Office }
 import ./rules/review
@@ -42,4 +43,12 @@ pub fn redo() {
   @saved.read_again()
   var current = copy @saved.value
   if @steps.redo(edit current) { @saved.set(current) }
+}
+
+pub fn file_style() -> Style {
+  if locale.language().starts_with("pt") { :brazilian } else { :english }
+}
+
+pub fn download(name: Str, csv: Str) {
+  Files.download(Files.from_bytes(name, "text/csv", csv.bytes))
 }

@@ -77,3 +77,18 @@ fn apply_all(edit roll: Roll, entries: [Entry]) -> Map<HouseholdId, List<Entry>>
 
   causes
 }
+
+// The approved changes that bear on one household, oldest first.
+pub fn entries_for(registry: Registry, household: HouseholdId) -> List<Entry> {
+  var found = List<Entry>(), roll = copy registry.history.start
+  for entry in registry.history.entries {
+    if entry.change.households().has(household)
+        or roll.lives_in(entry.change.subject(), household) {
+      found.push(entry)
+    }
+
+    roll.apply(entry.change, entry.date)
+  }
+
+  found
+}

@@ -7,11 +7,12 @@ import widgets/tooltips
 import ../desk
 import ./filing { Filing }
 
-table Say | text: Literal? {
-  app     | `Household Change Requests`
-  queue   | `Queue`
-  undo    | `Undo`
-  redo    | `Redo`
+table Say    | text: Literal? {
+  app        | `Household Change Requests`
+  queue      | `Queue`
+  undo       | `Undo`
+  redo       | `Redo`
+  households | `Households`
 }
 
 Say is translated
@@ -22,6 +23,9 @@ pub view Layout(children: view()) {
       <a class="brand" href="/"><Icon name={icons.house}/><span>{say(:app)}</span></a>
       <nav>
         <a href="/" aria-current={current("")}><Icon name={icons.inbox}/>{say(:queue)}</a>
+        <a href="/households" aria-current={current("households")}>
+          <Icon name={icons.users}/>{say(:households)}
+        </a>
       </nav>
       <div class="row">
         <button

@@ -77,7 +77,9 @@ view Households(decision: Decision, day: Date) {
     for household in bundles.households_of(decision.requests, desk.office.registry.history) {
       now = standing.of(roll, household, desk.office.bands)
       <li class="card">
-        <strong>{words.household(household)}</strong>
+        <a href="/households?household={Text(household)}">
+          <strong>{words.household(household)}</strong>
+        </a>
         if now is some(it) {
           <span>{say(:share(it.size, words.money(it.per_person)))}</span>
         }

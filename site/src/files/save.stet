@@ -1,0 +1,47 @@
+// Writes files for a spreadsheet.
+import csv
+import time { Date }
+import ../rules/office { Office }
+import ../rules/person { Reais }
+import ../rules/seating
+import ./sheet { Column }
+
+// Excel in Brazil expects semicolons between cells, and a comma before the centavos.
+pub type Style = english | brazilian
+
+pub fn Style.amount(self, amount: Reais) -> Text {
+  if self == :brazilian { amount.text().replace(".", ",") } else { amount.text() }
+}
+
+// The mark at the start tells Excel that the accents are in UTF-8.
+pub fn Style.write(self, rows: [List<Text>]) -> Text {
+  var writer = csv.Writer.for_people(if self == :brazilian { ';' } else { ',' })
+  for row in rows { writer.write_row(row) }
+
+  "\u{feff}{writer.take_text()}"
+}
+
+// The households on one day, in the form that families are loaded from.
+pub fn families(office: Office, day: Date, style: Style) -> Text {
+  columns = [Column.household, :household_name, :person, :name, :born, :income, :responsible]
+  var rows: List<List<Text>> = [
+    columns.map(it => Text(if style == :brazilian { it.portuguese } else { it.name })),
+  ]
+
+  roll = office.registry.on(day)
+  for household, name in office.households {
+    for seat in seating.seats(roll, household) {
+      rows.push([
+        Text(household),
+        name,
+        Text(seat.id),
+        seat.person.name,
+        "{seat.person.born}",
+        style.amount(seat.person.income),
+        if seat.is_responsible { "x" } else { "" },
+      ])
+    }
+  }
+
+  style.write(rows)
+}
