@@ -2,6 +2,7 @@
 import messages
 import ./views/households
 import ./views/layout { Layout }
+import ./views/months
 import ./views/queue
 
 table Say   | text: Literal? {

@@ -13,6 +13,7 @@ table Say    | text: Literal? {
   undo       | `Undo`
   redo       | `Redo`
   households | `Households`
+  months     | `Months`
 }
 
 Say is translated
@@ -25,6 +26,9 @@ pub view Layout(children: view()) {
         <a href="/" aria-current={current("")}><Icon name={icons.inbox}/>{say(:queue)}</a>
         <a href="/households" aria-current={current("households")}>
           <Icon name={icons.users}/>{say(:households)}
+        </a>
+        <a href="/months" aria-current={current("months")}>
+          <Icon name={icons.calendar_range}/>{say(:months)}
         </a>
       </nav>
       <div class="row">

@@ -1,0 +1,63 @@
+// A column for each month, with the households stacked by band and the poorest at the bottom.
+import locale
+import messages
+import ../desk
+import ../rules/account { Month, Turn }
+import ./badges { BandBadge }
+import ./tones
+import ./words
+
+table Say                         | text: Literal? {
+  eligible                        | `eligible`
+  in_band(band: Text, count: Int) | `{band}: {count, plural, one {# household} other {# households}}`
+}
+
+Say is translated
+
+pub view Chart(months: [Month], turns: [Turn]) {
+  tallest = max(months.map(month => month.standings.size).max() else 0, 1)
+  top_rank = desk.office.bands.list.size
+
+  <figure>
+    <ol class="chart">
+      for month in months {
+        gains = turns.count(turn => turn.month == month.month and turn.shift() == :gains)
+        losses = turns.count(turn => turn.month == month.month and turn.shift() == :loses)
+        <li>
+          <div class="stack-of-bands">
+            for rank in 0..=top_rank {
+              <Slice rank={rank} count={month.in_band(rank)} tallest={tallest}/>
+            }
+          </div>
+          <span>{locale.month_name(month.month.month, short: true)}</span>
+          <b>{month.eligible()}</b>
+          <small class="unit">{say(:eligible)}</small>
+          <small class="net">
+            if gains > 0 { <span class="success">"+{gains}"</span> }
+            if losses > 0 { <span class="danger">"−{losses}"</span> }
+          </small>
+        </li>
+      }
+    </ol>
+    <figcaption>
+      for rank in 0..=top_rank { <BandBadge rank={rank}/> }
+    </figcaption>
+  </figure>
+}
+
+view Slice(rank: Size, count: Int, tallest: Int) {
+  if count == 0 { return }
+
+  percent = 100.0 * F64(count) / F64(tallest)
+  label = say(:in_band(words.band_at(rank), count))
+
+  <div
+    class="slice {tones.class(rank)}"
+    role="img"
+    aria-label={label}
+    data-tip={label}
+    style.height="{percent.round_to(2)}%"
+  >
+    if percent >= 8.0 { {count} }
+  </div>
+}

@@ -1,0 +1,52 @@
+import test_tabs { css, open_tab }
+
+with test_tabs
+
+test "the account has the sample's approved changes, newest first, and none that are pending" {
+  tab = open_tab("/months")
+  expect tab.texts(css(".chapter h2"))
+    == ["Jul 2026", "Jun 2026", "May 2026", "Apr 2026", "Mar 2026", "Feb 2026"]
+  expect tab.texts(css(".turn .who")) == [
+    "Teixeira Changes band",
+    "Cardoso Changes band",
+    "Araújo Loses eligibility",
+    "Gomes Changes band",
+    "Ribeiro Becomes eligible",
+    "Cardoso Becomes eligible",
+  ]
+  expect tab.texts(css(".turn .number"))[2] == "R$200.00 → R$810.50"
+  expect tab.texts(css(".chart b")).join(" ") == "7 8 9 9 8 8 8 8 8 8 8 8"
+
+  // In December, Barbosa is in extreme poverty, and Souza and Gomes are above the bands.
+  expect tab.attribute(css(".chart li:last-child .slice:first-child"), "aria-label")
+    == "Extreme poverty: 1 household"
+  expect tab.texts(css(".chart li:last-child .slice")) == ["", "7", "6", "2"]
+}
+
+test "an approval appears in the months when its changes happened" {
+  tab = open_tab("/")
+  tab.click("Approve all 6")
+  tab.click("Months")
+  expect tab.texts(css(".chart b")).join(" ") == "7 8 9 9 8 8 8 9 9 10 10 10"
+  expect tab.texts(css(".chart .net")).join("|") == "|+1|+1||−1|||+1||+1||"
+  expect tab.texts(css(".turn small"))[1] == "Helena Silva is born into Silva."
+
+  tab.click("Every household")
+  expect tab.texts(css("tbody tr", showing: "Silva (Ana)"))
+    == ["Silva (Ana) — — — — — — — — — 190.00 190.00 190.00"]
+
+  tab.click("Download")
+  expect tab.downloads()[0]
+    .text()
+    .contains(
+      "2026-08,H01,Silva,Becomes eligible,Low income,Poverty,245.00,196.00,Helena Silva is born into Silva."
+    )
+}
+
+test "a later year carries on from the one before, and there's none before the first" {
+  tab = open_tab("/months?year=1999")
+  expect tab.texts(css(".year")) == ["2026"] and tab.is_disabled("Previous year")
+  tab.click("Next year")
+  expect tab.is_visible("No household changed band in this year.")
+  expect tab.texts(css(".chart b")).join(" ") == "8 8 8 8 8 8 8 8 8 8 8 8"
+}
