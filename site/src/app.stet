@@ -4,6 +4,7 @@ import ./views/households
 import ./views/layout { Layout }
 import ./views/months
 import ./views/queue
+import ./views/setup
 
 table Say   | text: Literal? {
   not_found | `There’s nothing at this address.`

@@ -14,6 +14,7 @@ table Say    | text: Literal? {
   redo       | `Redo`
   households | `Households`
   months     | `Months`
+  setup      | `Setup`
 }
 
 Say is translated
@@ -29,6 +30,9 @@ pub view Layout(children: view()) {
         </a>
         <a href="/months" aria-current={current("months")}>
           <Icon name={icons.calendar_range}/>{say(:months)}
+        </a>
+        <a href="/setup" aria-current={current("setup")}>
+          <Icon name={icons.sliders_horizontal}/>{say(:setup)}
         </a>
       </nav>
       <div class="row">

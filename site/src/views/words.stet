@@ -3,6 +3,7 @@ import locale
 import messages
 import time { Date, YearMonth }
 import ../desk
+import ../rules/bands { BadBands }
 import ../rules/history { Entry, RequestId }
 import ../rules/office { Document, Refusal }
 import ../rules/person { HouseholdId, Person, Reais }
@@ -40,6 +41,10 @@ table Say                                     | text: Literal? {
   out_of_date                                 | `These requests have changed since you opened them. Have another look.`
   on_hold                                     | `The bundle is on hold for documents.`
   has_obstacles                               | `Something in the bundle has to be mended first.`
+  no_bands                                    | `There has to be at least one band.`
+  unnamed                                     | `Every band needs a name.`
+  same_limit                                  | `Two bands have the same limit.`
+  gap_in_eligibility                          | `If a band is eligible, every poorer band has to be too.`
 }
 
 Say is translated
@@ -112,5 +117,14 @@ pub fn refusal(refusal: Refusal) -> Text {
     :out_of_date => :out_of_date
     :on_hold => :on_hold
     :has_obstacles => :has_obstacles
+  })
+}
+
+pub fn bad_bands(bad: BadBands) -> Text {
+  say(match bad {
+    :no_bands => :no_bands
+    :unnamed => :unnamed
+    :same_limit => :same_limit
+    :gap_in_eligibility => :gap_in_eligibility
   })
 }
