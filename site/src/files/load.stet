@@ -2,6 +2,7 @@
 import time { Date }
 import ../rules/bands { Band, Bands }
 import ../rules/office { Office }
+import ../rules/person { HouseholdId }
 import ./families
 import ./requests
 import ./sheet { Problem, Rejected, Sheet }
@@ -21,7 +22,8 @@ pub data Report {
 }
 
 // `office` is what the office would become, and is none if any file has a problem.
-pub data Outcome { reports: List<Report>, office: Office? }
+// `new_households` are known only from the requests, so they may be slips of the pen.
+pub data Outcome { reports: List<Report>, office: Office?, new_households: List<Text> }
 
 pub fn content_of(upload: Upload) -> Content? {
   columns = (sheet.read(upload.text) catch _ { return none }).columns
@@ -43,7 +45,13 @@ pub fn all(uploads: [Upload], current: Office, opened: Date) -> Outcome {
   }
 
   is_clean = reports.all(report => report.problems.is_empty())
-  Outcome { reports, office: if is_clean { office } else { none } }
+  new_households = founded(office, current).map(id => office.households[id])
+  Outcome { reports, office: if is_clean { office } else { none }, new_households }
+}
+
+fn founded(office: Office, current: Office) -> List<HouseholdId> {
+  lived_in = Set.of(office.registry.history.start.people.map((_, person) => person.home))
+  office.households.keys().filter(id => not lived_in.has(id) and not current.households.has(id))
 }
 
 fn load(upload: Upload, edit report: Report, edit office: Office, opened: Date, earlier: [Report]) {

@@ -13,6 +13,10 @@ pub fn Style.amount(self, amount: Reais) -> Text {
   if self == :brazilian { amount.text().replace(".", ",") } else { amount.text() }
 }
 
+pub fn Style.heading(self, column: Column) -> Text {
+  if self == :brazilian { column.portuguese } else { column.name }
+}
+
 // The mark at the start tells Excel that the accents are in UTF-8.
 pub fn Style.write(self, rows: [List<Text>]) -> Text {
   var writer = csv.Writer.for_people(if self == :brazilian { ';' } else { ',' })
@@ -24,9 +28,7 @@ pub fn Style.write(self, rows: [List<Text>]) -> Text {
 // The households on one day, in the form that families are loaded from.
 pub fn families(office: Office, day: Date, style: Style) -> Text {
   columns = [Column.household, :household_name, :person, :name, :born, :income, :responsible]
-  var rows: List<List<Text>> = [
-    columns.map(it => Text(if style == :brazilian { it.portuguese } else { it.name })),
-  ]
+  var rows: List<List<Text>> = [columns.map(column => style.heading(column))]
 
   roll = office.registry.on(day)
   for household, name in office.households {

@@ -30,7 +30,6 @@ table Say                     | text: Literal? {
   save                        | `Save correction`
   cancel                      | `Cancel`
   blank(field: Text)          | `“{field}” still needs an answer.`
-  same_household              | `A move needs two different households.`
 }
 
 Say is translated
@@ -177,7 +176,7 @@ fn other_label(kind: Kind) -> Text {
 }
 
 fn explain(bad: BadSlip, kind: Kind) -> Text {
-  :blank(field) = bad else return say(:same_household)
+  :blank(field) = bad else return words.same_household()
   say(:blank(match field {
     :date => say(:date)
     :household => say(:household)

@@ -1,27 +1,71 @@
 // Where staff bring in their own bands, families and requests.
+import icons { Icon }
 import json
 import messages
+import router
+import widgets/dialog
 import ../desk
+import ../files/load { Content }
+import ../sample/sample
 import ./band_form { BandForm }
 import ./layout { Layout }
+import ./loader { Loader }
 
-table Say    | text: Literal? {
-  title      | `Setup`
-  summary    | `Everything stays in this browser. Use made-up families, and not real ones.`
-  bands      | `Income bands`
-  bands_hint | `A band includes its own limit. The bands apply to every month, past ones too.`
+table Say          | text: Literal? {
+  title            | `Setup`
+  summary          | `Everything stays in this browser. Use made-up families, and not real ones.`
+  bands            | `Income bands`
+  bands_hint       | `A band includes its own limit. The bands apply to every month, past ones too.`
+  files            | `Load your own files`
+  files_hint       | `They’re checked before anything changes. Headings may be in English or Portuguese, with commas or semicolons.`
+  examples         | `Example files`
+  examples_hint    | `The sample town’s files show the columns, and how each kind of request is written.`
+  restore          | `Restore the sample`
+  restore_question | `Restore the sample town?`
+  restore_detail   | `It replaces the households, the bands, the queue and the decisions.`
 }
 
 Say is translated
+
+action restore() {
+  skip if running
+
+  (question, detail) = (say(:restore_question), say(:restore_detail))
+  if not await dialog.confirm(question, detail, accept: say(:restore), is_destructive: true) {
+    return
+  }
+
+  desk.change(office => office = sample.office())
+  router.push("/")
+}
 
 pub view Setup() at "/setup" in Layout {
   <title>{say(:title)}</title>
   <main class="flow setup">
     <header><hgroup><h1>{say(:title)}</h1><p>{say(:summary)}</p></hgroup></header>
     <section>
+      <hgroup><h2>{say(:files)}</h2><p>{say(:files_hint)}</p></hgroup>
+      <Loader/>
+    </section>
+    <section>
+      <hgroup><h2>{say(:examples)}</h2><p>{say(:examples_hint)}</p></hgroup>
+      <div class="row">
+        for content in Content.all {
+          file = sample.file(content)
+          <button on.click={desk.download(file.name, "\u{feff}{file.text}")}>
+            <Icon name={icons.download}/>{file.name}
+          </button>
+        }
+        <button class="ghost" on.click={restore()}>
+          <Icon name={icons.rotate_ccw}/>{say(:restore)}
+        </button>
+      </div>
+    </section>
+    <section>
       <hgroup><h2>{say(:bands)}</h2><p>{say(:bands_hint)}</p></hgroup>
       // The form starts over when the bands are changed from elsewhere, as by Undo.
       <BandForm key={json.encode(desk.office.bands)} saved={desk.office.bands}/>
     </section>
+    <dialog.ConfirmDialog/>
   </main>
 }

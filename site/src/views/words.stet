@@ -45,6 +45,7 @@ table Say                                     | text: Literal? {
   unnamed                                     | `Every band needs a name.`
   same_limit                                  | `Two bands have the same limit.`
   gap_in_eligibility                          | `If a band is eligible, every poorer band has to be too.`
+  same_household                              | `A move needs two different households.`
 }
 
 Say is translated
@@ -128,3 +129,5 @@ pub fn bad_bands(bad: BadBands) -> Text {
     :gap_in_eligibility => :gap_in_eligibility
   })
 }
+
+pub fn same_household() -> Text { say(:same_household) }

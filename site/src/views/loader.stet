@@ -1,0 +1,135 @@
+// Takes files that are chosen or dropped, shows what's in them, and loads them when asked to.
+import icons { Icon }
+import locale
+import messages
+import router
+import time { Date }
+import uploads
+import widgets/toasts
+import ../desk
+import ../files/cells
+import ../files/load { Report, Upload }
+import ./mistakes
+
+const most_problems = 8
+const most_bytes = 5_000_000  // A browser won't save more than about this much for one site.
+
+table Say                        | text: Literal? {
+  drop                           | `Drop CSV files of families, requests or bands here.`
+  choose                         | `Choose files`
+  unreadable(name: Text)         | `{name} couldn’t be read, or is over 5 MB.`
+  families(count: Int)           | `{count, plural, one {# person} other {# people}}, to replace the registry, the queue and the decisions`
+  bands(count: Int)              | `{count, plural, one {# band} other {# bands}}, to replace the current ones`
+  requests(count: Int)           | `{count, plural, one {# request} other {# requests}}, to add to the queue`
+  repeats(count: Int)            | `{count, plural, one {# was filed before, and is skipped} other {# were filed before, and are skipped}}`
+  remove(name: Text)             | `Remove {name}`
+  line(line: Int, mistake: Text) | `Line {line}: {mistake}`
+  more(count: Int)               | `And {count} more.`
+  as_of                          | `The families are as they were on`
+  new_households(names: Text)    | `The requests name new households: {names}.`
+  load                           | `Load`
+  loaded                         | `The files are loaded.`
+}
+
+Say is translated
+
+pub view Loader() {
+  var chosen = List<Upload>()
+  var as_of: Date? = desk.office.registry.history.opened
+
+  live has_families = @chosen.any(upload => load.content_of(upload) == :families)
+  live outcome = load.all(@chosen, desk.office, @as_of else desk.office.registry.history.opened)
+
+  // A file replaces an earlier one of the same name, which is how a mended one comes back.
+  action add(file: File) {
+    queue if running
+
+    name = Files.name(file)
+    bytes = if Files.size(file) <= most_bytes { await Files.read_bytes(file) } else { none }
+    @chosen.retain(upload => upload.name != name)
+    match bytes {
+      some(content) => @chosen.push(Upload { name, text: cells.decode(content) })
+      none => toasts.show(say(:unreadable(name)), kind: :error)
+    }
+  }
+
+  fn submit() {
+    (files, opened) = (copy @chosen, @as_of else desk.office.registry.history.opened)
+    desk.change(
+      office => office = load.all(files, office, opened).office else fail Stale {}
+    ) catch _ {
+      return
+    }
+
+    toasts.show(say(:loaded), kind: :success)
+    router.push("/")
+  }
+
+  <form class="loader" on.submit={submit()}>
+    <uploads.DropZone class="empty" on.files={for file in value { add(file) }}>
+      <Icon name={icons.file_spreadsheet}/>
+      <p>{say(:drop)}</p>
+      <uploads.FileButton accept=".csv,.txt,text/csv" on.files={for file in value { add(file) }}>
+        {say(:choose)}
+      </uploads.FileButton>
+    </uploads.DropZone>
+    for report in @outcome.reports key report.name {
+      <FileReport report={report} on.remove={@chosen.retain(upload => upload.name != report.name)}/>
+    }
+    if @has_families {
+      <label>{say(:as_of)} <input type="date" required value={edit @as_of}/></label>
+    }
+    if not @outcome.new_households.is_empty() {
+      <p class="alert">{say(:new_households(locale.list(@outcome.new_households)))}</p>
+    }
+    if not @chosen.is_empty() {
+      <footer>
+        <button class="primary" disabled={@outcome.office is none}>{say(:load)}</button>
+      </footer>
+    }
+  </form>
+}
+
+// Another tab changed the office just now, and the files no longer fit it.
+data Stale {}
+
+view FileReport(report: Report, on.remove) {
+  is_good = report.problems.is_empty()
+
+  <div class="report">
+    <span class={if is_good { "success" } else { "danger" }}>
+      <Icon name={if is_good { icons.circle_check } else { icons.circle_x }}/>
+    </span>
+    <div>
+      <strong>{report.name}</strong>
+      if is_good { <p>{contents(report)}</p> }
+      if report.repeats > 0 { <p>{say(:repeats(report.repeats))}</p> }
+      for at, problem in report.problems[..min(report.problems.size, most_problems)] key at {
+        words = mistakes.explain(problem.mistake)
+        <p class="danger">
+          {if problem.line is some(line) { say(:line(line, words)) } else { words }}
+        </p>
+      }
+      if report.problems.size > most_problems {
+        <p>{say(:more(report.problems.size - most_problems))}</p>
+      }
+    </div>
+    <button
+      type="button"
+      class="ghost icon"
+      aria-label={say(:remove(report.name))}
+      on.click={on.remove()}
+    >
+      <Icon name={icons.x}/>
+    </button>
+  </div>
+}
+
+fn contents(report: Report) -> Text {
+  content = report.content else return ""
+  say(match content {
+    :families => :families(report.rows)
+    :bands => :bands(report.rows)
+    :requests => :requests(report.rows - report.repeats)
+  })
+}
