@@ -34,24 +34,20 @@ pub fn content_of(upload: Upload) -> Content? {
 
 // A file of families starts the office afresh from `opened`, and keeps only its bands.
 pub fn all(uploads: [Upload], current: Office, opened: Date) -> Outcome {
-  var office = copy current, reports = List<Report>()
+  var office = copy current, reports = List<Report>(), known = copy current.households
   for upload in uploads.sorted_by(upload => Int(content_of(upload) else Content.families)) {
     var report = Report { name: upload.name, content: content_of(upload) }
     load(upload, edit report, edit office, opened, reports) catch rejected {
       report.problems = rejected.problems
     }
 
+    if report.content == :families { known = office.households }
     reports.push(report)
   }
 
   is_clean = reports.all(report => report.problems.is_empty())
-  new_households = founded(office, current).map(id => office.households[id])
+  new_households = office.households.filter((id, _) => not known.has(id)).values()
   Outcome { reports, office: if is_clean { office } else { none }, new_households }
-}
-
-fn founded(office: Office, current: Office) -> List<HouseholdId> {
-  lived_in = Set.of(office.registry.history.start.people.map((_, person) => person.home))
-  office.households.keys().filter(id => not lived_in.has(id) and not current.households.has(id))
 }
 
 fn load(upload: Upload, edit report: Report, edit office: Office, opened: Date, earlier: [Report]) {

@@ -96,3 +96,11 @@ test "loading the same requests twice files them once, and each fills its slip a
   expect open.map(request => request.ask.kind()) == Kind.all
   for filed in open { expect Slip.of(filed.ask).ask() == filed.ask }
 }
+
+test "a household is new if the new families lack it, even though the old ones had it" {
+  outcome = loading([
+    "{family_heading}A,1,Eva,1990-01-01,100,yes\n",
+    "{request_heading}2026-03-01,A,move_out,1,costa,,,\n",
+  ])
+  expect outcome.new_households == ["costa"]
+}
