@@ -1,5 +1,6 @@
 // A benefits registry's queue of household changes. Each screen's file gives its own address.
 import messages
+import ./views/decisions
 import ./views/households
 import ./views/layout { Layout }
 import ./views/months

@@ -15,6 +15,7 @@ table Say    | text: Literal? {
   households | `Households`
   months     | `Months`
   setup      | `Setup`
+  decisions  | `Decisions`
 }
 
 Say is translated
@@ -30,6 +31,9 @@ pub view Layout(children: view()) {
         </a>
         <a href="/months" aria-current={current("months")}>
           <Icon name={icons.calendar_range}/>{say(:months)}
+        </a>
+        <a href="/decisions" aria-current={current("decisions")}>
+          <Icon name={icons.stamp}/>{say(:decisions)}
         </a>
         <a href="/setup" aria-current={current("setup")}>
           <Icon name={icons.sliders_horizontal}/>{say(:setup)}
