@@ -2,7 +2,6 @@
 import time { Date }
 import ../rules/bands { Band, Bands }
 import ../rules/office { Office }
-import ../rules/person { HouseholdId }
 import ./families
 import ./requests
 import ./sheet { Problem, Rejected, Sheet }

@@ -140,10 +140,10 @@ fn approve(edit office: Office, chosen: Review) {
     account.months(office.registry, office.bands, 2026),
   )
   for at in 2..8 {
+    effects = chosen.effects_in(now[at].month, office.bands)
     for home in homes {
       (old_standing, standing) = (was[at].standings.get(home), now[at].standings.get(home))
-      if chosen.effects.any(effect => effect.household == home) {
-        shown = chosen.effect_in(now[at].month, home, office.bands)
+      if effects.first_where(effect => effect.household == home) is some(shown) {
         expect (shown.before, shown.after) == (old_standing, standing)
       } else {
         expect standing == old_standing

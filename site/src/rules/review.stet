@@ -9,6 +9,7 @@ import ./obstacles { Obstacle }
 import ./office { Document, Office }
 import ./person { HouseholdId }
 import ./request { Request }
+import ./roll { Roll }
 import ./standing { Shift, Standing }
 
 const most_months = 12
@@ -65,7 +66,7 @@ fn of(bundle: [Request], office: Office) -> Review {
     obstacles: found,
     awaited: Document.all.filter(document => awaited.has(document)),
     day,
-    effects: households.map(household => effect(household, before, after, day, office.bands)),
+    effects: compare(households, before.on(day), after.on(day), office.bands),
     before,
     after,
   }
@@ -79,22 +80,18 @@ fn faults_among(households: [HouseholdId], history: History) -> List<Obstacle> {
   })
 }
 
-fn effect(
-  household: HouseholdId,
-  before: History,
-  after: History,
-  day: Date,
-  bands: Bands,
-) -> Effect {
-  Effect {
+fn compare(households: [HouseholdId], before: Roll, after: Roll, bands: Bands) -> List<Effect> {
+  households.map(household => Effect {
     household,
-    before: standing.of(before.on(day), household, bands),
-    after: standing.of(after.on(day), household, bands),
-  }
+    before: standing.of(before, household, bands),
+    after: standing.of(after, household, bands),
+  })
 }
 
-pub fn Review.effect_in(self, month: YearMonth, household: HouseholdId, bands: Bands) -> Effect {
-  effect(household, @before, @after, month.last_day(), bands)
+// The same households as in `effects`, at the end of a month.
+pub fn Review.effects_in(self, month: YearMonth, bands: Bands) -> List<Effect> {
+  day = month.last_day()
+  compare(@effects.map(effect => effect.household), @before.on(day), @after.on(day), bands)
 }
 
 // The months that show the bundle's effect, including how it meets changes that are approved for

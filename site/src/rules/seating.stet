@@ -9,9 +9,15 @@ pub data Seat { key id: PersonId, person: Person, is_responsible: Bool }
 pub data Block { key household: HouseholdId, top: Int, before: List<Seat>, after: List<Seat> }
 
 // A person's way from one column to the other. An end is none if they aren't in that column.
-pub data Thread { key id: PersonId, from_row: Int?, to_row: Int?, is_moving: Bool }
+pub data Thread {
+  key id: PersonId,
+  from_row: Int?,
+  to_row: Int?,
+  is_moving: Bool,
+  has_new_income: Bool,
+}
 
-pub data Seating { blocks: List<Block>, threads: List<Thread>, rows: Int }
+pub data Seating { blocks: List<Block>, threads: Map<PersonId, Thread>, rows: Int }
 
 // The responsible person comes first, and then the others from oldest to youngest.
 pub fn seats(roll: Roll, household: HouseholdId) -> List<Seat> {
@@ -42,15 +48,25 @@ pub fn of(review: Review) -> Seating {
   Seating { threads: threads(blocks), blocks, rows: top - 1 }
 }
 
-fn threads(blocks: [Block]) -> List<Thread> {
-  var left = Map<PersonId, (HouseholdId, Int)>(), right = Map<PersonId, (HouseholdId, Int)>()
+fn threads(blocks: [Block]) -> Map<PersonId, Thread> {
+  var left = Map<PersonId, (Int, Person)>(), right = Map<PersonId, (Int, Person)>()
   for block in blocks {
-    for at, seat in block.before { left[seat.id] = (block.household, block.top + 1 + at) }
-    for at, seat in block.after { right[seat.id] = (block.household, block.top + 1 + at) }
+    for at, seat in block.before { left[seat.id] = (block.top + 1 + at, seat.person) }
+    for at, seat in block.after { right[seat.id] = (block.top + 1 + at, seat.person) }
   }
 
-  Set.of(left.keys() + right.keys()).map(id => {
+  Map.of(left.keys() + right.keys(), id => {
     (from, to) = (left.get(id), right.get(id))
-    Thread { id, from_row: from?.1, to_row: to?.1, is_moving: from?.0 != to?.0 }
+    has_new_income = from is some((_, was)) and to is some((_, now)) and was.income != now.income
+    (
+      id,
+      Thread {
+        id,
+        from_row: from?.0,
+        to_row: to?.0,
+        is_moving: from?.1.home != to?.1.home,
+        has_new_income,
+      },
+    )
   })
 }

@@ -3,7 +3,7 @@ import icons { Icon }
 import messages
 import time { Date }
 import ../rules/review { Review }
-import ../rules/seating { Seat, Seating, Thread }
+import ../rules/seating { Seat, Thread }
 import ../rules/standing { Standing }
 import ./words
 
@@ -25,7 +25,7 @@ pub view Flow(review: Review) {
 
   <div class="flow-chart" style.height="{plan.rows * row_rem}rem">
     <svg viewBox="0 0 100 {plan.rows}" preserveAspectRatio="none" aria-hidden="true">
-      for thread in plan.threads.sorted_by(it => it.is_moving) { <Line thread={thread}/> }
+      for thread in plan.threads.values().sorted_by(it => it.is_moving) { <Line thread={thread}/> }
     </svg>
     for at, block in plan.blocks key block.household {
       name = words.household(block.household)
@@ -35,11 +35,13 @@ pub view Flow(review: Review) {
         style.height="{(block.seat_rows() + 2) * row_rem}rem"
       >
         <Home title={say(:before(name))} standing={review.effects[at].before}>
-          for seat in block.before { <Member seat={seat} plan={plan} day={review.day}/> }
+          for seat in block.before {
+            <Member seat={seat} thread={plan.threads[seat.id]} day={review.day}/>
+          }
         </Home>
         <Home title={say(:after(name))} standing={review.effects[at].after}>
           for seat in block.after {
-            <Member seat={seat} plan={plan} day={review.day} is_after={true}/>
+            <Member seat={seat} thread={plan.threads[seat.id]} day={review.day} is_after={true}/>
           }
         </Home>
       </div>
@@ -77,10 +79,7 @@ view Home(title: Str, standing: Standing?, children: view()) {
   </div>
 }
 
-view Member(seat: Seat, plan: Seating, day: Date, is_after: Bool = false) {
-  thread = plan.threads.first_where(it => it.id == seat.id) else return
-  was = plan.blocks.flat_map(block => block.before).first_where(it => it.id == seat.id)
-
+view Member(seat: Seat, thread: Thread, day: Date, is_after: Bool = false) {
   <li class.moving={thread.is_moving}>
     <span class="name">{seat.person.name}</span>
     <small class="age">{words.age(seat.person, day)}</small>
@@ -91,13 +90,8 @@ view Member(seat: Seat, plan: Seating, day: Date, is_after: Bool = false) {
     }
     if thread.from_row is none { <span class="badge primary">{say(:enters)}</span> }
     if thread.to_row is none { <span class="badge">{say(:exits)}</span> }
-    <span
-      class="income"
-      class.changed={is_after and was is some(it) and it.person.income != seat.person.income}
-    >
-      if seat.person.income > 0 or (was?.person.income else 0) > 0 {
-        {words.money(seat.person.income)}
-      }
+    <span class="income" class.changed={is_after and thread.has_new_income}>
+      if seat.person.income > 0 or thread.has_new_income { {words.money(seat.person.income)} }
     </span>
   </li>
 }

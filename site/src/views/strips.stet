@@ -14,18 +14,18 @@ table Say | text: Literal? {
 Say is translated
 
 pub view Strips(review: Review) {
-  months = review.months()
+  months = review.months().map(month => (month, review.effects_in(month, desk.office.bands)))
 
   <div class="strips" tabindex="0">
-    for effect in review.effects {
+    for at, effect in review.effects {
       <div class="strip">
         <div class="labels">
           <strong>{words.household(effect.household)}</strong>
           <small>{say(:before)}</small>
           <small>{say(:after)}</small>
         </div>
-        for month in months key month {
-          then = review.effect_in(month, effect.household, desk.office.bands)
+        for (month, effects) in months key month {
+          then = effects[at]
           <div class="month" class.differs={then.before != then.after}>
             <small>{words.month(month)}</small>
             <Cell standing={then.before} side={say(:before)}/>
