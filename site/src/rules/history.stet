@@ -52,6 +52,13 @@ pub spec fn History.always_protects_children(self) -> Bool {
   }
 }
 
+// Each of these entries fits the roll as it is on its day, so none is passed over.
+pub spec fn all_take_effect(start: Roll, entries: [Entry]) -> Bool {
+  every at, entry in entries {
+    replayed(start, entries[..at], entry.date).misfit(entry.change, entry.date) is none
+  }
+}
+
 // People only get older, so a roll that's safe today stays safe until it's changed.
 proof fn stays_safe(roll: Roll, today: Date) {
   require roll.protects_children(today)
@@ -61,11 +68,14 @@ proof fn stays_safe(roll: Roll, today: Date) {
 // Replays the whole history, so a backdated change is also tried against those that come after it.
 // Children are looked at once a day is over, which lets a mother and her baby move on the same day.
 pub fn History.faults(self) -> List<Fault> {
-  claim if result.is_empty() { @always_protects_children() }
+  claim if result.is_empty() {
+    @always_protects_children() and all_take_effect(@start, @entries)
+  }
 
   var faults = List<Fault>(), roll = copy @start, today = @opened
   for at, entry in @entries {
     invariant today >= @opened
+    invariant if faults.is_empty() { all_take_effect(@start, @entries[..at]) }
     invariant if faults.is_empty() {
       every day: Date {
         spec then = replayed(@start, @entries[..at], day)

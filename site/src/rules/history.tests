@@ -47,7 +47,7 @@ test "nothing can change before the registry opened" {
 
 test "a history with a fault can't be a registry, even if it's read from saved text" {
   history = with_entries([entry("2026-03-10", :exit(maria, silva))])
-  expect Registry.of(history) fails Unsound { .. }
+  expect Registry.of(history) fails Unsound {}
   expect json.try_decode<Registry>(json.encode(history)) is none
   expect json.try_decode<Registry>(json.encode(with_entries([]))) is not none
 }

@@ -26,6 +26,19 @@ pub fn Person.age(self, day: Date) -> Int {
   Int(day.year) - @born.year - if has_had_birthday { 0 } else { 1 }
 }
 
-pub fn Person.is_child(self, day: Date) -> Bool { @age(day) < adult_age }
+pub fn Person.is_child(self, day: Date) -> Bool {
+  claim result == not @has_turned(18, day)
 
-pub fn Person.may_be_responsible(self, day: Date) -> Bool { @age(day) >= responsible_age }
+  @age(day) < adult_age
+}
+
+pub fn Person.may_be_responsible(self, day: Date) -> Bool {
+  claim result == @has_turned(16, day)
+
+  @age(day) >= responsible_age
+}
+
+spec fn Person.has_turned(self, years: Int, day: Date) -> Bool {
+  day.year > @born.year + years
+    or (day.year == @born.year + years and (day.month, day.day) >= (@born.month, @born.day))
+}

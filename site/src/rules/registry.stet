@@ -1,21 +1,21 @@
 // The registry is a history that has been checked. Eligibility is worked out from it alone.
 import json { Json }
 import time { Date }
-import ./history { Fault, History }
+import ./history { History, all_take_effect }
 import ./roll { Roll }
 
-pub data Unsound { faults: List<Fault> }
+pub data Unsound {}
 
 pub type Registry { pub readonly history: History }
   claim @history.always_protects_children()
+  claim all_take_effect(@history.start, @history.entries)
 
 // This is the only way to make a registry, so every approval and every file goes through it.
 pub fn Registry.of(take history: History) -> Registry {
   claim succeeds == history.faults().is_empty()
   claim if succeeds { identical(result.history, history) }
 
-  faults = history.faults()
-  if not faults.is_empty() { fail Unsound { faults } }
+  if not history.faults().is_empty() { fail Unsound {} }
   Registry { history }
 }
 

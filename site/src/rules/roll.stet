@@ -112,6 +112,20 @@ pub fn Roll.apply(edit self, change: Change, day: Date) {
       and @people.get(id) == Person { ..was, home: to }
   }
 
+  claim if fits and change is :income(id, amount) {
+    (old @people).get(id) is some(was) and @people.get(id) == Person { ..was, income: amount }
+  }
+
+  // Nobody is entered a second time, which would take them out of a household that hadn't asked.
+  claim if fits and change is :enter(id, person) {
+    not (old @people).has(id) and @people.get(id) == person
+  }
+
+  claim if fits and change is :exit(id, _) { not @people.has(id) }
+  claim if fits and change is :responsible(_, household) {
+    @has_responsible(household, day) and @people == old @people
+  }
+
   if @misfit(change, day) is not none { return }
   match change {
     :enter(id, person) => @people[id] = person

@@ -19,7 +19,7 @@ fn share(total: Reais, size: Size) -> Reais {
 
 // It's none for a household that has nobody in it.
 pub fn of(roll: Roll, household: HouseholdId, bands: Bands) -> Standing? {
-  spec members = roll.members(household).values()
+  spec members = roll.people.values().filter(person => person.home == household)
   claim (result is none) == members.is_empty()
   claim if result is some(standing) {
     standing.size == members.size and standing.total.units == members.sum(it => it.income.units)
@@ -31,17 +31,46 @@ pub fn of(roll: Roll, household: HouseholdId, bands: Bands) -> Standing? {
     }
   }
 
-  among(roll.members(household).values(), bands)
+  among(living_in(household, roll.people.values()), bands)
 }
 
 // The standing of every household that has anyone in it, in one pass over the roll.
 pub fn of_all(roll: Roll, bands: Bands) -> Map<HouseholdId, Standing> {
-  var members = Map<HouseholdId, List<Person>>()
-  for _, person in roll.people { members.get_or_insert(person.home, []).push(person) }
+  claim every household: HouseholdId { result.get(household) == of(roll, household, bands) }
 
-  Map.of_pairs(
-    members.filter_map((household, people) => some((household, try among(people, bands))))
-  )
+  var standings = Map<HouseholdId, Standing>()
+  grouped = by_household(roll.people.values())
+  for household, people in grouped {
+    invariant every other: HouseholdId {
+      standings.get(other)
+        == if _rest.has(other) { none } else { among(grouped.get(other) else [], bands) }
+    }
+
+    if among(people, bands) is some(standing) { standings[household] = standing }
+  }
+
+  standings
+}
+
+fn by_household(people: [Person]) -> Map<HouseholdId, List<Person>> {
+  claim every household: HouseholdId {
+    (result.get(household) else []) == living_in(household, people)
+  }
+
+  var grouped = Map<HouseholdId, List<Person>>()
+  for at, person in people {
+    invariant every household: HouseholdId {
+      (grouped.get(household) else []) == living_in(household, people[..at])
+    }
+
+    grouped.get_or_insert(person.home, []).push(person)
+  }
+
+  grouped
+}
+
+fn living_in(household: HouseholdId, people: [Person]) -> List<Person> {
+  people.filter(person => person.home == household)
 }
 
 fn among(people: [Person], bands: Bands) -> Standing? {
