@@ -18,3 +18,5 @@
 .shell > header { padding-inline: 1rem }
 .status { white-space: nowrap }
 .badge.band { background: var(--tone); color: var(--foreground) }
+.shell > header > .row { flex-wrap: nowrap; gap: .1rem }
+.data-table .row-link small { display: inline }

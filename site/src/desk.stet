@@ -19,6 +19,8 @@ live saved = storage.slot("office", sample.office(), on.outside_change: @steps.c
 pub live office = @saved.value
 pub live queue = review.queue(@office)
 pub live names = Names.of(@office)
+pub live is_first_visit = @saved.found is none and not @saved.is_unreadable
+pub live is_unreadable = @saved.is_unreadable
 pub live can_undo = @steps.can_undo()
 pub live can_redo = @steps.can_redo()
 

@@ -52,9 +52,6 @@ pub fn Bands.is_eligible(self, per_person: Reais) -> Bool {
   @list.get(@rank(per_person)) is some(band) and band.is_eligible
 }
 
-// The highest income per person that gets the transfer.
-pub fn Bands.ceiling(self) -> Income? { @list.last_where(band => band.is_eligible)?.up_to }
-
 pub proof fn being_poorer_never_costs_the_transfer(bands: Bands, less: Reais, more: Reais) {
   claim if less <= more and bands.is_eligible(more) { bands.is_eligible(less) }
 }

@@ -7,7 +7,6 @@ test "a limit belongs to its own band" {
   incomes: List<Reais> = [0, 109, 109.01, 218, 218.01, 810.50, 810.51]
   expect incomes.map(income => bands.rank(income)) == [0, 0, 1, 1, 2, 2, 3]
   expect bands.is_eligible(218) and not bands.is_eligible(218.01)
-  expect bands.ceiling() == 218
 }
 
 test "bands are put in order" {

@@ -16,3 +16,8 @@
   .decide small { flex-basis: 100% }
   .decide button { flex: auto }
 }
+
+/* On a small screen the buttons come after the figures, where they can't cover them. */
+@media (width < 56rem) {
+  .decide { position: static }
+}

@@ -121,10 +121,14 @@ view Change(turn: Turn) {
     </div>
     <div class="bands">
       <BandBadge rank={turn.before?.rank}/>"→"<BandBadge rank={turn.after?.rank}/>
-      <span class="number">"{words.per_person(turn.before)} → {words.per_person(turn.after)}"</span>
+      <span class="number">{figures(turn)}</span>
     </div>
     <small>{why(turn)}</small>
   </li>
+}
+
+fn figures(turn: Turn) -> Text {
+  [turn.before, turn.after].filter_map(it => it?.per_person).map(it => words.money(it)).join(" → ")
 }
 
 fn why(turn: Turn) -> Text { turn.causes.map(entry => "{words.entry(entry)}.").join(" ") }

@@ -39,3 +39,6 @@ article { container-type: inline-size; overflow-y: auto; display: flex; flex-dir
 .empty { margin: auto }
 article > :global(*) { flex: none }
 .queue > header { display: flex; gap: .5rem; align-items: center; justify-content: space-between }
+.queue > header button { flex: none; background: var(--card); box-shadow: 0 0 0 1px var(--border) }
+.queue > p { margin: 1rem 0 0 }
+.welcome { padding: .7rem .85rem; border-radius: var(--radius); background: var(--selected); font-size: .9rem }

@@ -17,11 +17,14 @@ table Say                              | text: Literal? {
   queue                                | `Queue`
   summary(requests: Int, bundles: Int) | `{requests, plural, one {# request} other {# requests}} in {bundles, plural, one {# bundle} other {# bundles}}`
   requests(count: Int)                 | `{count, plural, one {# request} other {# requests}}`
-  gain(count: Int)                     | `{count, plural, one {# gains} other {# gain}}`
-  lose(count: Int)                     | `{count, plural, one {# loses} other {# lose}}`
+  gain(count: Int)                     | `+{count} eligible`
+  lose(count: Int)                     | `−{count} eligible`
   all_done                             | `The queue is empty`
   all_done_hint                        | `File a new request, or load some from a file.`
   new_request                          | `New request`
+  welcome                              | `This is a made-up town. Requests that depend on each other are bundled, so you see their whole effect before approving any.`
+  own_files                            | `Load your own families`
+  unreadable                           | `What this browser had saved couldn’t be read, or broke a rule, so this is the sample town.`
 }
 
 Say is translated
@@ -45,6 +48,12 @@ pub view QueueScreen(request: Int? = none) at "/" in Layout {
           <Icon name={icons.plus}/>{say(:new_request)}
         </button>
       </header>
+      if desk.is_unreadable {
+        <p class="alert danger" role="alert">{say(:unreadable)}</p>
+      }
+      if desk.is_first_visit {
+        <p class="welcome">"{say(:welcome)} " <a href="/setup">{say(:own_files)}</a></p>
+      }
       <ul>
         for review in desk.queue {
           <li><Card review={review} is_open={review.id == @shown?.id}/></li>

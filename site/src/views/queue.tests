@@ -17,6 +17,7 @@ test "the sample's requests are gathered into bundles, oldest first" {
   expect tab.texts(css(".bundle-card .status"))
     == ["Ready", "Blocked", "Blocked", "Ready", "On hold", "Ready", "Blocked"]
   expect tab.texts(css(".bundle-card .badge")) == [
-    "2 gain", "1 gains", "1 gains", "1 loses", "1 loses", "1 gains", "1 gains", "2 lose", "1 loses",
+    "+2 eligible", "+1 eligible", "+1 eligible", "−1 eligible", "−1 eligible", "+1 eligible",
+    "+1 eligible", "−2 eligible", "−1 eligible",
   ]
 }

@@ -1,0 +1,55 @@
+import test_tabs { css, open_tab }
+
+with test_tabs
+
+test "saved work that breaks a rule is set aside, and the page says so" {
+  tab = open_tab("/")
+  expect tab.count(css(".welcome")) == 1
+  tab.click("Approve all 6")
+  expect tab.count(css(".welcome")) == 0
+
+  // This makes a ten-year-old responsible for the Silvas.
+  saved = tab.stored(:local, "office") else panic("the approval was saved")
+  tab.store(
+    :local,
+    "office",
+    saved.replace(`["H01","P01"]`, `["H01","P04"]`).replace(`"H01":"P01"`, `"H01":"P04"`),
+  )
+  tab.reload()
+  expect tab.has_text(css(".queue .alert"), "couldn’t be read, or broke a rule")
+  expect tab.is_visible("19 requests in 7 bundles")
+}
+
+test "an address that leads nowhere leads back to the queue" {
+  tab = open_tab("/nowhere")
+  tab.click("Go to the queue")
+  tab.visit("/?request=999")
+  expect tab.texts(css("article h2")) == ["Silva and Silva (Ana)"]
+  tab.visit("/households?household=H99")
+  expect tab.is_visible("No members")
+}
+
+test "every screen fits a phone" {
+  set_time_limit(120s)
+  tab = open_tab("/")
+  tab.resize(360, 760)
+  expect not tab.is_visible("Approve all 6")
+  tab.click(css(".bundle-card", showing: "Lima"))
+  expect tab.is_visible("Approve all 4")
+  expect tab.bounding_box(css("article h2")).y > 0  // The list had been scrolled down.
+  for address in [
+    "/", "/?request=23", "/?request=3", "/households", "/months", "/decisions", "/setup",
+  ] {
+    tab.visit(address)
+    expect not tab.overflows_horizontally(css("html"))
+  }
+}
+
+test "no run of clicks and keys makes the page panic" {
+  set_time_limit(120s)
+  for address in ["/", "/?request=16", "/setup"] {
+    tab = open_tab(address)
+    tab.run_random_steps(30)
+    tab.close()
+  }
+}
