@@ -47,8 +47,10 @@ pub fn redo() {
   if @steps.redo(edit current) { @saved.set(current) }
 }
 
+pub fn is_portuguese() -> Bool { locale.language().starts_with("pt") }
+
 pub fn file_style() -> Style {
-  if locale.language().starts_with("pt") { :brazilian } else { :english }
+  if is_portuguese() { :brazilian } else { :english }
 }
 
 pub fn download(name: Str, csv: Str) {

@@ -7,15 +7,16 @@ import widgets/tooltips
 import ../desk
 import ./filing { Filing }
 
-table Say    | text: Literal? {
-  app        | `Household Change Requests`
-  queue      | `Queue`
-  undo       | `Undo`
-  redo       | `Redo`
-  households | `Households`
-  months     | `Months`
-  setup      | `Setup`
-  decisions  | `Decisions`
+table Say        | text: Literal? {
+  app            | `Household Change Requests`
+  queue          | `Queue`
+  undo           | `Undo`
+  redo           | `Redo`
+  households     | `Households`
+  months         | `Months`
+  setup          | `Setup`
+  decisions      | `Decisions`
+  other_language | `Português`
 }
 
 Say is translated
@@ -40,6 +41,13 @@ pub view Layout(children: view()) {
         </a>
       </nav>
       <div class="row">
+        <a
+          class="button ghost language"
+          href={if desk.is_portuguese() { "?lang=en" } else { "?lang=pt-BR" }}
+          aria-label={say(:other_language)}
+        >
+          <Icon name={icons.languages}/><span class="wide-only">{say(:other_language)}</span>
+        </a>
         <button
           class="ghost icon"
           aria-label={say(:undo)}

@@ -1,0 +1,18 @@
+import test_tabs { css, open_tab }
+
+with test_tabs
+
+test "the page can be worked in Portuguese, with amounts as they're written in Brazil" {
+  tab = open_tab("/")
+  tab.click("Português")
+  expect tab.texts(css(".figures")) == ["R$ 245,00 → R$ 200,00", "Sem membros → R$ 190,00"]
+  tab.click("Aprovar os 6")
+  tab.reload()
+  expect tab.is_visible("13 pedidos em 6 lotes")
+
+  tab.click("Famílias")
+  tab.click("Baixar")
+  expect tab.downloads()[0].text().contains(`"P02";"Ana Silva";"2005-02-03";"380,00";"x"`)
+  tab.click("English")
+  expect tab.texts(css("h1")) == ["Households"]
+}
