@@ -14,7 +14,7 @@ const undo_steps = 30
 var steps = History<Office>.new(max_steps: undo_steps)
 
 // Undoing after another tab has saved would erase that tab's work.
-live saved = storage.slot("office", sample.office(), on.outside_change: @steps.clear())
+live saved = storage.slot("office", sample.office(file_style()), on.outside_change: @steps.clear())
 
 pub live office = @saved.value
 pub live queue = review.queue(@office)

@@ -2,7 +2,7 @@ import ../sample/sample
 import ./load { Upload }
 
 test "saved households load again as they were, in either style" (style: Style) {
-  office = sample.office()
+  office = sample.office(style)
   day = Date { year: 2026, month: 7, day: 31 }
   upload = Upload { name: "saved.csv", text: families(office, day, style) }
   loaded = load.all([upload], office, day).office else panic("the file was refused")

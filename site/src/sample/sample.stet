@@ -3,6 +3,7 @@
 import time { Date }
 import ../files/load { Content, Upload }
 import ../files/families
+import ../files/save { Style }
 import ../files/sheet
 import ../rules/office { Office }
 import ../rules/person { HouseholdId }
@@ -10,30 +11,35 @@ import ../rules/person { HouseholdId }
 const families_csv: Str = embed "families.csv"
 const bands_csv: Str = embed "bands.csv"
 const requests_csv: Str = embed "requests.csv"
+const familias_csv: Str = embed "familias.csv"
+const faixas_csv: Str = embed "faixas.csv"
+const pedidos_csv: Str = embed "pedidos.csv"
 
 const opened = Date { year: 2026, month: 1, day: 1 }
 
 // Earlier requests have been approved, so that the account has something to show.
 const caught_up = Date { year: 2026, month: 7, day: 31 }
 
-pub fn file(content: Content) -> Upload {
-  text = match content {
-    :families => families_csv
-    :bands => bands_csv
-    :requests => requests_csv
+pub fn file(content: Content, style: Style) -> Upload {
+  match (style, content) {
+    (:english, :families) => Upload { name: "families.csv", text: families_csv }
+    (:english, :bands) => Upload { name: "bands.csv", text: bands_csv }
+    (:english, :requests) => Upload { name: "requests.csv", text: requests_csv }
+    (:brazilian, :families) => Upload { name: "familias.csv", text: familias_csv }
+    (:brazilian, :bands) => Upload { name: "faixas.csv", text: faixas_csv }
+    (:brazilian, :requests) => Upload { name: "pedidos.csv", text: pedidos_csv }
   }
-
-  Upload { name: "{content.name}.csv", text }
 }
 
-pub fn office() -> Office {
-  build() catch _ { panic("the sample's files have a mistake") }
+pub fn office(style: Style) -> Office {
+  build(style) catch _ { panic("the sample's files have a mistake") }
 }
 
-fn build() -> Office {
-  town = families.read(sheet.read(file(:families).text), opened)
-  empty = Office(town.names, town.registry, load.read_bands(sheet.read(file(:bands).text)))
-  var office = load.all([file(:requests)], empty, opened).office else panic("a request is wrong")
+fn build(style: Style) -> Office {
+  town = families.read(sheet.read(file(:families, style).text), opened)
+  bands = load.read_bands(sheet.read(file(:bands, style).text))
+  outcome = load.all([file(:requests, style)], Office(town.names, town.registry, bands), opened)
+  var office = outcome.office else panic("one of the sample's requests has a mistake")
   for bundle in office.bundles() {
     if bundle.all(request => request.ask.date <= caught_up) {
       office.approve(bundle, caught_up)

@@ -6,6 +6,8 @@ test "the page can be worked in Portuguese, with amounts as they're written in B
   tab = open_tab("/")
   tab.click("Português")
   expect tab.texts(css(".figures")) == ["R$ 245,00 → R$ 200,00", "Sem membros → R$ 190,00"]
+  expect tab.texts(css(".scale strong"))
+    == ["Extrema pobreza", "Pobreza", "Baixa renda", "Acima das faixas"]
   tab.click("Aprovar os 6")
   tab.reload()
   expect tab.is_visible("13 pedidos em 6 lotes")

@@ -35,7 +35,8 @@ action restore() {
     return
   }
 
-  desk.change(office => office = sample.office())
+  town = sample.office(desk.file_style())
+  desk.change(office => office = town)
   router.push("/")
 }
 
@@ -51,7 +52,7 @@ pub view Setup() at "/setup" in Layout {
       <hgroup><h2>{say(:examples)}</h2><p>{say(:examples_hint)}</p></hgroup>
       <div class="row">
         for content in Content.all {
-          file = sample.file(content)
+          file = sample.file(content, desk.file_style())
           <button on.click={desk.download(file.name, "\u{feff}{file.text}")}>
             <Icon name={icons.download}/>{file.name}
           </button>
