@@ -15,7 +15,17 @@ pub fn Names.of(office: Office) -> Names {
     if change is :enter(id, person) and not people.has(id) { people[id] = person.name }
   }
 
-  Names { people, households: office.households }
+  Names { people, households: told_apart(office.households) }
+}
+
+// Many families share a surname, and a clerk has to know which Silva is meant.
+fn told_apart(households: Map<HouseholdId, Text>) -> Map<HouseholdId, Text> {
+  var uses = Map<Text, Int>()
+  for _, name in households { uses.get_or_insert(name, 0) += 1 }
+
+  Map.of_pairs(
+    households.map((id, name) => (id, if uses[name] > 1 { "{name} {Text(id)}" } else { name }))
+  )
 }
 
 // A code that isn't known stands for itself.

@@ -71,3 +71,13 @@ test "a person who was picked from another household isn't filed" {
   tab.click("File request")
   expect tab.texts(css("dialog .alert")) == ["“Person” still needs an answer."]
 }
+
+test "two households with one name are told apart by their codes" {
+  tab = open_tab("/")
+  begin(tab, "Departure", "Cardoso")
+  tab.type("Going to", "Cardoso")
+  tab.click("New household “Cardoso”")
+  tab.type("Person", "Elaine Cardoso")
+  tab.click("File request")
+  expect tab.texts(css("article h2")) == ["Cardoso H13 and Cardoso H18"]
+}

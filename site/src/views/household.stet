@@ -37,7 +37,9 @@ pub view HouseholdSheet(id: HouseholdId, day: Date, on.close) {
     on.close={on.close()}
   >
     <header>
-      <h2 id="household-title">"{words.household(id)} " <small class="muted">{Text(id)}</small></h2>
+      <h2 id="household-title">
+        "{desk.office.households.get(id) else ""} " <small class="muted">{Text(id)}</small>
+      </h2>
       <button class="ghost icon" aria-label={say(:close)} on.click={on.close()}>
         <Icon name={icons.x}/>
       </button>

@@ -50,7 +50,7 @@ fn rows_on(day: Date) -> List<Row> {
   roll = desk.office.registry.on(day)
   standing.of_all(roll, desk.office.bands).map((id, it) => Row {
     code: Text(id),
-    name: words.household(id),
+    name: desk.office.households.get(id) else "",
     responsible: roll.responsible.get(id).map(person => desk.names.person(person)) else "",
     size: it.size,
     total: it.total,

@@ -139,7 +139,7 @@ Row is fields.Fields
 view Grid(months: [Month]) {
   live rows = desk.office.households
     .filter((id, _) => months.any(month => month.standings.has(id)))
-    .map((id, name) => Row { code: Text(id), name })
+    .map((id, _) => Row { code: Text(id), name: words.household(id) })
   live columns = [data_table.column("name", say(:household), also_shows: ["code"])] + months.map(
     it => data_table.column(
       "{it.month}",
