@@ -240,7 +240,7 @@
   "site/src/views/timeline.Say.missing_half: Nothing from {household} yet": "Nada da família {household} ainda",
   "site/src/views/words.Say.above_bands: Above the bands": "Acima das faixas",
   "site/src/views/words.Say.address_paper: Proof of address": "Comprovante de residência",
-  "site/src/views/words.Say.already_filed: That request is already in the queue, or has been approved.": "Esse pedido já está na fila ou já foi aprovado.",
+  "site/src/views/words.Say.already_filed: That request is already in the queue.": "Esse pedido já está na fila.",
   "site/src/views/words.Say.answers: {name} becomes responsible for {home}": "{name} passa a ser responsável pela família {home}",
   "site/src/views/words.Say.before_opening: The date is before the registry opened.": "A data é anterior à abertura do cadastro.",
   "site/src/views/words.Say.birth: Birth": "Nascimento",

@@ -16,8 +16,8 @@ pub table portuguese(kind: Kind) -> Str {
   :exit        => "exclusao"
 }
 
-// Returns how many rows were skipped because they're in the queue or approved already, which makes
-// it harmless to load a file twice. A code that isn't known starts a new, empty household.
+// Returns how many rows were skipped because they're in the queue or approved already, so that a
+// file can be loaded again. A code that isn't known starts a new, empty household.
 pub fn file_all(file: Sheet, edit office: Office) -> Int {
   for row in file.rows {
     name = row.text(:household_name)
@@ -31,14 +31,20 @@ pub fn file_all(file: Sheet, edit office: Office) -> Int {
     ask = ask_in(row)
     for household in ask.change.households() { office.note_household(household, Text(household)) }
 
-    _ = office.file(ask) catch refusal {
-      if refusal != Refusal.already_filed { fail Mistake.refused(refusal) }
-      repeats += 1
-      return
-    }
+    if not file_if_new(ask, edit office) { repeats += 1 }
   })
 
   repeats
+}
+
+fn file_if_new(ask: Ask, edit office: Office) -> Bool {
+  if office.has_approved(ask) { return false }
+  _ = office.file(ask) catch refusal {
+    if refusal == Refusal.already_filed { return false }
+    fail Mistake.refused(refusal)
+  }
+
+  true
 }
 
 fn ask_in(row: Row) -> Ask {

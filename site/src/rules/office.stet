@@ -79,12 +79,15 @@ fn Office.check_ask(self, ask: Ask, replacing: RequestId? = none) {
   if ask.date < @registry.history.opened { fail Refusal.before_opening }
   if ask.change is :enter(_, person) and person.born > ask.date { fail Refusal.not_born_yet }
 
-  is_open = @open.any(request => request.id != replacing and request.ask.repeats(ask))
-  is_approved = @decisions.any(
-    decision => decision.verdict is :approved
-      and decision.requests.any(request => request.ask.repeats(ask))
+  if @open.any(request => request.id != replacing and request.ask.repeats(ask)) {
+    fail Refusal.already_filed
+  }
+}
+
+pub fn Office.has_approved(self, ask: Ask) -> Bool {
+  @decisions.any(
+    decision => decision.verdict is :approved and decision.requests.any(it => it.ask.repeats(ask))
   )
-  if is_open or is_approved { fail Refusal.already_filed }
 }
 
 pub fn Office.file(edit self, ask: Ask) -> RequestId {

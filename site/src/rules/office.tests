@@ -3,7 +3,7 @@ import ./fixtures {
   ana, ana_moves_out, ask, baby, born, both_halves, costa, day, maria, new_home, office_with, pedro,
   rui, silva,
 }
-import ./person { PersonId }
+import ./person { Income, PersonId }
 
 const today = Date { year: 2026, month: 12, day: 1 }
 
@@ -56,14 +56,25 @@ test "a hold covers a request that joins the bundle later, and outlasts a correc
   office.approve_first()
 }
 
-test "a request can be filed again if it was returned, but not if it's open or approved" {
+test "a request can be filed again if it was returned, but not while it's open" {
   raise = ask("2026-03-10", silva, :income(ana, 500))
   var office = office_with([raise])
   expect office.file(Ask { ..raise, note: "Again" }) fails Refusal.already_filed
   office.send_back(copy office.open, "Unsigned", today)
   _ = office.file(raise)
+  expect not office.has_approved(raise)
   office.approve_first()
-  expect office.file(raise) fails Refusal.already_filed
+  expect office.has_approved(raise)
+}
+
+test "of two approvals for one day the later wins, so a wrong correction can be put right" {
+  var office = office_with([])
+  amounts: List<Income> = [500, 600, 500]
+  for amount in amounts {
+    _ = office.file(ask("2026-03-10", silva, :income(ana, amount)))
+    office.approve_first()
+    expect office.registry.on(day("2026-03-10")).people[ana].income == amount
+  }
 }
 
 test "a request that could never be approved isn't filed" {

@@ -39,8 +39,7 @@ test "a conflict is unblocked by returning one side, which can't then be filed t
     tab.click("File request")
   }
 
-  expect tab.texts(css("dialog .alert"))
-    == ["That request is already in the queue, or has been approved."]
+  expect tab.texts(css("dialog .alert")) == ["That request is already in the queue."]
 }
 
 test "correcting a date so that the baby moves before she's born blocks the bundle" {

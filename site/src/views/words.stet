@@ -37,7 +37,7 @@ table Say                                     | text: Literal? {
   unknown_household                           | `That household isn’t in the registry.`
   before_opening                              | `The date is before the registry opened.`
   not_born_yet                                | `The date of birth is after the request’s date.`
-  already_filed                               | `That request is already in the queue, or has been approved.`
+  already_filed                               | `That request is already in the queue.`
   out_of_date                                 | `These requests have changed since you opened them. Have another look.`
   on_hold                                     | `The bundle is on hold for documents.`
   has_obstacles                               | `Something in the bundle has to be mended first.`
