@@ -7,6 +7,7 @@ import ../rules/bands { Band, Bands }
 import ../rules/person { Income }
 import ../rules/roll { Roll }
 import ../rules/standing
+import ./amount { AmountField }
 import ./words
 
 table Say                       | text: Literal? {
@@ -65,11 +66,7 @@ pub view BandForm(saved: Bands) {
     for at, row in @rows key row.id {
       <div class="band-row">
         <input aria-label={say(:name_of(at + 1))} value={edit @rows[at].name}/>
-        <input
-          aria-label={say(:limit_of(at + 1))}
-          inputmode="decimal"
-          value={edit @rows[at].up_to}
-        />
+        <AmountField aria-label={say(:limit_of(at + 1))} amount={edit @rows[at].up_to}/>
         <input
           aria-label={say(:eligible_of(at + 1))}
           type="checkbox"

@@ -32,3 +32,13 @@ test "bands that make no sense can't be saved" {
   tab.click("Undo")
   expect tab.value("Name of band 1") == "Extreme poverty"
 }
+
+test "a limit can be typed with its thousands grouped, and a garbled one isn't saved" {
+  tab = open_tab("/setup")
+  tab.type("Limit of band 3", "1.51.8")
+  expect tab.attribute("Limit of band 3", "aria-invalid") == "true"
+    and tab.is_disabled("Save bands")
+  tab.type("Limit of band 3", "R$ 1.518,00")
+  tab.click("Save bands")
+  expect tab.value("Limit of band 3") == "1518.00"
+}

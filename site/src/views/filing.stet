@@ -8,6 +8,7 @@ import ../rules/office { Office, Refusal }
 import ../rules/person { HouseholdId }
 import ../rules/request { Kind, Request }
 import ../rules/slip { BadSlip, Slip }
+import ./amount { AmountField }
 import ./picker { Choice, HouseholdPicker }
 import ./words
 
@@ -137,7 +138,7 @@ view Form(first: Slip, correcting: Request?) {
       <label>{say(:born)} <input type="date" value={edit @slip.born}/></label>
     }
     if @slip.kind is :income | :newcomer {
-      <label>{say(:income)} <input inputmode="decimal" value={edit @slip.income}/></label>
+      <label>{say(:income)} <AmountField amount={edit @slip.income}/></label>
     }
     <label class="whole">{say(:note)} <input value={edit @slip.note}/></label>
     if not @problem.is_empty() { <p class="alert danger whole" role="alert">{@problem}</p> }
