@@ -1,13 +1,32 @@
 figure { display: grid; gap: .75rem; margin-inline: 0 }
 figcaption { display: flex; flex-wrap: wrap; gap: .4rem; order: -1 }
-.chart { display: grid; grid-template-columns: repeat(12, minmax(0, 1fr)); gap: clamp(2px, 1vw, .75rem); margin: 0; padding: 0 }
+.chart {
+  display: grid;
+  grid-template-columns: repeat(12, minmax(0, 1fr));
+  gap: clamp(2px, 1vw, .75rem);
+  margin: 0;
+  padding: 0;
+}
 li { display: grid; align-content: start; text-align: center }
 li > span { margin-top: .3rem }
 b { font-size: 1.3rem; line-height: 1.2 }
 .unit { color: var(--muted-foreground) }
 .net { display: flex; flex-wrap: wrap; gap: 0 .3rem; justify-content: center; font-weight: 700 }
-.stack-of-bands { display: flex; flex-direction: column-reverse; height: 12rem; overflow: hidden; border-radius: .35rem }
-.slice { display: grid; place-items: center; background: var(--tone); box-shadow: inset 0 1px var(--background); font-size: .75rem; line-height: 1 }
+.stack-of-bands {
+  display: flex;
+  flex-direction: column-reverse;
+  height: 12rem;
+  overflow: hidden;
+  border-radius: .35rem;
+}
+.slice {
+  display: grid;
+  place-items: center;
+  background: var(--tone);
+  box-shadow: inset 0 1px var(--background);
+  font-size: .75rem;
+  line-height: 1;
+}
 
 @media (width < 44rem) {
   li { font-size: .7rem }
