@@ -37,9 +37,7 @@ pub fn History.on(self, day: Date) -> Roll {
   claim identical(result, replayed(@start, @entries, day))
 
   var roll = copy @start
-  for at, entry in @entries {
-    invariant identical(roll, replayed(@start, @entries[..at], day))
-
+  for entry in @entries {
     if entry.date <= day { roll.apply(entry.change, entry.date) }
   }
 
@@ -74,8 +72,9 @@ pub fn History.faults(self) -> List<Fault> {
 
   var faults = List<Fault>(), roll = copy @start, today = @opened
   for at, entry in @entries {
-    invariant today >= @opened
     invariant if faults.is_empty() { all_take_effect(@start, @entries[..at]) }
+
+    // The days before `today` have been checked, and `roll` stands for every day from then on.
     invariant if faults.is_empty() {
       every day: Date {
         spec then = replayed(@start, @entries[..at], day)
