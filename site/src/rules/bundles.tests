@@ -45,3 +45,12 @@ test "two lists have one label only if a chain of links joins them" (pairs: List
     for at, pair in pairs { expect (labels[at] == labels[start]) == reached.has(pair.0) }
   }
 }
+
+test "a backdated income reaches a household that the person only passed through" {
+  moved = [
+    Entry { date: day("2026-04-01"), change: :move(ana, silva, costa), requests: [] },
+    Entry { date: day("2026-06-01"), change: :move(ana, costa, new_home), requests: [] },
+  ]
+  asks = [ask("2026-03-01", silva, :income(ana, 700)), ask("2026-08-01", costa, :income(rui, 0))]
+  expect ids(asks, approved: moved) == [[1, 2]]
+}

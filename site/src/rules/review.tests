@@ -1,6 +1,8 @@
 import ./fixtures {
-  ana, ana_moves_out, ask, both_halves, costa, day, maria, new_home, office_with, pedro, rui, silva,
+  ana, ana_moves_out, ask, born, both_halves, costa, day, maria, new_home, office_with, pedro, rui,
+  silva,
 }
+import ./person { PersonId }
 
 fn per_person(effect: Effect) -> Text {
   (before, after) = (effect.before?.per_person.text(), effect.after?.per_person.text())
@@ -45,4 +47,12 @@ test "the months run from just before a bundle to a while after it" {
   expect months_for(["2026-03-10"]) == "2026-02 2026-03 2026-04 2026-05 2026-06 2026-07"
   expect months_for(["2026-01-01"]).starts_with("2026-01 2026-02")
   expect months_for(["2026-03-10", "9999-12-31"]) == "2026-02 2026-03 9999-12"
+}
+
+test "a baby whose birth was approved earlier counts in the next bundle" {
+  var office =
+    office_with([ask("2026-02-01", costa, :enter(PersonId("lia"), born("2026-02-01", costa)))])
+  office.approve(copy office.open, day("2026-04-01"))
+  _ = office.file(ask("2026-05-01", costa, :income(rui, 400)))
+  expect queue(office)[0].effects.map(per_person) == ["costa 450.00 200.00 gains"]
 }

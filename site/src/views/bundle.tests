@@ -21,6 +21,10 @@ test "the marks are drawn in the bands that the incomes fall in" {
   // 26% of the way from 218 to 810.50.
   expect (tab.attribute(css(".mark.before"), "style") else "").contains("37.3%")
   expect (tab.attribute(css(".mark.after"), "style") else "").contains("56.6%")
+
+  // Above the bands, Souza's 2,100 is 1 - 810.50 / 2100 of the way along the last stretch.
+  tab.click(css(".bundle-card", showing: "Souza"))
+  expect (tab.attribute(css(".effect:last-child .mark.before"), "style") else "").contains("90.4%")
 }
 
 test "the months show the birth counting before the move does" {
@@ -58,6 +62,8 @@ test "a changed income and a death are marked" {
   tab.click(css(".bundle-card", showing: "Ferreira"))
   expect tab.texts(css(".income.changed")) == ["R$1,621.00"]
   tab.click(css(".bundle-card", showing: "Almeida"))
+  expect tab.texts(css(".home .age"))
+    == ["78 years", "42 years", "13 years", "42 years", "13 years"]
   expect tab.texts(css(".home li:has(.badge)")) == ["Benedita Almeida 78 years Leaves R$1,621.00"]
 }
 

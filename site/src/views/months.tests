@@ -15,12 +15,16 @@ test "the account has the sample's approved changes, newest first, and none that
     "Cardoso Becomes eligible",
   ]
   expect tab.texts(css(".turn .number"))[2] == "R$200.00 → R$810.50"
+  expect tab.texts(css(".chapter:nth-child(3) .band")) == ["Poverty", "Low income"]
   expect tab.texts(css(".chart b")).join(" ") == "7 8 9 9 8 8 8 8 8 8 8 8"
 
   // In December, Barbosa is in extreme poverty, and Souza and Gomes are above the bands.
   expect tab.attribute(css(".chart li:last-child .slice:first-child"), "aria-label")
     == "Extreme poverty: 1 household"
   expect tab.texts(css(".chart li:last-child .slice")) == ["", "7", "6", "2"]
+  expect (tab.attribute(css(".chart li:last-child .slice:last-child"), "style") else "").contains(
+    "12.5%"
+  )
 }
 
 test "an approval appears in the months when its changes happened" {
