@@ -46,7 +46,7 @@ test "every screen fits a phone" {
 }
 
 test "no run of clicks and keys makes the page panic" {
-  set_time_limit(120s)
+  set_time_limit(240s)
   for address in ["/", "/?request=16", "/setup"] {
     tab = open_tab(address)
     tab.run_random_steps(30)

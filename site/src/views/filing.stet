@@ -80,10 +80,11 @@ view Form(first: Slip, correcting: Request?) {
     []
   }
 
+  // The person may have been picked from another household, or for another date.
+  live picked = if @people.any(id => Text(id) == @slip.person) { copy @slip.person } else { "" }
+
   fn submit() {
-    // The person may have been picked from another household, or for another date.
-    picked = if @people.any(id => Text(id) == @slip.person) { copy @slip.person } else { "" }
-    filled = Slip { ..@slip, person: if @slip.kind.enters() { copy @code } else { picked } }
+    filled = Slip { ..@slip, person: if @slip.kind.enters() { copy @code } else { copy @picked } }
     (own, theirs, seen) = (copy @filer, copy @other, copy correcting)
     id = desk.change(office => save(edit office, filled, own, theirs, seen)) catch error {
       @problem = match error {
@@ -126,7 +127,7 @@ view Form(first: Slip, correcting: Request?) {
     } else {
       <label>
         {say(:person)}
-        <select value={edit @slip.person}>
+        <select value={@picked} on.change={@slip.person = value}>
           <option value="">{say(:choose)}</option>
           for id in @people {
             <option value={Text(id)}>{desk.names.person(id)}</option>
