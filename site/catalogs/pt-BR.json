@@ -273,6 +273,7 @@
   "site/src/views/words.Say.unnamed: Every band needs a name.": "Toda faixa precisa de um nome.",
   "site/src/views/words.Say.years: {count, plural, =0 {baby} one {# year} other {# years}}": "{count, plural, =0 {bebê} one {# ano} other {# anos}}",
   "text: (what you haven't saved will be lost)": "(o que não foi salvo será perdido)",
+  "text: A change wasn't kept, because its item has been closed, replaced or removed.": "Uma alteração não foi mantida, porque o item foi fechado, substituído ou removido.",
   "text: Cancel": "Cancelar",
   "text: Dismiss": "Dispensar",
   "text: Enter the year in full.": "Informe o ano completo.",
