@@ -121,6 +121,7 @@ pub fn Office.approve(edit self, bundle: List<Request>, today: Date) {
   claim if succeeds {
     is_permutation(@registry.history.entries, was.entries + added)
       and identical(@registry.history.start, was.start)
+      and @registry.history.opened == was.opened
   }
 
   claim if succeeds {
