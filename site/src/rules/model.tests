@@ -1,179 +1,146 @@
-// Runs random days at the counter against a slow model, which keeps a list of names for each
-// household in each month, and shares no code with the rules.
+// A slow, plain model of the office, written from README.md. It works from the slips as they were
+// filled in, keeps a list of members for each household, and calls none of the rules' code.
 import time { Date }
-import ./account
-import ./fixtures { ana, baby, costa, day, maria, new_home, office_with, pedro, rui, silva }
-import ./office { Office }
-import ./person { HouseholdId, Income, PersonId }
-import ./request { Ask }
-import ./review { Review }
-import ./roll { Change }
+import ./request { Kind }
+import ./slip { Slip }
 
-const people = [maria, ana, baby, pedro, rui]
-const homes = [silva, costa, new_home]
-const amounts: List<Income> = [0, 218, 436.01, 2000]
+pub data Member { code: Text, name: Text, born: Date, cents: Int, is_responsible: Bool = false }
 
-type Who = Int where 0 <= it < 5
-type Home = Int where 0 <= it < 3
-type Amount = Int where 0 <= it < 4
-type Month = Int where 4 <= it <= 7  // Pedro turns 16 on 10 June.
+// Every household has a list, even if it's empty.
+pub data Town { homes: Map<Text, List<Member>> }
 
-type Step =
-  | move(Who, to: Home, Month, late: Bool)
-  | half_move(Who, to: Home, Month)
-  | income(Who, Amount, Month)
-  | responsible(Who, Month)
-  | exit(Who, Month)
-  | return_blocked
-  | approve(Home)
+// `approved` has the slips of each approved bundle, in the order of approval.
+pub data Model { start: Town, approved: List<List<Slip>> = [] }
 
-// Each request is filed by the household that the registry has the person in at the time.
-fn asks_for(step: Step, office: Office) -> List<Ask> {
-  (who, month) = match step {
-    :move(who, _, month, _) | :half_move(who, _, month) | :income(who, _, month) => (who, month)
-    :responsible(who, month) | :exit(who, month) => (who, month)
-    else => return []
-  }
+pub fn date_of(slip: Slip) -> Date { slip.date else panic("every slip has a date") }
 
-  (id, date) = (people[who], fifteenth(month))
-  home = office.registry.on(date).people.get(id)?.home else return []
-  match step {
-    :move(_, to, _, late) if homes[to] != home => [
-      Ask { date, filed_by: homes[to], change: :move(id, home, homes[to]) },
-      Ask {
-        date: fifteenth(month + if late { 1 } else { 0 }),
-        filed_by: home,
-        change: :move(id, home, homes[to]),
-      },
-    ]
-    :half_move(_, to, _) if homes[to] != home => [
-      Ask { date, filed_by: home, change: :move(id, home, homes[to]) },
-    ]
-    :income(_, amount, _) => [Ask { date, filed_by: home, change: :income(id, amounts[amount]) }]
-    :responsible(_, _) => [Ask { date, filed_by: home, change: :responsible(id, home) }]
-    :exit(_, _) => [Ask { date, filed_by: home, change: :exit(id, home) }]
-    else => []
-  }
+fn as_number(date: Date) -> Int { Int(date.year) * 10_000 + Int(date.month) * 100 + date.day }
+
+fn Member.age(self, day: Date) -> Int { (as_number(day) - as_number(@born)) / 10_000 }
+
+pub fn Town.home_of(self, code: Str) -> Text? {
+  @homes.keys().first_where(home => @homes[home].any(member => member.code == code))
 }
 
-fn fifteenth(month: Int) -> Date { Date.of(2026, month, 15) else panic("that's a date") }
-
-data Member { id: PersonId, cents: Int, is_responsible: Bool = false }
-
-// The model's households at the end of a month.
-fn modeled(office: Office, month: Int) -> List<List<Member>> {
-  var households: List<List<Member>> = [
-    [
-      Member { id: maria, cents: 600_00, is_responsible: true },
-      Member { id: ana, cents: 400_00 },
-      Member { id: baby, cents: 0 },
-      Member { id: pedro, cents: 0 },
-    ],
-    [Member { id: rui, cents: 900_00, is_responsible: true }],
-    [],
-  ]
-
-  for entry in office.registry.history.entries {
-    if entry.date.month <= month { make(edit households, entry.change) }
-  }
-
-  households
-}
-
-fn make(edit households: List<List<Member>>, change: Change) {
-  match change {
-    :move(id, from, to) => {
-      member = take_out(edit households, id, from)
-      households[position(to)].push(Member { ..member, is_responsible: false })
-    }
-    :exit(id, from) => _ = take_out(edit households, id, from)
-    :income(id, amount) => for edit members in households {
-      for edit member in members {
-        if member.id == id { member.cents = amount.units }
-      }
-    }
-    :responsible(id, home) => for edit member in households[position(home)] {
-      member.is_responsible = member.id == id
-    }
-    :enter(_, _) => panic("no step enters anyone")
-  }
-}
-
-fn position(home: HouseholdId) -> Size { homes.find(home) else panic("that's one of the three") }
-
-fn take_out(edit households: List<List<Member>>, id: PersonId, from: HouseholdId) -> Member {
-  edit members = households[position(from)]
-  members.remove(members.find_where(it => it.id == id) else panic("they didn't live there"))
-}
-
-fn expect_as_modeled(office: Office) {
-  for month in account.months(office.registry, office.bands, 2026)[2..8] {
-    for at, members in modeled(office, month.month.month) {
-      standing = month.standings.get(homes[at])
-      cents = members.sum(it => it.cents)
-      expect (standing?.size else 0, standing?.total.units else 0) == (members.size, cents)
-      expect (standing?.is_eligible else false)
-        == (not members.is_empty() and cents <= 218_00 * members.size)
-
-      if members.any(it => it.id == baby or it.id == pedro) {
-        expect members.any(
-          it => it.is_responsible and it.id != baby and (it.id != pedro or month.month.month >= 6)
-        )
-      }
-    }
-  }
-}
-
-// An approval succeeds just when the review says that it's ready, does what the review showed, and
-// leaves the other bundles' figures as they were.
-fn approve(edit office: Office, chosen: Review) {
-  others = review.queue(office).filter(other => other.id != chosen.id)
-  before = copy office
-  office.approve(chosen.requests, day("2026-12-01")) catch _ {
-    expect chosen.stage == :blocked and office == before
-    return
-  }
-
-  expect chosen.stage == :ready
-  (was, now) = (
-    account.months(before.registry, office.bands, 2026),
-    account.months(office.registry, office.bands, 2026),
+fn Town.protects_children(self, day: Date) -> Bool {
+  @homes.all(
+    (_, members) => members.all(it => it.age(day) >= 18)
+      or members.any(it => it.is_responsible and it.age(day) >= 16)
   )
-  for at in 2..8 {
-    effects = chosen.effects_in(now[at].month, office.bands)
-    for home in homes {
-      (old_standing, standing) = (was[at].standings.get(home), now[at].standings.get(home))
-      if effects.first_where(effect => effect.household == home) is some(shown) {
-        expect (shown.before, shown.after) == (old_standing, standing)
-      } else {
-        expect standing == old_standing
+}
+
+// The household that a slip brings its person into.
+fn destination(slip: Slip) -> Text? {
+  match slip.kind {
+    :birth | :newcomer | :move_in => slip.household
+    :move_out => slip.other_household
+    else => none
+  }
+}
+
+fn origin(slip: Slip) -> Text {
+  if slip.kind == :move_in { slip.other_household } else { slip.household }
+}
+
+// Returns false, and does nothing, if what the slip says can't happen.
+fn Town.carry_out(edit self, slip: Slip) -> Bool {
+  (day, cents) = (date_of(slip), slip.income?.units else 0)
+  if slip.kind is :birth | :newcomer {
+    if @home_of(slip.person) is not none { return false }
+    born = slip.born else day
+    @homes[slip.household].push(Member { code: slip.person, name: slip.name, born, cents })
+    return true
+  }
+
+  home = @home_of(slip.person) else return false
+  if slip.kind != :income and home != origin(slip) { return false }
+  at = @homes[home].find_where(it => it.code == slip.person) else panic("they live there")
+  if slip.kind == :income {
+    @homes[home][at].cents = cents
+  } else if slip.kind == :responsible {
+    if @homes[home][at].age(day) < 16 { return false }
+    for edit member in @homes[home] { member.is_responsible = member.code == slip.person }
+  } else {
+    member = @homes[home].remove(at)
+    if destination(slip) is some(to) { @homes[to].push(Member { ..member, is_responsible: false }) }
+  }
+
+  true
+}
+
+// Among the halves of this slip's move, how many more came from the other household than from its
+// own. It's 0 for a slip that isn't part of a move.
+fn unanswered(slip: Slip, others: [Slip]) -> Int {
+  if slip.kind is not :move_out | :move_in { return 0 }
+  others
+    .filter(it => it.kind is :move_out | :move_in and it.person == slip.person)
+    .filter(it => origin(it) == origin(slip) and destination(it) == destination(slip))
+    .sum(it => if it.kind == slip.kind { -1 } else { 1 })
+}
+
+const order_in_a_day: List<List<Kind>> =
+  [[:birth, :newcomer], [:income], [:move_out, :move_in], [:responsible], [:exit]]
+
+// The approved slips in the order that they happen. A move happens with the later of its halves.
+fn Model.happenings(self) -> List<Slip> {
+  var found = List<Slip>()
+  for bundle in @approved {
+    slips = bundle.sorted_by(date_of)
+    for kinds in order_in_a_day {
+      for at, slip in slips {
+        is_first_half = slip.kind is :move_out | :move_in and unanswered(slip, slips[..at]) <= 0
+        if kinds.has(slip.kind) and not is_first_half { found.push(slip) }
       }
     }
   }
 
-  expect review.queue(office).map(it => (it.effects, it.stage))
-    == others.map(it => (it.effects, it.stage))
+  found.sorted_by(date_of)
 }
 
-test "the office agrees with a plain model" (steps: List<Step>) {
-  set_time_limit(120s)
-  var office = office_with([])
-  for step in steps[..min(steps.size, 30)] {
-    for ask in asks_for(step, office) {
-      _ = office.file(ask) catch _ { continue }  // It may have been filed already.
-    }
+// The town at the end of a day.
+pub fn Model.on(self, day: Date) -> Town {
+  var town = copy @start
+  for slip in @happenings() {
+    if date_of(slip) <= day { _ = town.carry_out(slip) }
+  }
 
-    queue = review.queue(office)
-    if step is :approve(at) and not queue.is_empty() {
-      approve(edit office, queue[at % queue.size])
-      expect_as_modeled(office)
-    }
+  town
+}
 
-    if step is :return_blocked and queue.first_where(it => it.stage == :blocked) is some(blocked) {
-      office.send_back(blocked.requests, "", day("2026-12-01"))
+pub fn Model.plus(self, bundle: List<Slip>) -> Model {
+  Model { ..self, approved: @approved + [bundle] }
+}
+
+fn disagree(one: Slip, other: Slip) -> Bool {
+  one.date == other.date and one.kind == other.kind and match one.kind {
+    :income => one.person == other.person and one.income != other.income
+    :responsible => one.household == other.household and one.person != other.person
+    else => false
+  }
+}
+
+fn Model.ever_lives_in(self, code: Str, home: Str) -> Bool {
+  @start.home_of(code) == home
+    or @happenings().any(slip => slip.person == code and destination(slip) == home)
+}
+
+// Whether nothing but a hold could stop this bundle from being approved.
+pub fn Model.would_accept(self, bundle: List<Slip>) -> Bool {
+  after = @plus(bundle)
+  for slip in bundle {
+    if unanswered(slip, bundle) != 0 or bundle.any(other => disagree(slip, other)) { return false }
+    if slip.kind == :income and not after.ever_lives_in(slip.person, slip.household) {
+      return false
     }
   }
 
-  for left in review.queue(office) { approve(edit office, left) }
-  expect_as_modeled(office)
+  var town = copy @start
+  happenings = after.happenings()
+  for at, slip in happenings {
+    if not town.carry_out(slip) { return false }
+    is_evening = happenings.get(at + 1)?.date != slip.date
+    if is_evening and not town.protects_children(date_of(slip)) { return false }
+  }
+
+  true
 }

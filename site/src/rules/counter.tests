@@ -1,0 +1,227 @@
+// Runs random days at the counter, and compares the office with the model after each decision.
+import time { Date }
+import ./account
+import ./fixtures { day, office_with }
+import ./model { Member, Model, Town }
+import ./office { Office, Refusal }
+import ./person { HouseholdId, Income }
+import ./request { Kind }
+import ./review { Review }
+import ./roll { Roll }
+import ./slip { Slip }
+import ./standing { Standing }
+
+// There are few of these, so that requests often meet. Pedro turns 16 on 10 June.
+const days: List<Date> = [
+  day("2026-01-01"), day("2026-03-31"), day("2026-04-01"), day("2026-04-15"), day("2026-06-09"),
+  day("2026-06-10"), day("2026-12-31"), day("2027-01-01"), day("2027-02-28"),
+]
+
+const birthdays: List<Date> = [
+  day("1970-03-01"), day("2008-04-15"), day("2010-06-10"), day("2020-02-29"), day("1999-12-31"),
+]
+
+const amounts: List<Income> = [0, 109, 218, 436.01, 2000]
+const today = day("2027-03-01")
+
+type Pick = Int where 0 <= it < 90
+
+type Act =
+  | birth
+  | newcomer
+  | come_back  // A newcomer under a code that has been used before.
+  | move
+  | late_move  // The halves have different dates.
+  | half_move
+  | take_over  // A move, after which the person answers for their new household.
+  | income
+  | stray_income  // It's filed by any household.
+  | responsible
+  | exit
+  | approve
+  | return_blocked
+
+data Step { act: Act, who: Pick, home: Pick, when: Pick, how: Pick }
+
+// `filed` has the slip of each request, by its number.
+data Counter { office: Office, model: Model, codes: List<Text>, filed: Map<Int, Slip> = Map() }
+
+fn one_of<T: Copy>(choices: [T], pick: Int) -> T { choices[pick % choices.size] }
+
+// The households in a roll, as the model would have them.
+fn town_of(roll: Roll, homes: [Text]) -> Town {
+  Town {
+    homes: Map.of(
+      homes,
+      home => (
+        home,
+        roll.members(HouseholdId(home)).map((id, person) => Member {
+          code: Text(id),
+          name: person.name,
+          born: person.born,
+          cents: person.income.units,
+          is_responsible: roll.responsible.get(person.home) == id,
+        }),
+      ),
+    ),
+  }
+}
+
+fn Counter.new(office: Office) -> Counter {
+  start = office.registry.history.start
+  Counter {
+    office,
+    model: Model { start: town_of(start, office.households.keys().map(id => Text(id))) },
+    codes: start.people.keys().map(id => Text(id)),
+  }
+}
+
+fn Counter.homes(self) -> List<Text> { @model.start.homes.keys() }
+
+fn Counter.slips_in(self, review: Review) -> List<Slip> {
+  review.requests.map(request => @filed[Int(request.id)])
+}
+
+// A slip is usually filed by the household that would have the person if the whole queue were
+// approved, so that requests build on each other.
+fn Counter.slips_for(self, step: Step) -> List<Slip> {
+  (date, person) = (one_of(days, step.when), one_of(@codes, step.who))
+  (elsewhere, income) = (one_of(@homes(), step.home), one_of(amounts, step.how))
+  pending = @office.open.map(request => @filed[Int(request.id)])
+  household = @model.plus(pending).on(date).home_of(person) else elsewhere
+
+  own = Slip { kind: :exit, date, household, person }
+  leaving = Slip { ..own, kind: :move_out, other_household: elsewhere }
+  arriving = Slip { ..own, kind: :move_in, household: elsewhere, other_household: household }
+  code = "N{@codes.size}"
+  birth = Slip { kind: :birth, date, household: elsewhere, person: code, name: "Name of {code}" }
+  newcomer = Slip { ..birth, kind: :newcomer, born: one_of(birthdays, step.who), income }
+  match step.act {
+    :birth => [birth]
+    :newcomer => [newcomer]
+    :come_back => [Slip { ..newcomer, person }]
+    :move | :late_move | :half_move | :take_over if household == elsewhere => []
+    :move => [leaving, arriving]
+    :late_move => [arriving, Slip { ..leaving, date: one_of(days, step.how) }]
+    :half_move => [one_of([leaving, arriving], step.how)]
+    :take_over => [Slip { ..own, kind: :responsible, household: elsewhere }, arriving, leaving]
+    :income => [Slip { ..own, kind: :income, income }]
+    :stray_income => [Slip { ..own, kind: :income, income, household: elsewhere }]
+    :responsible => [Slip { ..own, kind: :responsible }]
+    :exit => [own]
+    else => []
+  }
+}
+
+fn Counter.file(edit self, slip: Slip) {
+  if @office.open.any(request => @filed[Int(request.id)] == slip) {
+    expect @office.file(slip.ask()) fails Refusal.already_filed
+    return
+  }
+
+  @filed[Int(@office.file(slip.ask()))] = slip
+  if not @codes.has(slip.person) { @codes.push(slip.person) }
+}
+
+fn in_order(members: [Member]) -> List<Member> { members.sorted_by(member => member.code) }
+
+fn expect_members(roll: Roll, town: Town, homes: [Text]) {
+  for home, members in town_of(roll, homes).homes {
+    expect in_order(members) == in_order(town.homes[home])
+  }
+}
+
+// The limits are those of the usual bands.
+fn expect_standing(standing: Standing?, members: [Member]) {
+  expect (standing is none) == members.is_empty()
+  found = standing else return
+  (size, cents) = (members.size, members.sum(member => member.cents))
+  expect (found.size, found.total.units, found.per_person.units)
+    == (size, cents, (cents + size - 1) / size)
+  expect found.rank == [109_00, 218_00, 810_50].count(limit => cents > limit * size)
+  expect found.is_eligible == (cents <= 218_00 * size)
+}
+
+fn Counter.expect_as_modeled(self) {
+  for date in days {
+    roll = @office.registry.on(date)
+    expect_members(roll, @model.on(date), @homes())
+  }
+
+  months = account.months(@office.registry, @office.bands, 2026)
+    + account.months(@office.registry, @office.bands, 2027)[..3]
+  expect months.size == 15
+  for month in months {
+    for home, members in @model.on(month.month.last_day()).homes {
+      expect_standing(month.standings.get(HouseholdId(home)), members)
+    }
+  }
+}
+
+// The review has each household that it shows right, on every day, and no other one changes.
+fn expect_previewed(review: Review, before: Model, after: Model, office: Office) {
+  shown = review.effects.map(effect => Text(effect.household))
+  for date in days {
+    (was, now) = (before.on(date), after.on(date))
+    expect_members(review.before.on(date), was, shown)
+    expect_members(review.after.on(date), now, shown)
+    for home, members in now.homes {
+      if not shown.has(home) { expect in_order(members) == in_order(was.homes[home]) }
+    }
+  }
+
+  figures = [(review.day, review.effects)]
+    + review.months().map(month => (month.last_day(), review.effects_in(month, office.bands)))
+  for (date, effects) in figures {
+    (was, now) = (before.on(date), after.on(date))
+    expect effects.map(effect => Text(effect.household)) == shown
+    for effect in effects {
+      expect_standing(effect.before, was.homes[Text(effect.household)])
+      expect_standing(effect.after, now.homes[Text(effect.household)])
+    }
+  }
+}
+
+// An approval succeeds just when the model accepts it and the review says that it's ready. It does
+// what the review showed, and leaves the other bundles' figures as they were.
+fn Counter.approve(edit self, chosen: Review) {
+  others = review.queue(@office).filter(other => other.id != chosen.id)
+  (before, slips) = (copy @office, @slips_in(chosen))
+  if not @model.would_accept(slips) {
+    expect chosen.stage == :blocked
+    expect @office.approve(chosen.requests, today) fails Refusal.has_obstacles
+    expect @office == before
+    return
+  }
+
+  expect chosen.stage == :ready
+  @office.approve(chosen.requests, today)
+  expect_previewed(chosen, @model, @model.plus(slips), @office)
+  @model = @model.plus(slips)
+  @expect_as_modeled()
+  expect review.queue(@office).map(it => (it.effects, it.stage))
+    == others.map(it => (it.effects, it.stage))
+}
+
+fn Counter.take_step(edit self, step: Step) {
+  for slip in @slips_for(step) { @file(slip) }
+
+  queue = review.queue(@office)
+  if queue.is_empty() { return }
+  match step.act {
+    :approve => @approve(one_of(queue, step.who))
+    :return_blocked => if queue.first_where(it => it.stage == :blocked) is some(blocked) {
+      @office.send_back(blocked.requests, "", today)
+    }
+    else => {}
+  }
+}
+
+test "the office agrees with a plain model" (steps: List<Step>) {
+  set_time_limit(120s)
+  var counter = Counter(office_with([]))
+  for step in steps[..min(steps.size, 30)] { counter.take_step(step) }
+
+  for left in review.queue(counter.office) { counter.approve(left) }
+  counter.expect_as_modeled()
+}
