@@ -1,10 +1,13 @@
 // Runs random days at the counter, and compares the office with the model after each decision.
+import random { Rng }
 import time { Date }
 import ./account
-import ./fixtures { day, office_with }
+import ./fixtures { day, office_with, usual_bands }
+import ./history { History }
 import ./model { Member, Model, Town }
 import ./office { Office, Refusal }
-import ./person { HouseholdId, Income }
+import ./person { HouseholdId, Income, Person, PersonId }
+import ./registry { Registry }
 import ./request { Kind }
 import ./review { Review }
 import ./roll { Roll }
@@ -72,7 +75,7 @@ fn Counter.new(office: Office) -> Counter {
   Counter {
     office,
     model: Model { start: town_of(start, office.households.keys().map(id => Text(id))) },
-    codes: start.people.keys().map(id => Text(id)),
+    codes: start.people.keys().map(id => Text(id)) + ["unknown"],
   }
 }
 
@@ -217,11 +220,79 @@ fn Counter.take_step(edit self, step: Step) {
   }
 }
 
+fn Counter.finish(edit self) {
+  for left in review.queue(@office) { @approve(left) }
+  @expect_as_modeled()
+}
+
 test "the office agrees with a plain model" (steps: List<Step>) {
   set_time_limit(120s)
   var counter = Counter(office_with([]))
   for step in steps[..min(steps.size, 30)] { counter.take_step(step) }
 
-  for left in review.queue(counter.office) { counter.approve(left) }
-  counter.expect_as_modeled()
+  counter.finish()
+}
+
+// Up to ten households of up to five people. Some are empty, and some that have only adults have
+// nobody responsible.
+fn random_office(edit rng: Rng) -> Office {
+  var start = Roll {}, names = Map<HouseholdId, Text>()
+  for number in 0..4 + rng.below(7) {
+    home = HouseholdId("H{number}")
+    names[home] = "Family {number}"
+    has_head = rng.chance(0.8)
+    for at in 0..rng.below(6) {
+      id = PersonId("P{start.people.size}")
+      born = if has_head and at > 0 { one_of(birthdays, rng.below(90)) } else { birthdays[0] }
+      start.people[id] = Person {
+        name: Text(id),
+        born,
+        income: one_of(amounts, rng.below(90)),
+        home,
+      }
+
+      if has_head and at == 0 { start.responsible[home] = id }
+    }
+  }
+
+  Office(names, Registry.of(History { opened: days[0], start }), usual_bands())
+}
+
+// Many of the steps decide something, or the whole queue would soon be one blocked bundle. The runs
+// that decide less often have the larger bundles.
+fn random_run(seed: Int) -> Counter {
+  var rng = random.new(seed)
+  var counter = Counter(random_office(edit rng))
+  share_deciding = 0.2 + 0.4 * rng.float()
+  for _ in 0..120 {
+    acts: List<Act> = if rng.chance(share_deciding) { [:approve, :return_blocked] } else { Act.all }
+    counter.take_step(Step {
+      act: acts[rng.below(acts.size)],
+      who: rng.below(90),
+      home: rng.below(90),
+      when: rng.below(90),
+      how: rng.below(90),
+    })
+  }
+
+  counter.finish()
+  counter
+}
+
+test "a larger town agrees with the model through a long run" (seed: Int) {
+  set_time_limit(120s)
+  _ = random_run(seed)
+}
+
+// The runs above would show little if nearly all of their bundles were blocked.
+test "random runs approve every kind of request, in bundles large and small" {
+  set_time_limit(120s)
+  var approved = List<List<Slip>>()
+  for seed in 0..20 { approved.append(random_run(seed).model.approved) }
+
+  for kind in Kind.all {
+    expect approved.count(bundle => bundle.any(slip => slip.kind == kind)) >= 10
+  }
+
+  expect approved.count(bundle => bundle.size >= 4) >= 10
 }
