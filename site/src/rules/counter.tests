@@ -4,12 +4,12 @@ import time { Date }
 import ./account
 import ./fixtures { day, office_with, usual_bands }
 import ./history { History }
-import ./model { Member, Model, Town }
-import ./office { Office, Refusal }
+import ./model { Member, Model, Paper, Town }
+import ./office { Document, Office, Refusal }
 import ./person { HouseholdId, Income, Person, PersonId }
 import ./registry { Registry }
-import ./request { Kind }
-import ./review { Review }
+import ./request { Kind, Request }
+import ./review { Review, Stage }
 import ./roll { Roll }
 import ./slip { Slip }
 import ./standing { Standing }
@@ -43,11 +43,15 @@ type Act =
   | exit
   | approve
   | return_blocked
+  | return_one
+  | hold
+  | release
+  | correct
 
-data Step { act: Act, who: Pick, home: Pick, when: Pick, how: Pick }
+// A careful step files nothing that would be blocked, which lets large bundles stay sound.
+data Step { act: Act, who: Pick, home: Pick, when: Pick, how: Pick, is_careful: Bool }
 
-// `filed` has the slip of each request, by its number.
-data Counter { office: Office, model: Model, codes: List<Text>, filed: Map<Int, Slip> = Map() }
+data Counter { office: Office, model: Model, codes: List<Text> }
 
 fn one_of<T: Copy>(choices: [T], pick: Int) -> T { choices[pick % choices.size] }
 
@@ -81,8 +85,10 @@ fn Counter.new(office: Office) -> Counter {
 
 fn Counter.homes(self) -> List<Text> { @model.start.homes.keys() }
 
-fn Counter.slips_in(self, review: Review) -> List<Slip> {
-  review.requests.map(request => @filed[Int(request.id)])
+fn Paper.is_among(self, requests: [Request]) -> Bool { requests.any(it => Int(it.id) == @number) }
+
+fn Counter.papers_in(self, review: Review) -> List<Paper> {
+  @model.open.filter(paper => paper.is_among(review.requests))
 }
 
 // A slip is usually filed by the household that would have the person if the whole queue were
@@ -90,7 +96,7 @@ fn Counter.slips_in(self, review: Review) -> List<Slip> {
 fn Counter.slips_for(self, step: Step) -> List<Slip> {
   (date, person) = (one_of(days, step.when), one_of(@codes, step.who))
   (elsewhere, income) = (one_of(@homes(), step.home), one_of(amounts, step.how))
-  pending = @office.open.map(request => @filed[Int(request.id)])
+  pending = @model.open.map(paper => paper.slip)
   household = @model.plus(pending).on(date).home_of(person) else elsewhere
 
   own = Slip { kind: :exit, date, household, person }
@@ -117,13 +123,71 @@ fn Counter.slips_for(self, step: Step) -> List<Slip> {
 }
 
 fn Counter.file(edit self, slip: Slip) {
-  if @office.open.any(request => @filed[Int(request.id)] == slip) {
+  if @model.open.any(paper => paper.slip == slip) {
     expect @office.file(slip.ask()) fails Refusal.already_filed
     return
   }
 
-  @filed[Int(@office.file(slip.ask()))] = slip
+  @model.open.push(Paper { number: Int(@office.file(slip.ask())), slip })
   if not @codes.has(slip.person) { @codes.push(slip.person) }
+}
+
+// A correction here only changes the date.
+fn Counter.correct(edit self, seen: Request, date: Date) {
+  at = @model.open.find_where(paper => paper.is_among([seen])) else panic("it's in the queue")
+  slip = Slip { ..@model.open[at].slip, date }
+  if @model.open.any(paper => paper.slip == slip and not paper.is_among([seen])) {
+    expect @office.correct(seen, slip.ask()) fails Refusal.already_filed
+    return
+  }
+
+  @office.correct(seen, slip.ask())
+  @model.open[at].slip = slip
+}
+
+fn Counter.send_back(edit self, requests: List<Request>) {
+  @office.send_back(requests, "", today)
+  @model.open.retain(paper => not paper.is_among(requests))
+}
+
+fn Counter.hold(edit self, chosen: Review, documents: List<Document>) {
+  @office.hold(chosen.requests, documents, today)
+  for edit paper in @model.open {
+    if paper.is_among(chosen.requests) { paper.awaited = documents }
+  }
+}
+
+fn Counter.release(edit self, chosen: Review) {
+  if chosen.stage != :held {
+    expect @office.release(chosen.requests, today) fails Refusal.out_of_date
+    return
+  }
+
+  @office.release(chosen.requests, today)
+  for edit paper in @model.open {
+    if paper.is_among(chosen.requests) { paper.awaited = none }
+  }
+}
+
+// The queue has the model's requests, in its bundles, and each bundle is at the right stage.
+fn Counter.expect_queue(self, queue: [Review]) {
+  expect @office.open.map(request => (Int(request.id), request.ask))
+    == @model.open.map(paper => (paper.number, paper.slip.ask()))
+
+  bundles = @model.bundles()
+  expect queue.size == bundles.size
+  for at, shown in queue.sorted_by(it => Int(it.id)) {
+    papers = bundles[at]
+    expect shown.requests.map(request => Int(request.id)) == papers.map(paper => paper.number)
+    expect Set.of(shown.effects.map(effect => Text(effect.household)))
+      == Set.of(papers.flat_map(paper => @model.touched_by(paper.slip)))
+    expect Set.of(shown.awaited) == Set.of(papers.flat_map(paper => paper.awaited else []))
+
+    is_sound = @model.would_accept(papers.map(paper => paper.slip))
+    is_held = papers.any(paper => paper.awaited is not none)
+    expect shown.obstacles.is_empty() == is_sound
+    expect shown.stage == if is_held { Stage.held } else if is_sound { :ready } else { :blocked }
+  }
 }
 
 fn in_order(members: [Member]) -> List<Member> { members.sorted_by(member => member.code) }
@@ -185,42 +249,54 @@ fn expect_previewed(review: Review, before: Model, after: Model, office: Office)
   }
 }
 
-// An approval succeeds just when the model accepts it and the review says that it's ready. It does
-// what the review showed, and leaves the other bundles' figures as they were.
+// An approval succeeds just when the review says that it's ready, does what the review showed, and
+// leaves the other bundles' figures as they were.
 fn Counter.approve(edit self, chosen: Review) {
   others = review.queue(@office).filter(other => other.id != chosen.id)
-  (before, slips) = (copy @office, @slips_in(chosen))
-  if not @model.would_accept(slips) {
-    expect chosen.stage == :blocked
-    expect @office.approve(chosen.requests, today) fails Refusal.has_obstacles
-    expect @office == before
-    return
+  (before, slips) = (copy @office, @papers_in(chosen).map(paper => paper.slip))
+  if chosen.stage != :ready {
+    @office.approve(chosen.requests, today) catch refusal {
+      expect refusal == if chosen.stage == :held { Refusal.on_hold } else { :has_obstacles }
+      expect @office == before
+      return
+    }
   }
 
   expect chosen.stage == :ready
   @office.approve(chosen.requests, today)
   expect_previewed(chosen, @model, @model.plus(slips), @office)
   @model = @model.plus(slips)
+  @model.open.retain(paper => not paper.is_among(chosen.requests))
   @expect_as_modeled()
   expect review.queue(@office).map(it => (it.effects, it.stage))
     == others.map(it => (it.effects, it.stage))
 }
 
 fn Counter.take_step(edit self, step: Step) {
-  for slip in @slips_for(step) { @file(slip) }
+  slips = @slips_for(step)
+  if not step.is_careful or @model.would_accept(@model.open.map(paper => paper.slip) + slips) {
+    for slip in slips { @file(slip) }
+  }
 
   queue = review.queue(@office)
+  @expect_queue(queue)
   if queue.is_empty() { return }
+  chosen = one_of(queue, step.who)
   match step.act {
-    :approve => @approve(one_of(queue, step.who))
-    :return_blocked => if queue.first_where(it => it.stage == :blocked) is some(blocked) {
-      @office.send_back(blocked.requests, "", today)
+    :approve => @approve(chosen)
+    :return_blocked => if queue.first_where(it => not it.obstacles.is_empty()) is some(blocked) {
+      @send_back(blocked.requests)
     }
+    :return_one => @send_back([one_of(chosen.requests, step.how)])
+    :hold => @hold(chosen, [one_of(Document.all, step.how)])
+    :release => @release(queue.first_where(it => it.stage == :held) else chosen)
+    :correct => @correct(one_of(chosen.requests, step.how), one_of(days, step.when))
     else => {}
   }
 }
 
 fn Counter.finish(edit self) {
+  @expect_queue(review.queue(@office))
   for left in review.queue(@office) { @approve(left) }
   @expect_as_modeled()
 }
@@ -263,7 +339,7 @@ fn random_office(edit rng: Rng) -> Office {
 fn random_run(seed: Int) -> Counter {
   var rng = random.new(seed)
   var counter = Counter(random_office(edit rng))
-  share_deciding = 0.2 + 0.4 * rng.float()
+  (share_deciding, share_careful) = (0.1 + 0.4 * rng.float(), rng.float())
   for _ in 0..120 {
     acts: List<Act> = if rng.chance(share_deciding) { [:approve, :return_blocked] } else { Act.all }
     counter.take_step(Step {
@@ -272,6 +348,7 @@ fn random_run(seed: Int) -> Counter {
       home: rng.below(90),
       when: rng.below(90),
       how: rng.below(90),
+      is_careful: rng.chance(share_careful),
     })
   }
 
@@ -288,7 +365,7 @@ test "a larger town agrees with the model through a long run" (seed: Int) {
 test "random runs approve every kind of request, in bundles large and small" {
   set_time_limit(120s)
   var approved = List<List<Slip>>()
-  for seed in 0..20 { approved.append(random_run(seed).model.approved) }
+  for seed in 0..40 { approved.append(random_run(seed).model.approved) }
 
   for kind in Kind.all {
     expect approved.count(bundle => bundle.any(slip => slip.kind == kind)) >= 10

@@ -1,6 +1,7 @@
 // A slow, plain model of the office, written from README.md. It works from the slips as they were
 // filled in, keeps a list of members for each household, and calls none of the rules' code.
 import time { Date }
+import ./office { Document }
 import ./request { Kind }
 import ./slip { Slip }
 
@@ -9,8 +10,11 @@ pub data Member { code: Text, name: Text, born: Date, cents: Int, is_responsible
 // Every household has a list, even if it's empty.
 pub data Town { homes: Map<Text, List<Member>> }
 
+// A request in the queue. `awaited` is none unless it's on hold.
+pub data Paper { number: Int, slip: Slip, awaited: List<Document>? = none }
+
 // `approved` has the slips of each approved bundle, in the order of approval.
-pub data Model { start: Town, approved: List<List<Slip>> = [] }
+pub data Model { start: Town, approved: List<List<Slip>> = [], open: List<Paper> = [] }
 
 pub fn date_of(slip: Slip) -> Date { slip.date else panic("every slip has a date") }
 
@@ -143,4 +147,37 @@ pub fn Model.would_accept(self, bundle: List<Slip>) -> Bool {
   }
 
   true
+}
+
+// The households that a slip names, the last one that its person joined by then, and any that they
+// join later.
+pub fn Model.touched_by(self, slip: Slip) -> List<Text> {
+  arrivals = @happenings().filter(it => it.person == slip.person and destination(it) is not none)
+  latest = arrivals.last_where(it => date_of(it) <= date_of(slip))
+  home = if latest is some(arrival) { destination(arrival) } else { @start.home_of(slip.person) }
+  [slip.household, slip.other_household, home else ""].filter(it => not it.is_empty())
+    + arrivals.filter(it => date_of(it) > date_of(slip)).filter_map(destination)
+}
+
+// Each bundle grows from its oldest paper, until no other shares a person or a household with it.
+pub fn Model.bundles(self) -> List<List<Paper>> {
+  touched = Map.of(@open, paper => (paper.number, @touched_by(paper.slip)))
+  var found = List<List<Paper>>()
+  for first in @open {
+    if found.any(bundle => bundle.has(first)) { continue }
+    var bundle: List<Paper> = [first]
+    loop {
+      homes = bundle.flat_map(paper => touched[paper.number])
+      grown = @open.filter(
+        paper => touched[paper.number].any(home => homes.has(home))
+          or bundle.any(it => it.slip.person == paper.slip.person)
+      )
+      if grown == bundle { break }
+      bundle = grown
+    }
+
+    found.push(bundle)
+  }
+
+  found
 }
