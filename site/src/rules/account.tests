@@ -1,4 +1,4 @@
-import ./fixtures { ana, ask, both_halves, costa, day, maria, office_with, rui, silva }
+import ./fixtures { ana, ask, both_halves, costa, day, maria, office_with, pedro, rui, silva }
 import ./office { Office }
 import ./request { Ask }
 
@@ -35,4 +35,14 @@ test "a change in the opening month is compared with the families as they were l
   ])
   expect told(office) == ["2026-01 silva gains 1", "2027-02 silva loses 1"]
   expect months(office.registry, office.bands, 2025) == []
+}
+
+test "a family can gain or lose the transfer through a death" {
+  office = after_approving([
+    ask("2026-03-10", silva, :exit(ana, silva)),
+    ask("2026-05-10", silva, :exit(pedro, silva)),
+    ask("2026-05-10", costa, :exit(rui, costa)),
+  ])
+  expect told(office)
+    == ["2026-03 silva gains 1", "2026-05 silva loses 1", "2026-05 costa changes_band 1"]
 }

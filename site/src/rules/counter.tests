@@ -12,7 +12,7 @@ import ./request { Kind, Request }
 import ./review { Review, Stage }
 import ./roll { Roll }
 import ./slip { Slip }
-import ./standing { Standing }
+import ./standing { Shift, Standing }
 
 // There are few of these, so that requests often meet. Pedro turns 16 on 10 June.
 const days: List<Date> = [
@@ -198,31 +198,66 @@ fn expect_members(roll: Roll, town: Town, homes: [Text]) {
   }
 }
 
-// The limits are those of the usual bands.
+// Which of the usual bands these people are in.
+fn band_of(members: [Member]) -> Int? {
+  if members.is_empty() { return none }
+  [109_00, 218_00, 810_50].count(limit => members.sum(it => it.cents) > limit * members.size)
+}
+
+fn is_eligible(members: [Member]) -> Bool { band_of(members) is some(0 | 1) }
+
 fn expect_standing(standing: Standing?, members: [Member]) {
   expect (standing is none) == members.is_empty()
   found = standing else return
   (size, cents) = (members.size, members.sum(member => member.cents))
   expect (found.size, found.total.units, found.per_person.units)
     == (size, cents, (cents + size - 1) / size)
-  expect found.rank == [109_00, 218_00, 810_50].count(limit => cents > limit * size)
-  expect found.is_eligible == (cents <= 218_00 * size)
+  expect found.rank == band_of(members) and found.is_eligible == is_eligible(members)
+}
+
+// The account has a turn for just those households whose band differs from the month before.
+fn Counter.expect_account(self) {
+  months = account.months(@office.registry, @office.bands, 2026)
+    + account.months(@office.registry, @office.bands, 2027)[..3]
+  expect months.size == 15
+
+  turns = account.turns(@office.registry, @office.bands)
+  var was = copy @model.start, count = 0
+  for month in months {
+    now = @model.on(month.month.last_day())
+    expect month.eligible() == now.homes.count((_, members) => is_eligible(members))
+    for home, members in now.homes {
+      expect_standing(month.standings.get(HouseholdId(home)), members)
+      if band_of(members) == band_of(was.homes[home]) { continue }
+
+      count += 1
+      turn = turns.first_where(it => it.month == month.month and Text(it.household) == home)
+        else panic("{home}'s change of band in {month.month} isn't in the account")
+      expect_standing(turn.before, was.homes[home])
+      expect_standing(turn.after, members)
+      expect turn.shift() == match (is_eligible(was.homes[home]), is_eligible(members)) {
+        (false, true) => Shift.gains
+        (true, false) => :loses
+        else => :changes_band
+      }
+
+      expect turn.causes.map(entry => (entry.date, Text(entry.change.subject())))
+        == @model.causes(month.month, home).map(slip => (model.date_of(slip), slip.person))
+    }
+
+    was = now
+  }
+
+  expect turns.size == count
+  expect turns == turns.sorted_by(turn => turn.month)
 }
 
 fn Counter.expect_as_modeled(self) {
   for date in days {
-    roll = @office.registry.on(date)
-    expect_members(roll, @model.on(date), @homes())
+    expect_members(@office.registry.on(date), @model.on(date), @homes())
   }
 
-  months = account.months(@office.registry, @office.bands, 2026)
-    + account.months(@office.registry, @office.bands, 2027)[..3]
-  expect months.size == 15
-  for month in months {
-    for home, members in @model.on(month.month.last_day()).homes {
-      expect_standing(month.standings.get(HouseholdId(home)), members)
-    }
-  }
+  @expect_account()
 }
 
 // The review has each household that it shows right, on every day, and no other one changes.

@@ -1,6 +1,6 @@
 // A slow, plain model of the office, written from README.md. It works from the slips as they were
 // filled in, keeps a list of members for each household, and calls none of the rules' code.
-import time { Date }
+import time { Date, YearMonth }
 import ./office { Document }
 import ./request { Kind }
 import ./slip { Slip }
@@ -177,6 +177,21 @@ pub fn Model.bundles(self) -> List<List<Paper>> {
     }
 
     found.push(bundle)
+  }
+
+  found
+}
+
+// The month's slips that altered a household's size or income, in the order that they happened.
+pub fn Model.causes(self, month: YearMonth, home: Str) -> List<Slip> {
+  var found = List<Slip>(), town = copy @start
+  for slip in @happenings() {
+    was_member = town.home_of(slip.person) == home
+    _ = town.carry_out(slip)
+    is_about_member = was_member or town.home_of(slip.person) == home
+    if is_about_member and slip.kind != :responsible and date_of(slip).year_month() == month {
+      found.push(slip)
+    }
   }
 
   found
