@@ -22,7 +22,43 @@ pub type Field = date | household | person | other_household | income | name | b
 
 pub type BadSlip = blank(Field) | same_household
 
+// Whether the slip has all that its kind needs.
+spec fn Slip.is_complete(self) -> Bool {
+  @date is not none
+    and not @household.is_blank()
+    and not @person.is_blank()
+    and (not @kind.enters() or not @name.is_blank())
+    and (@kind != :newcomer or @born is not none)
+    and (@kind is not :newcomer | :income or @income is not none)
+    and (not @kind.is_move()
+      or (not @other_household.is_blank() and @other_household.trim() != @household.trim()))
+}
+
+// Whether the change is of the slip's kind, and has the slip's figures and households.
+spec fn Slip.describes(self, change: Change) -> Bool {
+  (own, other) = (@household.trim(), @other_household.trim())
+  Text(change.subject()) == @person.trim() and match change {
+    :enter(_, person) => person.name == @name.trim()
+      and Text(person.home) == own
+      and ((@kind == :birth and person.born == @date and person.income == 0)
+        or (@kind == :newcomer and person.born == @born and person.income == @income))
+    :move(_, from, to) => (@kind == :move_out and Text(from) == own and Text(to) == other)
+      or (@kind == :move_in and Text(from) == other and Text(to) == own)
+    :income(_, amount) => @kind == :income and amount == @income
+    :responsible(_, home) => @kind == :responsible and Text(home) == own
+    :exit(_, home) => @kind == :exit and Text(home) == own
+  }
+}
+
 pub fn Slip.ask(self) -> Ask {
+  claim succeeds == @is_complete()
+  claim if succeeds {
+    @describes(result.change)
+      and result.date == @date
+      and Text(result.filed_by) == @household.trim()
+      and result.note == @note.trim()
+  }
+
   date = @date else fail BadSlip.blank(:date)
   filed_by = HouseholdId(needed(@household, :household))
   id = PersonId(needed(@person, :person))
@@ -56,6 +92,7 @@ fn needed(text: Str, field: Field) -> Text {
   text.trim()
 }
 
+// This fills the form for a correction, so saving it untouched has to ask for the same again.
 pub fn Slip.of(ask: Ask) -> Slip {
   var slip = Slip {
     kind: ask.kind(),
