@@ -82,8 +82,13 @@ fn unanswered(slip: Slip, others: [Slip]) -> Int {
     .sum(it => if it.kind == slip.kind { -1 } else { 1 })
 }
 
-const order_in_a_day: List<List<Kind>> =
-  [[:birth, :newcomer], [:income], [:move_out, :move_in], [:responsible], [:exit]]
+const order_in_a_day: List<List<Kind>> = [
+  [:birth, :newcomer],
+  [:income],
+  [:move_out, :move_in],
+  [:responsible],
+  [:exit],
+]
 
 // The approved slips in the order that they happen. A move happens with the later of its halves.
 fn Model.happenings(self) -> List<Slip> {

@@ -39,7 +39,51 @@ pub type Office {
   claim every method except [approve] { identical(@registry, old @registry) }
   claim every method except [set_bands] { identical(@bands, old @bands) }
 
+  // Holds go by a request's number, so no two requests may share one.
+  claim every at in 1..@open.size { Int(@open[at - 1].id) < Int(@open[at].id) }
+  claim every request in @open { Int(request.id) < @next_id }
+
+  // While a request waits, nothing but holding or releasing it changes what it's held for.
+  claim every method except [hold, release] {
+    every request in @open { @awaited.get(request.id) == (old @awaited).get(request.id) }
+  }
+
+  // No request is lost. It leaves the queue only by a decision that stays in the log.
+  claim every method {
+    every request in old @open {
+      is_among(request.id, @open)
+        or (@decisions.last() is some(decision) and decision.requests.has(request))
+    }
+  }
+
+  claim every method { @decisions.starts_with(old @decisions) }
+
 pub Office is Json
+
+spec fn is_among(id: RequestId, requests: [Request]) -> Bool {
+  any request in requests { request.id == id }
+}
+
+// The decision has been logged, and has touched no request or hold but its own.
+spec fn Office.follows(self, was: Office, decision: Decision) -> Bool {
+  is_final = decision.verdict is :approved | :returned(_)
+  @decisions == was.decisions + [decision]
+    and @open == was.open.filter(request => not (is_final and decision.requests.has(request)))
+    and every id: RequestId {
+      @awaited.get(id)
+        == if not is_among(id, decision.requests) {
+          was.awaited.get(id)
+        } else if decision.verdict is :held(documents) {
+          some(documents)
+        } else {
+          none
+        }
+    }
+}
+
+spec fn Office.has_open(self, requests: [Request]) -> Bool {
+  not requests.is_empty() and every request in requests { @open.has(request) }
+}
 
 pub fn Office.new(
   households: Map<HouseholdId, Text>,
@@ -106,6 +150,12 @@ pub fn Office.file(edit self, ask: Ask) -> RequestId {
 
 // A request that's on hold stays on hold.
 pub fn Office.correct(edit self, seen: Request, ask: Ask) {
+  claim if fails {
+    identical(self, old self)
+  } else {
+    @open == (old @open).map(it => if it == seen { Request { id: seen.id, ask } } else { it })
+  }
+
   at = @open.find(seen) else fail Refusal.out_of_date
   @check_ask(ask, replacing: seen.id)
   @open[at].ask = ask
@@ -115,7 +165,11 @@ pub fn Office.correct(edit self, seen: Request, ask: Ask) {
 pub fn Office.approve(edit self, bundle: List<Request>, today: Date) {
   spec was = old @registry.history
   spec added = draft.of(bundle).entries
-  claim if fails { identical(self, old self) }
+  claim if fails {
+    identical(self, old self)
+  } else {
+    @follows(old self, Decision { on: today, verdict: :approved, requests: bundle })
+  }
 
   // The history gains what the bundle asked for, with both halves of each move in one entry.
   claim if succeeds {
@@ -159,13 +213,27 @@ pub fn Office.approve(edit self, bundle: List<Request>, today: Date) {
 
 // This may be part of a bundle, so that one bad request needn't keep the others waiting.
 pub fn Office.send_back(edit self, requests: List<Request>, reason: Str, today: Date) {
+  claim succeeds == (old self).has_open(requests)
+  claim if fails {
+    identical(self, old self)
+  } else {
+    @follows(old self, Decision { on: today, verdict: :returned(reason), requests })
+  }
+
   @check_open(requests)
   @close(Decision { on: today, verdict: :returned(reason), requests })
 }
 
 pub fn Office.hold(edit self, requests: List<Request>, documents: List<Document>, today: Date) {
+  claim succeeds == (old self).has_open(requests)
   claim if succeeds {
     every request in requests { @awaited.has(request.id) }
+  }
+
+  claim if fails {
+    identical(self, old self)
+  } else {
+    @follows(old self, Decision { on: today, verdict: :held(documents), requests })
   }
 
   @check_open(requests)
@@ -174,9 +242,16 @@ pub fn Office.hold(edit self, requests: List<Request>, documents: List<Document>
 }
 
 pub fn Office.release(edit self, requests: List<Request>, today: Date) {
+  claim succeeds == ((old self).has_open(requests) and (old self).is_held(requests))
+  claim if fails {
+    identical(self, old self)
+  } else {
+    @follows(old self, Decision { on: today, verdict: :released, requests })
+  }
+
   @check_open(requests)
   if not @is_held(requests) { fail Refusal.out_of_date }
-  for request in requests { @awaited.swap_remove(request.id) }
+  lift_holds(edit @awaited, requests)
   @decisions.push(Decision { on: today, verdict: :released, requests })
 }
 
@@ -187,9 +262,25 @@ fn Office.check_open(self, requests: [Request]) {
 }
 
 fn Office.close(edit self, take decision: Decision) {
+  proved require decision.verdict is :approved | :returned(_)
+  proved require every request in decision.requests { @open.has(request) }
+  claim @follows(old self, old decision)
+
+  prove every later in 0..@open.size {
+    every earlier in 0..later { Int(@open[earlier].id) < Int(@open[later].id) }
+  }
+
   @open.retain(request => not decision.requests.has(request))
-  for request in decision.requests { @awaited.swap_remove(request.id) }
+  lift_holds(edit @awaited, decision.requests)
   @decisions.push(decision)
+}
+
+fn lift_holds(edit awaited: Map<RequestId, List<Document>>, requests: [Request]) {
+  claim every id: RequestId {
+    awaited.get(id) == if is_among(id, requests) { none } else { (old awaited).get(id) }
+  }
+
+  for request in requests { awaited.swap_remove(request.id) }
 }
 
 // The approval or return that took a request out of the queue.

@@ -95,3 +95,23 @@ test "an office reads back as it was saved" {
   office.hold(copy office.open, [:income], today)
   expect json.try_decode<Office>(json.encode(office)) == office
 }
+
+test "a saved office is refused if two requests share a number, or the next one would" {
+  saved = json.encode(office_with(both_halves("2026-03-10", ana, silva, costa)))
+  expect json.try_decode<Office>(saved) is not none
+  expect json.try_decode<Office>(saved.replace(`"id":2,`, `"id":1,`)) is none
+  expect json.try_decode<Office>(saved.replace(`"next_id":3`, `"next_id":2`)) is none
+}
+
+test "deciding one bundle leaves another on hold" (is_approved: Bool) {
+  var office = office_with([
+    ask("2026-03-10", silva, :income(ana, 0)),
+    ask("2026-03-10", costa, :income(rui, 0)),
+  ])
+  (held, other) = (copy office.bundles()[0], copy office.bundles()[1])
+  office.hold(held, [:income], today)
+  if is_approved { office.approve(other, today) } else { office.send_back(other, "", today) }
+
+  expect office.open == held
+  expect office.approve_first() fails Refusal.on_hold
+}
