@@ -37,9 +37,38 @@ pub spec fn is_asked_for(entry: Entry, requests: [Request]) -> Bool {
   }
 }
 
+// Only half of a move may take effect later than it asked to.
 pub spec fn is_granted(request: Request, entries: [Entry]) -> Bool {
   any entry in entries {
-    entry.requests.has(request.id) and entry.change == request.ask.change
+    entry.requests.has(request.id)
+      and entry.change == request.ask.change
+      and (entry.date == request.ask.date
+        or (entry.date > request.ask.date and entry.change is :move(_, _, _)))
+  }
+}
+
+// On one day, making `first` would block `second` if they were about one person, though the other
+// order might work.
+spec fn gets_in_the_way(first: Change, second: Change) -> Bool {
+  (second is :enter(_, _) and first is not :enter(_, _))
+    or (first is :exit(_, _) and second is not :exit(_, _))
+    or (first is :responsible(_, _) and second is :move(_, _, _))
+}
+
+spec fn is_in_working_order(entries: [Entry]) -> Bool {
+  every later, second in entries {
+    every first in entries[..later] {
+      first.date < second.date
+        or (first.date == second.date and not gets_in_the_way(first.change, second.change))
+    }
+  }
+}
+
+spec fn are_unpaired(halves: [Request]) -> Bool {
+  every one in halves {
+    one.ask.change is :move(_, _, _) and every other in halves {
+      one.ask.change != other.ask.change or one.ask.filed_by == other.ask.filed_by
+    }
   }
 }
 
@@ -47,7 +76,8 @@ fn entry_for(request: Request) -> Entry {
   Entry { date: request.ask.date, change: request.ask.change, requests: [request.id] }
 }
 
-// On one day, people enter before they can move, and arrive before they can be made responsible.
+// On one day, people enter before they can move, arrive before they can be made responsible, and
+// leave the registry last.
 table turn(change: Change) -> Int {
   :enter(_, _)       => 0
   :income(_, _)      => 1
@@ -57,7 +87,7 @@ table turn(change: Change) -> Int {
 }
 
 fn in_order(entries: [Entry]) -> List<Entry> {
-  claim is_permutation(result, entries)
+  claim is_permutation(result, entries) and is_in_working_order(result)
 
   entries.sorted_by(entry => (entry.date, turn(entry.change)))
 }
@@ -69,10 +99,17 @@ pub fn of(requests: [Request]) -> Draft {
     result.lone.has(request) or is_granted(request, result.entries)
   }
 
+  claim is_in_working_order(result.entries)
+
+  // No request is used twice, and a half is left alone only if no other could be paired with it.
+  claim result.entries.sum(entry => entry.requests.size) + result.lone.size == requests.size
+  claim are_unpaired(result.lone)
+
   var entries = List<Entry>(), lone = List<Request>()
   by_date = requests.sorted_by(request => request.ask.date)
   for done, request in by_date {
     invariant every half in lone { requests.has(half) }
+    invariant entries.sum(entry => entry.requests.size) + lone.size == done and are_unpaired(lone)
     invariant every entry in entries { is_asked_for(entry, requests) }
     invariant every seen in by_date[..done] { lone.has(seen) or is_granted(seen, entries) }
 

@@ -40,3 +40,13 @@ test "a day's changes are made in an order that works, whatever order they were 
   ]))
   expect outline(draft) == ["2026-03-01 #4", "2026-03-01 #2#3", "2026-03-01 #1"]
 }
+
+test "someone leaves the registry only after the day's other changes" {
+  draft = of(numbered([
+    ask("2026-03-01", costa, :exit(ana, costa)),
+    ask("2026-03-01", costa, :move(ana, silva, costa)),
+    ask("2026-03-01", silva, :move(ana, silva, costa)),
+    ask("2026-03-01", silva, :income(ana, 0)),
+  ]))
+  expect outline(draft) == ["2026-03-01 #4", "2026-03-01 #2#3", "2026-03-01 #1"]
+}
