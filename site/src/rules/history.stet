@@ -2,6 +2,7 @@
 // have faults, as when it shows what would happen if a bundle were approved.
 import json { Json }
 import time { Date }
+import ./order
 import ./person { HouseholdId, PersonId }
 import ./roll { Change, Misfit, Roll }
 
@@ -50,6 +51,10 @@ pub spec fn History.always_protects_children(self) -> Bool {
   }
 }
 
+pub spec fn History.is_in_order(self) -> Bool {
+  order.is_by_date(@entries) and every entry in @entries { @opened <= entry.date }
+}
+
 // Each of these entries fits the roll as it is on its day, so none is passed over.
 pub spec fn all_take_effect(start: Roll, entries: [Entry]) -> Bool {
   every at, entry in entries {
@@ -70,9 +75,16 @@ pub fn History.faults(self) -> List<Fault> {
     @always_protects_children() and all_take_effect(@start, @entries)
   }
 
+  claim if result.is_empty() { @is_in_order() }
+
   var faults = List<Fault>(), roll = copy @start, today = @opened
   for at, entry in @entries {
     invariant if faults.is_empty() { all_take_effect(@start, @entries[..at]) }
+    invariant if faults.is_empty() {
+      @opened <= today
+        and order.is_by_date(@entries[..at])
+        and every seen in @entries[..at] { @opened <= seen.date <= today }
+    }
 
     // The days before `today` have been checked, and `roll` stands for every day from then on.
     invariant if faults.is_empty() {
@@ -125,8 +137,23 @@ fn note_unattended(edit faults: List<Fault>, roll: Roll, today: Date) {
 pub fn History.plus(self, more: [Entry]) -> History {
   claim result.opened == @opened and identical(result.start, @start)
   claim is_permutation(result.entries, @entries + more)
+  claim if order.is_by_date(@entries) {
+    result.entries == order.merged(@entries, more) and order.is_by_date(result.entries)
+  }
 
-  History { ..self, entries: (@entries + more).sorted_by(entry => entry.date) }
+  var entries = copy @entries
+  for done, entry in more {
+    invariant is_permutation(entries, @entries + more[..done])
+    invariant if order.is_by_date(@entries) {
+      entries == order.merged(@entries, more[..done]) and order.is_by_date(entries)
+    }
+
+    at = entries.partition_point(it => it.date <= entry.date)
+    proof if order.is_by_date(@entries) { order.splits_at(entries, entry.date, at) }
+    entries.insert(at, entry)
+  }
+
+  History { ..self, entries }
 }
 
 // The households that someone is in on a day or at any time after it. If they've left the registry

@@ -6,6 +6,7 @@ import ./bundles
 import ./draft
 import ./history { RequestId }
 import ./obstacles
+import ./order
 import ./person { HouseholdId }
 import ./registry { Registry }
 import ./request { Ask, Request }
@@ -174,6 +175,7 @@ pub fn Office.approve(edit self, bundle: List<Request>, today: Date) {
   // The history gains what the bundle asked for, with both halves of each move in one entry.
   claim if succeeds {
     is_permutation(@registry.history.entries, was.entries + added)
+      and @registry.history.entries == order.merged(was.entries, added)
       and identical(@registry.history.start, was.start)
       and @registry.history.opened == was.opened
   }

@@ -9,6 +9,7 @@ pub data Unsound {}
 pub type Registry { pub readonly history: History }
   claim @history.always_protects_children()
   claim all_take_effect(@history.start, @history.entries)
+  claim @history.is_in_order()
 
 // This is the only way to make a registry, so every approval and every file goes through it.
 pub fn Registry.of(take history: History) -> Registry {
