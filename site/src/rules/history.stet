@@ -2,8 +2,9 @@
 // have faults, as when it shows what would happen if a bundle were approved.
 import json { Json }
 import time { Date }
+import ./life
 import ./order
-import ./person { HouseholdId, PersonId }
+import ./person { HouseholdId, Person, PersonId }
 import ./roll { Change, Misfit, Roll }
 
 pub type RequestId = distinct Int
@@ -33,12 +34,27 @@ spec fn replayed(start: Roll, entries: [Entry], day: Date) -> Roll {
   if last.date <= day { changed(before, last) } else { before }
 }
 
+// What the entries make of one person's record.
+pub spec fn record_after(start: Roll, entries: [Entry], id: PersonId) -> Person? {
+  life.after_all(start.people.get(id), life.own(entries, id))
+}
+
+// Someone's record at the end of a day.
+pub spec fn History.record(self, id: PersonId, day: Date) -> Person? {
+  record_after(@start, order.until(@entries, day), id)
+}
+
 // The roll at the end of a day.
 pub fn History.on(self, day: Date) -> Roll {
   claim identical(result, replayed(@start, @entries, day))
+  claim every id: PersonId { result.people.get(id) == @record(id, day) }
 
   var roll = copy @start
-  for entry in @entries {
+  for at, entry in @entries {
+    invariant every id: PersonId {
+      roll.people.get(id) == record_after(@start, order.until(@entries[..at], day), id)
+    }
+
     if entry.date <= day { roll.apply(entry.change, entry.date) }
   }
 
@@ -55,10 +71,24 @@ pub spec fn History.is_in_order(self) -> Bool {
   order.is_by_date(@entries) and every entry in @entries { @opened <= entry.date }
 }
 
-// Each of these entries fits the roll as it is on its day, so none is passed over.
+// Each of these entries fits the roll as those before it leave it, so none is passed over.
 pub spec fn all_take_effect(start: Roll, entries: [Entry]) -> Bool {
   every at, entry in entries {
-    replayed(start, entries[..at], entry.date).misfit(entry.change, entry.date) is none
+    life.fits(record_after(start, entries[..at], entry.change.subject()), entry.change, entry.date)
+  }
+}
+
+pub spec fn History.is_sound(self) -> Bool {
+  @is_in_order() and all_take_effect(@start, @entries) and @always_protects_children()
+}
+
+// Entries for later days make no difference to a day.
+proof fn ignores_later(start: Roll, entries: [Entry], count: Int, day: Date) {
+  require 0 <= count <= entries.size and every entry in entries[count..] { entry.date > day }
+  claim identical(replayed(start, entries, day), replayed(start, entries[..count], day))
+
+  if count < entries.size {
+    ignores_later(start, entries[..entries.size - 1], count, day)
   }
 }
 
@@ -71,15 +101,21 @@ proof fn stays_safe(roll: Roll, today: Date) {
 // Replays the whole history, so a backdated change is also tried against those that come after it.
 // Children are looked at once a day is over, which lets a mother and her baby move on the same day.
 pub fn History.faults(self) -> List<Fault> {
-  claim if result.is_empty() {
-    @always_protects_children() and all_take_effect(@start, @entries)
-  }
-
-  claim if result.is_empty() { @is_in_order() }
+  claim result.is_empty() == @is_sound()
 
   var faults = List<Fault>(), roll = copy @start, today = @opened
   for at, entry in @entries {
+    invariant if @is_sound() {
+      faults.is_empty() and (today == @opened or (at > 0 and today == @entries[at - 1].date))
+    }
+
     invariant if faults.is_empty() { all_take_effect(@start, @entries[..at]) }
+    invariant if faults.is_empty() {
+      every id: PersonId {
+        roll.people.get(id) == record_after(@start, @entries[..at], id)
+      }
+    }
+
     invariant if faults.is_empty() {
       @opened <= today
         and order.is_by_date(@entries[..at])
@@ -103,6 +139,7 @@ pub fn History.faults(self) -> List<Fault> {
       continue
     }
 
+    proof if @is_sound() and entry.date > today { ignores_later(@start, @entries, at, today) }
     if entry.date > today { note_unattended(edit faults, roll, today) }
     today = entry.date
     if roll.misfit(entry.change, today) is some(reason) { faults.push(:misfit(entry, reason)) }
@@ -118,6 +155,8 @@ fn note_unattended(edit faults: List<Fault>, roll: Roll, today: Date) {
   claim if faults.is_empty() {
     (old faults).is_empty() and every day: Date { day < today or roll.protects_children(day) }
   }
+
+  claim if roll.protects_children(today) { faults == old faults }
 
   households = roll.unattended(today)
   for household in households {

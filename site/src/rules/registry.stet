@@ -14,6 +14,7 @@ pub type Registry { pub readonly history: History }
 // This is the only way to make a registry, so every approval and every file goes through it.
 pub fn Registry.of(take history: History) -> Registry {
   claim succeeds == history.faults().is_empty()
+  claim succeeds == history.is_sound()
   claim if succeeds { identical(result.history, history) }
 
   if not history.faults().is_empty() { fail Unsound {} }

@@ -1,6 +1,7 @@
 // The roll says who lives where on one day. A change turns one roll into the next.
 import json { Json }
 import time { Date }
+import ./life
 import ./person { HouseholdId, Income, Person, PersonId }
 
 pub data Roll {
@@ -84,6 +85,8 @@ pub fn Roll.unattended(self, day: Date) -> Set<HouseholdId> {
 }
 
 pub fn Roll.misfit(self, change: Change, day: Date) -> Misfit? {
+  claim (result is none) == life.fits(@people.get(change.subject()), change, day)
+
   person = @people.get(change.subject()) else {
     return if change is :enter(_, _) { none } else { :not_registered }
   }
@@ -105,6 +108,8 @@ pub fn Roll.apply(edit self, change: Change, day: Date) {
     id == change.subject() or @people.get(id) == (old @people).get(id)
   }
 
+  claim @people.get(change.subject()) == life.after((old @people).get(change.subject()), change)
+
   // Whoever moves keeps their income, and everything else but their home.
   claim if fits and change is :move(id, from, to) {
     (old @people).get(id) is some(was)
@@ -124,6 +129,16 @@ pub fn Roll.apply(edit self, change: Change, day: Date) {
   claim if fits and change is :exit(id, _) { not @people.has(id) }
   claim if fits and change is :responsible(_, household) {
     @has_responsible(household, day) and @people == old @people
+  }
+
+  // Whoever answers for a household goes on doing so, until they leave it or another is named.
+  claim every household: HouseholdId {
+    spec was = (old @responsible).get(household)
+    @responsible.get(household) == match change {
+      :responsible(id, home) if fits and home == household => some(id)
+      :move(id, from, _) | :exit(id, from) if fits and from == household and was == id => none
+      else => was
+    }
   }
 
   if @misfit(change, day) is not none { return }

@@ -1,0 +1,37 @@
+// For proofs: one person's way through a history, which depends on their own entries alone. A
+// record is none while its person isn't in the registry.
+import time { Date }
+import ./history { Entry }
+import ./person { Person, PersonId }
+import ./roll { Change }
+
+pub spec fn own(entries: [Entry], id: PersonId) -> [Entry] {
+  entries.filter(entry => entry.change.subject() == id)
+}
+
+// Whether a change can be made to its subject's record.
+pub spec fn fits(record: Person?, change: Change, day: Date) -> Bool {
+  match change {
+    :enter(_, _) => record is none
+    :income(_, _) => record is not none
+    :move(_, home, _) | :exit(_, home) => record?.home == home
+    :responsible(_, home) =>
+      record is some(person) and person.home == home and person.may_be_responsible(day)
+  }
+}
+
+// What a change makes of its subject's record.
+pub spec fn after(record: Person?, change: Change) -> Person? {
+  match (record, change) {
+    (none, :enter(_, person)) => person
+    (some(person), :move(_, from, to)) if person.home == from => Person { ..person, home: to }
+    (some(person), :income(_, income)) => Person { ..person, income }
+    (some(person), :exit(_, from)) if person.home == from => none
+    else => record
+  }
+}
+
+pub spec fn after_all(first: Person?, entries: [Entry]) -> Person? {
+  last = entries.last() else return first
+  after(after_all(first, entries[..entries.size - 1]), last.change)
+}
