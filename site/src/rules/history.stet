@@ -195,12 +195,79 @@ pub fn History.plus(self, more: [Entry]) -> History {
   History { ..self, entries }
 }
 
+// Whether someone starts in this household or ever arrives there.
+spec fn comes_to(start: Roll, entries: [Entry], id: PersonId, household: HouseholdId) -> Bool {
+  start.lives_in(id, household) or any entry in entries {
+    entry.change.subject() == id and life.arrival(entry.change) == household
+  }
+}
+
+pub spec fn History.ever_houses(self, id: PersonId, household: HouseholdId) -> Bool {
+  comes_to(@start, @entries, id, household)
+}
+
+// A change can only be made for someone who has a household, or is given one by it.
+pub proof fn concerns_residents(history: History) {
+  require all_take_effect(history.start, history.entries)
+  claim every entry in history.entries {
+    any home: HouseholdId { history.ever_houses(entry.change.subject(), home) }
+  }
+
+  prove every at, entry in history.entries {
+    any home: HouseholdId { history.ever_houses(entry.change.subject(), home) }
+  } by {
+    spec id = entry.change.subject()
+    life.is_where_they_came(history.start.people.get(id), life.own(history.entries[..at], id))
+    prove if record_after(history.start, history.entries[..at], id) is some(person) {
+      history.ever_houses(id, person.home)
+    }
+
+    prove if entry.change is :enter(_, person) { history.ever_houses(id, person.home) }
+  }
+}
+
+// Whether `homes` has where someone lives on this day, and everywhere that they go after it.
+pub spec fn follows_from(
+  start: Roll,
+  entries: [Entry],
+  id: PersonId,
+  day: Date,
+  homes: [HouseholdId],
+) -> Bool {
+  life.is_within(record_after(start, order.until(entries, day), id), homes)
+    and every entry in entries {
+      if entry.change.subject() == id
+          and entry.date > day
+          and life.arrival(entry.change) is some(home) {
+        homes.has(home)
+      }
+    }
+}
+
 // The households that someone is in on a day or at any time after it. If they've left the registry
 // by then, it has the last one that they were in.
 pub fn History.homes_since(self, id: PersonId, day: Date) -> List<HouseholdId> {
+  claim every home in result { @ever_houses(id, home) }
+  claim result.is_empty() == not any home: HouseholdId { @ever_houses(id, home) }
+  claim if @is_in_order() and all_take_effect(@start, @entries) {
+    follows_from(@start, @entries, id, day, result)
+  }
+
   var homes = List<HouseholdId>()
   if @start.people.get(id) is some(person) { homes.push(person.home) }
-  for entry in @entries {
+  for at, entry in @entries {
+    invariant every home in homes { @ever_houses(id, home) }
+    invariant if homes.is_empty() {
+      not @start.people.has(id) and every seen in @entries[..at] {
+        seen.change.subject() != id or life.arrival(seen.change) is none
+      }
+    }
+
+    invariant if @is_in_order() and all_take_effect(@start, @entries) {
+      follows_from(@start, @entries[..at], id, day, homes)
+    }
+
+    proof if @is_in_order() and entry.date <= day { order.splits_at(@entries[..at], day, at) }
     home = match entry.change {
       :enter(who, person) if who == id => person.home
       :move(who, _, to) if who == id => to
@@ -216,12 +283,25 @@ pub fn History.homes_since(self, id: PersonId, day: Date) -> List<HouseholdId> {
 
 // Everyone who is ever in one of these households.
 pub fn History.residents(self, households: [HouseholdId]) -> Set<PersonId> {
+  claim every id: PersonId {
+    result.has(id) == any household in households { @ever_houses(id, household) }
+  }
+
   var found = Set<PersonId>()
   for id, person in @start.people {
+    invariant every who: PersonId {
+      found.has(who)
+        == (not _rest.has(who) and @start.people.get(who) is some(it) and households.has(it.home))
+    }
+
     if households.has(person.home) { found.add(id) }
   }
 
-  for entry in @entries {
+  for at, entry in @entries {
+    invariant every who: PersonId {
+      found.has(who) == any home in households { comes_to(@start, @entries[..at], who, home) }
+    }
+
     match entry.change {
       :enter(id, person) if households.has(person.home) => found.add(id)
       :move(id, _, to) if households.has(to) => found.add(id)

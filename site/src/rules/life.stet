@@ -2,7 +2,7 @@
 // record is none while its person isn't in the registry.
 import time { Date }
 import ./history { Entry }
-import ./person { Person, PersonId }
+import ./person { HouseholdId, Person, PersonId }
 import ./roll { Change }
 
 pub spec fn own(entries: [Entry], id: PersonId) -> [Entry] {
@@ -34,4 +34,32 @@ pub spec fn after(record: Person?, change: Change) -> Person? {
 pub spec fn after_all(first: Person?, entries: [Entry]) -> Person? {
   last = entries.last() else return first
   after(after_all(first, entries[..entries.size - 1]), last.change)
+}
+
+// The household that a change brings its subject into.
+pub spec fn arrival(change: Change) -> HouseholdId? {
+  match change {
+    :enter(_, person) => person.home
+    :move(_, _, to) => to
+    else => none
+  }
+}
+
+pub spec fn is_within(record: Person?, homes: [HouseholdId]) -> Bool {
+  if record is some(person) { homes.has(person.home) }
+}
+
+pub spec fn arrive_within(entries: [Entry], homes: [HouseholdId]) -> Bool {
+  every entry in entries {
+    if arrival(entry.change) is some(home) { homes.has(home) }
+  }
+}
+
+// Nobody gets into a household but by starting or arriving there.
+pub proof fn is_where_they_came(first: Person?, entries: [Entry]) {
+  claim if after_all(first, entries) is some(person) {
+    first?.home == person.home or any entry in entries { arrival(entry.change) == person.home }
+  }
+
+  if entries.size > 0 { is_where_they_came(first, entries[..entries.size - 1]) }
 }

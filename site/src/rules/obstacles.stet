@@ -1,6 +1,7 @@
 // Whatever stands in the way of approving a bundle.
 import ./draft
-import ./history { Fault, History }
+import ./history { Entry, Fault, History, all_take_effect }
+import ./person { HouseholdId }
 import ./request { Request }
 
 pub type Obstacle =
@@ -19,18 +20,53 @@ fn conflict(first: Request, second: Request) -> Bool {
   }
 }
 
+// An income for someone who is nowhere in the registry is left for the history to refuse.
+spec fn is_for_another_household(request: Request, history: History) -> Bool {
+  request.ask.change is :income(id, _)
+    and not history.ever_houses(id, request.ask.filed_by)
+    and any home: HouseholdId { history.ever_houses(id, home) }
+}
+
 fn is_stranger(request: Request, history: History) -> Bool {
+  claim result == is_for_another_household(request, history)
+
   request.ask.change is :income(id, _)
     and not history.homes_since(id, request.ask.date).is_empty()
     and not history.residents([request.ask.filed_by]).has(id)
 }
 
+pub spec fn are_consistent(bundle: [Request], proposed: History) -> Bool {
+  every at, request in bundle {
+    not is_for_another_household(request, proposed)
+      and every earlier in bundle[..at] { not conflict(earlier, request) }
+  }
+}
+
+// Nobody's income is given by a household that never has them.
+pub spec fn gives_own_incomes(bundle: [Request], history: History) -> Bool {
+  every request in bundle {
+    if request.ask.change is :income(id, _) { history.ever_houses(id, request.ask.filed_by) }
+  }
+}
+
+pub proof fn keeps_out_strangers(bundle: [Request], added: [Entry], approved: History) {
+  require are_consistent(bundle, approved) and all_take_effect(approved.start, approved.entries)
+  require every request in bundle { draft.is_granted(request, added) }
+  require every entry in added { approved.entries.has(entry) }
+  claim gives_own_incomes(bundle, approved)
+
+  history.concerns_residents(approved)
+}
+
 // What's wrong with the requests themselves. `proposed` is the history with the bundle in it.
 pub fn in_requests(bundle: [Request], proposed: History) -> List<Obstacle> {
-  claim if result.is_empty() { draft.of(bundle).lone.is_empty() }
+  claim result.is_empty() == (draft.of(bundle).lone.is_empty() and are_consistent(bundle, proposed))
 
   var found = draft.of(bundle).lone.map(request => Obstacle.lone_half(request))
   for at, request in bundle {
+    invariant found.is_empty()
+      == (draft.of(bundle).lone.is_empty() and are_consistent(bundle[..at], proposed))
+
     if is_stranger(request, proposed) { found.push(:stranger(request)) }
     if bundle[..at].first_where(earlier => conflict(earlier, request)) is some(earlier) {
       found.push(:conflict(earlier, request))

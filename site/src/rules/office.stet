@@ -204,12 +204,23 @@ pub fn Office.approve(edit self, bundle: List<Request>, today: Date) {
     }
   }
 
+  claim if succeeds { obstacles.gives_own_incomes(bundle, @registry.history) }
+
+  // Nothing else stands in a bundle's way.
+  claim succeeds
+    == ((old self).bundles().has(bundle)
+      and not (old self).is_held(bundle)
+      and draft.of(bundle).lone.is_empty()
+      and obstacles.are_consistent(bundle, was.plus(draft.of(bundle).entries))
+      and was.plus(draft.of(bundle).entries).is_sound())
+
   if not @bundles().has(bundle) { fail Refusal.out_of_date }
   if @is_held(bundle) { fail Refusal.on_hold }
 
   proposed = @registry.history.plus(draft.of(bundle).entries)
   if not obstacles.in_requests(bundle, proposed).is_empty() { fail Refusal.has_obstacles }
   @registry = Registry.of(proposed) catch _ { fail Refusal.has_obstacles }
+  proof obstacles.keeps_out_strangers(bundle, added, @registry.history)
   @close(Decision { on: today, verdict: :approved, requests: bundle })
 }
 

@@ -115,3 +115,19 @@ test "deciding one bundle leaves another on hold" (is_approved: Bool) {
   expect office.open == held
   expect office.approve_first() fails Refusal.on_hold
 }
+
+test "only its own household can give the income of a baby, before or after the birth is approved" (
+  is_birth_approved: Bool,
+  is_own: Bool,
+) {
+  lia = PersonId("lia")
+  var office = office_with([ask("2026-02-01", costa, :enter(lia, born("2026-02-01", costa)))])
+  if is_birth_approved { office.approve_first() }
+  _ = office.file(ask("2026-03-10", if is_own { costa } else { silva }, :income(lia, 100)))
+  if is_own {
+    office.approve_first()
+    expect office.registry.on(day("2026-03-10")).people[lia].income == 100
+  } else {
+    expect office.approve_first() fails Refusal.has_obstacles
+  }
+}
