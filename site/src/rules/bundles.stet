@@ -1,6 +1,6 @@
 // Gathers requests that depend on each other. Two do if they touch the same person or household,
 // since then approving one changes what the other would do.
-import ./history { History }
+import ./history { History, all_take_effect, follows_from }
 import ./person { HouseholdId, PersonId }
 import ./request { Ask, Request }
 
@@ -8,14 +8,29 @@ type Link = person(PersonId) | household(HouseholdId)
 
 // This includes wherever the person goes on to live, since their income goes there too.
 fn households_touched(ask: Ask, history: History) -> List<HouseholdId> {
-  claim result.has(ask.filed_by)
-  claim every household in ask.change.households() { result.has(household) }
+  claim covers(result, ask, history)
 
   ask.change.households() + [ask.filed_by] + history.homes_since(ask.change.subject(), ask.date)
 }
 
+// Whether `homes` has every household that the request could change.
+pub spec fn covers(homes: [HouseholdId], ask: Ask, history: History) -> Bool {
+  homes.has(ask.filed_by)
+    and (every household in ask.change.households() { homes.has(household) })
+    and if history.is_in_order() and all_take_effect(history.start, history.entries) {
+      follows_from(history.start, history.entries, ask.change.subject(), ask.date, homes)
+    }
+}
+
 pub fn households_of(bundle: [Request], history: History) -> List<HouseholdId> {
-  Set.of(bundle.flat_map(request => households_touched(request.ask, history))).keys()
+  claim every request in bundle { covers(result, request.ask, history) }
+
+  found = Set.of(bundle.flat_map(request => households_touched(request.ask, history))).keys()
+  prove every request in bundle {
+    every household in households_touched(request.ask, history) { found.has(household) }
+  }
+
+  found
 }
 
 fn links_of(ask: Ask, history: History) -> List<Link> {

@@ -103,7 +103,7 @@ pub fn of(requests: [Request]) -> Draft {
 
   // No request is used twice, and a half is left alone only if no other could be paired with it.
   claim result.entries.sum(entry => entry.requests.size) + result.lone.size == requests.size
-  claim are_unpaired(result.lone)
+  claim are_unpaired(result.lone) and every half in result.lone { requests.has(half) }
 
   var entries = List<Entry>(), lone = List<Request>()
   by_date = requests.sorted_by(request => request.ask.date)
@@ -131,6 +131,14 @@ pub fn of(requests: [Request]) -> Draft {
 // The entries to show a clerk. Half a move appears as if it had been confirmed, so that they can
 // see what's at stake.
 pub fn shown(requests: [Request]) -> List<Entry> {
+  claim if of(requests).lone.is_empty() { result == of(requests).entries }
+  claim every entry in result {
+    any request in requests {
+      request.ask.change == entry.change and request.ask.date == entry.date
+    }
+  }
+
   paired = of(requests)
+  if paired.lone.is_empty() { return paired.entries }
   in_order(paired.entries + paired.lone.map(half => entry_for(half)))
 }

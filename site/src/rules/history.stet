@@ -5,6 +5,7 @@ import time { Date }
 import ./life
 import ./order
 import ./person { HouseholdId, Person, PersonId }
+import ./preview
 import ./roll { Change, Misfit, Roll }
 
 pub type RequestId = distinct Int
@@ -315,6 +316,8 @@ pub fn History.residents(self, households: [HouseholdId]) -> Set<PersonId> {
 // The part of the history that's about these people. It gives the same answers as the whole for
 // any household whose residents are all among them, and is much quicker to replay.
 pub fn History.about(self, people: Set<PersonId>) -> History {
+  claim preview.is_part(result, self, people)
+
   History {
     opened: @opened,
     start: Roll {

@@ -63,3 +63,9 @@ pub proof fn is_where_they_came(first: Person?, entries: [Entry]) {
 
   if entries.size > 0 { is_where_they_came(first, entries[..entries.size - 1]) }
 }
+
+pub proof fn goes_on_from(first: Person?, early: [Entry], late: [Entry]) {
+  claim after_all(first, early + late) == after_all(after_all(first, early), late)
+
+  if late.size > 0 { goes_on_from(first, early, late[..late.size - 1]) }
+}

@@ -8,6 +8,7 @@ import ./history { Entry, History, RequestId }
 import ./obstacles { Obstacle }
 import ./office { Document, Office }
 import ./person { HouseholdId }
+import ./preview
 import ./request { Request }
 import ./roll { Roll }
 import ./standing { Shift, Standing }
@@ -34,12 +35,32 @@ pub data Review {
   after: History,
 }
 
+pub spec fn Review.shows(self, household: HouseholdId) -> Bool {
+  any effect in @effects { effect.household == household }
+}
+
+// Going from `was` to `now` does to each household that's shown just what the review's own two
+// histories say, on every day, and does nothing to any other.
+pub spec fn Review.foretells(self, was: History, now: History) -> Bool {
+  every household: HouseholdId {
+    if @shows(household) {
+      preview.agree(@before, was, household) and preview.agree(@after, now, household)
+    } else {
+      preview.agree(now, was, household)
+    }
+  }
+}
+
 // The oldest change comes first.
 pub fn queue(office: Office) -> List<Review> {
   office.bundles().map(bundle => of(bundle, office)).sorted_by(review => review.entries[0].date)
 }
 
 fn of(bundle: [Request], office: Office) -> Review {
+  spec was = office.registry.history
+  claim result.requests == bundle and result.entries == draft.shown(bundle)
+  claim if was.plus(result.entries) returns now { result.foretells(was, now) }
+
   whole = office.registry.history
   households = bundles.households_of(bundle, whole)
   var people = whole.residents(households)
@@ -48,6 +69,9 @@ fn of(bundle: [Request], office: Office) -> Review {
   entries = draft.shown(bundle)
   before = whole.about(people)
   after = before.plus(entries)
+  proof if whole.plus(entries) returns now {
+    preview.is_enough(before, after, whole, now, entries, people, households)
+  }
 
   found = obstacles.in_requests(bundle, after) + faults_among(households, after)
   awaited = bundle.flat_map(request => office.awaited.get(request.id) else [])
@@ -81,6 +105,8 @@ fn faults_among(households: [HouseholdId], history: History) -> List<Obstacle> {
 }
 
 fn compare(households: [HouseholdId], before: Roll, after: Roll, bands: Bands) -> List<Effect> {
+  claim result.map(effect => effect.household) == households
+
   households.map(household => Effect {
     household,
     before: standing.of(before, household, bands),
