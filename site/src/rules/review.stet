@@ -9,6 +9,7 @@ import ./obstacles { Obstacle }
 import ./office { Document, Office }
 import ./person { HouseholdId }
 import ./preview
+import ./promise
 import ./request { Request }
 import ./roll { Roll }
 import ./standing { Shift, Standing }
@@ -35,31 +36,16 @@ pub data Review {
   after: History,
 }
 
-pub spec fn Review.shows(self, household: HouseholdId) -> Bool {
-  any effect in @effects { effect.household == household }
-}
-
-// Going from `was` to `now` does to each household that's shown just what the review's own two
-// histories say, on every day, and does nothing to any other.
-pub spec fn Review.foretells(self, was: History, now: History) -> Bool {
-  every household: HouseholdId {
-    if @shows(household) {
-      preview.agree(@before, was, household) and preview.agree(@after, now, household)
-    } else {
-      preview.agree(now, was, household)
-    }
-  }
-}
-
 // The oldest change comes first.
 pub fn queue(office: Office) -> List<Review> {
+  claim every review in result { promise.is_true_to(review, office) }
+  claim is_permutation(result.map(review => review.requests), office.bundles())
+
   office.bundles().map(bundle => of(bundle, office)).sorted_by(review => review.entries[0].date)
 }
 
 fn of(bundle: [Request], office: Office) -> Review {
-  spec was = office.registry.history
-  claim result.requests == bundle and result.entries == draft.shown(bundle)
-  claim if was.plus(result.entries) returns now { result.foretells(was, now) }
+  claim result.requests == bundle and promise.is_true_to(result, office)
 
   whole = office.registry.history
   households = bundles.households_of(bundle, whole)
@@ -106,6 +92,10 @@ fn faults_among(households: [HouseholdId], history: History) -> List<Obstacle> {
 
 fn compare(households: [HouseholdId], before: Roll, after: Roll, bands: Bands) -> List<Effect> {
   claim result.map(effect => effect.household) == households
+  claim every effect in result {
+    promise.is_found(effect.before, before, effect.household, bands)
+      and promise.is_found(effect.after, after, effect.household, bands)
+  }
 
   households.map(household => Effect {
     household,
@@ -116,6 +106,9 @@ fn compare(households: [HouseholdId], before: Roll, after: Roll, bands: Bands) -
 
 // The same households as in `effects`, at the end of a month.
 pub fn Review.effects_in(self, month: YearMonth, bands: Bands) -> List<Effect> {
+  claim result.map(effect => effect.household) == @effects.map(effect => effect.household)
+  claim promise.are_measured(result, self, month.last_day(), bands)
+
   day = month.last_day()
   compare(@effects.map(effect => effect.household), @before.on(day), @after.on(day), bands)
 }

@@ -52,6 +52,8 @@ pub fn Roll.lives_in(self, id: PersonId, household: HouseholdId) -> Bool {
 pub fn Roll.members(self, household: HouseholdId) -> Map<PersonId, Person> {
   claim every id: PersonId { result.has(id) == @lives_in(id, household) }
   claim every id, person in result { @people.get(id) == person }
+  claim never panics
+  claim terminates
 
   @people.filter((_, person) => person.home == household)
 }

@@ -1,6 +1,7 @@
 // A household's standing is its size, its income and its band on one day.
 import ./bands { Bands }
-import ./person { HouseholdId, Person, Reais }
+import ./person { HouseholdId, Person, PersonId, Reais }
+import ./preview
 import ./roll { Roll }
 
 pub data Standing { size: Size, total: Reais, per_person: Reais, rank: Size, is_eligible: Bool }
@@ -31,7 +32,42 @@ pub fn of(roll: Roll, household: HouseholdId, bands: Bands) -> Standing? {
     }
   }
 
+  // The share is the exact one rounded up, and the band is the first whose limit it's within.
+  claim if result is some(standing) {
+    (standing.per_person.units - 1) * standing.size < standing.total.units
+      and standing.total.units <= standing.per_person.units * standing.size
+      and standing.rank <= bands.list.size
+      and every at, band in bands.list {
+        (at >= standing.rank) == (standing.total.units <= band.up_to.units * standing.size)
+      }
+  }
+
   among(living_in(household, roll.people.values()), bands)
+}
+
+// Neither the rest of the roll nor its order makes any difference.
+pub proof fn depends_on_members_alone(
+  one: Roll,
+  other: Roll,
+  household: HouseholdId,
+  bands: Bands,
+) {
+  require every id: PersonId {
+    preview.as_member(one.people.get(id), household)
+      == preview.as_member(other.people.get(id), household)
+  }
+
+  claim if of(one, household, bands) returns first and of(other, household, bands) returns second {
+    first == second
+  }
+
+  spec mine = one.members(household)
+  spec theirs = other.members(household)
+  prove mine == theirs
+  permutation_of_equal_maps(mine, theirs)
+  prove mine.values() == one.people.values().filter(it => it.home == household)
+  prove theirs.values() == other.people.values().filter(it => it.home == household)
+  permutation_sum(mine.values(), theirs.values(), it => it.income.units)
 }
 
 // The standing of every household that has anyone in it, in one pass over the roll.
@@ -87,6 +123,12 @@ fn among(people: [Person], bands: Bands) -> Standing? {
 }
 
 pub fn shift(before: Standing?, after: Standing?) -> Shift {
+  spec was_paid = before is some(standing) and standing.is_eligible
+  spec is_paid = after is some(standing) and standing.is_eligible
+  claim (result == :gains) == (is_paid and not was_paid)
+  claim (result == :loses) == (was_paid and not is_paid)
+  claim (result == :stays) == (was_paid == is_paid and before?.rank == after?.rank)
+
   match (before?.is_eligible else false, after?.is_eligible else false) {
     (false, true) => :gains
     (true, false) => :loses
