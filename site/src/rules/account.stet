@@ -2,8 +2,10 @@
 // here is given the queue, so a request has no effect until it's approved.
 import time { YearMonth }
 import ./bands { Bands }
-import ./history { Entry }
-import ./person { HouseholdId }
+import ./history { Entry, record_after }
+import ./month_ends { has_each_once, have_same_members, is_real, misses_nobody }
+import ./person { HouseholdId, PersonId }
+import ./promise
 import ./registry { Registry }
 import ./roll { Roll }
 import ./standing { Shift, Standing }
@@ -27,6 +29,18 @@ pub fn Month.in_band(self, rank: Size) -> Int { @standings.count((_, it) => it.r
 
 // The months of a year, leaving out any from before the registry opened.
 pub fn months(registry: Registry, bands: Bands, year: time.Year) -> List<Month> {
+  claim every it in result {
+    every household: HouseholdId {
+      promise.is_given(
+        it.standings.get(household),
+        registry.history,
+        household,
+        it.month.last_day(),
+        bands,
+      )
+    }
+  }
+
   YearMonth { year, month: 1 }.through(YearMonth { year, month: 12 })
     .filter(month => month.last_day() >= registry.history.opened)
     .map(month => Month { month, standings: standing.of_all(registry.on(month.last_day()), bands) })
@@ -35,36 +49,93 @@ pub fn months(registry: Registry, bands: Bands, year: time.Year) -> List<Month> 
 // Every change of band, oldest first. The first month is compared with the families as they were
 // loaded.
 pub fn turns(registry: Registry, bands: Bands) -> List<Turn> {
-  var by_month = Map<YearMonth, List<Entry>>()
-  for entry in registry.history.entries {
-    by_month.get_or_insert(entry.date.year_month(), []).push(entry)
+  claim every turn in result { is_real(turn, registry.history, bands) }
+  claim every month: YearMonth { misses_nobody(result, month, registry.history, bands) }
+  claim has_each_once(result)
+
+  history = registry.history
+  var found = List<Turn>(), roll = copy history.start, from = 0
+  var standings = standing.of_all(roll, bands)
+  while from < history.entries.size {
+    invariant 0 <= from <= history.entries.size
+    invariant month_ends.stand_after(roll, standings, history, from, bands)
+    invariant has_each_once(found) and every turn in found { is_real(turn, history, bands) }
+    invariant every done in history.entries[..from] {
+      misses_nobody(found, done.date.year_month(), history, bands)
+    }
+
+    invariant if history.entries.get(from) is some(next) {
+      (every turn in found { turn.month < next.date.year_month() })
+        and every done in history.entries[..from] {
+          done.date.year_month() < next.date.year_month()
+        }
+    }
+
+    spec was = roll
+    month = history.entries[from].date.year_month()
+    to = history.entries.partition_point(entry => entry.date.year_month() <= month)
+    prove month_ends.spans(history, month, from, to)
+    proof month_ends.goes_on(history, from, to, was)
+    causes = apply_all(edit roll, history.entries[from..to])
+    earlier = replace(edit standings, standing.of_all(roll, bands))
+    more = compare(month, causes, earlier, standings)
+    proof month_ends.closes(more, month, history, from, to, was, roll, earlier, standings, bands)
+    found.append(more)
+    from = to
   }
 
-  var found = List<Turn>(), roll = copy registry.history.start
-  var standings = standing.of_all(roll, bands)
-  for month, entries in by_month {
-    causes = apply_all(edit roll, entries)
-    earlier = replace(edit standings, standing.of_all(roll, bands))
-    for household, own in causes {
-      turn = Turn {
-        month,
-        household,
-        before: earlier.get(household),
-        after: standings.get(household),
-        causes: own,
-      }
-
-      if turn.shift() != :stays { found.push(turn) }
+  prove every month: YearMonth {
+    if history.entries.all(entry => entry.date.year_month() != month) {
+      misses_nobody(found, month, history, bands)
     }
+  } by {
+    month_ends.is_quiet(found, month, history, bands)
   }
 
   found
 }
 
+// The households in `causes` that are in different bands before and after.
+fn compare(
+  month: YearMonth,
+  causes: Map<HouseholdId, List<Entry>>,
+  before: Map<HouseholdId, Standing>,
+  after: Map<HouseholdId, Standing>,
+) -> List<Turn> {
+  claim month_ends.compares(result, month, before, after) and has_each_once(result)
+  claim every household, _ in causes {
+    standing.shift(before.get(household), after.get(household)) == :stays
+      or any turn in result { turn.household == household }
+  }
+
+  causes
+    .map((household, own) => Turn {
+      month,
+      household,
+      before: before.get(household),
+      after: after.get(household),
+      causes: own,
+    })
+    .filter(turn => turn.shift() != :stays)
+}
+
 // Returns the entries that altered each household's size or income.
 fn apply_all(edit roll: Roll, entries: [Entry]) -> Map<HouseholdId, List<Entry>> {
+  claim every id: PersonId { roll.people.get(id) == record_after(old roll, entries, id) }
+  claim every household: HouseholdId {
+    result.has(household) or have_same_members(roll, old roll, household)
+  }
+
   var causes = Map<HouseholdId, List<Entry>>()
-  for entry in entries {
+  for at, entry in entries {
+    invariant every id: PersonId {
+      roll.people.get(id) == record_after(old roll, entries[..at], id)
+    }
+
+    invariant every household: HouseholdId {
+      causes.has(household) or have_same_members(roll, old roll, household)
+    }
+
     altered: List<HouseholdId> = match entry.change {
       :income(id, _) => [roll.people[id].home]
       :responsible(_, _) => []

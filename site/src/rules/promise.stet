@@ -66,7 +66,7 @@ spec fn come_true(effects: [Effect], was: History, now: History, day: Date, band
   }
 }
 
-spec fn is_given(
+pub spec fn is_given(
   shown: Standing?,
   history: History,
   household: HouseholdId,

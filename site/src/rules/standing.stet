@@ -73,6 +73,7 @@ pub proof fn depends_on_members_alone(
 // The standing of every household that has anyone in it, in one pass over the roll.
 pub fn of_all(roll: Roll, bands: Bands) -> Map<HouseholdId, Standing> {
   claim every household: HouseholdId { result.get(household) == of(roll, household, bands) }
+  claim every household: HouseholdId { of(roll, household, bands) returns _ }
 
   var standings = Map<HouseholdId, Standing>()
   grouped = by_household(roll.people.values())
