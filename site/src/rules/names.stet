@@ -34,6 +34,8 @@ pub fn Names.person(self, id: PersonId) -> Text { @people.get(id) else Text(id) 
 pub fn Names.household(self, id: HouseholdId) -> Text { @households.get(id) else Text(id) }
 
 pub fn Names.unused_code(self) -> Text {
+  claim not @people.has(PersonId(result))
+
   var number = @people.size + 1
   while @people.has(PersonId("P{number.zero_pad(2)}")) { number += 1 }
   "P{number.zero_pad(2)}"

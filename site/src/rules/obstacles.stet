@@ -3,6 +3,7 @@ import ./draft
 import ./history { Entry, Fault, History, all_take_effect }
 import ./person { HouseholdId }
 import ./request { Request }
+import ./roll { Change }
 
 pub type Obstacle =
   | lone_half(request: Request)
@@ -10,8 +11,21 @@ pub type Obstacle =
   | stranger(request: Request)  // A household gave the income of someone who has never lived in it.
   | fault(Fault)
 
+// Two changes that differ, and set the same person's income or the same household's responsible
+// person.
+spec fn disagree(one: Change, other: Change) -> Bool {
+  one != other
+    and ((one is :income(_, _) and other is :income(_, _) and one.subject() == other.subject())
+      or (one is :responsible(_, _)
+        and other is :responsible(_, _)
+        and one.households() == other.households()))
+}
+
 // Two answers to one question on one day, where the order of filing would pick the winner.
 fn conflict(first: Request, second: Request) -> Bool {
+  claim result
+    == (first.ask.date == second.ask.date and disagree(first.ask.change, second.ask.change))
+
   first.ask.date == second.ask.date and match (first.ask.change, second.ask.change) {
     (:income(one, amount), :income(other, other_amount)) => one == other and amount != other_amount
     (:responsible(one, home), :responsible(other, other_home)) =>

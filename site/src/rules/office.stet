@@ -58,6 +58,9 @@ pub type Office {
   }
 
   claim every method { @decisions.starts_with(old @decisions) }
+  claim every method {
+    every id, name in old @households { @households.get(id) == name }
+  }
 
 pub Office is Json
 
@@ -86,6 +89,17 @@ spec fn Office.has_open(self, requests: [Request]) -> Bool {
   not requests.is_empty() and every request in requests { @open.has(request) }
 }
 
+// Whether the request can join the queue, if need be in place of another.
+spec fn Office.has_room_for(self, ask: Ask, replacing: RequestId?) -> Bool {
+  @households.has(ask.filed_by)
+    and (every household in ask.change.households() { @households.has(household) })
+    and ask.date >= @registry.history.opened
+    and (if ask.change is :enter(_, person) { person.born <= ask.date })
+    and every other in @open {
+      other.id == replacing or Ask { ..other.ask, note: ask.note } != ask
+    }
+}
+
 pub fn Office.new(
   households: Map<HouseholdId, Text>,
   registry: Registry,
@@ -94,10 +108,16 @@ pub fn Office.new(
   Office { households, registry, bands }
 }
 
-pub fn Office.set_bands(edit self, bands: Bands) { @bands = bands }
+pub fn Office.set_bands(edit self, bands: Bands) {
+  claim @bands == bands
+
+  @bands = bands
+}
 
 // Adds a household that has nobody in it yet, under the next free code.
 pub fn Office.add_household(edit self, name: Str) -> HouseholdId {
+  claim not (old @households).has(result) and @households.get(result) == name
+
   var number = @households.size + 1
   while @households.has(HouseholdId("H{number.zero_pad(2)}")) { number += 1 }
   id = HouseholdId("H{number.zero_pad(2)}")
@@ -136,6 +156,7 @@ pub fn Office.has_approved(self, ask: Ask) -> Bool {
 }
 
 pub fn Office.file(edit self, ask: Ask) -> RequestId {
+  claim succeeds == (old self).has_room_for(ask, none)
   claim if fails {
     identical(self, old self)
   } else {
@@ -151,6 +172,7 @@ pub fn Office.file(edit self, ask: Ask) -> RequestId {
 
 // A request that's on hold stays on hold.
 pub fn Office.correct(edit self, seen: Request, ask: Ask) {
+  claim succeeds == ((old @open).has(seen) and (old self).has_room_for(ask, seen.id))
   claim if fails {
     identical(self, old self)
   } else {

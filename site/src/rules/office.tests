@@ -131,3 +131,37 @@ test "only its own household can give the income of a baby, before or after the 
     expect office.approve_first() fails Refusal.has_obstacles
   }
 }
+
+test "a request that was only held or returned doesn't count as approved" {
+  raise = ask("2026-03-10", silva, :income(ana, 500))
+  var office = office_with([raise])
+  id = copy office.open[0].id
+  office.hold(copy office.open, [:income], today)
+  expect not office.has_approved(raise) and office.outcome_of(id) is none
+  office.send_back(copy office.open, "Unsigned", today)
+  expect not office.has_approved(raise) and office.outcome_of(id)?.verdict == :returned("Unsigned")
+}
+
+test "a correction is checked as a new request is" {
+  var office = office_with([ask("2026-03-10", silva, :income(ana, 0))])
+  expect office.correct(
+    copy office.open[0],
+    ask("2025-12-31", silva, :income(ana, 0)),
+  ) fails Refusal.before_opening
+}
+
+test "a new household never takes the code of one that a file brought" {
+  var office = office_with([])
+  office.note_household(HouseholdId("H05"), "Lima")
+  office.note_household(HouseholdId("H05"), "Lopes")
+  expect office.add_household("Melo") == HouseholdId("H06")
+  expect office.households[HouseholdId("H05")] == "Lima"
+}
+
+test "both households of a move may give the same income for its day" {
+  var office = office_with(
+    both_halves("2026-03-10", ana, silva, costa)
+      + [ask("2026-03-10", silva, :income(ana, 700)), ask("2026-03-10", costa, :income(ana, 700))]
+  )
+  office.approve_first()
+}

@@ -51,6 +51,11 @@ pub fn Ask.repeats(self, other: Ask) -> Bool {
 
 // For half of a move, this is what the other household has to file.
 pub fn Ask.other_half(self) -> Ask? {
+  claim (result is not none) == (@change is :move(_, _, _))
+  claim if result is some(half) {
+    half.change == @change and half.date == @date and half.filed_by != @filed_by
+  }
+
   :move(_, from, to) = @change else return none
   Ask { date: @date, filed_by: if @filed_by == from { to } else { from }, change: @change }
 }
