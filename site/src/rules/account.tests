@@ -1,4 +1,7 @@
-import ./fixtures { ana, ask, both_halves, costa, day, maria, office_with, pedro, rui, silva }
+import ./fixtures {
+  ana, ask, both_halves, costa, day, maria, office_with, pedro, rui, silva, town, usual_bands,
+}
+import ./history { History }
 import ./office { Office }
 import ./request { Ask }
 
@@ -45,4 +48,11 @@ test "a family can gain or lose the transfer through a death" {
   ])
   expect told(office)
     == ["2026-03 silva gains 1", "2026-05 silva loses 1", "2026-05 costa changes_band 1"]
+}
+
+test "the account starts with the month in which the registry opened" {
+  for opened in ["2026-10-01", "2026-10-15", "2026-10-31"] {
+    registry = Registry.of(History { opened: day(opened), start: town() })
+    expect months(registry, usual_bands(), 2026).map(it => Int(it.month.month)) == [10, 11, 12]
+  }
 }

@@ -272,6 +272,21 @@ fn expect_previewed(review: Review, before: Model, after: Model, office: Office)
     }
   }
 
+  // Its figures are for the day of its last change, and its months include any in which one of its
+  // households changes from then on.
+  dates = after.approved[after.approved.size - 1].map(model.date_of)
+  expect review.day == dates.max()
+  for month in review.entries[0].date.year_month().through(today.year_month()) {
+    if shown.any(home => not after.causes(month, home).is_empty()) {
+      expect review.months().has(month)
+    }
+  }
+
+  then = after.on(review.day)
+  expect review.without_responsible().map(home => Text(home)) == shown.filter(
+    home => not then.homes[home].is_empty() and not then.homes[home].any(it => it.is_responsible)
+  )
+
   figures = [(review.day, review.effects)]
     + review.months().map(month => (month.last_day(), review.effects_in(month, office.bands)))
   for (date, effects) in figures {

@@ -25,6 +25,17 @@ pub fn Registry.on(self, day: Date) -> Roll {
   // No child is ever in a household without a responsible person, on any day past or future.
   claim if day >= @history.opened { result.protects_children(day) }
 
+  // The same from the child's side, in case `protects_children` should ever ask too little.
+  claim every _, child in result.people {
+    if day >= @history.opened and child.is_child(day) {
+      any id, other in result.people {
+        result.responsible.get(child.home) == id
+          and other.home == child.home
+          and other.may_be_responsible(day)
+      }
+    }
+  }
+
   @history.on(day)
 }
 
