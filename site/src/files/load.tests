@@ -1,6 +1,6 @@
-import ../rules/fixtures { day, office_with }
-import ../rules/person { HouseholdId }
-import ../rules/request { Kind }
+import ../rules/fixtures { ana, ask, costa, day, maria, office_with, silva }
+import ../rules/person { HouseholdId, Person, PersonId }
+import ../rules/request { Ask, Kind }
 import ../rules/slip { Slip }
 import ./sheet { Mistake }
 
@@ -103,4 +103,57 @@ test "a household is new if the new families lack it, even though the old ones h
     "{request_heading}2026-03-01,A,move_out,1,costa,,,\n",
   ])
   expect outcome.new_households == ["costa"]
+}
+
+const every_kind = """
+  date,household,kind,person,other_household,income,name,born,note
+  2026-03-01,silva,birth,x,,,Lia,,At home
+  2026-03-02,costa,newcomer,y,,1518.50,Ivo,1990-02-01,
+  2026-03-03,silva,move_out,ana,costa,,,,
+  2026-03-04,costa,move_in,ana,silva,,,,
+  2026-03-05,silva,income,maria,,5.25,,,
+  2026-03-06,costa,responsible,y,,,,,
+  2026-03-07,silva,exit,maria,,,,,
+  """
+
+const every_kind_in_portuguese = """
+  Data;Família;Tipo;Pessoa;Outra família;Renda;Nome;Nascimento;Observação
+  01/03/2026;silva;Nascimento;x;;;Lia;;At home
+  02/03/2026;costa;Inclusão;y;;1.518,50;Ivo;01/02/1990;
+  03/03/2026;silva;Saída;ana;costa;;;;
+  04/03/2026;costa;Entrada;ana;silva;;;;
+  05/03/2026;silva;Renda;maria;;5,25;;;
+  06/03/2026;costa;Responsável;y;;;;;
+  07/03/2026;silva;Exclusão;maria;;;;;
+  """
+
+test "each kind of row files just what it says, in either language" {
+  lia = Person { name: "Lia", born: day("2026-03-01"), income: 0, home: silva }
+  ivo = Person { name: "Ivo", born: day("1990-02-01"), income: 1518.50, home: costa }
+  for text in [every_kind, every_kind_in_portuguese] {
+    open = loading([text]).office?.open else []
+    expect open.map(request => request.ask) == [
+      Ask { ..ask("2026-03-01", silva, :enter(PersonId("x"), lia)), note: "At home" },
+      ask("2026-03-02", costa, :enter(PersonId("y"), ivo)),
+      ask("2026-03-03", silva, :move(ana, silva, costa)),
+      ask("2026-03-04", costa, :move(ana, silva, costa)),
+      ask("2026-03-05", silva, :income(maria, 5.25)),
+      ask("2026-03-06", costa, :responsible(PersonId("y"), costa)),
+      ask("2026-03-07", silva, :exit(maria, silva)),
+    ]
+  }
+}
+
+test "loading requests changes neither the registry nor the bands" {
+  office = loading([every_kind]).office else panic("the file is good")
+  expect office.registry == office_with([]).registry and office.bands == office_with([]).bands
+}
+
+test "a second file of families or bands is refused, and doesn't replace the first" {
+  for text in ["{family_heading}A,1,Eva,1990-01-01,100,yes\n", "band,up_to,eligible\nA,1,yes\n"] {
+    outcome = loading([text, text])
+    expect outcome.office is none
+    expect outcome.reports.map(report => report.problems.map(it => it.mistake))
+      == [[], [:second_file]]
+  }
 }

@@ -3,10 +3,11 @@ import ./load { Upload }
 
 test "saved households load again as they were, in either style" (style: Style) {
   office = sample.office(style)
-  day = Date { year: 2026, month: 7, day: 31 }
-  upload = Upload { name: "saved.csv", text: families(office, day, style) }
-  loaded = load.all([upload], office, day).office else panic("the file was refused")
-  expect loaded.registry.on(day) == office.registry.on(day)
+  for day in [Date { year: 2026, month: 3, day: 31 }, Date { year: 2026, month: 7, day: 31 }] {
+    upload = Upload { name: "saved.csv", text: families(office, day, style) }
+    loaded = load.all([upload], office, day).office else panic("the file was refused")
+    expect loaded.registry.on(day) == office.registry.on(day)
+  }
 }
 
 test "a name can't run as a formula" {
