@@ -81,3 +81,32 @@ test "two households with one name are told apart by their codes" {
   tab.click("File request")
   expect tab.texts(css("article h2")) == ["Cardoso H13 and Cardoso H18"]
 }
+
+test "a newcomer brings the income and the birthday that were typed" {
+  tab = open_tab("/")
+  begin(tab, "New member", "araujo")
+  tab.type("Name", "Ivo Araújo")
+  tab.type("Date of birth", "1990-02-01")
+  tab.type("Monthly income (R$)", "479")
+  tab.click("File request")
+  expect tab.texts(css(".figures")) == ["R$810.50 → R$700.00"]
+
+  tab.click("Approve")
+  tab.visit("/households?household=H12")
+  expect tab.texts(css(".members li", showing: "Ivo")) == ["Ivo Araújo 37 years · P49 R$479.00"]
+}
+
+test "an arrival is of someone in the other household, which is then asked for its half" {
+  tab = open_tab("/")
+  begin(tab, "Arrival", "araujo")
+  pick(tab, "Coming from", "Cardoso")
+  tab.type("Person", "Elaine Cardoso")
+  tab.click("File request")
+  expect tab.is_visible("Nothing from Cardoso yet")
+
+  tab.click("File the other half")
+  tab.click("File request")
+  tab.click("Approve all 2")
+  expect tab.texts(css(".receipt li.card"))
+    == ["Cardoso 3 people, R$150.00 each Poverty", "Araújo 3 people, R$667.00 each Low income"]
+}

@@ -75,3 +75,12 @@ test "every screen copes with an empty queue, and the sample can be restored" {
   tab.click(css("dialog .danger"))
   expect tab.is_visible("19 requests in 7 bundles")
 }
+
+test "the registry opens on the day that was given for the families" {
+  tab = open_tab("/setup")
+  drop(tab, "familias.csv", families)
+  tab.type("The families are as they were on", "2026-10-15")
+  tab.click("Load")
+  tab.click("Months")
+  expect tab.texts(css(".chart li > span")) == ["Oct", "Nov", "Dec"]
+}

@@ -54,3 +54,45 @@ test "a later year carries on from the one before, and there's none before the f
   expect tab.is_visible("No household changed band in this year.")
   expect tab.texts(css(".chart b")).join(" ") == "8 8 8 8 8 8 8 8 8 8 8 8"
 }
+
+test "a death is in the account once it's approved, and not while it's held or released" {
+  tab = open_tab("/months")
+  before = tab.texts(css("main"))
+  tab.visit("/?request=21")
+  tab.click("Documents received")
+  tab.click("Months")
+  expect tab.texts(css("main")) == before
+
+  tab.visit("/?request=21")
+  tab.click("Approve all 2")
+  tab.click("Months")
+  expect tab.texts(css(".chapter h2"))[0] == "Oct 2026"
+  expect tab.texts(css(".turn .who"))[0] == "Almeida Becomes eligible"
+  expect tab.texts(css(".turn .number"))[0] == "R$633.67 → R$140.00"
+  expect tab.texts(css(".turn small"))[0] == "Benedita Almeida leaves the registry."
+}
+
+test "a change that's approved for a later year is listed in that year, and the download has both" {
+  tab = open_tab("/")
+  tab.click("New request")
+  tab.type("What happened", "Change of income")
+  tab.type("Date", "2028-02-29")
+  tab.type("Filed by", "araujo")
+  tab.press("enter")
+  tab.type("Person", "Jéssica Araújo")
+  tab.type("Monthly income (R$)", "300")
+  tab.click("File request")
+  tab.click("Approve")
+
+  tab.click("Households")
+  expect tab.has_text(css("hgroup p"), "9 of 16 households eligible on February 29, 2028")
+
+  tab.click("Months")
+  expect tab.texts(css(".chapter h2")) == ["Feb 2028"]
+  tab.click("Download")
+  expect tab.downloads()[0].text().lines()[1..].map(line => Text(line[..7]))
+    == ["2026-02", "2026-03", "2026-04", "2026-05", "2026-06", "2026-07", "2028-02"]
+
+  tab.visit("/months?year=2026")
+  expect tab.texts(css(".chapter h2"))[0] == "Jul 2026"
+}
