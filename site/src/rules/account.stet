@@ -57,9 +57,11 @@ pub fn turns(registry: Registry, bands: Bands) -> List<Turn> {
   var found = List<Turn>(), roll = copy history.start, from = 0
   var standings = standing.of_all(roll, bands)
   while from < history.entries.size {
+    // The months before entry `from` are accounted for, and the standings are those at their end.
     invariant 0 <= from <= history.entries.size
-    invariant month_ends.stand_after(roll, standings, history, from, bands)
-    invariant has_each_once(found) and every turn in found { is_real(turn, history, bands) }
+      and month_ends.stand_after(roll, standings, history, from, bands)
+      and has_each_once(found)
+      and every turn in found { is_real(turn, history, bands) }
     invariant every done in history.entries[..from] {
       misses_nobody(found, done.date.year_month(), history, bands)
     }
@@ -74,7 +76,6 @@ pub fn turns(registry: Registry, bands: Bands) -> List<Turn> {
     spec was = roll
     month = history.entries[from].date.year_month()
     to = history.entries.partition_point(entry => entry.date.year_month() <= month)
-    prove month_ends.spans(history, month, from, to)
     proof month_ends.goes_on(history, from, to, was)
     causes = apply_all(edit roll, history.entries[from..to])
     earlier = replace(edit standings, standing.of_all(roll, bands))
@@ -84,6 +85,7 @@ pub fn turns(registry: Registry, bands: Bands) -> List<Turn> {
     from = to
   }
 
+  // The loop passed over the months that have no entries.
   prove every month: YearMonth {
     if history.entries.all(entry => entry.date.year_month() != month) {
       misses_nobody(found, month, history, bands)
@@ -130,10 +132,6 @@ fn apply_all(edit roll: Roll, entries: [Entry]) -> Map<HouseholdId, List<Entry>>
   for at, entry in entries {
     invariant every id: PersonId {
       roll.people.get(id) == record_after(old roll, entries[..at], id)
-    }
-
-    invariant every household: HouseholdId {
-      causes.has(household) or have_same_members(roll, old roll, household)
     }
 
     altered: List<HouseholdId> = match entry.change {

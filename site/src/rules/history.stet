@@ -219,11 +219,6 @@ pub proof fn concerns_residents(history: History) {
   } by {
     spec id = entry.change.subject()
     life.is_where_they_came(history.start.people.get(id), life.own(history.entries[..at], id))
-    prove if record_after(history.start, history.entries[..at], id) is some(person) {
-      history.ever_houses(id, person.home)
-    }
-
-    prove if entry.change is :enter(_, person) { history.ever_houses(id, person.home) }
   }
 }
 

@@ -109,9 +109,6 @@ proof fn has_ends(history: History, month: YearMonth, from: Int, to: Int, previo
   }
 
   order.splits_at(history.entries, month.last_day(), to)
-  if previous.months_until(month) == 1 {
-    order.splits_at(history.entries, previous.last_day(), from)
-  }
 }
 
 proof fn are_given(
@@ -222,7 +219,6 @@ pub proof fn goes_on(history: History, from: Int, to: Int, was: Roll) {
       == record_after(history.start, history.entries[..to], id)
   } by {
     spec (early, late) = (history.entries[..from], history.entries[from..to])
-    filter_join(early, late, it => it.change.subject() == id)
     life.goes_on_from(history.start.people.get(id), life.own(early, id), life.own(late, id))
   }
 }

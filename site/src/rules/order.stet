@@ -23,9 +23,6 @@ pub proof fn splits_at(entries: [Entry], day: Date, at: Int) {
   require 0 <= at <= entries.size
   require entries[..at].all(it => it.date <= day) and entries[at..].all(it => it.date > day)
   claim until(entries, day) == entries[..at] and beyond(entries, day) == entries[at..]
-
-  filter_join(entries[..at], entries[at..], it => it.date <= day)
-  filter_join(entries[..at], entries[at..], it => it.date > day)
 }
 
 pub proof fn filters_commute(
@@ -50,7 +47,6 @@ pub proof fn merges_alike(entries: [Entry], more: [Entry], keep: fn(Entry) -> Bo
     is_split(others, last.date)
     filter_join(until(others, last.date), beyond(others, last.date), keep)
     filter_join(until(others, last.date) + [last], beyond(others, last.date), keep)
-    filter_join(until(others, last.date), [last], keep)
     filters_commute(others, it => it.date <= last.date, keep)
     filters_commute(others, it => it.date > last.date, keep)
   }
@@ -59,8 +55,6 @@ pub proof fn merges_alike(entries: [Entry], more: [Entry], keep: fn(Entry) -> Bo
 pub proof fn is_split(entries: [Entry], day: Date) {
   require is_by_date(entries)
   claim until(entries, day) + beyond(entries, day) == entries
-
-  splits_at(entries, day, entries.find_where(it => it.date > day) else entries.size)
 }
 
 pub proof fn stays_by_date(entries: [Entry], more: [Entry]) {

@@ -93,10 +93,7 @@ proof fn is_confined(
     life.is_within(life.after_all(first, order.until(early + late, day)), homes)
   }
 
-  filter_join(early, late, it => it.date <= day)
-  if day < since {
-    order.splits_at(late, day, 0)
-  } else {
+  if day >= since {
     order.splits_at(early, day, early.size)
     life.goes_on_from(first, early, order.until(late, day))
     life.is_where_they_came(life.after_all(first, early), order.until(late, day))
@@ -168,8 +165,6 @@ proof fn spares_person(
 
 proof fn own_until(entries: [Entry], id: PersonId, day: Date) {
   claim life.own(order.until(entries, day), id) == order.until(life.own(entries, id), day)
-
-  order.filters_commute(entries, it => it.date <= day, it => it.change.subject() == id)
 }
 
 // A part with the residents of `homes` and the subjects of `more` is enough to show all that adding
@@ -201,6 +196,7 @@ pub proof fn is_enough(
   part_extends(before, after, whole, approved, more, people)
   order.stays_by_date(whole.entries, more)
   prove every home in homes { agree(before, whole, home) and agree(after, approved, home) } by {
+    // The part is right both without the new entries and with them.
     part_agrees(before, whole, people, home)
     part_agrees(after, approved, people, home)
   }

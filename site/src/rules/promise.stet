@@ -28,7 +28,8 @@ pub proof fn approval_does_what_was_shown(office: Office, at: Int, today: Date, 
       and shown.effects_in(month, office.bands) returns monthly
       and approved(office, shown, today) returns some(now) {
     spec was = office.registry.history
-    prove is_true_to(shown, office)
+
+    // The approval adds the very entries that the review added to its part of the history.
     prove foretells(shown, was, now)
     all_carry_over(shown.effects, shown, was, now, shown.day, office.bands)
     all_carry_over(monthly, shown, was, now, month.last_day(), office.bands)
