@@ -104,3 +104,19 @@ test "a blocked bundle says what's in its way" {
     expect tab.texts(css(".notice p")) == [notice]
   }
 }
+
+// Ravi's move from Gomes to Teixeira is approved for 20 April, and this pension goes with him.
+test "a household that would lose the transfer only after the bundle's day is said to lose it" {
+  tab = open_tab("/")
+  tab.click("New request")
+  tab.type("What happened", "Change of income")
+  tab.type("Date", "2026-03-01")
+  tab.type("Filed by", "Gomes")
+  tab.press("enter")
+  tab.type("Person", "Ravi Gomes")
+  tab.type("Monthly income (R$)", "1621")
+  tab.click("File request")
+  expect tab.texts(css(".bundle-card[aria-current] .badge")) == ["−1 eligible"]
+  expect tab.texts(css(".effect:last-child .shift"))
+    == ["Same band", "Loses eligibility in Apr 2026"]
+}
