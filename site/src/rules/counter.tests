@@ -1,6 +1,6 @@
 // Runs random days at the counter, and compares the office with the model after each decision.
 import random { Rng }
-import time { Date }
+import time { Date, YearMonth }
 import ./account
 import ./fixtures { day, office_with, usual_bands }
 import ./history { History }
@@ -299,6 +299,29 @@ fn expect_previewed(review: Review, before: Model, after: Model, office: Office)
   }
 }
 
+// The clerk is told, once, of each household that gains or loses the transfer on the review's day
+// or at the end of any month, and of no other.
+fn expect_swings(review: Review, before: Model, after: Model, office: Office) {
+  var moments: List<(Date, YearMonth?)> = [(review.day, none)]
+  for month in days[0].year_month().through(today.year_month()) {
+    moments.push((month.last_day(), month))
+  }
+
+  var expected = Map<(Text, Shift), YearMonth?>()
+  for (date, month) in moments {
+    was = before.on(date)
+    for home, members in after.on(date).homes {
+      if is_eligible(members) == is_eligible(was.homes[home]) { continue }
+      shift = if is_eligible(members) { Shift.gains } else { :loses }
+      if not expected.has((home, shift)) { expected[(home, shift)] = month }
+    }
+  }
+
+  swings = review.swings(office.bands)
+  expect swings.size == expected.size
+  expect Map.of(swings, it => ((Text(it.household), it.shift), it.month)) == expected
+}
+
 // An approval succeeds just when the review says that it's ready, does what the review showed, and
 // leaves the other bundles' figures as they were.
 fn Counter.approve(edit self, chosen: Review) {
@@ -315,6 +338,7 @@ fn Counter.approve(edit self, chosen: Review) {
   expect chosen.stage == :ready
   @office.approve(chosen.requests, today)
   expect_previewed(chosen, @model, @model.plus(slips), @office)
+  expect_swings(chosen, @model, @model.plus(slips), @office)
   @model = @model.plus(slips)
   @model.open.retain(paper => not paper.is_among(chosen.requests))
   @expect_as_modeled()

@@ -126,6 +126,28 @@ pub fn Review.months(self) -> List<YearMonth> {
   Set.of([from] + eventful).keys()
 }
 
+// The bundle would give a household the transfer, or take it away. `month` is the first that ends
+// that way, and is none if it's so on the review's own day.
+pub data Swing { household: HouseholdId, shift: Shift, month: YearMonth? }
+
+spec fn tell_of(swings: [Swing], effects: [Effect]) -> Bool {
+  every effect in effects {
+    if effect.shift() is :gains | :loses {
+      any swing in swings { swing.household == effect.household and swing.shift == effect.shift() }
+    }
+  }
+}
+
+pub fn Review.swings(self, bands: Bands) -> List<Swing> {
+  // No household gains or loses the transfer without the clerk being told.
+  claim tell_of(result, @effects)
+  claim every month in @months() { tell_of(result, @effects_in(month, bands)) }
+
+  @effects
+    .filter(effect => effect.shift() is :gains | :loses)
+    .map(effect => Swing { household: effect.household, shift: effect.shift(), month: none })
+}
+
 // The change that says most about the bundle, which is its first move if it has one.
 pub fn Review.headline(self) -> Entry {
   @entries.first_where(entry => entry.change is :move(_, _, _) | :exit(_, _)) else @entries[0]

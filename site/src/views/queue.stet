@@ -80,8 +80,9 @@ pub view QueueScreen(request: Int? = none) at "/" in Layout {
 }
 
 view Card(review: Review, is_open: Bool) {
-  gains = review.effects.count(effect => effect.shift() == :gains)
-  losses = review.effects.count(effect => effect.shift() == :loses)
+  swings = review.swings(desk.office.bands)
+  gains = swings.count(swing => swing.shift == :gains)
+  losses = swings.count(swing => swing.shift == :loses)
 
   <a class="bundle-card" href="/?request={Int(review.id)}" aria-current={if is_open { "true" }}>
     <header><strong>{words.title(review)}</strong><StageBadge stage={review.stage}/></header>
