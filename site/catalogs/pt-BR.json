@@ -38,6 +38,7 @@
   "site/src/views/badges.Say.changes_band: Changes band": "Muda de faixa",
   "site/src/views/badges.Say.gains: Becomes eligible": "Torna-se elegível",
   "site/src/views/badges.Say.held: On hold": "Em espera",
+  "site/src/views/badges.Say.in_month: {shift} in {month}": "{shift} em {month}",
   "site/src/views/badges.Say.loses: Loses eligibility": "Deixa de ser elegível",
   "site/src/views/badges.Say.ready: Ready": "Pronto",
   "site/src/views/badges.Say.stays: Same band": "Mesma faixa",

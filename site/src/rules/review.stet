@@ -133,7 +133,9 @@ pub data Swing { household: HouseholdId, shift: Shift, month: YearMonth? }
 spec fn tell_of(swings: [Swing], effects: [Effect]) -> Bool {
   every effect in effects {
     if effect.shift() is :gains | :loses {
-      any swing in swings { swing.household == effect.household and swing.shift == effect.shift() }
+      any swing in swings {
+        swing.household == effect.household and swing.shift == effect.shift()
+      }
     }
   }
 }
@@ -143,9 +145,31 @@ pub fn Review.swings(self, bands: Bands) -> List<Swing> {
   claim tell_of(result, @effects)
   claim every month in @months() { tell_of(result, @effects_in(month, bands)) }
 
-  @effects
-    .filter(effect => effect.shift() is :gains | :loses)
-    .map(effect => Swing { household: effect.household, shift: effect.shift(), month: none })
+  var found = List<Swing>()
+  note_swings(edit found, @effects, none)
+  months = @months()
+  for at, month in months {
+    invariant tell_of(found, @effects)
+    invariant every done in months[..at] { tell_of(found, @effects_in(done, bands)) }
+
+    note_swings(edit found, @effects_in(month, bands), month)
+  }
+
+  found
+}
+
+fn note_swings(edit swings: List<Swing>, effects: [Effect], month: YearMonth?) {
+  claim tell_of(swings, effects) and every swing in old swings { swings.has(swing) }
+
+  for at, effect in effects {
+    invariant tell_of(swings, effects[..at]) and every swing in old swings { swings.has(swing) }
+
+    (household, shift) = (effect.household, effect.shift())
+    if shift is :gains | :loses
+        and not swings.any(it => it.household == household and it.shift == shift) {
+      swings.push(Swing { household, shift, month })
+    }
+  }
 }
 
 // The change that says most about the bundle, which is its first move if it has one.

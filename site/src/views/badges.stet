@@ -1,19 +1,21 @@
 // Small labels that mean the same thing on every screen.
 import icons { Icon }
 import messages
+import time { YearMonth }
 import ../rules/review { Stage }
 import ../rules/standing { Shift }
 import ./tones
 import ./words
 
-table Say      | text: Literal? {
-  ready        | `Ready`
-  blocked      | `Blocked`
-  held         | `On hold`
-  gains        | `Becomes eligible`
-  loses        | `Loses eligibility`
-  changes_band | `Changes band`
-  stays        | `Same band`
+table Say                            | text: Literal? {
+  ready                              | `Ready`
+  blocked                            | `Blocked`
+  held                               | `On hold`
+  gains                              | `Becomes eligible`
+  loses                              | `Loses eligibility`
+  changes_band                       | `Changes band`
+  stays                              | `Same band`
+  in_month(shift: Text, month: Text) | `{shift} in {month}`
 }
 
 Say is translated
@@ -35,11 +37,15 @@ pub fn shift_text(shift: Shift) -> Text {
   })
 }
 
-pub view ShiftBadge(shift: Shift) {
+pub view ShiftBadge(shift: Shift, month: YearMonth? = none) {
   <span class="badge shift" class.success={shift == :gains} class.danger={shift == :loses}>
     if shift == :gains { <Icon name={icons.circle_plus}/> }
     if shift == :loses { <Icon name={icons.circle_minus}/> }
-    {shift_text(shift)}
+    if month is some(it) {
+      {say(:in_month(shift_text(shift), words.month(it)))}
+    } else {
+      {shift_text(shift)}
+    }
   </span>
 }
 

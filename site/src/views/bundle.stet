@@ -3,6 +3,7 @@ import icons { Icon }
 import messages
 import time { Date }
 import widgets/menus
+import ../desk
 import ../rules/request { Request }
 import ../rules/review { Review }
 import ./badges { StageBadge }
@@ -41,7 +42,7 @@ pub view Bundle(review: Review) {
   <div class="notices"><Notices review={review}/></div>
   <section>
     <hgroup><h3>{say(:per_person)}</h3><p>{say(:measured(review.day))}</p></hgroup>
-    <Ruler effects={review.effects}/>
+    <Ruler effects={review.effects} swings={review.swings(desk.office.bands)}/>
   </section>
   <section>
     <hgroup><h3>{say(:who)}</h3><p>{say(:who_hint)}</p></hgroup>

@@ -3,7 +3,7 @@ import messages
 import ../desk
 import ../rules/bands { Bands }
 import ../rules/person { Reais }
-import ../rules/review { Effect }
+import ../rules/review { Effect, Swing }
 import ../rules/standing { Standing }
 import ./badges { ShiftBadge }
 import ./tones
@@ -36,7 +36,7 @@ fn figure(standing: Standing?) -> Text {
   if standing is none { words.band(none) } else { words.per_person(standing) }
 }
 
-pub view Ruler(effects: [Effect]) {
+pub view Ruler(effects: [Effect], swings: [Swing]) {
   <div class="ruler">
     <div class="scale" aria-hidden="true">
       for rank in 0..=desk.office.bands.list.size {
@@ -56,6 +56,9 @@ pub view Ruler(effects: [Effect]) {
           <p class="figures">
             "{figure(effect.before)} → " <b>{figure(effect.after)}</b>
           </p>
+          for swing in swings.filter(it => it.household == effect.household) key swing.shift {
+            if swing.month is not none { <ShiftBadge shift={swing.shift} month={swing.month}/> }
+          }
         </header>
         <Track before={effect.before} after={effect.after}/>
       </div>
