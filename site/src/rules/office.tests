@@ -165,3 +165,21 @@ test "both households of a move may give the same income for its day" {
   )
   office.approve_first()
 }
+
+test "a household can't give the income of someone who has moved out of it" (
+  is_move_approved: Bool,
+) {
+  var office = office_with(both_halves("2026-03-10", ana, silva, costa))
+  if is_move_approved { office.approve_first() }
+  _ = office.file(ask("2026-03-11", silva, :income(ana, 5000)))
+  expect office.approve_first() fails Refusal.has_obstacles
+}
+
+test "a household may give an arrival's income, though the other half makes the move later" {
+  var office = office_with([
+    ask("2026-03-10", costa, :move(ana, silva, costa)),
+    ask("2026-03-10", costa, :income(ana, 700)),
+    ask("2026-03-15", silva, :move(ana, silva, costa)),
+  ])
+  expect office.approve_first() succeeds
+}
