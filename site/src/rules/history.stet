@@ -277,6 +277,14 @@ pub fn History.homes_since(self, id: PersonId, day: Date) -> List<HouseholdId> {
   homes
 }
 
+// Whether someone wakes up in this household on a day, or has a change there on that day or later.
+pub fn History.houses_since(self, id: PersonId, household: HouseholdId, day: Date) -> Bool {
+  morning = if day.plus_days(-1) is some(eve) { @on(eve) } else { copy @start }
+  morning.lives_in(id, household) or @entries.any(
+    it => it.date >= day and it.change.subject() == id and it.change.households().has(household)
+  )
+}
+
 // Everyone who is ever in one of these households.
 pub fn History.residents(self, households: [HouseholdId]) -> Set<PersonId> {
   claim every id: PersonId {

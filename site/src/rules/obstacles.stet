@@ -56,10 +56,10 @@ pub spec fn are_consistent(bundle: [Request], proposed: History) -> Bool {
   }
 }
 
-// Nobody's income is given by a household that never has them.
+// Nobody's income is given by a household that they have left, or never come to.
 pub spec fn gives_own_incomes(bundle: [Request], history: History) -> Bool {
   every request in bundle {
-    if request.ask.change is :income(id, _) { history.ever_houses(id, request.ask.filed_by) }
+    if request.ask.change is :income(id, _) { history.houses_since(id, request.ask.filed_by, request.ask.date) }
   }
 }
 
