@@ -196,7 +196,7 @@
   "site/src/views/notices.Say.name_someone: Name a responsible person": "Indicar responsável",
   "site/src/views/notices.Say.nobody_responsible: {household} would have no responsible person. That’s allowed, since it would have no children.": "A família {household} ficaria sem responsável. Isso é permitido, pois não teria menores de idade.",
   "site/src/views/notices.Say.not_registered: they wouldn’t be in the registry then": "a pessoa não estaria no cadastro nessa data",
-  "site/src/views/notices.Say.stranger: {household} gave an income for {name}, who has never lived there.": "A família {household} informou a renda de {name}, que nunca morou lá.",
+  "site/src/views/notices.Say.stranger: {household} gave an income for {name}, who doesn’t live there then or later.": "A família {household} informou a renda de {name}, que não mora lá nessa data nem depois.",
   "site/src/views/notices.Say.too_early: “{change}” is dated before the registry opened.": "“{change}” tem data anterior à abertura do cadastro.",
   "site/src/views/notices.Say.too_young: they would be under {age}": "a pessoa teria menos de {age} anos",
   "site/src/views/notices.Say.unattended: From {day, date, long}, the children in {household} would have no responsible person.": "A partir de {day, date, long}, os menores da família {household} ficariam sem responsável.",

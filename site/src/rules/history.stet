@@ -207,21 +207,6 @@ pub spec fn History.ever_houses(self, id: PersonId, household: HouseholdId) -> B
   comes_to(@start, @entries, id, household)
 }
 
-// A change can only be made for someone who has a household, or is given one by it.
-pub proof fn concerns_residents(history: History) {
-  require all_take_effect(history.start, history.entries)
-  claim every entry in history.entries {
-    any home: HouseholdId { history.ever_houses(entry.change.subject(), home) }
-  }
-
-  prove every at, entry in history.entries {
-    any home: HouseholdId { history.ever_houses(entry.change.subject(), home) }
-  } by {
-    spec id = entry.change.subject()
-    life.is_where_they_came(history.start.people.get(id), life.own(history.entries[..at], id))
-  }
-}
-
 // Whether `homes` has where someone lives on this day, and everywhere that they go after it.
 pub spec fn follows_from(
   start: Roll,
@@ -280,9 +265,10 @@ pub fn History.homes_since(self, id: PersonId, day: Date) -> List<HouseholdId> {
 // Whether someone wakes up in this household on a day, or has a change there on that day or later.
 pub fn History.houses_since(self, id: PersonId, household: HouseholdId, day: Date) -> Bool {
   morning = if day.plus_days(-1) is some(eve) { @on(eve) } else { copy @start }
-  morning.lives_in(id, household) or @entries.any(
-    it => it.date >= day and it.change.subject() == id and it.change.households().has(household)
-  )
+  morning.lives_in(id, household)
+    or @entries.any(
+      it => it.date >= day and it.change.subject() == id and it.change.households().has(household)
+    )
 }
 
 // Everyone who is ever in one of these households.

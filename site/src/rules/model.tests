@@ -144,7 +144,8 @@ pub fn Model.would_accept(self, bundle: List<Slip>) -> Bool {
   after = @plus(bundle)
   for slip in bundle {
     if unanswered(slip, bundle) != 0 or bundle.any(other => disagree(slip, other)) { return false }
-    if slip.kind == :income and not after.lives_in_since(slip.person, slip.household, date_of(slip)) {
+    if slip.kind == :income
+        and not after.lives_in_since(slip.person, slip.household, date_of(slip)) {
       return false
     }
   }

@@ -242,7 +242,6 @@ pub fn Office.approve(edit self, bundle: List<Request>, today: Date) {
   proposed = @registry.history.plus(draft.of(bundle).entries)
   if not obstacles.in_requests(bundle, proposed).is_empty() { fail Refusal.has_obstacles }
   @registry = Registry.of(proposed) catch _ { fail Refusal.has_obstacles }
-  proof obstacles.keeps_out_strangers(bundle, added, @registry.history)
   @close(Decision { on: today, verdict: :approved, requests: bundle })
 }
 

@@ -16,7 +16,7 @@ import ./words
 table Say                                       | text: Literal? {
   lone_half(household: Text, name: Text)        | `{household} hasn’t confirmed {name}’s move. Both halves have to take effect together.`
   conflict(first: Text, second: Text)           | `Requests {first} and {second} give different answers for the same day. Correct or return one of them.`
-  stranger(household: Text, name: Text)         | `{household} gave an income for {name}, who has never lived there.`
+  stranger(household: Text, name: Text)         | `{household} gave an income for {name}, who doesn’t live there then or later.`
   unattended(household: Text, day: Date)        | `From {day, date, long}, the children in {household} would have no responsible person.`
   too_early(change: Text)                       | `“{change}” is dated before the registry opened.`
   misfit(change: Text, day: Date, reason: Text) | `“{change}” can’t happen on {day, date, long}, because {reason}.`
