@@ -157,3 +157,30 @@ test "a second file of families or bands is refused, and doesn't replace the fir
       == [[], [:second_file]]
   }
 }
+
+test "a row is refused if its request would leave out something that it says" {
+  for row in [
+    "2026-03-10,silva,birth,x,,,Lia,2026-01-20",
+    "2026-03-10,silva,birth,x,,300,Lia,",
+    "2026-03-10,costa,move_in,ana,silva,2000,,",
+    "2026-03-10,silva,exit,ana,costa,,,",
+  ] {
+    expect loading(["{request_heading}{row}\n"]).office is none
+  }
+}
+
+test "a row may repeat what its request says anyway, and describe its person" {
+  for row in [
+    "2026-03-10,silva,birth,x,,0,Lia,2026-03-10",
+    "2026-03-10,costa,move_in,ana,silva,,Ana,2005-02-01",
+  ] {
+    expect loading(["{request_heading}{row}\n"]).office?.open.size == 1
+  }
+}
+
+// The form gives a new household the next free code, which a file's author may have used too.
+test "a file's new household isn't merged into another that has its code" {
+  heading = "date,household,household_name,kind,person,name\n"
+  expect loading(["{heading}2026-03-10,costa,Melo,birth,x,Lia\n"]).office is none
+  expect loading(["{heading}2026-03-10,costa,COSTA,birth,x,Lia\n"]).office is not none
+}
