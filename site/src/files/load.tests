@@ -184,3 +184,47 @@ test "a file's new household isn't merged into another that has its code" {
   expect loading(["{heading}2026-03-10,costa,Melo,birth,x,Lia\n"]).office is none
   expect loading(["{heading}2026-03-10,costa,COSTA,birth,x,Lia\n"]).office is not none
 }
+
+// Any cell may be given or left blank. Those that only describe a known person aren't varied.
+test "two rows that differ in a figure or a household never load as the same request" (
+  kind: Kind,
+  is_given: (Bool, Bool, Bool),
+) {
+  varied = each(0..3)
+  if varied == 2 and not kind.enters() { return }
+  [one, other] = [["costa", "0", "2026-03-10"], ["new", "50", "2026-01-20"]].map(values => {
+    var cells: List<Text> = [
+      if is_given.0 { "costa" } else { "" },
+      if is_given.1 { "0" } else { "" },
+      if is_given.2 { "2026-03-10" } else { "" },
+    ]
+    cells[varied] = values[varied]
+    row = "2026-03-10,silva,{kind.name},x,{cells[0]},{cells[1]},Lia,{cells[2]}"
+    loading(["{request_heading}{row}\n"]).office
+  }) else panic("there are two rows")
+
+  expect one is none or one != other
+}
+
+type Surname = silva | melo | dias
+
+test "the rows for one code load just when they agree on its household's name" (
+  first: Surname,
+  second: Surname,
+) {
+  families = """
+    household,household_name,person,name,born,income
+    A,{first.name},1,Eva,1990-01-01,0
+    A,,2,Ivo,1990-01-01,0
+    A,{second.name},3,Rui,1990-01-01,0
+    """
+  requests = """
+    date,household,household_name,kind,person,name
+    2026-03-10,A,{first.name},birth,1,Eva
+    2026-03-10,A,,birth,2,Ivo
+    2026-03-10,A,{second.name},birth,3,Rui
+    """
+  for text in [families, requests] {
+    expect (loading([text]).office is not none) == (first == second)
+  }
+}
