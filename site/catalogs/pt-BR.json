@@ -164,12 +164,14 @@
   "site/src/views/mistakes.Say.listed_twice: {person} is listed twice, and nobody can be in two households.": "{person} aparece duas vezes, e ninguém pode estar em duas famílias.",
   "site/src/views/mistakes.Say.no_rows: The file has headings, but no rows.": "O arquivo tem cabeçalhos, mas nenhuma linha.",
   "site/src/views/mistakes.Say.not_csv: This isn’t well-formed CSV. Look for a stray quote, or too many or too few cells.": "O CSV está malformado. Procure aspas soltas ou células a mais ou a menos.",
+  "site/src/views/mistakes.Say.other_name: {household} is already the code of “{name}”. Another household needs a code of its own.": "{household} já é o código da família “{name}”. Outra família precisa de um código próprio.",
   "site/src/views/mistakes.Say.second_file: Only one file of this kind can be loaded at a time.": "Só é possível carregar um arquivo deste tipo por vez.",
   "site/src/views/mistakes.Say.second_responsible: {household} already has a responsible person.": "A família {household} já tem responsável.",
   "site/src/views/mistakes.Say.too_young: {person} is under {age}, and can’t be responsible.": "{person} tem menos de {age} anos e não pode ser responsável.",
   "site/src/views/mistakes.Say.unattended: {household} has children, but no responsible person.": "A família {household} tem menores de idade, mas não tem responsável.",
   "site/src/views/mistakes.Say.unknown_file: The headings aren’t those of families, requests or bands. Start from an example file.": "Os cabeçalhos não são de famílias, pedidos nem faixas. Comece por um arquivo de exemplo.",
   "site/src/views/mistakes.Say.unreadable: “{cell}” can’t be read as “{column}”.": "“{cell}” não é um valor válido para “{column}”.",
+  "site/src/views/mistakes.Say.unused: This kind of request has no place for “{cell}” as “{column}”. Clear the cell, or use another kind.": "Este tipo de pedido não aceita “{cell}” em “{column}”. Apague a célula ou use outro tipo.",
   "site/src/views/months.Say.after: Per person after": "Por pessoa depois",
   "site/src/views/months.Say.band_after: Band after": "Faixa depois",
   "site/src/views/months.Say.band_before: Band before": "Faixa antes",

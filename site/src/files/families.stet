@@ -13,6 +13,7 @@ pub fn read(file: Sheet, opened: Date) -> Families {
   var start = Roll {}, names = Map<HouseholdId, Text>()
   file.each_row(row => {
     home = HouseholdId(row.needed(:household))
+    if names.get(home) is some(known) { row.check_household_name(known) }
     name = row.text(:household_name)
     if not name.is_empty() or not names.has(home) {
       names[home] = if name.is_empty() { Text(home) } else { name }

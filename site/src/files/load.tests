@@ -180,9 +180,16 @@ test "a row may repeat what its request says anyway, and describe its person" {
 
 // The form gives a new household the next free code, which a file's author may have used too.
 test "a file's new household isn't merged into another that has its code" {
-  heading = "date,household,household_name,kind,person,name\n"
-  expect loading(["{heading}2026-03-10,costa,Melo,birth,x,Lia\n"]).office is none
-  expect loading(["{heading}2026-03-10,costa,COSTA,birth,x,Lia\n"]).office is not none
+  var office = office_with([])
+  lima = Text(office.add_household("Lima"))
+
+  // Costa has no name but its code, so no name can disagree with it.
+  rows: List<(Text, Bool)> = [("{lima},Melo", false), ("{lima},LIMA", true), ("costa,Melo", true)]
+  for (cells, loads) in rows {
+    text = "household,household_name,date,kind,person,name\n{cells},2026-03-10,birth,x,Lia\n"
+    outcome = all([Upload { name: "a.csv", text }], office, day("2026-02-01"))
+    expect (outcome.office is not none) == loads
+  }
 }
 
 // Any cell may be given or left blank. Those that only describe a known person aren't varied.

@@ -29,6 +29,7 @@ pub fn file_all(file: Sheet, edit office: Office) -> Int {
   var repeats = 0
   file.each_row(row => {
     ask = ask_in(row)
+    if office.households.get(ask.filed_by) is some(known) { row.check_household_name(known) }
     for household in ask.change.households() { office.note_household(household, Text(household)) }
 
     if not file_if_new(ask, edit office) { repeats += 1 }
@@ -64,8 +65,19 @@ fn ask_in(row: Row) -> Ask {
     note: row.text(:note),
   }
 
-  slip.ask() catch bad {
+  ask = slip.ask() catch bad {
     :blank(field) = bad else fail Mistake.same_household
     fail Mistake.blank(Column.from_name(field.name) else panic("each field has a column"))
   }
+
+  if left_out(slip, Slip.of(ask)) is some(column) { fail Mistake.unused(column, row.text(column)) }
+  ask
+}
+
+// A name and a birthday only describe someone who is in the registry already.
+fn left_out(written: Slip, kept: Slip) -> Column? {
+  if written.other_household != kept.other_household { return :other_household }
+  if written.income is not none and written.income != kept.income { return :income }
+  if written.kind.enters() and written.born is not none and written.born != kept.born { return :born }
+  none
 }

@@ -31,6 +31,8 @@ pub type Mistake =
   | no_rows
   | blank(Column)
   | unreadable(Column, cell: Text)
+  | unused(Column, cell: Text)  // The row's kind of request has no place for it.
+  | other_name(household: Text, name: Text)
   | listed_twice(person: Text)
   | second_responsible(household: Text)
   | too_young(person: Text)
@@ -103,6 +105,14 @@ pub fn Row.income(self, column: Column) -> Income {
 
 pub fn Row.is_ticked(self, column: Column) -> Bool {
   cells.yes_or_no(@text(column)) else fail Mistake.unreadable(column, @text(column))
+}
+
+// A second name for one code may be a second family. A household with no name goes by its code.
+pub fn Row.check_household_name(self, known: Str) {
+  (code, name) = (@text(:household), @text(:household_name))
+  if not name.is_empty() and known != code and cells.word(name) != cells.word(known) {
+    fail Mistake.other_name(code, known)
+  }
 }
 
 // Carries on past a bad row, so that staff can mend them all in one go.

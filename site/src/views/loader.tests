@@ -84,3 +84,20 @@ test "the registry opens on the day that was given for the families" {
   tab.click("Months")
   expect tab.texts(css(".chart li > span")) == ["Oct", "Nov", "Dec"]
 }
+
+test "a cell that would be thrown away is named, with its line" {
+  tab = open_tab("/setup")
+  drop(
+    tab,
+    "requests.csv",
+    """
+      date,household,household_name,kind,person,other_household,income
+      2026-03-10,H12,,move_in,P35,H13,2000
+      2026-03-10,H13,Melo,move_out,P35,H12,
+      """,
+  )
+  expect tab.texts(css(".report p.danger")) == [
+    "Line 2: This kind of request has no place for “2000” as “income”. Clear the cell, or use another kind.",
+    "Line 3: H13 is already the code of “Cardoso”. Another household needs a code of its own.",
+  ]
+}

@@ -12,6 +12,8 @@ table Say                              | text: Literal? {
   no_rows                              | `The file has headings, but no rows.`
   blank(column: Text)                  | `“{column}” is missing.`
   unreadable(column: Text, cell: Text) | `“{cell}” can’t be read as “{column}”.`
+  unused(column: Text, cell: Text) | `This kind of request has no place for “{cell}” as “{column}”. Clear the cell, or use another kind.`
+  other_name(household: Text, name: Text) | `{household} is already the code of “{name}”. Another household needs a code of its own.`
   listed_twice(person: Text)           | `{person} is listed twice, and nobody can be in two households.`
   second_responsible(household: Text)  | `{household} already has a responsible person.`
   too_young(person: Text, age: Int)    | `{person} is under {age}, and can’t be responsible.`
@@ -31,6 +33,8 @@ pub fn explain(mistake: Mistake) -> Text {
     :no_rows => :no_rows
     :blank(column) => :blank(heading(column))
     :unreadable(column, cell) => :unreadable(heading(column), cell)
+    :unused(column, cell) => :unused(heading(column), cell)
+    :other_name(household, name) => :other_name(household, name)
     :listed_twice(person) => :listed_twice(person)
     :second_responsible(household) => :second_responsible(household)
     :too_young(person) => :too_young(person, responsible_age)
