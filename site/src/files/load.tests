@@ -235,3 +235,9 @@ test "the rows for one code load just when they agree on its household's name" (
     expect (loading([text]).office is not none) == (first == second)
   }
 }
+
+test "a space that can't be seen doesn't make a code someone else's" {
+  space = each("\u{a0}", "\u{202f}", "\u{feff}")
+  expect problems_in("{family_heading}A,1,Eva,1990-01-01,0,\nB,1{space},Eva,1990-01-01,0,\n")
+    == [(3, :listed_twice("1"))]
+}

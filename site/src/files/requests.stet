@@ -78,6 +78,9 @@ fn ask_in(row: Row) -> Ask {
 fn left_out(written: Slip, kept: Slip) -> Column? {
   if written.other_household != kept.other_household { return :other_household }
   if written.income is not none and written.income != kept.income { return :income }
-  if written.kind.enters() and written.born is not none and written.born != kept.born { return :born }
+  if written.kind.enters() and written.born is not none and written.born != kept.born {
+    return :born
+  }
+
   none
 }

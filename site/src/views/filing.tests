@@ -110,3 +110,12 @@ test "an arrival is of someone in the other household, which is then asked for i
   expect tab.texts(css(".receipt li.card"))
     == ["Cardoso 3 people, R$150.00 each Poverty", "Araújo 3 people, R$667.00 each Low income"]
 }
+
+test "a code that's pasted with a no-break space is still that code" {
+  tab = open_tab("/")
+  begin(tab, "Birth", "araujo")
+  tab.type("Person’s code", "P46\u{a0}")
+  tab.type("Name", "Noah")
+  tab.click("File request")
+  expect tab.is_disabled("Approve")
+}
