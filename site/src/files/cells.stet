@@ -1,6 +1,7 @@
 // Reads single cells, as they're written in Brazil or by a program.
 import text_search
 import time { Date }
+import unicode
 import ../rules/person { Income, Reais }
 
 // Takes 2026-03-10 or 10/03/2026, where the day comes first.
@@ -44,14 +45,20 @@ pub fn yes_or_no(cell: Str) -> Bool? {
 }
 
 // A heading or a keyword, without its capitals, accents and spaces.
-pub fn word(cell: Str) -> Text { text_search.fold(cell.trim()).replace(" ", "_") }
+pub fn word(cell: Str) -> Text { text_search.fold(unicode.trim(cell)).replace(" ", "_") }
 
-// Excel in Brazil saves Windows-1252, which has its accented letters where Latin-1 does.
+// Windows-1252 has these from 0x80 to 0x9f, and is otherwise the same as Latin-1.
+const windows_signs: List<Char> =
+  "€\u{81}‚ƒ„…†‡ˆ‰Š‹Œ\u{8d}Ž\u{8f}\u{90}‘’“”•–—˜™š›œ\u{9d}žŸ".chars.list()
+
+// Excel in Brazil saves Windows-1252.
 pub fn decode(bytes: [u8]) -> Text {
   if bytes.utf8() is some(text) { return text }
 
   var text = ""
-  for byte in bytes { text.push_char(Char(byte)) }
+  for byte in bytes {
+    text.push_char(if byte is 0x80..=0x9f { windows_signs[byte - 0x80] } else { Char(byte) })
+  }
 
   text
 }

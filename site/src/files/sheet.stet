@@ -1,6 +1,7 @@
 // A CSV file as rows of named cells, and the mistakes that can be found in one.
 import csv
 import time { Date }
+import unicode
 import ../rules/bands { BadBands }
 import ../rules/office { Refusal }
 import ../rules/person { Income }
@@ -73,7 +74,7 @@ fn read_rows(text: Str) -> Sheet fails csv.ParseError {
   while reader.next() {
     found = Map.of(
       columns,
-      column => (column, Text(csv.unescape_formula(reader.get(column.name) else "").trim())),
+      column => (column, Text(unicode.trim(csv.unescape_formula(reader.get(column.name) else "")))),
     )
     if found.any((_, cell) => not cell.is_empty()) {
       rows.push(Row { line: reader.line, cells: found })

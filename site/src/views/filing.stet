@@ -1,6 +1,7 @@
 // The form that files a request, or corrects one that's still open.
 import messages
 import router
+import unicode
 import widgets/dialog
 import ../desk
 import ../rules/history { RequestId }
@@ -84,7 +85,11 @@ view Form(first: Slip, correcting: Request?) {
   live picked = if @people.any(id => Text(id) == @slip.person) { copy @slip.person } else { "" }
 
   fn submit() {
-    filled = Slip { ..@slip, person: if @slip.kind.enters() { copy @code } else { copy @picked } }
+    filled = Slip {
+      ..@slip,
+      person: if @slip.kind.enters() { Text(unicode.trim(@code)) } else { copy @picked },
+    }
+
     (own, theirs, seen) = (copy @filer, copy @other, copy correcting)
     id = desk.change(office => save(edit office, filled, own, theirs, seen)) catch error {
       @problem = match error {
