@@ -241,3 +241,8 @@ test "a space that can't be seen doesn't make a code someone else's" {
   expect problems_in("{family_heading}A,1,Eva,1990-01-01,0,\nB,1{space},Eva,1990-01-01,0,\n")
     == [(3, :listed_twice("1"))]
 }
+
+test "a child whose year of birth is mistyped isn't loaded as an adult" {
+  expect loading(["{family_heading}A,1,Lia,28/11/0019,0,\n"]).office is none
+  expect loading(["{request_heading}2026-03-10,new,newcomer,x,,0,Lia,1019-11-28\n"]).office is none
+}
