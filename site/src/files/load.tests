@@ -246,3 +246,14 @@ test "a child whose year of birth is mistyped isn't loaded as an adult" {
   expect loading(["{family_heading}A,1,Lia,28/11/0019,0,\n"]).office is none
   expect loading(["{request_heading}2026-03-10,new,newcomer,x,,0,Lia,1019-11-28\n"]).office is none
 }
+
+test "someone is loaded just when a living person could have their birthday" {
+  year = each(0, 19, 219, 1019, 1895, 1896, 1950, 2026, 2027, 9999)
+  born = "{year.zero_pad(4)}-02-01"
+  for text in [
+    "{family_heading}A,1,Eva,1990-01-01,0,yes\nA,2,Lia,{born},0,\n",
+    "{request_heading}2026-02-01,silva,newcomer,x,,0,Lia,{born}\n",
+  ] {
+    expect (loading([text]).office is not none) == (1896 <= year <= 2026)
+  }
+}

@@ -94,7 +94,7 @@ spec fn Office.has_room_for(self, ask: Ask, replacing: RequestId?) -> Bool {
   @households.has(ask.filed_by)
     and (every household in ask.change.households() { @households.has(household) })
     and ask.date >= @registry.history.opened
-    and (if ask.change is :enter(_, person) { person.born <= ask.date })
+    and (if ask.change is :enter(_, person) { person.born <= ask.date and person.age(ask.date) <= 130 })
     and every other in @open {
       other.id == replacing or Ask { ..other.ask, note: ask.note } != ask
     }
