@@ -272,6 +272,7 @@
   "site/src/views/words.Say.responsible: New responsible person": "Troca de responsável",
   "site/src/views/words.Say.same_household: A move needs two different households.": "Uma mudança exige duas famílias diferentes.",
   "site/src/views/words.Say.same_limit: Two bands have the same limit.": "Duas faixas têm o mesmo limite.",
+  "site/src/views/words.Say.too_old: That date of birth would make them over {age}. Check its year.": "Com essa data de nascimento, a pessoa teria mais de {age} anos. Confira o ano.",
   "site/src/views/words.Say.unknown_household: That household isn’t in the registry.": "Essa família não está no cadastro.",
   "site/src/views/words.Say.unnamed: Every band needs a name.": "Toda faixa precisa de um nome.",
   "site/src/views/words.Say.years: {count, plural, =0 {baby} one {# year} other {# years}}": "{count, plural, =0 {bebê} one {# ano} other {# anos}}",

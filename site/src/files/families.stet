@@ -1,7 +1,7 @@
 // Reads a file of families, which has a row for each person.
 import time { Date }
 import ../rules/history { History }
-import ../rules/person { HouseholdId, Person, PersonId }
+import ../rules/person { HouseholdId, Person, PersonId, oldest_age }
 import ../rules/registry { Registry }
 import ../rules/roll { Roll }
 import ./sheet { Mistake, Problem, Rejected, Row, Sheet }
@@ -45,6 +45,7 @@ fn add_person(edit roll: Roll, row: Row, home: HouseholdId, opened: Date) {
 
   if roll.people.has(id) { fail Mistake.listed_twice(Text(id)) }
   if person.born > opened { fail Mistake.born_later(person.name) }
+  if person.age(opened) > oldest_age { fail Mistake.refused(:too_old) }
   if row.is_ticked(:responsible) {
     if roll.responsible.has(home) { fail Mistake.second_responsible(Text(home)) }
     if not person.may_be_responsible(opened) { fail Mistake.too_young(person.name) }

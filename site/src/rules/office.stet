@@ -7,7 +7,7 @@ import ./draft
 import ./history { RequestId }
 import ./obstacles
 import ./order
-import ./person { HouseholdId }
+import ./person { HouseholdId, oldest_age }
 import ./registry { Registry }
 import ./request { Ask, Request }
 
@@ -21,6 +21,7 @@ pub type Refusal =
   | unknown_household
   | before_opening
   | not_born_yet
+  | too_old
   | already_filed
   | out_of_date  // The requests have been decided or regrouped since the clerk saw them.
   | on_hold
@@ -94,7 +95,9 @@ spec fn Office.has_room_for(self, ask: Ask, replacing: RequestId?) -> Bool {
   @households.has(ask.filed_by)
     and (every household in ask.change.households() { @households.has(household) })
     and ask.date >= @registry.history.opened
-    and (if ask.change is :enter(_, person) { person.born <= ask.date and person.age(ask.date) <= 130 })
+    and (if ask.change is :enter(_, person) {
+      person.born <= ask.date and person.age(ask.date) <= 130
+    })
     and every other in @open {
       other.id == replacing or Ask { ..other.ask, note: ask.note } != ask
     }
@@ -142,7 +145,10 @@ fn Office.check_ask(self, ask: Ask, replacing: RequestId? = none) {
   }
 
   if ask.date < @registry.history.opened { fail Refusal.before_opening }
-  if ask.change is :enter(_, person) and person.born > ask.date { fail Refusal.not_born_yet }
+  if ask.change is :enter(_, person) {
+    if person.born > ask.date { fail Refusal.not_born_yet }
+    if person.age(ask.date) > oldest_age { fail Refusal.too_old }
+  }
 
   if @open.any(request => request.id != replacing and request.ask.repeats(ask)) {
     fail Refusal.already_filed

@@ -7,6 +7,9 @@ pub const adult_age = 18
 // Brazil's Cadastro Único lets someone answer for a household from this age.
 pub const responsible_age = 16
 
+// Nobody has lived this long, so anyone older has a mistyped birthday and may be a child.
+pub const oldest_age = 130
+
 pub type PersonId = distinct Text
 pub type HouseholdId = distinct Text
 

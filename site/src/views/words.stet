@@ -6,7 +6,7 @@ import ../desk
 import ../rules/bands { BadBands }
 import ../rules/history { Entry, RequestId }
 import ../rules/office { Document, Refusal }
-import ../rules/person { HouseholdId, Person, Reais }
+import ../rules/person { HouseholdId, Person, Reais, oldest_age }
 import ../rules/request { Kind }
 import ../rules/review { Review }
 import ../rules/standing { Standing }
@@ -37,6 +37,7 @@ table Say                                     | text: Literal? {
   unknown_household                           | `That household isn’t in the registry.`
   before_opening                              | `The date is before the registry opened.`
   not_born_yet                                | `The date of birth is after the request’s date.`
+  too_old(age: Int)                           | `That date of birth would make them over {age}. Check its year.`
   already_filed                               | `That request is already in the queue.`
   out_of_date                                 | `These requests have changed since you opened them. Have another look.`
   on_hold                                     | `The bundle is on hold for documents.`
@@ -114,6 +115,7 @@ pub fn refusal(refusal: Refusal) -> Text {
     :unknown_household => :unknown_household
     :before_opening => :before_opening
     :not_born_yet => :not_born_yet
+    :too_old => :too_old(oldest_age)
     :already_filed => :already_filed
     :out_of_date => :out_of_date
     :on_hold => :on_hold
