@@ -119,3 +119,21 @@ test "a code that's pasted with a no-break space is still that code" {
   tab.click("File request")
   expect tab.is_disabled("Approve")
 }
+
+test "a baby's arrival can be filed while her birth and her departure are still in the queue" {
+  tab = open_tab("/")
+  begin(tab, "Birth", "araujo")
+  tab.type("Name", "Lia Araújo")
+  tab.click("File request")
+  for (kind, own, field, other) in [
+    ("Departure", "araujo", "Going to", "Cardoso"),
+    ("Arrival", "Cardoso", "Coming from", "araujo"),
+  ] {
+    begin(tab, kind, own)
+    pick(tab, field, other)
+    tab.type("Person", "Lia Araújo")
+    tab.click("File request")
+  }
+
+  expect not tab.is_disabled("Approve all 3")
+}
