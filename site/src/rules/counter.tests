@@ -169,6 +169,13 @@ fn Counter.release(edit self, chosen: Review) {
   }
 }
 
+// A blank form lets the other household choose the person who is moving.
+fn Counter.expect_confirmable(self, half: Request) {
+  slip = Slip.of(half.ask.other_half() else panic("it's half of a move"))
+  offered = slip.candidates(HouseholdId(slip.source()), @office, keeping: "")
+  expect offered.has(PersonId(slip.person))
+}
+
 // The queue has the model's requests, in its bundles, and each bundle is at the right stage.
 fn Counter.expect_queue(self, queue: [Review]) {
   expect @office.open.map(request => (Int(request.id), request.ask))
@@ -182,6 +189,10 @@ fn Counter.expect_queue(self, queue: [Review]) {
     expect Set.of(shown.effects.map(effect => Text(effect.household)))
       == Set.of(papers.flat_map(paper => @model.touched_by(paper.slip)))
     expect Set.of(shown.awaited) == Set.of(papers.flat_map(paper => paper.awaited else []))
+
+    for obstacle in shown.obstacles {
+      if obstacle is :lone_half(half) { @expect_confirmable(half) }
+    }
 
     is_sound = @model.would_accept(papers.map(paper => paper.slip))
     is_held = papers.any(paper => paper.awaited is not none)
