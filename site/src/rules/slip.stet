@@ -120,7 +120,8 @@ pub fn Slip.source(self) -> Text {
 }
 
 // Whom the slip could be about. That includes people whom open requests would bring, such as a baby
-// whose birth is still in the queue. `keeping` is offered whether or not they fit.
+// whose birth is still in the queue, and those whose move out awaits its other half. `keeping` is
+// offered whether or not they fit.
 pub fn Slip.candidates(self, home: HouseholdId, office: Office, keeping: Str) -> List<PersonId> {
   history = office.registry.history
   day = @date else history.opened
@@ -129,6 +130,12 @@ pub fn Slip.candidates(self, home: HouseholdId, office: Office, keeping: Str) ->
     Set.of(expected.filter((_, person) => person.may_be_responsible(day)).keys())
   } else {
     Set.of(history.on(day).members(home).keys() + expected.keys())
+  }
+
+  if @kind.is_move() {
+    for half in draft.of(office.open).lone {
+      if half.ask.change is :move(id, from, _) and from == home { found.add(id) }
+    }
   }
 
   if not keeping.is_empty() { found.add(PersonId(keeping)) }
