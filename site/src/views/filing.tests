@@ -137,3 +137,39 @@ test "a baby's arrival can be filed while her birth and her departure are still 
 
   expect not tab.is_disabled("Approve all 3")
 }
+
+fn add_adult(tab: BrowserTab, household: Str, code: Str, name: Str, born: Str) {
+  begin(tab, "New member", household)
+  tab.type("Person’s code", code)
+  tab.type("Name", name)
+  tab.type("Date of birth", born)
+  tab.type("Monthly income (R$)", "0")
+  tab.click("File request")
+}
+
+test "someone who is given a code that another has left goes by their own name" {
+  tab = open_tab("/")
+  begin(tab, "Exit from the registry", "Ribeiro")
+  tab.type("Person", "Diego Ribeiro")
+  tab.click("File request")
+  tab.click("Approve")
+  add_adult(tab, "Ribeiro", "P39", "Zeca Melo", "1970-01-01")
+  begin(tab, "New responsible person", "Ribeiro")
+  tab.type("Person", "Zeca Melo")
+  tab.click("File request")
+  expect tab.texts(css(".timeline strong"))[1] == "Zeca Melo becomes responsible for Ribeiro"
+
+  tab.click("Approve all 2")
+  tab.click("Households")
+  expect tab.has_text(css("tbody tr", showing: "H14"), "Zeca Melo")
+  tab.click("Ribeiro H14")
+  expect tab.texts(css(".changes li"))[1] == "Diego Ribeiro leaves the registry Dec 10, 2026"
+}
+
+test "two people with one name in a household are told apart by their codes" {
+  tab = open_tab("/")
+  add_adult(tab, "Gomes", "P90", "Sebastião Gomes", "1985-01-01")
+  begin(tab, "Exit from the registry", "Gomes")
+  expect tab.texts(css("dialog label:nth-of-type(4) option"))
+    == ["Choose…", "Sebastião Gomes P41", "Sebastião Gomes P90"]
+}
