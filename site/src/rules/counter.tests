@@ -3,8 +3,9 @@ import random { Rng }
 import time { Date, YearMonth }
 import ./account
 import ./fixtures { day, office_with, usual_bands }
-import ./history { History }
+import ./history { Entry, History }
 import ./model { Member, Model, Paper, Town }
+import ./names { Names }
 import ./office { Document, Office, Refusal }
 import ./person { HouseholdId, Income, Person, PersonId }
 import ./registry { Registry }
@@ -269,6 +270,12 @@ fn Counter.expect_as_modeled(self) {
   }
 
   @expect_account()
+  expect subjects(@office.registry.history.entries, @office) == @model.subjects()
+}
+
+fn subjects(entries: [Entry], office: Office) -> List<Text> {
+  known = Names.of(office)
+  entries.map(entry => known.subject(entry.requests[0], entry.change))
 }
 
 // The review has each household that it shows right, on every day, and no other one changes.
@@ -350,6 +357,7 @@ fn Counter.approve(edit self, chosen: Review) {
   @office.approve(chosen.requests, today)
   expect_previewed(chosen, @model, @model.plus(slips), @office)
   expect_swings(chosen, @model, @model.plus(slips), @office)
+  expect subjects(chosen.entries, before) == subjects(chosen.entries, @office)
   @model = @model.plus(slips)
   @model.open.retain(paper => not paper.is_among(chosen.requests))
   @expect_as_modeled()

@@ -208,3 +208,18 @@ pub fn Model.causes(self, month: YearMonth, home: Str) -> List<Slip> {
 
   found
 }
+
+fn Town.name_of(self, code: Str) -> Text? {
+  @homes[try @home_of(code)].first_where(member => member.code == code)?.name
+}
+
+// The name of whoever each happening is about.
+pub fn Model.subjects(self) -> List<Text> {
+  var found = List<Text>(), town = copy @start
+  for slip in @happenings() {
+    found.push(town.name_of(slip.person) else slip.name)
+    _ = town.carry_out(slip)
+  }
+
+  found
+}

@@ -1,6 +1,8 @@
 // Looks up the name of anyone whom the office has heard of, even if they've left or aren't in yet.
+import ./history { RequestId }
 import ./office { Office }
 import ./person { HouseholdId, PersonId }
+import ./roll { Change }
 
 pub type Names { people: Map<PersonId, Text>, households: Map<HouseholdId, Text> }
 
@@ -30,6 +32,8 @@ fn told_apart(households: Map<HouseholdId, Text>) -> Map<HouseholdId, Text> {
 
 // A code that isn't known stands for itself.
 pub fn Names.person(self, id: PersonId) -> Text { @people.get(id) else Text(id) }
+
+pub fn Names.subject(self, request: RequestId, change: Change) -> Text { @person(change.subject()) }
 
 pub fn Names.household(self, id: HouseholdId) -> Text { @households.get(id) else Text(id) }
 

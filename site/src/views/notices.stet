@@ -80,12 +80,12 @@ fn explain(obstacle: Obstacle, review: Review) -> Text {
   say(match obstacle {
     :lone_half(request) => :lone_half(
       words.household(other_half(request).filed_by),
-      desk.names.person(request.ask.change.subject()),
+      desk.names.subject(request.id, request.ask.change),
     )
     :conflict(first, second) => :conflict(words.number(first.id), words.number(second.id))
     :stranger(request) => :stranger(
       words.household(request.ask.filed_by),
-      desk.names.person(request.ask.change.subject()),
+      desk.names.subject(request.id, request.ask.change),
     )
     :fault(:unattended(household, since)) => :unattended(words.household(household), since)
     :fault(:too_early(entry)) => :too_early(words.entry(entry))

@@ -70,7 +70,7 @@ pub fn band_at(rank: Size) -> Text {
 pub fn band(standing: Standing?) -> Text { band_at(standing?.rank else return say(:nobody)) }
 
 pub fn entry(entry: Entry) -> Text {
-  name = desk.names.person(entry.change.subject())
+  name = desk.names.subject(entry.requests[0], entry.change)
   say(match entry.change {
     :enter(_, person) if person.born == entry.date => :born(person.name, household(person.home))
     :enter(_, person) => :joins(person.name, household(person.home), money(person.income))
