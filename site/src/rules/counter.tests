@@ -173,7 +173,7 @@ fn Counter.release(edit self, chosen: Review) {
 // A blank form lets the other household choose the person who is moving.
 fn Counter.expect_confirmable(self, half: Request) {
   slip = Slip.of(half.ask.other_half() else panic("it's half of a move"))
-  offered = slip.candidates(HouseholdId(slip.source()), @office, keeping: "")
+  offered = slip.candidates(HouseholdId(slip.source()), @office, Names.of(@office), keeping: "")
   expect offered.has(PersonId(slip.person))
 }
 

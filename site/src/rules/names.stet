@@ -1,10 +1,15 @@
 // Looks up the name of anyone whom the office has heard of, even if they've left or aren't in yet.
-import ./history { RequestId }
+import ./draft
+import ./history { History, RequestId }
 import ./office { Office }
 import ./person { HouseholdId, PersonId }
 import ./roll { Change }
 
-pub type Names { people: Map<PersonId, Text>, households: Map<HouseholdId, Text> }
+pub type Names {
+  people: Map<PersonId, Text>,
+  subjects: Map<RequestId, Text>,
+  households: Map<HouseholdId, Text>,
+}
 
 // The registry's name for a person comes before any that a request gives them.
 pub fn Names.of(office: Office) -> Names {
@@ -17,7 +22,28 @@ pub fn Names.of(office: Office) -> Names {
     if change is :enter(id, person) and not people.has(id) { people[id] = person.name }
   }
 
-  Names { people, households: told_apart(office.households) }
+  var subjects = Map<RequestId, Text>()
+  note_subjects(edit subjects, history)
+  note_subjects(edit subjects, history.plus(draft.shown(office.open)))
+  Names { people, subjects, households: told_apart(office.households) }
+}
+
+// A request that has a name already keeps it.
+fn note_subjects(edit subjects: Map<RequestId, Text>, history: History) {
+  var roll = copy history.start
+  for entry in history.entries {
+    subject = if entry.change is :enter(_, person) {
+      some(person)
+    } else {
+      roll.people.get(entry.change.subject())
+    }
+
+    for id in entry.requests {
+      if subject is some(person) and not subjects.has(id) { subjects[id] = person.name }
+    }
+
+    roll.apply(entry.change, entry.date)
+  }
 }
 
 // Many families share a surname, and a clerk has to know which Silva is meant.
@@ -33,7 +59,10 @@ fn told_apart(households: Map<HouseholdId, Text>) -> Map<HouseholdId, Text> {
 // A code that isn't known stands for itself.
 pub fn Names.person(self, id: PersonId) -> Text { @people.get(id) else Text(id) }
 
-pub fn Names.subject(self, request: RequestId, change: Change) -> Text { @person(change.subject()) }
+// Whom a request is about. Their code may have been another's before, or be another's later.
+pub fn Names.subject(self, request: RequestId, change: Change) -> Text {
+  @subjects.get(request) else @person(change.subject())
+}
 
 pub fn Names.household(self, id: HouseholdId) -> Text { @households.get(id) else Text(id) }
 

@@ -1,6 +1,7 @@
 // A slip is a request as flat fields, which is how both a form and a row of a file hold one.
 import time { Date }
 import ./draft
+import ./names { Names }
 import ./office { Office }
 import ./person { HouseholdId, Income, Person, PersonId }
 import ./request { Ask, Kind }
@@ -122,22 +123,41 @@ pub fn Slip.source(self) -> Text {
 // Whom the slip could be about. That includes people whom open requests would bring, such as a baby
 // whose birth is still in the queue, and those whose move out awaits its other half. `keeping` is
 // offered whether or not they fit.
-pub fn Slip.candidates(self, home: HouseholdId, office: Office, keeping: Str) -> List<PersonId> {
+pub fn Slip.candidates(
+  self,
+  home: HouseholdId,
+  office: Office,
+  names: Names,
+  keeping: Str,
+) -> Map<PersonId, Text> {
   history = office.registry.history
   day = @date else history.opened
-  expected = history.plus(draft.shown(office.open)).on(day).members(home)
-  var found = if @kind == :responsible {
-    Set.of(expected.filter((_, person) => person.may_be_responsible(day)).keys())
+  var people = if @kind == :responsible {
+    Map<PersonId, Person>()
   } else {
-    Set.of(history.on(day).members(home).keys() + expected.keys())
+    history.on(day).members(home)
   }
 
+  for id, person in history.plus(draft.shown(office.open)).on(day).members(home) {
+    if @kind != :responsible or person.may_be_responsible(day) { people[id] = person }
+  }
+
+  var others: List<PersonId> = if keeping.is_empty() { [] } else { [PersonId(keeping)] }
   if @kind.is_move() {
     for half in draft.of(office.open).lone {
-      if half.ask.change is :move(id, from, _) and from == home { found.add(id) }
+      if half.ask.change is :move(id, from, _) and from == home { others.push(id) }
     }
   }
 
-  if not keeping.is_empty() { found.add(PersonId(keeping)) }
-  found.keys()
+  found = Map.of(people.keys() + others, id => (id, people.get(id)?.name else names.person(id)))
+
+  // A son may have his father's name.
+  Map.of_pairs(
+    found.map(
+      (id, name) => (
+        id,
+        if found.count((_, it) => it == name) > 1 { "{name} {Text(id)}" } else { name },
+      )
+    )
+  )
 }

@@ -6,7 +6,7 @@ import widgets/dialog
 import ../desk
 import ../rules/history { RequestId }
 import ../rules/office { Office, Refusal }
-import ../rules/person { HouseholdId }
+import ../rules/person { HouseholdId, PersonId }
 import ../rules/request { Kind, Request }
 import ../rules/slip { BadSlip, Slip }
 import ./amount { AmountField }
@@ -75,14 +75,15 @@ view Form(first: Slip, correcting: Request?) {
     @slip.candidates(
       HouseholdId(home.code),
       desk.office,
+      desk.names,
       keeping: if home.code == first.source() { first.person } else { "" },
     )
   } else {
-    []
+    Map<PersonId, Text>()
   }
 
   // The person may have been picked from another household, or for another date.
-  live picked = if @people.any(id => Text(id) == @slip.person) { copy @slip.person } else { "" }
+  live picked = if @people.has(PersonId(@slip.person)) { copy @slip.person } else { "" }
 
   fn submit() {
     filled = Slip {
@@ -134,8 +135,8 @@ view Form(first: Slip, correcting: Request?) {
         {say(:person)}
         <select value={@picked} on.change={@slip.person = value}>
           <option value="">{say(:choose)}</option>
-          for id in @people {
-            <option value={Text(id)}>{desk.names.person(id)}</option>
+          for id, name in @people {
+            <option value={Text(id)}>{name}</option>
           }
         </select>
       </label>

@@ -51,7 +51,9 @@ fn rows_on(day: Date) -> List<Row> {
   standing.of_all(roll, desk.office.bands).map((id, it) => Row {
     code: Text(id),
     name: desk.office.households.get(id) else "",
-    responsible: roll.responsible.get(id).map(person => desk.names.person(person)) else "",
+    responsible: roll.responsible.get(id)
+        .map(person => roll.people.get(person)?.name else Text(person))
+      else "",
     size: it.size,
     total: it.total,
     per_person: it.per_person,
