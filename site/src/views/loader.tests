@@ -101,3 +101,12 @@ test "a cell that would be thrown away is named, with its line" {
     "Line 3: H13 is already the code of “Cardoso”. Another household needs a code of its own.",
   ]
 }
+
+test "staff are warned of someone whom the families seem to list under two codes" {
+  tab = open_tab("/setup")
+  drop(tab, "familias.csv", "{families}\nC;Melo;3;BIA DIAS;01/02/2004;0;")
+  expect tab.texts(css(".loader .warning"))
+    == ["2 and 3 have the same name and birthday. If they’re one person, take one row out."]
+  drop(tab, "familias.csv", families)
+  expect tab.count(css(".loader .warning")) == 0
+}
