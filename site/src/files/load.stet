@@ -1,7 +1,9 @@
 // Loads the files that staff have chosen. Either all of them go in, or nothing changes.
 import time { Date }
 import ../rules/bands { Band, Bands }
+import ../rules/doubles
 import ../rules/office { Office }
+import ../rules/person { PersonId }
 import ./families
 import ./requests
 import ./sheet { Problem, Rejected, Sheet }
@@ -17,6 +19,7 @@ pub data Report {
   content: Content? = none,
   rows: Int = 0,
   repeats: Int = 0,
+  doubles: List<(PersonId, PersonId)> = [],
   problems: List<Problem> = [],
 }
 
@@ -61,6 +64,7 @@ fn load(upload: Upload, edit report: Report, edit office: Office, opened: Date, 
   match content {
     :families => {
       loaded = families.read(file, opened)
+      report.doubles = doubles.within(loaded.registry.history.start)
       office = Office(loaded.names, loaded.registry, office.bands)
     }
     :bands => office.set_bands(read_bands(file))

@@ -14,21 +14,22 @@ import ./mistakes
 const most_problems = 8
 const most_bytes = 5_000_000  // A browser won't save more than about this much for one site.
 
-table Say                        | text: Literal? {
-  drop                           | `Drop CSV files of families, requests or bands here.`
-  choose                         | `Choose files`
-  unreadable(name: Text)         | `{name} couldn’t be read, or is over 5 MB.`
-  families(count: Int)           | `{count, plural, one {# person} other {# people}}, to replace the registry, the queue and the decisions`
-  bands(count: Int)              | `{count, plural, one {# band} other {# bands}}, to replace the current ones`
-  requests(count: Int)           | `{count, plural, one {# request} other {# requests}}, to add to the queue`
-  repeats(count: Int)            | `{count, plural, one {# was filed before, and is skipped} other {# were filed before, and are skipped}}`
-  remove(name: Text)             | `Remove {name}`
-  line(line: Int, mistake: Text) | `Line {line}: {mistake}`
-  more(count: Int)               | `And {count} more.`
-  as_of                          | `The families are as they were on`
-  new_households(names: Text)    | `The requests name new households: {names}.`
-  load                           | `Load`
-  loaded                         | `The files are loaded.`
+table Say                           | text: Literal? {
+  drop                              | `Drop CSV files of families, requests or bands here.`
+  choose                            | `Choose files`
+  unreadable(name: Text)            | `{name} couldn’t be read, or is over 5 MB.`
+  families(count: Int)              | `{count, plural, one {# person} other {# people}}, to replace the registry, the queue and the decisions`
+  bands(count: Int)                 | `{count, plural, one {# band} other {# bands}}, to replace the current ones`
+  requests(count: Int)              | `{count, plural, one {# request} other {# requests}}, to add to the queue`
+  repeats(count: Int)               | `{count, plural, one {# was filed before, and is skipped} other {# were filed before, and are skipped}}`
+  double(first: Text, second: Text) | `{first} and {second} have the same name and birthday. If they’re one person, take one row out.`
+  remove(name: Text)                | `Remove {name}`
+  line(line: Int, mistake: Text)    | `Line {line}: {mistake}`
+  more(count: Int)                  | `And {count} more.`
+  as_of                             | `The families are as they were on`
+  new_households(names: Text)       | `The requests name new households: {names}.`
+  load                              | `Load`
+  loaded                            | `The files are loaded.`
 }
 
 Say is translated
@@ -104,6 +105,12 @@ view FileReport(report: Report, on.remove) {
       <strong>{report.name}</strong>
       if is_good { <p>{contents(report)}</p> }
       if report.repeats > 0 { <p>{say(:repeats(report.repeats))}</p> }
+      for (first, second) in report.doubles[..min(report.doubles.size, most_problems)] key second {
+        <p class="warning">{say(:double(Text(first), Text(second)))}</p>
+      }
+      if report.doubles.size > most_problems {
+        <p>{say(:more(report.doubles.size - most_problems))}</p>
+      }
       for at, problem in report.problems[..min(report.problems.size, most_problems)] key at {
         words = mistakes.explain(problem.mistake)
         <p class="danger">

@@ -4,6 +4,7 @@ import locale
 import messages
 import time { Date }
 import ../desk
+import ../rules/doubles
 import ../rules/obstacles { Obstacle }
 import ../rules/person { HouseholdId, responsible_age }
 import ../rules/request { Ask, Request }
@@ -26,6 +27,7 @@ table Say                                       | text: Literal? {
   lives_elsewhere(household: Text)              | `they would be living in {household} then`
   too_young(age: Int)                           | `they would be under {age}`
   nobody_responsible(household: Text)           | `{household} would have no responsible person. That’s allowed, since it would have no children.`
+  double(name: Text, code: Text, household: Text, number: Text) | `{name} has the same name and birthday as {code} in {household}, and would be counted twice if they’re one person. If so, return request {number}. Someone who changes household needs a move.`
   awaited(documents: Text)                      | `On hold until the family brings: {documents}.`
   file_half                                     | `File the other half`
   name_someone                                  | `Name a responsible person`
@@ -53,12 +55,31 @@ pub view Notices(review: Review) {
       }
     </div>
   }
+  <Doubles review={review}/>
   if review.obstacles.is_empty() {
     for household in review.without_responsible() {
       <div class="alert notice">
         <Icon name={icons.info}/>
         <p>{say(:nobody_responsible(words.household(household)))}</p>
         <NameSomeone household={household} day={review.day}/>
+      </div>
+    }
+  }
+}
+
+// The review's own history lacks the other households, where a double is likeliest to be.
+view Doubles(review: Review) {
+  proposed = desk.office.registry.history.plus(review.entries)
+
+  for entry in review.entries key entry.requests[0] {
+    request = entry.requests[0]
+    for double in doubles.of(entry, proposed) {
+      name = desk.names.subject(request, entry.change)
+      <div class="alert warning notice">
+        <Icon name={icons.users}/>
+        <p>
+          {say(:double(name, Text(double.id), words.household(double.home), words.number(request)))}
+        </p>
       </div>
     }
   }
