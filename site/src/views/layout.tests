@@ -18,3 +18,14 @@ test "the page can be worked in Portuguese, with amounts as they're written in B
   tab.click("English")
   expect tab.texts(css("h1")) == ["Households"]
 }
+
+test "approvals that couldn't be saved aren't lost to a reload without a question" {
+  tab = open_tab("/")
+  tab.set_storage_full(true)
+  tab.click("Approve all 6")
+  tab.click("Next bundle")
+  tab.click("Approve all 2")
+  expect tab.browser_messages() == []
+  tab.reload()
+  expect tab.browser_messages() == ["Leave site?"]
+}
