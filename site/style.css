@@ -16,6 +16,7 @@
 .tone-none { --tone: transparent }
 
 .shell > header { padding-inline: 1rem }
+.shell > .unsaved { margin: 0; border-radius: 0 }
 .status { white-space: nowrap }
 .badge.band { background: var(--tone); color: var(--foreground) }
 .shell > header > .row { flex-wrap: nowrap; gap: .1rem }

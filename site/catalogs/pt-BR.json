@@ -145,6 +145,7 @@
   "site/src/views/layout.Say.redo: Redo": "Refazer",
   "site/src/views/layout.Say.setup: Setup": "Dados",
   "site/src/views/layout.Say.undo: Undo": "Desfazer",
+  "site/src/views/layout.Say.unsaved: This browser couldn’t save your latest work, which will be lost if you close or reload the page. You can still download the households and the months.": "Este navegador não conseguiu salvar seu trabalho mais recente, que será perdido se você fechar ou recarregar a página. Ainda é possível baixar as famílias e os meses.",
   "site/src/views/loader.Say.as_of: The families are as they were on": "As famílias estão como eram em",
   "site/src/views/loader.Say.bands: {count, plural, one {# band} other {# bands}}, to replace the current ones": "{count, plural, one {# faixa} other {# faixas}}, para substituir as atuais",
   "site/src/views/loader.Say.choose: Choose files": "Escolher arquivos",

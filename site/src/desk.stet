@@ -14,13 +14,19 @@ const undo_steps = 30
 var steps = History<Office>.new(max_steps: undo_steps)
 
 // Undoing after another tab has saved would erase that tab's work.
-live saved = storage.slot("office", sample.office(file_style()), on.outside_change: @steps.clear())
+live saved = storage.slot(
+  "office",
+  sample.office(file_style()),
+  shows_notice: false,
+  on.outside_change: @steps.clear(),
+)
 
 pub live office = @saved.value
 pub live queue = review.queue(@office)
 pub live names = Names.of(@office)
 pub live is_first_visit = @saved.found is none and not @saved.is_unreadable
 pub live is_unreadable = @saved.is_unreadable
+pub live is_unsaved = @saved.has_failed
 pub live can_undo = @steps.can_undo()
 pub live can_redo = @steps.can_redo()
 

@@ -16,12 +16,22 @@ table Say        | text: Literal? {
   months         | `Months`
   setup          | `Setup`
   decisions      | `Decisions`
+  unsaved        | `This browser couldn’t save your latest work, which will be lost if you close or reload the page. You can still download the households and the months.`
   other_language | `Português`
 }
 
 Say is translated
 
 pub view Layout(children: view()) {
+  live leaving = router.hold_before_leaving(desk.is_unsaved, say(:unsaved))
+
+  // The browser asks before the page is closed. Going to another screen loses nothing.
+  task allow_links {
+    run while @leaving.is_held
+
+    @leaving.go_on()
+  }
+
   <div class="shell">
     <header>
       <a class="brand" href="/"><Icon name={icons.house}/><span>{say(:app)}</span></a>
@@ -68,6 +78,9 @@ pub view Layout(children: view()) {
         </button>
       </div>
     </header>
+    if desk.is_unsaved {
+      <p class="alert danger unsaved" role="alert">{say(:unsaved)}</p>
+    }
     children()
     <Filing/>
     <toasts.ToastList/>

@@ -34,17 +34,21 @@ test "every screen says that work is unsaved, for just as long as it is" (
   steps: (Bool, Bool, Bool),
 ) {
   tab = open_tab("/")
+  var has_saved_approval: Bool? = none, is_unsaved = false
   for (button, is_full) in [("Approve all 6", steps.0), ("Undo", steps.1), ("Redo", steps.2)] {
     tab.set_storage_full(is_full)
     tab.click(button)
+    is_approved = button != "Undo"
+    if not is_full { has_saved_approval = is_approved }
+    is_unsaved = has_saved_approval != is_approved
     for screen in ["Households", "Months", "Decisions", "Setup", "Queue"] {
       tab.click(css("nav a", text: screen))
       expect tab.texts(css("header [aria-current]")) == [screen]
-      expect tab.count(css(".unsaved")) == if is_full { 1 } else { 0 }
+      expect tab.count(css(".unsaved")) == if is_unsaved { 1 } else { 0 }
     }
   }
 
   tab.reload()
-  expect tab.browser_messages().size == if steps.2 { 1 } else { 0 }
-  if not steps.2 { expect tab.is_visible("13 requests in 6 bundles") }
+  expect tab.browser_messages().size == if is_unsaved { 1 } else { 0 }
+  if not is_unsaved { expect tab.is_visible("13 requests in 6 bundles") }
 }
