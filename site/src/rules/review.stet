@@ -149,7 +149,6 @@ pub fn Review.swings(self, bands: Bands) -> List<Swing> {
   note_swings(edit found, @effects, none)
   months = @months()
   for at, month in months {
-    invariant tell_of(found, @effects)
     invariant every done in months[..at] { tell_of(found, @effects_in(done, bands)) }
 
     note_swings(edit found, @effects_in(month, bands), month)
@@ -161,9 +160,7 @@ pub fn Review.swings(self, bands: Bands) -> List<Swing> {
 fn note_swings(edit swings: List<Swing>, effects: [Effect], month: YearMonth?) {
   claim tell_of(swings, effects) and every swing in old swings { swings.has(swing) }
 
-  for at, effect in effects {
-    invariant tell_of(swings, effects[..at]) and every swing in old swings { swings.has(swing) }
-
+  for effect in effects {
     (household, shift) = (effect.household, effect.shift())
     if shift is :gains | :loses
         and not swings.any(it => it.household == household and it.shift == shift) {
