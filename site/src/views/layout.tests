@@ -30,9 +30,9 @@ test "approvals that couldn't be saved aren't lost to a reload without a questio
   expect tab.browser_messages() == ["Leave site?"]
 }
 
-test "every screen says that work is unsaved, for just as long as it is" (
-  steps: (Bool, Bool, Bool),
-) {
+test "every screen says that work is unsaved, for just as long as it is" {
+  set_time_limit(120s)
+  steps = (each(false, true), each(false, true), each(false, true))
   tab = open_tab("/")
   var has_saved_approval: Bool? = none, is_unsaved = false
   for (button, is_full) in [("Approve all 6", steps.0), ("Undo", steps.1), ("Redo", steps.2)] {
