@@ -183,3 +183,17 @@ test "a household may give an arrival's income, though the other half makes the 
   ])
   expect office.approve_first() succeeds
 }
+
+// An earlier release saved this. It had approved a newcomer with Ana's name and birthday, a second
+// income for that newcomer's first day, and an income that Costa gave before Ana came to it.
+const older_office: Str = embed "older_office.json"
+
+test "work that an earlier release saved opens, with all that it had approved" {
+  office = json.decode<Office>(older_office)
+  members = office.registry.on(day("2026-03-10")).members(costa)
+  expect members.map((id, person) => "{Text(id)} {person.income}")
+    == ["ana 700.00", "rui 900.00", "twin 70.00"]
+  expect office.decisions.map(it => it.verdict)
+    == [:approved, :returned("Unsigned"), :held([:income])]
+  expect office.is_held(office.open)
+}
