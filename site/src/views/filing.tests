@@ -1,18 +1,7 @@
-import test_tabs { BrowserTab, css, open_tab }
+import test_tabs { css, open_tab }
+import ./clerk { add_adult, begin, pick }
 
 with test_tabs
-
-fn pick(tab: BrowserTab, field: Str, typed: Str) {
-  tab.type(field, typed)
-  tab.press("enter")
-}
-
-fn begin(tab: BrowserTab, kind: Str, household: Str) {
-  tab.click("New request")
-  tab.type("What happened", kind)
-  tab.type("Date", "2026-12-10")
-  pick(tab, "Filed by", household)
-}
 
 test "a birth is filed, and shows its effect at once" {
   tab = open_tab("/")
@@ -136,15 +125,6 @@ test "a baby's arrival can be filed while her birth and her departure are still 
   }
 
   expect not tab.is_disabled("Approve all 3")
-}
-
-fn add_adult(tab: BrowserTab, household: Str, code: Str, name: Str, born: Str) {
-  begin(tab, "New member", household)
-  tab.type("Person’s code", code)
-  tab.type("Name", name)
-  tab.type("Date of birth", born)
-  tab.type("Monthly income (R$)", "0")
-  tab.click("File request")
 }
 
 test "someone who is given a code that another has left goes by their own name" {

@@ -1,0 +1,34 @@
+// Steps at the counter that the page tests share. A request is for 10 December 2026 unless it's
+// given another date.
+import test_tabs { BrowserTab, css }
+
+pub fn pick(tab: BrowserTab, field: Str, typed: Str) {
+  tab.type(field, typed)
+  tab.press("enter")
+}
+
+pub fn begin(tab: BrowserTab, kind: Str, household: Str) {
+  tab.click("New request")
+  tab.type("What happened", kind)
+  tab.type("Date", "2026-12-10")
+  pick(tab, "Filed by", household)
+}
+
+pub fn add_adult(
+  tab: BrowserTab,
+  household: Str,
+  code: Str,
+  name: Str,
+  born: Str,
+  income: Str = "0",
+) {
+  begin(tab, "New member", household)
+  tab.type("Person’s code", code)
+  tab.type("Name", name)
+  tab.type("Date of birth", born)
+  tab.type("Monthly income (R$)", income)
+  tab.click("File request")
+}
+
+// That of the bundle that's open.
+pub fn stage(tab: BrowserTab) -> Text { tab.texts(css("article > header .status")).join(" ") }
