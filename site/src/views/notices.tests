@@ -1,4 +1,5 @@
 import test_tabs { css, open_tab }
+import ./clerk { add_adult, begin, stage }
 
 with test_tabs
 
@@ -67,4 +68,26 @@ test "a backdated exit can't undo a move that has been approved" {
   expect tab.texts(css(".notice p")) == [
     "“Ravi Gomes moves from Gomes to Teixeira” is already approved for April 20, 2026. This bundle would make that impossible, because they wouldn’t be in the registry then.",
   ]
+}
+
+test "a new member who lives in another household already blocks the bundle" {
+  tab = open_tab("/")
+  add_adult(tab, "H12", "P49", "Elaine Cardoso", "1985-03-13", income: "380")
+  expect stage(tab) == "Blocked" and tab.is_disabled("Approve")
+  expect tab.has_text(css(".notice.danger"), "P35 in Cardoso")
+}
+
+test "of two households that file one birth, the second is blocked once the first is approved" {
+  tab = open_tab("/")
+  for (household, name) in [("H12", "Lia Araújo"), ("H13", "Lia Araujo")] {
+    begin(tab, "Birth", household)
+    tab.type("Name", name)
+    tab.click("File request")
+    expect stage(tab) == "Ready"
+  }
+
+  tab.visit("/?request=29")
+  tab.click("Approve")
+  tab.visit("/?request=30")
+  expect stage(tab) == "Blocked" and tab.has_text(css(".notice.danger"), "P49 in Araújo")
 }
