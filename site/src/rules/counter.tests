@@ -34,6 +34,7 @@ type Act =
   | birth
   | newcomer
   | come_back  // A newcomer under a code that has been used before.
+  | namesake   // A newcomer with the name and birthday of someone who is or will be in the town.
   | move
   | late_move  // The halves have different dates.
   | half_move
@@ -110,6 +111,10 @@ fn Counter.slips_for(self, step: Step) -> List<Slip> {
     :birth => [birth]
     :newcomer => [newcomer]
     :come_back => [Slip { ..newcomer, person }]
+    :namesake => @model.plus(pending)
+      .on(one_of(days, step.how)).homes[household]
+      .filter(it => it.code == person and it.born <= date)
+      .map(it => Slip { ..newcomer, name: it.name.upper_ascii(), born: it.born })
     :move | :late_move | :half_move | :take_over if household == elsewhere => []
     :move => [leaving, arriving]
     :late_move => [arriving, Slip { ..leaving, date: one_of(days, step.how) }]
@@ -341,7 +346,7 @@ fn expect_swings(review: Review, before: Model, after: Model, office: Office) {
 }
 
 // An approval succeeds just when the review says that it's ready, does what the review showed, and
-// leaves the other bundles' figures as they were.
+// leaves the other bundles' figures as they were. It may bring someone whom they bring too.
 fn Counter.approve(edit self, chosen: Review) {
   others = review.queue(@office).filter(other => other.id != chosen.id)
   (before, slips) = (copy @office, @papers_in(chosen).map(paper => paper.slip))
@@ -361,8 +366,9 @@ fn Counter.approve(edit self, chosen: Review) {
   @model = @model.plus(slips)
   @model.open.retain(paper => not paper.is_among(chosen.requests))
   @expect_as_modeled()
-  expect review.queue(@office).map(it => (it.effects, it.stage))
-    == others.map(it => (it.effects, it.stage))
+  left = review.queue(@office)
+  expect left.map(it => it.effects) == others.map(it => it.effects)
+  @expect_queue(left)
 }
 
 fn Counter.take_step(edit self, step: Step) {
@@ -390,7 +396,10 @@ fn Counter.take_step(edit self, step: Step) {
 
 fn Counter.finish(edit self) {
   @expect_queue(review.queue(@office))
-  for left in review.queue(@office) { @approve(left) }
+  for left in review.queue(@office) {
+    @approve(review.queue(@office).first_where(it => it.id == left.id) else panic("it's open"))
+  }
+
   @expect_as_modeled()
 }
 

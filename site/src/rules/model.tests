@@ -46,13 +46,18 @@ fn origin(slip: Slip) -> Text {
   if slip.kind == :move_in { slip.other_household } else { slip.household }
 }
 
+// Whom a birth or a newcomer's slip brings.
+fn member_in(slip: Slip) -> Member {
+  born = slip.born else date_of(slip)
+  Member { code: slip.person, name: slip.name, born, cents: slip.income?.units else 0 }
+}
+
 // Returns false, and does nothing, if what the slip says can't happen.
 fn Town.carry_out(edit self, slip: Slip) -> Bool {
   (day, cents) = (date_of(slip), slip.income?.units else 0)
   if slip.kind is :birth | :newcomer {
     if @home_of(slip.person) is not none { return false }
-    born = slip.born else day
-    @homes[slip.household].push(Member { code: slip.person, name: slip.name, born, cents })
+    @homes[slip.household].push(member_in(slip))
     return true
   }
 
@@ -139,6 +144,20 @@ fn Model.lives_in_since(self, code: Str, home: Str, day: Date) -> Bool {
   town.home_of(code) == home
 }
 
+// The codes of those who have the name and birthday that an approved slip brings, and are in the
+// town that evening or come to it afterward.
+pub fn Model.namesakes(self, slip: Slip) -> List<Text> {
+  if slip.kind is not :birth | :newcomer { return [] }
+  day = date_of(slip)
+  present = @on(day).homes.values().flat_map(members => members.map(it => copy it))
+  coming =
+    @happenings().filter(it => it.kind is :birth | :newcomer and date_of(it) > day).map(member_in)
+  (present + coming)
+    .filter(it => it.code != slip.person and it.born == member_in(slip).born)
+    .filter(it => it.name.equals_no_case_ascii(slip.name))
+    .map(it => it.code)
+}
+
 // Whether nothing but a hold could stop this bundle from being approved.
 pub fn Model.would_accept(self, bundle: List<Slip>) -> Bool {
   after = @plus(bundle)
@@ -148,6 +167,8 @@ pub fn Model.would_accept(self, bundle: List<Slip>) -> Bool {
         and not after.lives_in_since(slip.person, slip.household, date_of(slip)) {
       return false
     }
+
+    if not after.namesakes(slip).is_empty() { return false }
   }
 
   var town = copy @start
