@@ -85,12 +85,14 @@
   "site/src/views/decisions.Say.empty: Nothing has been decided yet.": "Nada foi decidido ainda.",
   "site/src/views/decisions.Say.held: Put on hold": "Posto em espera",
   "site/src/views/decisions.Say.households: Filed by": "Família solicitante",
+  "site/src/views/decisions.Say.namesakes: {one} and {other} have the same name and birthday.": "{one} e {other} têm o mesmo nome e a mesma data de nascimento.",
   "site/src/views/decisions.Say.order: No.": "Nº",
   "site/src/views/decisions.Say.released: Documents received": "Documentos recebidos",
   "site/src/views/decisions.Say.requests: Requests": "Pedidos",
   "site/src/views/decisions.Say.returned: Returned": "Devolvido",
-  "site/src/views/decisions.Say.summary: Everything that has been approved, returned or held, newest first.": "Tudo o que foi aprovado, devolvido ou posto em espera, do mais recente ao mais antigo.",
+  "site/src/views/decisions.Say.summary: Everything that has been approved, returned, held or confirmed, newest first.": "Tudo o que foi aprovado, devolvido, posto em espera ou confirmado, do mais recente ao mais antigo.",
   "site/src/views/decisions.Say.title: Decisions": "Decisões",
+  "site/src/views/decisions.Say.told_apart: Different people": "Pessoas diferentes",
   "site/src/views/decisions.Say.verdict: Decision": "Decisão",
   "site/src/views/filing.Say.blank: “{field}” still needs an answer.": "Falta preencher “{field}”.",
   "site/src/views/filing.Say.born: Date of birth": "Data de nascimento",
@@ -193,7 +195,7 @@
   "site/src/views/notices.Say.already_registered: that person’s code is already in {household}": "o código dessa pessoa já está na família {household}",
   "site/src/views/notices.Say.awaited: On hold until the family brings: {documents}.": "Em espera até a família trazer: {documents}.",
   "site/src/views/notices.Say.conflict: Requests {first} and {second} give different answers for the same day. Correct or return one of them.": "Os pedidos {first} e {second} dão informações diferentes para o mesmo dia. Corrija ou devolva um deles.",
-  "site/src/views/notices.Say.double: {name} has the same name and birthday as {code} in {household}, and would be counted twice if they’re one person. If so, return request {number}. Someone who changes household needs a move.": "{name} tem o mesmo nome e a mesma data de nascimento de {code}, da família {household}, e contaria duas vezes se for a mesma pessoa. Nesse caso, devolva o pedido {number}. Quem muda de família precisa de uma saída e uma entrada.",
+  "site/src/views/notices.Say.double: {name} has the same name and birthday as {code} in {household}, and would be counted twice if they’re one person. If so, return or correct request {number}. Someone who changes household needs a move.": "{name} tem o mesmo nome e a mesma data de nascimento de {code}, da família {household}, e contaria duas vezes se for a mesma pessoa. Nesse caso, devolva ou corrija o pedido {number}. Quem muda de família precisa de uma saída e uma entrada.",
   "site/src/views/notices.Say.file_half: File the other half": "Registrar a outra parte",
   "site/src/views/notices.Say.lives_elsewhere: they would be living in {household} then": "a pessoa estaria na família {household} nessa data",
   "site/src/views/notices.Say.lone_half: {household} hasn’t confirmed {name}’s move. Both halves have to take effect together.": "A família {household} não confirmou a mudança de {name}. A saída e a entrada têm de valer juntas.",
@@ -202,6 +204,7 @@
   "site/src/views/notices.Say.nobody_responsible: {household} would have no responsible person. That’s allowed, since it would have no children.": "A família {household} ficaria sem responsável. Isso é permitido, pois não teria menores de idade.",
   "site/src/views/notices.Say.not_registered: they wouldn’t be in the registry then": "a pessoa não estaria no cadastro nessa data",
   "site/src/views/notices.Say.stranger: {household} gave an income for {name}, who doesn’t live there then or later.": "A família {household} informou a renda de {name}, que não mora lá nessa data nem depois.",
+  "site/src/views/notices.Say.tell_apart: They’re different people": "São pessoas diferentes",
   "site/src/views/notices.Say.too_early: “{change}” is dated before the registry opened.": "“{change}” tem data anterior à abertura do cadastro.",
   "site/src/views/notices.Say.too_young: they would be under {age}": "a pessoa teria menos de {age} anos",
   "site/src/views/notices.Say.unattended: From {day, date, long}, the children in {household} would have no responsible person.": "A partir de {day, date, long}, os menores da família {household} ficariam sem responsável.",

@@ -49,6 +49,7 @@ type Act =
   | hold
   | release
   | correct
+  | tell_apart
 
 // A careful step files nothing that would be blocked, which lets large bundles stay sound.
 data Step { act: Act, who: Pick, home: Pick, when: Pick, how: Pick, is_careful: Bool }
@@ -172,6 +173,16 @@ fn Counter.release(edit self, chosen: Review) {
   @office.release(chosen.requests, today)
   for edit paper in @model.open {
     if paper.is_among(chosen.requests) { paper.awaited = none }
+  }
+}
+
+fn Counter.tell_apart(edit self, chosen: Review) {
+  for obstacle in chosen.obstacles {
+    :double(entry, other) = obstacle else continue
+    seen = chosen.requests.first_where(it => it.id == entry.requests[0]) else panic("it's there")
+    @office.tell_apart(seen, other.id, today)
+    @model.told_apart.push(Set.of([Text(entry.change.subject()), Text(other.id)]))
+    return
   }
 }
 
@@ -390,6 +401,7 @@ fn Counter.take_step(edit self, step: Step) {
     :hold => @hold(chosen, [one_of(Document.all, step.how)])
     :release => @release(queue.first_where(it => it.stage == :held) else chosen)
     :correct => @correct(one_of(chosen.requests, step.how), one_of(days, step.when))
+    :tell_apart => for shown in queue { @tell_apart(shown) }
     else => {}
   }
 }

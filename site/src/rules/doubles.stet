@@ -1,21 +1,62 @@
 // Finds people who may be in the registry twice, under two codes. Two people can share a name and a
-// birthday, so it's for staff to decide.
+// birthday, so it's for a clerk to tell them apart.
 import text_search
 import time { Date }
 import ./history { Entry, History }
+import ./life
+import ./order
 import ./person { HouseholdId, Person, PersonId }
 import ./roll { Roll }
 
 pub data Double { key id: PersonId, home: HouseholdId }
 
+// On the entry's day or a later one, this code is someone else's who looks like the person it
+// brings.
+pub spec fn meets(entry: Entry, id: PersonId, history: History) -> Bool {
+  entry.change is :enter(own, person) and id != own and any day: Date {
+    day >= entry.date and history.record(id, day) is some(other) and look_alike(person, other)
+  }
+}
+
 // Those who look like the person that an entry brings, and are in the history on its day or later.
 pub fn of(entry: Entry, history: History) -> List<Double> {
+  claim every id: PersonId {
+    if order.is_by_date(history.entries) and meets(entry, id, history) {
+      any double in result { double.id == id }
+    }
+  }
+
   :enter(own, person) = entry.change else return []
   var found = history.on(entry.date).people.filter((_, other) => look_alike(person, other))
-  for later in history.entries {
+  for at, later in history.entries {
+    invariant every id: PersonId {
+      if history.record(id, entry.date) is some(other) and look_alike(person, other) {
+        found.has(id)
+      }
+    }
+
+    invariant every seen in history.entries[..at] {
+      if seen.date > entry.date and seen.change is :enter(id, other) and look_alike(person, other) {
+        found.has(id)
+      }
+    }
+
     if later.date > entry.date and later.change is :enter(id, other) and look_alike(person, other) {
       _ = found.get_or_insert(id, other)
     }
+  }
+
+  prove every id: PersonId {
+    every day: Date {
+      if order.is_by_date(history.entries)
+          and day >= entry.date
+          and history.record(id, day) is some(other)
+          and look_alike(person, other) {
+        found.has(id)
+      }
+    }
+  } by {
+    life.keeps_name(history.start.people.get(id), history.entries, id, entry.date, day)
   }
 
   found.filter((id, _) => id != own).map((id, other) => Double { id, home: other.home })
@@ -25,7 +66,7 @@ pub fn of(entry: Entry, history: History) -> List<Double> {
 pub fn within(roll: Roll) -> List<(PersonId, PersonId)> {
   var pairs = List<(PersonId, PersonId)>(), firsts = Map<(Date, Text), PersonId>()
   for id, person in roll.people {
-    first = copy firsts.get_or_insert((person.born, plain_name(person)), id)
+    first = copy firsts.get_or_insert((person.born, plain_name(person.name)), id)
     if first != id { pairs.push((first, id)) }
   }
 
@@ -33,13 +74,13 @@ pub fn within(roll: Roll) -> List<(PersonId, PersonId)> {
 }
 
 fn look_alike(one: Person, other: Person) -> Bool {
-  one.born == other.born and plain_name(one) == plain_name(other)
+  one.born == other.born and plain_name(one.name) == plain_name(other.name)
 }
 
 // Two households may not agree on a name's capitals, accents and spaces.
-fn plain_name(person: Person) -> Text {
+fn plain_name(name: Str) -> Text {
   var plain = ""
-  for letter in text_search.fold(person.name).chars {
+  for letter in text_search.fold(name).chars {
     if not letter.is_space() { plain.push_char(letter) }
   }
 

@@ -2,6 +2,7 @@
 // record is none while its person isn't in the registry.
 import time { Date }
 import ./history { Entry }
+import ./order
 import ./person { HouseholdId, Person, PersonId }
 import ./roll { Change }
 
@@ -68,4 +69,30 @@ pub proof fn goes_on_from(first: Person?, early: [Entry], late: [Entry]) {
   claim after_all(first, early + late) == after_all(after_all(first, early), late)
 
   if late.size > 0 { goes_on_from(first, early, late[..late.size - 1]) }
+}
+
+pub spec fn is_same_person(one: Person, other: Person) -> Bool {
+  one.name == other.name and one.born == other.born
+}
+
+// A record's name and birthday are those that it had on an earlier day, or came with since.
+pub proof fn keeps_name(first: Person?, entries: [Entry], id: PersonId, since: Date, day: Date) {
+  require order.is_by_date(entries) and since <= day
+  claim if after_all(first, own(order.until(entries, day), id)) is some(now) {
+    (after_all(first, own(order.until(entries, since), id)) is some(was)
+        and is_same_person(was, now))
+      or any entry in entries {
+        entry.date > since
+          and entry.change is :enter(who, came)
+          and who == id
+          and is_same_person(came, now)
+      }
+  }
+
+  if entries.last() is some(last) and last.date > since {
+    keeps_name(first, entries[..entries.size - 1], id, since, day)
+  } else {
+    order.splits_at(entries, since, entries.size)
+    order.splits_at(entries, day, entries.size)
+  }
 }

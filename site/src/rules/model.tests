@@ -14,7 +14,12 @@ pub data Town { homes: Map<Text, List<Member>> }
 pub data Paper { number: Int, slip: Slip, awaited: List<Document>? = none }
 
 // `approved` has the slips of each approved bundle, in the order of approval.
-pub data Model { start: Town, approved: List<List<Slip>> = [], open: List<Paper> = [] }
+pub data Model {
+  start: Town,
+  approved: List<List<Slip>> = [],
+  open: List<Paper> = [],
+  told_apart: List<Set<Text>> = [],
+}
 
 pub fn date_of(slip: Slip) -> Date { slip.date else panic("every slip has a date") }
 
@@ -145,7 +150,7 @@ fn Model.lives_in_since(self, code: Str, home: Str, day: Date) -> Bool {
 }
 
 // The codes of those who have the name and birthday that an approved slip brings, and are in the
-// town that evening or come to it afterward.
+// town that evening or come to it afterward. It leaves out any whom a clerk has told apart.
 pub fn Model.namesakes(self, slip: Slip) -> List<Text> {
   if slip.kind is not :birth | :newcomer { return [] }
   day = date_of(slip)
@@ -156,6 +161,7 @@ pub fn Model.namesakes(self, slip: Slip) -> List<Text> {
     .filter(it => it.code != slip.person and it.born == member_in(slip).born)
     .filter(it => it.name.equals_no_case_ascii(slip.name))
     .map(it => it.code)
+    .filter(code => not @told_apart.has(Set.of([code, slip.person])))
 }
 
 // Whether nothing but a hold could stop this bundle from being approved.

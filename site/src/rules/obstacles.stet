@@ -1,6 +1,7 @@
 // Whatever stands in the way of approving a bundle.
+import ./doubles { Double }
 import ./draft
-import ./history { Fault, History }
+import ./history { Entry, Fault, History }
 import ./request { Request }
 import ./roll { Change }
 
@@ -8,6 +9,7 @@ pub type Obstacle =
   | lone_half(request: Request)
   | conflict(first: Request, second: Request)
   | stranger(request: Request)  // A household gave the income of someone who isn't its own.
+  | double(entry: Entry, other: Double)  // Whom the entry brings may be in the registry already.
   | fault(Fault)
 
 // Two changes that differ, and set the same person's income or the same household's responsible

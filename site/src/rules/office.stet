@@ -3,17 +3,24 @@ import json { Json }
 import time { Date }
 import ./bands { Bands }
 import ./bundles
+import ./doubles
 import ./draft
-import ./history { RequestId }
-import ./obstacles
+import ./history { Entry, History, RequestId }
+import ./obstacles { Obstacle }
 import ./order
-import ./person { HouseholdId, oldest_age }
+import ./person { HouseholdId, PersonId, oldest_age }
 import ./registry { Registry }
 import ./request { Ask, Request }
 
 pub type Document = identity | birth | address | income | custody | death
 
-pub type Verdict = approved | returned(reason: Text) | held(documents: List<Document>) | released
+pub type Verdict =
+  | approved
+  | returned(reason: Text)
+  | held(documents: List<Document>)
+  | released
+  // They share a name and a birthday, but are two people.
+  | told_apart(one: PersonId, other: PersonId)
 
 pub data Decision { on: Date, verdict: Verdict, requests: List<Request> }
 
@@ -58,6 +65,15 @@ pub type Office {
     }
   }
 
+  // Nothing but a clerk's word tells two people apart.
+  claim every method except [tell_apart] {
+    every one: PersonId {
+      every other: PersonId {
+        @are_told_apart(one, other) == (old self).are_told_apart(one, other)
+      }
+    }
+  }
+
   claim every method { @decisions.starts_with(old @decisions) }
   claim every method {
     every id, name in old @households { @households.get(id) == name }
@@ -88,6 +104,13 @@ spec fn Office.follows(self, was: Office, decision: Decision) -> Bool {
 
 spec fn Office.has_open(self, requests: [Request]) -> Bool {
   not requests.is_empty() and every request in requests { @open.has(request) }
+}
+
+// Whoever has the name and birthday that the entry brings has been told apart from its person.
+spec fn Office.has_cleared(self, entry: Entry, history: History) -> Bool {
+  every id: PersonId {
+    if doubles.meets(entry, id, history) { @are_told_apart(entry.change.subject(), id) }
+  }
 }
 
 // Whether the request can join the queue, if need be in place of another.
@@ -190,6 +213,47 @@ pub fn Office.correct(edit self, seen: Request, ask: Ask) {
   @open[at].ask = ask
 }
 
+fn Office.are_told_apart(self, one: PersonId, other: PersonId) -> Bool {
+  @decisions.any(
+    decision => decision.verdict == :told_apart(one, other)
+      or decision.verdict == :told_apart(other, one)
+  )
+}
+
+// Whom these entries might count twice, leaving out the pairs that a clerk has told apart.
+pub fn Office.doubles_in(self, entries: [Entry]) -> List<Obstacle> {
+  claim if result.is_empty() and @registry.history.plus(entries) returns proposed {
+    every entry in entries { @has_cleared(entry, proposed) }
+  }
+
+  if not entries.any(entry => entry.change is :enter(_, _)) { return [] }
+  proposed = @registry.history.plus(entries)
+  entries.flat_map(
+    entry => doubles.of(entry, proposed)
+      .filter(other => not @are_told_apart(entry.change.subject(), other.id))
+      .map(other => Obstacle.double(entry, other))
+  )
+}
+
+// Records that the person whom a request brings isn't `other`. The request still waits its turn.
+pub fn Office.tell_apart(edit self, seen: Request, other: PersonId, today: Date) {
+  spec own = seen.ask.change.subject()
+  claim succeeds == ((old @open).has(seen) and not (old self).are_told_apart(own, other))
+  claim if fails {
+    identical(self, old self)
+  } else {
+    @decisions
+      == old @decisions
+        + [Decision { on: today, verdict: :told_apart(own, other), requests: [seen] }]
+  }
+
+  claim @open == old @open
+
+  id = seen.ask.change.subject()
+  if not @open.has(seen) or @are_told_apart(id, other) { fail Refusal.out_of_date }
+  @decisions.push(Decision { on: today, verdict: :told_apart(id, other), requests: [seen] })
+}
+
 // `bundle` is what the clerk saw, so nothing is approved that wasn't on the screen.
 pub fn Office.approve(edit self, bundle: List<Request>, today: Date) {
   spec was = old @registry.history
@@ -234,19 +298,26 @@ pub fn Office.approve(edit self, bundle: List<Request>, today: Date) {
 
   claim if succeeds { obstacles.gives_own_incomes(bundle, @registry.history) }
 
+  claim if succeeds {
+    every entry in added { (old self).has_cleared(entry, @registry.history) }
+  }
+
   // Nothing else stands in a bundle's way.
   claim succeeds
     == ((old self).bundles().has(bundle)
       and not (old self).is_held(bundle)
       and draft.of(bundle).lone.is_empty()
       and obstacles.are_consistent(bundle, was.plus(draft.of(bundle).entries))
+      and (old self).doubles_in(draft.of(bundle).entries).is_empty()
       and was.plus(draft.of(bundle).entries).is_sound())
 
   if not @bundles().has(bundle) { fail Refusal.out_of_date }
   if @is_held(bundle) { fail Refusal.on_hold }
 
-  proposed = @registry.history.plus(draft.of(bundle).entries)
+  entries = draft.of(bundle).entries
+  proposed = @registry.history.plus(entries)
   if not obstacles.in_requests(bundle, proposed).is_empty() { fail Refusal.has_obstacles }
+  if not @doubles_in(entries).is_empty() { fail Refusal.has_obstacles }
   @registry = Registry.of(proposed) catch _ { fail Refusal.has_obstacles }
   @close(Decision { on: today, verdict: :approved, requests: bundle })
 }

@@ -197,3 +197,21 @@ test "work that an earlier release saved opens, with all that it had approved" {
     == [:approved, :returned("Unsigned"), :held([:income])]
   expect office.is_held(office.open)
 }
+
+test "telling two people apart covers that pair alone, either way round, and lifts no hold" {
+  (one, other) = (PersonId("one"), PersonId("other"))
+  var office = office_with(
+    [one, other].map(id => ask("2026-03-10", costa, :enter(id, born("2005-02-01", costa))))
+  )
+  seen = copy office.open
+  office.tell_apart(seen[0], ana, today)
+  expect office.tell_apart(seen[0], ana, today) fails Refusal.out_of_date
+  office.tell_apart(seen[1], one, today)
+  expect office.approve_first() fails Refusal.has_obstacles
+
+  office.hold(seen, [:identity], today)
+  office.tell_apart(seen[1], ana, today)
+  expect office.approve_first() fails Refusal.on_hold
+  office.release(seen, today)
+  expect office.approve_first() succeeds
+}

@@ -59,7 +59,9 @@ fn of(bundle: [Request], office: Office) -> Review {
     preview.is_enough(before, after, whole, now, entries, people, households)
   }
 
-  found = obstacles.in_requests(bundle, after) + faults_among(households, after)
+  found = obstacles.in_requests(bundle, after)
+    + office.doubles_in(entries)
+    + faults_among(households, after)
   awaited = bundle.flat_map(request => office.awaited.get(request.id) else [])
   day = entries[entries.size - 1].date
   Review {

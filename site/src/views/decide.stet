@@ -6,6 +6,7 @@ import widgets/dialog
 import widgets/toasts
 import ../desk
 import ../rules/office { Document, Office, Refusal }
+import ../rules/person { PersonId }
 import ../rules/request { Kind, Request }
 import ../rules/review { Review }
 import ./words
@@ -33,6 +34,11 @@ Say is translated
 fn decide(stay_on: Request, make: pure fn(edit Office) fails Refusal) {
   router.replace("/?request={Int(stay_on.id)}")
   desk.change(make) catch refusal { toasts.show(words.refusal(refusal), kind: :error) }
+}
+
+pub fn tell_apart(request: Request, other: PersonId) {
+  (seen, code, today) = (copy request, copy other, desk.today())
+  decide(seen, office => office.tell_apart(seen, code, today))
 }
 
 pub view Buttons(review: Review) {

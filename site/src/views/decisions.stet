@@ -9,20 +9,22 @@ import ../rules/office { Decision, Verdict }
 import ./layout { Layout }
 import ./words
 
-table Say    | text: Literal? {
-  title      | `Decisions`
-  summary    | `Everything that has been approved, returned or held, newest first.`
-  empty      | `Nothing has been decided yet.`
-  order      | `No.`
-  day        | `Decided`
-  verdict    | `Decision`
-  households | `Filed by`
-  requests   | `Requests`
-  detail     | `Reason or documents`
-  approved   | `Approved`
-  returned   | `Returned`
-  held       | `Put on hold`
-  released   | `Documents received`
+table Say                           | text: Literal? {
+  title                             | `Decisions`
+  summary                           | `Everything that has been approved, returned, held or confirmed, newest first.`
+  empty                             | `Nothing has been decided yet.`
+  order                             | `No.`
+  day                               | `Decided`
+  verdict                           | `Decision`
+  households                        | `Filed by`
+  requests                          | `Requests`
+  detail                            | `Reason or documents`
+  approved                          | `Approved`
+  returned                          | `Returned`
+  held                              | `Put on hold`
+  released                          | `Documents received`
+  told_apart                        | `Different people`
+  namesakes(one: Text, other: Text) | `{one} and {other} have the same name and birthday.`
 }
 
 Say is translated
@@ -36,6 +38,7 @@ fn row_for(at: Int, decision: Decision) -> Row {
     :returned(reason) => (:returned, reason)
     :held(documents) => (:held, locale.list(documents.map(it => words.document(it))))
     :released => (:released, "")
+    :told_apart(one, other) => (:told_apart, say(:namesakes(Text(one), Text(other))))
   }
 
   filers = Set.of(decision.requests.map(request => request.ask.filed_by))
@@ -50,10 +53,10 @@ fn row_for(at: Int, decision: Decision) -> Row {
 }
 
 table tone(verdict: Verdict) -> Literal {
-  :approved    => "success"
-  :returned(_) => "danger"
-  :held(_)     => "warning"
-  :released    => "primary"
+  :approved                      => "success"
+  :returned(_)                   => "danger"
+  :held(_)                       => "warning"
+  :released or :told_apart(_, _) => "primary"
 }
 
 pub view Decisions() at "/decisions" in Layout {

@@ -154,10 +154,10 @@ test "two people with one name in a household are told apart by their codes" {
     == ["Choose…", "Sebastião Gomes P41", "Sebastião Gomes P90"]
 }
 
-test "the clerk is warned of a new member who seems to live in another household already" {
+test "the clerk is told of a new member who seems to live in another household already" {
   tab = open_tab("/")
   add_adult(tab, "araujo", "P49", "Elaine Cardoso", "1985-03-13")
   expect tab.texts(css(".notice p")) == [
-    "Elaine Cardoso has the same name and birthday as P35 in Cardoso, and would be counted twice if they’re one person. If so, return request #29. Someone who changes household needs a move.",
+    "Elaine Cardoso has the same name and birthday as P35 in Cardoso, and would be counted twice if they’re one person. If so, return or correct request #29. Someone who changes household needs a move.",
   ]
 }

@@ -4,13 +4,14 @@ import locale
 import messages
 import time { Date }
 import ../desk
-import ../rules/doubles
+import ../rules/history { Entry }
 import ../rules/obstacles { Obstacle }
 import ../rules/person { HouseholdId, responsible_age }
 import ../rules/request { Ask, Request }
 import ../rules/review { Review }
 import ../rules/roll { Misfit }
 import ../rules/slip { Slip }
+import ./decide
 import ./filing
 import ./words
 
@@ -27,9 +28,10 @@ table Say                                       | text: Literal? {
   lives_elsewhere(household: Text)              | `they would be living in {household} then`
   too_young(age: Int)                           | `they would be under {age}`
   nobody_responsible(household: Text)           | `{household} would have no responsible person. That’s allowed, since it would have no children.`
-  double(name: Text, code: Text, household: Text, number: Text) | `{name} has the same name and birthday as {code} in {household}, and would be counted twice if they’re one person. If so, return request {number}. Someone who changes household needs a move.`
+  double(name: Text, code: Text, household: Text, number: Text) | `{name} has the same name and birthday as {code} in {household}, and would be counted twice if they’re one person. If so, return or correct request {number}. Someone who changes household needs a move.`
   awaited(documents: Text)                      | `On hold until the family brings: {documents}.`
   file_half                                     | `File the other half`
+  tell_apart                                    | `They’re different people`
   name_someone                                  | `Name a responsible person`
 }
 
@@ -50,36 +52,24 @@ pub view Notices(review: Review) {
         :lone_half(request) => <button on.click={filing.start(Slip.of(other_half(request)))}>
           {say(:file_half)}
         </button>
+        // With a key for each pair, a double click can't reach the next one.
+        :double(entry, other) => <button
+          key={(entry.requests[0], other.id)}
+          on.click={decide.tell_apart(request_for(entry, review), other.id)}
+        >
+          {say(:tell_apart)}
+        </button>
         :fault(:unattended(household, since)) => <NameSomeone household={household} day={since}/>
         else => {}
       }
     </div>
   }
-  <Doubles review={review}/>
   if review.obstacles.is_empty() {
     for household in review.without_responsible() {
       <div class="alert notice">
         <Icon name={icons.info}/>
         <p>{say(:nobody_responsible(words.household(household)))}</p>
         <NameSomeone household={household} day={review.day}/>
-      </div>
-    }
-  }
-}
-
-// The review's own history lacks the other households, where a double is likeliest to be.
-view Doubles(review: Review) {
-  proposed = desk.office.registry.history.plus(review.entries)
-
-  for entry in review.entries key entry.requests[0] {
-    request = entry.requests[0]
-    for double in doubles.of(entry, proposed) {
-      name = desk.names.subject(request, entry.change)
-      <div class="alert warning notice">
-        <Icon name={icons.users}/>
-        <p>
-          {say(:double(name, Text(double.id), words.household(double.home), words.number(request)))}
-        </p>
       </div>
     }
   }
@@ -97,6 +87,10 @@ fn other_half(request: Request) -> Ask {
   request.ask.other_half() else panic("it's half of a move")
 }
 
+fn request_for(entry: Entry, review: Review) -> Request {
+  review.requests.first_where(it => entry.requests.has(it.id)) else panic("it's in the bundle")
+}
+
 fn explain(obstacle: Obstacle, review: Review) -> Text {
   say(match obstacle {
     :lone_half(request) => :lone_half(
@@ -107,6 +101,12 @@ fn explain(obstacle: Obstacle, review: Review) -> Text {
     :stranger(request) => :stranger(
       words.household(request.ask.filed_by),
       desk.names.subject(request.id, request.ask.change),
+    )
+    :double(entry, other) => :double(
+      desk.names.subject(entry.requests[0], entry.change),
+      Text(other.id),
+      words.household(other.home),
+      words.number(entry.requests[0]),
     )
     :fault(:unattended(household, since)) => :unattended(words.household(household), since)
     :fault(:too_early(entry)) => :too_early(words.entry(entry))

@@ -1,4 +1,4 @@
-import test_tabs { css, open_tab }
+import test_tabs { BrowserTab, css, open_tab }
 import ./clerk { add_adult, begin, stage }
 
 with test_tabs
@@ -70,11 +70,36 @@ test "a backdated exit can't undo a move that has been approved" {
   ]
 }
 
-test "a new member who lives in another household already blocks the bundle" {
+fn households(tab: BrowserTab) -> List<Text> {
+  tab.click("Households")
+  tab.type("On", "2026-12-31")
+  rows = tab.texts(css("tbody tr"))
+  tab.back()
+  rows
+}
+
+test "a new member with another's name and birthday is blocked until the clerk tells them apart" {
   tab = open_tab("/")
+  before = households(tab)
   add_adult(tab, "H12", "P49", "Elaine Cardoso", "1985-03-13", income: "380")
   expect stage(tab) == "Blocked" and tab.is_disabled("Approve")
   expect tab.has_text(css(".notice.danger"), "P35 in Cardoso")
+
+  tab.click("They’re different people")
+  expect stage(tab) == "Ready" and tab.texts(css(".figures")) == ["R$810.50 → R$667.00"]
+  expect households(tab) == before
+  tab.click("Undo")
+  expect stage(tab) == "Blocked"
+  tab.click("Redo")
+  tab.reload()
+  expect stage(tab) == "Ready"
+
+  tab.click("Decisions")
+  expect tab.texts(css("tbody tr"))[0]
+    == "6 Araújo Different people Mar 1, 2027 #29 P49 and P35 have the same name and birthday."
+  tab.click(css("tbody tr:first-child a"))
+  tab.click("Approve")
+  expect households(tab) != before
 }
 
 test "of two households that file one birth, the second is blocked once the first is approved" {
@@ -90,4 +115,12 @@ test "of two households that file one birth, the second is blocked once the firs
   tab.click("Approve")
   tab.visit("/?request=30")
   expect stage(tab) == "Blocked" and tab.has_text(css(".notice.danger"), "P49 in Araújo")
+}
+
+test "a double click tells only one pair apart" {
+  tab = open_tab("/")
+  for code in ["P49", "P50"] { add_adult(tab, "H12", code, "Elaine Cardoso", "1985-03-13") }
+  expect tab.count(css(".notice.danger")) == 4
+  tab.double_click(css(".notice:first-child button"))
+  expect tab.count(css(".notice.danger")) == 3
 }
