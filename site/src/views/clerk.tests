@@ -32,3 +32,10 @@ pub fn add_adult(
 
 // That of the bundle that's open.
 pub fn stage(tab: BrowserTab) -> Text { tab.texts(css("article > header .status")).join(" ") }
+
+pub fn return_only(tab: BrowserTab, number: Int) {
+  tab.click("More for request #{number}")
+  tab.click("Return only this request…")
+  tab.type("What should the family be told?", "Unsigned")
+  tab.click("Return to the family")
+}

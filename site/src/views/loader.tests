@@ -1,4 +1,5 @@
 import test_tabs { BrowserTab, css, open_tab }
+import ./clerk { return_only, stage }
 
 with test_tabs
 
@@ -109,4 +110,67 @@ test "staff are warned of someone whom the families seem to list under two codes
     == ["2 and 3 have the same name and birthday. If they’re one person, take one row out."]
   drop(tab, "familias.csv", families)
   expect tab.count(css(".loader .warning")) == 0
+}
+
+test "a row that was corrected is skipped, both while it waits and once it's approved" {
+  mistyped = "date,household,kind,person,income\n2026-12-10,H14,income,P39,3800"
+  skipped: List<Text> = ["0 requests, to add to the queue", "1 was corrected, and is skipped"]
+  tab = open_tab("/setup")
+  drop(tab, "diego.csv", mistyped)
+  tab.click("Load")
+  tab.visit("/?request=29")
+  tab.click("More for request #29")
+  tab.click("Correct…")
+  tab.type("Monthly income (R$)", "400")
+  tab.click("Save correction")
+  expect tab.texts(css(".figures")) == ["R$200.00 → R$205.00"]
+
+  tab.click("Setup")
+  drop(tab, "diego.csv", mistyped)
+  expect tab.texts(css(".report p")) == skipped
+  tab.visit("/?request=29")
+  tab.click("Approve")
+
+  tab.reload()
+  tab.click("Setup")
+  drop(tab, "diego.csv", mistyped)
+  expect tab.texts(css(".report p")) == skipped and tab.count(css(".loader [type=checkbox]")) == 0
+  tab.click("Load")
+  expect tab.is_visible("19 requests in 7 bundles")
+  tab.click("Households")
+  expect tab.has_text(css("tbody tr", showing: "H14"), "R$205.00")
+}
+
+test "a row that was returned is skipped, unless the clerk asks for it" {
+  box = "File the returned requests again"
+  tab = open_tab("/?request=27")
+  return_only(tab, 27)
+  tab.click("Approve")
+  tab.click("Setup")
+  tab.click("requests.csv")
+  text = tab.downloads()[0].text()
+  drop(tab, "requests.csv", text)
+  expect tab.texts(css(".report p")) == [
+    "0 requests, to add to the queue",
+    "27 were filed before, and are skipped",
+    "1 was returned, and is skipped",
+  ]
+  expect tab.count(css(".loader [type=checkbox]")) == 1 and not tab.is_checked(box)
+  tab.click("Load")
+  expect tab.is_visible("17 requests in 6 bundles")
+
+  // A tick is for the files that the clerk had seen.
+  tab.click("Setup")
+  for _ in 0..2 {
+    drop(tab, "requests.csv", text)
+    expect not tab.is_checked(box)
+    tab.click(box)
+  }
+
+  expect tab.texts(css(".report p"))
+    == ["1 request, to add to the queue", "27 were filed before, and are skipped"]
+  tab.click("Load")
+  expect tab.is_visible("18 requests in 7 bundles")
+  tab.visit("/?request=29")
+  expect stage(tab) == "Ready" and tab.texts(css(".figures")) == ["R$323.34 → R$156.67"]
 }
