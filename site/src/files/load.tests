@@ -1,5 +1,5 @@
-import ../rules/fixtures { ana, ask, costa, day, maria, office_with, silva }
-import ../rules/person { HouseholdId, Person, PersonId }
+import ../rules/fixtures { ana, ask, costa, day, maria, office_with, rui, silva }
+import ../rules/person { HouseholdId, Income, Person, PersonId, Reais }
 import ../rules/request { Ask, Kind }
 import ../rules/slip { Slip }
 import ./sheet { Mistake }
@@ -255,5 +255,55 @@ test "someone is loaded just when a living person could have their birthday" {
     "{request_heading}2026-02-01,silva,newcomer,x,,0,Lia,{born}\n",
   ] {
     expect (loading([text]).office is not none) == (1896 <= year <= 2026)
+  }
+}
+
+type Deed = approve | send_back | hold | correct | add_note | file_by_form
+type Amount = Int where 0 <= it < 3
+
+fn income_row(who: Bool, amount: Amount) -> Ask {
+  income = Income.of(Reais.units(amount * 100)) else panic("it's small")
+  if who {
+    ask("2026-03-01", silva, :income(ana, income))
+  } else {
+    ask("2026-03-01", costa, :income(rui, income))
+  }
+}
+
+// Its rows are some of those that `income_row` gives, so a correction may land on another of them.
+const incomes = """
+  date,household,kind,person,income,note
+  2026-03-01,silva,income,ana,0,By post
+  2026-03-01,silva,income,ana,1,By post
+  2026-03-01,costa,income,rui,0,By post
+  """
+
+fn carry_out(edit office: Office, deed: Deed, pick: u8, other: Ask) {
+  today = day("2026-12-01")
+  if deed == :file_by_form {
+    _ = office.file(other)
+    return
+  }
+
+  if office.open.is_empty() { return }
+  seen = copy office.open[Int(pick) % office.open.size]
+  bundle = office.bundles().first_where(it => it.has(seen)) else panic("it's in a bundle")
+  match deed {
+    :approve => office.approve(bundle, today)
+    :send_back => office.send_back([seen], "Unsigned", today)
+    :hold => office.hold(bundle, [:income], today)
+    :correct => office.correct(seen, other)
+    else => office.correct(seen, Ask { ..seen.ask, note: "Checked" })
+  }
+}
+
+test "whatever the clerk has done since, loading a file again adds nothing" (
+  steps: List<(Deed, u8, Bool, Amount)>,
+) {
+  var office = loading([incomes]).office else panic("the file is good")
+  for (deed, pick, who, amount) in steps {
+    carry_out(edit office, deed, pick, income_row(who, amount)) catch _ { continue }
+    expect all([Upload { name: "a.csv", text: incomes }], office, day("2026-02-01")).office
+      == office
   }
 }
