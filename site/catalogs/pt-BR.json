@@ -151,6 +151,7 @@
   "site/src/views/loader.Say.as_of: The families are as they were on": "As famílias estão como eram em",
   "site/src/views/loader.Say.bands: {count, plural, one {# band} other {# bands}}, to replace the current ones": "{count, plural, one {# faixa} other {# faixas}}, para substituir as atuais",
   "site/src/views/loader.Say.choose: Choose files": "Escolher arquivos",
+  "site/src/views/loader.Say.corrected: {count, plural, one {# was corrected, and is skipped} other {# were corrected, and are skipped}}": "{count, plural, one {# foi corrigido e será ignorado} other {# foram corrigidos e serão ignorados}}",
   "site/src/views/loader.Say.double: {first} and {second} have the same name and birthday. If they’re one person, take one row out.": "{first} e {second} têm o mesmo nome e a mesma data de nascimento. Se forem a mesma pessoa, retire uma das linhas.",
   "site/src/views/loader.Say.drop: Drop CSV files of families, requests or bands here.": "Solte aqui arquivos CSV de famílias, pedidos ou faixas.",
   "site/src/views/loader.Say.families: {count, plural, one {# person} other {# people}}, to replace the registry, the queue and the decisions": "{count, plural, one {# pessoa} other {# pessoas}}, para substituir o cadastro, a fila e as decisões",
@@ -159,9 +160,11 @@
   "site/src/views/loader.Say.loaded: The files are loaded.": "Os arquivos foram carregados.",
   "site/src/views/loader.Say.more: And {count} more.": "E mais {count}.",
   "site/src/views/loader.Say.new_households: The requests name new households: {names}.": "Os pedidos citam famílias novas: {names}.",
+  "site/src/views/loader.Say.refile: File the returned requests again": "Registrar de novo os pedidos devolvidos",
   "site/src/views/loader.Say.remove: Remove {name}": "Remover {name}",
   "site/src/views/loader.Say.repeats: {count, plural, one {# was filed before, and is skipped} other {# were filed before, and are skipped}}": "{count, plural, one {# já estava registrado e será ignorado} other {# já estavam registrados e serão ignorados}}",
   "site/src/views/loader.Say.requests: {count, plural, one {# request} other {# requests}}, to add to the queue": "{count, plural, =0 {Nenhum pedido} one {# pedido} other {# pedidos}} para incluir na fila",
+  "site/src/views/loader.Say.returned: {count, plural, one {# was returned, and is skipped} other {# were returned, and are skipped}}": "{count, plural, one {# foi devolvido e será ignorado} other {# foram devolvidos e serão ignorados}}",
   "site/src/views/loader.Say.unreadable: {name} couldn’t be read, or is over 5 MB.": "{name} não pôde ser lido ou tem mais de 5 MB.",
   "site/src/views/mistakes.Say.blank: “{column}” is missing.": "Falta “{column}”.",
   "site/src/views/mistakes.Say.born_later: {person} is born after the date that the families are from.": "{person} nasce depois da data de referência das famílias.",

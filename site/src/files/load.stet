@@ -5,7 +5,7 @@ import ../rules/doubles
 import ../rules/office { Office }
 import ../rules/person { PersonId }
 import ./families
-import ./requests
+import ./requests { Fate }
 import ./sheet { Problem, Rejected, Sheet }
 
 pub data Upload { name: Text, text: Text }
@@ -18,7 +18,7 @@ pub data Report {
   name: Text,
   content: Content? = none,
   rows: Int = 0,
-  repeats: Int = 0,
+  fates: List<Fate> = [],
   doubles: List<(PersonId, PersonId)> = [],
   problems: List<Problem> = [],
 }
@@ -35,11 +35,16 @@ pub fn content_of(upload: Upload) -> Content? {
 }
 
 // A file of families starts the office afresh from `opened`, and keeps only its bands.
-pub fn all(uploads: [Upload], current: Office, opened: Date) -> Outcome {
+pub fn all(
+  uploads: [Upload],
+  current: Office,
+  opened: Date,
+  refiles_returned: Bool = false,
+) -> Outcome {
   var office = copy current, reports = List<Report>(), known = copy current.households
   for upload in uploads.sorted_by(upload => Int(content_of(upload) else Content.families)) {
     var report = Report { name: upload.name, content: content_of(upload) }
-    load(upload, edit report, edit office, opened, reports) catch rejected {
+    load(upload, edit report, edit office, opened, refiles_returned, reports) catch rejected {
       report.problems = rejected.problems
     }
 
@@ -52,7 +57,14 @@ pub fn all(uploads: [Upload], current: Office, opened: Date) -> Outcome {
   Outcome { reports, office: if is_clean { office } else { none }, new_households }
 }
 
-fn load(upload: Upload, edit report: Report, edit office: Office, opened: Date, earlier: [Report]) {
+fn load(
+  upload: Upload,
+  edit report: Report,
+  edit office: Office,
+  opened: Date,
+  refiles_returned: Bool,
+  earlier: [Report],
+) {
   file = sheet.read(upload.text)
   content = report.content else fail sheet.whole_file(:unknown_file)
   if file.rows.is_empty() { fail sheet.whole_file(:no_rows) }
@@ -68,7 +80,7 @@ fn load(upload: Upload, edit report: Report, edit office: Office, opened: Date, 
       office = Office(loaded.names, loaded.registry, office.bands)
     }
     :bands => office.set_bands(read_bands(file))
-    :requests => report.repeats = requests.file_all(file, edit office)
+    :requests => report.fates = requests.file_all(file, edit office, refiles_returned)
   }
 }
 

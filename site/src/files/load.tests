@@ -2,6 +2,7 @@ import ../rules/fixtures { ana, ask, costa, day, maria, office_with, rui, silva 
 import ../rules/person { HouseholdId, Income, Person, PersonId, Reais }
 import ../rules/request { Ask, Kind }
 import ../rules/slip { Slip }
+import ./requests { Fate }
 import ./sheet { Mistake }
 
 const family_heading = "household,person,name,born,income,responsible\n"
@@ -91,7 +92,8 @@ test "loading the same requests twice files them once, and each fills its slip a
     2026-03-01,silva,exit,maria,,,,
     """
   outcome = loading([text, text])
-  expect outcome.reports.map(report => report.repeats) == [0, 7]
+  expect outcome.reports.map(report => report.fates)
+    == [List.filled(7, Fate.added), List.filled(7, Fate.skipped(:filed))]
   open = outcome.office?.open else []
   expect open.map(request => request.ask.kind()) == Kind.all
   for filed in open { expect Slip.of(filed.ask).ask() == filed.ask }
@@ -261,9 +263,9 @@ test "someone is loaded just when a living person could have their birthday" {
 type Deed = approve | send_back | hold | correct | add_note | file_by_form
 type Amount = Int where 0 <= it < 3
 
-fn income_row(who: Bool, amount: Amount) -> Ask {
+fn income_row(is_ana: Bool, amount: Amount) -> Ask {
   income = Income.of(Reais.units(amount * 100)) else panic("it's small")
-  if who {
+  if is_ana {
     ask("2026-03-01", silva, :income(ana, income))
   } else {
     ask("2026-03-01", costa, :income(rui, income))
@@ -301,9 +303,34 @@ test "whatever the clerk has done since, loading a file again adds nothing" (
   steps: List<(Deed, u8, Bool, Amount)>,
 ) {
   var office = loading([incomes]).office else panic("the file is good")
-  for (deed, pick, who, amount) in steps {
-    carry_out(edit office, deed, pick, income_row(who, amount)) catch _ { continue }
+  for (deed, pick, is_ana, amount) in steps {
+    carry_out(edit office, deed, pick, income_row(is_ana, amount)) catch _ { continue }
     expect all([Upload { name: "a.csv", text: incomes }], office, day("2026-02-01")).office
       == office
+  }
+}
+
+test "a row counts as filed before corrected, and as corrected before returned" (refiles: Bool) {
+  // Each story is about Ana's first row. A correction or a form asks for the amount beside it.
+  stories: List<(List<(Deed, Amount)>, Fate)> = [
+    ([(:correct, 1), (:correct, 2)], :skipped(:corrected)),
+    ([(:correct, 1), (:send_back, 0)], :skipped(:corrected)),
+    ([(:correct, 1), (:correct, 0)], :skipped(:filed)),
+    ([(:correct, 1), (:approve, 0), (:file_by_form, 0)], :skipped(:filed)),
+    ([(:correct, 1), (:approve, 0), (:file_by_form, 0), (:send_back, 0)], :skipped(:corrected)),
+    ([(:send_back, 0), (:file_by_form, 0)], :skipped(:filed)),
+    ([(:send_back, 0), (:file_by_form, 0), (:approve, 0)], :skipped(:filed)),
+    ([(:approve, 0), (:file_by_form, 0), (:send_back, 0)], :skipped(:filed)),
+    ([(:add_note, 0), (:send_back, 0)], if refiles { :refiled } else { :skipped(:returned) }),
+  ]
+  text = "date,household,kind,person,income,note\n2026-03-01,silva,income,ana,0,By post"
+  for (steps, fate) in stories {
+    var office = office_with([income_row(true, 0)])
+    for (deed, amount) in steps { carry_out(edit office, deed, 0, income_row(true, amount)) }
+
+    outcome =
+      all([Upload { name: "a.csv", text }], office, day("2026-02-01"), refiles_returned: refiles)
+    expect outcome.reports[0].fates == [fate]
+    expect outcome.office?.open.size == office.open.size + if fate == :refiled { 1 } else { 0 }
   }
 }

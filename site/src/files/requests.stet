@@ -1,5 +1,5 @@
 // Reads a file of requests into the queue.
-import ../rules/office { Office, Refusal }
+import ../rules/office { Office, Repeat }
 import ../rules/person { HouseholdId }
 import ../rules/request { Ask, Kind }
 import ../rules/slip { BadSlip, Slip }
@@ -16,9 +16,12 @@ pub table portuguese(kind: Kind) -> Str {
   :exit        => "exclusao"
 }
 
-// Returns how many rows were skipped because they're in the queue or approved already, so that a
-// file can be loaded again. A code that isn't known starts a new, empty household.
-pub fn file_all(file: Sheet, edit office: Office) -> Int {
+// What became of a row. One that's `refiled` had been returned, and the clerk asked for it again.
+pub type Fate = added | refiled | skipped(Repeat)
+
+// Rows that the office has had before are skipped, so that a file can be loaded again. A code that
+// isn't known starts a new, empty household.
+pub fn file_all(file: Sheet, edit office: Office, refiles_returned: Bool) -> List<Fate> {
   for row in file.rows {
     name = row.text(:household_name)
     if not name.is_empty() {
@@ -26,26 +29,34 @@ pub fn file_all(file: Sheet, edit office: Office) -> Int {
     }
   }
 
-  var repeats = 0
+  var fates = List<Fate>()
   file.each_row(row => {
     ask = ask_in(row)
     if office.households.get(ask.filed_by) is some(known) { row.check_household_name(known) }
     for household in ask.change.households() { office.note_household(household, Text(household)) }
 
-    if not file_if_new(ask, edit office) { repeats += 1 }
+    fates.push(file_if_new(ask, edit office, refiles_returned))
   })
 
-  repeats
+  fates
 }
 
-fn file_if_new(ask: Ask, edit office: Office) -> Bool {
-  if office.has_approved(ask) { return false }
-  _ = office.file(ask) catch refusal {
-    if refusal == Refusal.already_filed { return false }
-    fail Mistake.refused(refusal)
+fn file_if_new(ask: Ask, edit office: Office, refiles_returned: Bool) -> Fate {
+  claim if (old office).repeat_of(ask) is some(repeat)
+      and not (repeat == :returned and refiles_returned) {
+    identical(office, old office)
   }
 
-  true
+  claim if succeeds { office.repeat_of(ask) is not none }
+
+  fate: Fate = match office.repeat_of(ask) {
+    none => :added
+    some(:returned) if refiles_returned => :refiled
+    some(repeat) => return :skipped(repeat)
+  }
+
+  _ = office.file(ask) catch refusal { fail Mistake.refused(refusal) }
+  fate
 }
 
 fn ask_in(row: Row) -> Ask {

@@ -24,6 +24,9 @@ pub type Verdict =
 
 pub data Decision { on: Date, verdict: Verdict, requests: List<Request> }
 
+// What became of an earlier request that said the same. `filed` is in the queue or approved.
+pub type Repeat = filed | corrected | returned
+
 pub type Refusal =
   | unknown_household
   | before_opening
@@ -41,6 +44,7 @@ pub type Office {
   pub readonly open: List<Request> = [],
   pub readonly awaited: Map<RequestId, List<Document>> = Map(),  // For the requests on hold.
   pub readonly decisions: List<Decision> = [],
+  pub readonly corrected: List<Ask> = [],  // What requests said before they were corrected.
   pub readonly next_id: Int = 1,
 }
   // Eligibility comes from these two alone. So filing, correcting, holding or returning a request
@@ -62,6 +66,13 @@ pub type Office {
     every request in old @open {
       is_among(request.id, @open)
         or (@decisions.last() is some(decision) and decision.requests.has(request))
+    }
+  }
+
+  // What has once been filed is recognized ever after, so a file can't bring it back as new.
+  claim every method {
+    every ask: Ask {
+      (old self).repeat_of(ask) is none or @repeat_of(ask) is not none
     }
   }
 
@@ -184,12 +195,27 @@ pub fn Office.has_approved(self, ask: Ask) -> Bool {
   )
 }
 
+fn Office.has_returned(self, ask: Ask) -> Bool {
+  @decisions.any(
+    decision => decision.verdict is :returned(_)
+      and decision.requests.any(it => it.ask.repeats(ask))
+  )
+}
+
+// A figure that was both corrected and returned counts as corrected, so that asking for the
+// returned ones again never undoes a correction.
+pub fn Office.repeat_of(self, ask: Ask) -> Repeat? {
+  if @open.any(request => request.ask.repeats(ask)) or @has_approved(ask) { return :filed }
+  if @corrected.any(earlier => earlier.repeats(ask)) { return :corrected }
+  if @has_returned(ask) { :returned } else { none }
+}
+
 pub fn Office.file(edit self, ask: Ask) -> RequestId {
   claim succeeds == (old self).has_room_for(ask, none)
   claim if fails {
     identical(self, old self)
   } else {
-    @open == old @open + [Request { id: result, ask }]
+    @open == old @open + [Request { id: result, ask }] and @repeat_of(ask) == :filed
   }
 
   @check_ask(ask)
@@ -210,6 +236,7 @@ pub fn Office.correct(edit self, seen: Request, ask: Ask) {
 
   at = @open.find(seen) else fail Refusal.out_of_date
   @check_ask(ask, replacing: seen.id)
+  if not ask.repeats(seen.ask) { @corrected.push(seen.ask) }
   @open[at].ask = ask
 }
 

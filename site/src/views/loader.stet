@@ -9,6 +9,7 @@ import widgets/toasts
 import ../desk
 import ../files/cells
 import ../files/load { Report, Upload }
+import ../rules/office { Repeat }
 import ./mistakes
 
 const most_problems = 8
@@ -22,6 +23,9 @@ table Say                           | text: Literal? {
   bands(count: Int)                 | `{count, plural, one {# band} other {# bands}}, to replace the current ones`
   requests(count: Int)              | `{count, plural, one {# request} other {# requests}}, to add to the queue`
   repeats(count: Int)               | `{count, plural, one {# was filed before, and is skipped} other {# were filed before, and are skipped}}`
+  corrected(count: Int)             | `{count, plural, one {# was corrected, and is skipped} other {# were corrected, and are skipped}}`
+  returned(count: Int)              | `{count, plural, one {# was returned, and is skipped} other {# were returned, and are skipped}}`
+  refile                            | `File the returned requests again`
   double(first: Text, second: Text) | `{first} and {second} have the same name and birthday. If they’re one person, take one row out.`
   remove(name: Text)                | `Remove {name}`
   line(line: Int, mistake: Text)    | `Line {line}: {mistake}`
@@ -37,9 +41,17 @@ Say is translated
 pub view Loader() {
   var chosen = List<Upload>()
   var as_of: Date? = desk.office.registry.history.opened
+  var refiles_returned = false
 
   live has_families = @chosen.any(upload => load.content_of(upload) == :families)
-  live outcome = load.all(@chosen, desk.office, @as_of else desk.office.registry.history.opened)
+  live outcome = load.all(
+    @chosen,
+    desk.office,
+    @as_of else desk.office.registry.history.opened,
+    refiles_returned: @refiles_returned,
+  )
+  live has_returned =
+    @outcome.reports.any(report => report.fates.any(fate => fate is :refiled | :skipped(:returned)))
 
   // A file replaces an earlier one of the same name, which is how a mended one comes back.
   action add(file: File) {
@@ -47,6 +59,7 @@ pub view Loader() {
 
     name = Files.name(file)
     bytes = if Files.size(file) <= most_bytes { await Files.read_bytes(file) } else { none }
+    @refiles_returned = false  // The clerk hasn't seen what this file would bring back.
     @chosen.retain(upload => upload.name != name)
     match bytes {
       some(content) => @chosen.push(Upload { name, text: cells.decode(content) })
@@ -56,8 +69,10 @@ pub view Loader() {
 
   fn submit() {
     (files, opened) = (copy @chosen, @as_of else desk.office.registry.history.opened)
+    refiles = @refiles_returned
     desk.change(
-      office => office = load.all(files, office, opened).office else fail Stale {}
+      office => office = load.all(files, office, opened, refiles_returned: refiles).office
+        else fail Stale {}
     ) catch _ {
       return
     }
@@ -76,6 +91,9 @@ pub view Loader() {
     </uploads.DropZone>
     for report in @outcome.reports key report.name {
       <FileReport report={report} on.remove={@chosen.retain(upload => upload.name != report.name)}/>
+    }
+    if @has_returned {
+      <label><input type="checkbox" checked={edit @refiles_returned}/>{say(:refile)}</label>
     }
     if @has_families {
       <label>{say(:as_of)} <input type="date" required value={edit @as_of}/></label>
@@ -104,7 +122,10 @@ view FileReport(report: Report, on.remove) {
     <div>
       <strong>{report.name}</strong>
       if is_good { <p>{contents(report)}</p> }
-      if report.repeats > 0 { <p>{say(:repeats(report.repeats))}</p> }
+      for repeat in Repeat.all {
+        count = report.fates.count(fate => fate == :skipped(repeat))
+        if count > 0 { <p>{skipped(repeat, count)}</p> }
+      }
       for (first, second) in report.doubles[..min(report.doubles.size, most_problems)] key second {
         <p class="warning">{say(:double(Text(first), Text(second)))}</p>
       }
@@ -137,6 +158,14 @@ fn contents(report: Report) -> Text {
   say(match content {
     :families => :families(report.rows)
     :bands => :bands(report.rows)
-    :requests => :requests(report.rows - report.repeats)
+    :requests => :requests(report.fates.count(fate => fate is not :skipped(_)))
+  })
+}
+
+fn skipped(repeat: Repeat, count: Int) -> Text {
+  say(match repeat {
+    :filed => :repeats(count)
+    :corrected => :corrected(count)
+    :returned => :returned(count)
   })
 }
