@@ -39,3 +39,11 @@ pub fn return_only(tab: BrowserTab, number: Int) {
   tab.type("What should the family be told?", "Unsigned")
   tab.click("Return to the family")
 }
+
+pub fn file_half(tab: BrowserTab, kind: Str, name: Str, from: Str, to: Str) {
+  is_departure = kind == "Departure"
+  begin(tab, kind, if is_departure { from } else { to })
+  if is_departure { pick(tab, "Going to", to) } else { pick(tab, "Coming from", from) }
+  tab.type("Person", name)
+  tab.click("File request")
+}

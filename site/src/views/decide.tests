@@ -1,4 +1,5 @@
 import test_tabs { css, open_tab }
+import ./clerk { file_half, return_only, stage }
 
 with test_tabs
 
@@ -73,4 +74,21 @@ test "two tabs can't both decide a bundle, or undo each other's work" {
   second.click("Approve all 6")
   expect first.is_visible("11 requests in 5 bundles") and first.is_disabled("Undo")
   expect first.count(css("dialog[open]")) == 0
+}
+
+test "a hold outlasts the return of the half that was held" {
+  held = "On hold until the family brings: Proof of address."
+  tab = open_tab("/")
+  file_half(tab, "Departure", "Elaine Cardoso", "H13", "H12")
+  tab.click("Hold for documents")
+  tab.click("Put on hold")
+  file_half(tab, "Arrival", "Elaine Cardoso", "H13", "H12")
+  return_only(tab, 29)
+  expect stage(tab) == "On hold" and tab.texts(css(".notice.warning p")) == [held]
+
+  file_half(tab, "Departure", "Elaine Cardoso", "H13", "H12")
+  expect stage(tab) == "On hold" and tab.texts(css(".notice p")) == [held]
+  tab.click("Documents received")
+  expect stage(tab) == "Ready"
+  expect tab.texts(css(".figures")) == ["R$207.50 → R$150.00", "R$810.50 → R$667.00"]
 }
