@@ -3,7 +3,7 @@ import random { Rng }
 import time { Date, YearMonth }
 import ./account
 import ./fixtures { day, office_with, usual_bands }
-import ./history { Entry, History }
+import ./history { Entry, History, RequestId }
 import ./model { Member, Model, Paper, Town }
 import ./names { Names }
 import ./office { Document, Office, Refusal }
@@ -48,7 +48,8 @@ type Act =
   | return_one
   | hold
   | release
-  | correct
+  | correct  // Only the date changes.
+  | rewrite  // A correction to another person's income, which may split a bundle.
   | tell_apart
 
 // A careful step files nothing that would be blocked, which lets large bundles stay sound.
@@ -139,21 +140,27 @@ fn Counter.file(edit self, slip: Slip) {
   if not @codes.has(slip.person) { @codes.push(slip.person) }
 }
 
-// A correction here only changes the date.
-fn Counter.correct(edit self, seen: Request, date: Date) {
+fn Counter.correct(edit self, seen: Request, step: Step) {
   at = @model.open.find_where(paper => paper.is_among([seen])) else panic("it's in the queue")
-  slip = Slip { ..@model.open[at].slip, date }
+  slip = if step.act == :rewrite {
+    @slips_for(Step { ..step, act: :income })[0]
+  } else {
+    Slip { ..@model.open[at].slip, date: one_of(days, step.when) }
+  }
+
   if @model.open.any(paper => paper.slip == slip and not paper.is_among([seen])) {
     expect @office.correct(seen, slip.ask()) fails Refusal.already_filed
     return
   }
 
   @office.correct(seen, slip.ask())
+  @model.pass_on_holds([Int(seen.id)])
   @model.open[at].slip = slip
 }
 
 fn Counter.send_back(edit self, requests: List<Request>) {
   @office.send_back(requests, "", today)
+  @model.pass_on_holds(requests.map(request => Int(request.id)))
   @model.open.retain(paper => not paper.is_among(requests))
 }
 
@@ -382,7 +389,21 @@ fn Counter.approve(edit self, chosen: Review) {
   @expect_queue(left)
 }
 
+// The waiting requests whose bundles are on hold, or those whose bundles aren't.
+fn Counter.waiting(self, is_held: Bool) -> List<RequestId> {
+  @office.bundles()
+    .filter(bundle => @office.is_held(bundle) == is_held)
+    .flat_map(bundle => bundle.map(request => request.id))
+}
+
+// Nothing but receiving the documents frees a request that a hold has stopped.
 fn Counter.take_step(edit self, step: Step) {
+  stopped = @waiting(true)
+  @act(step)
+  if step.act != :release { expect not @waiting(false).any(id => stopped.has(id)) }
+}
+
+fn Counter.act(edit self, step: Step) {
   slips = @slips_for(step)
   if not step.is_careful or @model.would_accept(@model.open.map(paper => paper.slip) + slips) {
     for slip in slips { @file(slip) }
@@ -400,7 +421,7 @@ fn Counter.take_step(edit self, step: Step) {
     :return_one => @send_back([one_of(chosen.requests, step.how)])
     :hold => @hold(chosen, [one_of(Document.all, step.how)])
     :release => @release(queue.first_where(it => it.stage == :held) else chosen)
-    :correct => @correct(one_of(chosen.requests, step.how), one_of(days, step.when))
+    :correct | :rewrite => @correct(one_of(chosen.requests, step.how), step)
     :tell_apart => for shown in queue { @tell_apart(shown) }
     else => {}
   }

@@ -250,3 +250,20 @@ pub fn Model.subjects(self) -> List<Text> {
 
   found
 }
+
+fn awaited_by(papers: [Paper]) -> List<Document> { papers.flat_map(paper => paper.awaited else []) }
+
+// These papers are about to be returned or corrected, so the others in their bundle take on their
+// holds. One that would still await nothing takes on the whole bundle's.
+pub fn Model.pass_on_holds(edit self, numbers: [Int]) {
+  for bundle in @bundles() {
+    leaving = bundle.filter(paper => numbers.has(paper.number))
+    if leaving.is_empty() or awaited_by(bundle).is_empty() { continue }
+    for edit paper in @open {
+      if not bundle.any(it => it.number == paper.number) { continue }
+      documents = (paper.awaited else []) + awaited_by(leaving)
+      paper.awaited =
+        Set.of(if documents.is_empty() { awaited_by(bundle) } else { documents }).keys()
+    }
+  }
+}
