@@ -6,6 +6,7 @@ import ./bundles
 import ./doubles
 import ./draft
 import ./history { Entry, History, RequestId }
+import ./holds
 import ./obstacles { Obstacle }
 import ./order
 import ./person { HouseholdId, PersonId, oldest_age }
@@ -56,8 +57,19 @@ pub type Office {
   claim every at in 1..@open.size { Int(@open[at - 1].id) < Int(@open[at].id) }
   claim every request in @open { Int(request.id) < @next_id }
 
-  // While a request waits, nothing but holding or releasing it changes what it's held for.
+  // While a request waits, only releasing it ends its hold. Returning or correcting another may add
+  // to what it's held for.
+  claim every method except [release] {
+    every request in @open {
+      @awaited.has(request.id) or not (old @awaited).has(request.id)
+    }
+  }
+
   claim every method except [hold, release] {
+    every request in @open { holds.keeps(@awaited, old @awaited, request.id) }
+  }
+
+  claim every method except [hold, release, send_back, correct] {
     every request in @open { @awaited.get(request.id) == (old @awaited).get(request.id) }
   }
 
@@ -173,6 +185,10 @@ pub fn Office.is_held(self, bundle: [Request]) -> Bool {
   bundle.any(request => @awaited.has(request.id))
 }
 
+fn Office.holds_passed_on(self, leaving: [Request]) -> holds.Holds {
+  holds.passed_on(@awaited, @bundles(), leaving)
+}
+
 fn Office.check_ask(self, ask: Ask, replacing: RequestId? = none) {
   if (ask.change.households() + [ask.filed_by]).any(household => not @households.has(household)) {
     fail Refusal.unknown_household
@@ -225,17 +241,19 @@ pub fn Office.file(edit self, ask: Ask) -> RequestId {
   id
 }
 
-// A request that's on hold stays on hold.
+// A request that's on hold stays on hold, and so does the rest of its bundle.
 pub fn Office.correct(edit self, seen: Request, ask: Ask) {
   claim succeeds == ((old @open).has(seen) and (old self).has_room_for(ask, seen.id))
   claim if fails {
     identical(self, old self)
   } else {
     @open == (old @open).map(it => if it == seen { Request { id: seen.id, ask } } else { it })
+      and @awaited == (old self).holds_passed_on([seen])
   }
 
   at = @open.find(seen) else fail Refusal.out_of_date
   @check_ask(ask, replacing: seen.id)
+  @awaited = @holds_passed_on([seen])
   if not ask.repeats(seen.ask) { @corrected.push(seen.ask) }
   @open[at].ask = ask
 }
@@ -355,10 +373,14 @@ pub fn Office.send_back(edit self, requests: List<Request>, reason: Str, today: 
   claim if fails {
     identical(self, old self)
   } else {
-    @follows(old self, Decision { on: today, verdict: :returned(reason), requests })
+    @follows(
+      Office { ..old self, awaited: (old self).holds_passed_on(requests) },
+      Decision { on: today, verdict: :returned(reason), requests },
+    )
   }
 
   @check_open(requests)
+  @awaited = @holds_passed_on(requests)
   @close(Decision { on: today, verdict: :returned(reason), requests })
 }
 

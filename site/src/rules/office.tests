@@ -215,3 +215,49 @@ test "telling two people apart covers that pair alone, either way round, and lif
   office.release(seen, today)
   expect office.approve_first() succeeds
 }
+
+fn Office.documents(self) -> List<List<Document>> {
+  @bundles().map(bundle => holds.documents_for(bundle, @awaited))
+}
+
+// Only Ana's departure, which is #3, ties Maria's income to Rui's. Maria's is held for its proof.
+test "each part of a held bundle stays on hold when what tied it together goes" (
+  is_link_held: Bool,
+  is_corrected: Bool,
+) {
+  var office = office_with([
+    ask("2026-03-10", silva, :income(maria, 0)),
+    ask("2026-03-10", costa, :income(rui, 0)),
+    ask("2026-03-10", silva, :move(ana, silva, costa)),
+  ])
+  link = copy office.open[2]
+  office.hold([copy office.open[0]], [:income], today)
+  if is_link_held { office.hold([link], [:address], today) }
+  if is_corrected {
+    office.correct(
+      link,
+      ask("2026-03-10", new_home, :enter(PersonId("x"), born("1999-01-01", new_home))),
+    )
+  } else {
+    office.send_back([link], "Unsigned", today)
+  }
+
+  parts: List<List<Document>> = if is_link_held {
+    [[:address, :income], [:address], [:address]]
+  } else {
+    [[:income], [:income], [:income]]
+  }
+
+  expect office.documents() == parts[..if is_corrected { 3 } else { 2 }]
+}
+
+test "a held bundle that was returned whole starts afresh if it's filed again" {
+  halves = both_halves("2026-03-10", ana, silva, costa)
+  var office = office_with(halves)
+  office.hold(copy office.open, [:address], today)
+  office.send_back(copy office.open, "No documents came", today)
+  for half in halves { _ = office.file(half) }
+
+  expect office.awaited.is_empty()
+  expect office.approve_first() succeeds
+}

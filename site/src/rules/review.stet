@@ -5,6 +5,7 @@ import ./bands { Bands }
 import ./bundles
 import ./draft
 import ./history { Entry, History, RequestId }
+import ./holds
 import ./obstacles { Obstacle }
 import ./office { Document, Office }
 import ./person { HouseholdId }
@@ -62,7 +63,6 @@ fn of(bundle: [Request], office: Office) -> Review {
   found = obstacles.in_requests(bundle, after)
     + office.doubles_in(entries)
     + faults_among(households, after)
-  awaited = bundle.flat_map(request => office.awaited.get(request.id) else [])
   day = entries[entries.size - 1].date
   Review {
     id: bundle[0].id,
@@ -76,7 +76,7 @@ fn of(bundle: [Request], office: Office) -> Review {
       :blocked
     },
     obstacles: found,
-    awaited: Document.all.filter(document => awaited.has(document)),
+    awaited: holds.documents_for(bundle, office.awaited),
     day,
     effects: compare(households, before.on(day), after.on(day), office.bands),
     before,
