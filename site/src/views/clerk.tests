@@ -47,3 +47,15 @@ pub fn file_half(tab: BrowserTab, kind: Str, name: Str, from: Str, to: Str) {
   tab.type("Person", name)
   tab.click("File request")
 }
+
+pub fn file_move(tab: BrowserTab, name: Str, from: Str, to: Str) {
+  for kind in ["Departure", "Arrival"] { file_half(tab, kind, name, from, to) }
+}
+
+// The form offers only those who live in a household that day, but a file can name anyone.
+pub fn load_request(tab: BrowserTab, row: Str) {
+  tab.click("Setup")
+  tab.add_file("row.csv", "text/csv", "date,household,kind,person,income\n{row}".bytes)
+  tab.type(css("input[type=file]"), "row.csv")
+  tab.click("Load")
+}

@@ -1,5 +1,5 @@
 import test_tabs { BrowserTab, css, open_tab }
-import ./clerk { add_adult, begin, stage }
+import ./clerk { add_adult, begin, file_move, load_request, stage }
 
 with test_tabs
 
@@ -123,4 +123,32 @@ test "a double click tells only one pair apart" {
   expect tab.count(css(".notice.danger")) == 4
   tab.double_click(css(".notice:first-child button"))
   expect tab.count(css(".notice.danger")) == 3
+}
+
+// Elaine's move from Cardoso to Araújo on 10 December is approved, and then her income is given.
+fn with_elaines_income(household: Str, date: Str) -> BrowserTab {
+  tab = open_tab("/")
+  file_move(tab, "Elaine Cardoso", "H13", "H12")
+  tab.click("Approve all 2")
+  load_request(tab, "{date},{household},income,P35,1621")
+  tab.visit("/?request=31")
+  tab
+}
+
+test "a household can't give an income for a day before the person comes to it" {
+  (date, written) = each(("2026-07-01", "July 1, 2026"), ("2026-12-09", "December 9, 2026"))
+  tab = with_elaines_income("H12", date)
+  expect stage(tab) == "Blocked"
+  expect tab.texts(css(".notice p"))
+    == ["Araújo gave an income for Elaine Cardoso, who lives in Cardoso on {written}."]
+}
+
+test "a household can give an income for its own days, and both can for the day of a move" {
+  (household, date, figures) = each(
+    ("H12", "2026-12-10", "R$667.00 → R$1,080.67"),
+    ("H13", "2026-12-10", "R$667.00 → R$1,080.67"),
+    ("H13", "2026-07-01", "R$207.50 → R$517.75"),
+  )
+  tab = with_elaines_income(household, date)
+  expect stage(tab) == "Ready" and tab.texts(css(".figures")).has(figures)
 }
