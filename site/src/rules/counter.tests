@@ -40,7 +40,8 @@ type Act =
   | half_move
   | take_over  // A move, after which the person answers for their new household.
   | income
-  | stray_income  // It's filed by any household.
+  | arrival_income  // A move, and an income that the new household gives for any day.
+  | stray_income    // It's filed by any household.
   | responsible
   | exit
   | approve
@@ -117,12 +118,17 @@ fn Counter.slips_for(self, step: Step) -> List<Slip> {
       .on(one_of(days, step.how)).homes[household]
       .filter(it => it.code == person and it.born <= date)
       .map(it => Slip { ..newcomer, name: it.name.upper_ascii(), born: it.born })
-    :move | :late_move | :half_move | :take_over if household == elsewhere => []
+    :move | :late_move | :half_move | :take_over | :arrival_income if household == elsewhere => []
     :move => [leaving, arriving]
     :late_move => [arriving, Slip { ..leaving, date: one_of(days, step.how) }]
     :half_move => [one_of([leaving, arriving], step.how)]
     :take_over => [Slip { ..own, kind: :responsible, household: elsewhere }, arriving, leaving]
     :income => [Slip { ..own, kind: :income, income }]
+    :arrival_income => [
+      leaving,
+      arriving,
+      Slip { ..own, kind: :income, income, household: elsewhere, date: one_of(days, step.how) },
+    ]
     :stray_income => [Slip { ..own, kind: :income, income, household: elsewhere }]
     :responsible => [Slip { ..own, kind: :responsible }]
     :exit => [own]

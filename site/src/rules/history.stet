@@ -262,6 +262,16 @@ pub fn History.homes_since(self, id: PersonId, day: Date) -> List<HouseholdId> {
   homes
 }
 
+// Someone is in this household at the end of a day, or has left it during that day.
+pub spec fn History.houses(self, id: PersonId, household: HouseholdId, day: Date) -> Bool {
+  @record(id, day)?.home == household or any entry in @entries {
+    entry.date == day
+      and entry.change is :move(who, from, _) | :exit(who, from)
+      and who == id
+      and from == household
+  }
+}
+
 // Whether someone wakes up in this household on a day, or has a change there on that day or later.
 pub fn History.houses_since(self, id: PersonId, household: HouseholdId, day: Date) -> Bool {
   morning = if day.plus_days(-1) is some(eve) { @on(eve) } else { copy @start }

@@ -138,11 +138,12 @@ fn disagree(one: Slip, other: Slip) -> Bool {
   }
 }
 
-// Whether someone is in a household at any moment of this day or a later one.
-fn Model.lives_in_since(self, code: Str, home: Str, day: Date) -> Bool {
+// Whether someone is in a household at any moment of this day.
+fn Model.lives_in(self, code: Str, home: Str, day: Date) -> Bool {
   var town = copy @start
   for slip in @happenings() {
-    if date_of(slip) >= day and town.home_of(code) == home { return true }
+    if date_of(slip) > day { break }
+    if date_of(slip) == day and town.home_of(code) == home { return true }
     _ = town.carry_out(slip)
   }
 
@@ -169,8 +170,7 @@ pub fn Model.would_accept(self, bundle: List<Slip>) -> Bool {
   after = @plus(bundle)
   for slip in bundle {
     if unanswered(slip, bundle) != 0 or bundle.any(other => disagree(slip, other)) { return false }
-    if slip.kind == :income
-        and not after.lives_in_since(slip.person, slip.household, date_of(slip)) {
+    if slip.kind == :income and not after.lives_in(slip.person, slip.household, date_of(slip)) {
       return false
     }
 

@@ -47,11 +47,11 @@ pub spec fn are_consistent(bundle: [Request], proposed: History) -> Bool {
   }
 }
 
-// Nobody's income is given by a household that they have left, or never come to.
+// A household gives an income only for a day on which the person lives in it.
 pub spec fn gives_own_incomes(bundle: [Request], history: History) -> Bool {
   every request in bundle {
     if request.ask.change is :income(id, _) {
-      history.houses_since(id, request.ask.filed_by, request.ask.date)
+      history.houses(id, request.ask.filed_by, request.ask.date)
     }
   }
 }
