@@ -195,6 +195,7 @@
   "site/src/views/months.Say.summary: Each month is judged on its last day, from approved requests alone.": "Cada mês é avaliado no seu último dia, só com os pedidos aprovados.",
   "site/src/views/months.Say.title: Month by month": "Mês a mês",
   "site/src/views/months.Say.why: Why": "Motivo",
+  "site/src/views/notices.Say.absent: {household} gave an income for {name}, who isn’t in the registry on {day, date, long}.": "A família {household} informou a renda de {name}, que não está no cadastro em {day, date, long}.",
   "site/src/views/notices.Say.already_registered: that person’s code is already in {household}": "o código dessa pessoa já está na família {household}",
   "site/src/views/notices.Say.awaited: On hold until the family brings: {documents}.": "Em espera até a família trazer: {documents}.",
   "site/src/views/notices.Say.conflict: Requests {first} and {second} give different answers for the same day. Correct or return one of them.": "Os pedidos {first} e {second} dão informações diferentes para o mesmo dia. Corrija ou devolva um deles.",
@@ -206,7 +207,7 @@
   "site/src/views/notices.Say.name_someone: Name a responsible person": "Indicar responsável",
   "site/src/views/notices.Say.nobody_responsible: {household} would have no responsible person. That’s allowed, since it would have no children.": "A família {household} ficaria sem responsável. Isso é permitido, pois não teria menores de idade.",
   "site/src/views/notices.Say.not_registered: they wouldn’t be in the registry then": "a pessoa não estaria no cadastro nessa data",
-  "site/src/views/notices.Say.stranger: {household} gave an income for {name}, who doesn’t live there then or later.": "A família {household} informou a renda de {name}, que não mora lá nessa data nem depois.",
+  "site/src/views/notices.Say.stranger: {household} gave an income for {name}, who lives in {home} on {day, date, long}.": "A família {household} informou a renda de {name}, que mora na família {home} em {day, date, long}.",
   "site/src/views/notices.Say.tell_apart: They’re different people": "São pessoas diferentes",
   "site/src/views/notices.Say.too_early: “{change}” is dated before the registry opened.": "“{change}” tem data anterior à abertura do cadastro.",
   "site/src/views/notices.Say.too_young: they would be under {age}": "a pessoa teria menos de {age} anos",

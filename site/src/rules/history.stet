@@ -262,9 +262,8 @@ pub fn History.homes_since(self, id: PersonId, day: Date) -> List<HouseholdId> {
   homes
 }
 
-// Someone is in this household at the end of a day, or has left it during that day.
-pub spec fn History.houses(self, id: PersonId, household: HouseholdId, day: Date) -> Bool {
-  @record(id, day)?.home == household or any entry in @entries {
+spec fn leaves(entries: [Entry], id: PersonId, household: HouseholdId, day: Date) -> Bool {
+  any entry in entries {
     entry.date == day
       and entry.change is :move(who, from, _) | :exit(who, from)
       and who == id
@@ -272,13 +271,26 @@ pub spec fn History.houses(self, id: PersonId, household: HouseholdId, day: Date
   }
 }
 
-// Whether someone wakes up in this household on a day, or has a change there on that day or later.
-pub fn History.houses_since(self, id: PersonId, household: HouseholdId, day: Date) -> Bool {
-  morning = if day.plus_days(-1) is some(eve) { @on(eve) } else { copy @start }
-  morning.lives_in(id, household)
-    or @entries.any(
-      it => it.date >= day and it.change.subject() == id and it.change.households().has(household)
-    )
+// Someone is in this household at the end of a day, or has left it during that day.
+pub spec fn History.houses(self, id: PersonId, household: HouseholdId, day: Date) -> Bool {
+  @record(id, day)?.home == household or leaves(@entries, id, household, day)
+}
+
+// The households that someone leaves during a day, and then the one that they end it in.
+pub fn History.homes_on(self, id: PersonId, day: Date) -> List<HouseholdId> {
+  claim every household: HouseholdId { result.has(household) == @houses(id, household, day) }
+
+  var homes = List<HouseholdId>()
+  for at, entry in @entries {
+    invariant every home: HouseholdId { homes.has(home) == leaves(@entries[..at], id, home, day) }
+
+    if entry.date == day and entry.change is :move(who, from, _) | :exit(who, from) and who == id {
+      homes.push(from)
+    }
+  }
+
+  if @on(day).people.get(id) is some(person) { homes.push(person.home) }
+  homes
 }
 
 // Everyone who is ever in one of these households.

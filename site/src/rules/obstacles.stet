@@ -8,7 +8,8 @@ import ./roll { Change }
 pub type Obstacle =
   | lone_half(request: Request)
   | conflict(first: Request, second: Request)
-  | stranger(request: Request)  // A household gave the income of someone who isn't its own.
+  // A household gave the income of someone who isn't its own that day.
+  | stranger(request: Request)
   | double(entry: Entry, other: Double)  // Whom the entry brings may be in the registry already.
   | fault(Fault)
 
@@ -37,7 +38,7 @@ fn conflict(first: Request, second: Request) -> Bool {
 
 fn is_stranger(request: Request, history: History) -> Bool {
   ask = request.ask
-  ask.change is :income(id, _) and not history.houses_since(id, ask.filed_by, ask.date)
+  ask.change is :income(id, _) and not history.homes_on(id, ask.date).has(ask.filed_by)
 }
 
 pub spec fn are_consistent(bundle: [Request], proposed: History) -> Bool {

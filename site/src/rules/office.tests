@@ -175,13 +175,18 @@ test "a household can't give the income of someone who has moved out of it" (
   expect office.approve_first() fails Refusal.has_obstacles
 }
 
-test "a household may give an arrival's income, though the other half makes the move later" {
+test "a household may give an arrival's income from the day of the move's later half" {
+  (date, is_own) = each(("2026-03-10", false), ("2026-03-14", false), ("2026-03-15", true))
   var office = office_with([
     ask("2026-03-10", costa, :move(ana, silva, costa)),
-    ask("2026-03-10", costa, :income(ana, 700)),
+    ask(date, costa, :income(ana, 700)),
     ask("2026-03-15", silva, :move(ana, silva, costa)),
   ])
-  expect office.approve_first() succeeds
+  if is_own {
+    expect office.approve_first() succeeds
+  } else {
+    expect office.approve_first() fails Refusal.has_obstacles
+  }
 }
 
 // An earlier release saved this. It had approved a newcomer with Ana's name and birthday, a second

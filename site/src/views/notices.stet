@@ -15,24 +15,25 @@ import ./decide
 import ./filing
 import ./words
 
-table Say                                       | text: Literal? {
-  lone_half(household: Text, name: Text)        | `{household} hasn’t confirmed {name}’s move. Both halves have to take effect together.`
-  conflict(first: Text, second: Text)           | `Requests {first} and {second} give different answers for the same day. Correct or return one of them.`
-  stranger(household: Text, name: Text)         | `{household} gave an income for {name}, who doesn’t live there then or later.`
-  unattended(household: Text, day: Date)        | `From {day, date, long}, the children in {household} would have no responsible person.`
-  too_early(change: Text)                       | `“{change}” is dated before the registry opened.`
-  misfit(change: Text, day: Date, reason: Text) | `“{change}” can’t happen on {day, date, long}, because {reason}.`
-  upsets(change: Text, day: Date, reason: Text) | `“{change}” is already approved for {day, date, long}. This bundle would make that impossible, because {reason}.`
-  already_registered(household: Text)           | `that person’s code is already in {household}`
-  not_registered                                | `they wouldn’t be in the registry then`
-  lives_elsewhere(household: Text)              | `they would be living in {household} then`
-  too_young(age: Int)                           | `they would be under {age}`
-  nobody_responsible(household: Text)           | `{household} would have no responsible person. That’s allowed, since it would have no children.`
+table Say                                        | text: Literal? {
+  lone_half(household: Text, name: Text)         | `{household} hasn’t confirmed {name}’s move. Both halves have to take effect together.`
+  conflict(first: Text, second: Text)            | `Requests {first} and {second} give different answers for the same day. Correct or return one of them.`
+  stranger(household: Text, name: Text, home: Text, day: Date) | `{household} gave an income for {name}, who lives in {home} on {day, date, long}.`
+  absent(household: Text, name: Text, day: Date) | `{household} gave an income for {name}, who isn’t in the registry on {day, date, long}.`
+  unattended(household: Text, day: Date)         | `From {day, date, long}, the children in {household} would have no responsible person.`
+  too_early(change: Text)                        | `“{change}” is dated before the registry opened.`
+  misfit(change: Text, day: Date, reason: Text)  | `“{change}” can’t happen on {day, date, long}, because {reason}.`
+  upsets(change: Text, day: Date, reason: Text)  | `“{change}” is already approved for {day, date, long}. This bundle would make that impossible, because {reason}.`
+  already_registered(household: Text)            | `that person’s code is already in {household}`
+  not_registered                                 | `they wouldn’t be in the registry then`
+  lives_elsewhere(household: Text)               | `they would be living in {household} then`
+  too_young(age: Int)                            | `they would be under {age}`
+  nobody_responsible(household: Text)            | `{household} would have no responsible person. That’s allowed, since it would have no children.`
   double(name: Text, code: Text, household: Text, number: Text) | `{name} has the same name and birthday as {code} in {household}, and would be counted twice if they’re one person. If so, return or correct request {number}. Someone who changes household needs a move.`
-  awaited(documents: Text)                      | `On hold until the family brings: {documents}.`
-  file_half                                     | `File the other half`
-  tell_apart                                    | `They’re different people`
-  name_someone                                  | `Name a responsible person`
+  awaited(documents: Text)                       | `On hold until the family brings: {documents}.`
+  file_half                                      | `File the other half`
+  tell_apart                                     | `They’re different people`
+  name_someone                                   | `Name a responsible person`
 }
 
 Say is translated
@@ -98,10 +99,7 @@ fn explain(obstacle: Obstacle, review: Review) -> Text {
       desk.names.subject(request.id, request.ask.change),
     )
     :conflict(first, second) => :conflict(words.number(first.id), words.number(second.id))
-    :stranger(request) => :stranger(
-      words.household(request.ask.filed_by),
-      desk.names.subject(request.id, request.ask.change),
-    )
+    :stranger(request) => stranger(request, review)
     :double(entry, other) => :double(
       desk.names.subject(entry.requests[0], entry.change),
       Text(other.id),
@@ -114,6 +112,14 @@ fn explain(obstacle: Obstacle, review: Review) -> Text {
       :misfit(words.entry(entry), entry.date, reason(why))
     :fault(:misfit(entry, why)) => :upsets(words.entry(entry), entry.date, reason(why))
   })
+}
+
+fn stranger(request: Request, review: Review) -> Say {
+  ask = request.ask
+  (filer, name) = (words.household(ask.filed_by), desk.names.subject(request.id, ask.change))
+  home = review.after.homes_on(ask.change.subject(), ask.date).last()
+    else return :absent(filer, name, ask.date)
+  :stranger(filer, name, words.household(home), ask.date)
 }
 
 fn reason(misfit: Misfit) -> Text {

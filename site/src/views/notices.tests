@@ -152,3 +152,11 @@ test "a household can give an income for its own days, and both can for the day 
   tab = with_elaines_income(household, date)
   expect stage(tab) == "Ready" and tab.texts(css(".figures")).has(figures)
 }
+
+test "an income for a day before someone's birth says that they aren't in the registry" {
+  tab = open_tab("/")
+  load_request(tab, "2026-03-15,H14,income,P46,100")
+  tab.visit("/?request=29")
+  expect tab.texts(css(".notice p"))[0]
+    == "Ribeiro gave an income for Noah Ribeiro, who isn’t in the registry on March 15, 2026."
+}
