@@ -160,3 +160,26 @@ test "an income for a day before someone's birth says that they aren't in the re
   expect tab.texts(css(".notice p"))[0]
     == "Ribeiro gave an income for Noah Ribeiro, who isn’t in the registry on March 15, 2026."
 }
+
+test "a newcomer's income conflicts with a different one for the same day" {
+  (date, income, figures) = each(
+    ("2026-12-10", "0", ""),
+    ("2026-12-10", "1621", "R$200.00 → R$484.20"),
+    ("2026-12-11", "0", "R$200.00 → R$160.00"),
+  )
+  tab = open_tab("/")
+  add_adult(tab, "H14", "P49", "Ivo Melo", "1990-02-01", income: "1621")
+  begin(tab, "Change of income", "H14")
+  tab.type("Date", date)
+  tab.type("Person", "Ivo Melo")
+  tab.type("Monthly income (R$)", income)
+  tab.click("File request")
+  if figures.is_empty() {
+    expect stage(tab) == "Blocked"
+    expect tab.texts(css(".notice p")) == [
+      "Requests #29 and #30 give different answers for the same day. Correct or return one of them.",
+    ]
+  } else {
+    expect stage(tab) == "Ready" and tab.texts(css(".figures")) == [figures]
+  }
+}
