@@ -40,6 +40,7 @@ type Act =
   | half_move
   | take_over  // A move, after which the person answers for their new household.
   | income
+  | first_income    // A birth or a newcomer, and a change of their income on the same day.
   | arrival_income  // A move, and an income that the new household gives for any day.
   | stray_income    // It's filed by any household.
   | responsible
@@ -129,6 +130,10 @@ fn Counter.slips_for(self, step: Step) -> List<Slip> {
       arriving,
       Slip { ..own, kind: :income, income, household: elsewhere, date: one_of(days, step.how) },
     ]
+    :first_income => [
+      one_of([birth, newcomer], step.who),
+      Slip { ..birth, kind: :income, name: "", income: one_of(amounts, step.home) },
+    ]
     :stray_income => [Slip { ..own, kind: :income, income, household: elsewhere }]
     :responsible => [Slip { ..own, kind: :responsible }]
     :exit => [own]
@@ -152,6 +157,11 @@ fn Counter.correct(edit self, seen: Request, step: Step) {
     @slips_for(Step { ..step, act: :income })[0]
   } else {
     Slip { ..@model.open[at].slip, date: one_of(days, step.when) }
+  }
+
+  if slip.born is some(born) and born > model.date_of(slip) {
+    expect @office.correct(seen, slip.ask()) fails Refusal.not_born_yet
+    return
   }
 
   if @model.open.any(paper => paper.slip == slip and not paper.is_among([seen])) {

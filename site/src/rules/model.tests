@@ -130,12 +130,21 @@ pub fn Model.plus(self, bundle: List<Slip>) -> Model {
   Model { ..self, approved: @approved + [bundle] }
 }
 
+// A newcomer who is born that day with no income is a birth.
+fn states_income(slip: Slip) -> Bool {
+  slip.kind == :income or (slip.kind == :newcomer and (slip.born != slip.date or slip.income != 0))
+}
+
 fn disagree(one: Slip, other: Slip) -> Bool {
-  one.date == other.date and one.kind == other.kind and match one.kind {
-    :income => one.person == other.person and one.income != other.income
-    :responsible => one.household == other.household and one.person != other.person
-    else => false
+  if one.date != other.date { return false }
+  if one.kind == :responsible and other.kind == :responsible {
+    return one.household == other.household and one.person != other.person
   }
+
+  states_income(one)
+    and states_income(other)
+    and one.person == other.person
+    and one.income != other.income
 }
 
 // Whether someone is in a household at any moment of this day.

@@ -2,8 +2,8 @@
 import ./doubles { Double }
 import ./draft
 import ./history { Entry, Fault, History }
-import ./request { Request }
-import ./roll { Change }
+import ./person { Income }
+import ./request { Ask, Request }
 
 pub type Obstacle =
   | lone_half(request: Request)
@@ -13,20 +13,28 @@ pub type Obstacle =
   | double(entry: Entry, other: Double)  // Whom the entry brings may be in the registry already.
   | fault(Fault)
 
-// Two changes that differ, and set the same person's income or the same household's responsible
-// person.
-spec fn disagree(one: Change, other: Change) -> Bool {
-  one != other
-    and ((one is :income(_, _) and other is :income(_, _) and one.subject() == other.subject())
-      or (one is :responsible(_, _)
-        and other is :responsible(_, _)
-        and one.households() == other.households()))
+// The request says what its person earns. A birth doesn't.
+spec fn states(ask: Ask, amount: Income) -> Bool {
+  ask.change == :income(ask.change.subject(), amount)
+    or (ask.kind() == :newcomer and ask.change is :enter(_, person) and person.income == amount)
+}
+
+// The two give one person different incomes, or one household different responsible people.
+spec fn disagree(one: Ask, other: Ask) -> Bool {
+  (one.change.subject() == other.change.subject() and any amount: Income {
+    any other_amount: Income {
+      amount != other_amount and states(one, amount) and states(other, other_amount)
+    }
+  })
+    or (one.change is :responsible(_, _)
+      and other.change is :responsible(_, _)
+      and one.change != other.change
+      and one.change.households() == other.change.households())
 }
 
 // Two answers to one question on one day, where the order of filing would pick the winner.
 fn conflict(first: Request, second: Request) -> Bool {
-  claim result
-    == (first.ask.date == second.ask.date and disagree(first.ask.change, second.ask.change))
+  claim result == (first.ask.date == second.ask.date and disagree(first.ask, second.ask))
 
   first.ask.date == second.ask.date and match (first.ask.change, second.ask.change) {
     (:income(one, amount), :income(other, other_amount)) => one == other and amount != other_amount
