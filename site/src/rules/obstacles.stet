@@ -37,10 +37,12 @@ fn conflict(first: Request, second: Request) -> Bool {
   claim result == (first.ask.date == second.ask.date and disagree(first.ask, second.ask))
 
   first.ask.date == second.ask.date and match (first.ask.change, second.ask.change) {
-    (:income(one, amount), :income(other, other_amount)) => one == other and amount != other_amount
     (:responsible(one, home), :responsible(other, other_home)) =>
       home == other_home and one != other
-    else => false
+    (one, other) => one.subject() == other.subject()
+      and first.ask.stated_income() is some(amount)
+      and second.ask.stated_income() is some(other_amount)
+      and amount != other_amount
   }
 }
 

@@ -266,3 +266,20 @@ test "a held bundle that was returned whole starts afresh if it's filed again" {
   expect office.awaited.is_empty()
   expect office.approve_first() succeeds
 }
+
+test "a birth states no income, but an adult who comes with none does" (is_birth: Bool) {
+  lia = PersonId("lia")
+  var office = office_with([
+    ask("2026-03-10", costa, :income(lia, 100)),
+    ask(
+      "2026-03-10",
+      costa,
+      :enter(lia, born(if is_birth { "2026-03-10" } else { "2000-01-01" }, costa)),
+    ),
+  ])
+  if is_birth {
+    expect office.approve_first() succeeds
+  } else {
+    expect office.approve_first() fails Refusal.has_obstacles
+  }
+}

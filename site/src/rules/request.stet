@@ -2,7 +2,7 @@
 import json { Json }
 import time { Date }
 import ./history { RequestId }
-import ./person { HouseholdId }
+import ./person { HouseholdId, Income }
 import ./roll { Change }
 
 // A move takes two requests for the same change, one from each household.
@@ -41,6 +41,15 @@ pub fn Ask.kind(self) -> Kind {
     :income(_, _) => :income
     :responsible(_, _) => :responsible
     :exit(_, _) => :exit
+  }
+}
+
+// A birth states none.
+pub fn Ask.stated_income(self) -> Income? {
+  match @change {
+    :income(_, amount) => amount
+    :enter(_, person) if @kind() == :newcomer => person.income
+    else => none
   }
 }
 
