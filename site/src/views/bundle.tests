@@ -1,4 +1,5 @@
 import test_tabs { css, open_tab }
+import ./clerk { load_requests, stage }
 
 with test_tabs
 
@@ -119,4 +120,24 @@ test "a household that would lose the transfer only after the bundle's day is sa
   expect tab.texts(css(".bundle-card[aria-current] .badge")) == ["−1 eligible"]
   expect tab.texts(css(".effect:last-child .shift"))
     == ["Same band", "Loses eligibility in Apr 2026"]
+}
+
+test "two moves on one day have the same effect, whichever was filed first" {
+  first = "2026-12-10,H13,move_out,P35,,H12\n2026-12-10,H12,move_in,P35,,H13"
+  second = "2026-12-10,H12,move_out,P35,,H14\n2026-12-10,H14,move_in,P35,,H12"
+  tab = open_tab("/")
+  load_requests(tab, each("{first}\n{second}", "{second}\n{first}"))
+  tab.visit("/?request=29")
+  expect stage(tab) == "Ready"
+  expect tab.texts(css(".figures")).sorted()
+    == ["R$200.00 → R$236.00", "R$207.50 → R$150.00", "R$810.50 → R$810.50"]
+  expect tab.has_text(css(".effect", showing: "Ribeiro"), "Loses eligibility")
+
+  moves: List<Text> = [
+    "Elaine Cardoso moves from Cardoso to Araújo",
+    "Elaine Cardoso moves from Araújo to Ribeiro",
+  ]
+  expect tab.texts(css(".timeline strong")) == moves
+  tab.click("Approve all 4")
+  expect tab.texts(css(".receipt .timeline strong")) == moves
 }

@@ -53,9 +53,13 @@ pub fn file_move(tab: BrowserTab, name: Str, from: Str, to: Str) {
 }
 
 // The form offers only those who live in a household that day, but a file can name anyone.
-pub fn load_request(tab: BrowserTab, row: Str) {
+pub fn load_requests(tab: BrowserTab, rows: Str) {
   tab.click("Setup")
-  tab.add_file("row.csv", "text/csv", "date,household,kind,person,income\n{row}".bytes)
-  tab.type(css("input[type=file]"), "row.csv")
+  tab.add_file(
+    "rows.csv",
+    "text/csv",
+    "date,household,kind,person,income,other_household\n{rows}".bytes,
+  )
+  tab.type(css("input[type=file]"), "rows.csv")
   tab.click("Load")
 }

@@ -1,5 +1,5 @@
 import test_tabs { BrowserTab, css, open_tab }
-import ./clerk { add_adult, begin, file_move, load_request, stage }
+import ./clerk { add_adult, begin, file_move, load_requests, stage }
 
 with test_tabs
 
@@ -130,7 +130,7 @@ fn with_elaines_income(household: Str, date: Str) -> BrowserTab {
   tab = open_tab("/")
   file_move(tab, "Elaine Cardoso", "H13", "H12")
   tab.click("Approve all 2")
-  load_request(tab, "{date},{household},income,P35,1621")
+  load_requests(tab, "{date},{household},income,P35,1621,")
   tab.visit("/?request=31")
   tab
 }
@@ -155,7 +155,7 @@ test "a household can give an income for its own days, and both can for the day 
 
 test "an income for a day before someone's birth says that they aren't in the registry" {
   tab = open_tab("/")
-  load_request(tab, "2026-03-15,H14,income,P46,100")
+  load_requests(tab, "2026-03-15,H14,income,P46,100,")
   tab.visit("/?request=29")
   expect tab.texts(css(".notice p"))[0]
     == "Ribeiro gave an income for Noah Ribeiro, who isn’t in the registry on March 15, 2026."
