@@ -38,6 +38,7 @@ type Act =
   | move
   | late_move  // The halves have different dates.
   | half_move
+  | two_moves  // On one day, with the second filed first.
   | take_over  // A move, after which the person answers for their new household.
   | income
   | first_income    // A birth or a newcomer, and a change of their income on the same day.
@@ -119,9 +120,19 @@ fn Counter.slips_for(self, step: Step) -> List<Slip> {
       .on(one_of(days, step.how)).homes[household]
       .filter(it => it.code == person and it.born <= date)
       .map(it => Slip { ..newcomer, name: it.name.upper_ascii(), born: it.born })
-    :move | :late_move | :half_move | :take_over | :arrival_income if household == elsewhere => []
+    :move | :late_move | :half_move | :take_over | :arrival_income | :two_moves
+      if household == elsewhere => []
     :move => [leaving, arriving]
     :late_move => [arriving, Slip { ..leaving, date: one_of(days, step.how) }]
+    :two_moves => {
+      onward = one_of(@homes().filter(home => home != elsewhere), step.how)
+      [
+        Slip { ..leaving, household: elsewhere, other_household: onward },
+        Slip { ..arriving, household: onward, other_household: elsewhere },
+        leaving,
+        arriving,
+      ]
+    }
     :half_move => [one_of([leaving, arriving], step.how)]
     :take_over => [Slip { ..own, kind: :responsible, household: elsewhere }, arriving, leaving]
     :income => [Slip { ..own, kind: :income, income }]

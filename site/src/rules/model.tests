@@ -105,15 +105,43 @@ fn Model.happenings(self) -> List<Slip> {
   var found = List<Slip>()
   for bundle in @approved {
     slips = bundle.sorted_by(date_of)
+    var own = List<Slip>()
     for kinds in order_in_a_day {
       for at, slip in slips {
         is_first_half = slip.kind is :move_out | :move_in and unanswered(slip, slips[..at]) <= 0
-        if kinds.has(slip.kind) and not is_first_half { found.push(slip) }
+        if kinds.has(slip.kind) and not is_first_half { own.push(slip) }
       }
     }
+
+    own.sort_by(date_of)
+    for at in 0..own.size { @try_other_order(edit own, at, found) }
+
+    found.append(own)
   }
 
   found.sorted_by(date_of)
+}
+
+// If this is the first of someone's two moves on a day, and they work the other way round, they go
+// that way.
+fn Model.try_other_order(self, edit own: List<Slip>, at: Int, approved: [Slip]) {
+  slip = copy own[at]
+  if slip.kind is not :move_out | :move_in { return }
+  moves = List
+    .filled_by(own.size, it => it)
+    .filter(
+      it => own[it].kind is :move_out | :move_in
+        and own[it].person == slip.person
+        and own[it].date == slip.date
+    )
+  if moves.size != 2 or moves[0] != at { return }
+
+  var town = copy @start
+  for earlier in (approved + own[..at]).sorted_by(date_of) {
+    if date_of(earlier) <= date_of(slip) { _ = town.carry_out(earlier) }
+  }
+
+  if town.carry_out(own[moves[1]]) and town.carry_out(slip) { own.swap(at, moves[1]) }
 }
 
 // The town at the end of a day.

@@ -56,3 +56,46 @@ test "a baby whose birth was approved earlier counts in the next bundle" {
   _ = office.file(ask("2026-05-01", costa, :income(rui, 400)))
   expect queue(office)[0].effects.map(per_person) == ["costa 450.00 200.00 gains"]
 }
+
+// How someone comes to be in Costa before the two moves.
+type Way = lives_there | approved_earlier | approved_that_day | moves_earlier | enters_that_day
+
+test "two moves on one day are accepted just when one of their orders works" (
+  way: Way,
+  filing_order: (u8, u8, u8, u8),
+) {
+  homes: List<HouseholdId> = [costa, silva, new_home]
+  routes = homes.flat_map(from => homes.filter(to => to != from).map(to => (from, to)))
+  (one, other) = (routes[each(0..6)], routes[each(0..6)])
+  if one == other { return }
+
+  who = match way {
+    :lives_there => rui
+    :enters_that_day => PersonId("ivo")
+    else => ana
+  }
+
+  var office = office_with(match way {
+    :lives_there => []
+    :enters_that_day => [ask("2026-03-10", costa, :enter(who, born("1970-01-01", costa)))]
+    :approved_that_day => both_halves("2026-03-10", who, silva, costa)
+    else => both_halves("2026-02-01", who, silva, costa)
+  })
+
+  if way is :approved_earlier | :approved_that_day {
+    office.approve(copy office.open, day("2026-04-01"))
+  }
+
+  halves = [one, other].flat_map(((from, to)) => both_halves("2026-03-10", who, from, to))
+  turns = [filing_order.0, filing_order.1, filing_order.2, filing_order.3]
+  for at in [0, 1, 2, 3].sorted_by(it => turns[it]) { _ = office.file(halves[at]) }
+
+  ends = [(one, other), (other, one)]
+    .filter(((first, second)) => first.0 == costa and first.1 == second.0)
+    .map(((_, second)) => second.1)
+  expect queue(office).map(it => it.stage) == [if ends.is_empty() { Stage.blocked } else { :ready }]
+  for end in ends {
+    office.approve(copy office.open, day("2026-04-01"))
+    expect office.registry.on(day("2026-03-10")).lives_in(who, end)
+  }
+}
