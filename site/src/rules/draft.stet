@@ -1,5 +1,7 @@
 // Turns a bundle's requests into the entries that approving it would add to the history.
-import ./history { Entry }
+import time { Date }
+import ./history { Entry, History }
+import ./person { PersonId }
 import ./request { Request }
 import ./roll { Change }
 
@@ -128,10 +130,55 @@ pub fn of(requests: [Request]) -> Draft {
   Draft { entries: in_order(entries), lone }
 }
 
-// The entries to show a clerk. Half a move appears as if it had been confirmed, so that they can
-// see what's at stake.
-pub fn shown(requests: [Request]) -> List<Entry> {
-  claim if of(requests).lone.is_empty() { result == of(requests).entries }
+spec fn is_move_on(entries: [Entry], at: Int, day: Date) -> Bool {
+  entries.get(at) is some(entry) and entry.date == day and entry.change is :move(_, _, _)
+}
+
+// Where in the entries someone moves just twice on one day, from the earliest day on.
+fn double_moves(entries: [Entry]) -> List<(Size, Size)> {
+  claim every (first, second) in result {
+    any day: Date {
+      is_move_on(entries, first, day) and is_move_on(entries, second, day)
+    }
+  }
+
+  var moves = Map<(PersonId, Date), List<Size>>()
+  for at, entry in entries {
+    invariant every key, places in moves {
+      every place in places { is_move_on(entries, place, key.1) }
+    }
+
+    if entry.change is :move(id, _, _) { moves.get_or_insert((id, entry.date), []).push(at) }
+  }
+
+  moves.values()
+    .filter_map(places => if places is [first, second] { (first, second) } else { none })
+}
+
+// Of two moves on one day, the one out of the household that the person is in has to go first.
+fn in_travel_order(take entries: List<Entry>, history: History) -> List<Entry> {
+  proved require is_in_working_order(entries)
+  claim is_permutation(result, old entries) and is_in_working_order(result)
+
+  for (first, second) in double_moves(entries) {
+    invariant is_permutation(entries, old entries)
+    invariant every at, entry in entries {
+      entry.date == (old entries)[at].date and turn(entry.change) == turn((old entries)[at].change)
+    }
+
+    (day, change) = (copy entries[second].date, copy entries[second].change)
+    roll = history.about(Set.of([change.subject()])).plus(entries[..first]).on(day)
+    if roll.misfit(change, day) is none { entries.swap(first, second) }
+  }
+
+  entries
+}
+
+// The entries to show a clerk, and to add to `history` if they approve. Half a move appears as if
+// it had been confirmed, so that they can see what's at stake.
+pub fn shown(requests: [Request], history: History) -> List<Entry> {
+  claim if of(requests).lone.is_empty() { is_permutation(result, of(requests).entries) }
+  claim is_in_working_order(result)
   claim every entry in result {
     any request in requests {
       request.ask.change == entry.change and request.ask.date == entry.date
@@ -139,6 +186,5 @@ pub fn shown(requests: [Request]) -> List<Entry> {
   }
 
   paired = of(requests)
-  if paired.lone.is_empty() { return paired.entries }
-  in_order(paired.entries + paired.lone.map(half => entry_for(half)))
+  in_travel_order(in_order(paired.entries + paired.lone.map(half => entry_for(half))), history)
 }

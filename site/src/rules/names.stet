@@ -24,7 +24,7 @@ pub fn Names.of(office: Office) -> Names {
 
   var subjects = Map<RequestId, Text>()
   note_subjects(edit subjects, history)
-  note_subjects(edit subjects, history.plus(draft.shown(office.open)))
+  note_subjects(edit subjects, history.plus(draft.shown(office.open, history)))
   Names { people, subjects, households: told_apart(office.households) }
 }
 

@@ -302,7 +302,7 @@ pub fn Office.tell_apart(edit self, seen: Request, other: PersonId, today: Date)
 // `bundle` is what the clerk saw, so nothing is approved that wasn't on the screen.
 pub fn Office.approve(edit self, bundle: List<Request>, today: Date) {
   spec was = old @registry.history
-  spec added = draft.of(bundle).entries
+  spec added = draft.shown(bundle, was)
   claim if fails {
     identical(self, old self)
   } else {
@@ -352,14 +352,14 @@ pub fn Office.approve(edit self, bundle: List<Request>, today: Date) {
     == ((old self).bundles().has(bundle)
       and not (old self).is_held(bundle)
       and draft.of(bundle).lone.is_empty()
-      and obstacles.are_consistent(bundle, was.plus(draft.of(bundle).entries))
-      and (old self).doubles_in(draft.of(bundle).entries).is_empty()
-      and was.plus(draft.of(bundle).entries).is_sound())
+      and obstacles.are_consistent(bundle, was.plus(added))
+      and (old self).doubles_in(added).is_empty()
+      and was.plus(added).is_sound())
 
   if not @bundles().has(bundle) { fail Refusal.out_of_date }
   if @is_held(bundle) { fail Refusal.on_hold }
 
-  entries = draft.of(bundle).entries
+  entries = draft.shown(bundle, @registry.history)
   proposed = @registry.history.plus(entries)
   if not obstacles.in_requests(bundle, proposed).is_empty() { fail Refusal.has_obstacles }
   if not @doubles_in(entries).is_empty() { fail Refusal.has_obstacles }

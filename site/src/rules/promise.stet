@@ -93,8 +93,8 @@ pub spec fn are_measured(effects: [Effect], shown: Review, day: Date, bands: Ban
 
 pub spec fn is_true_to(shown: Review, office: Office) -> Bool {
   spec was = office.registry.history
-  draft.shown(shown.requests) returns _
-    and shown.entries == draft.shown(shown.requests)
+  draft.shown(shown.requests, was) returns _
+    and shown.entries == draft.shown(shown.requests, was)
     and are_measured(shown.effects, shown, shown.day, office.bands)
     and if was.plus(shown.entries) returns now { foretells(shown, was, now) }
 }

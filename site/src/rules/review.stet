@@ -53,7 +53,7 @@ fn of(bundle: [Request], office: Office) -> Review {
   var people = whole.residents(households)
   for request in bundle { people.add(request.ask.change.subject()) }
 
-  entries = draft.shown(bundle)
+  entries = draft.shown(bundle, whole)
   before = whole.about(people)
   after = before.plus(entries)
   proof if whole.plus(entries) returns now {

@@ -138,7 +138,7 @@ pub fn Slip.candidates(
     history.on(day).members(home)
   }
 
-  for id, person in history.plus(draft.shown(office.open)).on(day).members(home) {
+  for id, person in history.plus(draft.shown(office.open, history)).on(day).members(home) {
     if @kind != :responsible or person.may_be_responsible(day) { people[id] = person }
   }
 

@@ -5,6 +5,7 @@ import time { Date }
 import ../desk
 import ../rules/bundles
 import ../rules/draft
+import ../rules/history { Entry }
 import ../rules/office { Decision }
 import ../rules/slip { Slip }
 import ../rules/standing
@@ -27,7 +28,7 @@ table Say                        | text: Literal? {
 Say is translated
 
 pub view Receipt(decision: Decision) {
-  entries = draft.shown(decision.requests)
+  entries = entries_of(decision)
   next = desk.queue.filter(review => review.stage == :ready).map(review => Int(review.id)).first()
   count = decision.requests.size
 
@@ -67,6 +68,13 @@ pub view Receipt(decision: Decision) {
       }
     </Timeline>
   </div>
+}
+
+// Those that were approved are in the history, in the order that they took effect.
+fn entries_of(decision: Decision) -> List<Entry> {
+  history = desk.office.registry.history
+  if decision.verdict is not :approved { return draft.shown(decision.requests, history) }
+  history.entries.filter(entry => decision.requests.any(it => entry.requests.has(it.id)))
 }
 
 view Households(decision: Decision, day: Date) {
