@@ -64,16 +64,9 @@ pub fn passed_on(holds: Holds, bundles: [List<Request>], leaving: [Request]) -> 
 
   var now = copy holds
   for at, bundle in bundles {
-    invariant every id: RequestId { keeps(now, holds, id) }
     invariant every done in bundles[..at] {
       if is_disturbed(done, leaving, holds) {
         every request in done { has_taken_on(request.id, done, leaving, holds, now) }
-      }
-    }
-
-    invariant every id: RequestId {
-      now.get(id) == holds.get(id) or any done in bundles[..at] {
-        is_disturbed(done, leaving, holds) and any request in done { request.id == id }
       }
     }
 
@@ -93,7 +86,6 @@ fn pass_within(edit now: Holds, bundle: [Request], leaving: [Request], was: Hold
   passed = documents_for(bundle.filter(request => leaving.has(request)), was)
   whole = documents_for(bundle, was)
   for at, request in bundle {
-    invariant every id: RequestId { keeps(now, old now, id) }
     invariant every done in bundle[..at] { has_taken_on(done.id, bundle, leaving, was, now) }
 
     // A request that only joined the held bundle may have been all that tied others to its hold.

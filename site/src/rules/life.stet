@@ -93,6 +93,5 @@ pub proof fn keeps_name(first: Person?, entries: [Entry], id: PersonId, since: D
     keeps_name(first, entries[..entries.size - 1], id, since, day)
   } else {
     order.splits_at(entries, since, entries.size)
-    order.splits_at(entries, day, entries.size)
   }
 }
