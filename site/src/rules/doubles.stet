@@ -27,6 +27,7 @@ pub fn of(entry: Entry, history: History) -> List<Double> {
   }
 
   :enter(own, person) = entry.change else return []
+  if not is_ever_shared(own, person, history) { return [] }
   var found = history.on(entry.date).people.filter((_, other) => look_alike(person, other))
   for at, later in history.entries {
     invariant every id: PersonId {
@@ -60,6 +61,34 @@ pub fn of(entry: Entry, history: History) -> List<Double> {
   }
 
   found.filter((id, _) => id != own).map((id, other) => Double { id, home: other.home })
+}
+
+// Whether any other code ever has this name and birthday. It's far quicker than replaying a
+// history, and the answer is nearly always no.
+fn is_ever_shared(own: PersonId, person: Person, history: History) -> Bool {
+  claim every id: PersonId {
+    every day: Date {
+      if id != own and history.record(id, day) is some(other) and look_alike(person, other) {
+        result
+      }
+    }
+  }
+
+  is_shared = history.start.people.any((id, other) => look_alike(person, other) and id != own)
+    or history.entries.any(
+      it => it.change is :enter(id, other) and look_alike(person, other) and id != own
+    )
+  prove every id: PersonId {
+    every day: Date {
+      if id != own and history.record(id, day) is some(other) and look_alike(person, other) {
+        is_shared
+      }
+    }
+  } by {
+    life.came_with_name(history.start.people.get(id), history.entries, id, day)
+  }
+
+  is_shared
 }
 
 // Pairs each person in a roll with the first one before them who looks alike, if there is one.

@@ -75,6 +75,17 @@ pub spec fn is_same_person(one: Person, other: Person) -> Bool {
   one.name == other.name and one.born == other.born
 }
 
+// A record's name and birthday are those that it started or came with.
+pub proof fn came_with_name(first: Person?, entries: [Entry], id: PersonId, day: Date) {
+  claim if after_all(first, own(order.until(entries, day), id)) is some(now) {
+    (first is some(was) and is_same_person(was, now)) or any entry in entries {
+      entry.change is :enter(who, came) and who == id and is_same_person(came, now)
+    }
+  }
+
+  if entries.size > 0 { came_with_name(first, entries[..entries.size - 1], id, day) }
+}
+
 // A record's name and birthday are those that it had on an earlier day, or came with since.
 pub proof fn keeps_name(first: Person?, entries: [Entry], id: PersonId, since: Date, day: Date) {
   require order.is_by_date(entries) and since <= day
