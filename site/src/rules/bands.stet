@@ -1,5 +1,6 @@
-// The office's income bands, and where a household stands among them.
+// One set of income bands, and where a household stands among them.
 import json { Json }
+import time { Date }
 import ./person { Income, Reais }
 
 // A band takes incomes per person up to and including its limit.
@@ -8,8 +9,9 @@ pub Band is Json
 
 pub type BadBands = no_bands | unnamed | same_limit | gap_in_eligibility
 
-// The limits rise, and the bands that get the transfer are the lowest ones.
-pub type Bands { pub readonly list: List<Band> }
+// The limits rise, and the bands that get the transfer are the lowest ones. `from` is the day when
+// the set starts, and is none for the office's first.
+pub type Bands { pub readonly list: List<Band>, pub readonly from: Date? = none }
   // allow(slow-guard): An office has only a handful of bands.
   claim every high in 0..@list.size {
     every low in 0..high {
@@ -21,8 +23,8 @@ pub type Bands { pub readonly list: List<Band> }
 pub Bands is Json
 
 // The bands may be given in any order.
-pub fn Bands.of(bands: [Band]) -> Bands {
-  claim if succeeds { is_permutation(result.list, bands) }
+pub fn Bands.of(bands: [Band], from: Date? = none) -> Bands {
+  claim if succeeds { is_permutation(result.list, bands) and result.from == from }
 
   if bands.is_empty() { fail BadBands.no_bands }
   if bands.any(band => band.name.is_blank()) { fail BadBands.unnamed }
@@ -35,7 +37,14 @@ pub fn Bands.of(bands: [Band]) -> Bands {
     }
   }
 
-  Bands { list }
+  Bands { list, from }
+}
+
+pub fn Bands.has_started(self, day: Date) -> Bool { (@from else return true) <= day }
+
+pub fn Bands.starts_before(self, other: Bands) -> Bool {
+  later = other.from else return false
+  (@from else return true) < later
 }
 
 // The position of the band that an income falls in. It's `list.size` for one that's above them all.

@@ -7,6 +7,7 @@ import ./person { HouseholdId, Income, Person, PersonId }
 import ./registry { Registry }
 import ./request { Ask, Request }
 import ./roll { Change, Roll }
+import ./schedule { Revision, Schedule }
 
 pub const silva = HouseholdId("silva")
 pub const costa = HouseholdId("costa")
@@ -39,14 +40,26 @@ pub fn town() -> Roll {
   }
 }
 
-pub fn usual_bands() -> Bands {
-  Bands.of([
+pub fn usual_bands() -> Bands { poor_up_to(218) }
+
+// The usual bands, but for the limit that decides who is eligible.
+pub fn poor_up_to(limit: Income, from: Str? = none) -> Bands {
+  list = [
     Band { name: "Extreme", up_to: 109, is_eligible: true },
-    Band { name: "Poor", up_to: 218, is_eligible: true },
+    Band { name: "Poor", up_to: limit, is_eligible: true },
     Band { name: "Low", up_to: 810.50, is_eligible: false },
-  ]) catch _ {
-    panic("these bands are in order")
+  ]
+  Bands.of(list, from: from.map(it => day(it))) catch _ { panic("these bands are in order") }
+}
+
+// The usual bands, and then these.
+pub fn schedule_with(sets: [Bands]) -> Schedule {
+  var schedule = Schedule(usual_bands())
+  for set in sets {
+    schedule.revise(Revision { before: none, after: set }) catch _ { panic("their starts differ") }
   }
+
+  schedule
 }
 
 pub fn ask(date: Str, filed_by: HouseholdId, change: Change) -> Ask {

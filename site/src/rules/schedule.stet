@@ -1,0 +1,68 @@
+// The office's sets of bands. Each is in force from its start until the next one starts.
+import time { Date }
+import ./bands { Bands }
+
+// One set is added, changed or removed. `before` is none for a new one, and `after` for a removal.
+pub data Revision { before: Bands?, after: Bands? }
+
+pub type BadRevision =
+  | same_start
+  | first_set    // It can't be removed or given a start.
+  | out_of_date  // The set has been changed since the clerk saw it.
+
+// The first set has no start, and the others' starts rise.
+pub type Schedule { pub readonly sets: List<Bands> }
+  claim @sets.size >= 1 and @sets[0].from is none
+  claim every at in 1..@sets.size { @sets[at - 1].starts_before(@sets[at]) }
+
+pub fn Schedule.new(first: Bands) -> Schedule {
+  require first.from is none
+  claim result.sets == [first]
+
+  Schedule { sets: [first] }
+}
+
+// The set has started by this day, and no later one has.
+pub spec fn Schedule.has_in_force(self, set: Bands, day: Date) -> Bool {
+  @sets.has(set) and set.has_started(day) and every other in @sets {
+    other == set or other.starts_before(set) or not other.has_started(day)
+  }
+}
+
+pub fn Schedule.on(self, day: Date) -> Bands {
+  claim @has_in_force(result, day)
+
+  @sets.last_where(set => set.has_started(day)) else panic("the first set covers every day")
+}
+
+// The set that has just this start.
+pub fn Schedule.starting(self, from: Date?) -> Bands? { @sets.first_where(set => set.from == from) }
+
+pub fn Schedule.starts(self) -> List<Date> { @sets.filter_map(set => set.from) }
+
+pub fn Schedule.revise(edit self, revision: Revision) {
+  claim if fails {
+    identical(self, old self)
+  } else {
+    every set: Bands {
+      @sets.has(set) == (revision.after == set or ((old @sets).has(set) and revision.before != set))
+    }
+  }
+
+  Revision { before, after } = revision
+  if before is some(was) {
+    if not @sets.has(was) { fail BadRevision.out_of_date }
+    if was.from is none and not (after is some(set) and set.from is none) {
+      fail BadRevision.first_set
+    }
+  }
+
+  if after is some(set) and @sets.any(other => other.from == set.from and before != other) {
+    fail BadRevision.same_start
+  }
+
+  @sets.retain(set => before != set)
+  if after is some(set) {
+    @sets.insert(@sets.count(other => other.starts_before(set)), set)
+  }
+}
