@@ -1,12 +1,21 @@
 // A household's standing is its size, its income and its band on one day.
+import time { Date }
 import ./bands { Bands }
 import ./person { HouseholdId, Person, PersonId, Reais }
 import ./preview
 import ./roll { Roll }
 
-pub data Standing { size: Size, total: Reais, per_person: Reais, rank: Size, is_eligible: Bool }
+pub data Standing {
+  size: Size,
+  total: Reais,
+  per_person: Reais,
+  rank: Size,
+  is_eligible: Bool,
+  band: Text?,         // Its name, which is none above the bands.
+  from: Date? = none,  // The start of the set that it was judged under.
+}
 
-// How a household's standing differs between two rolls.
+// How a household's standing differs between two rolls, or under two sets.
 pub type Shift = gains | loses | changes_band | stays
 
 // Rounding up to the centavo means that the figure on the screen is within a limit just when the
@@ -37,6 +46,8 @@ pub fn of(roll: Roll, household: HouseholdId, bands: Bands) -> Standing? {
     (standing.per_person.units - 1) * standing.size < standing.total.units
       and standing.total.units <= standing.per_person.units * standing.size
       and standing.rank <= bands.list.size
+      and standing.band == bands.list.get(standing.rank)?.name
+      and standing.from == bands.from
       and every at, band in bands.list {
         (at >= standing.rank) == (standing.total.units <= band.up_to.units * standing.size)
       }
@@ -113,14 +124,29 @@ fn living_in(household: HouseholdId, people: [Person]) -> List<Person> {
 fn among(people: [Person], bands: Bands) -> Standing? {
   if people.is_empty() { return none }
   total = Reais.units(people.sum(person => person.income.units))
-  per_person = share(total, people.size)
+  judge(people.size, total, share(total, people.size), bands)
+}
+
+fn judge(size: Size, total: Reais, per_person: Reais, bands: Bands) -> Standing {
+  rank = bands.rank(per_person)
   Standing {
-    size: people.size,
+    size,
     total,
     per_person,
-    rank: bands.rank(per_person),
+    rank,
     is_eligible: bands.is_eligible(per_person),
+    band: bands.list.get(rank)?.name,
+    from: bands.from,
   }
+}
+
+// The same people and income, under another set.
+pub fn Standing.under(self, bands: Bands) -> Standing { judge(@size, @total, @per_person, bands) }
+
+// Within a set, two bands may share a name. Between sets, the name is all there is to go by.
+fn is_same_band(before: Standing?, after: Standing?) -> Bool {
+  (some(was), some(now)) = (before, after) else return before is none and after is none
+  if was.from == now.from { was.rank == now.rank } else { was.band == now.band }
 }
 
 pub fn shift(before: Standing?, after: Standing?) -> Shift {
@@ -128,11 +154,15 @@ pub fn shift(before: Standing?, after: Standing?) -> Shift {
   spec is_paid = after is some(standing) and standing.is_eligible
   claim (result == :gains) == (is_paid and not was_paid)
   claim (result == :loses) == (was_paid and not is_paid)
-  claim (result == :stays) == (was_paid == is_paid and before?.rank == after?.rank)
+  claim (result == :stays)
+    == (was_paid == is_paid and match (before, after) {
+      (some(was), some(now)) if was.from != now.from => was.band == now.band
+      else => before?.rank == after?.rank
+    })
 
   match (before?.is_eligible else false, after?.is_eligible else false) {
     (false, true) => :gains
     (true, false) => :loses
-    else => if before?.rank == after?.rank { :stays } else { :changes_band }
+    else => if is_same_band(before, after) { :stays } else { :changes_band }
   }
 }
