@@ -79,8 +79,14 @@ fn load(
       report.doubles = doubles.within(loaded.registry.history.start)
       office = Office(loaded.names, loaded.registry, office.bands)
     }
-    :bands => office.set_bands(read_bands(file))
+    :bands => put(edit office, read_bands(file))
     :requests => report.fates = requests.file_all(file, edit office, refiles_returned)
+  }
+}
+
+fn put(edit office: Office, set: Bands) {
+  office.revise_bands(office.bands.revision_for(set)) catch _ {
+    panic("a set can always take the place of the one that has its start")
   }
 }
 

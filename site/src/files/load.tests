@@ -26,7 +26,8 @@ test "files are told apart by their headings, and loaded in an order that works"
   ]).office else panic("they're all good")
 
   expect office.households.keys() == [HouseholdId("A"), HouseholdId("B")]
-  expect office.registry.history.opened == day("2026-02-01") and office.bands.list[0].up_to == 300
+  expect office.registry.history.opened == day("2026-02-01")
+    and office.bands.sets[0].list[0].up_to == 300
   expect office.open.map(request => request.ask.kind()) == [:move_out]
 }
 

@@ -8,9 +8,10 @@ import ./person { HouseholdId, PersonId }
 import ./promise
 import ./registry { Registry }
 import ./roll { Roll }
+import ./schedule { Schedule }
 import ./standing { Shift, Standing }
 
-pub data Month { key month: YearMonth, standings: Map<HouseholdId, Standing> }
+pub data Month { key month: YearMonth, bands: Bands, standings: Map<HouseholdId, Standing> }
 
 // A household is in a different band from the month before, because of these entries.
 pub data Turn {
@@ -28,7 +29,8 @@ pub fn Month.eligible(self) -> Int { @standings.count((_, it) => it.is_eligible)
 pub fn Month.in_band(self, rank: Size) -> Int { @standings.count((_, it) => it.rank == rank) }
 
 // The months of a year, leaving out any from before the registry opened.
-pub fn months(registry: Registry, bands: Bands, year: time.Year) -> List<Month> {
+pub fn months(registry: Registry, schedule: Schedule, year: time.Year) -> List<Month> {
+  claim every it in result { schedule.has_in_force(it.bands, it.month.last_day()) }
   claim every it in result {
     every household: HouseholdId {
       promise.is_given(
@@ -36,14 +38,17 @@ pub fn months(registry: Registry, bands: Bands, year: time.Year) -> List<Month> 
         registry.history,
         household,
         it.month.last_day(),
-        bands,
+        it.bands,
       )
     }
   }
 
   YearMonth { year, month: 1 }.through(YearMonth { year, month: 12 })
     .filter(month => month.last_day() >= registry.history.opened)
-    .map(month => Month { month, standings: standing.of_all(registry.on(month.last_day()), bands) })
+    .map(month => {
+      bands = schedule.on(month.last_day())
+      Month { month, bands, standings: standing.of_all(registry.on(month.last_day()), bands) }
+    })
 }
 
 // Every change of band, oldest first. The first month is compared with the families as they were

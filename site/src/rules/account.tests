@@ -1,5 +1,6 @@
 import ./fixtures {
-  ana, ask, both_halves, costa, day, maria, office_with, pedro, rui, silva, town, usual_bands,
+  add_set, ana, ask, both_halves, costa, day, maria, office_with, pedro, poor_up_to, rui,
+  schedule_with, silva, town,
 }
 import ./history { History }
 import ./office { Office }
@@ -13,7 +14,7 @@ fn after_approving(asks: [Ask]) -> Office {
 }
 
 fn told(office: Office) -> List<Text> {
-  turns(office.registry, office.bands)
+  turns(office.registry, office.bands.sets[0])
     .map(turn => "{turn.month} {Text(turn.household)} {turn.shift().name} {turn.causes.size}")
 }
 
@@ -53,6 +54,13 @@ test "a family can gain or lose the transfer through a death" {
 test "the account starts with the month in which the registry opened" {
   for opened in ["2026-10-01", "2026-10-15", "2026-10-31"] {
     registry = Registry.of(History { opened: day(opened), start: town() })
-    expect months(registry, usual_bands(), 2026).map(it => Int(it.month.month)) == [10, 11, 12]
+    expect months(registry, schedule_with([]), 2026).map(it => Int(it.month.month)) == [10, 11, 12]
   }
+}
+
+test "a month is judged under the set in force on its last day" {
+  var office = office_with([])
+  add_set(edit office, poor_up_to(250, from: "2026-02-28"))
+  add_set(edit office, poor_up_to(218, from: "2026-04-01"))
+  expect months(office.registry, office.bands, 2026)[..4].map(it => it.eligible()) == [0, 1, 1, 0]
 }

@@ -40,6 +40,8 @@ pub fn Bands.of(bands: [Band], from: Date? = none) -> Bands {
   Bands { list, from }
 }
 
+pub fn Bands.undated(self) -> Bands { Bands { ..self, from: none } }
+
 pub fn Bands.has_started(self, day: Date) -> Bool { (@from else return true) <= day }
 
 pub fn Bands.starts_before(self, other: Bands) -> Bool {

@@ -2,7 +2,7 @@
 import random { Rng }
 import time { Date, YearMonth }
 import ./account
-import ./fixtures { day, office_with, usual_bands }
+import ./fixtures { day, office_with, schedule_with }
 import ./history { Entry, History, RequestId }
 import ./model { Member, Model, Paper, Town }
 import ./names { Names }
@@ -283,7 +283,7 @@ fn Counter.expect_account(self) {
     + account.months(@office.registry, @office.bands, 2027)[..3]
   expect months.size == 15
 
-  turns = account.turns(@office.registry, @office.bands)
+  turns = account.turns(@office.registry, @office.bands.sets[0])
   var was = copy @model.start, count = 0
   for month in months {
     now = @model.on(month.month.last_day())
@@ -493,7 +493,7 @@ fn random_office(edit rng: Rng) -> Office {
     }
   }
 
-  Office(names, Registry.of(History { opened: days[0], start }), usual_bands())
+  Office(names, Registry.of(History { opened: days[0], start }), schedule_with([]))
 }
 
 // Many of the steps decide something, or the whole queue would soon be one blocked bundle. The runs

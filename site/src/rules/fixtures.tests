@@ -75,7 +75,7 @@ pub fn numbered(asks: [Ask]) -> List<Request> {
 pub fn office_with(asks: [Ask]) -> Office {
   names = Map.of([silva, costa, new_home], household => (household, Text(household)))
   registry = Registry.of(History { opened: day("2026-01-01"), start: town() })
-  var office = Office(names, registry, usual_bands())
+  var office = Office(names, registry, schedule_with([]))
   for each_ask in asks { _ = office.file(each_ask) }
 
   office
@@ -88,4 +88,8 @@ pub fn both_halves(date: Str, id: PersonId, from: HouseholdId, to: HouseholdId) 
 // Ana moves to a home of her own with her baby, but nobody has been made responsible for it.
 pub fn ana_moves_out() -> List<Ask> {
   both_halves("2026-03-10", ana, silva, new_home) + both_halves("2026-03-10", baby, silva, new_home)
+}
+
+pub fn add_set(edit office: Office, set: Bands) {
+  office.revise_bands(Revision { before: none, after: set })
 }

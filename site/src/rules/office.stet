@@ -1,7 +1,6 @@
 // The office has the registry, the bands and the queue, and everything that a clerk can do to them.
 import json { Json }
 import time { Date }
-import ./bands { Bands }
 import ./bundles
 import ./doubles
 import ./draft
@@ -12,6 +11,7 @@ import ./order
 import ./person { HouseholdId, PersonId, oldest_age }
 import ./registry { Registry }
 import ./request { Ask, Request }
+import ./schedule { Revision, Schedule }
 
 pub type Document = identity | birth | address | income | custody | death
 
@@ -41,7 +41,7 @@ pub type Refusal =
 pub type Office {
   pub readonly households: Map<HouseholdId, Text>,  // The name of each, including the empty ones.
   pub readonly registry: Registry,
-  pub readonly bands: Bands,
+  pub readonly bands: Schedule,
   pub readonly open: List<Request> = [],
   pub readonly awaited: Map<RequestId, List<Document>> = Map(),  // For the requests on hold.
   pub readonly decisions: List<Decision> = [],
@@ -51,7 +51,7 @@ pub type Office {
   // Eligibility comes from these two alone. So filing, correcting, holding or returning a request
   // can't change it, and nor can any method that's added later.
   claim every method except [approve] { identical(@registry, old @registry) }
-  claim every method except [set_bands] { identical(@bands, old @bands) }
+  claim every method except [revise_bands] { identical(@bands, old @bands) }
 
   // Holds go by a request's number, so no two requests may share one.
   claim every at in 1..@open.size { Int(@open[at - 1].id) < Int(@open[at].id) }
@@ -102,7 +102,7 @@ pub type Office {
     every id, name in old @households { @households.get(id) == name }
   }
 
-pub Office is Json
+pub Office is Json { is_saved = true }
 
 spec fn is_among(id: RequestId, requests: [Request]) -> Bool {
   any request in requests { request.id == id }
@@ -152,15 +152,15 @@ spec fn Office.has_room_for(self, ask: Ask, replacing: RequestId?) -> Bool {
 pub fn Office.new(
   households: Map<HouseholdId, Text>,
   registry: Registry,
-  take bands: Bands,
+  take bands: Schedule,
 ) -> Office {
   Office { households, registry, bands }
 }
 
-pub fn Office.set_bands(edit self, bands: Bands) {
-  claim @bands == bands
+pub fn Office.revise_bands(edit self, revision: Revision) {
+  claim if fails { identical(self, old self) } else { @bands.follows(old @bands, revision) }
 
-  @bands = bands
+  @bands.revise(revision)
 }
 
 // Adds a household that has nobody in it yet, under the next free code.

@@ -194,7 +194,8 @@ test "a household may give an arrival's income from the day of the move's later 
 const older_office: Str = embed "older_office.json"
 
 test "work that an earlier release saved opens, with all that it had approved" {
-  office = json.decode<Office>(older_office)
+  office = json.decode_saved<Office>(older_office)
+  expect office.bands == fixtures.schedule_with([])
   members = office.registry.on(day("2026-03-10")).members(costa)
   expect members.map((id, person) => "{Text(id)} {person.income}")
     == ["ana 700.00", "rui 900.00", "twin 70.00"]

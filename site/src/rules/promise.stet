@@ -19,8 +19,8 @@ pub proof fn approval_does_what_was_shown(office: Office, at: Int, today: Date, 
       and approved(office, shown, today) returns some(now) {
     spec was = office.registry.history
     foretells(shown, was, now)
-      and come_true(shown.effects, was, now, shown.day, office.bands)
-      and come_true(monthly, was, now, month.last_day(), office.bands)
+      and come_true(shown.effects, was, now, shown.day, office.bands.on(shown.day))
+      and come_true(monthly, was, now, month.last_day(), office.bands.on(month.last_day()))
   }
 
   if review.queue(office) returns queue
@@ -31,8 +31,8 @@ pub proof fn approval_does_what_was_shown(office: Office, at: Int, today: Date, 
 
     // The approval adds the very entries that the review added to its part of the history.
     prove foretells(shown, was, now)
-    all_carry_over(shown.effects, shown, was, now, shown.day, office.bands)
-    all_carry_over(monthly, shown, was, now, month.last_day(), office.bands)
+    all_carry_over(shown.effects, shown, was, now, shown.day, office.bands.on(shown.day))
+    all_carry_over(monthly, shown, was, now, month.last_day(), office.bands.on(month.last_day()))
   }
 }
 
@@ -95,7 +95,7 @@ pub spec fn is_true_to(shown: Review, office: Office) -> Bool {
   spec was = office.registry.history
   draft.shown(shown.requests, was) returns _
     and shown.entries == draft.shown(shown.requests, was)
-    and are_measured(shown.effects, shown, shown.day, office.bands)
+    and are_measured(shown.effects, shown, shown.day, office.bands.on(shown.day))
     and if was.plus(shown.entries) returns now { foretells(shown, was, now) }
 }
 

@@ -13,11 +13,12 @@ import ./preview
 import ./promise
 import ./request { Request }
 import ./roll { Roll }
+import ./schedule { Schedule }
 import ./standing { Shift, Standing }
 
 const most_months = 12
 
-// One household on one day, without the bundle and with it.
+// One household on one day, without the bundle and with it. Both are under that day's set.
 pub data Effect { key household: HouseholdId, before: Standing?, after: Standing? }
 
 pub fn Effect.shift(self) -> Shift { standing.shift(@before, @after) }
@@ -78,7 +79,7 @@ fn of(bundle: [Request], office: Office) -> Review {
     obstacles: found,
     awaited: holds.documents_for(bundle, office.awaited),
     day,
-    effects: compare(households, before.on(day), after.on(day), office.bands),
+    effects: compare(households, before.on(day), after.on(day), office.bands.on(day)),
     before,
     after,
   }
@@ -107,12 +108,13 @@ fn compare(households: [HouseholdId], before: Roll, after: Roll, bands: Bands) -
 }
 
 // The same households as in `effects`, at the end of a month.
-pub fn Review.effects_in(self, month: YearMonth, bands: Bands) -> List<Effect> {
+pub fn Review.effects_in(self, month: YearMonth, schedule: Schedule) -> List<Effect> {
   claim result.map(effect => effect.household) == @effects.map(effect => effect.household)
-  claim promise.are_measured(result, self, month.last_day(), bands)
+  claim promise.are_measured(result, self, month.last_day(), schedule.on(month.last_day()))
 
   day = month.last_day()
-  compare(@effects.map(effect => effect.household), @before.on(day), @after.on(day), bands)
+  households = @effects.map(effect => effect.household)
+  compare(households, @before.on(day), @after.on(day), schedule.on(day))
 }
 
 // The months that show the bundle's effect, including how it meets changes that are approved for
@@ -142,18 +144,18 @@ spec fn tell_of(swings: [Swing], effects: [Effect]) -> Bool {
   }
 }
 
-pub fn Review.swings(self, bands: Bands) -> List<Swing> {
+pub fn Review.swings(self, schedule: Schedule) -> List<Swing> {
   // No household gains or loses the transfer without the clerk being told.
   claim tell_of(result, @effects)
-  claim every month in @months() { tell_of(result, @effects_in(month, bands)) }
+  claim every month in @months() { tell_of(result, @effects_in(month, schedule)) }
 
   var found = List<Swing>()
   note_swings(edit found, @effects, none)
   months = @months()
   for at, month in months {
-    invariant every done in months[..at] { tell_of(found, @effects_in(done, bands)) }
+    invariant every done in months[..at] { tell_of(found, @effects_in(done, schedule)) }
 
-    note_swings(edit found, @effects_in(month, bands), month)
+    note_swings(edit found, @effects_in(month, schedule), month)
   }
 
   found

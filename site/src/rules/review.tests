@@ -1,6 +1,6 @@
 import ./fixtures {
-  ana, ana_moves_out, ask, born, both_halves, costa, day, maria, new_home, office_with, pedro, rui,
-  silva,
+  add_set, ana, ana_moves_out, ask, born, both_halves, costa, day, maria, new_home, office_with,
+  pedro, poor_up_to, rui, silva,
 }
 import ./person { PersonId }
 
@@ -97,5 +97,16 @@ test "two moves on one day are accepted just when one of their orders works" (
   for end in ends {
     office.approve(copy office.open, day("2026-04-01"))
     expect office.registry.on(day("2026-03-10")).lives_in(who, end)
+  }
+}
+
+test "before and after are judged under one set, which is that of the day shown" {
+  var office = office_with([ask("2026-03-10", silva, :income(maria, 560))])
+  add_set(edit office, poor_up_to(245, from: "2026-03-11"))
+  add_set(edit office, poor_up_to(250, from: "2026-04-30"))
+  review = queue(office)[0]
+  expect review.effects.map(per_person) == ["silva 250.00 240.00 stays"]
+  for (month, shift) in [("2026-03-01", Shift.gains), ("2026-04-01", Shift.stays)] {
+    expect review.effects_in(day(month).year_month(), office.bands)[0].shift() == shift
   }
 }

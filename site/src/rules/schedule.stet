@@ -1,4 +1,5 @@
 // The office's sets of bands. Each is in force from its start until the next one starts.
+import json { Json }
 import time { Date }
 import ./bands { Bands }
 
@@ -14,6 +15,13 @@ pub type BadRevision =
 pub type Schedule { pub readonly sets: List<Bands> }
   claim @sets.size >= 1 and @sets[0].from is none
   claim every at in 1..@sets.size { @sets[at - 1].starts_before(@sets[at]) }
+
+pub Schedule is Json {
+  version = 2
+
+  // Before bands had dates, an office saved just one set.
+  fn upgrade(take old: Bands) -> Schedule { Schedule(old.undated()) }
+}
 
 pub fn Schedule.new(first: Bands) -> Schedule {
   require first.from is none
@@ -38,16 +46,22 @@ pub fn Schedule.on(self, day: Date) -> Bands {
 // The set that has just this start.
 pub fn Schedule.starting(self, from: Date?) -> Bands? { @sets.first_where(set => set.from == from) }
 
+// Adds the set, or puts it in place of the one that has its start.
+pub fn Schedule.revision_for(self, set: Bands) -> Revision {
+  Revision { before: @starting(set.from), after: set }
+}
+
 pub fn Schedule.starts(self) -> List<Date> { @sets.filter_map(set => set.from) }
 
-pub fn Schedule.revise(edit self, revision: Revision) {
-  claim if fails {
-    identical(self, old self)
-  } else {
-    every set: Bands {
-      @sets.has(set) == (revision.after == set or ((old @sets).has(set) and revision.before != set))
-    }
+// The revision has been made, and every other set is as it was.
+pub spec fn Schedule.follows(self, was: Schedule, revision: Revision) -> Bool {
+  every set: Bands {
+    @sets.has(set) == (revision.after == set or (was.sets.has(set) and revision.before != set))
   }
+}
+
+pub fn Schedule.revise(edit self, revision: Revision) {
+  claim if fails { identical(self, old self) } else { @follows(old self, revision) }
 
   Revision { before, after } = revision
   if before is some(was) {

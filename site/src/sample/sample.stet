@@ -7,6 +7,7 @@ import ../files/save { Style }
 import ../files/sheet
 import ../rules/office { Office }
 import ../rules/person { HouseholdId }
+import ../rules/schedule { Schedule }
 
 const families_csv: Str = embed "families.csv"
 const bands_csv: Str = embed "bands.csv"
@@ -37,7 +38,7 @@ pub fn office(style: Style) -> Office {
 
 fn build(style: Style) -> Office {
   town = families.read(sheet.read(file(:families, style).text), opened)
-  bands = load.read_bands(sheet.read(file(:bands, style).text))
+  bands = Schedule(load.read_bands(sheet.read(file(:bands, style).text)))
   outcome = load.all([file(:requests, style)], Office(town.names, town.registry, bands), opened)
   var office = outcome.office else panic("one of the sample's requests has a mistake")
   for bundle in office.bundles() {

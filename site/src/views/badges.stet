@@ -3,7 +3,7 @@ import icons { Icon }
 import messages
 import time { YearMonth }
 import ../rules/review { Stage }
-import ../rules/standing { Shift }
+import ../rules/standing { Shift, Standing }
 import ./tones
 import ./words
 
@@ -49,9 +49,7 @@ pub view ShiftBadge(shift: Shift, month: YearMonth? = none) {
   </span>
 }
 
-// The rank is none for a household that has nobody in it.
-pub view BandBadge(rank: Size?) {
-  <span class="badge band {tones.class(rank)}">
-    {if rank is some(at) { words.band_at(at) } else { words.band(none) }}
-  </span>
+// The standing is none for a household that has nobody in it.
+pub view BandBadge(standing: Standing?) {
+  <span class="badge band {tones.class(standing)}">{words.band(standing)}</span>
 }

@@ -42,7 +42,11 @@ pub view Bundle(review: Review) {
   <div class="notices"><Notices review={review}/></div>
   <section>
     <hgroup><h3>{say(:per_person)}</h3><p>{say(:measured(review.day))}</p></hgroup>
-    <Ruler effects={review.effects} swings={review.swings(desk.office.bands)}/>
+    <Ruler
+      effects={review.effects}
+      swings={review.swings(desk.office.bands)}
+      bands={desk.office.bands.on(review.day)}
+    />
   </section>
   <section>
     <hgroup><h3>{say(:who)}</h3><p>{say(:who_hint)}</p></hgroup>

@@ -1,5 +1,6 @@
 figure { display: grid; gap: .75rem; margin-inline: 0 }
-figcaption { display: flex; flex-wrap: wrap; gap: .4rem; order: -1 }
+figcaption { display: grid; gap: .5rem; order: -1 }
+.legend { display: flex; flex-wrap: wrap; gap: .4rem; align-items: center }
 .chart {
   display: grid;
   grid-template-columns: repeat(12, minmax(0, 1fr));

@@ -1,9 +1,8 @@
 // A column for each month, with the households stacked by band and the poorest at the bottom.
 import locale
 import messages
-import ../desk
 import ../rules/account { Month, Turn }
-import ./badges { BandBadge }
+import ../rules/bands { Bands }
 import ./tones
 import ./words
 
@@ -16,7 +15,6 @@ Say is translated
 
 pub view Chart(months: [Month], turns: [Turn]) {
   tallest = max(months.map(month => month.standings.size).max() else 0, 1)
-  top_rank = desk.office.bands.list.size
 
   <figure>
     <ol class="chart">
@@ -25,8 +23,8 @@ pub view Chart(months: [Month], turns: [Turn]) {
         losses = turns.count(turn => turn.month == month.month and turn.shift() == :loses)
         <li>
           <div class="stack-of-bands">
-            for rank in 0..=top_rank {
-              <Slice rank={rank} count={month.in_band(rank)} tallest={tallest}/>
+            for rank in 0..=month.bands.list.size {
+              <Slice bands={month.bands} rank={rank} count={month.in_band(rank)} tallest={tallest}/>
             }
           </div>
           <span>{locale.month_name(month.month.month, short: true)}</span>
@@ -40,19 +38,29 @@ pub view Chart(months: [Month], turns: [Turn]) {
       }
     </ol>
     <figcaption>
-      for rank in 0..=top_rank { <BandBadge rank={rank}/> }
+      for bands in Set.of(months.map(month => month.bands)).keys() key bands.from {
+        <Legend bands={bands}/>
+      }
     </figcaption>
   </figure>
 }
 
-view Slice(rank: Size, count: Int, tallest: Int) {
+view Legend(bands: Bands) {
+  <div class="legend">
+    for rank in 0..=bands.list.size {
+      <span class="badge band {tones.class_at(rank, bands)}">{words.band_at(rank, bands)}</span>
+    }
+  </div>
+}
+
+view Slice(bands: Bands, rank: Size, count: Int, tallest: Int) {
   if count == 0 { return }
 
   percent = 100.0 * F64(count) / F64(tallest)
-  label = say(:in_band(words.band_at(rank), count))
+  label = say(:in_band(words.band_at(rank, bands), count))
 
   <div
-    class="slice {tones.class(rank)}"
+    class="slice {tones.class_at(rank, bands)}"
     role="img"
     aria-label={label}
     data-tip={label}

@@ -27,7 +27,7 @@ Say is translated
 
 pub view HouseholdSheet(id: HouseholdId, day: Date, on.close) {
   roll = desk.office.registry.on(day)
-  now = standing.of(roll, id, desk.office.bands)
+  now = standing.of(roll, id, desk.office.bands.on(day))
   entries = account.entries_for(desk.office.registry, id)
 
   <dialog.Sheet
@@ -62,7 +62,7 @@ pub view HouseholdSheet(id: HouseholdId, day: Date, on.close) {
       }
       <li>
         <div><strong>{say(:per_person)}</strong></div>
-        <BandBadge rank={now?.rank}/>
+        <BandBadge standing={now}/>
         <strong class="number">{words.per_person(now)}</strong>
       </li>
     </ul>

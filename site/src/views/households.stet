@@ -8,7 +8,8 @@ import extra/data_table { DataTable }
 import ../desk
 import ../files/save
 import ../rules/person { HouseholdId, Reais }
-import ../rules/standing
+import ../rules/roll { Roll }
+import ../rules/standing { Standing }
 import ./badges { BandBadge }
 import ./household { HouseholdSheet }
 import ./layout { Layout }
@@ -39,16 +40,14 @@ data Row {
   size: Int,
   total: Reais,
   per_person: Reais,
-  rank: Size,
   band: Text,
   eligible: Text,
 }
 
 Row is fields.Fields
 
-fn rows_on(day: Date) -> List<Row> {
-  roll = desk.office.registry.on(day)
-  standing.of_all(roll, desk.office.bands).map((id, it) => Row {
+fn rows_for(roll: Roll, standings: Map<HouseholdId, Standing>) -> List<Row> {
+  standings.map((id, it) => Row {
     code: Text(id),
     name: desk.office.households.get(id) else "",
     responsible: roll.responsible.get(id)
@@ -57,7 +56,6 @@ fn rows_on(day: Date) -> List<Row> {
     size: it.size,
     total: it.total,
     per_person: it.per_person,
-    rank: it.rank,
     band: words.band(it),
     eligible: say(if it.is_eligible { :yes } else { :no }),
   })
@@ -71,7 +69,9 @@ pub view Households(household: Text? = none) at "/households" in Layout {
   live opened = desk.office.registry.history.opened
   live latest = desk.office.registry.history.entries.last()?.date else @opened
   live day = max(@chosen else max(@today, @latest), @opened)
-  live rows = rows_on(@day)
+  live roll = desk.office.registry.on(@day)
+  live standings = standing.of_all(@roll, desk.office.bands.on(@day))
+  live rows = rows_for(@roll, @standings)
   live columns = [
     data_table.column("name", say(:name), cell_class: "card-top", also_shows: ["code"]),
     data_table.column("responsible", say(:responsible)),
@@ -115,7 +115,7 @@ pub view Households(household: Text? = none) at "/households" in Layout {
           </a>
           "total" => "{words.money(row.total)}"
           "per_person" => <strong>{words.money(row.per_person)}</strong>
-          "band" => <BandBadge rank={row.rank}/>
+          "band" => <BandBadge standing={@standings.get(HouseholdId(row.code))}/>
           else => "{@table.cell_text(row, field)}"
         }
       }

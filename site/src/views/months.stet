@@ -48,7 +48,7 @@ pub view Months(year: time.Year? = none) at "/months" in Layout {
   live last_year = desk.office.registry.history.entries.last()?.date.year else @first_year
   live shown = max(@first_year, year else @last_year)
   live months = account.months(desk.office.registry, desk.office.bands, @shown)
-  live all_turns = account.turns(desk.office.registry, desk.office.bands)
+  live all_turns = account.turns(desk.office.registry, desk.office.bands.sets[0])
   live turns = @all_turns.filter(turn => turn.month.year == @shown)
 
   <title>{say(:title)}</title>
@@ -120,7 +120,7 @@ view Change(turn: Turn) {
       <ShiftBadge shift={turn.shift()}/>
     </div>
     <div class="bands">
-      <BandBadge rank={turn.before?.rank}/>"→"<BandBadge rank={turn.after?.rank}/>
+      <BandBadge standing={turn.before}/>"→"<BandBadge standing={turn.after}/>
       <span class="number">{figures(turn)}</span>
     </div>
     <small>{why(turn)}</small>
@@ -155,7 +155,7 @@ view Grid(months: [Month]) {
     view cell(row, field) {
       if months.find_where(it => "{it.month}" == field) is some(at) {
         standing = months[at].standings.get(HouseholdId(row.code))
-        <span class="cell {tones.class(standing?.rank)}" data-tip={words.band(standing)}>
+        <span class="cell {tones.class(standing)}" data-tip={words.band(standing)}>
           {standing.map(it => locale.number(it.per_person, decimals: 2)) else "—"}
         </span>
       } else {

@@ -83,7 +83,7 @@ view Households(decision: Decision, day: Date) {
   <h3>{say(:households(day))}</h3>
   <ul>
     for household in bundles.households_of(decision.requests, desk.office.registry.history) {
-      now = standing.of(roll, household, desk.office.bands)
+      now = standing.of(roll, household, desk.office.bands.on(day))
       <li class="card">
         <a href="/households?household={Text(household)}">
           <strong>{words.household(household)}</strong>
@@ -91,7 +91,7 @@ view Households(decision: Decision, day: Date) {
         if now is some(it) {
           <span>{say(:share(it.size, words.money(it.per_person)))}</span>
         }
-        <BandBadge rank={now?.rank}/>
+        <BandBadge standing={now}/>
       </li>
     }
   </ul>

@@ -1,6 +1,5 @@
 // Each household's income per person before and after a bundle, drawn across the bands.
 import messages
-import ../desk
 import ../rules/bands { Bands }
 import ../rules/person { Reais }
 import ../rules/review { Effect, Swing }
@@ -36,13 +35,13 @@ fn figure(standing: Standing?) -> Text {
   if standing is none { words.band(none) } else { words.per_person(standing) }
 }
 
-pub view Ruler(effects: [Effect], swings: [Swing]) {
+pub view Ruler(effects: [Effect], swings: [Swing], bands: Bands) {
   <div class="ruler">
     <div class="scale" aria-hidden="true">
-      for rank in 0..=desk.office.bands.list.size {
+      for rank in 0..=bands.list.size {
         <div>
-          <strong>{words.band_at(rank)}</strong>
-          if desk.office.bands.list.get(rank) is some(band) {
+          <strong>{words.band_at(rank, bands)}</strong>
+          if bands.list.get(rank) is some(band) {
             <small>{say(:up_to(words.money(band.up_to)))}</small>
           }
         </div>
@@ -60,19 +59,18 @@ pub view Ruler(effects: [Effect], swings: [Swing]) {
             if swing.month is not none { <ShiftBadge shift={swing.shift} month={swing.month}/> }
           }
         </header>
-        <Track before={effect.before} after={effect.after}/>
+        <Track before={effect.before} after={effect.after} bands={bands}/>
       </div>
     }
   </div>
 }
 
-view Track(before: Standing?, after: Standing?) {
-  bands = desk.office.bands
+view Track(before: Standing?, after: Standing?, bands: Bands) {
   from = before.map(it => position(it.per_person, bands))
   to = after.map(it => position(it.per_person, bands))
 
   <div class="track" role="img" aria-label={say(:journey(words.band(before), words.band(after)))}>
-    for rank in 0..=bands.list.size { <span class="zone {tones.class(rank)}"></span> }
+    for rank in 0..=bands.list.size { <span class="zone {tones.class_at(rank, bands)}"></span> }
     if from is some(start) and to is some(end) {
       <span
         class="path"

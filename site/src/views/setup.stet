@@ -65,7 +65,7 @@ pub view Setup() at "/setup" in Layout {
     <section>
       <hgroup><h2>{say(:bands)}</h2><p>{say(:bands_hint)}</p></hgroup>
       // The form starts over when the bands are changed from elsewhere, as by Undo.
-      <BandForm key={json.encode(desk.office.bands)} saved={desk.office.bands}/>
+      <BandForm key={json.encode(desk.office.bands)} saved={desk.office.bands.sets[0]}/>
     </section>
     <dialog.ConfirmDialog/>
   </main>

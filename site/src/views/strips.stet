@@ -38,7 +38,7 @@ pub view Strips(review: Review) {
 }
 
 view Cell(standing: Standing?, side: Str) {
-  <span class="cell {tones.class(standing?.rank)}" data-tip="{side}: {words.band(standing)}">
+  <span class="cell {tones.class(standing)}" data-tip="{side}: {words.band(standing)}">
     {words.per_person(standing)}
   </span>
 }

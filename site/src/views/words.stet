@@ -3,7 +3,7 @@ import locale
 import messages
 import time { Date, YearMonth }
 import ../desk
-import ../rules/bands { BadBands }
+import ../rules/bands { BadBands, Bands }
 import ../rules/history { Entry, RequestId }
 import ../rules/office { Document, Refusal }
 import ../rules/person { HouseholdId, Person, Reais, oldest_age }
@@ -63,11 +63,13 @@ pub fn age(person: Person, day: Date) -> Text { say(:years(person.age(day))) }
 
 pub fn household(id: HouseholdId) -> Text { desk.names.household(id) }
 
-pub fn band_at(rank: Size) -> Text {
-  desk.office.bands.list.get(rank)?.name else say(:above_bands)
+pub fn band_at(rank: Size, bands: Bands) -> Text {
+  bands.list.get(rank)?.name else say(:above_bands)
 }
 
-pub fn band(standing: Standing?) -> Text { band_at(standing?.rank else return say(:nobody)) }
+pub fn band(standing: Standing?) -> Text {
+  (standing else return say(:nobody)).band else say(:above_bands)
+}
 
 pub fn entry(entry: Entry) -> Text {
   name = desk.names.subject(entry.requests[0], entry.change)
