@@ -273,6 +273,7 @@
   "site/src/views/words.Say.move_in: Arrival": "Entrada",
   "site/src/views/words.Say.move_out: Departure": "Saída",
   "site/src/views/words.Say.moves: {name} moves from {from} to {to}": "{name} muda-se da família {from} para {to}",
+  "site/src/views/words.Say.new_bands: New bands from {start, date, long}": "Novas faixas a partir de {start, date, long}",
   "site/src/views/words.Say.newcomer: New member": "Inclusão de pessoa",
   "site/src/views/words.Say.no_bands: There has to be at least one band.": "É preciso haver pelo menos uma faixa.",
   "site/src/views/words.Say.nobody: No members": "Sem membros",

@@ -1,6 +1,6 @@
 // The month-by-month account of eligibility. A month is judged by how its last day ends. Nothing
 // here is given the queue, so a request has no effect until it's approved.
-import time { YearMonth }
+import time { Date, YearMonth }
 import ./bands { Bands }
 import ./history { Entry, record_after }
 import ./month_ends { has_each_once, have_same_members, is_real, misses_nobody }
@@ -13,13 +13,16 @@ import ./standing { Shift, Standing }
 
 pub data Month { key month: YearMonth, bands: Bands, standings: Map<HouseholdId, Standing> }
 
-// A household is in a different band from the month before, because of these entries.
+// A household's band or eligibility differs from the month before. `causes` are the month's changes
+// to it, and `new_bands` is the start of the month's set if the earlier one would judge it
+// otherwise.
 pub data Turn {
   month: YearMonth,
   household: HouseholdId,
   before: Standing?,
   after: Standing?,
   causes: List<Entry>,
+  new_bands: Date?,
 }
 
 pub fn Turn.shift(self) -> Shift { standing.shift(@before, @after) }
@@ -51,79 +54,56 @@ pub fn months(registry: Registry, schedule: Schedule, year: time.Year) -> List<M
     })
 }
 
-// Every change of band, oldest first. The first month is compared with the families as they were
-// loaded.
-pub fn turns(registry: Registry, bands: Bands) -> List<Turn> {
-  claim every turn in result { is_real(turn, registry.history, bands) }
-  claim every month: YearMonth { misses_nobody(result, month, registry.history, bands) }
+// Every change of band or eligibility, oldest first. The first month is compared with the families
+// as they were loaded, under the opening day's set.
+pub fn turns(registry: Registry, schedule: Schedule) -> List<Turn> {
+  claim every turn in result { is_real(turn, registry.history, schedule) }
+  claim every month: YearMonth { misses_nobody(result, month, registry.history, schedule) }
   claim has_each_once(result)
 
   history = registry.history
+  eventful = history.eventful_months(history.opened.year_month(), schedule.starts())
   var found = List<Turn>(), roll = copy history.start, from = 0
+  var bands = schedule.on(history.opened)
   var standings = standing.of_all(roll, bands)
-  while from < history.entries.size {
-    // The months before entry `from` are accounted for, and the standings are those at their end.
-    invariant 0 <= from <= history.entries.size
-      and month_ends.stand_after(roll, standings, history, from, bands)
-      and has_each_once(found)
-      and every turn in found { is_real(turn, history, bands) }
-    invariant every done in history.entries[..from] {
-      misses_nobody(found, done.date.year_month(), history, bands)
-    }
-
-    invariant if history.entries.get(from) is some(next) {
-      (every turn in found { turn.month < next.date.year_month() })
-        and every done in history.entries[..from] {
-          done.date.year_month() < next.date.year_month()
-        }
-    }
-
-    spec was = roll
-    month = history.entries[from].date.year_month()
+  for month in eventful {
     to = history.entries.partition_point(entry => entry.date.year_month() <= month)
-    proof month_ends.goes_on(history, from, to, was)
     causes = apply_all(edit roll, history.entries[from..to])
+    earlier_bands = replace(edit bands, schedule.on(month.last_day()))
     earlier = replace(edit standings, standing.of_all(roll, bands))
-    more = compare(month, causes, earlier, standings)
-    proof month_ends.closes(more, month, history, from, to, was, roll, earlier, standings, bands)
-    found.append(more)
+    found.append(compare(month, causes, earlier, standings, earlier_bands))
     from = to
-  }
-
-  // The loop passed over the months that have no entries.
-  prove every month: YearMonth {
-    if history.entries.all(entry => entry.date.year_month() != month) {
-      misses_nobody(found, month, history, bands)
-    }
-  } by {
-    month_ends.is_quiet(found, month, history, bands)
   }
 
   found
 }
 
-// The households in `causes` that are in different bands before and after.
+// The households whose band or eligibility differs, starting with those that requests touched.
 fn compare(
   month: YearMonth,
   causes: Map<HouseholdId, List<Entry>>,
   before: Map<HouseholdId, Standing>,
   after: Map<HouseholdId, Standing>,
+  earlier_bands: Bands,
 ) -> List<Turn> {
-  claim month_ends.compares(result, month, before, after) and has_each_once(result)
-  claim every household, _ in causes {
-    standing.shift(before.get(household), after.get(household)) == :stays
-      or any turn in result { turn.household == household }
-  }
+  claim month_ends.compares(result, month, before, after, earlier_bands) and has_each_once(result)
 
-  causes
-    .map((household, own) => Turn {
+  Set.of(causes.keys() + after.keys())
+    .keys()
+    .filter(household => standing.shift(before.get(household), after.get(household)) != :stays)
+    .map(household => Turn {
       month,
       household,
       before: before.get(household),
       after: after.get(household),
-      causes: own,
+      causes: causes.get(household) else [],
+      new_bands: new_bands(after.get(household), earlier_bands),
     })
-    .filter(turn => turn.shift() != :stays)
+}
+
+fn new_bands(closing: Standing?, earlier_bands: Bands) -> Date? {
+  now = try closing
+  if standing.shift(now.under(earlier_bands), now) == :stays { none } else { now.from }
 }
 
 // Returns the entries that altered each household's size or income.

@@ -283,7 +283,7 @@ fn Counter.expect_account(self) {
     + account.months(@office.registry, @office.bands, 2027)[..3]
   expect months.size == 15
 
-  turns = account.turns(@office.registry, @office.bands.sets[0])
+  turns = account.turns(@office.registry, @office.bands)
   var was = copy @model.start, count = 0
   for month in months {
     now = @model.on(month.month.last_day())

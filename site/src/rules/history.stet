@@ -1,7 +1,7 @@
 // A history is the roll on the day that the registry opened, and the dated changes since. It may
 // have faults, as when it shows what would happen if a bundle were approved.
 import json { Json }
-import time { Date }
+import time { Date, YearMonth }
 import ./life
 import ./order
 import ./person { HouseholdId, Person, PersonId }
@@ -171,6 +171,13 @@ fn note_unattended(edit faults: List<Fault>, roll: Roll, today: Date) {
   }
 
   proof if faults.is_empty() { stays_safe(roll, today) }
+}
+
+// `first`, and then each later month that has an entry or one of `starts`. Between these, no
+// household's standing can change.
+pub fn History.eventful_months(self, first: YearMonth, starts: [Date]) -> List<YearMonth> {
+  months = (@entries.map(entry => entry.date) + starts).map(date => date.year_month())
+  [first] + Set.of(months.filter(month => month > first)).keys().sorted()
 }
 
 // The history with more entries. On any one day, they come after those that were there already.

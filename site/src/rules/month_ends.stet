@@ -9,15 +9,32 @@ import ./person { HouseholdId, PersonId }
 import ./preview { as_member }
 import ./promise { is_found, is_given }
 import ./roll { Roll }
+import ./schedule { Schedule }
 import ./standing { Standing }
 
+// The set that judges a month's end. Before the opening, it's the opening day's.
+pub spec fn set_for(month: YearMonth, history: History, schedule: Schedule) -> Bands {
+  schedule.on(if month.last_day() < history.opened { history.opened } else { month.last_day() })
+}
+
+// The new bands are named just when the closing figures stand otherwise under the earlier set.
+spec fn names_new_bands(turn: Turn, earlier: Bands) -> Bool {
+  turn.new_bands == match turn.after {
+    some(now) if standing.shift(now.under(earlier), now) != :stays => now.from
+    else => none
+  }
+}
+
 // The turn is a change of band, between the household's standings at the two months' ends.
-pub spec fn is_real(turn: Turn, history: History, bands: Bands) -> Bool {
+pub spec fn is_real(turn: Turn, history: History, schedule: Schedule) -> Bool {
+  bands = set_for(turn.month, history, schedule)
   standing.shift(turn.before, turn.after) != :stays
     and is_given(turn.after, history, turn.household, turn.month.last_day(), bands)
     and every previous: YearMonth {
+      spec earlier = set_for(previous, history, schedule)
       if previous.months_until(turn.month) == 1 {
-        is_given(turn.before, history, turn.household, previous.last_day(), bands)
+        is_given(turn.before, history, turn.household, previous.last_day(), earlier)
+          and names_new_bands(turn, earlier)
       }
     }
 }
@@ -25,24 +42,24 @@ pub spec fn is_real(turn: Turn, history: History, bands: Bands) -> Bool {
 spec fn keeps_band(
   history: History,
   household: HouseholdId,
-  from: Date,
-  to: Date,
-  bands: Bands,
+  from: YearMonth,
+  to: YearMonth,
+  schedule: Schedule,
 ) -> Bool {
-  if history.on(from) returns was
-      and history.on(to) returns now
-      and standing.of(was, household, bands) returns before
-      and standing.of(now, household, bands) returns after {
+  if history.on(from.last_day()) returns was
+      and history.on(to.last_day()) returns now
+      and standing.of(was, household, set_for(from, history, schedule)) returns before
+      and standing.of(now, household, set_for(to, history, schedule)) returns after {
     standing.shift(before, after) == :stays
   }
 }
 
 // Each household has a turn in this month, or else ends it in the band that it began it in.
-pub spec fn misses_nobody(turns: [Turn], month: YearMonth, history: History, bands: Bands) -> Bool {
+pub spec fn misses_nobody(turns: [Turn], month: YearMonth, history: History, schedule: Schedule) -> Bool {
   every previous: YearMonth {
     every household: HouseholdId {
       previous.months_until(month) != 1
-        or keeps_band(history, household, previous.last_day(), month.last_day(), bands)
+        or keeps_band(history, household, previous, month, schedule)
         or any turn in turns { turn.month == month and turn.household == household }
     }
   }
@@ -92,12 +109,14 @@ pub spec fn compares(
   month: YearMonth,
   before: Map<HouseholdId, Standing>,
   after: Map<HouseholdId, Standing>,
+  earlier: Bands,
 ) -> Bool {
   every turn in turns {
     turn.month == month
       and turn.before == before.get(turn.household)
       and turn.after == after.get(turn.household)
       and standing.shift(turn.before, turn.after) != :stays
+      and names_new_bands(turn, earlier)
   }
 }
 
@@ -145,49 +164,60 @@ pub proof fn closes(
   now: Roll,
   before: Map<HouseholdId, Standing>,
   after: Map<HouseholdId, Standing>,
-  bands: Bands,
+  earlier: Bands,
+  schedule: Schedule,
 ) {
-  require spans(history, month, from, to) and compares(turns, month, before, after)
-  require stand_after(was, before, history, from, bands)
+  spec bands = set_for(month, history, schedule)
+  require spans(history, month, from, to) and compares(turns, month, before, after, earlier)
+  require every previous: YearMonth {
+    previous.months_until(month) != 1 or earlier == set_for(previous, history, schedule)
+  }
+
+  require stand_after(was, before, history, from, earlier)
     and stand_after(now, after, history, to, bands)
   require every household: HouseholdId {
-    have_same_members(now, was, household)
+    (have_same_members(now, was, household) and not after.has(household))
       or standing.shift(before.get(household), after.get(household)) == :stays
       or any turn in turns { turn.household == household }
   }
 
-  claim every turn in turns { is_real(turn, history, bands) }
-  claim misses_nobody(turns, month, history, bands)
+  claim every turn in turns { is_real(turn, history, schedule) }
+  claim misses_nobody(turns, month, history, schedule)
 
   has_ends(history, month, from, to, month)
   are_given(now, after, history, to, month.last_day(), bands)
   prove every previous: YearMonth {
     if previous.months_until(month) == 1 {
       every household: HouseholdId {
-        is_given(before.get(household), history, household, previous.last_day(), bands)
+        is_given(before.get(household), history, household, previous.last_day(), earlier)
       }
     }
   } by {
     has_ends(history, month, from, to, previous)
-    are_given(was, before, history, from, previous.last_day(), bands)
+    are_given(was, before, history, from, previous.last_day(), earlier)
   }
 
   prove every household: HouseholdId {
-    if have_same_members(now, was, household) { before.get(household) == after.get(household) }
+    if have_same_members(now, was, household) { before.has(household) == after.has(household) }
   } by {
     standing.depends_on_members_alone(now, was, household, bands)
   }
 }
 
-// No band changes in a month that has no entries.
-pub proof fn is_quiet(turns: [Turn], month: YearMonth, history: History, bands: Bands) {
+// No band changes in a month that has no entries, and in which no set starts after the opening.
+pub proof fn is_quiet(turns: [Turn], month: YearMonth, history: History, schedule: Schedule) {
+  spec bands = set_for(month, history, schedule)
   require every entry in history.entries { entry.date.year_month() != month }
-  claim misses_nobody(turns, month, history, bands)
+  require every set in schedule.sets {
+    if set.from is some(start) and start > history.opened { start.year_month() != month }
+  }
+
+  claim misses_nobody(turns, month, history, schedule)
 
   prove every previous: YearMonth {
     every household: HouseholdId {
       if previous.months_until(month) == 1 {
-        keeps_band(history, household, previous.last_day(), month.last_day(), bands)
+        keeps_band(history, household, previous, month, schedule)
       }
     }
   } by {

@@ -40,15 +40,18 @@ Say is translated
 
 type Part = changes | grid
 
-// Until a year is chosen, it's that of the last approved change.
+// Until a year is chosen, it's that of the last approved change, or of the set in force today if
+// that started later.
 pub view Months(year: time.Year? = none) at "/months" in Layout {
   var part = Part.changes
+  var today = desk.today()
 
   live first_year = desk.office.registry.history.opened.year
   live last_year = desk.office.registry.history.entries.last()?.date.year else @first_year
-  live shown = max(@first_year, year else @last_year)
+  live bands_year = desk.office.bands.on(@today).from?.year else @first_year
+  live shown = max(@first_year, year else max(@last_year, @bands_year))
   live months = account.months(desk.office.registry, desk.office.bands, @shown)
-  live all_turns = account.turns(desk.office.registry, desk.office.bands.sets[0])
+  live all_turns = account.turns(desk.office.registry, desk.office.bands)
   live turns = @all_turns.filter(turn => turn.month.year == @shown)
 
   <title>{say(:title)}</title>
@@ -131,7 +134,11 @@ fn figures(turn: Turn) -> Text {
   [turn.before, turn.after].filter_map(it => it?.per_person).map(it => words.money(it)).join(" → ")
 }
 
-fn why(turn: Turn) -> Text { turn.causes.map(entry => "{words.entry(entry)}.").join(" ") }
+fn why(turn: Turn) -> Text {
+  var reasons = turn.causes.map(entry => words.entry(entry))
+  if turn.new_bands is some(start) { reasons.push(words.new_bands(start)) }
+  reasons.map(reason => "{reason}.").join(" ")
+}
 
 data Row { code: Text, name: Text }
 Row is fields.Fields

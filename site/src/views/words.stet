@@ -27,6 +27,7 @@ table Say                                     | text: Literal? {
   responsible                                 | `New responsible person`
   exit                                        | `Exit from the registry`
   above_bands                                 | `Above the bands`
+  new_bands(start: Date) | `New bands from {start, date, long}`
   nobody                                      | `No members`
   identity_paper                              | `Identity document`
   birth_paper                                 | `Birth certificate`
@@ -70,6 +71,8 @@ pub fn band_at(rank: Size, bands: Bands) -> Text {
 pub fn band(standing: Standing?) -> Text {
   (standing else return say(:nobody)).band else say(:above_bands)
 }
+
+pub fn new_bands(start: Date) -> Text { say(:new_bands(start)) }
 
 pub fn entry(entry: Entry) -> Text {
   name = desk.names.subject(entry.requests[0], entry.change)
