@@ -346,7 +346,7 @@ fn expect_previewed(review: Review, before: Model, after: Model, office: Office)
   expect review.day == dates.max()
   for month in review.entries[0].date.year_month().through(today.year_month()) {
     if shown.any(home => not after.causes(month, home).is_empty()) {
-      expect review.months().has(month)
+      expect review.months(office.bands).has(month)
     }
   }
 
@@ -356,7 +356,7 @@ fn expect_previewed(review: Review, before: Model, after: Model, office: Office)
   )
 
   figures = [(review.day, review.effects)]
-    + review.months().map(month => (month.last_day(), review.effects_in(month, office.bands)))
+    + review.months(office.bands).map(month => (month.last_day(), review.effects_in(month, office.bands)))
   for (date, effects) in figures {
     (was, now) = (before.on(date), after.on(date))
     expect effects.map(effect => Text(effect.household)) == shown

@@ -118,16 +118,17 @@ pub fn Review.effects_in(self, month: YearMonth, schedule: Schedule) -> List<Eff
 }
 
 // The months that show the bundle's effect, including how it meets changes that are approved for
-// later. If that's more than a year of them, those in which nothing happens are left out.
-pub fn Review.months(self) -> List<YearMonth> {
+// later and sets that start later. If that's more than a year of them, those in which nothing
+// happens are left out.
+pub fn Review.months(self, schedule: Schedule) -> List<YearMonth> {
   first = @entries[0].date.year_month()
-  eventful = @after.entries.map(entry => entry.date.year_month()).filter(month => month >= first)
+  eventful = @after.eventful_months(first, schedule.starts())
   last = eventful[eventful.size - 1]
 
   from = if first > @after.opened.year_month() { first.plus_months(-1) else first } else { first }
   to = last.plus_months(max(1, 5 - from.months_until(last))) else last
   if from.months_until(to) < most_months { return from.through(to) }
-  Set.of([from] + eventful).keys()
+  if from < first { [from] + eventful } else { eventful }
 }
 
 // The bundle would give a household the transfer, or take it away. `month` is the first that ends
@@ -147,11 +148,11 @@ spec fn tell_of(swings: [Swing], effects: [Effect]) -> Bool {
 pub fn Review.swings(self, schedule: Schedule) -> List<Swing> {
   // No household gains or loses the transfer without the clerk being told.
   claim tell_of(result, @effects)
-  claim every month in @months() { tell_of(result, @effects_in(month, schedule)) }
+  claim every month in @months(schedule) { tell_of(result, @effects_in(month, schedule)) }
 
   var found = List<Swing>()
   note_swings(edit found, @effects, none)
-  months = @months()
+  months = @months(schedule)
   for at, month in months {
     invariant every done in months[..at] { tell_of(found, @effects_in(done, schedule)) }
 

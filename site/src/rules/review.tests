@@ -2,7 +2,7 @@ import ./fixtures {
   add_set, ana, ana_moves_out, ask, born, both_halves, costa, day, maria, new_home, office_with,
   pedro, poor_up_to, rui, silva,
 }
-import ./person { PersonId }
+import ./person { Income, PersonId }
 
 fn per_person(effect: Effect) -> Text {
   (before, after) = (effect.before?.per_person.text(), effect.after?.per_person.text())
@@ -38,15 +38,34 @@ test "the queue starts with the oldest change" {
   expect queue(office).map(review => Int(review.id)) == [2, 1]
 }
 
-fn months_for(dates: [Str]) -> Text {
-  office = office_with(dates.map(date => ask(date, costa, :income(rui, 0))))
-  queue(office)[0].months().map(month => "{month}").join(" ")
+fn months_for(dates: [Str], starts: [Str] = []) -> Text {
+  var office = office_with(dates.map(date => ask(date, costa, :income(rui, 0))))
+  for start in starts { add_set(edit office, poor_up_to(250, from: start)) }
+
+  queue(office)[0].months(office.bands).map(month => "{month}").join(" ")
 }
 
 test "the months run from just before a bundle to a while after it" {
   expect months_for(["2026-03-10"]) == "2026-02 2026-03 2026-04 2026-05 2026-06 2026-07"
   expect months_for(["2026-01-01"]).starts_with("2026-01 2026-02")
   expect months_for(["2026-03-10", "9999-12-31"]) == "2026-02 2026-03 9999-12"
+}
+
+test "the months include each later one in which a set starts, and no earlier one" {
+  expect months_for(["2026-03-10"], starts: ["2020-01-01"]) == months_for(["2026-03-10"])
+  expect months_for(["2026-03-10"], starts: ["2026-09-30"]).ends_with("2026-08 2026-09 2026-10")
+  expect months_for(["2026-03-10", "2029-01-01"], starts: ["2028-07-01", "9999-12-31"])
+    == "2026-02 2026-03 2028-07 2029-01 9999-12"
+}
+
+test "a gain that only appears under later bands is named, and one that's theirs alone isn't" {
+  cases: List<(Income, List<Text>)> = [(245, ["gains 2028-07"]), (250, [])]
+  for (limit, expected) in cases {
+    var office = office_with([ask("2026-03-10", silva, :income(maria, 560))])
+    add_set(edit office, poor_up_to(limit, from: "2028-07-01"))
+    swings = queue(office)[0].swings(office.bands)
+    expect swings.map(it => "{it.shift.name} {it.month else panic("it's later")}") == expected
+  }
 }
 
 test "a baby whose birth was approved earlier counts in the next bundle" {
