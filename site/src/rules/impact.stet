@@ -1,0 +1,47 @@
+// Who would gain or lose the transfer, and in which months, if the sets of bands were changed.
+// Nothing here is given the queue, so a pending request never counts.
+import time { YearMonth }
+import ./person { HouseholdId }
+import ./registry { Registry }
+import ./schedule { Schedule }
+import ./standing { Shift }
+
+// Months in a row that end with the same gain or loss. `until` is the first that doesn't, and is
+// none if they go on for good.
+pub data Run { shift: Shift, from: YearMonth, until: YearMonth? }
+
+// Each household's runs, oldest first. One that neither gains nor loses isn't in it.
+pub type Impact = Map<HouseholdId, List<Run>>
+
+pub fn of(registry: Registry, before: Schedule, after: Schedule) -> Impact {
+  history = registry.history
+  months = history.eventful_months(history.opened.year_month(), before.starts() + after.starts())
+  var found = Impact()
+  for at, month in months {
+    day = month.last_day()
+    (was, now) = (before.on(day), after.on(day))
+    if was.list == now.list { continue }
+
+    for household, current in standing.of_all(registry.on(day), was) {
+      shift = standing.shift(current, current.under(now))
+      if shift is :gains | :loses {
+        add(edit found.get_or_insert(household, []), Run {
+          shift,
+          from: month,
+          until: months.get(at + 1),
+        })
+      }
+    }
+  }
+
+  found
+}
+
+// A run that carries on from the last one becomes part of it.
+fn add(edit runs: List<Run>, run: Run) {
+  if runs.last() is some(last) and last.shift == run.shift and last.until == run.from {
+    runs[runs.size - 1].until = run.until
+  } else {
+    runs.push(run)
+  }
+}
