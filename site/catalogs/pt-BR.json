@@ -79,18 +79,25 @@
   "site/src/views/decide.Say.release: Documents received": "Documentos recebidos",
   "site/src/views/decide.Say.send_back: Return": "Devolver",
   "site/src/views/decide.Say.send_back_title: {count, plural, one {Return this request} other {Return these # requests}}": "{count, plural, one {Devolver este pedido} other {Devolver estes # pedidos}}",
+  "site/src/views/decisions.Say.added: Bands added": "Faixas incluídas",
+  "site/src/views/decisions.Say.after: After: {set}.": "Depois: {set}.",
   "site/src/views/decisions.Say.approved: Approved": "Aprovado",
+  "site/src/views/decisions.Say.before: Before: {set}.": "Antes: {set}.",
+  "site/src/views/decisions.Say.changed: Bands changed": "Faixas alteradas",
   "site/src/views/decisions.Say.day: Decided": "Data",
-  "site/src/views/decisions.Say.detail: Reason or documents": "Motivo ou documentos",
+  "site/src/views/decisions.Say.detail: Details": "Detalhes",
   "site/src/views/decisions.Say.empty: Nothing has been decided yet.": "Nada foi decidido ainda.",
   "site/src/views/decisions.Say.held: Put on hold": "Posto em espera",
   "site/src/views/decisions.Say.households: Filed by": "Família solicitante",
   "site/src/views/decisions.Say.namesakes: {one} and {other} have the same name and birthday.": "{one} e {other} têm o mesmo nome e a mesma data de nascimento.",
+  "site/src/views/decisions.Say.no_set: no such set": "conjunto inexistente",
+  "site/src/views/decisions.Say.office: The office": "O setor",
   "site/src/views/decisions.Say.order: No.": "Nº",
   "site/src/views/decisions.Say.released: Documents received": "Documentos recebidos",
+  "site/src/views/decisions.Say.removed: Bands removed": "Faixas removidas",
   "site/src/views/decisions.Say.requests: Requests": "Pedidos",
   "site/src/views/decisions.Say.returned: Returned": "Devolvido",
-  "site/src/views/decisions.Say.summary: Everything that has been approved, returned, held or confirmed, newest first.": "Tudo o que foi aprovado, devolvido, posto em espera ou confirmado, do mais recente ao mais antigo.",
+  "site/src/views/decisions.Say.summary: Everything that has been approved, returned, held or confirmed, and each change to the bands, newest first.": "Tudo o que foi aprovado, devolvido, posto em espera ou confirmado, e cada alteração das faixas, do mais recente ao mais antigo.",
   "site/src/views/decisions.Say.title: Decisions": "Decisões",
   "site/src/views/decisions.Say.told_apart: Different people": "Pessoas diferentes",
   "site/src/views/decisions.Say.verdict: Decision": "Decisão",
@@ -262,8 +269,10 @@
   "site/src/views/words.Say.custody_paper: Custody order": "Termo de guarda",
   "site/src/views/words.Say.death_paper: Death certificate": "Certidão de óbito",
   "site/src/views/words.Say.earns: {name}’s income becomes {income}": "A renda de {name} passa a {income}",
+  "site/src/views/words.Say.eligible_band: {name} up to {limit} (eligible)": "{name} até {limit} (elegível)",
   "site/src/views/words.Say.exit: Exit from the registry": "Exclusão do cadastro",
   "site/src/views/words.Say.exits: {name} leaves the registry": "{name} deixa o cadastro",
+  "site/src/views/words.Say.first_set: First set": "Primeiro conjunto",
   "site/src/views/words.Say.gap_in_eligibility: If a band is eligible, every poorer band has to be too.": "Se uma faixa é elegível, todas as de renda menor também têm de ser.",
   "site/src/views/words.Say.has_obstacles: Something in the bundle has to be mended first.": "Há uma pendência no lote que precisa ser resolvida antes.",
   "site/src/views/words.Say.identity_paper: Identity document": "Documento de identidade",
@@ -279,10 +288,12 @@
   "site/src/views/words.Say.nobody: No members": "Sem membros",
   "site/src/views/words.Say.not_born_yet: The date of birth is after the request’s date.": "A data de nascimento é posterior à data do pedido.",
   "site/src/views/words.Say.on_hold: The bundle is on hold for documents.": "O lote está aguardando documentos.",
+  "site/src/views/words.Say.other_band: {name} up to {limit} (not eligible)": "{name} até {limit} (não elegível)",
   "site/src/views/words.Say.out_of_date: These requests have changed since you opened them. Have another look.": "Estes pedidos mudaram desde que você os abriu. Confira de novo.",
   "site/src/views/words.Say.responsible: New responsible person": "Troca de responsável",
   "site/src/views/words.Say.same_household: A move needs two different households.": "Uma mudança exige duas famílias diferentes.",
   "site/src/views/words.Say.same_limit: Two bands have the same limit.": "Duas faixas têm o mesmo limite.",
+  "site/src/views/words.Say.set_from: From {start, date, long}": "A partir de {start, date, long}",
   "site/src/views/words.Say.too_old: That date of birth would make them over {age}. Check its year.": "Com essa data de nascimento, a pessoa teria mais de {age} anos. Confira o ano.",
   "site/src/views/words.Say.unknown_household: That household isn’t in the registry.": "Essa família não está no cadastro.",
   "site/src/views/words.Say.unnamed: Every band needs a name.": "Toda faixa precisa de um nome.",

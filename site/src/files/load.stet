@@ -39,12 +39,21 @@ pub fn all(
   uploads: [Upload],
   current: Office,
   opened: Date,
+  today: Date,
   refiles_returned: Bool = false,
 ) -> Outcome {
   var office = copy current, reports = List<Report>(), known = copy current.households
   for upload in uploads.sorted_by(upload => Int(content_of(upload) else Content.families)) {
     var report = Report { name: upload.name, content: content_of(upload) }
-    load(upload, edit report, edit office, opened, refiles_returned, reports) catch rejected {
+    load(
+      upload,
+      edit report,
+      edit office,
+      opened,
+      today,
+      refiles_returned,
+      reports,
+    ) catch rejected {
       report.problems = rejected.problems
     }
 
@@ -62,6 +71,7 @@ fn load(
   edit report: Report,
   edit office: Office,
   opened: Date,
+  today: Date,
   refiles_returned: Bool,
   earlier: [Report],
 ) {
@@ -79,13 +89,13 @@ fn load(
       report.doubles = doubles.within(loaded.registry.history.start)
       office = Office(loaded.names, loaded.registry, office.bands)
     }
-    :bands => put(edit office, read_bands(file))
+    :bands => put(edit office, read_bands(file), today)
     :requests => report.fates = requests.file_all(file, edit office, refiles_returned)
   }
 }
 
-fn put(edit office: Office, set: Bands) {
-  office.revise_bands(office.bands.revision_for(set)) catch _ {
+fn put(edit office: Office, set: Bands, today: Date) {
+  office.revise_bands(office.bands.revision_for(set), today) catch _ {
     panic("a set can always take the place of the one that has its start")
   }
 }

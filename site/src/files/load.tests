@@ -5,11 +5,12 @@ import ../rules/slip { Slip }
 import ./requests { Fate }
 import ./sheet { Mistake }
 
+const today = day("2026-12-01")
 const family_heading = "household,person,name,born,income,responsible\n"
 const request_heading = "date,household,kind,person,other_household,income,name,born\n"
 
 fn loading(texts: [Str]) -> Outcome {
-  all(texts.map(text => Upload { name: "a.csv", text }), office_with([]), day("2026-02-01"))
+  all(texts.map(text => Upload { name: "a.csv", text }), office_with([]), day("2026-02-01"), today)
 }
 
 fn problems_in(text: Str) -> List<(Int?, Mistake)> {
@@ -190,7 +191,7 @@ test "a file's new household isn't merged into another that has its code" {
   rows: List<(Text, Bool)> = [("{lima},Melo", false), ("{lima},LIMA", true), ("costa,Melo", true)]
   for (cells, loads) in rows {
     text = "household,household_name,date,kind,person,name\n{cells},2026-03-10,birth,x,Lia\n"
-    outcome = all([Upload { name: "a.csv", text }], office, day("2026-02-01"))
+    outcome = all([Upload { name: "a.csv", text }], office, day("2026-02-01"), today)
     expect (outcome.office is not none) == loads
   }
 }
@@ -282,7 +283,6 @@ const incomes = """
   """
 
 fn carry_out(edit office: Office, deed: Deed, pick: u8, other: Ask) {
-  today = day("2026-12-01")
   if deed == :file_by_form {
     _ = office.file(other)
     return
@@ -306,7 +306,7 @@ test "whatever the clerk has done since, loading a file again adds nothing" (
   var office = loading([incomes]).office else panic("the file is good")
   for (deed, pick, is_ana, amount) in steps {
     carry_out(edit office, deed, pick, income_row(is_ana, amount)) catch _ { continue }
-    expect all([Upload { name: "a.csv", text: incomes }], office, day("2026-02-01")).office
+    expect all([Upload { name: "a.csv", text: incomes }], office, day("2026-02-01"), today).office
       == office
   }
 }
@@ -329,8 +329,13 @@ test "a row counts as filed before corrected, and as corrected before returned" 
     var office = office_with([income_row(true, 0)])
     for (deed, amount) in steps { carry_out(edit office, deed, 0, income_row(true, amount)) }
 
-    outcome =
-      all([Upload { name: "a.csv", text }], office, day("2026-02-01"), refiles_returned: refiles)
+    outcome = all(
+      [Upload { name: "a.csv", text }],
+      office,
+      day("2026-02-01"),
+      today,
+      refiles_returned: refiles,
+    )
     expect outcome.reports[0].fates == [fate]
     expect outcome.office?.open.size == office.open.size + if fate == :refiled { 1 } else { 0 }
   }

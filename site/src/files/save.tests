@@ -5,7 +5,7 @@ test "saved households load again as they were, in either style" (style: Style) 
   office = sample.office(style)
   for day in [Date { year: 2026, month: 3, day: 31 }, Date { year: 2026, month: 7, day: 31 }] {
     upload = Upload { name: "saved.csv", text: families(office, day, style) }
-    loaded = load.all([upload], office, day).office else panic("the file was refused")
+    loaded = load.all([upload], office, day, day).office else panic("the file was refused")
     expect loaded.registry.on(day) == office.registry.on(day)
   }
 }

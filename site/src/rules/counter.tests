@@ -355,8 +355,8 @@ fn expect_previewed(review: Review, before: Model, after: Model, office: Office)
     home => not then.homes[home].is_empty() and not then.homes[home].any(it => it.is_responsible)
   )
 
-  figures = [(review.day, review.effects)]
-    + review.months(office.bands).map(month => (month.last_day(), review.effects_in(month, office.bands)))
+  figures = [(review.day, review.effects)] + review.months(office.bands)
+    .map(month => (month.last_day(), review.effects_in(month, office.bands)))
   for (date, effects) in figures {
     (was, now) = (before.on(date), after.on(date))
     expect effects.map(effect => Text(effect.household)) == shown

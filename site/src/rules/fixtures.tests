@@ -91,5 +91,5 @@ pub fn ana_moves_out() -> List<Ask> {
 }
 
 pub fn add_set(edit office: Office, set: Bands) {
-  office.revise_bands(Revision { before: none, after: set })
+  office.revise_bands(Revision { before: none, after: set }, day("2026-12-01"))
 }

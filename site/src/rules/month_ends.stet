@@ -55,7 +55,12 @@ spec fn keeps_band(
 }
 
 // Each household has a turn in this month, or else ends it in the band that it began it in.
-pub spec fn misses_nobody(turns: [Turn], month: YearMonth, history: History, schedule: Schedule) -> Bool {
+pub spec fn misses_nobody(
+  turns: [Turn],
+  month: YearMonth,
+  history: History,
+  schedule: Schedule,
+) -> Bool {
   every previous: YearMonth {
     every household: HouseholdId {
       previous.months_until(month) != 1
@@ -168,6 +173,7 @@ pub proof fn closes(
   schedule: Schedule,
 ) {
   spec bands = set_for(month, history, schedule)
+
   require spans(history, month, from, to) and compares(turns, month, before, after, earlier)
   require every previous: YearMonth {
     previous.months_until(month) != 1 or earlier == set_for(previous, history, schedule)
@@ -207,6 +213,7 @@ pub proof fn closes(
 // No band changes in a month that has no entries, and in which no set starts after the opening.
 pub proof fn is_quiet(turns: [Turn], month: YearMonth, history: History, schedule: Schedule) {
   spec bands = set_for(month, history, schedule)
+
   require every entry in history.entries { entry.date.year_month() != month }
   require every set in schedule.sets {
     if set.from is some(start) and start > history.opened { start.year_month() != month }

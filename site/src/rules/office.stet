@@ -22,6 +22,7 @@ pub type Verdict =
   | released
   // They share a name and a birthday, but are two people.
   | told_apart(one: PersonId, other: PersonId)
+  | revised(revision: Revision)  // It's about a set of bands, and has no requests.
 
 pub data Decision { on: Date, verdict: Verdict, requests: List<Request> }
 
@@ -157,10 +158,25 @@ pub fn Office.new(
   Office { households, registry, bands }
 }
 
-pub fn Office.revise_bands(edit self, revision: Revision) {
+// A set that's saved as it was isn't a decision.
+pub fn Office.revise_bands(edit self, revision: Revision, today: Date) {
+  spec decision = Decision { on: today, verdict: :revised(revision), requests: [] }
   claim if fails { identical(self, old self) } else { @bands.follows(old @bands, revision) }
+  claim if succeeds {
+    @decisions
+      == if revision.before == revision.after {
+        old @decisions
+      } else {
+        old @decisions + [decision]
+      }
+  }
+
+  claim @open == old @open
 
   @bands.revise(revision)
+  if revision.before != revision.after {
+    @decisions.push(Decision { on: today, verdict: :revised(revision), requests: [] })
+  }
 }
 
 // Adds a household that has nobody in it yet, under the next free code.

@@ -1,7 +1,7 @@
 import json
 import ./fixtures {
   ana, ana_moves_out, ask, baby, born, both_halves, costa, day, maria, new_home, office_with, pedro,
-  rui, silva,
+  poor_up_to, rui, silva,
 }
 import ./person { Income, PersonId }
 
@@ -283,4 +283,21 @@ test "a birth states no income, but an adult who comes with none does" (is_birth
   } else {
     expect office.approve_first() fails Refusal.has_obstacles
   }
+}
+
+test "each revision of the bands is logged, unless it's refused or changes nothing" {
+  var office = office_with([])
+  (june, july) = (poor_up_to(250, from: "2026-06-01"), poor_up_to(250, from: "2026-07-01"))
+  revisions = [
+    Revision { before: none, after: june },
+    Revision { before: june, after: july },
+    Revision { before: july, after: none },
+  ]
+  for revision in revisions {
+    office.revise_bands(revision, today)
+    office.revise_bands(Revision { before: revision.after, after: revision.after }, today)
+    expect office.revise_bands(revision, today) fails _
+  }
+
+  expect office.decisions.map(it => it.verdict) == revisions.map(it => Verdict.revised(it))
 }

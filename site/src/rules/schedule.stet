@@ -5,6 +5,7 @@ import ./bands { Bands }
 
 // One set is added, changed or removed. `before` is none for a new one, and `after` for a removal.
 pub data Revision { before: Bands?, after: Bands? }
+pub Revision is Json
 
 pub type BadRevision =
   | same_start

@@ -55,7 +55,11 @@ pub view BandForm(saved: Bands) {
 
   fn save() {
     :good(bands) = copy @answer else return
-    desk.change(office => office.revise_bands(office.bands.revision_for(bands))) catch _ { return }
+    day = desk.today()
+    desk.change(office => office.revise_bands(office.bands.revision_for(bands), day)) catch _ {
+      return
+    }
+
     toasts.show(say(:saved), kind: :success)
   }
 

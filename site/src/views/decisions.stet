@@ -5,32 +5,50 @@ import messages
 import time { Date }
 import extra/data_table { DataTable }
 import ../desk
+import ../rules/bands { Bands }
 import ../rules/office { Decision, Verdict }
+import ../rules/schedule { Revision }
 import ./layout { Layout }
 import ./words
 
 table Say                           | text: Literal? {
   title                             | `Decisions`
-  summary                           | `Everything that has been approved, returned, held or confirmed, newest first.`
+  summary                           | `Everything that has been approved, returned, held or confirmed, and each change to the bands, newest first.`
   empty                             | `Nothing has been decided yet.`
   order                             | `No.`
   day                               | `Decided`
   verdict                           | `Decision`
   households                        | `Filed by`
   requests                          | `Requests`
-  detail                            | `Reason or documents`
+  detail                            | `Details`
   approved                          | `Approved`
   returned                          | `Returned`
   held                              | `Put on hold`
   released                          | `Documents received`
   told_apart                        | `Different people`
   namesakes(one: Text, other: Text) | `{one} and {other} have the same name and birthday.`
+  office                            | `The office`
+  added                             | `Bands added`
+  changed                           | `Bands changed`
+  removed                           | `Bands removed`
+  before(set: Text)                 | `Before: {set}.`
+  after(set: Text)                  | `After: {set}.`
+  no_set                            | `no such set`
 }
 
 Say is translated
 
 data Row { order: Int, day: Date, verdict: Text, households: Text, requests: Text, detail: Text }
 Row is fields.Fields
+
+fn described(set: Bands?) -> Text {
+  bands = set else return say(:no_set)
+  "{words.set_name(bands.from)} — {words.limits(bands)}"
+}
+
+fn sides(revision: Revision) -> List<Text> {
+  [say(:before(described(revision.before))), say(:after(described(revision.after)))]
+}
 
 fn row_for(at: Int, decision: Decision) -> Row {
   (verdict, detail): (Say, Text) = match decision.verdict {
@@ -39,6 +57,9 @@ fn row_for(at: Int, decision: Decision) -> Row {
     :held(documents) => (:held, locale.list(documents.map(it => words.document(it))))
     :released => (:released, "")
     :told_apart(one, other) => (:told_apart, say(:namesakes(Text(one), Text(other))))
+    :revised(revision) if revision.before is none => (:added, sides(revision).join(" "))
+    :revised(revision) if revision.after is none => (:removed, sides(revision).join(" "))
+    :revised(revision) => (:changed, sides(revision).join(" "))
   }
 
   filers = Set.of(decision.requests.map(request => request.ask.filed_by))
@@ -46,17 +67,21 @@ fn row_for(at: Int, decision: Decision) -> Row {
     order: at + 1,
     day: decision.on,
     verdict: say(verdict),
-    households: locale.list(filers.map(id => words.household(id))),
+    households: if filers.is_empty() {
+      say(:office)
+    } else {
+      locale.list(filers.map(id => words.household(id)))
+    },
     requests: decision.requests.map(request => words.number(request.id)).join(" "),
     detail,
   }
 }
 
 table tone(verdict: Verdict) -> Literal {
-  :approved                      => "success"
-  :returned(_)                   => "danger"
-  :held(_)                       => "warning"
-  :released or :told_apart(_, _) => "primary"
+  :approved                                     => "success"
+  :returned(_)                                  => "danger"
+  :held(_)                                      => "warning"
+  :released or :told_apart(_, _) or :revised(_) => "primary"
 }
 
 pub view Decisions() at "/decisions" in Layout {
@@ -79,11 +104,25 @@ pub view Decisions() at "/decisions" in Layout {
       view cell(row, field) {
         decision = desk.office.decisions.get(row.order - 1) else return
         match field {
-          "households" => <a class="row-link" href="/?request={Int(decision.requests[0].id)}">
+          "households" => <a
+            class="row-link"
+            href={
+              if decision.requests.first() is some(first) {
+                "/?request={Int(first.id)}"
+              } else {
+                "/setup"
+              }
+            }
+          >
             {row.households}
           </a>
           "verdict" => <span class="status {tone(decision.verdict)}">{row.verdict}</span>
           "day" => "{locale.date(row.day)}"
+          "detail" => if decision.verdict is :revised(revision) {
+            for side in sides(revision) { <div class="side">{side}</div> }
+          } else {
+            {row.detail}
+          }
           else => "{@table.cell_text(row, field)}"
         }
       }

@@ -17,3 +17,20 @@ test "decisions are listed newest first, and each leads to its requests" {
   tab.click("Gomes and Teixeira")
   expect tab.is_visible("5 requests approved")
 }
+
+test "a change to the bands is listed with the bands before and after, and leads to Setup" {
+  tab = open_tab("/setup")
+  tab.type("Limit of band 2", "250")
+  tab.click("Remove band 1")
+  tab.click("Save bands")
+  tab.click("Decisions")
+  expect tab.texts(css("tbody tr"))[0].starts_with("6 The office Bands changed Mar 1, 2027")
+  low = "Low income up to R$810.50 (not eligible)."
+  expect tab.texts(css("tbody tr:first-child .side")) == [
+    "Before: First set — Extreme poverty up to R$109.00 (eligible); Poverty up to R$218.00 (eligible); {low}",
+    "After: First set — Poverty up to R$250.00 (eligible); {low}",
+  ]
+
+  tab.click("The office")
+  expect tab.address() == "/setup"
+}

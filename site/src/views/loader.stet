@@ -42,12 +42,14 @@ pub view Loader() {
   var chosen = List<Upload>()
   var as_of: Date? = desk.office.registry.history.opened
   var refiles_returned = false
+  var today = desk.today()
 
   live has_families = @chosen.any(upload => load.content_of(upload) == :families)
   live outcome = load.all(
     @chosen,
     desk.office,
     @as_of else desk.office.registry.history.opened,
+    @today,
     refiles_returned: @refiles_returned,
   )
   live has_returned =
@@ -69,9 +71,9 @@ pub view Loader() {
 
   fn submit() {
     (files, opened) = (copy @chosen, @as_of else desk.office.registry.history.opened)
-    refiles = @refiles_returned
+    (refiles, day) = (@refiles_returned, desk.today())
     desk.change(
-      office => office = load.all(files, office, opened, refiles_returned: refiles).office
+      office => office = load.all(files, office, opened, day, refiles_returned: refiles).office
         else fail Stale {}
     ) catch _ {
       return

@@ -14,7 +14,8 @@ table Say | text: Literal? {
 Say is translated
 
 pub view Strips(review: Review) {
-  months = review.months(desk.office.bands).map(month => (month, review.effects_in(month, desk.office.bands)))
+  months = review.months(desk.office.bands)
+    .map(month => (month, review.effects_in(month, desk.office.bands)))
 
   <div class="strips" tabindex="0">
     for at, effect in review.effects {

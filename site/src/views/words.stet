@@ -27,7 +27,11 @@ table Say                                     | text: Literal? {
   responsible                                 | `New responsible person`
   exit                                        | `Exit from the registry`
   above_bands                                 | `Above the bands`
-  new_bands(start: Date) | `New bands from {start, date, long}`
+  new_bands(start: Date)                      | `New bands from {start, date, long}`
+  first_set                                   | `First set`
+  set_from(start: Date)                       | `From {start, date, long}`
+  eligible_band(name: Text, limit: Text)      | `{name} up to {limit} (eligible)`
+  other_band(name: Text, limit: Text)         | `{name} up to {limit} (not eligible)`
   nobody                                      | `No members`
   identity_paper                              | `Identity document`
   birth_paper                                 | `Birth certificate`
@@ -70,6 +74,17 @@ pub fn band_at(rank: Size, bands: Bands) -> Text {
 
 pub fn band(standing: Standing?) -> Text {
   (standing else return say(:nobody)).band else say(:above_bands)
+}
+
+pub fn set_name(from: Date?) -> Text { say(:set_from(from else return say(:first_set))) }
+
+pub fn limits(bands: Bands) -> Text {
+  bands.list
+    .map(band => {
+      (name, limit) = (band.name, money(band.up_to))
+      say(if band.is_eligible { :eligible_band(name, limit) } else { :other_band(name, limit) })
+    })
+    .join("; ")
 }
 
 pub fn new_bands(start: Date) -> Text { say(:new_bands(start)) }
