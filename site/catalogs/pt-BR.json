@@ -34,6 +34,12 @@
   "document: Household Change Requests": "Alterações Cadastrais",
   "site/src/app.Say.not_found: There’s nothing at this address.": "Não há nada neste endereço.",
   "site/src/app.Say.to_queue: Go to the queue": "Ir para a fila",
+  "site/src/views/affected.Say.between: {first} to {last}": "{first} a {last}",
+  "site/src/views/affected.Say.gains: Gains": "Ganha",
+  "site/src/views/affected.Say.heading: {count, plural, one {# household} other {# households}} would gain or lose eligibility:": "{count, plural, one {# família ganharia ou perderia} other {# famílias ganhariam ou perderiam}} a elegibilidade:",
+  "site/src/views/affected.Say.loses: Loses": "Perde",
+  "site/src/views/affected.Say.nobody: No household would gain or lose eligibility in any month.": "Nenhuma família ganharia ou perderia a elegibilidade em mês algum.",
+  "site/src/views/affected.Say.onward: from {first} on": "a partir de {first}",
   "site/src/views/badges.Say.blocked: Blocked": "Bloqueado",
   "site/src/views/badges.Say.changes_band: Changes band": "Muda de faixa",
   "site/src/views/badges.Say.gains: Becomes eligible": "Torna-se elegível",
@@ -45,12 +51,15 @@
   "site/src/views/band_form.Say.add: Add a band": "Adicionar faixa",
   "site/src/views/band_form.Say.eligible: Eligible": "Elegível",
   "site/src/views/band_form.Say.eligible_of: Band {row} is eligible": "A faixa {row} é elegível",
+  "site/src/views/band_form.Say.first_stays: The first set has no start, and can’t be removed.": "O primeiro conjunto não tem início e não pode ser removido.",
   "site/src/views/band_form.Say.limit_of: Limit of band {row}": "Limite da faixa {row}",
   "site/src/views/band_form.Say.name: Name": "Nome",
   "site/src/views/band_form.Say.name_of: Name of band {row}": "Nome da faixa {row}",
   "site/src/views/band_form.Say.no_limit: Every band needs a limit.": "Toda faixa precisa de um limite.",
+  "site/src/views/band_form.Say.out_of_date: The bands or the households have just changed. Have another look.": "As faixas ou as famílias acabaram de mudar. Confira de novo.",
   "site/src/views/band_form.Say.preview: With these bands, {count, plural, one {# household} other {# households}} would be eligible today, against {now} now.": "Com estas faixas, {count, plural, =0 {nenhuma família seria elegível} one {# família seria elegível} other {# famílias seriam elegíveis}} hoje, contra {now} agora.",
   "site/src/views/band_form.Say.remove: Remove band {row}": "Remover a faixa {row}",
+  "site/src/views/band_form.Say.same_start: Another set starts on that day.": "Outro conjunto começa nesse dia.",
   "site/src/views/band_form.Say.save: Save bands": "Salvar faixas",
   "site/src/views/band_form.Say.saved: The bands are saved.": "As faixas foram salvas.",
   "site/src/views/band_form.Say.up_to: Up to (R$ per person)": "Até (R$ por pessoa)",

@@ -1,9 +1,10 @@
 // Who would gain or lose the transfer, and in which months, if the sets of bands were changed.
-// Nothing here is given the queue, so a pending request never counts.
-import time { YearMonth }
+// It's worked out from the registry alone, so a pending request never counts.
+import time { Date, YearMonth }
+import ./office { Office }
 import ./person { HouseholdId }
 import ./registry { Registry }
-import ./schedule { Schedule }
+import ./schedule { BadRevision, Revision, Schedule }
 import ./standing { Shift }
 
 // Months in a row that end with the same gain or loss. `until` is the first that doesn't, and is
@@ -44,4 +45,16 @@ fn add(edit runs: List<Run>, run: Run) {
   } else {
     runs.push(run)
   }
+}
+
+pub fn of_revision(office: Office, revision: Revision) -> Impact {
+  var revised = copy office.bands
+  revised.revise(revision)
+  of(office.registry, office.bands, revised)
+}
+
+// `listed` is what the clerk saw, so nobody gains or loses who wasn't on the screen.
+pub fn save(edit office: Office, revision: Revision, listed: Impact, today: Date) {
+  if of_revision(office, revision) != listed { fail BadRevision.out_of_date }
+  office.revise_bands(revision, today)
 }

@@ -54,3 +54,15 @@ test "the runs reach from the opening month to the last that there is" {
     == ["silva loses 2026-10..9999-12"]
   expect listed(late, [], [poor_up_to(250, from: "9999-12-31")]) == ["silva gains 9999-12.."]
 }
+
+test "bands aren't saved if an approval has made their list wrong" {
+  var office = office_with([ask("2026-08-01", costa, :income(rui, 230))])
+  revision = Revision { before: none, after: poor_up_to(250, from: "2026-03-01") }
+  seen = of_revision(office, revision)
+  office.approve(copy office.open, day("2026-12-01"))
+  expect save(edit office, revision, seen, day("2026-12-01")) fails BadRevision.out_of_date
+  expect office.bands == schedule_with([])
+
+  save(edit office, revision, of_revision(office, revision), day("2026-12-01"))
+  expect office.bands.sets.size == 2
+}

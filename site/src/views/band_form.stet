@@ -4,9 +4,12 @@ import messages
 import widgets/toasts
 import ../desk
 import ../rules/bands { Band, Bands }
+import ../rules/impact { Impact }
 import ../rules/person { Income }
 import ../rules/roll { Roll }
+import ../rules/schedule { BadRevision, Revision }
 import ../rules/standing
+import ./affected { Affected }
 import ./amount { AmountField }
 import ./words
 
@@ -21,6 +24,9 @@ table Say                       | text: Literal? {
   add                           | `Add a band`
   save                          | `Save bands`
   saved                         | `The bands are saved.`
+  same_start                    | `Another set starts on that day.`
+  first_stays                   | `The first set has no start, and can’t be removed.`
+  out_of_date                   | `The bands or the households have just changed. Have another look.`
   no_limit                      | `Every band needs a limit.`
   preview(count: Int, now: Int) | `With these bands, {count, plural, one {# household} other {# households}} would be eligible today, against {now} now.`
 }
@@ -29,9 +35,17 @@ Say is translated
 
 data Row { key id: Int, name: Text = "", up_to: Income? = none, is_eligible: Bool = false }
 
-type Entered = good(Bands) | bad(Text)
+type Entered = good(bands: Bands, impact: Impact) | bad(Text)
 
-fn entered(rows: [Row]) -> Entered {
+fn explain(bad: BadRevision) -> Text {
+  say(match bad {
+    :same_start => :same_start
+    :first_set => :first_stays
+    :out_of_date => :out_of_date
+  })
+}
+
+fn entered(rows: [Row], saved: Bands) -> Entered {
   list = rows.filter_map(row => some(Band {
     name: row.name.trim(),
     up_to: try row.up_to,
@@ -39,7 +53,21 @@ fn entered(rows: [Row]) -> Entered {
   }))
 
   if list.size < rows.size { return :bad(say(:no_limit)) }
-  :good(Bands.of(list) catch bad { return :bad(words.bad_bands(bad)) })
+  bands = Bands.of(list) catch bad { return :bad(words.bad_bands(bad)) }
+  revision = Revision { before: saved, after: bands }
+  :good(bands, impact.of_revision(desk.office, revision) catch bad { return :bad(explain(bad)) })
+}
+
+// Returns false, and says why, if another tab has just overtaken it.
+fn commit(revision: Revision, listed: Impact) -> Bool {
+  today = desk.today()
+  desk.change(office => impact.save(edit office, revision, listed, today)) catch bad {
+    toasts.show(explain(bad), kind: :error)
+    return false
+  }
+
+  toasts.show(say(:saved), kind: :success)
+  true
 }
 
 pub view BandForm(saved: Bands) {
@@ -49,18 +77,13 @@ pub view BandForm(saved: Bands) {
     Row { id, name: band.name, up_to: band.up_to, is_eligible: band.is_eligible }
   })
 
-  live answer = entered(@rows)
-  live is_changed = @answer != :good(saved)
+  live answer = entered(@rows, saved)
+  live is_changed = @answer is :good(bands, _) and bands != saved
   live roll = desk.office.registry.on(@today)
 
   fn save() {
-    :good(bands) = copy @answer else return
-    day = desk.today()
-    desk.change(office => office.revise_bands(office.bands.revision_for(bands), day)) catch _ {
-      return
-    }
-
-    toasts.show(say(:saved), kind: :success)
+    :good(bands, listed) = copy @answer else return
+    _ = commit(Revision { before: saved, after: bands }, listed)
   }
 
   <form on.submit={save()}>
@@ -90,16 +113,17 @@ pub view BandForm(saved: Bands) {
     <p role="status" class.danger={@answer is :bad(_)}>
       match @answer {
         :bad(problem) => "{problem}"
-        :good(bands) => if @is_changed {
+        :good(bands, _) => if @is_changed {
           {say(:preview(eligible(@roll, bands), eligible(@roll, saved)))}
         }
       }
     </p>
+    if @is_changed and @answer is :good(_, listed) { <Affected impact={listed}/> }
     <footer>
       <button type="button" on.click={@rows.push(Row { id: (@rows.last()?.id else 0) + 1 })}>
         <Icon name={icons.plus}/>{say(:add)}
       </button>
-      <button class="primary" disabled={not @is_changed or @answer is :bad(_)}>{say(:save)}</button>
+      <button class="primary" disabled={not @is_changed}>{say(:save)}</button>
     </footer>
   </form>
 }

@@ -42,3 +42,27 @@ test "a limit can be typed with its thousands grouped, and a garbled one isn't s
   tab.click("Save bands")
   expect tab.value("Limit of band 3") == "1518.00"
 }
+
+test "who would gain or lose is listed with each run of months, before anything is saved" {
+  tab = open_tab("/setup")
+  expect tab.count(css(".affected")) == 0
+  tab.type("Limit of band 2", "219")
+  expect tab.texts(css(".affected"))
+    == ["No household would gain or lose eligibility in any month."]
+
+  tab.type("Limit of band 2", "270")
+  expect tab.is_visible("2 households would gain or lose eligibility:")
+  expect tab.texts(css(".affected li"))
+    == ["Silva Gains from Jan 2026 on", "Ribeiro Gains Jan to Feb 2026"]
+
+  tab.type("Limit of band 2", "205")
+  expect tab.texts(css(".affected li"))[2] == "Cardoso Loses from Jun 2026 on"
+}
+
+test "the list follows what another tab approves" {
+  (tab, other) = (open_tab("/setup"), open_tab("/"))
+  tab.type("Limit of band 2", "250")
+  expect tab.texts(css(".affected li")) == ["Silva Gains from Jan 2026 on"]
+  other.click("Approve all 6")
+  expect tab.texts(css(".affected li")) == ["Silva Gains Jan to Jul 2026"]
+}
