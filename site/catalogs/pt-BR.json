@@ -49,6 +49,7 @@
   "site/src/views/badges.Say.ready: Ready": "Pronto",
   "site/src/views/badges.Say.stays: Same band": "Mesma faixa",
   "site/src/views/band_form.Say.add: Add a band": "Adicionar faixa",
+  "site/src/views/band_form.Say.cancel: Cancel": "Cancelar",
   "site/src/views/band_form.Say.eligible: Eligible": "Elegível",
   "site/src/views/band_form.Say.eligible_of: Band {row} is eligible": "A faixa {row} é elegível",
   "site/src/views/band_form.Say.first_stays: The first set has no start, and can’t be removed.": "O primeiro conjunto não tem início e não pode ser removido.",
@@ -56,13 +57,20 @@
   "site/src/views/band_form.Say.name: Name": "Nome",
   "site/src/views/band_form.Say.name_of: Name of band {row}": "Nome da faixa {row}",
   "site/src/views/band_form.Say.no_limit: Every band needs a limit.": "Toda faixa precisa de um limite.",
+  "site/src/views/band_form.Say.no_start: The set needs a start.": "O conjunto precisa de uma data de início.",
   "site/src/views/band_form.Say.out_of_date: The bands or the households have just changed. Have another look.": "As faixas ou as famílias acabaram de mudar. Confira de novo.",
   "site/src/views/band_form.Say.preview: With these bands, {count, plural, one {# household} other {# households}} would be eligible today, against {now} now.": "Com estas faixas, {count, plural, =0 {nenhuma família seria elegível} one {# família seria elegível} other {# famílias seriam elegíveis}} hoje, contra {now} agora.",
   "site/src/views/band_form.Say.remove: Remove band {row}": "Remover a faixa {row}",
   "site/src/views/band_form.Say.same_start: Another set starts on that day.": "Outro conjunto começa nesse dia.",
   "site/src/views/band_form.Say.save: Save bands": "Salvar faixas",
   "site/src/views/band_form.Say.saved: The bands are saved.": "As faixas foram salvas.",
+  "site/src/views/band_form.Say.start: Starts on": "Começa em",
   "site/src/views/band_form.Say.up_to: Up to (R$ per person)": "Até (R$ por pessoa)",
+  "site/src/views/band_sets.Say.add: Add a set": "Adicionar conjunto",
+  "site/src/views/band_sets.Say.change: Edit": "Editar",
+  "site/src/views/band_sets.Say.change_set: Edit: {set}": "Editar: {set}",
+  "site/src/views/band_sets.Say.in_force: In force today": "Em vigor hoje",
+  "site/src/views/band_sets.Say.new_set: New set": "Novo conjunto",
   "site/src/views/bundle.Say.by_month: Month by month": "Mês a mês",
   "site/src/views/bundle.Say.by_month_hint: Income per person at the end of each month. Green months are eligible.": "Renda por pessoa no fim de cada mês. Nos meses em verde, a família é elegível.",
   "site/src/views/bundle.Say.correct: Correct…": "Corrigir…",
@@ -252,7 +260,7 @@
   "site/src/views/ruler.Say.journey: From {before} to {after}": "De {before} para {after}",
   "site/src/views/ruler.Say.up_to: up to {limit}": "até {limit}",
   "site/src/views/setup.Say.bands: Income bands": "Faixas de renda",
-  "site/src/views/setup.Say.bands_hint: A band includes its own limit. The bands apply to every month, past ones too.": "Cada faixa inclui o próprio limite. As faixas valem para todos os meses, inclusive os passados.",
+  "site/src/views/setup.Say.bands_hint: A band includes its own limit. Each set is in force until the next starts, so add a set when a decree changes the limits.": "Cada faixa inclui o próprio limite. Cada conjunto vale até o início do seguinte; adicione um quando um decreto mudar os limites.",
   "site/src/views/setup.Say.examples: Example files": "Arquivos de exemplo",
   "site/src/views/setup.Say.examples_hint: The sample town’s files show the columns. A request’s kind is birth, newcomer, move_out, move_in, income, responsible or exit.": "Os arquivos da cidade de exemplo mostram as colunas. O tipo de um pedido é nascimento, inclusão, saída, entrada, renda, responsável ou exclusão.",
   "site/src/views/setup.Say.files: Load your own files": "Carregue seus arquivos",

@@ -48,9 +48,7 @@ fn add(edit runs: List<Run>, run: Run) {
 }
 
 pub fn of_revision(office: Office, revision: Revision) -> Impact {
-  var revised = copy office.bands
-  revised.revise(revision)
-  of(office.registry, office.bands, revised)
+  of(office.registry, office.bands, office.bands.revised(revision))
 }
 
 // `listed` is what the clerk saw, so nobody gains or loses who wasn't on the screen.

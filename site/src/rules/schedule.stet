@@ -61,6 +61,12 @@ pub spec fn Schedule.follows(self, was: Schedule, revision: Revision) -> Bool {
   }
 }
 
+pub fn Schedule.revised(self, revision: Revision) -> Schedule {
+  var next = copy self
+  next.revise(revision)
+  next
+}
+
 pub fn Schedule.revise(edit self, revision: Revision) {
   claim if fails { identical(self, old self) } else { @follows(old self, revision) }
 

@@ -8,3 +8,4 @@ form { gap: .5rem }
 .band-row [type=checkbox] { justify-self: center }
 .heading { align-items: end; color: var(--muted-foreground); font-size: .85rem }
 p { min-height: 1lh; margin: 0 }
+.start { justify-self: start }

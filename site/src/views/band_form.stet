@@ -1,6 +1,8 @@
-// The form in which an office sets its own income bands.
+// The form in which an office enters one set of income bands.
 import icons { Icon }
 import messages
+import time { Date }
+import unicode
 import widgets/toasts
 import ../desk
 import ../rules/bands { Band, Bands }
@@ -27,6 +29,9 @@ table Say                       | text: Literal? {
   same_start                    | `Another set starts on that day.`
   first_stays                   | `The first set has no start, and can’t be removed.`
   out_of_date                   | `The bands or the households have just changed. Have another look.`
+  start                         | `Starts on`
+  no_start                      | `The set needs a start.`
+  cancel                        | `Cancel`
   no_limit                      | `Every band needs a limit.`
   preview(count: Int, now: Int) | `With these bands, {count, plural, one {# household} other {# households}} would be eligible today, against {now} now.`
 }
@@ -45,15 +50,16 @@ fn explain(bad: BadRevision) -> Text {
   })
 }
 
-fn entered(rows: [Row], saved: Bands) -> Entered {
+// `saved` is the set that these rows would replace.
+fn entered(rows: [Row], from: Date?, saved: Bands?) -> Entered {
   list = rows.filter_map(row => some(Band {
-    name: row.name.trim(),
+    name: unicode.trim(row.name),
     up_to: try row.up_to,
     is_eligible: row.is_eligible,
   }))
 
   if list.size < rows.size { return :bad(say(:no_limit)) }
-  bands = Bands.of(list) catch bad { return :bad(words.bad_bands(bad)) }
+  bands = Bands.of(list, from: from) catch bad { return :bad(words.bad_bands(bad)) }
   revision = Revision { before: saved, after: bands }
   :good(bands, impact.of_revision(desk.office, revision) catch bad { return :bad(explain(bad)) })
 }
@@ -70,23 +76,37 @@ fn commit(revision: Revision, listed: Impact) -> Bool {
   true
 }
 
-pub view BandForm(saved: Bands) {
+// It edits `model`, or starts a new set from it. `on.close` has the start of the set to open next.
+pub view BandForm(model: Bands, is_new: Bool = false, on.close: Date?) {
   var today = desk.today()
-  var rows = List.filled_by(saved.list.size, id => {
-    band = saved.list[id]
+  var from = if is_new { none } else { model.from }
+  var rows = List.filled_by(model.list.size, id => {
+    band = model.list[id]
     Row { id, name: band.name, up_to: band.up_to, is_eligible: band.is_eligible }
   })
 
-  live answer = entered(@rows, saved)
-  live is_changed = @answer is :good(bands, _) and bands != saved
+  live saved = if is_new { none } else { some(model) }
+  live is_dated = is_new or model.from is not none
+  live answer = if @is_dated and @from is none {
+    Entered.bad(say(:no_start))
+  } else {
+    entered(@rows, @from, @saved)
+  }
+
+  live is_changed = @answer is :good(bands, _) and @saved != bands
   live roll = desk.office.registry.on(@today)
 
   fn save() {
     :good(bands, listed) = copy @answer else return
-    _ = commit(Revision { before: saved, after: bands }, listed)
+    if commit(Revision { before: @saved, after: bands }, listed) { on.close(bands.from) }
   }
 
   <form on.submit={save()}>
+    if @is_dated {
+      <label class="start">
+        {say(:start)} <input type="date" autofocus={is_new} value={edit @from}/>
+      </label>
+    }
     <div class="band-row heading" aria-hidden="true">
       <span>{say(:name)}</span><span>{say(:up_to)}</span><span>{say(:eligible)}</span>
     </div>
@@ -113,8 +133,8 @@ pub view BandForm(saved: Bands) {
     <p role="status" class.danger={@answer is :bad(_)}>
       match @answer {
         :bad(problem) => "{problem}"
-        :good(bands, _) => if @is_changed {
-          {say(:preview(eligible(@roll, bands), eligible(@roll, saved)))}
+        :good(bands, _) => if @is_changed and would_be_in_force(bands, @saved, @today) {
+          {say(:preview(eligible(@roll, bands), eligible(@roll, desk.office.bands.on(@today))))}
         }
       }
     </p>
@@ -123,9 +143,20 @@ pub view BandForm(saved: Bands) {
       <button type="button" on.click={@rows.push(Row { id: (@rows.last()?.id else 0) + 1 })}>
         <Icon name={icons.plus}/>{say(:add)}
       </button>
+      if is_new {
+        <button type="button" on.click={on.close(model.from)}>{say(:cancel)}</button>
+      }
       <button class="primary" disabled={not @is_changed}>{say(:save)}</button>
     </footer>
   </form>
+}
+
+fn would_be_in_force(bands: Bands, saved: Bands?, day: Date) -> Bool {
+  revised = desk.office.bands.revised(Revision { before: saved, after: bands }) catch _ {
+    return false
+  }
+
+  revised.on(day) == bands
 }
 
 fn eligible(roll: Roll, bands: Bands) -> Int {

@@ -63,3 +63,38 @@ pub fn load_requests(tab: BrowserTab, rows: Str) {
   tab.type(css("input[type=file]"), "rows.csv")
   tab.click("Load")
 }
+
+pub fn give_income(tab: BrowserTab, household: Str, name: Str, income: Str, date: Str) {
+  tab.click(css("nav a", text: "Queue"))
+  begin(tab, "Change of income", household)
+  tab.type("Date", date)
+  tab.type("Person", name)
+  tab.type("Monthly income (R$)", income)
+  tab.click("File request")
+}
+
+pub const new_limits: List<Text> = ["125", "250", "850"]
+
+// Fills in a new set of bands, and leaves it unsaved.
+pub fn enter_set(tab: BrowserTab, start: Str, limits: [Text]) {
+  tab.click("Setup")
+  tab.click("Add a set")
+  tab.type("Starts on", start)
+  for at, limit in limits { tab.type("Limit of band {at + 1}", limit) }
+}
+
+pub fn add_set(tab: BrowserTab, start: Str, limits: [Text]) {
+  enter_set(tab, start, limits)
+  tab.click("Save bands")
+}
+
+// Who is said to gain or lose by a change to the bands.
+pub fn affected(tab: BrowserTab) -> List<Text> { tab.texts(css(".affected li")) }
+
+// Each household that Months lists for a month such as "Mar 2027", with its reason.
+pub fn account_for(tab: BrowserTab, month: Str) -> List<Text> {
+  at = tab.texts(css(".chapter h2")).find(month) else return []
+  tab.texts(css(".chapter:nth-child({at + 1}) .turn"))
+}
+
+pub fn eligible_by_month(tab: BrowserTab) -> Text { tab.texts(css(".chart b")).join(" ") }

@@ -1,13 +1,12 @@
 // Where staff bring in their own bands, families and requests.
 import icons { Icon }
-import json
 import messages
 import router
 import widgets/dialog
 import ../desk
 import ../files/load { Content }
 import ../sample/sample
-import ./band_form { BandForm }
+import ./band_sets { BandSets }
 import ./layout { Layout }
 import ./loader { Loader }
 
@@ -15,7 +14,7 @@ table Say          | text: Literal? {
   title            | `Setup`
   summary          | `Everything stays in this browser. Use made-up families, and not real ones.`
   bands            | `Income bands`
-  bands_hint       | `A band includes its own limit. The bands apply to every month, past ones too.`
+  bands_hint       | `A band includes its own limit. Each set is in force until the next starts, so add a set when a decree changes the limits.`
   files            | `Load your own files`
   files_hint       | `They’re checked before anything changes. Headings may be in English or Portuguese, with commas or semicolons.`
   examples         | `Example files`
@@ -64,8 +63,7 @@ pub view Setup() at "/setup" in Layout {
     </section>
     <section>
       <hgroup><h2>{say(:bands)}</h2><p>{say(:bands_hint)}</p></hgroup>
-      // The form starts over when the bands are changed from elsewhere, as by Undo.
-      <BandForm key={json.encode(desk.office.bands)} saved={desk.office.bands.sets[0]}/>
+      <BandSets/>
     </section>
     <dialog.ConfirmDialog/>
   </main>
