@@ -50,6 +50,7 @@
   "site/src/views/badges.Say.stays: Same band": "Mesma faixa",
   "site/src/views/band_form.Say.add: Add a band": "Adicionar faixa",
   "site/src/views/band_form.Say.cancel: Cancel": "Cancelar",
+  "site/src/views/band_form.Say.confirm_remove: Remove the set": "Remover o conjunto",
   "site/src/views/band_form.Say.eligible: Eligible": "Elegível",
   "site/src/views/band_form.Say.eligible_of: Band {row} is eligible": "A faixa {row} é elegível",
   "site/src/views/band_form.Say.first_stays: The first set has no start, and can’t be removed.": "O primeiro conjunto não tem início e não pode ser removido.",
@@ -61,6 +62,8 @@
   "site/src/views/band_form.Say.out_of_date: The bands or the households have just changed. Have another look.": "As faixas ou as famílias acabaram de mudar. Confira de novo.",
   "site/src/views/band_form.Say.preview: With these bands, {count, plural, one {# household} other {# households}} would be eligible today, against {now} now.": "Com estas faixas, {count, plural, =0 {nenhuma família seria elegível} one {# família seria elegível} other {# famílias seriam elegíveis}} hoje, contra {now} agora.",
   "site/src/views/band_form.Say.remove: Remove band {row}": "Remover a faixa {row}",
+  "site/src/views/band_form.Say.remove_question: Remove the set from {start, date, long}?": "Remover o conjunto que começa em {start, date, long}?",
+  "site/src/views/band_form.Say.remove_set: Remove this set…": "Remover este conjunto…",
   "site/src/views/band_form.Say.same_start: Another set starts on that day.": "Outro conjunto começa nesse dia.",
   "site/src/views/band_form.Say.save: Save bands": "Salvar faixas",
   "site/src/views/band_form.Say.saved: The bands are saved.": "As faixas foram salvas.",

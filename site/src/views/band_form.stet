@@ -3,6 +3,7 @@ import icons { Icon }
 import messages
 import time { Date }
 import unicode
+import widgets/dialog
 import widgets/toasts
 import ../desk
 import ../rules/bands { Band, Bands }
@@ -32,6 +33,9 @@ table Say                       | text: Literal? {
   start                         | `Starts on`
   no_start                      | `The set needs a start.`
   cancel                        | `Cancel`
+  remove_set | `Remove this set…`
+  remove_question(start: Date) | `Remove the set from {start, date, long}?`
+  confirm_remove | `Remove the set`
   no_limit                      | `Every band needs a limit.`
   preview(count: Int, now: Int) | `With these bands, {count, plural, one {# household} other {# households}} would be eligible today, against {now} now.`
 }
@@ -80,6 +84,7 @@ fn commit(revision: Revision, listed: Impact) -> Bool {
 pub view BandForm(model: Bands, is_new: Bool = false, on.close: Date?) {
   var today = desk.today()
   var from = if is_new { none } else { model.from }
+  var is_removing = false
   var rows = List.filled_by(model.list.size, id => {
     band = model.list[id]
     Row { id, name: band.name, up_to: band.up_to, is_eligible: band.is_eligible }
@@ -138,7 +143,7 @@ pub view BandForm(model: Bands, is_new: Bool = false, on.close: Date?) {
         }
       }
     </p>
-    if @is_changed and @answer is :good(_, listed) { <Affected impact={listed}/> }
+    if @is_changed and not @is_removing and @answer is :good(_, listed) { <Affected impact={listed}/> }
     <footer>
       <button type="button" on.click={@rows.push(Row { id: (@rows.last()?.id else 0) + 1 })}>
         <Icon name={icons.plus}/>{say(:add)}
@@ -146,9 +151,30 @@ pub view BandForm(model: Bands, is_new: Bool = false, on.close: Date?) {
       if is_new {
         <button type="button" on.click={on.close(model.from)}>{say(:cancel)}</button>
       }
+      if @saved?.from is not none {
+        <button type="button" on.click={@is_removing = true}>{say(:remove_set)}</button>
+      }
       <button class="primary" disabled={not @is_changed}>{say(:save)}</button>
     </footer>
   </form>
+  if @is_removing { <RemoveDialog set={model} on.close={@is_removing = false}/> }
+}
+
+view RemoveDialog(set: Bands, on.close) {
+  start = set.from else return
+  revision = Revision { before: set, after: none }
+  listed = impact.of_revision(desk.office, revision) catch _ { return }
+
+  <dialog.AlertDialog aria-labelledby="remove-title" on.close={on.close()}>
+    <h2 id="remove-title">{say(:remove_question(start))}</h2>
+    <form on.submit={_ = commit(revision, listed)}>
+      <Affected impact={listed}/>
+      <footer>
+        <button type="button" on.click={on.close()}>{say(:cancel)}</button>
+        <button class="danger">{say(:confirm_remove)}</button>
+      </footer>
+    </form>
+  </dialog.AlertDialog>
 }
 
 fn would_be_in_force(bands: Bands, saved: Bands?, day: Date) -> Bool {

@@ -147,3 +147,51 @@ test "sets may have different bands, which are matched by name" {
     expect january.any(it => it.starts_with("{name} Becomes eligible Low income → Low income"))
   }
 }
+
+test "removing a set says who is owed first, and leaves the account as it was without it" {
+  tab = open_tab("/months")
+  sample = tab.texts(css(".chapter"))
+  three: List<Text> = ["Nascimento", "Lima", "Cardoso"]
+  enter_set(tab, "2026-06-30", ["109", "205"])
+  expect affected(tab) == three.map(name => "{name} Loses from Jun 2026 on")
+  tab.click("Save bands")
+  tab.click("Months")
+  expect account_for(tab, "Jun 2026").filter(it => it.starts_with("Cardoso")) == [
+    "Cardoso Loses eligibility Extreme poverty → Low income R$95.00 → R$207.50 Marcos Cardoso’s income becomes R$450.00. New bands from June 30, 2026.",
+  ]
+
+  enter_set(tab, "2026-10-01", ["109", "218"])
+  expect affected(tab) == three.map(name => "{name} Gains from Oct 2026 on")
+  tab.click("Save bands")
+
+  tab.click("Edit: From June 30, 2026")
+  tab.click("Remove this set…")
+  expect affected(tab) == three.map(name => "{name} Gains Jun to Sep 2026")
+  tab.click("Remove the set")
+  expect tab.texts(css(".set h3")) == ["First set", "From October 1, 2026"]
+  tab.click("Edit: First set")
+  expect not tab.is_visible("Remove this set…") and not tab.is_visible("Starts on")
+
+  tab.click("Months")
+  expect tab.texts(css(".chapter")) == sample
+  tab.click("Decisions")
+  expect tab.texts(css("tbody .status"))[..3] == ["Bands removed", "Bands added", "Bands added"]
+  expect tab.texts(css(".side"))[1] == "After: no such set."
+}
+
+test "two tabs keep each other's sets, and can't both take one start" {
+  (tab, other) = (open_tab("/"), open_tab("/"))
+  enter_set(tab, "2027-03-15", new_limits)
+  add_set(other, "2027-06-01", ["109", "218"])
+  expect affected(tab) == ["Silva Gains Mar to May 2027"]
+  enter_set(other, "2027-03-15", ["109", "205"])
+  tab.click("Save bands")
+  expect other.is_visible("Another set starts on that day.") and other.is_disabled("Save bands")
+
+  tab.click("Remove this set…")
+  other.click("Edit: From March 15, 2027")
+  other.type("Limit of band 2", "300")
+  other.click("Save bands")
+  expect not tab.is_visible("Remove the set") and tab.value("Limit of band 2") == "300.00"
+  expect tab.texts(css(".set h3")) == ["First set", "From March 15, 2027", "From June 1, 2027"]
+}
