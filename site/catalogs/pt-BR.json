@@ -176,7 +176,7 @@
   "site/src/views/layout.Say.undo: Undo": "Desfazer",
   "site/src/views/layout.Say.unsaved: This browser couldn’t save your latest work, which will be lost if you close or reload the page. You can still download the households and the months.": "Este navegador não conseguiu salvar seu trabalho mais recente, que será perdido se você fechar ou recarregar a página. Ainda é possível baixar as famílias e os meses.",
   "site/src/views/loader.Say.as_of: The families are as they were on": "As famílias estão como eram em",
-  "site/src/views/loader.Say.bands: {count, plural, one {# band} other {# bands}}, to replace the current ones": "{count, plural, one {# faixa} other {# faixas}}, para substituir as atuais",
+  "site/src/views/loader.Say.changed_set: {set}: {count, plural, one {# band} other {# bands}}, to replace the current ones": "{set}: {count, plural, one {# faixa} other {# faixas}}, para substituir as atuais",
   "site/src/views/loader.Say.choose: Choose files": "Escolher arquivos",
   "site/src/views/loader.Say.corrected: {count, plural, one {# was corrected, and is skipped} other {# were corrected, and are skipped}}": "{count, plural, one {# foi corrigido e será ignorado} other {# foram corrigidos e serão ignorados}}",
   "site/src/views/loader.Say.double: {first} and {second} have the same name and birthday. If they’re one person, take one row out.": "{first} e {second} têm o mesmo nome e a mesma data de nascimento. Se forem a mesma pessoa, retire uma das linhas.",
@@ -187,14 +187,18 @@
   "site/src/views/loader.Say.loaded: The files are loaded.": "Os arquivos foram carregados.",
   "site/src/views/loader.Say.more: And {count} more.": "E mais {count}.",
   "site/src/views/loader.Say.new_households: The requests name new households: {names}.": "Os pedidos citam famílias novas: {names}.",
+  "site/src/views/loader.Say.new_set: {set}: {count, plural, one {# band} other {# bands}}, as a new set": "{set}: {count, plural, one {# faixa} other {# faixas}}, como novo conjunto",
+  "site/src/views/loader.Say.overtaken: Another tab has just changed the office. Have another look.": "Outra aba acabou de alterar os dados. Confira de novo.",
   "site/src/views/loader.Say.refile: File the returned requests again": "Registrar de novo os pedidos devolvidos",
   "site/src/views/loader.Say.remove: Remove {name}": "Remover {name}",
   "site/src/views/loader.Say.repeats: {count, plural, one {# was filed before, and is skipped} other {# were filed before, and are skipped}}": "{count, plural, one {# já estava registrado e será ignorado} other {# já estavam registrados e serão ignorados}}",
   "site/src/views/loader.Say.requests: {count, plural, one {# request} other {# requests}}, to add to the queue": "{count, plural, =0 {Nenhum pedido} one {# pedido} other {# pedidos}} para incluir na fila",
   "site/src/views/loader.Say.returned: {count, plural, one {# was returned, and is skipped} other {# were returned, and are skipped}}": "{count, plural, one {# foi devolvido e será ignorado} other {# foram devolvidos e serão ignorados}}",
+  "site/src/views/loader.Say.same_set: {set}: the same as now": "{set}: igual ao atual",
   "site/src/views/loader.Say.unreadable: {name} couldn’t be read, or is over 5 MB.": "{name} não pôde ser lido ou tem mais de 5 MB.",
   "site/src/views/mistakes.Say.blank: “{column}” is missing.": "Falta “{column}”.",
   "site/src/views/mistakes.Say.born_later: {person} is born after the date that the families are from.": "{person} nasce depois da data de referência das famílias.",
+  "site/src/views/mistakes.Say.in_set: In the set from {start, date, long}: {mistake}": "No conjunto que começa em {start, date, long}: {mistake}",
   "site/src/views/mistakes.Say.listed_twice: {person} is listed twice, and nobody can be in two households.": "{person} aparece duas vezes, e ninguém pode estar em duas famílias.",
   "site/src/views/mistakes.Say.no_rows: The file has headings, but no rows.": "O arquivo tem cabeçalhos, mas nenhuma linha.",
   "site/src/views/mistakes.Say.not_csv: This isn’t well-formed CSV. Look for a stray quote, or too many or too few cells.": "O CSV está malformado. Procure aspas soltas ou células a mais ou a menos.",

@@ -2,11 +2,13 @@
 import time { Date }
 import ../rules/bands { Band, Bands }
 import ../rules/doubles
+import ../rules/impact { Impact }
 import ../rules/office { Office }
 import ../rules/person { PersonId }
+import ../rules/schedule { Revision }
 import ./families
 import ./requests { Fate }
-import ./sheet { Problem, Rejected, Sheet }
+import ./sheet { Mistake, Problem, Rejected, Sheet }
 
 pub data Upload { name: Text, text: Text }
 
@@ -20,12 +22,19 @@ pub data Report {
   rows: Int = 0,
   fates: List<Fate> = [],
   doubles: List<(PersonId, PersonId)> = [],
+  revisions: List<Revision> = [],
   problems: List<Problem> = [],
 }
 
 // `office` is what the office would become, and is none if any file has a problem.
 // `new_households` are known only from the requests, so they may be slips of the pen.
-pub data Outcome { reports: List<Report>, office: Office?, new_households: List<Text> }
+// `impact` is who would gain or lose, if bands are loaded over the families that are there now.
+pub data Outcome {
+  reports: List<Report>,
+  office: Office?,
+  new_households: List<Text>,
+  impact: Impact?,
+}
 
 pub fn content_of(upload: Upload) -> Content? {
   columns = (sheet.read(upload.text) catch _ { return none }).columns
@@ -34,7 +43,7 @@ pub fn content_of(upload: Upload) -> Content? {
   if columns.has(:person) and columns.has(:born) { :families } else { none }
 }
 
-// A file of families starts the office afresh from `opened`, and keeps only its bands.
+// A file of families starts the office afresh from `opened`, and keeps only its sets of bands.
 pub fn all(
   uploads: [Upload],
   current: Office,
@@ -63,7 +72,19 @@ pub fn all(
 
   is_clean = reports.all(report => report.problems.is_empty())
   new_households = office.households.filter((id, _) => not known.has(id)).values()
-  Outcome { reports, office: if is_clean { office } else { none }, new_households }
+  contents = reports.filter_map(report => report.content)
+  affected = if is_clean and contents.has(:bands) and not contents.has(:families) {
+    some(impact.of(current.registry, current.bands, office.bands))
+  } else {
+    none
+  }
+
+  Outcome {
+    reports,
+    office: if is_clean { office } else { none },
+    new_households,
+    impact: affected,
+  }
 }
 
 fn load(
@@ -89,28 +110,43 @@ fn load(
       report.doubles = doubles.within(loaded.registry.history.start)
       office = Office(loaded.names, loaded.registry, office.bands)
     }
-    :bands => put(edit office, read_bands(file), today)
+    :bands => for set in read_bands(file) { report.revisions.push(put(edit office, set, today)) }
     :requests => report.fates = requests.file_all(file, edit office, refiles_returned)
   }
 }
 
-fn put(edit office: Office, set: Bands, today: Date) {
-  office.revise_bands(office.bands.revision_for(set), today) catch _ {
+fn put(edit office: Office, set: Bands, today: Date) -> Revision {
+  revision = office.bands.revision_for(set)
+  office.revise_bands(revision, today) catch _ {
     panic("a set can always take the place of the one that has its start")
   }
+
+  revision
 }
 
-pub fn read_bands(file: Sheet) -> Bands {
-  var list = List<Band>()
+// Rows with one date form a set, and those with none form the first. The oldest comes first.
+pub fn read_bands(file: Sheet) -> List<Bands> {
+  var lists = Map<Date?, List<Band>>()
   file.each_row(row => {
     // A blank could be a forgotten yes, which would take the transfer from a whole band.
     _ = row.needed(:eligible)
-    list.push(Band {
+    from = if row.text(:from).is_empty() { none } else { some(row.date(:from)) }
+    lists.get_or_insert(from, []).push(Band {
       name: row.needed(:band),
       up_to: row.income(:up_to),
       is_eligible: row.is_ticked(:eligible),
     })
   })
 
-  Bands.of(list) catch bad { fail sheet.whole_file(:bad_bands(bad)) }
+  var sets = List<Bands>(), problems = List<Problem>()
+  for from, list in lists {
+    sets.push(Bands.of(list, from: from)) catch bad {
+      mistake: Mistake = if from is some(start) { :bad_set(start, bad) } else { :bad_bands(bad) }
+      problems.push(Problem { line: none, mistake })
+    }
+  }
+
+  if not problems.is_empty() { fail Rejected { problems } }
+  sets.sort_with((one, other) => one.starts_before(other))
+  sets
 }

@@ -340,3 +340,19 @@ test "a row counts as filed before corrected, and as corrected before returned" 
     expect outcome.office?.open.size == office.open.size + if fate == :refiled { 1 } else { 0 }
   }
 }
+
+test "every set that's wrong is reported, and so is every row" {
+  heading = "from,band,up_to,eligible\n"
+  expect problems_in("{heading},A,1,no\n2027-01-01,A,1,yes\n,B,2,yes\n01/01/2027,B,1,yes\n")
+    == [(none, :bad_bands(:gap_in_eligibility)), (none, :bad_set(day("2027-01-01"), :same_limit))]
+  expect problems_in("{heading}2027-02-29,A,1,yes\n2027-01-01,,,\n")
+    == [(2, :unreadable(:from, "2027-02-29")), (3, :blank(:eligible))]
+}
+
+test "requests that are loaded with bands don't count in who gains or loses" {
+  outcome = loading([
+    "{request_heading}2026-03-01,costa,income,rui,,230,,\n",
+    "band,up_to,eligible\nPoor,250,yes\n",
+  ])
+  expect outcome.impact.map(it => it.keys()) == some([silva])
+}

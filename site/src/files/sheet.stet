@@ -23,6 +23,7 @@ pub table Column  | portuguese: Str {
   band            | "faixa"
   up_to           | "ate"
   eligible        | "elegivel"
+  from | "desde"
 }
 
 pub type Mistake =
@@ -42,6 +43,7 @@ pub type Mistake =
   | same_household
   | refused(Refusal)
   | bad_bands(BadBands)
+  | bad_set(start: Date, BadBands)  // The same, for a set that has a start.
 
 // There's no line if it's the whole file that's wrong.
 pub data Problem { line: Int?, mistake: Mistake }

@@ -38,7 +38,7 @@ pub fn office(style: Style) -> Office {
 
 fn build(style: Style) -> Office {
   town = families.read(sheet.read(file(:families, style).text), opened)
-  bands = Schedule(load.read_bands(sheet.read(file(:bands, style).text)))
+  bands = Schedule(load.read_bands(sheet.read(file(:bands, style).text))[0])
   outcome =
     load.all([file(:requests, style)], Office(town.names, town.registry, bands), opened, opened)
   var office = outcome.office else panic("one of the sample's requests has a mistake")

@@ -10,30 +10,36 @@ import ../desk
 import ../files/cells
 import ../files/load { Report, Upload }
 import ../rules/office { Repeat }
+import ../rules/schedule { Revision }
+import ./affected { Affected }
 import ./mistakes
+import ./words
 
 const most_problems = 8
 const most_bytes = 5_000_000  // A browser won't save more than about this much for one site.
 
-table Say                           | text: Literal? {
-  drop                              | `Drop CSV files of families, requests or bands here.`
-  choose                            | `Choose files`
-  unreadable(name: Text)            | `{name} couldn’t be read, or is over 5 MB.`
-  families(count: Int)              | `{count, plural, one {# person} other {# people}}, to replace the registry, the queue and the decisions`
-  bands(count: Int)                 | `{count, plural, one {# band} other {# bands}}, to replace the current ones`
-  requests(count: Int)              | `{count, plural, one {# request} other {# requests}}, to add to the queue`
-  repeats(count: Int)               | `{count, plural, one {# was filed before, and is skipped} other {# were filed before, and are skipped}}`
-  corrected(count: Int)             | `{count, plural, one {# was corrected, and is skipped} other {# were corrected, and are skipped}}`
-  returned(count: Int)              | `{count, plural, one {# was returned, and is skipped} other {# were returned, and are skipped}}`
-  refile                            | `File the returned requests again`
-  double(first: Text, second: Text) | `{first} and {second} have the same name and birthday. If they’re one person, take one row out.`
-  remove(name: Text)                | `Remove {name}`
-  line(line: Int, mistake: Text)    | `Line {line}: {mistake}`
-  more(count: Int)                  | `And {count} more.`
-  as_of                             | `The families are as they were on`
-  new_households(names: Text)       | `The requests name new households: {names}.`
-  load                              | `Load`
-  loaded                            | `The files are loaded.`
+table Say                            | text: Literal? {
+  drop                               | `Drop CSV files of families, requests or bands here.`
+  choose                             | `Choose files`
+  unreadable(name: Text)             | `{name} couldn’t be read, or is over 5 MB.`
+  families(count: Int)               | `{count, plural, one {# person} other {# people}}, to replace the registry, the queue and the decisions`
+  new_set(set: Text, count: Int)     | `{set}: {count, plural, one {# band} other {# bands}}, as a new set`
+  changed_set(set: Text, count: Int) | `{set}: {count, plural, one {# band} other {# bands}}, to replace the current ones`
+  same_set(set: Text)                | `{set}: the same as now`
+  overtaken                          | `Another tab has just changed the office. Have another look.`
+  requests(count: Int)               | `{count, plural, one {# request} other {# requests}}, to add to the queue`
+  repeats(count: Int)                | `{count, plural, one {# was filed before, and is skipped} other {# were filed before, and are skipped}}`
+  corrected(count: Int)              | `{count, plural, one {# was corrected, and is skipped} other {# were corrected, and are skipped}}`
+  returned(count: Int)               | `{count, plural, one {# was returned, and is skipped} other {# were returned, and are skipped}}`
+  refile                             | `File the returned requests again`
+  double(first: Text, second: Text)  | `{first} and {second} have the same name and birthday. If they’re one person, take one row out.`
+  remove(name: Text)                 | `Remove {name}`
+  line(line: Int, mistake: Text)     | `Line {line}: {mistake}`
+  more(count: Int)                   | `And {count} more.`
+  as_of                              | `The families are as they were on`
+  new_households(names: Text)        | `The requests name new households: {names}.`
+  load                               | `Load`
+  loaded                             | `The files are loaded.`
 }
 
 Say is translated
@@ -72,10 +78,13 @@ pub view Loader() {
   fn submit() {
     (files, opened) = (copy @chosen, @as_of else desk.office.registry.history.opened)
     (refiles, day) = (@refiles_returned, desk.today())
-    desk.change(
-      office => office = load.all(files, office, opened, day, refiles_returned: refiles).office
-        else fail Stale {}
-    ) catch _ {
+    listed = copy @outcome.impact
+    desk.change(office => {
+      fresh = load.all(files, office, opened, day, refiles_returned: refiles)
+      if fresh.impact != listed { fail Stale {} }
+      office = fresh.office else fail Stale {}
+    }) catch _ {
+      toasts.show(say(:overtaken), kind: :error)
       return
     }
 
@@ -103,6 +112,7 @@ pub view Loader() {
     if not @outcome.new_households.is_empty() {
       <p class="alert">{say(:new_households(locale.list(@outcome.new_households)))}</p>
     }
+    if @outcome.impact is some(listed) { <Affected impact={listed}/> }
     if not @chosen.is_empty() {
       <footer>
         <button class="primary" disabled={@outcome.office is none}>{say(:load)}</button>
@@ -111,7 +121,7 @@ pub view Loader() {
   </form>
 }
 
-// Another tab changed the office just now, and the files no longer fit it.
+// Another tab changed the office just now, and the files no longer fit it or do what was listed.
 data Stale {}
 
 view FileReport(report: Report, on.remove) {
@@ -123,7 +133,9 @@ view FileReport(report: Report, on.remove) {
     </span>
     <div>
       <strong>{report.name}</strong>
-      if is_good { <p>{contents(report)}</p> }
+      if is_good {
+        for at, line in contents(report) key at { <p>{line}</p> }
+      }
       for repeat in Repeat.all {
         count = report.fates.count(fate => fate == :skipped(repeat))
         if count > 0 { <p>{skipped(repeat, count)}</p> }
@@ -135,9 +147,9 @@ view FileReport(report: Report, on.remove) {
         <p>{say(:more(report.doubles.size - most_problems))}</p>
       }
       for at, problem in report.problems[..min(report.problems.size, most_problems)] key at {
-        words = mistakes.explain(problem.mistake)
+        mistake = mistakes.explain(problem.mistake)
         <p class="danger">
-          {if problem.line is some(line) { say(:line(line, words)) } else { words }}
+          {if problem.line is some(line) { say(:line(line, mistake)) } else { mistake }}
         </p>
       }
       if report.problems.size > most_problems {
@@ -155,12 +167,22 @@ view FileReport(report: Report, on.remove) {
   </div>
 }
 
-fn contents(report: Report) -> Text {
-  content = report.content else return ""
-  say(match content {
-    :families => :families(report.rows)
-    :bands => :bands(report.rows)
-    :requests => :requests(report.fates.count(fate => fate is not :skipped(_)))
+fn contents(report: Report) -> List<Text> {
+  content = report.content else return []
+  match content {
+    :families => [say(:families(report.rows))]
+    :bands => report.revisions.map(revision => describe(revision))
+    :requests => [say(:requests(report.fates.count(fate => fate is not :skipped(_))))]
+  }
+}
+
+fn describe(revision: Revision) -> Text {
+  set = revision.after else panic("a file removes no set")
+  name = words.set_name(set.from)
+  say(match revision.before {
+    none => :new_set(name, set.list.size)
+    some(was) if was == set => :same_set(name)
+    some(_) => :changed_set(name, set.list.size)
   })
 }
 

@@ -1,5 +1,5 @@
 import test_tabs { BrowserTab, css, open_tab }
-import ./clerk { return_only, stage }
+import ./clerk { account_for, add_set, affected, eligible_by_month, new_limits, return_only, stage }
 
 with test_tabs
 
@@ -27,9 +27,10 @@ test "an office's own files replace the sample, and Undo brings it back" {
   drop(tab, "faixas.csv", "Faixa;Até;Elegível\nPobreza;400,00;sim\n")
   expect tab.texts(css(".report p")) == [
     "2 people, to replace the registry, the queue and the decisions",
-    "1 band, to replace the current ones",
+    "First set: 1 band, to replace the current ones",
     "2 requests, to add to the queue",
   ]
+  expect tab.count(css(".affected")) == 0
   expect tab.is_visible("The requests name new households: B.")
   tab.click("Load")
 
@@ -173,4 +174,91 @@ test "a row that was returned is skipped, unless the clerk asks for it" {
   expect tab.is_visible("18 requests in 7 bundles")
   tab.visit("/?request=29")
   expect stage(tab) == "Ready" and tab.texts(css(".figures")) == ["R$323.34 → R$156.67"]
+}
+
+const decree = """
+  desde;faixa;até;elegível
+  15/03/2027;Extreme poverty;125;sim
+  15/03/2027;Poverty;250;sim
+  15/03/2027;Low income;850;não
+  """
+
+fn decisions(tab: BrowserTab) -> List<Text> {
+  tab.click("Decisions")
+  tab.texts(css("tbody tr"))
+}
+
+fn example(tab: BrowserTab, name: Str) -> Text {
+  tab.click("Setup")
+  tab.click(name)
+  tab.downloads().last()?.text() else panic("it was downloaded")
+}
+
+test "a file of dated bands does what the form does, and nothing more when it's loaded again" {
+  by_form = open_tab("/", browser: "other")
+  add_set(by_form, "2027-03-15", new_limits)
+  by_form.visit("/months?year=2027")
+
+  tab = open_tab("/setup")
+  drop(tab, "decreto.csv", decree)
+  expect tab.texts(css(".report p")) == ["From March 15, 2027: 3 bands, as a new set"]
+  expect affected(tab) == ["Silva Gains from Mar 2027 on"]
+  tab.click("Load")
+  tab.visit("/months?year=2027")
+  expect tab.texts(css("main")) == by_form.texts(css("main"))
+
+  tab.click("Setup")
+  drop(tab, "decreto.csv", decree)
+  expect tab.texts(css(".report p")) == ["From March 15, 2027: the same as now"]
+  expect tab.is_visible("No household would gain or lose eligibility in any month.")
+  tab.click("Load")
+  expect decisions(tab) == decisions(by_form)
+}
+
+test "a file with no dates replaces the first set alone" {
+  tab = open_tab("/")
+  add_set(tab, "2027-03-15", new_limits)
+  drop(tab, "bands.csv", example(tab, "bands.csv").replace("218", "250"))
+  expect affected(tab) == ["Silva Gains Jan 2026 to Feb 2027"]
+  tab.click("Load")
+  tab.click("Setup")
+  expect tab.texts(css(".set h3")) == ["First set", "From March 15, 2027"]
+}
+
+test "a file's sets are loaded all or none, and are one step of Undo" {
+  tab = open_tab("/setup")
+  for (row, mistake) in [
+    ("31/02/2027;Poverty;250;sim", "Line 5: “31/02/2027” can’t be read as “from”."),
+    ("2027-03-15;Other;250;sim", "In the set from March 15, 2027: Two bands have the same limit."),
+  ] {
+    drop(tab, "decreto.csv", "{decree}\n{row}")
+    expect tab.texts(css(".report p")) == [Text(mistake)] and tab.is_disabled("Load")
+    expect tab.count(css(".affected")) == 0
+  }
+
+  drop(tab, "decreto.csv", "{decree}\n;Poverty;250;sim")
+  tab.click("Load")
+  expect decisions(tab).size == 7
+  tab.click("Undo")
+  expect decisions(tab).size == 5
+}
+
+test "loading families keeps every set, and the account starts under the opening day's" {
+  (opened, is_before) = each(("2027-03-10", true), ("2027-03-20", false))
+  tab = open_tab("/")
+  add_set(tab, "2027-03-15", new_limits)
+  drop(tab, "families.csv", example(tab, "families.csv"))
+  tab.type("The families are as they were on", opened)
+  tab.click("Load")
+  tab.click("Setup")
+  expect tab.texts(css(".set h3")) == ["First set", "From March 15, 2027"]
+
+  tab.click("Months")
+  expect eligible_by_month(tab).starts_with("8 8 ")
+  expect tab.count(css(".turn")) == if is_before { 1 } else { 0 }
+  if is_before {
+    expect account_for(tab, "Mar 2027") == [
+      "Silva Becomes eligible Low income → Poverty R$245.00 → R$245.00 New bands from March 15, 2027.",
+    ]
+  }
 }

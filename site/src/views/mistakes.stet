@@ -1,5 +1,6 @@
 // Puts a file's mistakes into words.
 import messages
+import time { Date }
 import ../desk
 import ../files/sheet { Column, Mistake }
 import ../rules/person { responsible_age }
@@ -19,6 +20,7 @@ table Say                                 | text: Literal? {
   too_young(person: Text, age: Int)       | `{person} is under {age}, and can’t be responsible.`
   born_later(person: Text)                | `{person} is born after the date that the families are from.`
   unattended(household: Text)             | `{household} has children, but no responsible person.`
+  in_set(start: Date, mistake: Text) | `In the set from {start, date, long}: {mistake}`
 }
 
 Say is translated
@@ -43,5 +45,6 @@ pub fn explain(mistake: Mistake) -> Text {
     :same_household => return words.same_household()
     :refused(refusal) => return words.refusal(refusal)
     :bad_bands(bad) => return words.bad_bands(bad)
+    :bad_set(start, bad) => :in_set(start, words.bad_bands(bad))
   })
 }
