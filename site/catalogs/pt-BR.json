@@ -72,6 +72,7 @@
   "site/src/views/band_sets.Say.add: Add a set": "Adicionar conjunto",
   "site/src/views/band_sets.Say.change: Edit": "Editar",
   "site/src/views/band_sets.Say.change_set: Edit: {set}": "Editar: {set}",
+  "site/src/views/band_sets.Say.download: Download the sets": "Baixar os conjuntos",
   "site/src/views/band_sets.Say.in_force: In force today": "Em vigor hoje",
   "site/src/views/band_sets.Say.new_set: New set": "Novo conjunto",
   "site/src/views/bundle.Say.by_month: Month by month": "Mês a mês",

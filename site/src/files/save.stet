@@ -3,6 +3,7 @@ import csv
 import time { Date }
 import ../rules/office { Office }
 import ../rules/person { Reais }
+import ../rules/schedule { Schedule }
 import ../rules/seating
 import ./sheet { Column }
 
@@ -15,6 +16,11 @@ pub fn Style.amount(self, amount: Reais) -> Text {
 
 pub fn Style.heading(self, column: Column) -> Text {
   if self == :brazilian { column.portuguese } else { column.name }
+}
+
+fn Style.yes_or_no(self, is_yes: Bool) -> Text {
+  (yes, no) = if self == :brazilian { ("sim", "não") } else { ("yes", "no") }
+  if is_yes { yes } else { no }
 }
 
 // The mark at the start tells Excel that the accents are in UTF-8.
@@ -42,6 +48,20 @@ pub fn families(office: Office, day: Date, style: Style) -> Text {
         style.amount(seat.person.income),
         if seat.is_responsible { "x" } else { "" },
       ])
+    }
+  }
+
+  style.write(rows)
+}
+
+// Every set, in the form that bands are loaded from.
+pub fn bands(schedule: Schedule, style: Style) -> Text {
+  columns = [Column.from, :band, :up_to, :eligible]
+  var rows: List<List<Text>> = [columns.map(column => style.heading(column))]
+  for set in schedule.sets {
+    from = set.from.map(start => "{start}") else ""
+    for band in set.list {
+      rows.push([from, band.name, style.amount(band.up_to), style.yes_or_no(band.is_eligible)])
     }
   }
 

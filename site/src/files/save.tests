@@ -1,3 +1,7 @@
+import unicode
+import ../rules/bands { Band, Bands }
+import ../rules/fixtures
+import ../rules/person { Income }
 import ../sample/sample
 import ./load { Upload }
 
@@ -13,4 +17,36 @@ test "saved households load again as they were, in either style" (style: Style) 
 test "a name can't run as a formula" {
   expect Style.brazilian.write([["=1+1", Style.brazilian.amount(1518.5)]])
     == "\u{feff}\"'=1+1\";\"1518,50\"\r\n"
+}
+
+fn expect_sets_load_again(set: Bands, style: Style) {
+  var office = sample.office(style)
+  fixtures.add_set(edit office, set)
+  day = office.registry.history.opened
+  upload = Upload { name: "saved.csv", text: bands(office.bands, style) }
+  expect load.all([upload], office, day, day).office == office
+  expect load.all([upload], sample.office(style), day, day).office?.bands == office.bands
+}
+
+test "saved sets load again as they were, and change nothing where they came from" (
+  style: Style,
+  from: Date,
+  typed: Text,
+  up_to: Income,
+  is_eligible: Bool,
+) {
+  name = unicode.trim(typed)
+  if name.is_empty() { return }
+  expect_sets_load_again(Bands.of([Band { name, up_to, is_eligible }], from: from), style)
+}
+
+test "so do sets whose names look like formulas, or have a file's own marks in them" (
+  style: Style,
+) {
+  name = each("=1", "'=1", "''+1", "-", "'", "a;b,c", `"a"`, "1,5")
+  list = [
+    Band { name, up_to: 1518.5, is_eligible: true },
+    Band { name, up_to: 0, is_eligible: true },
+  ]
+  expect_sets_load_again(Bands.of(list, from: fixtures.day("0001-02-03")), style)
 }

@@ -4,7 +4,7 @@ import json
 import messages
 import time { Date }
 import ../desk
-import ../rules/bands { Bands }
+import ../files/save
 import ./band_form { BandForm }
 import ./words
 
@@ -13,6 +13,7 @@ table Say               | text: Literal? {
   change                | `Edit`
   change_set(set: Text) | `Edit: {set}`
   add                   | `Add a set`
+  download | `Download the sets`
   new_set               | `New set`
 }
 
@@ -65,6 +66,9 @@ pub view BandSets() {
     <div class="row">
       <button disabled={@is_adding} on.click={@is_adding = true}>
         <Icon name={icons.calendar_plus}/>{say(:add)}
+      </button>
+      <button on.click={desk.download("band-sets.csv", save.bands(desk.office.bands, desk.file_style()))}>
+        <Icon name={icons.download}/>{say(:download)}
       </button>
     </div>
   </div>

@@ -215,6 +215,19 @@ test "a file of dated bands does what the form does, and nothing more when it's 
   expect decisions(tab) == decisions(by_form)
 }
 
+test "the downloaded sets are one file, and loading it decides nothing" {
+  tab = open_tab("/")
+  add_set(tab, "2027-03-15", new_limits)
+  before = decisions(tab)
+  sets = example(tab, "Download the sets")
+  expect sets.lines()[3..5] == [",Low income,810.50,no", "2027-03-15,Extreme poverty,125.00,yes"]
+  drop(tab, "sets.csv", sets)
+  expect tab.texts(css(".report p"))
+    == ["First set: the same as now", "From March 15, 2027: the same as now"]
+  tab.click("Load")
+  expect decisions(tab) == before
+}
+
 test "a file with no dates replaces the first set alone" {
   tab = open_tab("/")
   add_set(tab, "2027-03-15", new_limits)
