@@ -270,7 +270,7 @@
   "site/src/views/setup.Say.bands: Income bands": "Faixas de renda",
   "site/src/views/setup.Say.bands_hint: A band includes its own limit. Each set is in force until the next starts, so add a set when a decree changes the limits.": "Cada faixa inclui o próprio limite. Cada conjunto vale até o início do seguinte; adicione um quando um decreto mudar os limites.",
   "site/src/views/setup.Say.examples: Example files": "Arquivos de exemplo",
-  "site/src/views/setup.Say.examples_hint: The sample town’s files show the columns. A request’s kind is birth, newcomer, move_out, move_in, income, responsible or exit.": "Os arquivos da cidade de exemplo mostram as colunas. O tipo de um pedido é nascimento, inclusão, saída, entrada, renda, responsável ou exclusão.",
+  "site/src/views/setup.Say.examples_hint: The sample town’s files show the columns. A request’s kind is birth, newcomer, move_out, move_in, income, responsible or exit. Bands may also have a column “from”, with their set’s start.": "Os arquivos da cidade de exemplo mostram as colunas. O tipo de um pedido é nascimento, inclusão, saída, entrada, renda, responsável ou exclusão. As faixas podem ter também a coluna “desde”, com o início do conjunto.",
   "site/src/views/setup.Say.files: Load your own files": "Carregue seus arquivos",
   "site/src/views/setup.Say.files_hint: They’re checked before anything changes. Headings may be in English or Portuguese, with commas or semicolons.": "Eles são conferidos antes de qualquer alteração. Os cabeçalhos podem estar em português ou inglês, com vírgulas ou ponto e vírgula.",
   "site/src/views/setup.Say.restore: Restore the sample": "Restaurar o exemplo",

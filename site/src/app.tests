@@ -1,4 +1,5 @@
 import test_tabs { css, open_tab }
+import ./views/clerk
 
 with test_tabs
 
@@ -52,4 +53,28 @@ test "no run of clicks and keys makes the page panic" {
     tab.run_random_steps(30)
     tab.close()
   }
+}
+
+test "the sets, their list and their decisions fit a phone, in either language" {
+  set_time_limit(120s)
+  tab = open_tab("/")
+  clerk.add_set(tab, "2026-02-28", ["109", "300"])
+  clerk.add_set(tab, "2026-09-30", ["109", "205"])
+  tab.resize(360, 760)
+  for language in ["en", "pt-BR"] {
+    for address in ["/months", "/decisions", "/setup"] {
+      tab.visit("{address}?lang={language}")
+      expect not tab.overflows_horizontally(css("html"))
+    }
+  }
+
+  tab.click("Decisões")
+  expect tab.bounding_box(css("tbody tr:first-child .side:last-child")).width > 300.0
+
+  tab.click("Dados")
+  tab.type("Limite da faixa 2", "800")
+  expect tab.texts(css(".affected li"))[0] == "Silva Ganha a partir de set. 2026"
+  expect not tab.overflows_horizontally(css("html"))
+  tab.click("Remover este conjunto…")
+  expect not tab.overflows_horizontally(css("dialog"))
 }

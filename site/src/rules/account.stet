@@ -11,7 +11,8 @@ import ./roll { Roll }
 import ./schedule { Schedule }
 import ./standing { Shift, Standing }
 
-pub data Month { key month: YearMonth, bands: Bands, standings: Map<HouseholdId, Standing> }
+// `bands` is the set in force on its last day, and `starts` are the days in it when a set starts.
+pub data Month { key month: YearMonth, bands: Bands, starts: List<Date>, standings: Map<HouseholdId, Standing> }
 
 // A household's band or eligibility differs from the month before. `causes` are the month's changes
 // to it, and `new_bands` is the start of the month's set if the earlier one would judge it
@@ -50,7 +51,8 @@ pub fn months(registry: Registry, schedule: Schedule, year: time.Year) -> List<M
     .filter(month => month.last_day() >= registry.history.opened)
     .map(month => {
       bands = schedule.on(month.last_day())
-      Month { month, bands, standings: standing.of_all(registry.on(month.last_day()), bands) }
+      starts = schedule.starts().filter(start => start.year_month() == month)
+      Month { month, bands, starts, standings: standing.of_all(registry.on(month.last_day()), bands) }
     })
 }
 

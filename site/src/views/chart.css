@@ -4,11 +4,21 @@ figcaption { display: grid; gap: .5rem; order: -1 }
 .chart {
   display: grid;
   grid-template-columns: repeat(12, minmax(0, 1fr));
-  gap: clamp(2px, 1vw, .75rem);
+  --column-gap: clamp(2px, 1vw, .75rem);
+  gap: var(--column-gap);
   margin: 0;
   padding: 0;
 }
-li { display: grid; align-content: start; text-align: center }
+li { position: relative; display: grid; align-content: start; text-align: center }
+.has-start::before {
+  content: "";
+  position: absolute;
+  inset-block: 0;
+  left: calc(var(--column-gap) / -2 - 1px);
+  border-left: 2px dashed var(--foreground);
+}
+.start { display: flex; flex-wrap: wrap; gap: 0 .2rem; align-items: center; font-weight: 600 }
+li .start { justify-content: center }
 li > span { margin-top: .3rem }
 b { font-size: 1.3rem; line-height: 1.2 }
 .unit { color: var(--muted-foreground) }
@@ -33,4 +43,5 @@ b { font-size: 1.3rem; line-height: 1.2 }
   li { font-size: .7rem }
   b { font-size: .9rem }
   .unit { display: none }
+  .legend .start { flex-basis: 100% }
 }

@@ -1,4 +1,5 @@
 // A column for each month, with the households stacked by band and the poorest at the bottom.
+import icons { Icon }
 import locale
 import messages
 import ../rules/account { Month, Turn }
@@ -21,7 +22,7 @@ pub view Chart(months: [Month], turns: [Turn]) {
       for month in months {
         gains = turns.count(turn => turn.month == month.month and turn.shift() == :gains)
         losses = turns.count(turn => turn.month == month.month and turn.shift() == :loses)
-        <li>
+        <li class.has-start={not month.starts.is_empty()}>
           <div class="stack-of-bands">
             for rank in 0..=month.bands.list.size {
               <Slice bands={month.bands} rank={rank} count={month.in_band(rank)} tallest={tallest}/>
@@ -34,19 +35,31 @@ pub view Chart(months: [Month], turns: [Turn]) {
             if gains > 0 { <span class="success">"+{gains}"</span> }
             if losses > 0 { <span class="danger">"−{losses}"</span> }
           </small>
+          for start in month.starts key start {
+            label = words.new_bands(start)
+            <small class="start" role="img" aria-label={label} data-tip={label}>
+              <Icon name={icons.flag}/>"{start.day}"
+            </small>
+          }
         </li>
       }
     </ol>
     <figcaption>
       for bands in Set.of(months.map(month => month.bands)).keys() key bands.from {
-        <Legend bands={bands}/>
+        <Legend bands={bands} is_named={months.any(month => month.bands.from is not none)}/>
       }
     </figcaption>
   </figure>
 }
 
-view Legend(bands: Bands) {
+view Legend(bands: Bands, is_named: Bool) {
   <div class="legend">
+    if is_named {
+      <small class="start">
+        if bands.from is not none { <Icon name={icons.flag}/> }
+        {words.set_name(bands.from)}
+      </small>
+    }
     for rank in 0..=bands.list.size {
       <span class="badge band {tones.class_at(rank, bands)}">{words.band_at(rank, bands)}</span>
     }

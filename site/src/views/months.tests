@@ -1,4 +1,5 @@
 import test_tabs { css, open_tab }
+import ./clerk { add_set, enter_set, new_limits }
 
 with test_tabs
 
@@ -95,4 +96,42 @@ test "a change that's approved for a later year is listed in that year, and the 
 
   tab.visit("/months?year=2026")
   expect tab.texts(css(".chapter h2"))[0] == "Jul 2026"
+}
+
+test "the chart has each month's own bands, and marks each day on which a set starts" {
+  tab = open_tab("/months")
+  expect tab.texts(css(".legend")) == ["Extreme poverty Poverty Low income Above the bands"]
+  expect tab.count(css(".start")) == 0
+
+  add_set(tab, "2026-09-05", new_limits)
+  enter_set(tab, "2026-09-20", [])
+  tab.click("Remove band 1")
+  tab.type("Name of band 1", "Poor")
+  tab.click("Save bands")
+  tab.click("Months")
+  expect tab.texts(css(".legend")) == [
+    "First set Extreme poverty Poverty Low income Above the bands",
+    "From September 20, 2026 Poor Low income Above the bands",
+  ]
+  expect tab.count(css(".has-start")) == 1
+  expect tab.texts(css(".chart li:nth-child(9) .start")) == ["5", "20"]
+  expect tab.attribute(css(".chart .start:last-child"), "aria-label")
+    == "New bands from September 20, 2026"
+  for (month, label) in [(8, "Extreme poverty: 1 household"), (9, "Poor: 9 households")] {
+    expect tab.attribute(css(".chart li:nth-child({month}) .slice:first-child"), "aria-label")
+      == label
+  }
+
+  tab.click("Every household")
+  silva = "tbody tr:nth-child(14) td"
+  expect tab.texts(css("{silva}:first-child")) == ["Silva"]
+  expect [9, 10].map(at => tab.attribute(css("{silva}:nth-child({at}) .cell"), "data-tip") else "")
+    == ["Low income", "Poor"]
+
+  tab.click("Download")
+  expect tab.downloads()[0]
+    .text()
+    .contains(
+      `2026-09,H01,Silva,Becomes eligible,Low income,Poor,245.00,245.00,"New bands from September 20, 2026."`
+    )
 }

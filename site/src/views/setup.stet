@@ -18,7 +18,7 @@ table Say          | text: Literal? {
   files            | `Load your own files`
   files_hint       | `They’re checked before anything changes. Headings may be in English or Portuguese, with commas or semicolons.`
   examples         | `Example files`
-  examples_hint    | `The sample town’s files show the columns. A request’s kind is birth, newcomer, move_out, move_in, income, responsible or exit.`
+  examples_hint    | `The sample town’s files show the columns. A request’s kind is birth, newcomer, move_out, move_in, income, responsible or exit. Bands may also have a column “from”, with their set’s start.`
   restore          | `Restore the sample`
   restore_question | `Restore the sample town?`
   restore_detail   | `It replaces the households, the bands, the queue and the decisions.`
