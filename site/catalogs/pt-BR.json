@@ -124,6 +124,7 @@
   "site/src/views/decisions.Say.verdict: Decision": "Decisão",
   "site/src/views/filing.Say.blank: “{field}” still needs an answer.": "Falta preencher “{field}”.",
   "site/src/views/filing.Say.born: Date of birth": "Data de nascimento",
+  "site/src/views/filing.Say.cancel: Cancel": "Cancelar",
   "site/src/views/filing.Say.choose: Choose…": "Escolha…",
   "site/src/views/filing.Say.code: Person’s code": "Código da pessoa",
   "site/src/views/filing.Say.coming_from: Coming from": "Vem de",
@@ -217,6 +218,7 @@
   "site/src/views/months.Say.before: Per person before": "Por pessoa antes",
   "site/src/views/months.Say.changes: What changed": "O que mudou",
   "site/src/views/months.Say.code: Code": "Código",
+  "site/src/views/months.Say.download: Download": "Baixar",
   "site/src/views/months.Say.earlier: Previous year": "Ano anterior",
   "site/src/views/months.Say.grid: Every household": "Todas as famílias",
   "site/src/views/months.Say.household: Household": "Família",
@@ -253,6 +255,7 @@
   "site/src/views/queue.Say.lose: −{count} eligible": "−{count, plural, one {# elegível} other {# elegíveis}}",
   "site/src/views/queue.Say.new_request: New request": "Novo pedido",
   "site/src/views/queue.Say.own_files: Load your own families": "Carregue suas famílias",
+  "site/src/views/queue.Say.queue: Queue": "Fila",
   "site/src/views/queue.Say.requests: {count, plural, one {# request} other {# requests}}": "{count, plural, one {# pedido} other {# pedidos}}",
   "site/src/views/queue.Say.summary: {requests, plural, one {# request} other {# requests}} in {bundles, plural, one {# bundle} other {# bundles}}": "{requests, plural, =0 {0 pedidos} one {# pedido} other {# pedidos}} em {bundles, plural, =0 {0 lotes} one {# lote} other {# lotes}}",
   "site/src/views/queue.Say.unreadable: What this browser had saved couldn’t be read, or broke a rule, so this is the sample town.": "O que este navegador tinha salvo não pôde ser lido ou violava uma regra, então esta é a cidade de exemplo.",
