@@ -2,9 +2,11 @@
 import random { Rng }
 import time { Date, YearMonth }
 import ./account
+import ./bands { Band, Bands }
 import ./fixtures { day, office_with, schedule_with }
 import ./history { Entry, History, RequestId }
-import ./model { Member, Model, Paper, Town }
+import ./impact { Impact, Run }
+import ./model { Decree, Limit, Member, Model, Paper, Place, Town, is_eligible }
 import ./names { Names }
 import ./office { Document, Office, Refusal }
 import ./person { HouseholdId, Income, Person, PersonId }
@@ -12,6 +14,7 @@ import ./registry { Registry }
 import ./request { Kind, Request }
 import ./review { Review, Stage }
 import ./roll { Roll }
+import ./schedule { Revision }
 import ./slip { Slip }
 import ./standing { Shift, Standing }
 
@@ -54,6 +57,10 @@ type Act =
   | correct  // Only the date changes.
   | rewrite  // A correction to another person's income, which may split a bundle.
   | tell_apart
+  | add_set
+  | edit_set
+  | move_set
+  | remove_set
 
 // A careful step files nothing that would be blocked, which lets large bundles stay sound.
 data Step { act: Act, who: Pick, home: Pick, when: Pick, how: Pick, is_careful: Bool }
@@ -85,7 +92,10 @@ fn Counter.new(office: Office) -> Counter {
   start = office.registry.history.start
   Counter {
     office,
-    model: Model { start: town_of(start, office.households.keys().map(id => Text(id))) },
+    model: Model {
+      start: town_of(start, office.households.keys().map(id => Text(id))),
+      decrees: office.bands.sets.map(decree_of),
+    },
     codes: start.people.keys().map(id => Text(id)) + ["unknown"],
   }
 }
@@ -260,58 +270,119 @@ fn expect_members(roll: Roll, town: Town, homes: [Text]) {
   }
 }
 
-// Which of the usual bands these people are in.
-fn band_of(members: [Member]) -> Int? {
-  if members.is_empty() { return none }
-  [109_00, 218_00, 810_50].count(limit => members.sum(it => it.cents) > limit * members.size)
-}
-
-fn is_eligible(members: [Member]) -> Bool { band_of(members) is some(0 | 1) }
-
-fn expect_standing(standing: Standing?, members: [Member]) {
+fn expect_standing(standing: Standing?, members: [Member], decree: Decree) {
   expect (standing is none) == members.is_empty()
-  found = standing else return
+  (some(found), some(place)) = (standing, decree.place(members)) else return
   (size, cents) = (members.size, members.sum(member => member.cents))
   expect (found.size, found.total.units, found.per_person.units)
     == (size, cents, (cents + size - 1) / size)
-  expect found.rank == band_of(members) and found.is_eligible == is_eligible(members)
+  expect (found.rank, found.band, found.from) == (place.rank, place.limit?.name, place.decree)
+  expect found.is_eligible == is_eligible(place)
 }
 
-// The account has a turn for just those households whose band differs from the month before.
+fn gain_or_loss(before: Place?, after: Place?) -> Shift? {
+  if is_eligible(before) == is_eligible(after) { return none }
+  if is_eligible(after) { :gains } else { :loses }
+}
+
+// The account has a turn for just those households whose band or eligibility differs from the month
+// before.
 fn Counter.expect_account(self) {
   months = account.months(@office.registry, @office.bands, 2026)
     + account.months(@office.registry, @office.bands, 2027)[..3]
   expect months.size == 15
 
   turns = account.turns(@office.registry, @office.bands)
-  var was = copy @model.start, count = 0
+  var was = copy @model.start, earlier = @model.decree_on(days[0]), count = 0
   for month in months {
-    now = @model.on(month.month.last_day())
-    expect month.eligible() == now.homes.count((_, members) => is_eligible(members))
+    (now, decree) = (@model.on(month.month.last_day()), @model.decree_on(month.month.last_day()))
+    expect month.eligible() == now.homes.count((_, members) => is_eligible(decree.place(members)))
     for home, members in now.homes {
-      expect_standing(month.standings.get(HouseholdId(home)), members)
-      if band_of(members) == band_of(was.homes[home]) { continue }
+      expect_standing(month.standings.get(HouseholdId(home)), members, decree)
+      (before, after) = (earlier.place(was.homes[home]), decree.place(members))
+      if model.are_alike(before, after) { continue }
 
       count += 1
       turn = turns.first_where(it => it.month == month.month and Text(it.household) == home)
         else panic("{home}'s change of band in {month.month} isn't in the account")
-      expect_standing(turn.before, was.homes[home])
-      expect_standing(turn.after, members)
-      expect turn.shift() == match (is_eligible(was.homes[home]), is_eligible(members)) {
-        (false, true) => Shift.gains
-        (true, false) => :loses
-        else => :changes_band
-      }
-
+      expect_standing(turn.before, was.homes[home], earlier)
+      expect_standing(turn.after, members, decree)
+      expect turn.shift() == (gain_or_loss(before, after) else Shift.changes_band)
       expect turn.causes.map(entry => (entry.date, Text(entry.change.subject())))
         == @model.causes(month.month, home).map(slip => (model.date_of(slip), slip.person))
+      expect turn.new_bands
+        == if model.are_alike(earlier.place(members), after) { none } else { decree.from }
+      expect turn.new_bands is not none or not turn.causes.is_empty()
     }
 
     was = now
+    earlier = decree
   }
 
   expect turns.size == count
   expect turns == turns.sorted_by(turn => turn.month)
+}
+
+fn decree_of(set: Bands) -> Decree {
+  limits =
+    set.list.map(it => Limit { name: it.name, cents: it.up_to.units, is_eligible: it.is_eligible })
+  Decree { from: set.from, limits }
+}
+
+// One to three bands, whose names may repeat.
+fn set_for(step: Step, from: Date?) -> Bands {
+  limits: List<Income> = [one_of(amounts[..2], step.how), 218, 436.01, 810.50]
+  list = List.filled_by(1 + step.home % 3, at => Band {
+    name: one_of(["Poor", "Low", "Poor", "Extreme"], step.how / 2 + at * (1 + step.home / 3)),
+    up_to: limits[at + step.home / 45],
+    is_eligible: at < step.how / 23,
+  })
+
+  Bands.of(list, from: from)
+}
+
+fn Counter.revise(edit self, step: Step) {
+  chosen = copy one_of(@office.bands.sets, step.who)
+  start = one_of(days + [day("2025-06-15")], step.when)
+  revision = match step.act {
+    :add_set => Revision { before: none, after: set_for(step, start) }
+    :edit_set => Revision { before: chosen, after: set_for(step, chosen.from) }
+    :move_set => Revision { before: chosen, after: Bands.of(chosen.list, from: start) }
+    else => Revision { before: chosen, after: none }
+  }
+
+  var after = copy @model
+  after.decrees.retain(it => it != revision.before.map(decree_of))
+  if revision.after is some(set) { after.decrees.push(decree_of(set)) }
+  starts = after.decrees.map(it => it.from)
+  if not starts.has(none) or Set.of(starts).size < starts.size {
+    expect @office.revise_bands(revision, today) fails _
+    return
+  }
+
+  listed = impact.of_revision(@office, revision)
+  expect listed == differences(@model, after)
+  impact.save(edit @office, revision, listed, today)
+  @model = after
+  @expect_account()
+}
+
+// Each household's runs of months that end with another eligibility. Nothing is dated after today.
+fn differences(before: Model, after: Model) -> Impact {
+  var found = Impact(), previous = Map<Text, Shift?>()
+  for month in days[0].year_month().through(today.year_month()) {
+    was = before.places_on(month.last_day())
+    for home, place in after.places_on(month.last_day()) {
+      (shift, last) = (gain_or_loss(was[home], place), previous.get(home) else none)
+      if shift == last { continue }
+      edit runs = found.get_or_insert(HouseholdId(home), [])
+      if last is not none { runs[runs.size - 1].until = month }
+      if shift is some(it) { runs.push(Run { shift: it, from: month, until: none }) }
+      previous[home] = shift
+    }
+  }
+
+  found
 }
 
 fn Counter.expect_as_modeled(self) {
@@ -341,11 +412,12 @@ fn expect_previewed(review: Review, before: Model, after: Model, office: Office)
   }
 
   // Its figures are for the day of its last change, and its months include any in which one of its
-  // households changes from then on.
+  // households changes or a set starts from then on.
   dates = after.approved[after.approved.size - 1].map(model.date_of)
   expect review.day == dates.max()
   for month in review.entries[0].date.year_month().through(today.year_month()) {
-    if shown.any(home => not after.causes(month, home).is_empty()) {
+    has_start = after.decrees.any(it => it.from.map(from => from.year_month()) == month)
+    if has_start or shown.any(home => not after.causes(month, home).is_empty()) {
       expect review.months(office.bands).has(month)
     }
   }
@@ -361,8 +433,8 @@ fn expect_previewed(review: Review, before: Model, after: Model, office: Office)
     (was, now) = (before.on(date), after.on(date))
     expect effects.map(effect => Text(effect.household)) == shown
     for effect in effects {
-      expect_standing(effect.before, was.homes[Text(effect.household)])
-      expect_standing(effect.after, now.homes[Text(effect.household)])
+      expect_standing(effect.before, was.homes[Text(effect.household)], after.decree_on(date))
+      expect_standing(effect.after, now.homes[Text(effect.household)], after.decree_on(date))
     }
   }
 }
@@ -377,10 +449,9 @@ fn expect_swings(review: Review, before: Model, after: Model, office: Office) {
 
   var expected = Map<(Text, Shift), YearMonth?>()
   for (date, month) in moments {
-    was = before.on(date)
-    for home, members in after.on(date).homes {
-      if is_eligible(members) == is_eligible(was.homes[home]) { continue }
-      shift = if is_eligible(members) { Shift.gains } else { :loses }
+    was = before.places_on(date)
+    for home, place in after.places_on(date) {
+      shift = gain_or_loss(was[home], place) else continue
       if not expected.has((home, shift)) { expected[(home, shift)] = month }
     }
   }
@@ -431,6 +502,7 @@ fn Counter.take_step(edit self, step: Step) {
 }
 
 fn Counter.act(edit self, step: Step) {
+  if step.act is :add_set | :edit_set | :move_set | :remove_set { @revise(step) }
   slips = @slips_for(step)
   if not step.is_careful or @model.would_accept(@model.open.map(paper => paper.slip) + slips) {
     for slip in slips { @file(slip) }
@@ -526,8 +598,17 @@ test "a larger town agrees with the model through a long run" (seed: Int) {
 // The runs above would show little if nearly all of their bundles were blocked.
 test "random runs approve every kind of request, in bundles large and small" {
   set_time_limit(120s)
-  var approved = List<List<Slip>>()
-  for seed in 0..40 { approved.append(random_run(seed).model.approved) }
+  var approved = List<List<Slip>>(), turns = List<account.Turn>()
+  for seed in 0..40 {
+    Counter { office, model: done, .. } = random_run(seed)
+    approved.append(done.approved)
+    turns.append(account.turns(office.registry, office.bands))
+  }
+
+  // Their accounts have requests and new bands as reasons, apart and together.
+  for reasons in [(true, false), (false, true), (true, true)] {
+    expect turns.count(it => (not it.causes.is_empty(), it.new_bands is not none) == reasons) >= 10
+  }
 
   for kind in Kind.all {
     expect approved.count(bundle => bundle.any(slip => slip.kind == kind)) >= 10

@@ -13,9 +13,18 @@ pub data Town { homes: Map<Text, List<Member>> }
 // A request in the queue. `awaited` is none unless it's on hold.
 pub data Paper { number: Int, slip: Slip, awaited: List<Document>? = none }
 
+pub data Limit { name: Text, cents: Int, is_eligible: Bool }
+
+// A set of bands, poorest first.
+pub data Decree { from: Date?, limits: List<Limit> }
+
+// Where a household's members stand under a decree. `limit` is none above them all.
+pub data Place { decree: Date?, limit: Limit?, rank: Int }
+
 // `approved` has the slips of each approved bundle, in the order of approval.
 pub data Model {
   start: Town,
+  decrees: List<Decree>,  // In no order.
   approved: List<List<Slip>> = [],
   open: List<Paper> = [],
   told_apart: List<Set<Text>> = [],
@@ -303,4 +312,32 @@ pub fn Model.pass_on_holds(edit self, numbers: [Int]) {
         Set.of(if documents.is_empty() { awaited_by(bundle) } else { documents }).keys()
     }
   }
+}
+
+pub fn Model.decree_on(self, day: Date) -> Decree {
+  @decrees.filter(it => (it.from else day) <= day).max_by(it => it.from.map(as_number) else 0)
+    else panic("the first has no start")
+}
+
+pub fn Decree.place(self, members: [Member]) -> Place? {
+  if members.is_empty() { return none }
+  rank = @limits.count(limit => members.sum(it => it.cents) > limit.cents * members.size)
+  Place { decree: @from, limit: @limits.get(rank), rank }
+}
+
+pub fn is_eligible(place: Place?) -> Bool { place?.limit?.is_eligible else false }
+
+// Whether the account would count these as the same band and eligibility.
+pub fn are_alike(one: Place?, other: Place?) -> Bool {
+  if one is some(was) and other is some(now) and was.decree != now.decree {
+    return was.limit?.name == now.limit?.name and is_eligible(was) == is_eligible(now)
+  }
+
+  one == other
+}
+
+// Where each household stands at the end of a day.
+pub fn Model.places_on(self, day: Date) -> Map<Text, Place?> {
+  decree = @decree_on(day)
+  Map.of_pairs(@on(day).homes.map((home, members) => (home, decree.place(members))))
 }
