@@ -23,7 +23,7 @@ pub table Column  | portuguese: Str {
   band            | "faixa"
   up_to           | "ate"
   eligible        | "elegivel"
-  from | "desde"
+  from            | "desde"
 }
 
 pub type Mistake =

@@ -12,7 +12,12 @@ import ./schedule { Schedule }
 import ./standing { Shift, Standing }
 
 // `bands` is the set in force on its last day, and `starts` are the days in it when a set starts.
-pub data Month { key month: YearMonth, bands: Bands, starts: List<Date>, standings: Map<HouseholdId, Standing> }
+pub data Month {
+  key month: YearMonth,
+  bands: Bands,
+  starts: List<Date>,
+  standings: Map<HouseholdId, Standing>,
+}
 
 // A household's band or eligibility differs from the month before. `causes` are the month's changes
 // to it, and `new_bands` is the start of the month's set if the earlier one would judge it
@@ -52,7 +57,12 @@ pub fn months(registry: Registry, schedule: Schedule, year: time.Year) -> List<M
     .map(month => {
       bands = schedule.on(month.last_day())
       starts = schedule.starts().filter(start => start.year_month() == month)
-      Month { month, bands, starts, standings: standing.of_all(registry.on(month.last_day()), bands) }
+      Month {
+        month,
+        bands,
+        starts,
+        standings: standing.of_all(registry.on(month.last_day()), bands),
+      }
     })
 }
 
@@ -68,13 +78,42 @@ pub fn turns(registry: Registry, schedule: Schedule) -> List<Turn> {
   var found = List<Turn>(), roll = copy history.start, from = 0
   var bands = schedule.on(history.opened)
   var standings = standing.of_all(roll, bands)
-  for month in eventful {
+  prove month_ends.are_eventful(eventful, history, schedule)
+  for at, month in eventful {
+    // The months before this one are accounted for, and the standings are those at their end.
+    invariant 0 <= from <= history.entries.size
+      and month_ends.stand_after(roll, standings, history, from, bands)
+      and bands == schedule.on(if at == 0 { history.opened } else { eventful[at - 1].last_day() })
+    invariant every index, entry in history.entries {
+      (index < from) == (at > 0 and entry.date.year_month() <= eventful[at - 1])
+    }
+
+    invariant has_each_once(found) and every turn in found {
+      is_real(turn, history, schedule) and at > 0 and turn.month <= eventful[at - 1]
+    }
+
+    invariant every done in eventful[..at] { misses_nobody(found, done, history, schedule) }
+
+    spec was = roll
     to = history.entries.partition_point(entry => entry.date.year_month() <= month)
+    proof month_ends.carries_set(eventful, at, history, schedule)
+    proof month_ends.goes_on(history, from, to, was)
     causes = apply_all(edit roll, history.entries[from..to])
     earlier_bands = replace(edit bands, schedule.on(month.last_day()))
     earlier = replace(edit standings, standing.of_all(roll, bands))
-    found.append(compare(month, causes, earlier, standings, earlier_bands))
+    more = compare(month, causes, earlier, standings, earlier_bands)
+    proof month_ends.closes(
+      more, month, history, from, to, was, roll, earlier, standings, earlier_bands, schedule,
+    )
+    found.append(more)
     from = to
+  }
+
+  // The loop passed over the months in which nothing happens.
+  prove every month: YearMonth {
+    if not eventful.has(month) { misses_nobody(found, month, history, schedule) }
+  } by {
+    month_ends.is_quiet(found, month, history, schedule)
   }
 
   found
@@ -89,6 +128,11 @@ fn compare(
   earlier_bands: Bands,
 ) -> List<Turn> {
   claim month_ends.compares(result, month, before, after, earlier_bands) and has_each_once(result)
+  claim every household: HouseholdId {
+    not (causes.has(household) or after.has(household))
+      or standing.shift(before.get(household), after.get(household)) == :stays
+      or any turn in result { turn.household == household }
+  }
 
   Set.of(causes.keys() + after.keys())
     .keys()

@@ -176,6 +176,17 @@ fn note_unattended(edit faults: List<Fault>, roll: Roll, today: Date) {
 // `first`, and then each later month that has an entry or one of `starts`. Between these, no
 // household's standing can change.
 pub fn History.eventful_months(self, first: YearMonth, starts: [Date]) -> List<YearMonth> {
+  claim result.size >= 1 and result[0] == first
+  claim every later in 0..result.size {
+    every earlier in 0..later { result[earlier] < result[later] }
+  }
+
+  claim every entry in @entries {
+    entry.date.year_month() < first or result.has(entry.date.year_month())
+  }
+
+  claim every start in starts { start.year_month() < first or result.has(start.year_month()) }
+
   months = (@entries.map(entry => entry.date) + starts).map(date => date.year_month())
   [first] + Set.of(months.filter(month => month > first)).keys().sorted()
 }

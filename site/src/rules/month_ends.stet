@@ -9,7 +9,7 @@ import ./person { HouseholdId, PersonId }
 import ./preview { as_member }
 import ./promise { is_found, is_given }
 import ./roll { Roll }
-import ./schedule { Schedule }
+import ./schedule { Schedule, lasts }
 import ./standing { Standing }
 
 // The set that judges a month's end. Before the opening, it's the opening day's.
@@ -98,6 +98,60 @@ pub spec fn stand_after(
   (every id: PersonId {
     roll.people.get(id) == record_after(history.start, history.entries[..count], id)
   }) and every household: HouseholdId { is_found(standings.get(household), roll, household, bands) }
+}
+
+// The months rise from the opening one, and have every entry and every later start of a set.
+pub spec fn are_eventful(months: [YearMonth], history: History, schedule: Schedule) -> Bool {
+  months.size >= 1
+    and months[0] == history.opened.year_month()
+    and (every later in 0..months.size {
+      every earlier in 0..later { months[earlier] < months[later] }
+    })
+    and (every entry in history.entries { months.has(entry.date.year_month()) })
+    and every set in schedule.sets {
+      if set.from is some(start) {
+        start.year_month() < months[0] or months.has(start.year_month())
+      }
+    }
+}
+
+// From the end of one of those months until the next begins, no entry is made and no set starts.
+pub proof fn holds_still(
+  months: [YearMonth],
+  at: Int,
+  month: YearMonth,
+  history: History,
+  schedule: Schedule,
+) {
+  require are_eventful(months, history, schedule) and 0 <= at < months.size
+  require months[at] <= month and (at + 1 == months.size or month < months[at + 1])
+  claim schedule.on(month.last_day()) == schedule.on(months[at].last_day())
+  claim order.until(history.entries, month.last_day())
+    == order.until(history.entries, months[at].last_day())
+
+  lasts(schedule, months[at].last_day(), month.last_day())
+  filter_same(
+    history.entries,
+    it => it.date <= months[at].last_day(),
+    it => it.date <= month.last_day(),
+  )
+}
+
+// The set that closed one of those months is still in force as the next begins.
+pub proof fn carries_set(months: [YearMonth], at: Int, history: History, schedule: Schedule) {
+  spec earlier = schedule.on(if at == 0 { history.opened } else { months[at - 1].last_day() })
+
+  require are_eventful(months, history, schedule) and 0 <= at < months.size
+
+  claim every previous: YearMonth {
+    previous.months_until(months[at]) != 1 or earlier == set_for(previous, history, schedule)
+  }
+
+  prove every previous: YearMonth {
+    if previous.months_until(months[at]) == 1 { earlier == set_for(previous, history, schedule) }
+  } by {
+    if at > 0 { holds_still(months, at - 1, previous, history, schedule) }
+  }
 }
 
 // The entries from `from` up to `to` are all those of the month.
@@ -228,6 +282,14 @@ pub proof fn is_quiet(turns: [Turn], month: YearMonth, history: History, schedul
       }
     }
   } by {
+    if month.last_day() >= history.opened {
+      lasts(
+        schedule,
+        if previous.last_day() < history.opened { history.opened } else { previous.last_day() },
+        month.last_day(),
+      )
+    }
+
     filter_same(
       history.entries,
       it => it.date <= previous.last_day(),

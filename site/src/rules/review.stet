@@ -121,13 +121,26 @@ pub fn Review.effects_in(self, month: YearMonth, schedule: Schedule) -> List<Eff
 // later and sets that start later. If that's more than a year of them, those in which nothing
 // happens are left out.
 pub fn Review.months(self, schedule: Schedule) -> List<YearMonth> {
+  claim every set in schedule.sets {
+    if set.from is some(start) and start >= @entries[0].date { result.has(start.year_month()) }
+  }
+
   first = @entries[0].date.year_month()
   eventful = @after.eventful_months(first, schedule.starts())
   last = eventful[eventful.size - 1]
+  prove every set in schedule.sets {
+    if set.from is some(start) and start >= @entries[0].date { eventful.has(start.year_month()) }
+  }
 
   from = if first > @after.opened.year_month() { first.plus_months(-1) else first } else { first }
   to = last.plus_months(max(1, 5 - from.months_until(last))) else last
-  if from.months_until(to) < most_months { return from.through(to) }
+  if from.months_until(to) < most_months {
+    span = from.through(to)
+    prove every month in eventful { span.get(from.months_until(month)) == month }
+    prove every month in eventful { span.has(month) }
+    return span
+  }
+
   if from < first { [from] + eventful } else { eventful }
 }
 

@@ -38,9 +38,17 @@ pub spec fn Schedule.has_in_force(self, set: Bands, day: Date) -> Bool {
   }
 }
 
+proof fn is_in_order(schedule: Schedule) {
+  claim every later in 0..schedule.sets.size {
+    every earlier in 0..later { schedule.sets[earlier].starts_before(schedule.sets[later]) }
+  }
+}
+
 pub fn Schedule.on(self, day: Date) -> Bands {
   claim @has_in_force(result, day)
+  claim never panics
 
+  proof is_in_order(self)
   @sets.last_where(set => set.has_started(day)) else panic("the first set covers every day")
 }
 
@@ -52,12 +60,44 @@ pub fn Schedule.revision_for(self, set: Bands) -> Revision {
   Revision { before: @starting(set.from), after: set }
 }
 
-pub fn Schedule.starts(self) -> List<Date> { @sets.filter_map(set => set.from) }
+pub fn Schedule.starts(self) -> List<Date> {
+  claim every set in @sets {
+    if set.from is some(start) { result.has(start) }
+  }
+
+  @sets.filter_map(set => set.from)
+}
+
+// A set stays in force until another starts.
+pub proof fn lasts(schedule: Schedule, day: Date, later: Date) {
+  require day <= later
+  require every set in schedule.sets { set.has_started(day) or not set.has_started(later) }
+  claim schedule.on(day) == schedule.on(later)
+}
 
 // The revision has been made, and every other set is as it was.
 pub spec fn Schedule.follows(self, was: Schedule, revision: Revision) -> Bool {
   every set: Bands {
     @sets.has(set) == (revision.after == set or (was.sets.has(set) and revision.before != set))
+  }
+}
+
+// The set that's revised is here, the first one stays the first, and no start is taken twice.
+pub spec fn Schedule.allows(self, revision: Revision) -> Bool {
+  (if revision.before is some(was) {
+    @sets.has(was) and (was.from is not none or (revision.after is some(set) and set.from is none))
+  })
+    and every other in @sets {
+      if revision.after is some(set) { other.from != set.from or revision.before == other }
+    }
+}
+
+// No revision reaches back before its set's start, or before the earlier one if that moves.
+pub proof fn leaves_the_past_alone(was: Schedule, now: Schedule, revision: Revision, day: Date) {
+  claim if now.follows(was, revision)
+      and (if revision.before is some(set) { set.from is some(start) and day < start })
+      and (if revision.after is some(set) { set.from is some(start) and day < start }) {
+    now.on(day) == was.on(day)
   }
 }
 
@@ -69,7 +109,9 @@ pub fn Schedule.revised(self, revision: Revision) -> Schedule {
 
 pub fn Schedule.revise(edit self, revision: Revision) {
   claim if fails { identical(self, old self) } else { @follows(old self, revision) }
+  claim succeeds == (old self).allows(revision)
 
+  proof is_in_order(self)
   Revision { before, after } = revision
   if before is some(was) {
     if not @sets.has(was) { fail BadRevision.out_of_date }
@@ -84,6 +126,6 @@ pub fn Schedule.revise(edit self, revision: Revision) {
 
   @sets.retain(set => before != set)
   if after is some(set) {
-    @sets.insert(@sets.count(other => other.starts_before(set)), set)
+    @sets.insert(@sets.partition_point(other => other.starts_before(set)), set)
   }
 }

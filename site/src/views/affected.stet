@@ -4,12 +4,12 @@ import messages
 import ../rules/impact { Impact, Run }
 import ./words
 
-table Say | text: Literal? {
-  nobody | `No household would gain or lose eligibility in any month.`
-  heading(count: Int) | `{count, plural, one {# household} other {# households}} would gain or lose eligibility:`
-  gains | `Gains`
-  loses | `Loses`
-  onward(first: Text) | `from {first} on`
+table Say                          | text: Literal? {
+  nobody                           | `No household would gain or lose eligibility in any month.`
+  heading(count: Int)              | `{count, plural, one {# household} other {# households}} would gain or lose eligibility:`
+  gains                            | `Gains`
+  loses                            | `Loses`
+  onward(first: Text)              | `from {first} on`
   between(first: Text, last: Text) | `{first} to {last}`
 }
 
@@ -17,7 +17,9 @@ Say is translated
 
 pub view Affected(impact: Impact) {
   <div class="affected">
-    <p role="status">{say(if impact.is_empty() { :nobody } else { :heading(impact.size) })}</p>
+    <p role="status">
+      {say(if impact.is_empty() { :nobody } else { :heading(impact.size) })}
+    </p>
     <ul>
       for household in impact.keys().sorted_by(id => Text(id)) key household {
         <li>

@@ -33,9 +33,9 @@ table Say                       | text: Literal? {
   start                         | `Starts on`
   no_start                      | `The set needs a start.`
   cancel                        | `Cancel`
-  remove_set | `Remove this set…`
-  remove_question(start: Date) | `Remove the set from {start, date, long}?`
-  confirm_remove | `Remove the set`
+  remove_set                    | `Remove this set…`
+  remove_question(start: Date)  | `Remove the set from {start, date, long}?`
+  confirm_remove                | `Remove the set`
   no_limit                      | `Every band needs a limit.`
   preview(count: Int, now: Int) | `With these bands, {count, plural, one {# household} other {# households}} would be eligible today, against {now} now.`
 }
@@ -143,7 +143,9 @@ pub view BandForm(model: Bands, is_new: Bool = false, on.close: Date?) {
         }
       }
     </p>
-    if @is_changed and not @is_removing and @answer is :good(_, listed) { <Affected impact={listed}/> }
+    if @is_changed and not @is_removing and @answer is :good(_, listed) {
+      <Affected impact={listed}/>
+    }
     <footer>
       <button type="button" on.click={@rows.push(Row { id: (@rows.last()?.id else 0) + 1 })}>
         <Icon name={icons.plus}/>{say(:add)}
@@ -157,7 +159,9 @@ pub view BandForm(model: Bands, is_new: Bool = false, on.close: Date?) {
       <button class="primary" disabled={not @is_changed}>{say(:save)}</button>
     </footer>
   </form>
-  if @is_removing { <RemoveDialog set={model} on.close={@is_removing = false}/> }
+  if @is_removing {
+    <RemoveDialog set={model} on.close={@is_removing = false}/>
+  }
 }
 
 view RemoveDialog(set: Bands, on.close) {

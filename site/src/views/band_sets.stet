@@ -13,7 +13,7 @@ table Say               | text: Literal? {
   change                | `Edit`
   change_set(set: Text) | `Edit: {set}`
   add                   | `Add a set`
-  download | `Download the sets`
+  download              | `Download the sets`
   new_set               | `New set`
 }
 
@@ -67,7 +67,9 @@ pub view BandSets() {
       <button disabled={@is_adding} on.click={@is_adding = true}>
         <Icon name={icons.calendar_plus}/>{say(:add)}
       </button>
-      <button on.click={desk.download("band-sets.csv", save.bands(desk.office.bands, desk.file_style()))}>
+      <button
+        on.click={desk.download("band-sets.csv", save.bands(desk.office.bands, desk.file_style()))}
+      >
         <Icon name={icons.download}/>{say(:download)}
       </button>
     </div>

@@ -20,7 +20,7 @@ table Say                                 | text: Literal? {
   too_young(person: Text, age: Int)       | `{person} is under {age}, and can’t be responsible.`
   born_later(person: Text)                | `{person} is born after the date that the families are from.`
   unattended(household: Text)             | `{household} has children, but no responsible person.`
-  in_set(start: Date, mistake: Text) | `In the set from {start, date, long}: {mistake}`
+  in_set(start: Date, mistake: Text)      | `In the set from {start, date, long}: {mistake}`
 }
 
 Say is translated
