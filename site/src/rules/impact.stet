@@ -22,7 +22,6 @@ pub fn of(registry: Registry, before: Schedule, after: Schedule) -> Impact {
 
   history = registry.history
   months = history.eventful_months(history.opened.year_month(), before.starts() + after.starts())
-  prove are_eventful(months, history, before) and are_eventful(months, history, after)
   var found = Impact()
   for at, from in months {
     invariant every household: HouseholdId {

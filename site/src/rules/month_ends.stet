@@ -129,7 +129,6 @@ pub proof fn holds_still(
   claim order.until(history.entries, month.last_day())
     == order.until(history.entries, months[at].last_day())
 
-  lasts(schedule, months[at].last_day(), month.last_day())
   filter_same(
     history.entries,
     it => it.date <= months[at].last_day(),

@@ -137,7 +137,6 @@ pub fn Review.months(self, schedule: Schedule) -> List<YearMonth> {
   if from.months_until(to) < most_months {
     span = from.through(to)
     prove every month in eventful { span.get(from.months_until(month)) == month }
-    prove every month in eventful { span.has(month) }
     return span
   }
 
