@@ -78,3 +78,18 @@ test "the sets, their list and their decisions fit a phone, in either language" 
   tab.click("Remover este conjunto…")
   expect not tab.overflows_horizontally(css("dialog"))
 }
+
+const older_office: Str = embed "rules/older_office.json"
+
+test "work that was saved before bands had dates opens with them as its first set" {
+  tab = open_tab("/")
+  tab.store(:local, "office", older_office)
+  tab.visit("/setup")
+  expect tab.texts(css(".set h3")) == ["First set"] and tab.value("Name of band 2") == "Poor"
+
+  clerk.add_set(tab, "2027-01-01", ["109", "250"])
+  tab.reload()
+  expect tab.texts(css(".limits"))[0].contains("Poor up to R$218.00")
+  tab.click("Queue")
+  expect tab.is_visible("1 request in 1 bundle")
+}

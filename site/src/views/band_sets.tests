@@ -195,3 +195,19 @@ test "two tabs keep each other's sets, and can't both take one start" {
   expect not tab.is_visible("Remove the set") and tab.value("Limit of band 2") == "300.00"
   expect tab.texts(css(".set h3")) == ["First set", "From March 15, 2027", "From June 1, 2027"]
 }
+
+test "each screen follows a set that's undone and redone while it's open" {
+  address = each("/", "/households", "/months", "/decisions", "/setup")
+  judged = css("main .band, .cell, .scale, tbody tr, .set")
+  tab = open_tab(address)
+  without = tab.texts(judged)
+  add_set(tab, "2026-03-01", ["150", "300"])
+  tab.click(css("nav a[href='{address}']"))
+  with_set = tab.texts(judged)
+  expect with_set != without
+
+  tab.click("Undo")
+  expect tab.texts(judged) == without
+  tab.click("Redo")
+  expect tab.texts(judged) == with_set
+}
