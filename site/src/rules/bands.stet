@@ -42,7 +42,11 @@ pub fn Bands.of(bands: [Band], from: Date? = none) -> Bands {
 
 pub fn Bands.undated(self) -> Bands { Bands { ..self, from: none } }
 
-pub fn Bands.has_started(self, day: Date) -> Bool { (@from else return true) <= day }
+pub fn Bands.has_started(self, day: Date) -> Bool {
+  claim result == not (@from is some(start) and day < start)
+
+  (@from else return true) <= day
+}
 
 pub fn Bands.starts_before(self, other: Bands) -> Bool {
   later = other.from else return false

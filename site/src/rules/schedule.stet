@@ -46,6 +46,10 @@ proof fn is_in_order(schedule: Schedule) {
 
 pub fn Schedule.on(self, day: Date) -> Bands {
   claim @has_in_force(result, day)
+  claim result.has_started(day) and every other in @sets {
+    if other.from is some(start) and start <= day { result.from is some(own) and start <= own }
+  }
+
   claim never panics
 
   proof is_in_order(self)

@@ -143,6 +143,12 @@ fn judge(size: Size, total: Reais, per_person: Reais, bands: Bands) -> Standing 
 // The same people and income, under another set.
 pub fn Standing.under(self, bands: Bands) -> Standing { judge(@size, @total, @per_person, bands) }
 
+pub proof fn under_is_judging_afresh(roll: Roll, household: HouseholdId, one: Bands, other: Bands) {
+  claim if of(roll, household, one) returns some(it) and of(roll, household, other) returns afresh {
+    afresh == it.under(other)
+  }
+}
+
 // Within a set, two bands may share a name. Between sets, the name is all there is to go by.
 fn is_same_band(before: Standing?, after: Standing?) -> Bool {
   (some(was), some(now)) = (before, after) else return before is none and after is none
