@@ -1,5 +1,5 @@
 import unicode
-import ../rules/bands { Band, Bands }
+import ../rules/bands { BadBands, Band, Bands }
 import ../rules/fixtures
 import ../rules/person { Income }
 import ../sample/sample
@@ -36,8 +36,12 @@ test "saved sets load again as they were, and change nothing where they came fro
   is_eligible: Bool,
 ) {
   name = unicode.trim(typed)
-  if name.is_empty() { return }
-  expect_sets_load_again(Bands.of([Band { name, up_to, is_eligible }], from: from), style)
+  list = [Band { name, up_to, is_eligible }]
+  if name.is_blank() {
+    expect Bands.of(list, from: from) fails BadBands.unnamed
+  } else {
+    expect_sets_load_again(Bands.of(list, from: from), style)
+  }
 }
 
 test "so do sets whose names look like formulas, or have a file's own marks in them" (

@@ -16,6 +16,7 @@ test "bands are put in order" {
 test "bands that make no sense are refused" {
   expect Bands.of([]) fails BadBands.no_bands
   expect Bands.of([Band { ..band(100), name: " " }]) fails BadBands.unnamed
+  expect Bands.of([Band { ..band(100), name: "\u{200d}" }]) fails BadBands.unnamed
   expect Bands.of([band(100), band(100)]) fails BadBands.same_limit
   expect Bands.of([band(100, is_eligible: false), band(200)]) fails BadBands.gap_in_eligibility
 }
