@@ -97,6 +97,11 @@ pub fn of_all(roll: Roll, bands: Bands) -> Map<HouseholdId, Standing> {
     if among(people, bands) is some(standing) { standings[household] = standing }
   }
 
+  prove every household: HouseholdId { among(grouped.get(household) else [], bands) returns _ }
+  prove every household: HouseholdId {
+    among(living_in(household, roll.people.values()), bands) returns _
+  }
+
   standings
 }
 
