@@ -118,7 +118,8 @@
   "site/src/views/decisions.Say.removed: Bands removed": "Faixas removidas",
   "site/src/views/decisions.Say.requests: Requests": "Pedidos",
   "site/src/views/decisions.Say.returned: Returned": "Devolvido",
-  "site/src/views/decisions.Say.summary: Everything that has been approved, returned, held or confirmed, and each change to the bands, newest first.": "Tudo o que foi aprovado, devolvido, posto em espera ou confirmado, e cada alteração das faixas, do mais recente ao mais antigo.",
+  "site/src/views/decisions.Say.summary: Everything that has been approved, taken back, returned, held or confirmed, and each change to the bands, newest first.": "Tudo o que foi aprovado, anulado, devolvido, posto em espera ou confirmado, e cada alteração das faixas, do mais recente ao mais antigo.",
+  "site/src/views/decisions.Say.taken_back: Taken back": "Anulação",
   "site/src/views/decisions.Say.title: Decisions": "Decisões",
   "site/src/views/decisions.Say.told_apart: Different people": "Pessoas diferentes",
   "site/src/views/decisions.Say.verdict: Decision": "Decisão",
@@ -289,6 +290,7 @@
   "site/src/views/words.Say.above_bands: Above the bands": "Acima das faixas",
   "site/src/views/words.Say.address_paper: Proof of address": "Comprovante de residência",
   "site/src/views/words.Say.already_filed: That request is already in the queue.": "Esse pedido já está na fila.",
+  "site/src/views/words.Say.already_taken_back: This approval has already been taken back.": "Esta aprovação já foi anulada.",
   "site/src/views/words.Say.answers: {name} becomes responsible for {home}": "{name} passa a ser responsável pela família {home}",
   "site/src/views/words.Say.before_opening: The date is before the registry opened.": "A data é anterior à abertura do cadastro.",
   "site/src/views/words.Say.birth: Birth": "Nascimento",
@@ -313,11 +315,13 @@
   "site/src/views/words.Say.new_bands: New bands from {start, date, long}": "Novas faixas a partir de {start, date, long}",
   "site/src/views/words.Say.newcomer: New member": "Inclusão de pessoa",
   "site/src/views/words.Say.no_bands: There has to be at least one band.": "É preciso haver pelo menos uma faixa.",
+  "site/src/views/words.Say.no_reason: Say why it’s being taken back.": "Informe o motivo da anulação.",
   "site/src/views/words.Say.nobody: No members": "Sem membros",
   "site/src/views/words.Say.not_born_yet: The date of birth is after the request’s date.": "A data de nascimento é posterior à data do pedido.",
   "site/src/views/words.Say.on_hold: The bundle is on hold for documents.": "O lote está aguardando documentos.",
   "site/src/views/words.Say.other_band: {name} up to {limit} (not eligible)": "{name} até {limit} (não elegível)",
   "site/src/views/words.Say.out_of_date: These requests have changed since you opened them. Have another look.": "Estes pedidos mudaram desde que você os abriu. Confira de novo.",
+  "site/src/views/words.Say.relied_on: This can’t be taken back, because other approvals rely on it.": "Não é possível anular, porque outras aprovações dependem desta.",
   "site/src/views/words.Say.responsible: New responsible person": "Troca de responsável",
   "site/src/views/words.Say.same_household: A move needs two different households.": "Uma mudança exige duas famílias diferentes.",
   "site/src/views/words.Say.same_limit: Two bands have the same limit.": "Duas faixas têm o mesmo limite.",

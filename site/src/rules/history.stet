@@ -6,6 +6,7 @@ import ./life
 import ./order
 import ./person { HouseholdId, Person, PersonId }
 import ./preview
+import ./request { Request }
 import ./roll { Change, Misfit, Roll }
 
 pub type RequestId = distinct Int
@@ -212,6 +213,15 @@ pub fn History.plus(self, more: [Entry]) -> History {
   }
 
   History { ..self, entries }
+}
+
+pub fn Entry.comes_from(self, requests: [Request]) -> Bool {
+  requests.any(request => @requests.has(request.id))
+}
+
+// The history without the entries that these requests asked for. The rest keep their order.
+pub fn History.without(self, requests: [Request]) -> History {
+  History { ..self, entries: @entries.filter(entry => not entry.comes_from(requests)) }
 }
 
 // Whether someone starts in this household or ever arrives there.

@@ -22,7 +22,8 @@ pub type Verdict =
   | released
   // They share a name and a birthday, but are two people.
   | told_apart(one: PersonId, other: PersonId)
-  | revised(revision: Revision)  // It's about a set of bands, and has no requests.
+  | revised(revision: Revision)              // It's about a set of bands, and has no requests.
+  | taken_back(approval: Int, reason: Text)  // `approval` is a position in the log, from 0.
 
 pub data Decision { on: Date, verdict: Verdict, requests: List<Request> }
 
@@ -38,6 +39,9 @@ pub type Refusal =
   | out_of_date  // The requests have been decided or regrouped since the clerk saw them.
   | on_hold
   | has_obstacles
+  | no_reason
+  | already_taken_back
+  | relied_on  // The other approvals can't stand without it.
 
 pub type Office {
   pub readonly households: Map<HouseholdId, Text>,  // The name of each, including the empty ones.
@@ -51,7 +55,7 @@ pub type Office {
 }
   // Eligibility comes from these two alone. So filing, correcting, holding or returning a request
   // can't change it, and nor can any method that's added later.
-  claim every method except [approve] { identical(@registry, old @registry) }
+  claim every method except [approve, take_back] { identical(@registry, old @registry) }
   claim every method except [revise_bands] { identical(@bands, old @bands) }
 
   // Holds go by a request's number, so no two requests may share one.
@@ -222,9 +226,18 @@ fn Office.check_ask(self, ask: Ask, replacing: RequestId? = none) {
 }
 
 pub fn Office.has_approved(self, ask: Ask) -> Bool {
-  @decisions.any(
-    decision => decision.verdict is :approved and decision.requests.any(it => it.ask.repeats(ask))
-  )
+  for at, decision in @decisions {
+    if decision.requests.any(it => it.ask.repeats(ask)) and @stands(at) { return true }
+  }
+
+  false
+}
+
+// Whether the decision at this position in the log is an approval that hasn't been taken back.
+pub fn Office.stands(self, at: Int) -> Bool {
+  @decisions.get(at) is some(decision)
+    and decision.verdict is :approved
+    and not @decisions[at..].any(later => later.verdict is :taken_back(it, _) and it == at)
 }
 
 fn Office.has_returned(self, ask: Ask) -> Bool {
@@ -383,6 +396,33 @@ pub fn Office.approve(edit self, bundle: List<Request>, today: Date) {
   @close(Decision { on: today, verdict: :approved, requests: bundle })
 }
 
+// `seen` is what the clerk saw at this position in the log, which another tab may have replaced.
+pub fn Office.take_back(edit self, at: Int, seen: Decision, reason: Str, today: Date) {
+  @check_standing(at, seen)
+  if reason.is_blank() { fail Refusal.no_reason }
+
+  open = with_reopened(@open, seen.requests, @next_id) else fail Refusal.out_of_date
+  remaining = @registry.history.without(seen.requests)
+  @registry = Registry.of(remaining) catch _ { fail Refusal.relied_on }
+  @open = open
+  @decisions.push(Decision { on: today, verdict: :taken_back(at, reason), requests: seen.requests })
+}
+
+pub fn Office.check_standing(self, at: Int, seen: Decision) {
+  if @decisions.get(at) != seen or seen.verdict is not :approved { fail Refusal.out_of_date }
+  if not @stands(at) { fail Refusal.already_taken_back }
+}
+
+// It's none if their numbers clash, as they can only in saved work that was edited by hand.
+fn with_reopened(open: [Request], approved: [Request], next_id: Int) -> List<Request>? {
+  all = (open + approved).sorted_by(request => Int(request.id))
+  for at, request in all {
+    if Int(request.id) >= next_id or (at > 0 and all[at - 1].id == request.id) { return none }
+  }
+
+  all
+}
+
 // This may be part of a bundle, so that one bad request needn't keep the others waiting.
 pub fn Office.send_back(edit self, requests: List<Request>, reason: Str, today: Date) {
   claim succeeds == (old self).has_open(requests)
@@ -459,10 +499,11 @@ fn lift_holds(edit awaited: Map<RequestId, List<Document>>, requests: [Request])
   for request in requests { awaited.swap_remove(request.id) }
 }
 
-// The approval or return that took a request out of the queue.
+// The approval or return that took a request out of the queue, unless it has come back since.
 pub fn Office.outcome_of(self, id: RequestId) -> Decision? {
-  @decisions.last_where(
-    decision => decision.verdict is :approved | :returned(_)
+  last = try @decisions.last_where(
+    decision => decision.verdict is :approved | :returned(_) | :taken_back(_, _)
       and decision.requests.any(it => it.id == id)
   )
+  if last.verdict is :taken_back(_, _) { none } else { last }
 }

@@ -301,3 +301,121 @@ test "each revision of the bands is logged, unless it's refused or changes nothi
 
   expect office.decisions.map(it => it.verdict) == revisions.map(it => Verdict.revised(it))
 }
+
+fn Office.approve_asks(edit self, asks: [Ask]) {
+  for each_ask in asks { _ = @file(each_ask) }
+
+  @approve_first()
+}
+
+fn Office.take_back_at(edit self, at: Int) { @take_back(at, copy @decisions[at], "Wrong", today) }
+
+test "an approval that's taken back leaves the registry, and its requests rejoin the queue" {
+  var office = office_with([])
+  untouched = copy office.registry
+  office.approve_asks(both_halves("2026-03-10", ana, silva, costa))
+  approval = copy office.decisions[0]
+  _ = office.file(ask("2026-04-01", costa, :income(rui, 0)))
+  waiting = copy office.open
+  office.take_back_at(0)
+
+  expect office.registry == untouched and office.bundles() == [approval.requests + waiting]
+  expect office.decisions == [
+    approval,
+    Decision { on: today, verdict: :taken_back(0, "Wrong"), requests: approval.requests },
+  ]
+  expect office.outcome_of(RequestId(1)) is none
+  expect json.try_decode<Office>(json.encode(office)) == office
+}
+
+test "taking back one of three approvals for a day leaves the last of the others in force" {
+  (at, left): (Int, Income) = each((0, 700), (1, 700), (2, 600))
+  var office = office_with([])
+  amounts: List<Income> = [500, 600, 700]
+  for amount in amounts {
+    office.approve_asks([ask("2026-03-10", silva, :income(ana, amount))])
+  }
+
+  office.take_back_at(at)
+  expect office.registry.on(day("2026-03-10")).people[ana].income == left
+}
+
+test "only an approval is taken back, once, with a reason, and as the clerk saw it" {
+  var office = office_with([ask("2026-03-10", silva, :income(ana, 0))])
+  office.hold(copy office.open, [:income], today)
+  office.release(copy office.open, today)
+  office.approve_first()
+  seen = copy office.decisions[2]
+  expect office.take_back_at(0) fails Refusal.out_of_date
+  expect office.take_back(each(-1, 1, 3), seen, "Wrong", today) fails Refusal.out_of_date
+  expect office.take_back(2, seen, " \n\u{a0}", today) fails Refusal.no_reason
+
+  // The second approval is just like the first, but only it still stands.
+  office.take_back_at(2)
+  office.approve_first()
+  expect office.decisions[4] == seen
+  expect office.take_back_at(2) fails Refusal.already_taken_back
+  expect office.take_back_at(3) fails Refusal.out_of_date
+  expect office.take_back_at(4) succeeds
+}
+
+test "a request that's taken back and then returned counts as returned" {
+  raise = ask("2026-03-10", silva, :income(ana, 500))
+  var office = office_with([])
+  office.approve_asks([raise])
+  office.take_back_at(0)
+  expect not office.has_approved(raise) and office.repeat_of(raise) == :filed
+  office.send_back(copy office.open, "Unsigned", today)
+  expect office.repeat_of(raise) == :returned
+}
+
+test "a request comes back even if the queue has one that says the same" {
+  raise = ask("2026-03-10", silva, :income(ana, 500))
+  var office = office_with([])
+  office.approve_asks([raise])
+  _ = office.file(raise)
+  office.take_back_at(0)
+  expect office.bundles() == [fixtures.numbered([raise, raise])]
+}
+
+test "an approval isn't taken back while another change or a child depends on it" {
+  lia = PersonId("lia")
+  birth: List<Ask> = [ask("2026-02-01", costa, :enter(lia, born("2026-02-01", costa)))]
+  (first, second): (List<Ask>, List<Ask>) = each(
+    (birth, [ask("2026-03-10", costa, :income(lia, 100))]),
+    (both_halves("2026-03-10", ana, silva, costa), [ask("2026-04-01", costa, :exit(ana, costa))]),
+    (
+      [ask("2026-03-10", silva, :responsible(ana, silva))],
+      [ask("2026-04-01", silva, :exit(maria, silva))],
+    ),
+  )
+  var office = office_with([])
+  office.approve_asks(first)
+  office.approve_asks(second)
+  before = copy office
+  expect office.take_back_at(0) fails Refusal.relied_on
+  expect office == before
+
+  office.take_back_at(1)
+  office.take_back_at(0)
+  expect office.registry.history.entries == []
+}
+
+test "an approved income stays with its person when their move is taken back" {
+  var office = office_with([])
+  office.approve_asks(both_halves("2026-03-10", ana, silva, costa))
+  office.approve_asks([ask("2026-04-01", costa, :income(ana, 700))])
+  office.take_back_at(0)
+  expect office.registry.on(day("2026-04-01")).people[ana] == born("2005-02-01", silva, income: 700)
+}
+
+test "an approval in older saved work can be taken back, unless its numbers were tampered with" {
+  var office = json.decode_saved<Office>(older_office)
+  office.take_back_at(0)
+  expect office.registry.history.entries == []
+  expect office.open.map(request => Int(request.id)) == [1, 2, 3, 4, 5, 7]
+
+  var edited =
+    json.decode_saved<Office>(older_office.replace(`"id":5,`, each(`"id":7,`, `"id":8,`)))
+  expect edited.take_back_at(0) fails Refusal.out_of_date
+}

@@ -13,7 +13,7 @@ import ./words
 
 table Say                           | text: Literal? {
   title                             | `Decisions`
-  summary                           | `Everything that has been approved, returned, held or confirmed, and each change to the bands, newest first.`
+  summary                           | `Everything that has been approved, taken back, returned, held or confirmed, and each change to the bands, newest first.`
   empty                             | `Nothing has been decided yet.`
   order                             | `No.`
   day                               | `Decided`
@@ -22,6 +22,7 @@ table Say                           | text: Literal? {
   requests                          | `Requests`
   detail                            | `Details`
   approved                          | `Approved`
+  taken_back                        | `Taken back`
   returned                          | `Returned`
   held                              | `Put on hold`
   released                          | `Documents received`
@@ -53,6 +54,7 @@ fn sides(revision: Revision) -> List<Text> {
 fn row_for(at: Int, decision: Decision) -> Row {
   (verdict, detail): (Say, Text) = match decision.verdict {
     :approved => (:approved, "")
+    :taken_back(_, reason) => (:taken_back, reason)
     :returned(reason) => (:returned, reason)
     :held(documents) => (:held, locale.list(documents.map(it => words.document(it))))
     :released => (:released, "")
@@ -79,7 +81,7 @@ fn row_for(at: Int, decision: Decision) -> Row {
 
 table tone(verdict: Verdict) -> Literal {
   :approved                                     => "success"
-  :returned(_)                                  => "danger"
+  :returned(_) or :taken_back(_, _)             => "danger"
   :held(_)                                      => "warning"
   :released or :told_apart(_, _) or :revised(_) => "primary"
 }

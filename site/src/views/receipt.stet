@@ -74,7 +74,7 @@ pub view Receipt(decision: Decision) {
 fn entries_of(decision: Decision) -> List<Entry> {
   history = desk.office.registry.history
   if decision.verdict is not :approved { return draft.shown(decision.requests, history) }
-  history.entries.filter(entry => decision.requests.any(it => entry.requests.has(it.id)))
+  history.entries.filter(entry => entry.comes_from(decision.requests))
 }
 
 view Households(decision: Decision, day: Date) {

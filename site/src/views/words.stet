@@ -47,6 +47,9 @@ table Say                                     | text: Literal? {
   out_of_date                                 | `These requests have changed since you opened them. Have another look.`
   on_hold                                     | `The bundle is on hold for documents.`
   has_obstacles                               | `Something in the bundle has to be mended first.`
+  no_reason                                   | `Say why it’s being taken back.`
+  already_taken_back                          | `This approval has already been taken back.`
+  relied_on                                   | `This can’t be taken back, because other approvals rely on it.`
   no_bands                                    | `There has to be at least one band.`
   unnamed                                     | `Every band needs a name.`
   same_limit                                  | `Two bands have the same limit.`
@@ -140,6 +143,9 @@ pub fn refusal(refusal: Refusal) -> Text {
     :out_of_date => :out_of_date
     :on_hold => :on_hold
     :has_obstacles => :has_obstacles
+    :no_reason => :no_reason
+    :already_taken_back => :already_taken_back
+    :relied_on => :relied_on
   })
 }
 
