@@ -63,6 +63,37 @@ pub fn of(entry: Entry, history: History) -> List<Double> {
   found.filter((id, _) => id != own).map((id, other) => Double { id, home: other.home })
 }
 
+// Those who look like the person that an entry brings, and are there on its day in `now` but not in
+// `was`. Two people who ever meet are both there on the day that the later one comes.
+pub fn newly_met(entry: Entry, was: History, now: History) -> List<Double> {
+  :enter(own, person) = entry.change else return []
+  if not is_ever_shared(own, person, now) { return [] }
+  before = was.on(entry.date).people
+  now.on(entry.date).people
+    .filter((id, other) => id != own and look_alike(person, other))
+    .filter((id, _) => not (before.get(id) is some(known) and look_alike(person, known)))
+    .map((id, other) => Double { id, home: other.home })
+}
+
+// A code may be given to someone else once its person has left. These are the entries that fall on
+// another person in `now` than in `was`, each with that person.
+pub fn misdirected(was: History, now: History) -> Map<Entry, Person> {
+  meant = subjects(was)
+  subjects(now)
+    .filter((entry, person) => meant.get(entry) is some(own) and not look_alike(own, person))
+}
+
+// Who has each entry's code just before it takes effect.
+fn subjects(history: History) -> Map<Entry, Person> {
+  var found = Map<Entry, Person>(), roll = copy history.start
+  for entry in history.entries {
+    if roll.people.get(entry.change.subject()) is some(person) { found[entry] = person }
+    roll.apply(entry.change, entry.date)
+  }
+
+  found
+}
+
 // Whether any other code ever has this name and birthday. It's far quicker than replaying a
 // history, and the answer is nearly always no.
 fn is_ever_shared(own: PersonId, person: Person, history: History) -> Bool {

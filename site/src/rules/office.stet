@@ -2,13 +2,13 @@
 import json { Json }
 import time { Date }
 import ./bundles
-import ./doubles
+import ./doubles { Double }
 import ./draft
-import ./history { Entry, History, RequestId }
+import ./history { Entry, Fault, History, RequestId }
 import ./holds
 import ./obstacles { Obstacle }
 import ./order
-import ./person { HouseholdId, PersonId, oldest_age }
+import ./person { HouseholdId, Person, PersonId, oldest_age }
 import ./registry { Registry }
 import ./request { Ask, Request }
 import ./schedule { Revision, Schedule }
@@ -42,6 +42,12 @@ pub type Refusal =
   | no_reason
   | already_taken_back
   | relied_on  // The other approvals can't stand without it.
+
+// What would go wrong with the other approvals if one were taken back.
+pub type Hindrance =
+  | fault(Fault)
+  | double(entry: Entry, other: Double)      // Whom the entry brought would meet a namesake.
+  | misdirected(entry: Entry, onto: Person)  // Someone else would have the entry's code.
 
 pub type Office {
   pub readonly households: Map<HouseholdId, Text>,  // The name of each, including the empty ones.
@@ -402,8 +408,11 @@ pub fn Office.take_back(edit self, at: Int, seen: Decision, reason: Str, today: 
   if reason.is_blank() { fail Refusal.no_reason }
 
   open = with_reopened(@open, seen.requests, @next_id) else fail Refusal.out_of_date
-  remaining = @registry.history.without(seen.requests)
-  @registry = Registry.of(remaining) catch _ { fail Refusal.relied_on }
+  if not @hindrances(seen.requests).is_empty() { fail Refusal.relied_on }
+  @registry = Registry.of(@registry.history.without(seen.requests)) catch _ {
+    fail Refusal.relied_on
+  }
+
   @open = open
   @decisions.push(Decision { on: today, verdict: :taken_back(at, reason), requests: seen.requests })
 }
@@ -411,6 +420,22 @@ pub fn Office.take_back(edit self, at: Int, seen: Decision, reason: Str, today: 
 pub fn Office.check_standing(self, at: Int, seen: Decision) {
   if @decisions.get(at) != seen or seen.verdict is not :approved { fail Refusal.out_of_date }
   if not @stands(at) { fail Refusal.already_taken_back }
+}
+
+// Why the changes that these approved requests made can't leave the registry.
+pub fn Office.hindrances(self, requests: [Request]) -> List<Hindrance> {
+  was = @registry.history
+  now = was.without(requests)
+
+  // The other two would be judged from a history in which some changes were passed over.
+  faults = now.faults()
+  if not faults.is_empty() { return faults.map(fault => Hindrance.fault(fault)) }
+
+  now.entries.flat_map(
+    entry => doubles.newly_met(entry, was, now)
+      .filter(other => not @are_told_apart(entry.change.subject(), other.id))
+      .map(other => Hindrance.double(entry, other))
+  ) + doubles.misdirected(was, now).map((entry, onto) => Hindrance.misdirected(entry, onto))
 }
 
 // It's none if their numbers clash, as they can only in saved work that was edited by hand.

@@ -419,3 +419,53 @@ test "an approval in older saved work can be taken back, unless its numbers were
     json.decode_saved<Office>(older_office.replace(`"id":5,`, each(`"id":7,`, `"id":8,`)))
   expect edited.take_back_at(0) fails Refusal.out_of_date
 }
+
+test "an exit isn't taken back once its person has come in again under another code" {
+  (came, is_refused) = each(("2026-03-10", true), ("2026-09-01", true), ("2026-03-09", false))
+  again = PersonId("again")
+  var office = office_with([])
+  office.approve_asks([ask("2026-03-10", silva, :exit(ana, silva))])
+  _ = office.file(ask(came, costa, :enter(again, born("2005-02-01", costa))))
+
+  // If she came while Ana was still there, a clerk had to tell them apart.
+  if not is_refused { office.tell_apart(copy office.open[0], ana, today) }
+  office.approve_first()
+  if is_refused {
+    expect office.hindrances(office.decisions[0].requests)
+      == [:double(office.registry.history.entries[1], Double { id: ana, home: silva })]
+    expect office.take_back_at(0) fails Refusal.relied_on
+  } else {
+    expect office.take_back_at(0) succeeds
+  }
+}
+
+test "namesakes who were told apart may meet again by a take-back" {
+  again = PersonId("again")
+  var office = office_with([ask("2026-09-01", costa, :enter(again, born("2005-02-01", costa)))])
+  office.tell_apart(copy office.open[0], ana, today)
+  office.approve_first()
+  office.approve_asks([ask("2026-03-10", silva, :exit(ana, silva))])
+  expect office.take_back_at(2) succeeds
+}
+
+test "namesakes whom an earlier release approved don't stop another approval's take-back" {
+  var office = json.decode_saved<Office>(older_office)
+  office.send_back(copy office.open, "Unsigned", today)
+  office.approve_asks([ask("2026-05-01", costa, :income(rui, 0))])
+  expect office.take_back_at(4) succeeds
+}
+
+test "a take-back doesn't give one person's income to another who had their code" {
+  (birthday, is_same) = each(("1990-01-01", true), ("1960-07-07", false))
+  var office = office_with([])
+  office.approve_asks([
+    ask("2026-02-01", costa, :exit(rui, costa)),
+    ask("2026-03-01", costa, :enter(rui, born(birthday, costa))),
+  ])
+  office.approve_asks([ask("2026-04-01", costa, :income(rui, 100))])
+  if is_same {
+    expect office.take_back_at(0) succeeds
+  } else {
+    expect office.take_back_at(0) fails Refusal.relied_on
+  }
+}
