@@ -100,6 +100,7 @@
   "site/src/views/decide.Say.release: Documents received": "Documentos recebidos",
   "site/src/views/decide.Say.send_back: Return": "Devolver",
   "site/src/views/decide.Say.send_back_title: {count, plural, one {Return this request} other {Return these # requests}}": "{count, plural, one {Devolver este pedido} other {Devolver estes # pedidos}}",
+  "site/src/views/decisions.Say.actions: Actions": "Ações",
   "site/src/views/decisions.Say.added: Bands added": "Faixas incluídas",
   "site/src/views/decisions.Say.after: After: {set}.": "Depois: {set}.",
   "site/src/views/decisions.Say.approved: Approved": "Aprovado",
@@ -118,11 +119,15 @@
   "site/src/views/decisions.Say.removed: Bands removed": "Faixas removidas",
   "site/src/views/decisions.Say.requests: Requests": "Pedidos",
   "site/src/views/decisions.Say.returned: Returned": "Devolvido",
+  "site/src/views/decisions.Say.see: See No. {order}.": "Veja o nº {order}.",
   "site/src/views/decisions.Say.summary: Everything that has been approved, taken back, returned, held or confirmed, and each change to the bands, newest first.": "Tudo o que foi aprovado, anulado, devolvido, posto em espera ou confirmado, e cada alteração das faixas, do mais recente ao mais antigo.",
+  "site/src/views/decisions.Say.take_back: Take back…": "Anular…",
+  "site/src/views/decisions.Say.take_back_one: Take back… No. {order}": "Anular… Nº {order}",
   "site/src/views/decisions.Say.taken_back: Taken back": "Anulação",
   "site/src/views/decisions.Say.title: Decisions": "Decisões",
   "site/src/views/decisions.Say.told_apart: Different people": "Pessoas diferentes",
   "site/src/views/decisions.Say.verdict: Decision": "Decisão",
+  "site/src/views/decisions.Say.was_approved: Approved, then taken back": "Aprovado e depois anulado",
   "site/src/views/filing.Say.blank: “{field}” still needs an answer.": "Falta preencher “{field}”.",
   "site/src/views/filing.Say.born: Date of birth": "Data de nascimento",
   "site/src/views/filing.Say.cancel: Cancel": "Cancelar",
@@ -284,6 +289,17 @@
   "site/src/views/setup.Say.title: Setup": "Dados",
   "site/src/views/strips.Say.after: After": "Depois",
   "site/src/views/strips.Say.before: Before": "Antes",
+  "site/src/views/take_back.Say.approved: “{change}” is approved for {day, date, long}.": "“{change}” foi aprovado para {day, date, long}.",
+  "site/src/views/take_back.Say.cancel: Cancel": "Cancelar",
+  "site/src/views/take_back.Say.confirm: Take back the approval": "Anular a aprovação",
+  "site/src/views/take_back.Say.double: {code} would still be in {household} with the same name and birthday, so one person might be counted twice.": "{code} continuaria na família {household} com o mesmo nome e a mesma data de nascimento, e uma pessoa poderia contar duas vezes.",
+  "site/src/views/take_back.Say.effect: Its changes leave the registry, and its requests go back to the queue.": "As alterações saem do cadastro, e os pedidos voltam para a fila.",
+  "site/src/views/take_back.Say.first: Take back No. {order} ({requests}) first.": "Anule antes o nº {order} ({requests}).",
+  "site/src/views/take_back.Say.misdirected: It would fall on {name}, who would still have that code.": "Isso passaria a valer para {name}, que continuaria com esse código.",
+  "site/src/views/take_back.Say.misfit: It would be impossible, because {reason}.": "Isso seria impossível, porque {reason}.",
+  "site/src/views/take_back.Say.reason: Why is it being taken back?": "Qual é o motivo da anulação?",
+  "site/src/views/take_back.Say.title: Take back approval No. {order}": "Anular a aprovação nº {order}",
+  "site/src/views/take_back.Say.unattended: From {day, date, long}, the children in {household} would have no responsible person. First approve one, or take back the change that would leave them without.": "A partir de {day, date, long}, os menores da família {household} ficariam sem responsável. Antes, aprove um responsável ou anule a alteração que os deixaria sem.",
   "site/src/views/timeline.Say.filed: Filed by {household} for {date, date, medium}": "Pedido de {household} para {date, date, short}",
   "site/src/views/timeline.Say.later_date: The two halves give different dates. Both take effect on the later one.": "A saída e a entrada têm datas diferentes. Ambas passam a valer na mais tardia.",
   "site/src/views/timeline.Say.missing_half: Nothing from {household} yet": "Nada da família {household} ainda",

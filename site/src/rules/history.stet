@@ -221,7 +221,7 @@ pub fn Entry.comes_from(self, requests: [Request]) -> Bool {
 
 // The history without the entries that these requests asked for. The rest keep their order.
 pub fn History.without(self, requests: [Request]) -> History {
-  History { ..self, entries: @entries.filter(entry => not entry.comes_from(requests)) }
+  History { ..copy self, entries: @entries.filter(entry => not entry.comes_from(requests)) }
 }
 
 // Whether someone starts in this household or ever arrives there.

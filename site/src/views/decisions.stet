@@ -9,6 +9,7 @@ import ../rules/bands { Bands }
 import ../rules/office { Decision, Verdict }
 import ../rules/schedule { Revision }
 import ./layout { Layout }
+import ./take_back { TakeBackDialog }
 import ./words
 
 table Say                           | text: Literal? {
@@ -22,6 +23,11 @@ table Say                           | text: Literal? {
   requests                          | `Requests`
   detail                            | `Details`
   approved                          | `Approved`
+  was_approved                      | `Approved, then taken back`
+  see(order: Int)                   | `See No. {order}.`
+  actions                           | `Actions`
+  take_back                         | `Take back…`
+  take_back_one(order: Int)         | `Take back… No. {order}`
   taken_back                        | `Taken back`
   returned                          | `Returned`
   held                              | `Put on hold`
@@ -51,8 +57,19 @@ fn sides(revision: Revision) -> List<Text> {
   [say(:before(described(revision.before))), say(:after(described(revision.after)))]
 }
 
-fn row_for(at: Int, decision: Decision) -> Row {
+// For each approval that has been taken back, the position of the decision that did so.
+fn reversals_in(decisions: [Decision]) -> Map<Int, Int> {
+  var found = Map<Int, Int>()
+  for at, decision in decisions {
+    if decision.verdict is :taken_back(approval, _) { found[approval] = at }
+  }
+
+  found
+}
+
+fn row_for(at: Int, decision: Decision, reversal: Int?) -> Row {
   (verdict, detail): (Say, Text) = match decision.verdict {
+    :approved if reversal is some(later) => (:was_approved, say(:see(later + 1)))
     :approved => (:approved, "")
     :taken_back(_, reason) => (:taken_back, reason)
     :returned(reason) => (:returned, reason)
@@ -74,7 +91,7 @@ fn row_for(at: Int, decision: Decision) -> Row {
     } else {
       locale.list(filers.map(id => words.household(id)))
     },
-    requests: decision.requests.map(request => words.number(request.id)).join(" "),
+    requests: words.numbers(decision.requests),
     detail,
   }
 }
@@ -87,8 +104,13 @@ table tone(verdict: Verdict) -> Literal {
 }
 
 pub view Decisions() at "/decisions" in Layout {
-  live rows =
-    List.filled_by(desk.office.decisions.size, at => row_for(at, desk.office.decisions[at]))
+  var taking_back: (Int, Decision)? = none
+
+  live reversals = reversals_in(desk.office.decisions)
+  live rows = List.filled_by(
+    desk.office.decisions.size,
+    at => row_for(at, desk.office.decisions[at], @reversals.get(at)),
+  )
   live columns = [
     data_table.column("order", say(:order), cell_class: "wide-only"),
     data_table.column("households", say(:households), cell_class: "card-top"),
@@ -96,6 +118,7 @@ pub view Decisions() at "/decisions" in Layout {
     data_table.column("day", say(:day)),
     data_table.column("requests", say(:requests), sortable: false, cell_class: "wrap"),
     data_table.column("detail", say(:detail), cell_class: "wrap"),
+    data_table.actions_column(say(:actions), width: 130),
   ]
   live table = data_table.table(@rows, row => "{row.order}", @columns, default_sort: "-order")
 
@@ -105,6 +128,7 @@ pub view Decisions() at "/decisions" in Layout {
     <DataTable table={@table} label={say(:title)} empty={say(:empty)}>
       view cell(row, field) {
         decision = desk.office.decisions.get(row.order - 1) else return
+        is_taken_back = @reversals.has(row.order - 1)
         match field {
           "households" => <a
             class="row-link"
@@ -116,18 +140,34 @@ pub view Decisions() at "/decisions" in Layout {
               }
             }
           >
-            {row.households}
+            <span class="narrow-only muted">"{say(:order)} {row.order} · "</span>{row.households}
           </a>
-          "verdict" => <span class="status {tone(decision.verdict)}">{row.verdict}</span>
+          "verdict" => <span class="status {if is_taken_back { "muted" } else { tone(decision.verdict) }}">
+            {row.verdict}
+          </span>
           "day" => "{locale.date(row.day)}"
           "detail" => if decision.verdict is :revised(revision) {
             for side in sides(revision) { <div class="side">{side}</div> }
+          } else if decision.verdict is :taken_back(_, reason) {
+            <div class="reason">{reason}</div>
           } else {
             {row.detail}
+          }
+          "actions" => if decision.verdict is :approved and not is_taken_back {
+            <button
+              class="small"
+              aria-label={say(:take_back_one(row.order))}
+              on.click={@taking_back = (row.order - 1, decision)}
+            >
+              {say(:take_back)}
+            </button>
           }
           else => "{@table.cell_text(row, field)}"
         }
       }
     </DataTable>
+    if @taking_back is some((at, seen)) {
+      <TakeBackDialog at={at} seen={seen} on.close={@taking_back = none}/>
+    }
   </main>
 }

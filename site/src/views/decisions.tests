@@ -11,7 +11,7 @@ test "decisions are listed newest first, and each leads to its requests" {
   expect tab.texts(css("tbody tr"))[..3] == [
     "6 Nascimento Returned Mar 1, 2027 #27 #28 Which income is right?",
     "5 Almeida Put on hold Oct 12, 2026 #21 #22 Death certificate",
-    "4 Araújo Approved Jul 31, 2026 #7",
+    "4 Araújo Approved Jul 31, 2026 #7 Take back…",
   ]
 
   tab.click("Gomes and Teixeira")

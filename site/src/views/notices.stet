@@ -122,7 +122,7 @@ fn stranger(request: Request, review: Review) -> Say {
   :stranger(filer, name, words.household(home), ask.date)
 }
 
-fn reason(misfit: Misfit) -> Text {
+pub fn reason(misfit: Misfit) -> Text {
   say(match misfit {
     :already_registered(home) => :already_registered(words.household(home))
     :not_registered => :not_registered

@@ -7,7 +7,7 @@ import ../rules/bands { BadBands, Bands }
 import ../rules/history { Entry, RequestId }
 import ../rules/office { Document, Refusal }
 import ../rules/person { HouseholdId, Person, Reais, oldest_age }
-import ../rules/request { Kind }
+import ../rules/request { Kind, Request }
 import ../rules/review { Review }
 import ../rules/standing { Standing }
 
@@ -109,6 +109,10 @@ pub fn title(review: Review) -> Text {
 }
 
 pub fn number(id: RequestId) -> Text { "#{Int(id)}" }
+
+pub fn numbers(requests: [Request]) -> Text {
+  requests.map(request => number(request.id)).join(" ")
+}
 
 pub fn kind(kind: Kind) -> Text {
   say(match kind {
