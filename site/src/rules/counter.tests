@@ -50,6 +50,7 @@ type Act =
   | responsible
   | exit
   | approve
+  | take_back
   | return_blocked
   | return_one
   | hold
@@ -65,7 +66,16 @@ type Act =
 // A careful step files nothing that would be blocked, which lets large bundles stay sound.
 data Step { act: Act, who: Pick, home: Pick, when: Pick, how: Pick, is_careful: Bool }
 
-data Counter { office: Office, model: Model, codes: List<Text> }
+// One of the model's approved bundles, and where the office logged it.
+data Approval { position: Int, papers: List<Paper> }
+
+data Counter {
+  office: Office,
+  model: Model,
+  codes: List<Text>,
+  approvals: List<Approval> = [],
+  refused_take_backs: Int = 0,
+}
 
 fn one_of<T: Copy>(choices: [T], pick: Int) -> T { choices[pick % choices.size] }
 
@@ -479,12 +489,34 @@ fn Counter.approve(edit self, chosen: Review) {
   expect_previewed(chosen, @model, @model.plus(slips), @office)
   expect_swings(chosen, @model, @model.plus(slips), @office)
   expect subjects(chosen.entries, before) == subjects(chosen.entries, @office)
+  @approvals.push(Approval { position: before.decisions.size, papers: @papers_in(chosen) })
   @model = @model.plus(slips)
   @model.open.retain(paper => not paper.is_among(chosen.requests))
   @expect_as_modeled()
   left = review.queue(@office)
   expect left.map(it => it.effects) == others.map(it => it.effects)
   @expect_queue(left)
+}
+
+// Afterward the office agrees with a model that never had the approval, and has its requests.
+fn Counter.take_back(edit self, at: Int) {
+  (before, position) = (copy @office, copy @approvals[at].position)
+  seen = before.decisions[position]
+  is_possible = @model.would_take_back(at)
+  expect before.hindrances(seen.requests).is_empty() == is_possible
+  if not is_possible {
+    expect @office.take_back(position, seen, "Wrong", today) fails Refusal.relied_on
+    expect @office == before
+    @refused_take_backs += 1
+    return
+  }
+
+  @office.take_back(position, seen, "Wrong", today)
+  expect @office.take_back(position, seen, "Wrong", today) fails Refusal.already_taken_back
+  @model = @model.without(at)
+  @model.open.append(@approvals.remove(at).papers)
+  @model.open.sort_by(paper => paper.number)
+  @expect_as_modeled()
 }
 
 // The waiting requests whose bundles are on hold, or those whose bundles aren't.
@@ -503,6 +535,7 @@ fn Counter.take_step(edit self, step: Step) {
 
 fn Counter.act(edit self, step: Step) {
   if step.act is :add_set | :edit_set | :move_set | :remove_set { @revise(step) }
+  if step.act == :take_back and not @approvals.is_empty() { @take_back(step.who % @approvals.size) }
   slips = @slips_for(step)
   if not step.is_careful or @model.would_accept(@model.open.map(paper => paper.slip) + slips) {
     for slip in slips { @file(slip) }
@@ -568,6 +601,17 @@ fn random_office(edit rng: Rng) -> Office {
   Office(names, Registry.of(History { opened: days[0], start }), schedule_with([]))
 }
 
+fn random_step(edit rng: Rng, acts: [Act], share_careful: F64) -> Step {
+  Step {
+    act: acts[rng.below(acts.size)],
+    who: rng.below(90),
+    home: rng.below(90),
+    when: rng.below(90),
+    how: rng.below(90),
+    is_careful: rng.chance(share_careful),
+  }
+}
+
 // Many of the steps decide something, or the whole queue would soon be one blocked bundle. The runs
 // that decide less often have the larger bundles.
 fn random_run(seed: Int) -> Counter {
@@ -576,14 +620,7 @@ fn random_run(seed: Int) -> Counter {
   (share_deciding, share_careful) = (0.1 + 0.4 * rng.float(), rng.float())
   for _ in 0..120 {
     acts: List<Act> = if rng.chance(share_deciding) { [:approve, :return_blocked] } else { Act.all }
-    counter.take_step(Step {
-      act: acts[rng.below(acts.size)],
-      who: rng.below(90),
-      home: rng.below(90),
-      when: rng.below(90),
-      how: rng.below(90),
-      is_careful: rng.chance(share_careful),
-    })
+    counter.take_step(random_step(edit rng, acts, share_careful))
   }
 
   counter.finish()
@@ -615,4 +652,32 @@ test "random runs approve every kind of request, in bundles large and small" {
   }
 
   expect approved.count(bundle => bundle.size >= 4) >= 10
+}
+
+// In so small a town, and with each request approved at once, approvals often rely on each other.
+fn take_back_run(seed: Int) -> Counter {
+  var rng = random.new(seed), counter = Counter(office_with([]))
+  filings = Act.all.filter(act => Int(act) < Int(Act.approve))
+  for _ in 0..30 {
+    step = random_step(edit rng, filings, 1.0)
+    counter.take_step(step)
+    counter.take_step(Step { ..step, act: :approve })
+  }
+
+  for _ in 0..15 { counter.take_step(random_step(edit rng, [:take_back], 0.0)) }
+
+  counter.finish()
+  counter
+}
+
+test "taking back approvals in any order agrees with the model" (seed: Int) {
+  set_time_limit(120s)
+  _ = take_back_run(seed)
+}
+
+test "those runs have many take-backs that are refused, and many that aren't" {
+  set_time_limit(120s)
+  runs = List.filled_by(40, seed => take_back_run(seed))
+  expect runs.sum(run => run.refused_take_backs) >= 40
+  expect runs.sum(run => run.office.decisions.count(it => it.verdict is :taken_back(_, _))) >= 40
 }

@@ -223,8 +223,13 @@ pub fn Model.would_accept(self, bundle: List<Slip>) -> Bool {
     if not after.namesakes(slip).is_empty() { return false }
   }
 
+  after.is_sound()
+}
+
+// Everything that's approved can happen, and no day ends with children left alone.
+fn Model.is_sound(self) -> Bool {
   var town = copy @start
-  happenings = after.happenings()
+  happenings = @happenings()
   for at, slip in happenings {
     if not town.carry_out(slip) { return false }
     is_evening = happenings.get(at + 1)?.date != slip.date
@@ -232,6 +237,35 @@ pub fn Model.would_accept(self, bundle: List<Slip>) -> Bool {
   }
 
   true
+}
+
+// The office as if one of its approvals had never been made.
+pub fn Model.without(self, at: Int) -> Model {
+  Model { ..self, approved: @approved[..at] + @approved[at + 1..] }
+}
+
+// Each happening, with the name and birthday of whoever had its code just before.
+fn Model.fates(self) -> List<(Slip, (Text, Date)?)> {
+  var found = List<(Slip, (Text, Date)?)>(), town = copy @start
+  for slip in @happenings() {
+    found.push((slip, town.member(slip.person).map(it => (it.name.upper_ascii(), it.born))))
+    _ = town.carry_out(slip)
+  }
+
+  found
+}
+
+// Whether the other approvals would still happen without this one, in the same order and to the same
+// people, and would meet no new namesakes.
+pub fn Model.would_take_back(self, at: Int) -> Bool {
+  var marked = copy self
+  for edit slip in marked.approved[at] { slip.note = "Taken back" }
+
+  after = @without(at)
+  after.is_sound()
+    and after.fates() == marked.fates().filter(((slip, _)) => slip.note.is_empty())
+    and after.happenings()
+      .all(slip => after.namesakes(slip).all(code => @namesakes(slip).has(code)))
 }
 
 // The households that a slip names, the last one that its person joined by then, and any that they
@@ -282,15 +316,15 @@ pub fn Model.causes(self, month: YearMonth, home: Str) -> List<Slip> {
   found
 }
 
-fn Town.name_of(self, code: Str) -> Text? {
-  @homes[try @home_of(code)].first_where(member => member.code == code)?.name
+fn Town.member(self, code: Str) -> Member? {
+  @homes[try @home_of(code)].first_where(member => member.code == code)
 }
 
 // The name of whoever each happening is about.
 pub fn Model.subjects(self) -> List<Text> {
   var found = List<Text>(), town = copy @start
   for slip in @happenings() {
-    found.push(town.name_of(slip.person) else slip.name)
+    found.push(town.member(slip.person)?.name else slip.name)
     _ = town.carry_out(slip)
   }
 
