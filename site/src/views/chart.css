@@ -43,5 +43,6 @@ b { font-size: 1.3rem; line-height: 1.2 }
   li { font-size: .7rem }
   b { font-size: .9rem }
   .unit { display: none }
+  li .start { margin-top: .3rem; font-size: .62rem; line-height: 1.15 }
   .legend .start { flex-basis: 100% }
 }

@@ -38,7 +38,7 @@ pub view Chart(months: [Month], turns: [Turn]) {
           for start in month.starts key start {
             label = words.new_bands(start)
             <small class="start" role="img" aria-label={label} data-tip={label}>
-              <Icon name={icons.flag}/>"{start.day}"
+              <Icon name={icons.flag}/><span>{locale.date(start, :month_and_day)}</span>
             </small>
           }
         </li>

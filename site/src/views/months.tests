@@ -114,7 +114,7 @@ test "the chart has each month's own bands, and marks each day on which a set st
     "From September 20, 2026 Poor Low income Above the bands",
   ]
   expect tab.count(css(".has-start")) == 1
-  expect tab.texts(css(".chart li:nth-child(9) .start")) == ["5", "20"]
+  expect tab.texts(css(".chart li:nth-child(9) .start")) == ["Sep 5", "Sep 20"]
   expect tab.attribute(css(".chart .start:last-child"), "aria-label")
     == "New bands from September 20, 2026"
   for (month, label) in [(8, "Extreme poverty: 1 household"), (9, "Poor: 9 households")] {
@@ -134,4 +134,13 @@ test "the chart has each month's own bands, and marks each day on which a set st
     .contains(
       `2026-09,H01,Silva,Becomes eligible,Low income,Poor,245.00,245.00,"New bands from September 20, 2026."`
     )
+}
+
+test "a set's start reads as a date in Portuguese too, and keeps to its column on a phone" {
+  tab = open_tab("/")
+  add_set(tab, "2026-03-30", new_limits)
+  tab.resize(360, 760)
+  tab.visit("/months?lang=pt-BR")
+  expect tab.texts(css(".chart .start")) == ["30 de mar."]
+  expect not tab.overflows_horizontally(css(".chart .has-start"))
 }
