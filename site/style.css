@@ -21,3 +21,11 @@
 .badge.band { background: var(--tone); color: var(--foreground) }
 .shell > header > .row { flex-wrap: nowrap; gap: .1rem }
 .data-table .row-link small { display: inline }
+
+/* A toast keeps clear of a bundle's buttons. On a small screen they scroll by at the foot. */
+@media (width >= 56rem) {
+  :root:has(.decide) .toasts { --toasts-inset: auto auto 1rem 1rem }
+}
+@media (width < 56rem) {
+  :root:has(.has-choice .decide) .toasts { --toasts-inset: 4rem 1rem auto auto }
+}

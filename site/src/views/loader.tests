@@ -275,3 +275,17 @@ test "loading families keeps every set, and the account starts under the opening
     ]
   }
 }
+
+test "the word that the files are loaded doesn't cover a bundle's buttons" {
+  set_time_limit(120s)
+  (width, height) = each((1280, 800), (900, 600), (880, 600), (360, 760))
+  tab = open_tab("/")
+  tab.resize(width, height)
+  clerk.load_requests(tab, "2026-12-10,H14,income,P39,540,")
+  tab.click(css(".bundle-card", showing: "Silva"))
+  tab.focus("Approve all 6")
+  expect tab.is_visible("The files are loaded.")
+  (toast, buttons) = (tab.bounding_box(css(".toast")), tab.bounding_box(css(".decide")))
+  expect toast.x >= 0.0 and toast.y >= 0.0 and buttons.y < F64(height)
+  expect toast.x + toast.width <= buttons.x or toast.y + toast.height <= buttons.y
+}
