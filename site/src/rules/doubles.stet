@@ -63,16 +63,43 @@ pub fn of(entry: Entry, history: History) -> List<Double> {
   found.filter((id, _) => id != own).map((id, other) => Double { id, home: other.home })
 }
 
+// At the end of the entry's day, this code is someone else's who looks like the person it brings.
+pub spec fn finds_there(entry: Entry, id: PersonId, history: History) -> Bool {
+  entry.change is :enter(own, person)
+    and id != own
+    and history.record(id, entry.date) is some(other)
+    and look_alike(person, other)
+}
+
 // Those who look like the person that an entry brings, and are there on its day in `now` but not in
 // `was`. Two people who ever meet are both there on the day that the later one comes.
 pub fn newly_met(entry: Entry, was: History, now: History) -> List<Double> {
+  claim every id: PersonId {
+    (any double in result { double.id == id })
+      == (finds_there(entry, id, now) and not finds_there(entry, id, was))
+  }
+
   :enter(own, person) = entry.change else return []
   if not is_ever_shared(own, person, now) { return [] }
   before = was.on(entry.date).people
-  now.on(entry.date).people
-    .filter((id, other) => id != own and look_alike(person, other))
-    .filter((id, _) => not (before.get(id) is some(known) and look_alike(person, known)))
-    .map((id, other) => Double { id, home: other.home })
+  var found = List<Double>()
+  present = now.on(entry.date).people
+  for id, other in present {
+    invariant every who: PersonId {
+      (any double in found { double.id == who })
+        == (not _rest.has(who)
+          and finds_there(entry, who, now)
+          and not finds_there(entry, who, was))
+    }
+
+    if id != own
+        and look_alike(person, other)
+        and not (before.get(id) is some(known) and look_alike(person, known)) {
+      found.push(Double { id, home: other.home })
+    }
+  }
+
+  found
 }
 
 // A code may be given to someone else once its person has left. These are the entries that fall on

@@ -39,6 +39,13 @@ pub spec fn is_asked_for(entry: Entry, requests: [Request]) -> Bool {
   }
 }
 
+// The entry has some of these requests' numbers, and no others.
+pub spec fn is_numbered_from(entry: Entry, requests: [Request]) -> Bool {
+  entry.requests.size > 0 and every id in entry.requests {
+    any request in requests { request.id == id }
+  }
+}
+
 // Only half of a move may take effect later than it asked to.
 pub spec fn is_granted(request: Request, entries: [Entry]) -> Bool {
   any entry in entries {
@@ -97,6 +104,7 @@ fn in_order(entries: [Entry]) -> List<Entry> {
 // If someone makes the same move twice, the halves are paired in order of date.
 pub fn of(requests: [Request]) -> Draft {
   claim every entry in result.entries { is_asked_for(entry, requests) }
+  claim every entry in result.entries { is_numbered_from(entry, requests) }
   claim every request in requests {
     result.lone.has(request) or is_granted(request, result.entries)
   }
@@ -113,6 +121,7 @@ pub fn of(requests: [Request]) -> Draft {
     invariant every half in lone { requests.has(half) }
     invariant entries.sum(entry => entry.requests.size) + lone.size == done and are_unpaired(lone)
     invariant every entry in entries { is_asked_for(entry, requests) }
+    invariant every entry in entries { is_numbered_from(entry, requests) }
     invariant every seen in by_date[..done] { lone.has(seen) or is_granted(seen, entries) }
 
     if request.ask.change is not :move(_, _, _) {
@@ -184,6 +193,8 @@ pub fn shown(requests: [Request], history: History) -> List<Entry> {
       request.ask.change == entry.change and request.ask.date == entry.date
     }
   }
+
+  claim every entry in result { is_numbered_from(entry, requests) }
 
   paired = of(requests)
   in_travel_order(in_order(paired.entries + paired.lone.map(half => entry_for(half))), history)

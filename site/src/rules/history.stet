@@ -8,6 +8,7 @@ import ./person { HouseholdId, Person, PersonId }
 import ./preview
 import ./request { Request }
 import ./roll { Change, Misfit, Roll }
+import ./undoing
 
 pub type RequestId = distinct Int
 
@@ -221,6 +222,9 @@ pub fn Entry.comes_from(self, requests: [Request]) -> Bool {
 
 // The history without the entries that these requests asked for. The rest keep their order.
 pub fn History.without(self, requests: [Request]) -> History {
+  claim result.opened == @opened and identical(result.start, @start)
+  claim result.entries == undoing.others(@entries, requests)
+
   History { ..copy self, entries: @entries.filter(entry => not entry.comes_from(requests)) }
 }
 

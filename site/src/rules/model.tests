@@ -255,8 +255,8 @@ fn Model.fates(self) -> List<(Slip, (Text, Date)?)> {
   found
 }
 
-// Whether the other approvals would still happen without this one, in the same order and to the same
-// people, and would meet no new namesakes.
+// Whether the other approvals would still happen without this one, in the same order and to the
+// same people, and would meet no new namesakes.
 pub fn Model.would_take_back(self, at: Int) -> Bool {
   var marked = copy self
   for edit slip in marked.approved[at] { slip.note = "Taken back" }

@@ -12,6 +12,7 @@ import ./person { HouseholdId, Person, PersonId, oldest_age }
 import ./registry { Registry }
 import ./request { Ask, Request }
 import ./schedule { Revision, Schedule }
+import ./undoing
 
 pub type Document = identity | birth | address | income | custody | death
 
@@ -108,6 +109,16 @@ pub type Office {
     }
   }
 
+  // An approval stands until it's taken back, and never stands again.
+  claim every method except [take_back] {
+    every at in 0..(old @decisions).size { @stands(at) == (old self).stands(at) }
+  }
+
+  // So an approval's numbers are on its own changes alone, which is how a take-back finds them.
+  claim every method {
+    @keeps_numbers_apart() or not (old self).keeps_numbers_apart()
+  }
+
   claim every method { @decisions.starts_with(old @decisions) }
   claim every method {
     every id, name in old @households { @households.get(id) == name }
@@ -117,6 +128,13 @@ pub Office is Json { is_saved = true }
 
 spec fn is_among(id: RequestId, requests: [Request]) -> Bool {
   any request in requests { request.id == id }
+}
+
+// No change in the registry has the number of a request that's waiting, or is yet to be filed.
+spec fn Office.keeps_numbers_apart(self) -> Bool {
+  every entry in @registry.history.entries {
+    every id in entry.requests { Int(id) < @next_id and not is_among(id, @open) }
+  }
 }
 
 // The decision has been logged, and has touched no request or hold but its own.
@@ -147,6 +165,16 @@ spec fn Office.has_cleared(self, entry: Entry, history: History) -> Bool {
   }
 }
 
+// Whoever an entry would newly find with its person's name and birthday has been told apart.
+spec fn Office.meets_nobody_new(self, entry: Entry, now: History) -> Bool {
+  every id: PersonId {
+    if doubles.finds_there(entry, id, now) {
+      doubles.finds_there(entry, id, @registry.history)
+        or @are_told_apart(entry.change.subject(), id)
+    }
+  }
+}
+
 // Whether the request can join the queue, if need be in place of another.
 spec fn Office.has_room_for(self, ask: Ask, replacing: RequestId?) -> Bool {
   @households.has(ask.filed_by)
@@ -165,6 +193,8 @@ pub fn Office.new(
   registry: Registry,
   take bands: Schedule,
 ) -> Office {
+  claim if registry.history.entries.is_empty() { result.keeps_numbers_apart() }
+
   Office { households, registry, bands }
 }
 
@@ -232,6 +262,10 @@ fn Office.check_ask(self, ask: Ask, replacing: RequestId? = none) {
 }
 
 pub fn Office.has_approved(self, ask: Ask) -> Bool {
+  claim result == any at, decision in @decisions {
+    @stands(at) and any request in decision.requests { request.ask.repeats(ask) }
+  }
+
   for at, decision in @decisions {
     if decision.requests.any(it => it.ask.repeats(ask)) and @stands(at) { return true }
   }
@@ -362,6 +396,13 @@ pub fn Office.approve(edit self, bundle: List<Request>, today: Date) {
     every request in bundle { draft.is_granted(request, added) }
   }
 
+  // It can be taken back, and these are the only entries that that would remove.
+  claim if succeeds { @stands((old @decisions).size) }
+  claim if succeeds and (old self).keeps_numbers_apart() {
+    (every entry in added { draft.is_numbered_from(entry, bundle) })
+      and every entry in was.entries { not undoing.is_of(entry, bundle) }
+  }
+
   // Only open requests are approved, none of them is on hold, and nothing related is left behind.
   claim if succeeds {
     every request in bundle {
@@ -400,10 +441,54 @@ pub fn Office.approve(edit self, bundle: List<Request>, today: Date) {
   if not @doubles_in(entries).is_empty() { fail Refusal.has_obstacles }
   @registry = Registry.of(proposed) catch _ { fail Refusal.has_obstacles }
   @close(Decision { on: today, verdict: :approved, requests: bundle })
+  prove every request in bundle {
+    Int(request.id) < @next_id and not is_among(request.id, @open)
+  }
+
+  prove every entry in @registry.history.entries {
+    was.entries.has(entry) or draft.is_numbered_from(entry, bundle)
+  }
 }
 
 // `seen` is what the clerk saw at this position in the log, which another tab may have replaced.
 pub fn Office.take_back(edit self, at: Int, seen: Decision, reason: Str, today: Date) {
+  spec was = old @registry.history
+  spec logged = Decision { on: today, verdict: :taken_back(at, reason), requests: seen.requests }
+  claim if fails {
+    identical(self, old self)
+  } else {
+    @decisions == old @decisions + [logged]
+      and is_permutation(@open, old @open + seen.requests)
+      and @awaited == old @awaited
+      and every other in 0..(old @decisions).size {
+        @stands(other) == (other != at and (old self).stands(other))
+      }
+  }
+
+  // Its changes leave the history, and the rest stay in their order. `undoing` shows that this is
+  // as if it had never been made.
+  claim if succeeds {
+    @registry.history.entries == undoing.others(was.entries, seen.requests)
+      and identical(@registry.history.start, was.start)
+      and @registry.history.opened == was.opened
+  }
+
+  // It brings nobody back to be counted twice.
+  claim if succeeds {
+    every entry in @registry.history.entries {
+      (old self).meets_nobody_new(entry, @registry.history)
+    }
+  }
+
+  // Nothing else stands in its way, however old it is.
+  claim succeeds
+    == ((old @decisions).get(at) == seen
+      and seen.verdict is :approved
+      and (old self).stands(at)
+      and not reason.is_blank()
+      and are_numbered_apart(old @open + seen.requests, old @next_id)
+      and (old self).hindrances(seen.requests).is_empty())
+
   @check_standing(at, seen)
   if reason.is_blank() { fail Refusal.no_reason }
 
@@ -424,6 +509,12 @@ pub fn Office.check_standing(self, at: Int, seen: Decision) {
 
 // Why the changes that these approved requests made can't leave the registry.
 pub fn Office.hindrances(self, requests: [Request]) -> List<Hindrance> {
+  spec left = @registry.history.without(requests)
+  claim result.is_empty()
+    == (left.is_sound()
+      and (every entry in left.entries { @meets_nobody_new(entry, left) })
+      and doubles.misdirected(@registry.history, left).is_empty())
+
   was = @registry.history
   now = was.without(requests)
 
@@ -431,15 +522,42 @@ pub fn Office.hindrances(self, requests: [Request]) -> List<Hindrance> {
   faults = now.faults()
   if not faults.is_empty() { return faults.map(fault => Hindrance.fault(fault)) }
 
-  now.entries.flat_map(
-    entry => doubles.newly_met(entry, was, now)
+  @new_doubles(now)
+    + doubles.misdirected(was, now).map((entry, onto) => Hindrance.misdirected(entry, onto))
+}
+
+fn Office.new_doubles(self, now: History) -> List<Hindrance> {
+  claim result.is_empty() == every entry in now.entries { @meets_nobody_new(entry, now) }
+
+  var found = List<Hindrance>()
+  for at, entry in now.entries {
+    invariant found.is_empty() == every done in now.entries[..at] { @meets_nobody_new(done, now) }
+
+    met = doubles.newly_met(entry, @registry.history, now)
       .filter(other => not @are_told_apart(entry.change.subject(), other.id))
-      .map(other => Hindrance.double(entry, other))
-  ) + doubles.misdirected(was, now).map((entry, onto) => Hindrance.misdirected(entry, onto))
+    prove met.is_empty() == @meets_nobody_new(entry, now)
+    found.append(met.map(other => Hindrance.double(entry, other)))
+  }
+
+  found
+}
+
+spec fn are_numbered_apart(requests: [Request], next_id: Int) -> Bool {
+  every at, request in requests {
+    Int(request.id) < next_id and every earlier in requests[..at] { earlier.id != request.id }
+  }
 }
 
 // It's none if their numbers clash, as they can only in saved work that was edited by hand.
 fn with_reopened(open: [Request], approved: [Request], next_id: Int) -> List<Request>? {
+  claim if result is some(merged) {
+    is_permutation(merged, open + approved)
+      and (every request in merged { Int(request.id) < next_id })
+      and every at in 1..merged.size { Int(merged[at - 1].id) < Int(merged[at].id) }
+  }
+
+  claim (result is not none) == are_numbered_apart(open + approved, next_id)
+
   all = (open + approved).sorted_by(request => Int(request.id))
   for at, request in all {
     if Int(request.id) >= next_id or (at > 0 and all[at - 1].id == request.id) { return none }
@@ -506,6 +624,7 @@ fn Office.close(edit self, take decision: Decision) {
   proved require decision.verdict is :approved | :returned(_)
   proved require every request in decision.requests { @open.has(request) }
   claim @follows(old self, old decision)
+  claim every request in (old decision).requests { not is_among(request.id, @open) }
 
   prove every later in 0..@open.size {
     every earlier in 0..later { Int(@open[earlier].id) < Int(@open[later].id) }

@@ -1,0 +1,52 @@
+// For proofs: taking back an approval leaves the history that the others alone would have made.
+import ./history { Entry }
+import ./order
+import ./request { Request }
+
+// The entry was asked for by one of these requests.
+pub spec fn is_of(entry: Entry, requests: [Request]) -> Bool {
+  any request in requests { entry.requests.has(request.id) }
+}
+
+pub spec fn others(entries: [Entry], requests: [Request]) -> [Entry] {
+  entries.filter(entry => not is_of(entry, requests))
+}
+
+// The entries after more approvals, each of which adds its own as `Office.approve` says.
+spec fn after_all(entries: [Entry], approvals: [List<Entry>]) -> [Entry] {
+  claim if order.is_by_date(entries) { order.is_by_date(result) }
+
+  last = approvals.last() else return entries
+  earlier = after_all(entries, approvals[..approvals.size - 1])
+  proof if order.is_by_date(entries) { order.stays_by_date(earlier, last) }
+  order.merged(earlier, last)
+}
+
+// An approval of `requests` added `own` to `before`, and any number of others have followed it.
+pub proof fn is_as_if_never_made(
+  before: [Entry],
+  requests: [Request],
+  own: [Entry],
+  later: [List<Entry>],
+) {
+  require order.is_by_date(before) and every entry in before { not is_of(entry, requests) }
+  require every entry in own { is_of(entry, requests) }
+  require every added in later {
+    every entry in added { not is_of(entry, requests) }
+  }
+
+  claim others(after_all(order.merged(before, own), later), requests) == after_all(before, later)
+
+  order.stays_by_date(before, own)
+  if later.last() is some(last) {
+    spec earlier = later[..later.size - 1]
+    is_as_if_never_made(before, requests, own, earlier)
+    order.merges_alike(
+      after_all(order.merged(before, own), earlier),
+      last,
+      entry => not is_of(entry, requests),
+    )
+  } else {
+    order.merges_alike(before, own, entry => not is_of(entry, requests))
+  }
+}
