@@ -24,8 +24,8 @@
 
 /* A toast keeps clear of a bundle's buttons. On a small screen they scroll by at the foot. */
 @media (width >= 56rem) {
-  :root:has(.decide) .toasts { --toasts-inset: auto auto 1rem 1rem }
+  .workbench ~ * .toasts { --toasts-inset: auto auto 1rem 1rem }
 }
 @media (width < 56rem) {
-  :root:has(.has-choice .decide) .toasts { --toasts-inset: 4rem 1rem auto auto }
+  .has-choice:has(.decide) ~ * .toasts { --toasts-inset: 4rem 1rem auto auto }
 }

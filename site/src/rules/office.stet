@@ -396,7 +396,7 @@ pub fn Office.approve(edit self, bundle: List<Request>, today: Date) {
     every request in bundle { draft.is_granted(request, added) }
   }
 
-  // It can be taken back, and these are the only entries that that would remove.
+  // It can be taken back, which would remove these entries and no others.
   claim if succeeds { @stands((old @decisions).size) }
   claim if succeeds and (old self).keeps_numbers_apart() {
     (every entry in added { draft.is_numbered_from(entry, bundle) })
