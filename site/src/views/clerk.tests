@@ -52,16 +52,27 @@ pub fn file_move(tab: BrowserTab, name: Str, from: Str, to: Str) {
   for kind in ["Departure", "Arrival"] { file_half(tab, kind, name, from, to) }
 }
 
+pub fn choose_file(tab: BrowserTab, name: Str, text: Str) {
+  tab.click("Setup")
+  tab.add_file(name, "text/csv", text.bytes)
+  tab.type(css("input[type=file]"), name)
+}
+
 // The form offers only those who live in a household that day, but a file can name anyone.
 pub fn load_requests(tab: BrowserTab, rows: Str) {
-  tab.click("Setup")
-  tab.add_file(
-    "rows.csv",
-    "text/csv",
-    "date,household,kind,person,income,other_household\n{rows}".bytes,
-  )
-  tab.type(css("input[type=file]"), "rows.csv")
+  choose_file(tab, "rows.csv", "date,household,kind,person,income,other_household\n{rows}")
   tab.click("Load")
+}
+
+pub fn begin_take_back(tab: BrowserTab, order: Int) {
+  tab.click(css("nav a", text: "Decisions"))
+  tab.click("Take back… No. {order}")
+}
+
+pub fn take_back(tab: BrowserTab, order: Int) {
+  begin_take_back(tab, order)
+  tab.type("Why is it being taken back?", "Wrong payslip")
+  tab.click("Take back the approval")
 }
 
 pub fn give_income(tab: BrowserTab, household: Str, name: Str, income: Str, date: Str) {

@@ -1,21 +1,10 @@
 import test_tabs { BrowserTab, css, open_tab }
-import ./clerk { eligible_by_month, give_income, load_requests, stage }
+import ./clerk { begin_take_back, eligible_by_month, give_income, load_requests, stage, take_back }
 
 with test_tabs
 
 const question = "Why is it being taken back?"
 const confirm = "Take back the approval"
-
-fn begin(tab: BrowserTab, order: Int) {
-  tab.click(css("nav a", text: "Decisions"))
-  tab.click("Take back… No. {order}")
-}
-
-fn take_back(tab: BrowserTab, order: Int) {
-  begin(tab, order)
-  tab.type(question, "Wrong payslip")
-  tab.click(confirm)
-}
 
 fn screen(tab: BrowserTab, name: Str) -> List<Text> {
   tab.click(css("nav a", text: name))
@@ -48,7 +37,7 @@ test "a wrong payslip is taken back, as one step that lasts through a reload" {
   tab = open_tab("/")
   screens = ["Households", "Months", "Decisions"]
   before = screens.map(name => screen(tab, name))
-  begin(tab, 4)
+  begin_take_back(tab, 4)
   expect tab.texts(css("dialog h2")) == ["Take back approval No. 4"]
   expect tab.texts(css("dialog li"))
     == ["Jéssica Araújo’s income becomes R$1,621.00 #7 · May 4, 2026"]
@@ -184,7 +173,7 @@ test "only an approval has the button, and it needs a reason and a yes" {
   expect before.map(row => row.ends_with("Take back…"))
     == [false, false, false, true, true, true, true]
 
-  begin(tab, 4)
+  begin_take_back(tab, 4)
   expect tab.is_disabled(confirm)
   tab.type(question, " \n\u{a0}")
   expect tab.is_disabled(confirm)
@@ -195,7 +184,7 @@ test "only an approval has the button, and it needs a reason and a yes" {
 
 test "two tabs can't both take back an approval" {
   (first, second) = (open_tab("/"), open_tab("/"))
-  begin(second, 4)
+  begin_take_back(second, 4)
   second.type(question, "Wrong month")
   take_back(first, 4)
   expect objections(second) == ["This approval has already been taken back."]
@@ -211,7 +200,7 @@ test "an approval that another tab has put in its place isn't taken back unseen"
   first = open_tab("/")
   first.click("Approve all 6")
   second = open_tab("/")
-  begin(second, 6)
+  begin_take_back(second, 6)
   second.type(question, "Wrong month")
   first.click("Undo")
   first.visit("/?request=19")
@@ -227,7 +216,7 @@ test "the page names an approval that has to be taken back first" {
   tab = open_tab("/")
   give_income(tab, "H14", "Noah Ribeiro", "50", "2026-12-10")
   tab.click("Approve")
-  begin(tab, 2)
+  begin_take_back(tab, 2)
   expect tab.is_disabled(confirm)
     and objections(tab) == [
       relied_on,
@@ -248,7 +237,7 @@ test "the page says which children a take-back would leave with nobody" {
     tab.click("Approve")
   }
 
-  begin(tab, 6)
+  begin_take_back(tab, 6)
   expect objections(tab) == [
     relied_on,
     "From December 10, 2026, the children in Ribeiro would have no responsible person. First approve one, or take back the change that would leave them without.",
@@ -262,7 +251,7 @@ test "the page says whom a take-back would count twice" {
   tab.click("Approve")
   clerk.add_adult(tab, "H12", "P90", "Elaine Cardoso", "1985-03-13")
   tab.click("Approve")
-  begin(tab, 6)
+  begin_take_back(tab, 6)
   expect objections(tab)[1].ends_with(
     "P35 would still be in Cardoso with the same name and birthday, so one person might be counted twice. Take back No. 7 (#30) first."
   )
@@ -275,7 +264,7 @@ test "the page says whom another's income would fall on" {
   tab.click("Approve all 2")
   give_income(tab, "H13", "Joana Melo", "50", "2026-12-20")
   tab.click("Approve")
-  begin(tab, 6)
+  begin_take_back(tab, 6)
   expect objections(tab)[1]
     == "“Joana Melo’s income becomes R$50.00” is approved for December 20, 2026. It would fall on Elaine Cardoso, who would still have that code. Take back No. 7 (#31) first."
 }

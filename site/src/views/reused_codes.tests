@@ -1,0 +1,111 @@
+// A code may be given to someone else, once its person has left the registry.
+import test_tabs { BrowserTab, css, open_tab }
+import ./clerk { choose_file, stage, take_back }
+
+with test_tabs
+
+const headings = "date,household,kind,person,income,other_household,name,born"
+const elaines_income = "2026-12-01,H13,income,P35,2000,,,"
+const elaines_exit = "2026-10-01,H13,exit,P35,,,,"
+
+fn bias_birth(home: Str) -> Text { "2026-11-01,{home},birth,P35,,,Bia Ribeiro," }
+
+// Loads the rows, and opens the bundle of the request that has this number.
+fn file(tab: BrowserTab, rows: [Str], number: Int) {
+  choose_file(tab, "rows.csv", "{headings}\n{rows.join("\n")}")
+  tab.click("Load")
+  tab.visit("/?request={number}")
+}
+
+fn approve(tab: BrowserTab) { tab.click(css(".decide .primary")) }
+
+fn notices(tab: BrowserTab) -> List<Text> { tab.texts(css(".notice p")) }
+
+// A household's income per person in November and December 2026.
+fn year_end(tab: BrowserTab, name: Str) -> List<Text> {
+  tab.click(css("nav a", text: "Months"))
+  tab.click("Every household")
+  figures = tab.texts(css("tbody tr", showing: name))[0].words().list()
+  figures[figures.size - 2..].map(it => Text(it))
+}
+
+test "an approved income can't pass to a baby who is given its person's code" {
+  tab = open_tab("/")
+  file(tab, [elaines_income], 29)
+  approve(tab)
+  file(tab, [elaines_exit, bias_birth("H14")], 30)
+  expect stage(tab) == "Blocked" and tab.is_disabled("Approve all 2")
+  expect notices(tab) == [
+    "“Elaine Cardoso’s income becomes R$2,000.00” is already approved for December 1, 2026. This bundle would make it fall on another person with the same code: Bia Ribeiro, born November 1, 2026.",
+  ]
+  expect year_end(tab, "Ribeiro") == ["200.00", "200.00"]
+  expect year_end(tab, "Cardoso") == ["207.50", "612.50"]
+
+  tab.visit("/?request=30&lang=pt-BR")
+  expect notices(tab) == [
+    "“A renda de Elaine Cardoso passa a R$ 2.000,00” já foi aprovado para 1 de dezembro de 2026. Com este lote, isso passaria a valer para outra pessoa com o mesmo código: Bia Ribeiro, com nascimento em 1 de novembro de 2026.",
+  ]
+}
+
+test "nor can an approved exit or move" {
+  (rows, change) = each(
+    ("2026-12-01,H13,exit,P35,,,,", "leaves the registry"),
+    (
+      "2026-12-01,H13,move_out,P35,,H12,,\n2026-12-01,H12,move_in,P35,,H13,,",
+      "moves from Cardoso to Araújo",
+    ),
+  )
+  tab = open_tab("/")
+  file(tab, [rows], 29)
+  approve(tab)
+  file(tab, [elaines_exit, bias_birth("H13")], 31)
+  expect stage(tab) == "Blocked"
+  expect notices(tab).map(it => Text(it.cut('.').0))
+    == ["“Elaine Cardoso {change}” is already approved for December 1, 2026"]
+}
+
+test "a code can be used again if no approved change would pass on" {
+  tab = open_tab("/")
+  file(tab, [elaines_exit, bias_birth("H14")], 29)
+  expect stage(tab) == "Ready"
+  expect tab.texts(css(".figures")) == ["R$207.50 → R$150.00", "R$200.00 → R$160.00"]
+}
+
+test "someone who comes back under their code keeps their approved income" {
+  tab = open_tab("/")
+  file(tab, [elaines_income], 29)
+  approve(tab)
+  file(tab, [elaines_exit, "2026-11-01,H14,newcomer,P35,380,,ELAINE CARDOSO,1985-03-13"], 30)
+  expect stage(tab) == "Ready"
+  approve(tab)
+  expect year_end(tab, "Ribeiro") == ["236.00", "560.00"]
+  take_back(tab, 7)
+  expect year_end(tab, "Ribeiro") == ["200.00", "200.00"]
+}
+
+test "a birthday is put right once the person's later changes are back in the queue" {
+  tab = open_tab("/")
+  file(
+    tab,
+    ["2026-05-01,H16,exit,P42,,,,", "2026-05-02,H16,newcomer,P42,0,,Kátia Gomes,1998-11-05"],
+    29,
+  )
+  expect stage(tab) == "Blocked"
+  expect notices(tab) == [
+    "“Kátia Gomes’s income becomes R$300.00” is already approved for July 1, 2026. This bundle would make it fall on another person with the same code: Kátia Gomes, born November 5, 1998.",
+  ]
+
+  take_back(tab, 3)
+  expect stage(tab) == "Ready"
+  tab.click("Approve all 7")
+  tab.click("Households")
+  tab.type("On", "2026-07-01")
+  tab.press("enter")
+  tab.click("Teixeira H16")
+  expect tab.texts(css(".members li", showing: "Kátia")) == ["Kátia Gomes 27 years · P42 R$300.00"]
+  expect tab.texts(css(".members .number")).last() == "R$120.00"
+  tab.click("Close")
+
+  take_back(tab, 7)
+  expect tab.is_visible("26 requests in 8 bundles")
+}
