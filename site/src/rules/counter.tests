@@ -37,6 +37,7 @@ type Act =
   | birth
   | newcomer
   | come_back  // A newcomer under a code that has been used before.
+  | hand_over  // An exit, and then a newcomer under that code, who may be the same person.
   | namesake   // A newcomer with the name and birthday of someone who is or will be in the town.
   | move
   | late_move  // The halves have different dates.
@@ -136,6 +137,20 @@ fn Counter.slips_for(self, step: Step) -> List<Slip> {
     :birth => [birth]
     :newcomer => [newcomer]
     :come_back => [Slip { ..newcomer, person }]
+    :hand_over => @model.plus(pending)
+      .on(date).homes[household]
+      .filter(it => it.code == person and it.born <= date)
+      .flat_map(it => [
+        own,
+        Slip {
+          ..newcomer,
+          person,
+          household,
+          date: days.first_where(later => later > date) else date,
+          name: one_of([it.name.upper_ascii(), newcomer.name], step.how),
+          born: one_of([it.born, it.born, birthdays[4]], step.home),
+        },
+      ])
     :namesake => @model.plus(pending)
       .on(one_of(days, step.how)).homes[household]
       .filter(it => it.code == person and it.born <= date)
@@ -652,6 +667,26 @@ test "random runs approve every kind of request, in bundles large and small" {
   }
 
   expect approved.count(bundle => bundle.size >= 4) >= 10
+}
+
+// A few people keep leaving and being replaced, in any order of dates, among their other changes.
+fn hand_over_run(seed: Int) -> Counter {
+  var rng = random.new(seed), counter = Counter(office_with([]))
+  acts: List<Act> = [:hand_over, :hand_over, :come_back, :income, :move, :exit, :take_back]
+  for _ in 0..30 {
+    step = random_step(edit rng, acts, 0.0)
+    counter.take_step(step)
+    counter.take_step(Step { ..step, act: :approve })
+    counter.take_step(Step { ..step, act: :return_blocked })
+  }
+
+  counter.finish()
+  counter
+}
+
+test "however codes are used again, approved changes stay with their people" (seed: Int) {
+  set_time_limit(120s)
+  _ = hand_over_run(seed)
 }
 
 // In so small a town, and with each request approved at once, approvals often rely on each other.

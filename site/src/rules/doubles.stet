@@ -2,7 +2,7 @@
 // birthday, so it's for a clerk to tell them apart.
 import text_search
 import time { Date }
-import ./history { Entry, History }
+import ./history { Entry, History, record_after }
 import ./life
 import ./order
 import ./person { HouseholdId, Person, PersonId }
@@ -102,8 +102,21 @@ pub fn newly_met(entry: Entry, was: History, now: History) -> List<Double> {
   found
 }
 
-// A code may be given to someone else once its person has left. These are the entries that fall on
-// another person in `now` than in `was`, each with that person.
+// Who has an entry's code just before it takes effect.
+spec fn falls_on(entry: Entry, history: History) -> Person? {
+  at = try history.entries.find(entry)
+  record_after(history.start, history.entries[..at], entry.change.subject())
+}
+
+// A code may be given to someone else once its person has left. So an entry may fall on another
+// person in `now` than in `was`.
+pub spec fn passes_on(entry: Entry, was: History, now: History) -> Bool {
+  falls_on(entry, was) is some(own)
+    and falls_on(entry, now) is some(other)
+    and not look_alike(own, other)
+}
+
+// The entries that pass on, each with the person whom it would fall on.
 pub fn misdirected(was: History, now: History) -> Map<Entry, Person> {
   meant = subjects(was)
   subjects(now)

@@ -223,7 +223,7 @@ pub fn Model.would_accept(self, bundle: List<Slip>) -> Bool {
     if not after.namesakes(slip).is_empty() { return false }
   }
 
-  after.is_sound()
+  after.is_sound() and after.spares_others(@approved.size)
 }
 
 // Everything that's approved can happen, and no day ends with children left alone.
@@ -255,15 +255,21 @@ fn Model.fates(self) -> List<(Slip, (Text, Date)?)> {
   found
 }
 
-// Whether the other approvals would still happen without this one, in the same order and to the
-// same people, and would meet no new namesakes.
-pub fn Model.would_take_back(self, at: Int) -> Bool {
+// Whether the other approvals happen in the same order and to the same people with this one as
+// without it.
+fn Model.spares_others(self, at: Int) -> Bool {
   var marked = copy self
-  for edit slip in marked.approved[at] { slip.note = "Taken back" }
+  for edit slip in marked.approved[at] { slip.note = "This one" }
 
+  @without(at).fates() == marked.fates().filter(((slip, _)) => slip.note.is_empty())
+}
+
+// Whether the other approvals would still happen as they do without this one, and would meet no new
+// namesakes.
+pub fn Model.would_take_back(self, at: Int) -> Bool {
   after = @without(at)
   after.is_sound()
-    and after.fates() == marked.fates().filter(((slip, _)) => slip.note.is_empty())
+    and @spares_others(at)
     and after.happenings()
       .all(slip => after.namesakes(slip).all(code => @namesakes(slip).has(code)))
 }

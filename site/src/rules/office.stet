@@ -423,6 +423,11 @@ pub fn Office.approve(edit self, bundle: List<Request>, today: Date) {
     every entry in added { (old self).has_cleared(entry, @registry.history) }
   }
 
+  // Every change that was approved before stays with its person.
+  claim if succeeds {
+    every entry in was.entries { not doubles.passes_on(entry, was, @registry.history) }
+  }
+
   // Nothing else stands in a bundle's way.
   claim succeeds
     == ((old self).bundles().has(bundle)
