@@ -243,6 +243,7 @@
   "site/src/views/notices.Say.file_half: File the other half": "Registrar a outra parte",
   "site/src/views/notices.Say.lives_elsewhere: they would be living in {household} then": "a pessoa estaria na família {household} nessa data",
   "site/src/views/notices.Say.lone_half: {household} hasn’t confirmed {name}’s move. Both halves have to take effect together.": "A família {household} não confirmou a mudança de {name}. A saída e a entrada têm de valer juntas.",
+  "site/src/views/notices.Say.misdirected: “{change}” is already approved for {day, date, long}. This bundle would make it fall on another person with the same code: {name}, born {born, date, long}.": "“{change}” já foi aprovado para {day, date, long}. Com este lote, isso passaria a valer para outra pessoa com o mesmo código: {name}, com nascimento em {born, date, long}.",
   "site/src/views/notices.Say.misfit: “{change}” can’t happen on {day, date, long}, because {reason}.": "“{change}” não pode ocorrer em {day, date, long}, porque {reason}.",
   "site/src/views/notices.Say.name_someone: Name a responsible person": "Indicar responsável",
   "site/src/views/notices.Say.nobody_responsible: {household} would have no responsible person. That’s allowed, since it would have no children.": "A família {household} ficaria sem responsável. Isso é permitido, pois não teria menores de idade.",

@@ -118,16 +118,32 @@ pub spec fn passes_on(entry: Entry, was: History, now: History) -> Bool {
 
 // The entries that pass on, each with the person whom it would fall on.
 pub fn misdirected(was: History, now: History) -> Map<Entry, Person> {
+  claim every entry: Entry { result.has(entry) == passes_on(entry, was, now) }
+  claim result.is_empty() == every entry in was.entries { not passes_on(entry, was, now) }
+
   meant = subjects(was)
   subjects(now)
     .filter((entry, person) => meant.get(entry) is some(own) and not look_alike(own, person))
 }
 
-// Who has each entry's code just before it takes effect.
 fn subjects(history: History) -> Map<Entry, Person> {
-  var found = Map<Entry, Person>(), roll = copy history.start
-  for entry in history.entries {
-    if roll.people.get(entry.change.subject()) is some(person) { found[entry] = person }
+  claim every entry: Entry { result.get(entry) == falls_on(entry, history) }
+
+  var found = Map<Entry, Person>(), seen = Set<Entry>(), roll = copy history.start
+  for at, entry in history.entries {
+    invariant every id: PersonId {
+      roll.people.get(id) == record_after(history.start, history.entries[..at], id)
+    }
+
+    invariant every done: Entry {
+      seen.has(done) == history.entries[..at].has(done)
+        and found.get(done) == if seen.has(done) { falls_on(done, history) } else { none }
+    }
+
+    if seen.add(entry) and roll.people.get(entry.change.subject()) is some(person) {
+      found[entry] = person
+    }
+
     roll.apply(entry.change, entry.date)
   }
 

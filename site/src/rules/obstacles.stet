@@ -2,7 +2,7 @@
 import ./doubles { Double }
 import ./draft
 import ./history { Entry, Fault, History }
-import ./person { Income }
+import ./person { Income, Person }
 import ./request { Ask, Request }
 
 pub type Obstacle =
@@ -11,6 +11,7 @@ pub type Obstacle =
   // A household gave the income of someone who isn't its own that day.
   | stranger(request: Request)
   | double(entry: Entry, other: Double)  // Whom the entry brings may be in the registry already.
+  | misdirected(entry: Entry, onto: Person)  // An approved change would fall on someone else.
   | fault(Fault)
 
 // The request says what its person earns. A birth doesn't.

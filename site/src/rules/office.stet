@@ -435,6 +435,7 @@ pub fn Office.approve(edit self, bundle: List<Request>, today: Date) {
       and draft.of(bundle).lone.is_empty()
       and obstacles.are_consistent(bundle, was.plus(added))
       and (old self).doubles_in(added).is_empty()
+      and doubles.misdirected(was, was.plus(added)).is_empty()
       and was.plus(added).is_sound())
 
   if not @bundles().has(bundle) { fail Refusal.out_of_date }
@@ -444,6 +445,7 @@ pub fn Office.approve(edit self, bundle: List<Request>, today: Date) {
   proposed = @registry.history.plus(entries)
   if not obstacles.in_requests(bundle, proposed).is_empty() { fail Refusal.has_obstacles }
   if not @doubles_in(entries).is_empty() { fail Refusal.has_obstacles }
+  if not doubles.misdirected(@registry.history, proposed).is_empty() { fail Refusal.has_obstacles }
   @registry = Registry.of(proposed) catch _ { fail Refusal.has_obstacles }
   @close(Decision { on: today, verdict: :approved, requests: bundle })
   prove every request in bundle {

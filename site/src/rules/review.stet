@@ -3,6 +3,7 @@
 import time { Date, YearMonth }
 import ./bands { Bands }
 import ./bundles
+import ./doubles
 import ./draft
 import ./history { Entry, History, RequestId }
 import ./holds
@@ -63,6 +64,7 @@ fn of(bundle: [Request], office: Office) -> Review {
 
   found = obstacles.in_requests(bundle, after)
     + office.doubles_in(entries)
+    + doubles.misdirected(before, after).map((entry, onto) => Obstacle.misdirected(entry, onto))
     + faults_among(households, after)
   day = entries[entries.size - 1].date
   Review {

@@ -24,6 +24,7 @@ table Say                                        | text: Literal? {
   too_early(change: Text)                        | `“{change}” is dated before the registry opened.`
   misfit(change: Text, day: Date, reason: Text)  | `“{change}” can’t happen on {day, date, long}, because {reason}.`
   upsets(change: Text, day: Date, reason: Text)  | `“{change}” is already approved for {day, date, long}. This bundle would make that impossible, because {reason}.`
+  misdirected(change: Text, day: Date, name: Text, born: Date) | `“{change}” is already approved for {day, date, long}. This bundle would make it fall on another person with the same code: {name}, born {born, date, long}.`
   already_registered(household: Text)            | `that person’s code is already in {household}`
   not_registered                                 | `they wouldn’t be in the registry then`
   lives_elsewhere(household: Text)               | `they would be living in {household} then`
@@ -106,6 +107,7 @@ fn explain(obstacle: Obstacle, review: Review) -> Text {
       words.household(other.home),
       words.number(entry.requests[0]),
     )
+    :misdirected(entry, onto) => :misdirected(words.entry(entry), entry.date, onto.name, onto.born)
     :fault(:unattended(household, since)) => :unattended(words.household(household), since)
     :fault(:too_early(entry)) => :too_early(words.entry(entry))
     :fault(:misfit(entry, why)) if review.entries.has(entry) =>
