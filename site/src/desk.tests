@@ -1,3 +1,4 @@
+import random
 import test_tabs { BrowserTab, css, open_tab }
 import ./views/clerk
 
@@ -49,6 +50,32 @@ test "a tab that couldn't save doesn't erase another's approval, and says that i
   }
 }
 
+test "nor can it undo another tab's approval by first making the same one" {
+  first = open_tab("/")
+  first.set_storage_full(true)
+  approve(first, "Silva")
+  first.set_storage_full(false)
+  second = open_tab("/")
+  for household in ["Silva", "Ferreira"] { approve(second, household) }
+
+  approve(first, "Ferreira")
+  try_to(first, "Undo")
+  expect approved(second) == ["Ferreira", "Silva and Silva (Ana)"]
+}
+
+test "emptying the storage isn't taken for another tab's save" {
+  tab = open_tab("/")
+  approve(tab, "Silva")
+  tab.set_storage_full(true)
+  approve(tab, "Ferreira")
+  tab.set_storage_full(false)
+  tab.store(:local, "office", none)
+  expect warnings(tab)[0].starts_with("This browser couldn’t save")
+  tab.click("Undo")
+  tab.reload()
+  expect approved(tab) == ["Silva and Silva (Ana)"]
+}
+
 test "with no other tab, the next approval that there's room for saves both" {
   tab = open_tab("/")
   tab.set_storage_full(true)
@@ -59,4 +86,96 @@ test "with no other tab, the next approval that there's room for saves both" {
   expect warnings(tab) == []
   tab.reload()
   expect approved(tab) == ["Ferreira", "Silva and Silva (Ana)"]
+}
+
+type Deed = approve | undo | redo | add_set | load_families | restore
+
+// Goes as far as the deed's last press, and returns its button.
+fn prepare(tab: BrowserTab, deed: Deed) -> Text {
+  match deed {
+    :approve => {
+      tab.click(css("nav a", text: "Queue"))
+      if tab.count(css(".decide")) == 0 { return "Undo" }
+      tab.texts(css(".decide .primary"))[0]
+    }
+    :undo => "Undo"
+    :redo => "Redo"
+    :add_set => {
+      clerk.enter_set(tab, "2027-01-01", clerk.new_limits)
+      "Save bands"
+    }
+    :load_families => {
+      clerk.choose_file(tab, "a.csv", "household,person,name,born,income\nA,1,Eva,1990-01-01,0")
+      "Load"
+    }
+    :restore => {
+      tab.click("Setup")
+      tab.click("Restore the sample")
+      css("dialog button", text: "Restore the sample")
+    }
+  }
+}
+
+fn stored(tab: BrowserTab) -> Text? { tab.stored(:local, "office") }
+
+fn shows_what_is_saved(tab: BrowserTab) -> Bool {
+  fresh = open_tab("/")
+  is_same = ["Households", "Decisions", "Queue"].all(screen => {
+    for it in [tab, fresh] { it.click(css("nav a", text: screen)) }
+
+    tab.texts(css("tbody tr, .bundle-card")) == fresh.texts(css("tbody tr, .bundle-card"))
+  })
+
+  fresh.close()
+  is_same
+}
+
+test "whatever two tabs do as storage fills and empties, neither writes over what it hasn't seen" {
+  set_time_limit(240s)
+  var rng = random.new(each(0..6))
+  tabs = [open_tab("/"), open_tab("/")]
+
+  // What was saved when each tab last had nothing unsaved.
+  var seen: List<Text?> = [none, none]
+  for _ in 0..15 {
+    at = rng.below(2)
+    (tab, before) = (tabs[at], stored(tabs[at]))
+    if warnings(tab).is_empty() { seen[at] = before }
+    tab.set_storage_full(rng.chance(0.4))
+    try_to(tab, prepare(tab, Deed.all[rng.below(Deed.all.size)]))
+    tab.click(css("nav a", text: "Queue"))
+    if seen[at] != before {
+      expect stored(tab) == before and tab.is_disabled("Undo") and tab.is_disabled("Redo")
+
+      // It has nothing to lose if it has just come to the very office that the other tab saved.
+      expect warnings(tab) == [overtaken] or (warnings(tab) == [] and shows_what_is_saved(tab))
+      if rng.chance(0.3) { tab.reload() }
+    } else {
+      expect warnings(tab) != [overtaken]
+      expect stored(tab) == before or warnings(tab) == []
+    }
+  }
+}
+
+// A tab that's frozen in the background misses a save in this way.
+test "no step erases a save that its tab hasn't heard of" {
+  set_time_limit(240s)
+  (deed, has_failed) = (Deed.all[each(0..Deed.all.size)], each(false, true))
+  other = open_tab("/", browser: "other")
+  approve(other, "Lima")
+
+  // It has a step to undo, and one to redo.
+  tab = open_tab("/")
+  approve(tab, "Ferreira")
+  approve(tab, "Lima")
+  tab.set_storage_full(has_failed)
+  tab.click("Undo")
+  tab.set_storage_full(false)
+
+  button = prepare(tab, deed)
+  tab.store(:local, "office", stored(other), is_heard: false)
+  tab.click(button)
+  expect (warnings(tab) == [overtaken]) == has_failed
+  tab.reload()
+  expect approved(tab).has("Lima, Rocha, and Barbosa")
 }
