@@ -178,6 +178,7 @@
   "site/src/views/layout.Say.households: Households": "Famílias",
   "site/src/views/layout.Say.months: Months": "Meses",
   "site/src/views/layout.Say.other_language: Português": "English",
+  "site/src/views/layout.Say.overtaken: Another tab has saved, so this tab’s unsaved work can’t be kept, and nor can anything more that you do here. Reload the page to go on from what was saved. Until then, you can still download the households and the months.": "Outra aba salvou alterações, então o trabalho não salvo desta aba não pode ser mantido, nem o que mais for feito aqui. Recarregue a página para continuar a partir do que foi salvo. Até lá, ainda é possível baixar as famílias e os meses.",
   "site/src/views/layout.Say.queue: Queue": "Fila",
   "site/src/views/layout.Say.redo: Redo": "Refazer",
   "site/src/views/layout.Say.setup: Setup": "Dados",
@@ -196,7 +197,6 @@
   "site/src/views/loader.Say.more: And {count} more.": "E mais {count}.",
   "site/src/views/loader.Say.new_households: The requests name new households: {names}.": "Os pedidos citam famílias novas: {names}.",
   "site/src/views/loader.Say.new_set: {set}: {count, plural, one {# band} other {# bands}}, as a new set": "{set}: {count, plural, one {# faixa} other {# faixas}}, como novo conjunto",
-  "site/src/views/loader.Say.overtaken: Another tab has just changed the office. Have another look.": "Outra aba acabou de alterar os dados. Confira de novo.",
   "site/src/views/loader.Say.refile: File the returned requests again": "Registrar de novo os pedidos devolvidos",
   "site/src/views/loader.Say.remove: Remove {name}": "Remover {name}",
   "site/src/views/loader.Say.repeats: {count, plural, one {# was filed before, and is skipped} other {# were filed before, and are skipped}}": "{count, plural, one {# já estava registrado e será ignorado} other {# já estavam registrados e serão ignorados}}",
@@ -343,6 +343,7 @@
   "site/src/views/words.Say.same_household: A move needs two different households.": "Uma mudança exige duas famílias diferentes.",
   "site/src/views/words.Say.same_limit: Two bands have the same limit.": "Duas faixas têm o mesmo limite.",
   "site/src/views/words.Say.set_from: From {start, date, long}": "A partir de {start, date, long}",
+  "site/src/views/words.Say.stale: Another tab has just changed the office. Have another look.": "Outra aba acabou de alterar os dados. Confira de novo.",
   "site/src/views/words.Say.too_old: That date of birth would make them over {age}. Check its year.": "Com essa data de nascimento, a pessoa teria mais de {age} anos. Confira o ano.",
   "site/src/views/words.Say.unknown_household: That household isn’t in the registry.": "Essa família não está no cadastro.",
   "site/src/views/words.Say.unnamed: Every band needs a name.": "Toda faixa precisa de um nome.",

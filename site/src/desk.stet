@@ -10,16 +10,26 @@ import ./rules/review
 import ./sample/sample
 
 const undo_steps = 30
+const storage_key = "office"
 
 var steps = History<Office>.new(max_steps: undo_steps)
 
 // Undoing after another tab has saved would erase that tab's work.
 live saved = storage.slot(
-  "office",
+  storage_key,
   sample.office(file_style()),
   shows_notice: false,
   on.outside_change: @steps.clear(),
 )
+
+// While its own save has failed, the slot doesn't report another tab's. To tell if there has been
+// one, this is what was in storage when this tab last had nothing unsaved.
+var last_seen: Text? = none
+
+// This tab has unsaved work, and can't save it without erasing another's.
+pub var is_overtaken = false
+
+live other_tabs = storage.watch(storage_key, on.outside_change: catch_up())
 
 pub live office = @saved.value
 pub live queue = review.queue(@office)
@@ -32,23 +42,42 @@ pub live can_redo = @steps.can_redo()
 
 pub fn today() -> Date { locale.local_date(Clock.now()) else time.date(Clock.now()) }
 
-// Makes a change as one step that can be undone. If it's refused, nothing is saved.
-pub fn change<R: Owned, E>(make: pure fn(edit Office) -> R fails E) -> R fails E {
+// Every step begins with this, in case the tab hasn't yet heard of another's save.
+fn catch_up() {
+  text = Storage.get(:local, storage_key)
   @saved.read_again()
+  if not @saved.has_failed { @last_seen = text }
+  @is_overtaken = text is not none and text != @last_seen
+  if @is_overtaken { @steps.clear() }
+}
+
+// Makes a change as one step that can be undone. If it's refused, nothing is saved. Nor is it in a
+// tab that's overtaken, since the slot's `change` won't write over another tab's save.
+pub fn change<R: Owned, E>(make: pure fn(edit Office) -> R fails E) -> R fails E {
+  catch_up()
   before = copy @saved.value
   answer = @saved.change(make)
-  @steps.record(before)
+  if not @is_overtaken { @steps.record(before) }
   answer
 }
 
+// Another tab has just changed the office, so a step wouldn't do what the clerk saw.
+pub data Stale {}
+
+// For a change that replaces the whole office, which mustn't erase what this tab hasn't shown.
+pub fn swap_for(edit latest: Office, seen: Office, take next: Office) {
+  if latest != seen { fail Stale {} }
+  latest = next
+}
+
 pub fn undo() {
-  @saved.read_again()
+  catch_up()
   var current = copy @saved.value
   if @steps.undo(edit current) { @saved.set(current) }
 }
 
 pub fn redo() {
-  @saved.read_again()
+  catch_up()
   var current = copy @saved.value
   if @steps.redo(edit current) { @saved.set(current) }
 }

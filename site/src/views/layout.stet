@@ -17,6 +17,7 @@ table Say        | text: Literal? {
   setup          | `Setup`
   decisions      | `Decisions`
   unsaved        | `This browser couldn’t save your latest work, which will be lost if you close or reload the page. You can still download the households and the months.`
+  overtaken      | `Another tab has saved, so this tab’s unsaved work can’t be kept, and nor can anything more that you do here. Reload the page to go on from what was saved. Until then, you can still download the households and the months.`
   other_language | `Português`
 }
 
@@ -79,7 +80,9 @@ pub view Layout(children: view()) {
       </div>
     </header>
     if desk.is_unsaved {
-      <p class="alert danger unsaved" role="alert">{say(:unsaved)}</p>
+      <p class="alert danger unsaved" role="alert">
+        {say(if desk.is_overtaken { :overtaken } else { :unsaved })}
+      </p>
     }
     children()
     <Filing/>

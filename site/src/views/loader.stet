@@ -6,7 +6,7 @@ import router
 import time { Date }
 import uploads
 import widgets/toasts
-import ../desk
+import ../desk { Stale }
 import ../files/cells
 import ../files/load { Report, Upload }
 import ../rules/office { Repeat }
@@ -26,7 +26,6 @@ table Say                            | text: Literal? {
   new_set(set: Text, count: Int)     | `{set}: {count, plural, one {# band} other {# bands}}, as a new set`
   changed_set(set: Text, count: Int) | `{set}: {count, plural, one {# band} other {# bands}}, to replace the current ones`
   same_set(set: Text)                | `{set}: the same as now`
-  overtaken                          | `Another tab has just changed the office. Have another look.`
   requests(count: Int)               | `{count, plural, one {# request} other {# requests}}, to add to the queue`
   repeats(count: Int)                | `{count, plural, one {# was filed before, and is skipped} other {# were filed before, and are skipped}}`
   corrected(count: Int)              | `{count, plural, one {# was corrected, and is skipped} other {# were corrected, and are skipped}}`
@@ -78,13 +77,14 @@ pub view Loader() {
   fn submit() {
     (files, opened) = (copy @chosen, @as_of else desk.office.registry.history.opened)
     (refiles, day) = (@refiles_returned, desk.today())
-    listed = copy @outcome.impact
+    (listed, seen, replaces) = (copy @outcome.impact, copy desk.office, @has_families)
     desk.change(office => {
       fresh = load.all(files, office, opened, day, refiles_returned: refiles)
       if fresh.impact != listed { fail Stale {} }
-      office = fresh.office else fail Stale {}
+      next = fresh.office else fail Stale {}
+      if replaces { desk.swap_for(edit office, seen, next) } else { office = next }
     }) catch _ {
-      toasts.show(say(:overtaken), kind: :error)
+      toasts.show(words.stale(), kind: :error)
       return
     }
 
@@ -120,9 +120,6 @@ pub view Loader() {
     }
   </form>
 }
-
-// Another tab changed the office just now, and the files no longer fit it or do what was listed.
-data Stale {}
 
 view FileReport(report: Report, on.remove) {
   is_good = report.problems.is_empty()

@@ -3,12 +3,14 @@ import icons { Icon }
 import messages
 import router
 import widgets/dialog
+import widgets/toasts
 import ../desk
 import ../files/load { Content }
 import ../sample/sample
 import ./band_sets { BandSets }
 import ./layout { Layout }
 import ./loader { Loader }
+import ./words
 
 table Say          | text: Literal? {
   title            | `Setup`
@@ -34,8 +36,12 @@ action restore() {
     return
   }
 
-  town = sample.office(desk.file_style())
-  desk.change(office => office = town)
+  (seen, town) = (copy desk.office, sample.office(desk.file_style()))
+  desk.change(office => desk.swap_for(edit office, seen, town)) catch _ {
+    toasts.show(words.stale(), kind: :error)
+    return
+  }
+
   router.push("/")
 }
 

@@ -50,6 +50,7 @@ table Say                                     | text: Literal? {
   no_reason                                   | `Say why it’s being taken back.`
   already_taken_back                          | `This approval has already been taken back.`
   relied_on                                   | `This can’t be taken back, because other approvals rely on it.`
+  stale | `Another tab has just changed the office. Have another look.`
   no_bands                                    | `There has to be at least one band.`
   unnamed                                     | `Every band needs a name.`
   same_limit                                  | `Two bands have the same limit.`
@@ -163,3 +164,5 @@ pub fn bad_bands(bad: BadBands) -> Text {
 }
 
 pub fn same_household() -> Text { say(:same_household) }
+
+pub fn stale() -> Text { say(:stale) }
