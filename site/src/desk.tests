@@ -179,3 +179,22 @@ test "no step erases a save that its tab hasn't heard of" {
   tab.reload()
   expect approved(tab).has("Lima, Rocha, and Barbosa")
 }
+
+test "nor does undoing a file of families that was too big to save" {
+  set_time_limit(300s)
+  rows = List.filled_by(60_000, at => "H{at},P{at},Person {at},1980-01-01,400")
+  first = open_tab("/")
+  first.resize(1280, 800)
+  clerk.choose_file(first, "big.csv", "household,person,name,born,income\n{rows.join("\n")}")
+  first.click("Load")
+  expect warnings(first)[0].starts_with("This browser couldn’t save")
+
+  second = open_tab("/")
+  approve(second, "Ferreira")
+  try_to(first, "Undo")
+  expect warnings(first) == [overtaken]
+  for tab in [first, second] {
+    tab.reload()
+    expect approved(tab) == ["Ferreira"]
+  }
+}

@@ -50,7 +50,7 @@ table Say                                     | text: Literal? {
   no_reason                                   | `Say why it’s being taken back.`
   already_taken_back                          | `This approval has already been taken back.`
   relied_on                                   | `This can’t be taken back, because other approvals rely on it.`
-  stale | `Another tab has just changed the office. Have another look.`
+  stale                                       | `Another tab has just changed the office. Have another look.`
   no_bands                                    | `There has to be at least one band.`
   unnamed                                     | `Every band needs a name.`
   same_limit                                  | `Two bands have the same limit.`
