@@ -1,5 +1,7 @@
 import test_tabs { BrowserTab, css, open_tab }
-import ./clerk { account_for, add_set, affected, eligible_by_month, new_limits, return_only, stage }
+import ./clerk {
+  account_for, add_set, affected, choose_file, eligible_by_month, new_limits, return_only, stage,
+}
 
 with test_tabs
 
@@ -288,4 +290,67 @@ test "the word that the files are loaded doesn't cover a bundle's buttons" {
   (toast, buttons) = (tab.bounding_box(css(".toast")), tab.bounding_box(css(".decide")))
   expect toast.x >= 0.0 and toast.y >= 0.0 and buttons.y < F64(height)
   expect toast.x + toast.width <= buttons.x or toast.y + toast.height <= buttons.y
+}
+
+const move_heading = "date,household,household_name,kind,person,other_household"
+
+const teixeiras_half = """
+  {move_heading}
+  2026-12-01,H16,,move_out,P42,H18
+  2026-12-01,H16,,move_out,P43,H18
+  """
+
+fn katias_half(name: Str) -> Text {
+  """
+    {move_heading}
+    2026-12-01,H18,{name},move_in,P42,H16
+    2026-12-01,H18,{name},move_in,P43,H16
+    2026-12-01,H18,{name},responsible,P42,
+    """
+}
+
+const diegos_move = """
+  {move_heading}
+  2027-01-05,H14,,move_out,P39,H18
+  2027-01-05,H18,Ribeiro (Diego),move_in,P39,H14
+  """
+
+fn expect_named_for_katia(tab: BrowserTab) {
+  tab.visit("/?request=29")
+  expect stage(tab) == "Ready" and tab.is_visible("24 requests in 8 bundles")
+  expect tab.texts(css(".effect strong")) == ["Teixeira", "Gomes (Kátia)"]
+  expect tab.texts(css(".figures"))[1] == "No members → R$150.00"
+
+  choose_file(tab, "diego.csv", diegos_move)
+  expect tab.is_disabled("Load")
+  expect tab.texts(css(".report p")) == [
+    "Line 3: H18 is already the code of “Gomes (Kátia)”. Another household needs a code of its own.",
+  ]
+}
+
+test "a new household gets its name whichever half of the move is loaded first" {
+  (is_named_first, is_together) = (each(false, true), each(false, true))
+  halves: List<Text> = [teixeiras_half, katias_half("Gomes (Kátia)")]
+  tab = open_tab("/")
+  for at, half in if is_named_first { halves.reversed() } else { halves } {
+    choose_file(tab, "{at}.csv", half)
+    if at == 1 or not is_together { tab.click("Load") }
+  }
+
+  expect_named_for_katia(tab)
+}
+
+test "a household that has only its code is named by a file that adds no request" {
+  tab = open_tab("/")
+  for half in [Text(teixeiras_half), katias_half("")] {
+    choose_file(tab, "half.csv", half)
+    tab.click("Load")
+  }
+
+  tab.reload()
+  choose_file(tab, "half.csv", katias_half("Gomes (Kátia)"))
+  expect tab.texts(css(".report p"))
+    == ["0 requests, to add to the queue", "3 were filed before, and are skipped"]
+  tab.click("Load")
+  expect_named_for_katia(tab)
 }
