@@ -240,6 +240,40 @@ test "the rows for one code load just when they agree on its household's name" (
   }
 }
 
+// Costa is known from the start, but only by its code.
+type Code = costa | first_new | second_new
+
+// Half of a move between this household and Silva. There are so few that many rows are repeats.
+data Half { code: Code, is_its_own: Bool, name: Surname? }
+
+test "however rows are split into files, a household keeps the first name that one gives it" (
+  files: List<(Half, Half)>,
+) {
+  var office = office_with([]), names = Map<Text, Text>()
+  for (one, other) in files {
+    var text = "date,kind,person,household,other_household,household_name"
+    var given = copy names, is_agreed = true
+    for half in [one, other] {
+      code = half.code.name
+      if not half.is_its_own {
+        text += "\n2026-03-10,move_out,ana,silva,{code},"
+        continue
+      }
+
+      text += "\n2026-03-10,move_in,ana,{code},silva,{half.name?.name else ""}"
+      if half.name is some(it) and given.get_or_insert(code, it.name) != it.name {
+        is_agreed = false
+      }
+    }
+
+    loaded = all([Upload { name: "a.csv", text }], office, day("2026-02-01"), today).office
+    expect (loaded is not none) == is_agreed
+    office = loaded else continue
+    names = given
+    for id, name in office.households { expect name == (names.get(Text(id)) else Text(id)) }
+  }
+}
+
 test "a space that can't be seen doesn't make a code someone else's" {
   space = each("\u{a0}", "\u{202f}", "\u{feff}")
   expect problems_in("{family_heading}A,1,Eva,1990-01-01,0,\nB,1{space},Eva,1990-01-01,0,\n")
