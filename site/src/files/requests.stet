@@ -35,6 +35,8 @@ pub fn file_all(file: Sheet, edit office: Office, refiles_returned: Bool) -> Lis
     if office.households.get(ask.filed_by) is some(known) { row.check_household_name(known) }
     for household in ask.change.households() { office.note_household(household, Text(household)) }
 
+    name = row.text(:household_name)
+    if not name.is_empty() { office.name_household(ask.filed_by, name) }
     fates.push(file_if_new(ask, edit office, refiles_returned))
   })
 

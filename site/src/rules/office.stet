@@ -120,7 +120,7 @@ pub type Office {
   }
 
   claim every method { @decisions.starts_with(old @decisions) }
-  claim every method {
+  claim every method except [name_household] {
     every id, name in old @households { @households.get(id) == name }
   }
 
@@ -233,6 +233,15 @@ pub fn Office.add_household(edit self, name: Str) -> HouseholdId {
 // The same, for a household that a file has given a code. One that's known already keeps its name.
 pub fn Office.note_household(edit self, id: HouseholdId, name: Str) {
   if not @households.has(id) { @households[id] = name }
+}
+
+// A household with no name goes by its code, and takes the first that it's given.
+pub fn Office.name_household(edit self, id: HouseholdId, name: Str) {
+  claim every other, known in old @households {
+    @households.get(other) == if other == id and known == Text(id) { Text(name) } else { known }
+  }
+
+  if @households.get(id) == Text(id) { @households[id] = name }
 }
 
 pub fn Office.bundles(self) -> List<List<Request>> { bundles.gather(@open, @registry.history) }
