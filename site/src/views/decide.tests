@@ -92,3 +92,23 @@ test "a hold outlasts the return of the half that was held" {
   expect stage(tab) == "Ready"
   expect tab.texts(css(".figures")) == ["R$207.50 → R$150.00", "R$810.50 → R$667.00"]
 }
+
+test "a second tab's hold adds to what the first's awaits" (is_custody_alone: Bool) {
+  tabs = [open_tab("/?request=19"), open_tab("/?request=19")]
+  for tab in tabs { tab.click("Hold for documents") }
+
+  tabs[0].click("Custody order")
+  if is_custody_alone {
+    for document in ["Birth certificate", "Proof of income"] { tabs[0].click(document) }
+  }
+
+  for tab in tabs { tab.click("Put on hold") }
+
+  for tab in tabs {
+    expect tab.texts(css(".notice p"))
+      == ["On hold until the family brings: Birth certificate, Proof of income, and Custody order."]
+  }
+
+  tabs[1].click("Documents received")
+  expect tabs.all(tab => stage(tab) == "Ready")
+}
