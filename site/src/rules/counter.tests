@@ -229,7 +229,7 @@ fn Counter.send_back(edit self, requests: List<Request>) {
 fn Counter.hold(edit self, chosen: Review, documents: List<Document>) {
   @office.hold(chosen.requests, documents, today)
   for edit paper in @model.open {
-    if paper.is_among(chosen.requests) { paper.awaited = documents }
+    if paper.is_among(chosen.requests) { paper.awaited = (paper.awaited else []) + documents }
   }
 }
 

@@ -69,15 +69,9 @@ pub type Office {
   claim every at in 1..@open.size { Int(@open[at - 1].id) < Int(@open[at].id) }
   claim every request in @open { Int(request.id) < @next_id }
 
-  // While a request waits, only releasing it ends its hold. Returning or correcting another may add
-  // to what it's held for.
+  // While a request waits, only releasing it ends its hold or drops a document. A second hold may
+  // add to what it's held for, and so may returning or correcting another request.
   claim every method except [release] {
-    every request in @open {
-      @awaited.has(request.id) or not (old @awaited).has(request.id)
-    }
-  }
-
-  claim every method except [hold, release] {
     every request in @open { holds.keeps(@awaited, old @awaited, request.id) }
   }
 
