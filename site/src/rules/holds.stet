@@ -17,6 +17,13 @@ pub spec fn keeps(now: Holds, was: Holds, id: RequestId) -> Bool {
     and every document: Document { awaits(now, id, document) or not awaits(was, id, document) }
 }
 
+// The request is on hold for these documents and those that it awaited, and for no others.
+pub spec fn has_gained(now: Holds, was: Holds, id: RequestId, documents: [Document]) -> Bool {
+  now.has(id) and every document: Document {
+    awaits(now, id, document) == (awaits(was, id, document) or documents.has(document))
+  }
+}
+
 // The bundle is on hold, and one of its requests is leaving.
 fn is_disturbed(bundle: [Request], leaving: [Request], holds: Holds) -> Bool {
   bundle.any(request => leaving.has(request)) and bundle.any(request => holds.has(request.id))
@@ -94,8 +101,27 @@ fn pass_within(edit now: Holds, bundle: [Request], leaving: [Request], was: Hold
   }
 }
 
+pub fn add_to_all(edit holds: Holds, requests: [Request], documents: [Document]) {
+  claim every request in requests { has_gained(holds, old holds, request.id, documents) }
+  claim every id: RequestId {
+    holds.get(id) == (old holds).get(id) or any request in requests { request.id == id }
+  }
+
+  for at, request in requests {
+    invariant every id: RequestId {
+      if any done in requests[..at] { done.id == id } {
+        has_gained(holds, old holds, id, documents)
+      } else {
+        holds.get(id) == (old holds).get(id)
+      }
+    }
+
+    add(edit holds, request.id, documents)
+  }
+}
+
 fn add(edit holds: Holds, id: RequestId, documents: [Document]) {
-  claim holds.has(id) and every document in documents { awaits(holds, id, document) }
+  claim has_gained(holds, old holds, id, documents)
   claim keeps(holds, old holds, id)
   claim every other: RequestId { other == id or holds.get(other) == (old holds).get(other) }
 

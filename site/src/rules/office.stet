@@ -137,14 +137,13 @@ spec fn Office.follows(self, was: Office, decision: Decision) -> Bool {
   @decisions == was.decisions + [decision]
     and @open == was.open.filter(request => not (is_final and decision.requests.has(request)))
     and every id: RequestId {
-      @awaited.get(id)
-        == if not is_among(id, decision.requests) {
-          was.awaited.get(id)
-        } else if decision.verdict is :held(documents) {
-          some(documents)
-        } else {
-          none
-        }
+      if not is_among(id, decision.requests) {
+        @awaited.get(id) == was.awaited.get(id)
+      } else if decision.verdict is :held(documents) {
+        holds.has_gained(@awaited, was.awaited, id, documents)
+      } else {
+        not @awaited.has(id)
+      }
     }
 }
 
@@ -593,6 +592,7 @@ pub fn Office.send_back(edit self, requests: List<Request>, reason: Str, today: 
   @close(Decision { on: today, verdict: :returned(reason), requests })
 }
 
+// They may be on hold already, as when two tabs have asked the question.
 pub fn Office.hold(edit self, requests: List<Request>, documents: List<Document>, today: Date) {
   claim succeeds == (old self).has_open(requests)
   claim if succeeds {
@@ -606,7 +606,7 @@ pub fn Office.hold(edit self, requests: List<Request>, documents: List<Document>
   }
 
   @check_open(requests)
-  for request in requests { @awaited[request.id] = documents }
+  holds.add_to_all(edit @awaited, requests, documents)
   @decisions.push(Decision { on: today, verdict: :held(documents), requests })
 }
 
