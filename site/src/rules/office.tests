@@ -469,3 +469,12 @@ test "a take-back doesn't give one person's income to another who had their code
     expect office.take_back_at(0) fails Refusal.relied_on
   }
 }
+
+test "the newest approval is taken back even if it had parted namesakes who were never told apart" {
+  var office = json.decode_saved<Office>(older_office)
+  office.send_back(copy office.open, "Unsigned", today)
+  before = copy office.registry
+  office.approve_asks([ask("2026-03-10", costa, :exit(ana, costa))])
+  office.take_back_at(4)
+  expect office.registry == before
+}

@@ -1,6 +1,6 @@
 // A code may be given to someone else, once its person has left the registry.
-import test_tabs { BrowserTab, css, open_tab }
-import ./clerk { choose_file, stage, take_back }
+import test_tabs { BrowserTab, css, open_blank_tab, open_tab }
+import ./clerk { begin_take_back, choose_file, stage, take_back }
 
 with test_tabs
 
@@ -108,4 +108,65 @@ test "a birthday is put right once the person's later changes are back in the qu
 
   take_back(tab, 7)
   expect tab.is_visible("26 requests in 8 bundles")
+}
+
+// An earlier release saved these, and had let the bundles above through. In the first, Kátia's new
+// birthday is No. 6. In the second, Elaine's income is No. 6, and her exit and Bia's birth are
+// No. 7.
+const saved_with_katia: Str = embed "saved_with_katia.json"
+const saved_with_bia: Str = embed "saved_with_bia.json"
+
+fn open_saved(saved: Str) -> BrowserTab {
+  tab = open_blank_tab()
+  tab.store(:local, "office", saved)
+  tab.visit("/")
+  tab
+}
+
+fn figures(tab: BrowserTab) -> List<Text> {
+  tab.click(css("nav a", text: "Months"))
+  account = tab.texts(css("main"))
+  tab.click(css("nav a", text: "Households"))
+  tab.click("Download")
+  account + tab.texts(css("main")) + [tab.downloads().last()?.text() else ""]
+}
+
+test "a new birthday that an earlier release approved can be taken back" {
+  tab = open_saved(saved_with_katia)
+  expect figures(tab).any(it => it.contains("P42,Kátia Gomes,1998-11-05,300.00"))
+  take_back(tab, 6)
+  expect figures(tab) == figures(open_tab("/", browser: "other"))
+}
+
+test "so can a birth that took over an income, which goes back to its own person" (
+  is_newest: Bool,
+) {
+  tab = open_saved(saved_with_bia)
+  expect year_end(tab, "Ribeiro") == ["160.00", "560.00"]
+  if not is_newest {
+    tab.visit("/?request=19")
+    approve(tab)
+    take_back(tab, 4)
+  }
+
+  take_back(tab, 7)
+  expect stage(tab) == "Blocked" and tab.texts(css(".slip b")).size == 2
+  expect notices(tab)[0].starts_with("“Elaine Cardoso’s income becomes R$2,000.00” is already")
+  expect year_end(tab, "Ribeiro") == ["200.00", "200.00"]
+  expect year_end(tab, "Cardoso") == ["207.50", "612.50"]
+}
+
+test "but not while a later approval was meant for the person whom it brought" {
+  tab = open_saved(saved_with_bia)
+  file(tab, ["2027-01-10,H14,income,P35,0,,,"], 32)
+  approve(tab)
+  begin_take_back(tab, 7)
+  expect tab.texts(css("dialog .alert p"))[1..] == [
+    "“Bia Ribeiro’s income becomes R$0.00” is approved for January 10, 2027. It would fall on Elaine Cardoso, who would still have that code. Take back No. 8 (#32) first.",
+  ]
+
+  tab.click("Cancel")
+  take_back(tab, 8)
+  take_back(tab, 7)
+  expect year_end(tab, "Cardoso") == ["207.50", "612.50"]
 }
