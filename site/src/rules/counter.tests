@@ -486,6 +486,13 @@ fn expect_swings(review: Review, before: Model, after: Model, office: Office) {
   expect Map.of(swings, it => ((Text(it.household), it.shift), it.month)) == expected
 }
 
+// An approval that has just been made can be taken back, whatever it was.
+fn expect_reversible(take office: Office, before: Office) {
+  at = before.decisions.size
+  office.take_back(at, copy office.decisions[at], "Wrong", today)
+  expect office.registry == before.registry and office.open == before.open
+}
+
 // An approval succeeds just when the review says that it's ready, does what the review showed, and
 // leaves the other bundles' figures as they were. It may bring someone whom they bring too.
 fn Counter.approve(edit self, chosen: Review) {
@@ -504,6 +511,7 @@ fn Counter.approve(edit self, chosen: Review) {
   expect_previewed(chosen, @model, @model.plus(slips), @office)
   expect_swings(chosen, @model, @model.plus(slips), @office)
   expect subjects(chosen.entries, before) == subjects(chosen.entries, @office)
+  expect_reversible(@office, before)
   @approvals.push(Approval { position: before.decisions.size, papers: @papers_in(chosen) })
   @model = @model.plus(slips)
   @model.open.retain(paper => not paper.is_among(chosen.requests))

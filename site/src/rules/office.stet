@@ -113,6 +113,11 @@ pub type Office {
     @keeps_numbers_apart() or not (old self).keeps_numbers_apart()
   }
 
+  // The other approvals can always stand without the newest, which `take_back` then never refuses.
+  claim every method {
+    @can_spare_newest() or not ((old self).can_spare_newest() and (old self).keeps_numbers_apart())
+  }
+
   claim every method { @decisions.starts_with(old @decisions) }
   claim every method except [name_household] {
     every id, name in old @households { @households.get(id) == name }
@@ -128,6 +133,19 @@ spec fn is_among(id: RequestId, requests: [Request]) -> Bool {
 spec fn Office.keeps_numbers_apart(self) -> Bool {
   every entry in @registry.history.entries {
     every id in entry.requests { Int(id) < @next_id and not is_among(id, @open) }
+  }
+}
+
+// This is an approval, and nothing has been approved or taken back since.
+spec fn Office.is_newest(self, at: Int) -> Bool {
+  @decisions.get(at)?.verdict == some(Verdict.approved) and every later in at + 1..@decisions.size {
+    @decisions[later].verdict is not :approved | :taken_back(_, _)
+  }
+}
+
+spec fn Office.can_spare_newest(self) -> Bool {
+  every at, decision in @decisions {
+    if @is_newest(at) { @registry.history.without(decision.requests).is_sound() }
   }
 }
 
@@ -187,6 +205,7 @@ pub fn Office.new(
   take bands: Schedule,
 ) -> Office {
   claim if registry.history.entries.is_empty() { result.keeps_numbers_apart() }
+  claim result.can_spare_newest()
 
   Office { households, registry, bands }
 }
@@ -487,6 +506,15 @@ pub fn Office.take_back(edit self, at: Int, seen: Decision, reason: Str, today: 
     every entry in @registry.history.entries {
       (old self).meets_nobody_new(entry, @registry.history)
     }
+  }
+
+  // The newest is never refused for the others' sake.
+  claim if (old self).is_newest(at)
+      and (old self).can_spare_newest()
+      and (old @decisions)[at] == seen
+      and not reason.is_blank()
+      and are_numbered_apart(old @open + seen.requests, old @next_id) {
+    succeeds
   }
 
   // Nothing else stands in its way, however old it is.

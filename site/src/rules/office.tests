@@ -1,4 +1,5 @@
 import json
+import random
 import ./fixtures {
   ana, ana_moves_out, ask, baby, born, both_halves, costa, day, maria, new_home, office_with, pedro,
   poor_up_to, rui, silva,
@@ -477,4 +478,79 @@ test "the newest approval is taken back even if it had parted namesakes who were
   office.approve_asks([ask("2026-03-10", costa, :exit(ana, costa))])
   office.take_back_at(4)
   expect office.registry == before
+}
+
+// Earlier releases didn't ask whom the other approvals would fall on, or look for namesakes.
+fn Office.approve_unchecked(edit self, asks: [Ask]) {
+  for each_ask in asks { _ = @file(each_ask) }
+
+  was = @registry.history
+  @registry = Registry.of(was.plus(draft.shown(@open, was)))
+  @close(Decision { on: today, verdict: :approved, requests: copy @open })
+}
+
+// The birthday of whoever has each approved change's code, just before it.
+fn Office.birthdays(self) -> Map<Entry, Date?> {
+  var found = Map<Entry, Date?>(), roll = copy @registry.history.start
+  for entry in @registry.history.entries {
+    found[entry] = roll.people.get(entry.change.subject())?.born
+    roll.apply(entry.change, entry.date)
+  }
+
+  found
+}
+
+// The office before each of some approvals, and after them all. They pass two codes among three
+// adults, on any days.
+fn unchecked_run(seed: Int, has_namesakes: Bool) -> List<Office> {
+  var rng = random.new(seed), offices: List<Office> = [office_with([])]
+  for _ in 0..12 {
+    code = if rng.chance(0.7) { rui } else { PersonId("other") }
+    person = Person {
+      ..born("199{rng.below(3)}-01-01", costa),
+      name: if has_namesakes or code == rui { "Someone" } else { "Another" },
+    }
+
+    month = "2026-0{1 + rng.below(9)}"
+    (exit, entry) =
+      (ask("{month}-01", costa, :exit(code, costa)), ask("{month}-02", costa, :enter(code, person)))
+    choices: List<List<Ask>> = [
+      [exit, entry],
+      [exit],
+      [entry],
+      [ask("{month}-03", costa, :income(code, 100))],
+    ]
+    var next = copy offices[offices.size - 1]
+    next.approve_unchecked(choices[rng.below(4)]) catch _ { continue }
+    offices.push(next)
+  }
+
+  offices
+}
+
+test "whatever an earlier release approved can all be taken back, newest first" (seed: Int) {
+  offices = unchecked_run(seed, true)
+  var office = copy offices[offices.size - 1]
+  for at in reverse 0..offices.size - 1 {
+    office.take_back_at(at)
+    expect office.registry == offices[at].registry
+  }
+}
+
+test "a take-back moves another approval's change only back to whom it took it from" (seed: Int) {
+  offices = unchecked_run(seed, false)
+  last = offices[offices.size - 1]
+  for at, decision in last.decisions {
+    left = Registry.of(last.registry.history.without(decision.requests)) catch _ { continue }
+    (now, then) = (last.birthdays(), offices[at].birthdays())
+    is_fair = Office { ..last, registry: left }.birthdays()
+      .all((entry, birthday) => now[entry] == birthday or then.get(entry) == some(birthday))
+
+    var office = copy last
+    if is_fair {
+      expect office.take_back_at(at) succeeds
+    } else {
+      expect office.take_back_at(at) fails Refusal.relied_on
+    }
+  }
 }
