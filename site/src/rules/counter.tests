@@ -67,8 +67,9 @@ type Act =
 // A careful step files nothing that would be blocked, which lets large bundles stay sound.
 data Step { act: Act, who: Pick, home: Pick, when: Pick, how: Pick, is_careful: Bool }
 
-// One of the model's approved bundles, and where the office logged it.
-data Approval { position: Int, papers: List<Paper> }
+// One of the model's approved bundles, where the office logged it, and whether an earlier one has
+// been taken back since.
+data Approval { position: Int, papers: List<Paper>, is_disturbed: Bool = false }
 
 data Counter {
   office: Office,
@@ -525,8 +526,9 @@ fn Counter.approve(edit self, chosen: Review) {
 fn Counter.take_back(edit self, at: Int) {
   (before, position) = (copy @office, copy @approvals[at].position)
   seen = before.decisions[position]
-  is_possible = @model.would_take_back(at)
-  expect before.hindrances(seen.requests).is_empty() == is_possible
+  is_on_top = at == @approvals.size - 1 and not @approvals[at].is_disturbed
+  is_possible = is_on_top or @model.would_take_back(at)
+  expect before.hindrances(position).is_empty() == is_possible
   if not is_possible {
     expect @office.take_back(position, seen, "Wrong", today) fails Refusal.relied_on
     expect @office == before
@@ -539,6 +541,8 @@ fn Counter.take_back(edit self, at: Int) {
   @model = @model.without(at)
   @model.open.append(@approvals.remove(at).papers)
   @model.open.sort_by(paper => paper.number)
+  for edit later in @approvals[at..] { later.is_disturbed = true }
+
   @expect_as_modeled()
 }
 

@@ -116,9 +116,16 @@ pub spec fn passes_on(entry: Entry, was: History, now: History) -> Bool {
     and not look_alike(own, other)
 }
 
+pub spec fn falls_alike(entry: Entry, was: History, now: History) -> Bool {
+  falls_on(entry, was) is some(own)
+    and falls_on(entry, now) is some(other)
+    and look_alike(own, other)
+}
+
 // The entries that pass on, each with the person whom it would fall on.
 pub fn misdirected(was: History, now: History) -> Map<Entry, Person> {
   claim every entry: Entry { result.has(entry) == passes_on(entry, was, now) }
+  claim every entry, onto in result { falls_on(entry, now) == onto }
   claim result.is_empty() == every entry in was.entries { not passes_on(entry, was, now) }
 
   meant = subjects(was)
@@ -126,7 +133,8 @@ pub fn misdirected(was: History, now: History) -> Map<Entry, Person> {
     .filter((entry, person) => meant.get(entry) is some(own) and not look_alike(own, person))
 }
 
-fn subjects(history: History) -> Map<Entry, Person> {
+// Whom each entry falls on.
+pub fn subjects(history: History) -> Map<Entry, Person> {
   claim every entry: Entry { result.get(entry) == falls_on(entry, history) }
 
   var found = Map<Entry, Person>(), seen = Set<Entry>(), roll = copy history.start
@@ -189,7 +197,7 @@ pub fn within(roll: Roll) -> List<(PersonId, PersonId)> {
   pairs
 }
 
-fn look_alike(one: Person, other: Person) -> Bool {
+pub fn look_alike(one: Person, other: Person) -> Bool {
   one.born == other.born and plain_name(one.name) == plain_name(other.name)
 }
 

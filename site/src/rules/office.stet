@@ -476,6 +476,10 @@ pub fn Office.approve(edit self, bundle: List<Request>, today: Date) {
   prove every entry in @registry.history.entries {
     was.entries.has(entry) or draft.is_numbered_from(entry, bundle)
   }
+
+  proof if (old self).keeps_numbers_apart() {
+    undoing.restores(was, @registry.history, bundle, entries)
+  }
 }
 
 // `seen` is what the clerk saw at this position in the log, which another tab may have replaced.
@@ -501,10 +505,12 @@ pub fn Office.take_back(edit self, at: Int, seen: Decision, reason: Str, today: 
       and @registry.history.opened == was.opened
   }
 
-  // It brings nobody back to be counted twice.
-  claim if succeeds {
+  // Unless it only puts the registry back as it once was, it brings nobody back to be counted
+  // twice, and gives nobody another's change.
+  claim if succeeds and not (old self).is_on_top(at) {
     every entry in @registry.history.entries {
       (old self).meets_nobody_new(entry, @registry.history)
+        and (old self).finds_its_person(entry, at, @registry.history)
     }
   }
 
@@ -524,13 +530,13 @@ pub fn Office.take_back(edit self, at: Int, seen: Decision, reason: Str, today: 
       and (old self).stands(at)
       and not reason.is_blank()
       and are_numbered_apart(old @open + seen.requests, old @next_id)
-      and (old self).hindrances(seen.requests).is_empty())
+      and (old self).hindrances(at).is_empty())
 
   @check_standing(at, seen)
   if reason.is_blank() { fail Refusal.no_reason }
 
   open = with_reopened(@open, seen.requests, @next_id) else fail Refusal.out_of_date
-  if not @hindrances(seen.requests).is_empty() { fail Refusal.relied_on }
+  if not @hindrances(at).is_empty() { fail Refusal.relied_on }
   @registry = Registry.of(@registry.history.without(seen.requests)) catch _ {
     fail Refusal.relied_on
   }
@@ -544,23 +550,63 @@ pub fn Office.check_standing(self, at: Int, seen: Decision) {
   if not @stands(at) { fail Refusal.already_taken_back }
 }
 
-// Why the changes that these approved requests made can't leave the registry.
-pub fn Office.hindrances(self, requests: [Request]) -> List<Hindrance> {
-  spec left = @registry.history.without(requests)
+// Whether taking back this approval would put the registry back just as it once was. So it would if
+// no later approval stands, and no earlier one has been taken back since.
+fn Office.is_on_top(self, at: Int) -> Bool {
+  require 0 <= at < @decisions.size
+  claim if @is_newest(at) { result }
+
+  for later in at + 1..@decisions.size {
+    if @stands(later) or (@decisions[later].verdict is :taken_back(other, _) and other < at) {
+      return false
+    }
+  }
+
+  true
+}
+
+// The history that the approvals before this position in the log make by themselves.
+fn Office.history_before(self, at: Int) -> History {
+  since = @decisions[at..].filter(decision => decision.verdict is :approved)
+  @registry.history.without(since.flat_map(decision => decision.requests))
+}
+
+// Why the changes that the approval at this position made can't leave the registry.
+pub fn Office.hindrances(self, at: Int) -> List<Hindrance> {
+  require 0 <= at < @decisions.size
+  spec left = @registry.history.without(@decisions[at].requests)
   claim result.is_empty()
     == (left.is_sound()
-      and (every entry in left.entries { @meets_nobody_new(entry, left) })
-      and doubles.misdirected(@registry.history, left).is_empty())
+      and (@is_on_top(at)
+        or ((every entry in left.entries { @meets_nobody_new(entry, left) })
+          and every entry: Entry { @finds_its_person(entry, at, left) })))
 
-  was = @registry.history
-  now = was.without(requests)
+  now = @registry.history.without(@decisions[at].requests)
 
   // The other two would be judged from a history in which some changes were passed over.
   faults = now.faults()
   if not faults.is_empty() { return faults.map(fault => Hindrance.fault(fault)) }
+  if @is_on_top(at) { return [] }
 
-  @new_doubles(now)
-    + doubles.misdirected(was, now).map((entry, onto) => Hindrance.misdirected(entry, onto))
+  @new_doubles(now) + @misdirections(at, now)
+}
+
+// The entry falls on the same person in `now`, or goes back to the one whom it had before the
+// approval at this position. Earlier releases let an approval take a change from its person.
+spec fn Office.finds_its_person(self, entry: Entry, at: Int, now: History) -> Bool {
+  not doubles.passes_on(entry, @registry.history, now)
+    or doubles.falls_alike(entry, @history_before(at), now)
+}
+
+fn Office.misdirections(self, at: Int, now: History) -> List<Hindrance> {
+  claim result.is_empty() == every entry: Entry { @finds_its_person(entry, at, now) }
+
+  moved = doubles.misdirected(@registry.history, now)
+  if moved.is_empty() { return [] }
+  meant = doubles.subjects(@history_before(at))
+  moved
+    .filter((entry, onto) => not (meant.get(entry) is some(own) and doubles.look_alike(own, onto)))
+    .map((entry, onto) => Hindrance.misdirected(entry, onto))
 }
 
 fn Office.new_doubles(self, now: History) -> List<Hindrance> {

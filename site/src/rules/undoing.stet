@@ -1,5 +1,6 @@
 // For proofs: taking back an approval leaves the history that the others alone would have made.
-import ./history { Entry }
+import ./draft
+import ./history { Entry, History }
 import ./order
 import ./request { Request }
 
@@ -49,4 +50,20 @@ pub proof fn is_as_if_never_made(
   } else {
     order.merges_alike(before, own, entry => not is_of(entry, requests))
   }
+}
+
+// An approval of `requests` has just added `own` to a sound history, which is sound again without.
+pub proof fn restores(was: History, now: History, requests: [Request], own: [Entry]) {
+  require was.is_sound() and every entry in was.entries { not is_of(entry, requests) }
+  require now.entries == order.merged(was.entries, own)
+  require identical(now.start, was.start) and now.opened == was.opened
+  require every entry in own { draft.is_numbered_from(entry, requests) }
+  claim now.without(requests).is_sound()
+
+  prove every entry in own {
+    entry.requests.has(entry.requests[0]) and is_of(entry, requests)
+  }
+
+  is_as_if_never_made(was.entries, requests, own, [])
+  prove now.without(requests).entries == was.entries
 }

@@ -80,7 +80,7 @@ pub view TakeBackDialog(at: Int, seen: Decision, on.close) {
 
 fn objections_to(at: Int, seen: Decision) -> List<Text> {
   desk.office.check_standing(at, seen) catch refusal { return [words.refusal(refusal)] }
-  hindrances = desk.office.hindrances(seen.requests)
+  hindrances = desk.office.hindrances(at)
   if hindrances.is_empty() { return [] }
   [words.refusal(:relied_on)] + hindrances.map(hindrance => explain(hindrance))
 }
