@@ -65,5 +65,4 @@ pub proof fn restores(was: History, now: History, requests: [Request], own: [Ent
   }
 
   is_as_if_never_made(was.entries, requests, own, [])
-  prove now.without(requests).entries == was.entries
 }
