@@ -1,5 +1,7 @@
 # Reviews
 
+Bugs 1 to 5 have since been fixed. What was left for the owner to decide is unchanged.
+
 ## 9 January 2027, at c3dff50
 
 I read the rules, the file readers and the views, and worked the built site in Chromium. I tried
