@@ -93,7 +93,8 @@ test "a hold outlasts the return of the half that was held" {
   expect tab.texts(css(".figures")) == ["R$207.50 → R$150.00", "R$810.50 → R$667.00"]
 }
 
-test "a second tab's hold adds to what the first's awaits" (is_custody_alone: Bool) {
+test "a second tab's hold adds to what the first's awaits" {
+  is_custody_alone = each(false, true)
   tabs = [open_tab("/?request=19"), open_tab("/?request=19")]
   for tab in tabs { tab.click("Hold for documents") }
 

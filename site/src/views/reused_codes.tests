@@ -138,9 +138,8 @@ test "a new birthday that an earlier release approved can be taken back" {
   expect figures(tab) == figures(open_tab("/", browser: "other"))
 }
 
-test "so can a birth that took over an income, which goes back to its own person" (
-  is_newest: Bool,
-) {
+test "so can a birth that took over an income, which goes back to its own person" {
+  is_newest = each(true, false)
   tab = open_saved(saved_with_bia)
   expect year_end(tab, "Ribeiro") == ["160.00", "560.00"]
   if not is_newest {
