@@ -1,20 +1,14 @@
 import random
 import test_tabs { BrowserTab, css, open_tab }
-import ./views/clerk
+import ./views/clerk { approve_for, go_to }
 
 with test_tabs
 
 const overtaken = "Another tab has saved, so this tab’s unsaved work can’t be kept, and nor can anything more that you do here. Reload the page to go on from what was saved. Until then, you can still download the households and the months."
 
-fn approve(tab: BrowserTab, household: Str) {
-  tab.click(css("nav a", text: "Queue"))
-  tab.click(css(".bundle-card", showing: household))
-  tab.click(css(".decide .primary"))
-}
-
 // Who filed each approval that has been made since the sample's, newest first.
 fn approved(tab: BrowserTab) -> List<Text> {
-  tab.click(css("nav a", text: "Decisions"))
+  go_to(tab, "Decisions")
   filers = tab.texts(css("tbody .row-link"))
   filers[..filers.size - 5].map(it => Text(it.cut_text("· ").1 else it))
 }
@@ -29,7 +23,7 @@ test "a tab that couldn't save doesn't erase another's approval, and says that i
   next = each("Undo", "Redo", "Approve")
   first = open_tab("/")
   first.set_storage_full(next != "Redo")
-  approve(first, "Silva")
+  approve_for(first, "Silva")
   if next == "Redo" {
     first.set_storage_full(true)
     first.click("Undo")
@@ -37,11 +31,11 @@ test "a tab that couldn't save doesn't erase another's approval, and says that i
 
   first.set_storage_full(false)
   second = open_tab("/")
-  approve(second, "Ferreira")
+  approve_for(second, "Ferreira")
   kept = approved(second)
   expect kept[0] == "Ferreira"
 
-  if next == "Approve" { approve(first, "Lima") } else { try_to(first, next) }
+  if next == "Approve" { approve_for(first, "Lima") } else { try_to(first, next) }
   expect approved(second) == kept
   expect warnings(first) == [overtaken] and warnings(second) == []
   for tab in [first, second] {
@@ -53,21 +47,21 @@ test "a tab that couldn't save doesn't erase another's approval, and says that i
 test "nor can it undo another tab's approval by first making the same one" {
   first = open_tab("/")
   first.set_storage_full(true)
-  approve(first, "Silva")
+  approve_for(first, "Silva")
   first.set_storage_full(false)
   second = open_tab("/")
-  for household in ["Silva", "Ferreira"] { approve(second, household) }
+  for household in ["Silva", "Ferreira"] { approve_for(second, household) }
 
-  approve(first, "Ferreira")
+  approve_for(first, "Ferreira")
   try_to(first, "Undo")
   expect approved(second) == ["Ferreira", "Silva and Silva (Ana)"]
 }
 
 test "emptying the storage isn't taken for another tab's save" {
   tab = open_tab("/")
-  approve(tab, "Silva")
+  approve_for(tab, "Silva")
   tab.set_storage_full(true)
-  approve(tab, "Ferreira")
+  approve_for(tab, "Ferreira")
   tab.set_storage_full(false)
   tab.store(:local, "office", none)
   expect warnings(tab)[0].starts_with("This browser couldn’t save")
@@ -79,10 +73,10 @@ test "emptying the storage isn't taken for another tab's save" {
 test "with no other tab, the next approval that there's room for saves both" {
   tab = open_tab("/")
   tab.set_storage_full(true)
-  approve(tab, "Silva")
+  approve_for(tab, "Silva")
   expect warnings(tab)[0].starts_with("This browser couldn’t save")
   tab.set_storage_full(false)
-  approve(tab, "Ferreira")
+  approve_for(tab, "Ferreira")
   expect warnings(tab) == []
   tab.reload()
   expect approved(tab) == ["Ferreira", "Silva and Silva (Ana)"]
@@ -94,7 +88,7 @@ type Deed = approve | undo | redo | add_set | load_families | restore
 fn prepare(tab: BrowserTab, deed: Deed) -> Text {
   match deed {
     :approve => {
-      tab.click(css("nav a", text: "Queue"))
+      go_to(tab, "Queue")
       if tab.count(css(".decide")) == 0 { return "Undo" }
       tab.texts(css(".decide .primary"))[0]
     }
@@ -121,7 +115,7 @@ fn stored(tab: BrowserTab) -> Text? { tab.stored(:local, "office") }
 fn shows_what_is_saved(tab: BrowserTab) -> Bool {
   fresh = open_tab("/")
   is_same = ["Households", "Decisions", "Queue"].all(screen => {
-    for it in [tab, fresh] { it.click(css("nav a", text: screen)) }
+    for it in [tab, fresh] { go_to(it, screen) }
 
     tab.texts(css("tbody tr, .bundle-card")) == fresh.texts(css("tbody tr, .bundle-card"))
   })
@@ -143,7 +137,7 @@ test "whatever two tabs do as storage fills and empties, neither writes over wha
     if warnings(tab).is_empty() { seen[at] = before }
     tab.set_storage_full(rng.chance(0.4))
     try_to(tab, prepare(tab, Deed.all[rng.below(Deed.all.size)]))
-    tab.click(css("nav a", text: "Queue"))
+    go_to(tab, "Queue")
     if seen[at] != before {
       expect stored(tab) == before and tab.is_disabled("Undo") and tab.is_disabled("Redo")
 
@@ -162,12 +156,12 @@ test "no step erases a save that its tab hasn't heard of" {
   set_time_limit(240s)
   (deed, has_failed) = (Deed.all[each(0..Deed.all.size)], each(false, true))
   other = open_tab("/", browser: "other")
-  approve(other, "Lima")
+  approve_for(other, "Lima")
 
   // It has a step to undo, and one to redo.
   tab = open_tab("/")
-  approve(tab, "Ferreira")
-  approve(tab, "Lima")
+  approve_for(tab, "Ferreira")
+  approve_for(tab, "Lima")
   tab.set_storage_full(has_failed)
   tab.click("Undo")
   tab.set_storage_full(false)
@@ -190,7 +184,7 @@ test "nor does undoing a file of families that was too big to save" {
   expect warnings(first)[0].starts_with("This browser couldn’t save")
 
   second = open_tab("/")
-  approve(second, "Ferreira")
+  approve_for(second, "Ferreira")
   try_to(first, "Undo")
   expect warnings(first) == [overtaken]
   for tab in [first, second] {

@@ -1,5 +1,5 @@
 import test_tabs { css, open_tab }
-import ./clerk { load_requests, stage }
+import ./clerk { give_income, load_requests, stage }
 
 with test_tabs
 
@@ -109,25 +109,17 @@ test "a blocked bundle says what's in its way" {
 // Ravi's move from Gomes to Teixeira is approved for 20 April, and this pension goes with him.
 test "a household that would lose the transfer only after the bundle's day is said to lose it" {
   tab = open_tab("/")
-  tab.click("New request")
-  tab.type("What happened", "Change of income")
-  tab.type("Date", "2026-03-01")
-  tab.type("Filed by", "Gomes")
-  tab.press("enter")
-  tab.type("Person", "Ravi Gomes")
-  tab.type("Monthly income (R$)", "1621")
-  tab.click("File request")
+  give_income(tab, "Gomes", "Ravi Gomes", "1621", "2026-03-01")
   expect tab.texts(css(".bundle-card[aria-current] .badge")) == ["−1 eligible"]
   expect tab.texts(css(".effect:last-child .shift"))
     == ["Same band", "Loses eligibility in Apr 2026"]
 }
 
 test "two moves on one day have the same effect, whichever was filed first" {
-  first = "2026-12-10,H13,move_out,P35,,H12\n2026-12-10,H12,move_in,P35,,H13"
-  second = "2026-12-10,H12,move_out,P35,,H14\n2026-12-10,H14,move_in,P35,,H12"
+  first = "2026-12-10,H13,move_out,P35,,H12,,\n2026-12-10,H12,move_in,P35,,H13,,"
+  second = "2026-12-10,H12,move_out,P35,,H14,,\n2026-12-10,H14,move_in,P35,,H12,,"
   tab = open_tab("/")
-  load_requests(tab, each("{first}\n{second}", "{second}\n{first}"))
-  tab.visit("/?request=29")
+  load_requests(tab, each([first, second], [second, first]), then_open: 29)
   expect stage(tab) == "Ready"
   expect tab.texts(css(".figures")).sorted()
     == ["R$200.00 → R$236.00", "R$207.50 → R$150.00", "R$810.50 → R$810.50"]

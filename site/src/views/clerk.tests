@@ -2,6 +2,8 @@
 // given another date.
 import test_tabs { BrowserTab, css }
 
+pub fn go_to(tab: BrowserTab, screen: Str) { tab.click(css("nav a", text: screen)) }
+
 pub fn pick(tab: BrowserTab, field: Str, typed: Str) {
   tab.type(field, typed)
   tab.press("enter")
@@ -33,6 +35,17 @@ pub fn add_adult(
 // That of the bundle that's open.
 pub fn stage(tab: BrowserTab) -> Text { tab.texts(css("article > header .status")).join(" ") }
 
+pub fn notices(tab: BrowserTab) -> List<Text> { tab.texts(css(".notice p")) }
+
+// It approves the bundle that's open, however many requests that has.
+pub fn approve(tab: BrowserTab) { tab.click(css(".decide .primary")) }
+
+pub fn approve_for(tab: BrowserTab, household: Str) {
+  go_to(tab, "Queue")
+  tab.click(css(".bundle-card", showing: household))
+  approve(tab)
+}
+
 pub fn return_only(tab: BrowserTab, number: Int) {
   tab.click("More for request #{number}")
   tab.click("Return only this request…")
@@ -59,13 +72,22 @@ pub fn choose_file(tab: BrowserTab, name: Str, text: Str) {
 }
 
 // The form offers only those who live in a household that day, but a file can name anyone.
-pub fn load_requests(tab: BrowserTab, rows: Str) {
-  choose_file(tab, "rows.csv", "date,household,kind,person,income,other_household\n{rows}")
+// `then_open` is the number of a request whose bundle to open.
+pub fn load_requests(tab: BrowserTab, rows: [Str], then_open: Int? = none) {
+  headings = "date,household,kind,person,income,other_household,name,born"
+  choose_file(tab, "rows.csv", "{headings}\n{rows.join("\n")}")
   tab.click("Load")
+  if then_open is some(number) { tab.visit("/?request={number}") }
+}
+
+// The rows in Decisions, newest first.
+pub fn decisions(tab: BrowserTab) -> List<Text> {
+  go_to(tab, "Decisions")
+  tab.texts(css("tbody tr"))
 }
 
 pub fn begin_take_back(tab: BrowserTab, order: Int) {
-  tab.click(css("nav a", text: "Decisions"))
+  go_to(tab, "Decisions")
   tab.click("Take back… No. {order}")
 }
 
@@ -76,7 +98,7 @@ pub fn take_back(tab: BrowserTab, order: Int) {
 }
 
 pub fn give_income(tab: BrowserTab, household: Str, name: Str, income: Str, date: Str) {
-  tab.click(css("nav a", text: "Queue"))
+  go_to(tab, "Queue")
   begin(tab, "Change of income", household)
   tab.type("Date", date)
   tab.type("Person", name)
@@ -109,3 +131,12 @@ pub fn account_for(tab: BrowserTab, month: Str) -> List<Text> {
 }
 
 pub fn eligible_by_month(tab: BrowserTab) -> Text { tab.texts(css(".chart b")).join(" ") }
+
+// A household's income per person in each month of the year that Months opens on.
+pub fn year_of(tab: BrowserTab, name: Str) -> List<Text> {
+  go_to(tab, "Months")
+  tab.click("Every household")
+  [row] = tab.texts(css("tbody tr", showing: name)) else panic("one household has that name")
+  figures = row.strip_prefix("{name} ") else panic("a row starts with its household's name")
+  figures.words().list().map(figure => Text(figure))
+}

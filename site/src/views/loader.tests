@@ -1,6 +1,7 @@
 import test_tabs { BrowserTab, css, open_tab }
 import ./clerk {
-  account_for, add_set, affected, choose_file, eligible_by_month, new_limits, return_only, stage,
+  account_for, add_set, affected, choose_file, decisions, eligible_by_month, new_limits,
+  return_only, stage,
 }
 
 with test_tabs
@@ -185,11 +186,6 @@ const decree = """
   15/03/2027;Low income;850;não
   """
 
-fn decisions(tab: BrowserTab) -> List<Text> {
-  tab.click("Decisions")
-  tab.texts(css("tbody tr"))
-}
-
 fn example(tab: BrowserTab, name: Str) -> Text {
   tab.click("Setup")
   tab.click(name)
@@ -283,7 +279,7 @@ test "the word that the files are loaded doesn't cover a bundle's buttons" {
   (width, height) = each((1280, 800), (900, 600), (880, 600), (360, 760))
   tab = open_tab("/")
   tab.resize(width, height)
-  clerk.load_requests(tab, "2026-12-10,H14,income,P39,540,")
+  clerk.load_requests(tab, ["2026-12-10,H14,income,P39,540,,,"])
   tab.click(css(".bundle-card", showing: "Silva"))
   tab.focus("Approve all 6")
   expect tab.is_visible("The files are loaded.")

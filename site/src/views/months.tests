@@ -1,5 +1,5 @@
 import test_tabs { css, open_tab }
-import ./clerk { add_set, enter_set, new_limits }
+import ./clerk { add_set, enter_set, give_income, new_limits }
 
 with test_tabs
 
@@ -75,14 +75,7 @@ test "a death is in the account once it's approved, and not while it's held or r
 
 test "a change that's approved for a later year is listed in that year, and the download has both" {
   tab = open_tab("/")
-  tab.click("New request")
-  tab.type("What happened", "Change of income")
-  tab.type("Date", "2028-02-29")
-  tab.type("Filed by", "araujo")
-  tab.press("enter")
-  tab.type("Person", "Jéssica Araújo")
-  tab.type("Monthly income (R$)", "300")
-  tab.click("File request")
+  give_income(tab, "araujo", "Jéssica Araújo", "300", "2028-02-29")
   tab.click("Approve")
 
   tab.click("Households")

@@ -1,5 +1,5 @@
 import test_tabs { BrowserTab, css, open_tab }
-import ./clerk { add_adult, begin, file_move, load_requests, stage }
+import ./clerk { add_adult, begin, file_move, give_income, load_requests, stage }
 
 with test_tabs
 
@@ -130,8 +130,7 @@ fn with_elaines_income(household: Str, date: Str) -> BrowserTab {
   tab = open_tab("/")
   file_move(tab, "Elaine Cardoso", "H13", "H12")
   tab.click("Approve all 2")
-  load_requests(tab, "{date},{household},income,P35,1621,")
-  tab.visit("/?request=31")
+  load_requests(tab, ["{date},{household},income,P35,1621,,,"], then_open: 31)
   tab
 }
 
@@ -155,8 +154,7 @@ test "a household can give an income for its own days, and both can for the day 
 
 test "an income for a day before someone's birth says that they aren't in the registry" {
   tab = open_tab("/")
-  load_requests(tab, "2026-03-15,H14,income,P46,100,")
-  tab.visit("/?request=29")
+  load_requests(tab, ["2026-03-15,H14,income,P46,100,,,"], then_open: 29)
   expect tab.texts(css(".notice p"))[0]
     == "Ribeiro gave an income for Noah Ribeiro, who isn’t in the registry on March 15, 2026."
 }
@@ -169,11 +167,7 @@ test "a newcomer's income conflicts with a different one for the same day" {
   )
   tab = open_tab("/")
   add_adult(tab, "H14", "P49", "Ivo Melo", "1990-02-01", income: "1621")
-  begin(tab, "Change of income", "H14")
-  tab.type("Date", date)
-  tab.type("Person", "Ivo Melo")
-  tab.type("Monthly income (R$)", income)
-  tab.click("File request")
+  give_income(tab, "H14", "Ivo Melo", income, date)
   if figures.is_empty() {
     expect stage(tab) == "Blocked"
     expect tab.texts(css(".notice p")) == [

@@ -1,45 +1,27 @@
 // A code may be given to someone else, once its person has left the registry.
 import test_tabs { BrowserTab, css, open_blank_tab, open_tab }
-import ./clerk { begin_take_back, choose_file, stage, take_back }
+import ./clerk {
+  approve, begin_take_back, go_to, load_requests, notices, stage, take_back, year_of,
+}
 
 with test_tabs
 
-const headings = "date,household,kind,person,income,other_household,name,born"
 const elaines_income = "2026-12-01,H13,income,P35,2000,,,"
 const elaines_exit = "2026-10-01,H13,exit,P35,,,,"
 
 fn bias_birth(home: Str) -> Text { "2026-11-01,{home},birth,P35,,,Bia Ribeiro," }
 
-// Loads the rows, and opens the bundle of the request that has this number.
-fn file(tab: BrowserTab, rows: [Str], number: Int) {
-  choose_file(tab, "rows.csv", "{headings}\n{rows.join("\n")}")
-  tab.click("Load")
-  tab.visit("/?request={number}")
-}
-
-fn approve(tab: BrowserTab) { tab.click(css(".decide .primary")) }
-
-fn notices(tab: BrowserTab) -> List<Text> { tab.texts(css(".notice p")) }
-
-// A household's income per person in November and December 2026.
-fn year_end(tab: BrowserTab, name: Str) -> List<Text> {
-  tab.click(css("nav a", text: "Months"))
-  tab.click("Every household")
-  figures = tab.texts(css("tbody tr", showing: name))[0].words().list()
-  figures[figures.size - 2..].map(it => Text(it))
-}
-
 test "an approved income can't pass to a baby who is given its person's code" {
   tab = open_tab("/")
-  file(tab, [elaines_income], 29)
+  load_requests(tab, [elaines_income], then_open: 29)
   approve(tab)
-  file(tab, [elaines_exit, bias_birth("H14")], 30)
+  load_requests(tab, [elaines_exit, bias_birth("H14")], then_open: 30)
   expect stage(tab) == "Blocked" and tab.is_disabled("Approve all 2")
   expect notices(tab) == [
     "“Elaine Cardoso’s income becomes R$2,000.00” is already approved for December 1, 2026. This bundle would make it fall on another person with the same code: Bia Ribeiro, born November 1, 2026.",
   ]
-  expect year_end(tab, "Ribeiro") == ["200.00", "200.00"]
-  expect year_end(tab, "Cardoso") == ["207.50", "612.50"]
+  expect year_of(tab, "Ribeiro")[10..] == ["200.00", "200.00"]
+  expect year_of(tab, "Cardoso")[10..] == ["207.50", "612.50"]
 
   tab.visit("/?request=30&lang=pt-BR")
   expect notices(tab) == [
@@ -56,9 +38,9 @@ test "nor can an approved exit or move" {
     ),
   )
   tab = open_tab("/")
-  file(tab, [rows], 29)
+  load_requests(tab, [rows], then_open: 29)
   approve(tab)
-  file(tab, [elaines_exit, bias_birth("H13")], 31)
+  load_requests(tab, [elaines_exit, bias_birth("H13")], then_open: 31)
   expect stage(tab) == "Blocked"
   expect notices(tab).map(it => Text(it.cut('.').0))
     == ["“Elaine Cardoso {change}” is already approved for December 1, 2026"]
@@ -66,29 +48,33 @@ test "nor can an approved exit or move" {
 
 test "a code can be used again if no approved change would pass on" {
   tab = open_tab("/")
-  file(tab, [elaines_exit, bias_birth("H14")], 29)
+  load_requests(tab, [elaines_exit, bias_birth("H14")], then_open: 29)
   expect stage(tab) == "Ready"
   expect tab.texts(css(".figures")) == ["R$207.50 → R$150.00", "R$200.00 → R$160.00"]
 }
 
 test "someone who comes back under their code keeps their approved income" {
   tab = open_tab("/")
-  file(tab, [elaines_income], 29)
+  load_requests(tab, [elaines_income], then_open: 29)
   approve(tab)
-  file(tab, [elaines_exit, "2026-11-01,H14,newcomer,P35,380,,ELAINE CARDOSO,1985-03-13"], 30)
+  load_requests(
+    tab,
+    [elaines_exit, "2026-11-01,H14,newcomer,P35,380,,ELAINE CARDOSO,1985-03-13"],
+    then_open: 30,
+  )
   expect stage(tab) == "Ready"
   approve(tab)
-  expect year_end(tab, "Ribeiro") == ["236.00", "560.00"]
+  expect year_of(tab, "Ribeiro")[10..] == ["236.00", "560.00"]
   take_back(tab, 7)
-  expect year_end(tab, "Ribeiro") == ["200.00", "200.00"]
+  expect year_of(tab, "Ribeiro")[10..] == ["200.00", "200.00"]
 }
 
 test "a birthday is put right once the person's later changes are back in the queue" {
   tab = open_tab("/")
-  file(
+  load_requests(
     tab,
     ["2026-05-01,H16,exit,P42,,,,", "2026-05-02,H16,newcomer,P42,0,,Kátia Gomes,1998-11-05"],
-    29,
+    then_open: 29,
   )
   expect stage(tab) == "Blocked"
   expect notices(tab) == [
@@ -124,9 +110,9 @@ fn open_saved(saved: Str) -> BrowserTab {
 }
 
 fn figures(tab: BrowserTab) -> List<Text> {
-  tab.click(css("nav a", text: "Months"))
+  go_to(tab, "Months")
   account = tab.texts(css("main"))
-  tab.click(css("nav a", text: "Households"))
+  go_to(tab, "Households")
   tab.click("Download")
   account + tab.texts(css("main")) + [tab.downloads().last()?.text() else ""]
 }
@@ -141,7 +127,7 @@ test "a new birthday that an earlier release approved can be taken back" {
 test "so can a birth that took over an income, which goes back to its own person" {
   is_newest = each(true, false)
   tab = open_saved(saved_with_bia)
-  expect year_end(tab, "Ribeiro") == ["160.00", "560.00"]
+  expect year_of(tab, "Ribeiro")[10..] == ["160.00", "560.00"]
   if not is_newest {
     tab.visit("/?request=19")
     approve(tab)
@@ -151,13 +137,13 @@ test "so can a birth that took over an income, which goes back to its own person
   take_back(tab, 7)
   expect stage(tab) == "Blocked" and tab.texts(css(".slip b")).size == 2
   expect notices(tab)[0].starts_with("“Elaine Cardoso’s income becomes R$2,000.00” is already")
-  expect year_end(tab, "Ribeiro") == ["200.00", "200.00"]
-  expect year_end(tab, "Cardoso") == ["207.50", "612.50"]
+  expect year_of(tab, "Ribeiro")[10..] == ["200.00", "200.00"]
+  expect year_of(tab, "Cardoso")[10..] == ["207.50", "612.50"]
 }
 
 test "but not while a later approval was meant for the person whom it brought" {
   tab = open_saved(saved_with_bia)
-  file(tab, ["2027-01-10,H14,income,P35,0,,,"], 32)
+  load_requests(tab, ["2027-01-10,H14,income,P35,0,,,"], then_open: 32)
   approve(tab)
   begin_take_back(tab, 7)
   expect tab.texts(css("dialog .alert p"))[1..] == [
@@ -167,5 +153,5 @@ test "but not while a later approval was meant for the person whom it brought" {
   tab.click("Cancel")
   take_back(tab, 8)
   take_back(tab, 7)
-  expect year_end(tab, "Cardoso") == ["207.50", "612.50"]
+  expect year_of(tab, "Cardoso")[10..] == ["207.50", "612.50"]
 }

@@ -1,5 +1,8 @@
 import test_tabs { BrowserTab, css, open_tab }
-import ./clerk { begin_take_back, eligible_by_month, give_income, load_requests, stage, take_back }
+import ./clerk {
+  begin_take_back, decisions, eligible_by_month, give_income, go_to, load_requests, stage,
+  take_back, year_of,
+}
 
 with test_tabs
 
@@ -7,27 +10,15 @@ const question = "Why is it being taken back?"
 const confirm = "Take back the approval"
 
 fn screen(tab: BrowserTab, name: Str) -> List<Text> {
-  tab.click(css("nav a", text: name))
+  go_to(tab, name)
   tab.texts(css("main"))
 }
 
-fn decisions(tab: BrowserTab) -> List<Text> {
-  tab.click(css("nav a", text: "Decisions"))
-  tab.texts(css("tbody tr"))
-}
-
-// A household's income per person in each month of 2026, after its name.
-fn year_of(tab: BrowserTab, name: Str) -> List<Text> {
-  tab.click(css("nav a", text: "Months"))
-  tab.click("Every household")
-  tab.texts(css("tbody tr", showing: name))
-}
-
-fn months(amount: Str, count: Size) -> Text { " {amount}".repeat(count) }
+fn months(amount: Str, count: Size) -> List<Text> { List.filled(count, Text(amount)) }
 
 // The household of each change in the account.
 fn in_account(tab: BrowserTab) -> List<Text> {
-  tab.click(css("nav a", text: "Months"))
+  go_to(tab, "Months")
   tab.texts(css(".turn a"))
 }
 
@@ -51,7 +42,7 @@ test "a wrong payslip is taken back, as one step that lasts through a reload" {
   expect tab.texts(css(".figures")) == ["R$200.00 → R$810.50"]
   expect tab.texts(css(".effect .shift")) == ["Loses eligibility"]
   expect in_account(tab) == ["Teixeira", "Cardoso", "Gomes", "Ribeiro", "Cardoso"]
-  expect eligible_by_month(tab) == "7 8{months("9", 10)}"
+  expect eligible_by_month(tab) == "7 8 9 9 9 9 9 9 9 9 9 9"
   expect decisions(tab) == [
     "6 Araújo Taken back Mar 1, 2027 #7 Wrong payslip",
     "5 Almeida Put on hold Oct 12, 2026 #21 #22 Death certificate",
@@ -83,7 +74,7 @@ test "a request that was taken back can be corrected, and its file doesn't bring
   tab.click("Save correction")
   tab.click("Approve")
   expect not in_account(tab).has("Araújo")
-  expect year_of(tab, "Araújo") == ["Araújo{months("200.00", 4)}{months("215.00", 8)}"]
+  expect year_of(tab, "Araújo") == months("200.00", 4) + months("215.00", 8)
 
   tab.click("Setup")
   tab.add_file("requests.csv", "text/csv", sample_requests.bytes)
@@ -134,8 +125,8 @@ test "a later approval for the same person keeps its effect" {
   tab.click("Approve")
   take_back(tab, 1)
   expect not in_account(tab).has("Cardoso")
-  expect eligible_by_month(tab) == "7 7 8 8{months("7", 8)}"
-  expect year_of(tab, "Cardoso") == ["Cardoso{months("545.00", 8)}{months("345.00", 4)}"]
+  expect eligible_by_month(tab) == "7 7 8 8 7 7 7 7 7 7 7 7"
+  expect year_of(tab, "Cardoso") == months("545.00", 8) + months("345.00", 4)
 }
 
 test "a request that comes back to a held bundle is on hold with it" {
@@ -147,7 +138,7 @@ test "a request that comes back to a held bundle is on hold with it" {
   expect tab.texts(css(".slip b")) == ["#2 Birth", "#29 Change of income"]
   expect stage(tab) == "On hold"
   expect tab.texts(css(".notice p")) == ["On hold until the family brings: Proof of income."]
-  expect year_of(tab, "Ribeiro") == ["Ribeiro{months("266.67", 12)}"]
+  expect year_of(tab, "Ribeiro") == months("266.67", 12)
 }
 
 test "a saved approval is taken back, and its bundle reads as it first did" {
@@ -159,7 +150,7 @@ test "a saved approval is taken back, and its bundle reads as it first did" {
   tab.reload()
   take_back(tab, 6)
   expect tab.texts(css("article")) == bundle
-  expect year_of(tab, "Silva") == ["Silva{months("245.00", 12)}"]
+  expect year_of(tab, "Silva") == months("245.00", 12)
   expect screen(tab, "Households") == households
   tab.visit("/households?household=H17")
   expect tab.is_visible("No members")
@@ -232,8 +223,7 @@ test "the page names an approval that has to be taken back first" {
 test "the page says which children a take-back would leave with nobody" {
   tab = open_tab("/")
   for (row, number) in [("responsible,P39", 29), ("exit,P38", 30)] {
-    load_requests(tab, "2026-12-10,H14,{row},,")
-    tab.visit("/?request={number}")
+    load_requests(tab, ["2026-12-10,H14,{row},,,,"], then_open: number)
     tab.click("Approve")
   }
 
@@ -246,8 +236,7 @@ test "the page says which children a take-back would leave with nobody" {
 
 test "the page says whom a take-back would count twice" {
   tab = open_tab("/")
-  load_requests(tab, "2026-11-01,H13,exit,P35,,")
-  tab.visit("/?request=29")
+  load_requests(tab, ["2026-11-01,H13,exit,P35,,,,"], then_open: 29)
   tab.click("Approve")
   clerk.add_adult(tab, "H12", "P90", "Elaine Cardoso", "1985-03-13")
   tab.click("Approve")
@@ -259,7 +248,7 @@ test "the page says whom a take-back would count twice" {
 
 test "the page says whom another's income would fall on" {
   tab = open_tab("/")
-  load_requests(tab, "2026-11-01,H13,exit,P35,,")
+  load_requests(tab, ["2026-11-01,H13,exit,P35,,,,"])
   clerk.add_adult(tab, "H13", "P35", "Joana Melo", "1970-01-01")
   tab.click("Approve all 2")
   give_income(tab, "H13", "Joana Melo", "50", "2026-12-20")
