@@ -1,4 +1,5 @@
 import test_tabs { css, open_tab }
+import ./older_work
 import ./views/clerk
 
 with test_tabs
@@ -79,11 +80,9 @@ test "the sets, their list and their decisions fit a phone, in either language" 
   expect not tab.overflows_horizontally(css("dialog"))
 }
 
-const older_office: Str = embed "rules/older_office.json"
-
 test "work that was saved before bands had dates opens with them as its first set" {
   tab = open_tab("/")
-  tab.store(:local, "office", older_office)
+  tab.store(:local, "office", older_work.undated_bands)
   tab.visit("/setup")
   expect tab.texts(css(".set h3")) == ["First set"] and tab.value("Name of band 2") == "Poor"
 

@@ -1,5 +1,6 @@
 import json
 import random
+import ../older_work
 import ./fixtures {
   ana, ana_moves_out, ask, baby, born, both_halves, costa, day, maria, new_home, office_with, pedro,
   poor_up_to, rui, silva,
@@ -190,12 +191,8 @@ test "a household may give an arrival's income from the day of the move's later 
   }
 }
 
-// An earlier release saved this. It had approved a newcomer with Ana's name and birthday, a second
-// income for that newcomer's first day, and an income that Costa gave before Ana came to it.
-const older_office: Str = embed "older_office.json"
-
 test "work that an earlier release saved opens, with all that it had approved" {
-  office = json.decode_saved<Office>(older_office)
+  office = json.decode_saved<Office>(older_work.undated_bands)
   expect office.bands == fixtures.schedule_with([])
   members = office.registry.on(day("2026-03-10")).members(costa)
   expect members.map((id, person) => "{Text(id)} {person.income}")
@@ -411,13 +408,13 @@ test "an approved income stays with its person when their move is taken back" {
 }
 
 test "an approval in older saved work can be taken back, unless its numbers were tampered with" {
-  var office = json.decode_saved<Office>(older_office)
+  var office = json.decode_saved<Office>(older_work.undated_bands)
   office.take_back_at(0)
   expect office.registry.history.entries == []
   expect office.open.map(request => Int(request.id)) == [1, 2, 3, 4, 5, 7]
 
   var edited =
-    json.decode_saved<Office>(older_office.replace(`"id":5,`, each(`"id":7,`, `"id":8,`)))
+    json.decode_saved<Office>(older_work.undated_bands.replace(`"id":5,`, each(`"id":7,`, `"id":8,`)))
   expect edited.take_back_at(0) fails Refusal.out_of_date
 }
 
@@ -450,7 +447,7 @@ test "namesakes who were told apart may meet again by a take-back" {
 }
 
 test "namesakes whom an earlier release approved don't stop another approval's take-back" {
-  var office = json.decode_saved<Office>(older_office)
+  var office = json.decode_saved<Office>(older_work.undated_bands)
   office.send_back(copy office.open, "Unsigned", today)
   office.approve_asks([ask("2026-05-01", costa, :income(rui, 0))])
   expect office.take_back_at(4) succeeds
@@ -472,7 +469,7 @@ test "a take-back doesn't give one person's income to another who had their code
 }
 
 test "the newest approval is taken back even if it had parted namesakes who were never told apart" {
-  var office = json.decode_saved<Office>(older_office)
+  var office = json.decode_saved<Office>(older_work.undated_bands)
   office.send_back(copy office.open, "Unsigned", today)
   before = copy office.registry
   office.approve_asks([ask("2026-03-10", costa, :exit(ana, costa))])

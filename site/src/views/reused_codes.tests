@@ -1,5 +1,6 @@
 // A code may be given to someone else, once its person has left the registry.
 import test_tabs { BrowserTab, css, open_blank_tab, open_tab }
+import ../older_work
 import ./clerk {
   approve, begin_take_back, go_to, load_requests, notices, stage, take_back, year_of,
 }
@@ -96,12 +97,6 @@ test "a birthday is put right once the person's later changes are back in the qu
   expect tab.is_visible("26 requests in 8 bundles")
 }
 
-// An earlier release saved these, and had let the bundles above through. In the first, Kátia's new
-// birthday is No. 6. In the second, Elaine's income is No. 6, and her exit and Bia's birth are
-// No. 7.
-const saved_with_katia: Str = embed "saved_with_katia.json"
-const saved_with_bia: Str = embed "saved_with_bia.json"
-
 fn open_saved(saved: Str) -> BrowserTab {
   tab = open_blank_tab()
   tab.store(:local, "office", saved)
@@ -118,7 +113,7 @@ fn figures(tab: BrowserTab) -> List<Text> {
 }
 
 test "a new birthday that an earlier release approved can be taken back" {
-  tab = open_saved(saved_with_katia)
+  tab = open_saved(older_work.katias_new_birthday)
   expect figures(tab).any(it => it.contains("P42,Kátia Gomes,1998-11-05,300.00"))
   take_back(tab, 6)
   expect figures(tab) == figures(open_tab("/", browser: "other"))
@@ -126,7 +121,7 @@ test "a new birthday that an earlier release approved can be taken back" {
 
 test "so can a birth that took over an income, which goes back to its own person" {
   is_newest = each(true, false)
-  tab = open_saved(saved_with_bia)
+  tab = open_saved(older_work.bias_birth)
   expect year_of(tab, "Ribeiro")[10..] == ["160.00", "560.00"]
   if not is_newest {
     tab.visit("/?request=19")
@@ -142,7 +137,7 @@ test "so can a birth that took over an income, which goes back to its own person
 }
 
 test "but not while a later approval was meant for the person whom it brought" {
-  tab = open_saved(saved_with_bia)
+  tab = open_saved(older_work.bias_birth)
   load_requests(tab, ["2027-01-10,H14,income,P35,0,,,"], then_open: 32)
   approve(tab)
   begin_take_back(tab, 7)
