@@ -44,7 +44,7 @@ test "a tab that couldn't save doesn't erase another's approval, and says that i
   }
 }
 
-test "nor can it undo another tab's approval by first making the same one" {
+test "a tab that couldn't save can't undo another's approval by first making the same one" {
   first = open_tab("/")
   first.set_storage_full(true)
   approve_for(first, "Silva")
@@ -174,7 +174,7 @@ test "no step erases a save that its tab hasn't heard of" {
   expect approved(tab).has("Lima, Rocha, and Barbosa")
 }
 
-test "nor does undoing a file of families that was too big to save" {
+test "undoing a file of families that was too big to save doesn't erase another tab's approval" {
   set_time_limit(300s)
   rows = List.filled_by(60_000, at => "H{at},P{at},Person {at},1980-01-01,400")
   first = open_tab("/")

@@ -30,7 +30,7 @@ test "accents survive a file from Excel" {
   expect yes_or_no("NÃO") == false and yes_or_no("Sim") == true and yes_or_no("maybe") is none
 }
 
-test "so does every sign that Windows-1252 has and Latin-1 lacks" {
+test "every sign that Windows-1252 has and Latin-1 lacks survives a file from Excel" {
   expect decode([0x44, 0x92, 0xc1, 0x76, 0x69, 0x6c, 0x61]) == "D’Ávila"
   signs =
     List.filled_by(32, at => u8(0x80 + at)).filter(it => it is not 0x81 | 0x8d | 0x8f | 0x90 | 0x9d)

@@ -44,7 +44,7 @@ test "saved sets load again as they were, and change nothing where they came fro
   }
 }
 
-test "so do sets whose names look like formulas, or have a file's own marks in them" (
+test "saved sets load again even if their names look like formulas, or have a file's own marks" (
   style: Style,
 ) {
   name = each("=1", "'=1", "''+1", "-", "'", "a;b,c", `"a"`, "1,5")

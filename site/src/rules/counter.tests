@@ -722,7 +722,7 @@ test "taking back approvals in any order agrees with the model" (seed: Int) {
   _ = take_back_run(seed)
 }
 
-test "those runs have many take-backs that are refused, and many that aren't" {
+test "random runs have many take-backs that are refused, and many that aren't" {
   set_time_limit(120s)
   runs = List.filled_by(40, seed => take_back_run(seed))
   expect runs.sum(run => run.refused_take_backs) >= 40

@@ -413,8 +413,9 @@ test "an approval in older saved work can be taken back, unless its numbers were
   expect office.registry.history.entries == []
   expect office.open.map(request => Int(request.id)) == [1, 2, 3, 4, 5, 7]
 
-  var edited =
-    json.decode_saved<Office>(older_work.undated_bands.replace(`"id":5,`, each(`"id":7,`, `"id":8,`)))
+  var edited = json.decode_saved<Office>(
+    older_work.undated_bands.replace(`"id":5,`, each(`"id":7,`, `"id":8,`))
+  )
   expect edited.take_back_at(0) fails Refusal.out_of_date
 }
 

@@ -59,7 +59,7 @@ test "who would gain or lose is listed with each run of months, before anything 
   expect tab.texts(css(".affected li"))[2] == "Cardoso Loses from Jun 2026 on"
 }
 
-test "the list follows what another tab approves" {
+test "the list of who would gain or lose follows what another tab approves" {
   (tab, other) = (open_tab("/setup"), open_tab("/"))
   tab.type("Limit of band 2", "250")
   expect tab.texts(css(".affected li")) == ["Silva Gains from Jan 2026 on"]

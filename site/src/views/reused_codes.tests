@@ -30,7 +30,7 @@ test "an approved income can't pass to a baby who is given its person's code" {
   ]
 }
 
-test "nor can an approved exit or move" {
+test "an approved exit or move can't pass to a baby who is given its person's code" {
   (rows, change) = each(
     ("2026-12-01,H13,exit,P35,,,,", "leaves the registry"),
     (
@@ -119,7 +119,7 @@ test "a new birthday that an earlier release approved can be taken back" {
   expect figures(tab) == figures(open_tab("/", browser: "other"))
 }
 
-test "so can a birth that took over an income, which goes back to its own person" {
+test "taking back a birth in older work gives the income that it took over back to its person" {
   is_newest = each(true, false)
   tab = open_saved(older_work.bias_birth)
   expect year_of(tab, "Ribeiro")[10..] == ["160.00", "560.00"]
@@ -136,7 +136,7 @@ test "so can a birth that took over an income, which goes back to its own person
   expect year_of(tab, "Cardoso")[10..] == ["207.50", "612.50"]
 }
 
-test "but not while a later approval was meant for the person whom it brought" {
+test "a birth under a reused code isn't taken back while a later approval is meant for the baby" {
   tab = open_saved(older_work.bias_birth)
   load_requests(tab, ["2027-01-10,H14,income,P35,0,,,"], then_open: 32)
   approve(tab)
