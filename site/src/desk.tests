@@ -1,6 +1,6 @@
 import random
 import test_tabs { BrowserTab, css, open_tab }
-import ./views/clerk { approve_for, go_to }
+import ./views/clerk { approve_for, decisions, go_to, households_file }
 
 with test_tabs
 
@@ -172,6 +172,41 @@ test "no step erases a save that its tab hasn't heard of" {
   expect (warnings(tab) == [overtaken]) == has_failed
   tab.reload()
   expect approved(tab).has("Lima, Rocha, and Barbosa")
+}
+
+test "the sample isn't restored over a save that its tab hasn't heard of, until a reload" {
+  other = open_tab("/", browser: "other")
+  approve_for(other, "Ferreira")
+
+  tab = open_tab("/")
+  button = prepare(tab, :restore)
+  expect tab.is_visible("Restore the sample town?")
+  tab.store(:local, "office", stored(other), is_heard: false)
+  tab.click(button)
+  expect tab.address() == "/setup"
+  expect tab.is_visible("Another tab has just changed the office. Have another look.")
+  expect decisions(tab)[0].starts_with("6 Ferreira Approved")
+
+  tab.reload()
+  tab.click(prepare(tab, :restore))
+  expect tab.is_visible("19 requests in 7 bundles")
+}
+
+test "an overtaken tab downloads its own work, and what was saved once it's reloaded" {
+  first = open_tab("/")
+  first.set_storage_full(true)
+  approve_for(first, "Silva")
+  first.set_storage_full(false)
+  approve_for(open_tab("/"), "Ferreira")
+
+  own = households_file(first)
+  expect own.contains("H17,Silva (Ana),P02,")
+  expect own.contains("P16,José Ferreira,1990-09-03,400.00,")
+
+  first.reload()
+  kept = households_file(first)
+  expect kept.contains("H01,Silva,P02,")
+  expect kept.contains("P16,José Ferreira,1990-09-03,1621.00,")
 }
 
 test "undoing a file of families that was too big to save doesn't erase another tab's approval" {

@@ -1,5 +1,5 @@
 import test_tabs { css, open_tab }
-import ./clerk { give_income, load_requests, stage }
+import ./clerk { give_income, load_requests, notices, stage }
 
 with test_tabs
 
@@ -102,7 +102,7 @@ test "a blocked bundle says what's in its way" {
     ),
   ] {
     tab.click(css(".bundle-card", showing: household))
-    expect tab.texts(css(".notice p")) == [notice]
+    expect notices(tab) == [notice]
   }
 }
 
@@ -115,9 +115,13 @@ test "a household that would lose the transfer only after the bundle's day is sa
     == ["Same band", "Loses eligibility in Apr 2026"]
 }
 
+// The rows for both halves of a move on 10 December.
+fn elaines_move(from: Str, to: Str) -> Text {
+  "2026-12-10,{from},move_out,P35,,{to},,\n2026-12-10,{to},move_in,P35,,{from},,"
+}
+
 test "two moves on one day have the same effect, whichever was filed first" {
-  first = "2026-12-10,H13,move_out,P35,,H12,,\n2026-12-10,H12,move_in,P35,,H13,,"
-  second = "2026-12-10,H12,move_out,P35,,H14,,\n2026-12-10,H14,move_in,P35,,H12,,"
+  (first, second) = (elaines_move("H13", "H12"), elaines_move("H12", "H14"))
   tab = open_tab("/")
   load_requests(tab, each([first, second], [second, first]), then_open: 29)
   expect stage(tab) == "Ready"
@@ -132,4 +136,25 @@ test "two moves on one day have the same effect, whichever was filed first" {
   expect tab.texts(css(".timeline strong")) == moves
   tab.click("Approve all 4")
   expect tab.texts(css(".receipt .timeline strong")) == moves
+}
+
+test "three moves on one day go in the order of filing, and are blocked if that doesn't work" {
+  is_last_first = each(false, true)
+  moves = [elaines_move("H13", "H12"), elaines_move("H12", "H14"), elaines_move("H14", "H15")]
+  tab = open_tab("/")
+  load_requests(tab, if is_last_first { moves.reversed() } else { moves }, then_open: 29)
+  if is_last_first {
+    expect stage(tab) == "Blocked"
+    expect notices(tab) == ["Ribeiro to Gomes", "Araújo to Ribeiro"].map(
+      way => "“Elaine Cardoso moves from {way}” can’t happen on December 10, 2026, because they would be living in Cardoso then."
+    )
+  } else {
+    expect stage(tab) == "Ready"
+    expect tab.texts(css(".effect strong, .figures")) == [
+      "Cardoso", "R$207.50 → R$150.00",
+      "Araújo", "R$810.50 → R$810.50",
+      "Ribeiro", "R$200.00 → R$200.00",
+      "Gomes", "R$1,621.00 → R$1,000.50",
+    ]
+  }
 }

@@ -73,7 +73,7 @@ pub fn choose_file(tab: BrowserTab, name: Str, text: Str) {
 
 // The form offers only those who live in a household that day, but a file can name anyone.
 // `then_open` is the number of a request whose bundle to open.
-pub fn load_requests(tab: BrowserTab, rows: [Str], then_open: Int? = none) {
+pub fn load_requests(tab: BrowserTab, rows: [Text], then_open: Int? = none) {
   headings = "date,household,kind,person,income,other_household,name,born"
   choose_file(tab, "rows.csv", "{headings}\n{rows.join("\n")}")
   tab.click("Load")
@@ -131,6 +131,13 @@ pub fn account_for(tab: BrowserTab, month: Str) -> List<Text> {
 }
 
 pub fn eligible_by_month(tab: BrowserTab) -> Text { tab.texts(css(".chart b")).join(" ") }
+
+// What Households gives as its download.
+pub fn households_file(tab: BrowserTab) -> Text {
+  go_to(tab, "Households")
+  tab.click("Download")
+  tab.downloads().last()?.text() else panic("it was downloaded")
+}
 
 // A household's income per person in each month of the year that Months opens on.
 pub fn year_of(tab: BrowserTab, name: Str) -> List<Text> {

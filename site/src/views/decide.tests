@@ -1,5 +1,5 @@
 import test_tabs { css, open_tab }
-import ./clerk { file_half, return_only, stage }
+import ./clerk { decisions, file_half, return_only, stage }
 
 with test_tabs
 
@@ -112,4 +112,17 @@ test "a second tab's hold adds to what the first's awaits" {
 
   tabs[1].click("Documents received")
   expect tabs.all(tab => stage(tab) == "Ready")
+}
+
+test "Decisions has each of two tabs' holds as it was ticked" {
+  tabs = [open_tab("/?request=19"), open_tab("/?request=19")]
+  for tab in tabs { tab.click("Hold for documents") }
+
+  tabs[0].click("Custody order")
+  for tab in tabs { tab.click("Put on hold") }
+
+  expect decisions(tabs[1])[..2] == [
+    "7 Ferreira Put on hold Mar 1, 2027 #19 #20 Birth certificate and Proof of income",
+    "6 Ferreira Put on hold Mar 1, 2027 #19 #20 Birth certificate, Proof of income, and Custody order",
+  ]
 }

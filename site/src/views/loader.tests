@@ -350,3 +350,40 @@ test "a household that has only its code is named by a file that adds no request
   tab.click("Load")
   expect_named_for_katia(tab)
 }
+
+fn ivos_rows(name: Str, second_name: Str) -> Text {
+  """
+    date,household,household_name,kind,person,income,name,born
+    2026-12-11,H18,,income,P90,300,,
+    2026-12-10,H18,{name},newcomer,P90,100,Ivo Melo,1990-02-01
+    2026-12-10,H18,{second_name},responsible,P90,,,
+    """
+}
+
+test "a new household may file an income above the row that names it, and keeps the first spelling" {
+  tab = open_tab("/")
+  choose_file(tab, "ivo.csv", ivos_rows("", ""))
+  expect tab.texts(css(".report p")) == ["Line 2: That household isn’t in the registry."]
+  expect tab.is_disabled("Load")
+
+  choose_file(tab, "ivo.csv", ivos_rows("Melo", "MELO"))
+  tab.click("Load")
+  tab.visit("/?request=29")
+  expect stage(tab) == "Ready"
+  expect tab.texts(css(".effect strong, .figures")) == ["Melo", "No members → R$300.00"]
+}
+
+test "in a file of families, a household has the last spelling of its name, or else its code" {
+  tab = open_tab("/")
+  text = """
+    household,household_name,person,name,born,income
+    A,,1,Eva,1990-01-01,0
+    A,Melo,2,Ivo,1990-01-01,0
+    A,MELO,3,Rui,1990-01-01,0
+    B,,4,Lia,1990-01-01,0
+    """
+  choose_file(tab, "families.csv", text)
+  tab.click("Load")
+  tab.click("Households")
+  expect tab.texts(css("tbody .row-link")).sorted() == ["B B", "MELO A"]
+}

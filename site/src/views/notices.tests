@@ -1,5 +1,5 @@
 import test_tabs { BrowserTab, css, open_tab }
-import ./clerk { add_adult, begin, file_move, give_income, load_requests, stage }
+import ./clerk { add_adult, begin, file_move, give_income, load_requests, notices, stage }
 
 with test_tabs
 
@@ -50,7 +50,7 @@ test "correcting a date so that the baby moves before she's born blocks the bund
   expect tab.value("Name") == "Helena Silva"
   tab.type("Date", "2026-10-06")
   tab.click("Save correction")
-  expect tab.texts(css(".notice p")) == [
+  expect notices(tab) == [
     "“Helena Silva moves from Silva to Silva (Ana)” can’t happen on October 5, 2026, because they wouldn’t be in the registry then.",
   ]
   expect tab.is_disabled("Approve all 6")
@@ -65,7 +65,7 @@ test "a backdated exit can't undo a move that has been approved" {
   tab.press("enter")
   tab.type("Person", "Ravi Gomes")
   tab.click("File request")
-  expect tab.texts(css(".notice p")) == [
+  expect notices(tab) == [
     "“Ravi Gomes moves from Gomes to Teixeira” is already approved for April 20, 2026. This bundle would make that impossible, because they wouldn’t be in the registry then.",
   ]
 }
@@ -138,7 +138,7 @@ test "a household can't give an income for a day before the person comes to it" 
   (date, written) = each(("2026-07-01", "July 1, 2026"), ("2026-12-09", "December 9, 2026"))
   tab = with_elaines_income("H12", date)
   expect stage(tab) == "Blocked"
-  expect tab.texts(css(".notice p"))
+  expect notices(tab)
     == ["Araújo gave an income for Elaine Cardoso, who lives in Cardoso on {written}."]
 }
 
@@ -155,7 +155,7 @@ test "a household can give an income for its own days, and both can for the day 
 test "an income for a day before someone's birth says that they aren't in the registry" {
   tab = open_tab("/")
   load_requests(tab, ["2026-03-15,H14,income,P46,100,,,"], then_open: 29)
-  expect tab.texts(css(".notice p"))[0]
+  expect notices(tab)[0]
     == "Ribeiro gave an income for Noah Ribeiro, who isn’t in the registry on March 15, 2026."
 }
 
@@ -170,10 +170,31 @@ test "a newcomer's income conflicts with a different one for the same day" {
   give_income(tab, "H14", "Ivo Melo", income, date)
   if figures.is_empty() {
     expect stage(tab) == "Blocked"
-    expect tab.texts(css(".notice p")) == [
+    expect notices(tab) == [
       "Requests #29 and #30 give different answers for the same day. Correct or return one of them.",
     ]
   } else {
     expect stage(tab) == "Ready" and tab.texts(css(".figures")) == [figures]
   }
+}
+
+test "a bundle with an obstacle of every group has a notice for each, in a fixed order" {
+  tab = open_tab("/")
+  give_income(tab, "H13", "Elaine Cardoso", "2000", "2026-12-01")
+  tab.click("Approve")
+  rows: List<Text> = [
+    "2026-10-01,H13,exit,P35,,,,",
+    "2026-11-01,H14,birth,P35,,,Bia Ribeiro,",
+    "2026-11-01,H14,exit,P38,,,,",
+    "2026-11-01,H14,newcomer,P90,0,,Osvaldo Barbosa,1962-01-26",
+    "2026-11-01,H14,move_out,P39,,H12,,",
+  ]
+  load_requests(tab, rows, then_open: 30)
+  expect stage(tab) == "Blocked"
+  expect notices(tab) == [
+    "Araújo hasn’t confirmed Diego Ribeiro’s move. Both halves have to take effect together.",
+    "Osvaldo Barbosa has the same name and birthday as P31 in Barbosa, and would be counted twice if they’re one person. If so, return or correct request #33. Someone who changes household needs a move.",
+    "“Elaine Cardoso’s income becomes R$2,000.00” is already approved for December 1, 2026. This bundle would make it fall on another person with the same code: Bia Ribeiro, born November 1, 2026.",
+    "From November 1, 2026, the children in Ribeiro would have no responsible person.",
+  ]
 }

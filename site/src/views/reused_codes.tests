@@ -107,9 +107,8 @@ fn open_saved(saved: Str) -> BrowserTab {
 fn figures(tab: BrowserTab) -> List<Text> {
   go_to(tab, "Months")
   account = tab.texts(css("main"))
-  go_to(tab, "Households")
-  tab.click("Download")
-  account + tab.texts(css("main")) + [tab.downloads().last()?.text() else ""]
+  download = clerk.households_file(tab)
+  account + tab.texts(css("main")) + [download]
 }
 
 test "a new birthday that an earlier release approved can be taken back" {

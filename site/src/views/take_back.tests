@@ -156,6 +156,29 @@ test "a saved approval is taken back, and its bundle reads as it first did" {
   expect tab.is_visible("No members")
 }
 
+test "the page opens the first request's bundle, if those that come back fall into several" {
+  tab = open_tab("/")
+  clerk.file_move(tab, "Elaine Cardoso", "H13", "H12")
+  tab.click("Approve all 2")
+  give_income(tab, "H13", "Elaine Cardoso", "500", "2026-11-01")
+  give_income(tab, "H12", "Jéssica Araújo", "400", "2026-11-01")
+  tab.click("Approve all 2")
+
+  // Only Elaine's move tied the two incomes together.
+  take_back(tab, 6)
+  tab.click("Return")
+  tab.type("What should the family be told?", "She never moved.")
+  tab.click("Return to the family")
+  take_back(tab, 7)
+
+  expect tab.is_visible("21 requests in 9 bundles") and tab.address() == "/?request=31"
+  expect stage(tab) == "Ready" and tab.texts(css(".slip b")) == ["#31 Change of income"]
+  expect tab.texts(css(".effect strong, .figures")) == ["Cardoso", "R$207.50 → R$237.50"]
+  tab.visit("/?request=32")
+  expect stage(tab) == "Ready" and tab.texts(css(".slip b")) == ["#32 Change of income"]
+  expect tab.texts(css(".effect strong, .figures")) == ["Araújo", "R$810.50 → R$200.00"]
+}
+
 test "only an approval has the button, and it needs a reason and a yes" {
   tab = open_tab("/?request=27")
   clerk.return_only(tab, 27)
