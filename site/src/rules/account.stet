@@ -3,13 +3,13 @@
 import time { Date, YearMonth }
 import ./bands { Bands }
 import ./history { Entry, record_after }
-import ./month_ends { has_each_once, have_same_members, is_real, misses_nobody }
 import ./person { HouseholdId, PersonId }
-import ./promise
 import ./registry { Registry }
 import ./roll { Roll }
 import ./schedule { Schedule }
 import ./standing { Shift, Standing }
+import ./proofs/approval_as_shown
+import ./proofs/exact_account { has_each_once, have_same_members, is_real, misses_nobody }
 
 // `bands` is the set in force on its last day, and `starts` are the days in it when a set starts.
 pub data Month {
@@ -42,7 +42,7 @@ pub fn months(registry: Registry, schedule: Schedule, year: time.Year) -> List<M
   claim every it in result { schedule.has_in_force(it.bands, it.month.last_day()) }
   claim every it in result {
     every household: HouseholdId {
-      promise.is_given(
+      approval_as_shown.is_given(
         it.standings.get(household),
         registry.history,
         household,
@@ -78,11 +78,11 @@ pub fn turns(registry: Registry, schedule: Schedule) -> List<Turn> {
   var found = List<Turn>(), roll = copy history.start, from = 0
   var bands = schedule.on(history.opened)
   var standings = standing.of_all(roll, bands)
-  prove month_ends.are_eventful(eventful, history, schedule)
+  prove exact_account.are_eventful(eventful, history, schedule)
   for at, month in eventful {
     // The months before this one are accounted for, and the standings are those at their end.
     invariant 0 <= from <= history.entries.size
-      and month_ends.stand_after(roll, standings, history, from, bands)
+      and exact_account.stand_after(roll, standings, history, from, bands)
       and bands == schedule.on(if at == 0 { history.opened } else { eventful[at - 1].last_day() })
     invariant every index, entry in history.entries {
       (index < from) == (at > 0 and entry.date.year_month() <= eventful[at - 1])
@@ -96,13 +96,13 @@ pub fn turns(registry: Registry, schedule: Schedule) -> List<Turn> {
 
     spec was = roll
     to = history.entries.partition_point(entry => entry.date.year_month() <= month)
-    proof month_ends.carries_set(eventful, at, history, schedule)
-    proof month_ends.goes_on(history, from, to, was)
+    proof exact_account.carries_set(eventful, at, history, schedule)
+    proof exact_account.goes_on(history, from, to, was)
     causes = apply_all(edit roll, history.entries[from..to])
     earlier_bands = replace(edit bands, schedule.on(month.last_day()))
     earlier = replace(edit standings, standing.of_all(roll, bands))
     more = compare(month, causes, earlier, standings, earlier_bands)
-    proof month_ends.closes(
+    proof exact_account.closes(
       more, month, history, from, to, was, roll, earlier, standings, earlier_bands, schedule,
     )
     found.append(more)
@@ -113,7 +113,7 @@ pub fn turns(registry: Registry, schedule: Schedule) -> List<Turn> {
   prove every month: YearMonth {
     if not eventful.has(month) { misses_nobody(found, month, history, schedule) }
   } by {
-    month_ends.is_quiet(found, month, history, schedule)
+    exact_account.is_quiet(found, month, history, schedule)
   }
 
   found
@@ -127,7 +127,8 @@ fn compare(
   after: Map<HouseholdId, Standing>,
   earlier_bands: Bands,
 ) -> List<Turn> {
-  claim month_ends.compares(result, month, before, after, earlier_bands) and has_each_once(result)
+  claim exact_account.compares(result, month, before, after, earlier_bands)
+    and has_each_once(result)
   claim every household: HouseholdId {
     not (causes.has(household) or after.has(household))
       or standing.shift(before.get(household), after.get(household)) == :stays

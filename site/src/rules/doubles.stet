@@ -3,10 +3,10 @@
 import text_search
 import time { Date }
 import ./history { Entry, History, record_after }
-import ./life
-import ./order
 import ./person { HouseholdId, Person, PersonId }
 import ./roll { Roll }
+import ./proofs/entry_order
+import ./proofs/record_from_entries
 
 pub data Double { key id: PersonId, home: HouseholdId }
 
@@ -21,7 +21,7 @@ pub spec fn meets(entry: Entry, id: PersonId, history: History) -> Bool {
 // Those who look like the person that an entry brings, and are in the history on its day or later.
 pub fn of(entry: Entry, history: History) -> List<Double> {
   claim every id: PersonId {
-    if order.is_by_date(history.entries) and meets(entry, id, history) {
+    if entry_order.is_by_date(history.entries) and meets(entry, id, history) {
       any double in result { double.id == id }
     }
   }
@@ -49,7 +49,7 @@ pub fn of(entry: Entry, history: History) -> List<Double> {
 
   prove every id: PersonId {
     every day: Date {
-      if order.is_by_date(history.entries)
+      if entry_order.is_by_date(history.entries)
           and day >= entry.date
           and history.record(id, day) is some(other)
           and look_alike(person, other) {
@@ -57,7 +57,13 @@ pub fn of(entry: Entry, history: History) -> List<Double> {
       }
     }
   } by {
-    life.keeps_name(history.start.people.get(id), history.entries, id, entry.date, day)
+    record_from_entries.keeps_name(
+      history.start.people.get(id),
+      history.entries,
+      id,
+      entry.date,
+      day,
+    )
   }
 
   found.filter((id, _) => id != own).map((id, other) => Double { id, home: other.home })
@@ -180,7 +186,7 @@ fn is_ever_shared(own: PersonId, person: Person, history: History) -> Bool {
       }
     }
   } by {
-    life.came_with_name(history.start.people.get(id), history.entries, id, day)
+    record_from_entries.came_with_name(history.start.people.get(id), history.entries, id, day)
   }
 
   is_shared

@@ -2,13 +2,13 @@
 // have faults, as when it shows what would happen if a bundle were approved.
 import json { Json }
 import time { Date, YearMonth }
-import ./life
-import ./order
 import ./person { HouseholdId, Person, PersonId }
-import ./preview
 import ./request { Request }
 import ./roll { Change, Misfit, Roll }
-import ./undoing
+import ./proofs/as_if_never_approved
+import ./proofs/entry_order
+import ./proofs/part_suffices
+import ./proofs/record_from_entries
 
 pub type RequestId = distinct Int
 
@@ -39,12 +39,12 @@ spec fn replayed(start: Roll, entries: [Entry], day: Date) -> Roll {
 
 // What the entries make of one person's record.
 pub spec fn record_after(start: Roll, entries: [Entry], id: PersonId) -> Person? {
-  life.after_all(start.people.get(id), life.own(entries, id))
+  record_from_entries.after_all(start.people.get(id), record_from_entries.own(entries, id))
 }
 
 // Someone's record at the end of a day.
 pub spec fn History.record(self, id: PersonId, day: Date) -> Person? {
-  record_after(@start, order.until(@entries, day), id)
+  record_after(@start, entry_order.until(@entries, day), id)
 }
 
 // The roll at the end of a day.
@@ -55,7 +55,7 @@ pub fn History.on(self, day: Date) -> Roll {
   var roll = copy @start
   for at, entry in @entries {
     invariant every id: PersonId {
-      roll.people.get(id) == record_after(@start, order.until(@entries[..at], day), id)
+      roll.people.get(id) == record_after(@start, entry_order.until(@entries[..at], day), id)
     }
 
     if entry.date <= day { roll.apply(entry.change, entry.date) }
@@ -71,13 +71,17 @@ pub spec fn History.always_protects_children(self) -> Bool {
 }
 
 pub spec fn History.is_in_order(self) -> Bool {
-  order.is_by_date(@entries) and every entry in @entries { @opened <= entry.date }
+  entry_order.is_by_date(@entries) and every entry in @entries { @opened <= entry.date }
 }
 
 // Each of these entries fits the roll as those before it leave it, so none is passed over.
 pub spec fn all_take_effect(start: Roll, entries: [Entry]) -> Bool {
   every at, entry in entries {
-    life.fits(record_after(start, entries[..at], entry.change.subject()), entry.change, entry.date)
+    record_from_entries.fits(
+      record_after(start, entries[..at], entry.change.subject()),
+      entry.change,
+      entry.date,
+    )
   }
 }
 
@@ -121,7 +125,7 @@ pub fn History.faults(self) -> List<Fault> {
 
     invariant if faults.is_empty() {
       @opened <= today
-        and order.is_by_date(@entries[..at])
+        and entry_order.is_by_date(@entries[..at])
         and every seen in @entries[..at] { @opened <= seen.date <= today }
     }
 
@@ -197,19 +201,19 @@ pub fn History.eventful_months(self, first: YearMonth, starts: [Date]) -> List<Y
 pub fn History.plus(self, more: [Entry]) -> History {
   claim result.opened == @opened and identical(result.start, @start)
   claim is_permutation(result.entries, @entries + more)
-  claim if order.is_by_date(@entries) {
-    result.entries == order.merged(@entries, more) and order.is_by_date(result.entries)
+  claim if entry_order.is_by_date(@entries) {
+    result.entries == entry_order.merged(@entries, more) and entry_order.is_by_date(result.entries)
   }
 
   var entries = copy @entries
   for done, entry in more {
     invariant is_permutation(entries, @entries + more[..done])
-    invariant if order.is_by_date(@entries) {
-      entries == order.merged(@entries, more[..done]) and order.is_by_date(entries)
+    invariant if entry_order.is_by_date(@entries) {
+      entries == entry_order.merged(@entries, more[..done]) and entry_order.is_by_date(entries)
     }
 
     at = entries.partition_point(it => it.date <= entry.date)
-    proof if order.is_by_date(@entries) { order.splits_at(entries, entry.date, at) }
+    proof if entry_order.is_by_date(@entries) { entry_order.splits_at(entries, entry.date, at) }
     entries.insert(at, entry)
   }
 
@@ -223,7 +227,7 @@ pub fn Entry.comes_from(self, requests: [Request]) -> Bool {
 // The history without the entries that these requests asked for. The rest keep their order.
 pub fn History.without(self, requests: [Request]) -> History {
   claim result.opened == @opened and identical(result.start, @start)
-  claim result.entries == undoing.others(@entries, requests)
+  claim result.entries == as_if_never_approved.others(@entries, requests)
 
   History { ..copy self, entries: @entries.filter(entry => not entry.comes_from(requests)) }
 }
@@ -231,7 +235,7 @@ pub fn History.without(self, requests: [Request]) -> History {
 // Whether someone starts in this household or ever arrives there.
 spec fn comes_to(start: Roll, entries: [Entry], id: PersonId, household: HouseholdId) -> Bool {
   start.lives_in(id, household) or any entry in entries {
-    entry.change.subject() == id and life.arrival(entry.change) == household
+    entry.change.subject() == id and record_from_entries.arrival(entry.change) == household
   }
 }
 
@@ -247,11 +251,11 @@ pub spec fn follows_from(
   day: Date,
   homes: [HouseholdId],
 ) -> Bool {
-  life.is_within(record_after(start, order.until(entries, day), id), homes)
+  record_from_entries.is_within(record_after(start, entry_order.until(entries, day), id), homes)
     and every entry in entries {
       if entry.change.subject() == id
           and entry.date > day
-          and life.arrival(entry.change) is some(home) {
+          and record_from_entries.arrival(entry.change) is some(home) {
         homes.has(home)
       }
     }
@@ -272,7 +276,7 @@ pub fn History.homes_since(self, id: PersonId, day: Date) -> List<HouseholdId> {
     invariant every home in homes { @ever_houses(id, home) }
     invariant if homes.is_empty() {
       not @start.people.has(id) and every seen in @entries[..at] {
-        seen.change.subject() != id or life.arrival(seen.change) is none
+        seen.change.subject() != id or record_from_entries.arrival(seen.change) is none
       }
     }
 
@@ -280,7 +284,7 @@ pub fn History.homes_since(self, id: PersonId, day: Date) -> List<HouseholdId> {
       follows_from(@start, @entries[..at], id, day, homes)
     }
 
-    proof if @is_in_order() and entry.date <= day { order.splits_at(@entries[..at], day, at) }
+    proof if @is_in_order() and entry.date <= day { entry_order.splits_at(@entries[..at], day, at) }
     home = match entry.change {
       :enter(who, person) if who == id => person.home
       :move(who, _, to) if who == id => to
@@ -359,7 +363,7 @@ pub fn History.residents(self, households: [HouseholdId]) -> Set<PersonId> {
 // The part of the history that's about these people. It gives the same answers as the whole for
 // any household whose residents are all among them, and is much quicker to replay.
 pub fn History.about(self, people: Set<PersonId>) -> History {
-  claim preview.is_part(result, self, people)
+  claim part_suffices.is_part(result, self, people)
 
   History {
     opened: @opened,

@@ -1,13 +1,13 @@
 // Who would gain or lose the transfer, and in which months, if the sets of bands were changed.
 // It's worked out from the registry alone, so a pending request never counts.
 import time { Date, YearMonth }
-import ./month_ends { are_eventful }
 import ./office { Office }
-import ./owed
 import ./person { HouseholdId }
 import ./registry { Registry }
 import ./schedule { BadRevision, Revision, Schedule }
 import ./standing { Shift }
+import ./proofs/exact_account { are_eventful }
+import ./proofs/exact_impact
 
 // Months in a row that end with the same gain or loss. `until` is the first that doesn't, and is
 // none if they go on for good.
@@ -18,7 +18,7 @@ pub data Run { shift: Shift, from: YearMonth, until: YearMonth? }
 pub type Impact = Map<HouseholdId, List<Run>>
 
 pub fn of(registry: Registry, before: Schedule, after: Schedule) -> Impact {
-  claim owed.is_exact(result, registry.history, before, after)
+  claim exact_impact.is_exact(result, registry.history, before, after)
 
   history = registry.history
   months = history.eventful_months(history.opened.year_month(), before.starts() + after.starts())
@@ -27,15 +27,15 @@ pub fn of(registry: Registry, before: Schedule, after: Schedule) -> Impact {
     invariant every household: HouseholdId {
       every month: YearMonth {
         if month >= months[0] and (at == months.size or month < months[at]) {
-          owed.is_right(found, household, month, history, before, after)
+          exact_impact.is_right(found, household, month, history, before, after)
         } else {
-          every shift: Shift { not owed.lists(found, household, month, shift) }
+          every shift: Shift { not exact_impact.lists(found, household, month, shift) }
         }
       }
     }
 
     shifts = shifts_on(from.last_day(), registry, before, after)
-    proof owed.carry_on(shifts, months, at, history, before, after)
+    proof exact_impact.carry_on(shifts, months, at, history, before, after)
     add_all(edit found, shifts, from, months.get(at + 1))
   }
 
@@ -50,7 +50,14 @@ fn shifts_on(
   after: Schedule,
 ) -> Map<HouseholdId, Shift> {
   claim every household: HouseholdId {
-    owed.is_worked_out(result.get(household), household, day, registry.history, before, after)
+    exact_impact.is_worked_out(
+      result.get(household),
+      household,
+      day,
+      registry.history,
+      before,
+      after,
+    )
   }
 
   (was, now) = (before.on(day), after.on(day))
@@ -62,7 +69,7 @@ fn shifts_on(
   for household, current in standings {
     invariant every other: HouseholdId {
       shifts.get(other) == match standings.get(other) {
-        some(it) if not _rest.has(other) => owed.gain_or_loss(it, it.under(now))
+        some(it) if not _rest.has(other) => exact_impact.gain_or_loss(it, it.under(now))
         else => none
       }
     }
@@ -84,9 +91,9 @@ fn add_all(
   claim every household: HouseholdId {
     every month: YearMonth {
       every shift: Shift {
-        owed.lists(found, household, month, shift)
-          == (owed.lists(old found, household, month, shift)
-            or (shifts.get(household) == shift and owed.is_within(month, from, until)))
+        exact_impact.lists(found, household, month, shift)
+          == (exact_impact.lists(old found, household, month, shift)
+            or (shifts.get(household) == shift and exact_impact.is_within(month, from, until)))
       }
     }
   }
@@ -95,11 +102,11 @@ fn add_all(
     invariant every other: HouseholdId {
       every month: YearMonth {
         every kind: Shift {
-          owed.lists(found, other, month, kind)
-            == (owed.lists(old found, other, month, kind)
+          exact_impact.lists(found, other, month, kind)
+            == (exact_impact.lists(old found, other, month, kind)
               or (not _rest.has(other)
                 and shifts.get(other) == kind
-                and owed.is_within(month, from, until)))
+                and exact_impact.is_within(month, from, until)))
         }
       }
     }
@@ -112,9 +119,9 @@ fn add_all(
 fn add(edit runs: List<Run>, run: Run) {
   claim every month: YearMonth {
     every shift: Shift {
-      owed.covers(runs, month, shift)
-        == (owed.covers(old runs, month, shift)
-          or (run.shift == shift and owed.is_within(month, run.from, run.until)))
+      exact_impact.covers(runs, month, shift)
+        == (exact_impact.covers(old runs, month, shift)
+          or (run.shift == shift and exact_impact.is_within(month, run.from, run.until)))
     }
   }
 
@@ -136,7 +143,7 @@ pub fn save(edit office: Office, revision: Revision, listed: Impact, today: Date
   } else {
     office.bands.follows(old office.bands, revision)
       and identical(office.registry, old office.registry)
-      and owed.is_exact(listed, office.registry.history, old office.bands, office.bands)
+      and exact_impact.is_exact(listed, office.registry.history, old office.bands, office.bands)
   }
 
   if of_revision(office, revision) != listed { fail BadRevision.out_of_date }

@@ -7,12 +7,12 @@ import ./draft
 import ./history { Entry, Fault, History, RequestId }
 import ./holds
 import ./obstacles { Obstacle }
-import ./order
 import ./person { HouseholdId, Person, PersonId, oldest_age }
 import ./registry { Registry }
 import ./request { Ask, Request }
 import ./schedule { Revision, Schedule }
-import ./undoing
+import ./proofs/as_if_never_approved
+import ./proofs/entry_order
 
 pub type Document = identity | birth | address | income | custody | death
 
@@ -402,7 +402,7 @@ pub fn Office.approve(edit self, bundle: List<Request>, today: Date) {
   // The history gains what the bundle asked for, with both halves of each move in one entry.
   claim if succeeds {
     is_permutation(@registry.history.entries, was.entries + added)
-      and @registry.history.entries == order.merged(was.entries, added)
+      and @registry.history.entries == entry_order.merged(was.entries, added)
       and identical(@registry.history.start, was.start)
       and @registry.history.opened == was.opened
   }
@@ -421,7 +421,7 @@ pub fn Office.approve(edit self, bundle: List<Request>, today: Date) {
   claim if succeeds { @stands((old @decisions).size) }
   claim if succeeds and (old self).keeps_numbers_apart() {
     (every entry in added { draft.is_numbered_from(entry, bundle) })
-      and every entry in was.entries { not undoing.is_of(entry, bundle) }
+      and every entry in was.entries { not as_if_never_approved.is_of(entry, bundle) }
   }
 
   // Only open requests are approved, none of them is on hold, and nothing related is left behind.
@@ -478,7 +478,7 @@ pub fn Office.approve(edit self, bundle: List<Request>, today: Date) {
   }
 
   proof if (old self).keeps_numbers_apart() {
-    undoing.restores(was, @registry.history, bundle, entries)
+    as_if_never_approved.restores(was, @registry.history, bundle, entries)
   }
 }
 
@@ -497,10 +497,10 @@ pub fn Office.take_back(edit self, at: Int, seen: Decision, reason: Str, today: 
       }
   }
 
-  // Its changes leave the history, and the rest stay in their order. `undoing` shows that this is
-  // as if it had never been made.
+  // Its changes leave the history, and the rest stay in their order. `as_if_never_approved` shows
+  // that this is the history that the other approvals would have made.
   claim if succeeds {
-    @registry.history.entries == undoing.others(was.entries, seen.requests)
+    @registry.history.entries == as_if_never_approved.others(was.entries, seen.requests)
       and identical(@registry.history.start, was.start)
       and @registry.history.opened == was.opened
   }

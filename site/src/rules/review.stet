@@ -10,12 +10,12 @@ import ./holds
 import ./obstacles { Obstacle }
 import ./office { Document, Office }
 import ./person { HouseholdId }
-import ./preview
-import ./promise
 import ./request { Request }
 import ./roll { Roll }
 import ./schedule { Schedule }
 import ./standing { Shift, Standing }
+import ./proofs/approval_as_shown
+import ./proofs/part_suffices
 
 const most_months = 12
 
@@ -41,14 +41,14 @@ pub data Review {
 
 // The oldest change comes first.
 pub fn queue(office: Office) -> List<Review> {
-  claim every review in result { promise.is_true_to(review, office) }
+  claim every review in result { approval_as_shown.is_true_to(review, office) }
   claim is_permutation(result.map(review => review.requests), office.bundles())
 
   office.bundles().map(bundle => of(bundle, office)).sorted_by(review => review.entries[0].date)
 }
 
 fn of(bundle: [Request], office: Office) -> Review {
-  claim result.requests == bundle and promise.is_true_to(result, office)
+  claim result.requests == bundle and approval_as_shown.is_true_to(result, office)
 
   whole = office.registry.history
   households = bundles.households_of(bundle, whole)
@@ -59,7 +59,7 @@ fn of(bundle: [Request], office: Office) -> Review {
   before = whole.about(people)
   after = before.plus(entries)
   proof if whole.plus(entries) returns now {
-    preview.is_enough(before, after, whole, now, entries, people, households)
+    part_suffices.is_enough(before, after, whole, now, entries, people, households)
   }
 
   found = obstacles.in_requests(bundle, after)
@@ -98,8 +98,8 @@ fn faults_among(households: [HouseholdId], history: History) -> List<Obstacle> {
 fn compare(households: [HouseholdId], before: Roll, after: Roll, bands: Bands) -> List<Effect> {
   claim result.map(effect => effect.household) == households
   claim every effect in result {
-    promise.is_found(effect.before, before, effect.household, bands)
-      and promise.is_found(effect.after, after, effect.household, bands)
+    approval_as_shown.is_found(effect.before, before, effect.household, bands)
+      and approval_as_shown.is_found(effect.after, after, effect.household, bands)
   }
 
   households.map(household => Effect {
@@ -112,7 +112,12 @@ fn compare(households: [HouseholdId], before: Roll, after: Roll, bands: Bands) -
 // The same households as in `effects`, at the end of a month.
 pub fn Review.effects_in(self, month: YearMonth, schedule: Schedule) -> List<Effect> {
   claim result.map(effect => effect.household) == @effects.map(effect => effect.household)
-  claim promise.are_measured(result, self, month.last_day(), schedule.on(month.last_day()))
+  claim approval_as_shown.are_measured(
+    result,
+    self,
+    month.last_day(),
+    schedule.on(month.last_day()),
+  )
 
   day = month.last_day()
   households = @effects.map(effect => effect.household)

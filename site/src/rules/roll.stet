@@ -1,8 +1,8 @@
 // The roll says who lives where on one day. A change turns one roll into the next.
 import json { Json }
 import time { Date }
-import ./life
 import ./person { HouseholdId, Income, Person, PersonId }
+import ./proofs/record_from_entries
 
 pub data Roll {
   people: Map<PersonId, Person> = Map(),
@@ -87,7 +87,7 @@ pub fn Roll.unattended(self, day: Date) -> Set<HouseholdId> {
 }
 
 pub fn Roll.misfit(self, change: Change, day: Date) -> Misfit? {
-  claim (result is none) == life.fits(@people.get(change.subject()), change, day)
+  claim (result is none) == record_from_entries.fits(@people.get(change.subject()), change, day)
 
   person = @people.get(change.subject()) else {
     return if change is :enter(_, _) { none } else { :not_registered }
@@ -110,7 +110,8 @@ pub fn Roll.apply(edit self, change: Change, day: Date) {
     id == change.subject() or @people.get(id) == (old @people).get(id)
   }
 
-  claim @people.get(change.subject()) == life.after((old @people).get(change.subject()), change)
+  claim @people.get(change.subject())
+    == record_from_entries.after((old @people).get(change.subject()), change)
 
   // Whoever moves keeps their income, and everything else but their home.
   claim if fits and change is :move(id, from, to) {

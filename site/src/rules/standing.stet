@@ -2,8 +2,8 @@
 import time { Date }
 import ./bands { Bands }
 import ./person { HouseholdId, Person, PersonId, Reais }
-import ./preview
 import ./roll { Roll }
+import ./proofs/part_suffices
 
 pub data Standing {
   size: Size,
@@ -64,8 +64,8 @@ pub proof fn depends_on_members_alone(
   bands: Bands,
 ) {
   require every id: PersonId {
-    preview.as_member(one.people.get(id), household)
-      == preview.as_member(other.people.get(id), household)
+    part_suffices.as_member(one.people.get(id), household)
+      == part_suffices.as_member(other.people.get(id), household)
   }
 
   claim if of(one, household, bands) returns first and of(other, household, bands) returns second {

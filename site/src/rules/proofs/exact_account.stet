@@ -1,16 +1,16 @@
 // For proofs: the account has just the changes of band between one month's end and the next.
 import time { Date, YearMonth }
-import ./account { Turn }
-import ./bands { Bands }
-import ./history { History, record_after }
-import ./life
-import ./order
-import ./person { HouseholdId, PersonId }
-import ./preview { as_member }
-import ./promise { is_found, is_given }
-import ./roll { Roll }
-import ./schedule { Schedule, lasts }
-import ./standing { Standing }
+import ../account { Turn }
+import ../bands { Bands }
+import ../history { History, record_after }
+import ../person { HouseholdId, PersonId }
+import ../roll { Roll }
+import ../schedule { Schedule, lasts }
+import ../standing { Standing }
+import ./approval_as_shown { is_found, is_given }
+import ./entry_order
+import ./part_suffices { as_member }
+import ./record_from_entries
 
 // The set that judges a month's end. Before the opening, it's the opening day's.
 pub spec fn set_for(month: YearMonth, history: History, schedule: Schedule) -> Bands {
@@ -126,8 +126,8 @@ pub proof fn holds_still(
   require are_eventful(months, history, schedule) and 0 <= at < months.size
   require months[at] <= month and (at + 1 == months.size or month < months[at + 1])
   claim schedule.on(month.last_day()) == schedule.on(months[at].last_day())
-  claim order.until(history.entries, month.last_day())
-    == order.until(history.entries, months[at].last_day())
+  claim entry_order.until(history.entries, month.last_day())
+    == entry_order.until(history.entries, months[at].last_day())
 
   filter_same(
     history.entries,
@@ -180,12 +180,12 @@ pub spec fn compares(
 
 proof fn has_ends(history: History, month: YearMonth, from: Int, to: Int, previous: YearMonth) {
   require spans(history, month, from, to)
-  claim order.until(history.entries, month.last_day()) == history.entries[..to]
+  claim entry_order.until(history.entries, month.last_day()) == history.entries[..to]
   claim if previous.months_until(month) == 1 {
-    order.until(history.entries, previous.last_day()) == history.entries[..from]
+    entry_order.until(history.entries, previous.last_day()) == history.entries[..from]
   }
 
-  order.splits_at(history.entries, month.last_day(), to)
+  entry_order.splits_at(history.entries, month.last_day(), to)
 }
 
 proof fn are_given(
@@ -197,7 +197,7 @@ proof fn are_given(
   bands: Bands,
 ) {
   require 0 <= count <= history.entries.size and stand_after(roll, standings, history, count, bands)
-  require order.until(history.entries, day) == history.entries[..count]
+  require entry_order.until(history.entries, day) == history.entries[..count]
   claim every household: HouseholdId {
     is_given(standings.get(household), history, household, day, bands)
   }
@@ -317,6 +317,10 @@ pub proof fn goes_on(history: History, from: Int, to: Int, was: Roll) {
       == record_after(history.start, history.entries[..to], id)
   } by {
     spec (early, late) = (history.entries[..from], history.entries[from..to])
-    life.goes_on_from(history.start.people.get(id), life.own(early, id), life.own(late, id))
+    record_from_entries.goes_on_from(
+      history.start.people.get(id),
+      record_from_entries.own(early, id),
+      record_from_entries.own(late, id),
+    )
   }
 }

@@ -1,6 +1,6 @@
 // For proofs: the order of a history's entries, and where new ones go in it.
 import time { Date }
-import ./history { Entry }
+import ../history { Entry }
 
 pub spec fn is_by_date(entries: [Entry]) -> Bool {
   every later in 0..entries.size {

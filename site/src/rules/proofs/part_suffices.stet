@@ -1,9 +1,9 @@
 // For proofs: why a part of the history is enough to show what a bundle does to every household.
 import time { Date }
-import ./history { Entry, History, follows_from, record_after }
-import ./life
-import ./order
-import ./person { HouseholdId, Person, PersonId }
+import ../history { Entry, History, follows_from, record_after }
+import ../person { HouseholdId, Person, PersonId }
+import ./entry_order
+import ./record_from_entries
 
 pub spec fn as_member(record: Person?, household: HouseholdId) -> Person? {
   if record?.home == household { record } else { none }
@@ -28,12 +28,20 @@ pub spec fn is_part(part: History, whole: History, people: Set<PersonId>) -> Boo
 
 // `longer` is `history` with more entries.
 pub spec fn extends(longer: History, history: History, more: [Entry]) -> Bool {
-  longer.entries == order.merged(history.entries, more) and identical(longer.start, history.start)
+  longer.entries == entry_order.merged(history.entries, more)
+    and identical(longer.start, history.start)
 }
 
 proof fn is_kept_whole(entries: [Entry], people: Set<PersonId>, id: PersonId, day: Date) {
-  claim life.own(order.until(entries.filter(it => people.has(it.change.subject())), day), id)
-    == if people.has(id) { life.own(order.until(entries, day), id) } else { [] }
+  claim record_from_entries.own(
+    entry_order.until(entries.filter(it => people.has(it.change.subject())), day),
+    id,
+  )
+    == if people.has(id) {
+      record_from_entries.own(entry_order.until(entries, day), id)
+    } else {
+      []
+    }
 
   if entries.size > 0 { is_kept_whole(entries[..entries.size - 1], people, id, day) }
 }
@@ -50,9 +58,9 @@ proof fn part_agrees(part: History, whole: History, people: Set<PersonId>, house
     }
   } by {
     is_kept_whole(whole.entries, people, id, day)
-    life.is_where_they_came(
+    record_from_entries.is_where_they_came(
       whole.start.people.get(id),
-      life.own(order.until(whole.entries, day), id),
+      record_from_entries.own(entry_order.until(whole.entries, day), id),
     )
   }
 }
@@ -66,12 +74,12 @@ proof fn part_extends(
   more: [Entry],
   people: Set<PersonId>,
 ) {
-  require order.is_by_date(whole.entries) and is_part(before, whole, people)
+  require entry_order.is_by_date(whole.entries) and is_part(before, whole, people)
   require extends(after, before, more) and extends(approved, whole, more)
   require every entry in more { people.has(entry.change.subject()) }
   claim is_part(after, approved, people)
 
-  order.merges_alike(whole.entries, more, entry => people.has(entry.change.subject()))
+  entry_order.merges_alike(whole.entries, more, entry => people.has(entry.change.subject()))
   filter_all(more, entry => people.has(entry.change.subject()))
 }
 
@@ -86,17 +94,24 @@ proof fn is_confined(
   homes: [HouseholdId],
 ) {
   require early.all(it => it.date <= since) and late.all(it => it.date >= since)
-  require life.is_within(life.after_all(first, early), homes) and life.arrive_within(late, homes)
+  require record_from_entries.is_within(record_from_entries.after_all(first, early), homes)
+    and record_from_entries.arrive_within(late, homes)
   claim if day < since {
-    order.until(early + late, day) == order.until(early, day)
+    entry_order.until(early + late, day) == entry_order.until(early, day)
   } else {
-    life.is_within(life.after_all(first, order.until(early + late, day)), homes)
+    record_from_entries.is_within(
+      record_from_entries.after_all(first, entry_order.until(early + late, day)),
+      homes,
+    )
   }
 
   if day >= since {
-    order.splits_at(early, day, early.size)
-    life.goes_on_from(first, early, order.until(late, day))
-    life.is_where_they_came(life.after_all(first, early), order.until(late, day))
+    entry_order.splits_at(early, day, early.size)
+    record_from_entries.goes_on_from(first, early, entry_order.until(late, day))
+    record_from_entries.is_where_they_came(
+      record_from_entries.after_all(first, early),
+      entry_order.until(late, day),
+    )
   }
 }
 
@@ -108,8 +123,8 @@ proof fn spares(
   homes: [HouseholdId],
   other: HouseholdId,
 ) {
-  require order.is_by_date(whole.entries) and extends(approved, whole, more)
-  require life.arrive_within(more, homes) and not homes.has(other)
+  require entry_order.is_by_date(whole.entries) and extends(approved, whole, more)
+  require record_from_entries.arrive_within(more, homes) and not homes.has(other)
   require every entry in more {
     follows_from(whole.start, whole.entries, entry.change.subject(), entry.date, homes)
   }
@@ -133,38 +148,39 @@ proof fn spares_person(
   id: PersonId,
   day: Date,
 ) {
-  require order.is_by_date(whole.entries) and extends(approved, whole, more)
-  require life.arrive_within(more, homes)
+  require entry_order.is_by_date(whole.entries) and extends(approved, whole, more)
+  require record_from_entries.arrive_within(more, homes)
   require every entry in more {
     follows_from(whole.start, whole.entries, entry.change.subject(), entry.date, homes)
   }
 
   claim approved.record(id, day) == whole.record(id, day)
-    or (life.is_within(approved.record(id, day), homes)
-      and life.is_within(whole.record(id, day), homes))
+    or (record_from_entries.is_within(approved.record(id, day), homes)
+      and record_from_entries.is_within(whole.record(id, day), homes))
 
   spec first = whole.start.people.get(id)
-  spec known = life.own(whole.entries, id)
-  spec added = life.own(more, id)
-  order.merges_alike(whole.entries, more, it => it.change.subject() == id)
+  spec known = record_from_entries.own(whole.entries, id)
+  spec added = record_from_entries.own(more, id)
+  entry_order.merges_alike(whole.entries, more, it => it.change.subject() == id)
   own_until(whole.entries, id, day)
   own_until(approved.entries, id, day)
   if added.min_by(it => it.date) is some(earliest) {
     spec since = earliest.date
-    spec early = order.until(known, since)
-    spec late = order.beyond(known, since)
+    spec early = entry_order.until(known, since)
+    spec late = entry_order.beyond(known, since)
     own_until(whole.entries, id, since)
-    prove order.is_by_date(known)
-    order.is_split(known, since)
-    order.merges_after(early, late, added, since)
-    order.stays_by_date(late, added)
+    prove entry_order.is_by_date(known)
+    entry_order.is_split(known, since)
+    entry_order.merges_after(early, late, added, since)
+    entry_order.stays_by_date(late, added)
     is_confined(first, early, late, since, day, homes)
-    is_confined(first, early, order.merged(late, added), since, day, homes)
+    is_confined(first, early, entry_order.merged(late, added), since, day, homes)
   }
 }
 
 proof fn own_until(entries: [Entry], id: PersonId, day: Date) {
-  claim life.own(order.until(entries, day), id) == order.until(life.own(entries, id), day)
+  claim record_from_entries.own(entry_order.until(entries, day), id)
+    == entry_order.until(record_from_entries.own(entries, id), day)
 }
 
 // A part with the residents of `homes` and the subjects of `more` is enough to show all that adding
@@ -178,13 +194,13 @@ pub proof fn is_enough(
   people: Set<PersonId>,
   homes: [HouseholdId],
 ) {
-  require order.is_by_date(whole.entries) and is_part(before, whole, people)
+  require entry_order.is_by_date(whole.entries) and is_part(before, whole, people)
   require extends(after, before, more) and extends(approved, whole, more)
   require every id: PersonId {
     people.has(id) or every home in homes { not whole.ever_houses(id, home) }
   }
 
-  require life.arrive_within(more, homes)
+  require record_from_entries.arrive_within(more, homes)
   require every entry in more {
     people.has(entry.change.subject())
       and follows_from(whole.start, whole.entries, entry.change.subject(), entry.date, homes)
@@ -194,7 +210,7 @@ pub proof fn is_enough(
   claim every other: HouseholdId { homes.has(other) or agree(approved, whole, other) }
 
   part_extends(before, after, whole, approved, more, people)
-  order.stays_by_date(whole.entries, more)
+  entry_order.stays_by_date(whole.entries, more)
   prove every home in homes { agree(before, whole, home) and agree(after, approved, home) } by {
     // The part is right both without the new entries and with them.
     part_agrees(before, whole, people, home)

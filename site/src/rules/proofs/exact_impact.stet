@@ -1,12 +1,12 @@
 // For proofs: what's listed before the bands are saved is just what saving them changes.
 import time { Date, YearMonth }
-import ./history { History }
-import ./impact { Impact, Run }
-import ./month_ends { are_eventful }
-import ./order
-import ./person { HouseholdId }
-import ./schedule { Schedule }
-import ./standing { Shift, Standing }
+import ../history { History }
+import ../impact { Impact, Run }
+import ../person { HouseholdId }
+import ../schedule { Schedule }
+import ../standing { Shift, Standing }
+import ./entry_order
+import ./exact_account { are_eventful }
 
 // A household is listed as gaining or losing in a month just when it does so at that month's end.
 // Nobody is listed for a month before the opening.
@@ -116,8 +116,8 @@ pub proof fn carry_on(
       }
     }
   } by {
-    month_ends.holds_still(months, at, month, history, before)
-    month_ends.holds_still(months, at, month, history, after)
+    exact_account.holds_still(months, at, month, history, before)
+    exact_account.holds_still(months, at, month, history, after)
     is_same_on(
       shifts.get(household),
       household,
@@ -141,7 +141,7 @@ proof fn is_same_on(
 ) {
   require is_worked_out(told, household, day, history, before, after)
   require before.on(day) == before.on(later) and after.on(day) == after.on(later)
-  require order.until(history.entries, day) == order.until(history.entries, later)
+  require entry_order.until(history.entries, day) == entry_order.until(history.entries, later)
   claim is_shift(told, household, later, history, before, after)
 
   if history.on(day) returns first and history.on(later) returns roll {

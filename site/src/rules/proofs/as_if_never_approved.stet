@@ -1,8 +1,8 @@
 // For proofs: taking back an approval leaves the history that the others alone would have made.
-import ./draft
-import ./history { Entry, History }
-import ./order
-import ./request { Request }
+import ../draft
+import ../history { Entry, History }
+import ../request { Request }
+import ./entry_order
 
 // The entry was asked for by one of these requests.
 pub spec fn is_of(entry: Entry, requests: [Request]) -> Bool {
@@ -15,12 +15,12 @@ pub spec fn others(entries: [Entry], requests: [Request]) -> [Entry] {
 
 // The entries after more approvals, each of which adds its own as `Office.approve` says.
 spec fn after_all(entries: [Entry], approvals: [List<Entry>]) -> [Entry] {
-  claim if order.is_by_date(entries) { order.is_by_date(result) }
+  claim if entry_order.is_by_date(entries) { entry_order.is_by_date(result) }
 
   last = approvals.last() else return entries
   earlier = after_all(entries, approvals[..approvals.size - 1])
-  proof if order.is_by_date(entries) { order.stays_by_date(earlier, last) }
-  order.merged(earlier, last)
+  proof if entry_order.is_by_date(entries) { entry_order.stays_by_date(earlier, last) }
+  entry_order.merged(earlier, last)
 }
 
 // An approval of `requests` added `own` to `before`, and any number of others have followed it.
@@ -30,32 +30,33 @@ pub proof fn is_as_if_never_made(
   own: [Entry],
   later: [List<Entry>],
 ) {
-  require order.is_by_date(before) and every entry in before { not is_of(entry, requests) }
+  require entry_order.is_by_date(before) and every entry in before { not is_of(entry, requests) }
   require every entry in own { is_of(entry, requests) }
   require every added in later {
     every entry in added { not is_of(entry, requests) }
   }
 
-  claim others(after_all(order.merged(before, own), later), requests) == after_all(before, later)
+  claim others(after_all(entry_order.merged(before, own), later), requests)
+    == after_all(before, later)
 
-  order.stays_by_date(before, own)
+  entry_order.stays_by_date(before, own)
   if later.last() is some(last) {
     spec earlier = later[..later.size - 1]
     is_as_if_never_made(before, requests, own, earlier)
-    order.merges_alike(
-      after_all(order.merged(before, own), earlier),
+    entry_order.merges_alike(
+      after_all(entry_order.merged(before, own), earlier),
       last,
       entry => not is_of(entry, requests),
     )
   } else {
-    order.merges_alike(before, own, entry => not is_of(entry, requests))
+    entry_order.merges_alike(before, own, entry => not is_of(entry, requests))
   }
 }
 
 // An approval of `requests` has just added `own` to a sound history, which is sound again without.
 pub proof fn restores(was: History, now: History, requests: [Request], own: [Entry]) {
   require was.is_sound() and every entry in was.entries { not is_of(entry, requests) }
-  require now.entries == order.merged(was.entries, own)
+  require now.entries == entry_order.merged(was.entries, own)
   require identical(now.start, was.start) and now.opened == was.opened
   require every entry in own { draft.is_numbered_from(entry, requests) }
   claim now.without(requests).is_sound()

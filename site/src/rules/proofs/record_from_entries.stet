@@ -1,10 +1,10 @@
 // For proofs: one person's way through a history, which depends on their own entries alone. A
 // record is none while its person isn't in the registry.
 import time { Date }
-import ./history { Entry }
-import ./order
-import ./person { HouseholdId, Person, PersonId }
-import ./roll { Change }
+import ../history { Entry }
+import ../person { HouseholdId, Person, PersonId }
+import ../roll { Change }
+import ./entry_order
 
 pub spec fn own(entries: [Entry], id: PersonId) -> [Entry] {
   entries.filter(entry => entry.change.subject() == id)
@@ -77,7 +77,7 @@ pub spec fn is_same_person(one: Person, other: Person) -> Bool {
 
 // A record's name and birthday are those that it started or came with.
 pub proof fn came_with_name(first: Person?, entries: [Entry], id: PersonId, day: Date) {
-  claim if after_all(first, own(order.until(entries, day), id)) is some(now) {
+  claim if after_all(first, own(entry_order.until(entries, day), id)) is some(now) {
     (first is some(was) and is_same_person(was, now)) or any entry in entries {
       entry.change is :enter(who, came) and who == id and is_same_person(came, now)
     }
@@ -88,9 +88,9 @@ pub proof fn came_with_name(first: Person?, entries: [Entry], id: PersonId, day:
 
 // A record's name and birthday are those that it had on an earlier day, or came with since.
 pub proof fn keeps_name(first: Person?, entries: [Entry], id: PersonId, since: Date, day: Date) {
-  require order.is_by_date(entries) and since <= day
-  claim if after_all(first, own(order.until(entries, day), id)) is some(now) {
-    (after_all(first, own(order.until(entries, since), id)) is some(was)
+  require entry_order.is_by_date(entries) and since <= day
+  claim if after_all(first, own(entry_order.until(entries, day), id)) is some(now) {
+    (after_all(first, own(entry_order.until(entries, since), id)) is some(was)
         and is_same_person(was, now))
       or any entry in entries {
         entry.date > since
@@ -103,6 +103,6 @@ pub proof fn keeps_name(first: Person?, entries: [Entry], id: PersonId, since: D
   if entries.last() is some(last) and last.date > since {
     keeps_name(first, entries[..entries.size - 1], id, since, day)
   } else {
-    order.splits_at(entries, since, entries.size)
+    entry_order.splits_at(entries, since, entries.size)
   }
 }

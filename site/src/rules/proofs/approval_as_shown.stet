@@ -1,14 +1,14 @@
 // For proofs: approving a bundle does what its review showed.
 import time { Date, YearMonth }
-import ./bands { Bands }
-import ./draft
-import ./history { History }
-import ./office { Office }
-import ./person { HouseholdId }
-import ./preview { agree }
-import ./review { Effect, Review }
-import ./roll { Roll }
-import ./standing { Standing }
+import ../bands { Bands }
+import ../draft
+import ../history { History }
+import ../office { Office }
+import ../person { HouseholdId }
+import ../review { Effect, Review }
+import ../roll { Roll }
+import ../standing { Standing }
+import ./part_suffices { agree }
 
 // This holds for each review in the queue. It covers every household's people on every day, and the
 // figures both on the review's own day and at the end of any month.
