@@ -14,7 +14,7 @@ import ./schedule { Revision, Schedule }
 import ./proofs/as_if_never_approved
 import ./proofs/entry_order
 
-part office/taking_back
+part office/log, office/taking_back
 
 pub type Document = identity | birth | address | income | custody | death
 
@@ -132,26 +132,6 @@ spec fn Office.keeps_numbers_apart(self) -> Bool {
   }
 }
 
-// The decision has been logged, and has touched no request or hold but its own.
-spec fn Office.follows(self, was: Office, decision: Decision) -> Bool {
-  is_final = decision.verdict is :approved | :returned(_)
-  @decisions == was.decisions + [decision]
-    and @open == was.open.filter(request => not (is_final and decision.requests.has(request)))
-    and every id: RequestId {
-      if not is_among(id, decision.requests) {
-        @awaited.get(id) == was.awaited.get(id)
-      } else if decision.verdict is :held(documents) {
-        holds.has_gained(@awaited, was.awaited, id, documents)
-      } else {
-        not @awaited.has(id)
-      }
-    }
-}
-
-spec fn Office.has_open(self, requests: [Request]) -> Bool {
-  not requests.is_empty() and every request in requests { @open.has(request) }
-}
-
 // Whoever has the name and birthday that the entry brings has been told apart from its person.
 spec fn Office.has_cleared(self, entry: Entry, history: History) -> Bool {
   every id: PersonId {
@@ -265,13 +245,6 @@ pub fn Office.has_approved(self, ask: Ask) -> Bool {
   }
 
   false
-}
-
-// Whether the decision at this position in the log is an approval that hasn't been taken back.
-pub fn Office.stands(self, at: Int) -> Bool {
-  @decisions.get(at) is some(decision)
-    and decision.verdict is :approved
-    and not @decisions[at..].any(later => later.verdict is :taken_back(it, _) and it == at)
 }
 
 fn Office.has_returned(self, ask: Ask) -> Bool {
@@ -504,40 +477,10 @@ pub fn Office.release(edit self, requests: List<Request>, today: Date) {
   @decisions.push(Decision { on: today, verdict: :released, requests })
 }
 
-fn Office.check_open(self, requests: [Request]) {
-  if requests.is_empty() or requests.any(request => not @open.has(request)) {
-    fail Refusal.out_of_date
-  }
-}
-
-fn Office.close(edit self, take decision: Decision) {
-  proved require decision.verdict is :approved | :returned(_)
-  proved require every request in decision.requests { @open.has(request) }
-  claim @follows(old self, old decision)
-  claim every request in (old decision).requests { not is_among(request.id, @open) }
-
-  prove every later in 0..@open.size {
-    every earlier in 0..later { Int(@open[earlier].id) < Int(@open[later].id) }
-  }
-
-  @open.retain(request => not decision.requests.has(request))
-  lift_holds(edit @awaited, decision.requests)
-  @decisions.push(decision)
-}
-
 fn lift_holds(edit awaited: Map<RequestId, List<Document>>, requests: [Request]) {
   claim every id: RequestId {
     awaited.get(id) == if is_among(id, requests) { none } else { (old awaited).get(id) }
   }
 
   for request in requests { awaited.swap_remove(request.id) }
-}
-
-// The approval or return that took a request out of the queue, unless it has come back since.
-pub fn Office.outcome_of(self, id: RequestId) -> Decision? {
-  last = try @decisions.last_where(
-    decision => decision.verdict is :approved | :returned(_) | :taken_back(_, _)
-      and decision.requests.any(it => it.id == id)
-  )
-  if last.verdict is :taken_back(_, _) { none } else { last }
 }

@@ -57,16 +57,6 @@ fn sides(revision: Revision) -> List<Text> {
   [say(:before(described(revision.before))), say(:after(described(revision.after)))]
 }
 
-// For each approval that has been taken back, the position of the decision that did so.
-fn reversals_in(decisions: [Decision]) -> Map<Int, Int> {
-  var found = Map<Int, Int>()
-  for at, decision in decisions {
-    if decision.verdict is :taken_back(approval, _) { found[approval] = at }
-  }
-
-  found
-}
-
 fn row_for(at: Int, decision: Decision, reversal: Int?) -> Row {
   (verdict, detail): (Say, Text) = match decision.verdict {
     :approved if reversal is some(later) => (:was_approved, say(:see(later + 1)))
@@ -106,7 +96,7 @@ table tone(verdict: Verdict) -> Literal {
 pub view Decisions() at "/decisions" in Layout {
   var taking_back: (Int, Decision)? = none
 
-  live reversals = reversals_in(desk.office.decisions)
+  live reversals = desk.office.reversals()
   live rows = List.filled_by(
     desk.office.decisions.size,
     at => row_for(at, desk.office.decisions[at], @reversals.get(at)),
