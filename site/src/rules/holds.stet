@@ -5,6 +5,7 @@ import ./history { RequestId }
 import ./office { Document }
 import ./request { Request }
 
+// It has just the requests that are on hold.
 pub type Holds = Map<RequestId, List<Document>>
 
 pub spec fn awaits(holds: Holds, id: RequestId, document: Document) -> Bool {
@@ -118,6 +119,15 @@ pub fn add_to_all(edit holds: Holds, requests: [Request], documents: [Document])
 
     add(edit holds, request.id, documents)
   }
+}
+
+pub fn lift_all(edit holds: Holds, requests: [Request]) {
+  claim every id: RequestId {
+    holds.get(id)
+      == if any request in requests { request.id == id } { none } else { (old holds).get(id) }
+  }
+
+  for request in requests { holds.swap_remove(request.id) }
 }
 
 fn add(edit holds: Holds, id: RequestId, documents: [Document]) {

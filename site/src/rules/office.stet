@@ -5,7 +5,7 @@ import ./bundles
 import ./doubles { Double }
 import ./draft
 import ./history { Entry, Fault, History, RequestId }
-import ./holds
+import ./holds { Holds }
 import ./obstacles { Obstacle }
 import ./person { HouseholdId, Person, PersonId, oldest_age }
 import ./registry { Registry }
@@ -14,7 +14,7 @@ import ./schedule { Revision, Schedule }
 import ./proofs/as_if_never_approved
 import ./proofs/entry_order
 
-part office/log, office/taking_back
+part office/holding, office/log, office/taking_back
 
 pub type Document = identity | birth | address | income | custody | death
 
@@ -51,7 +51,7 @@ pub type Office {
   pub readonly registry: Registry,
   pub readonly bands: Schedule,
   pub readonly open: List<Request> = [],
-  pub readonly awaited: Map<RequestId, List<Document>> = Map(),  // For the requests on hold.
+  pub readonly awaited: Map<RequestId, List<Document>> = Map(),  // These are `Holds`.
   pub readonly decisions: List<Decision> = [],
   pub readonly corrected: List<Ask> = [],  // What requests said before they were corrected.
   pub readonly next_id: Int = 1,
@@ -210,14 +210,6 @@ pub fn Office.name_household(edit self, id: HouseholdId, name: Str) {
 }
 
 pub fn Office.bundles(self) -> List<List<Request>> { bundles.gather(@open, @registry.history) }
-
-pub fn Office.is_held(self, bundle: [Request]) -> Bool {
-  bundle.any(request => @awaited.has(request.id))
-}
-
-fn Office.holds_passed_on(self, leaving: [Request]) -> holds.Holds {
-  holds.passed_on(@awaited, @bundles(), leaving)
-}
 
 fn Office.check_ask(self, ask: Ask, replacing: RequestId? = none) {
   if (ask.change.households() + [ask.filed_by]).any(household => not @households.has(household)) {
@@ -426,61 +418,4 @@ pub fn Office.approve(edit self, bundle: List<Request>, today: Date) {
   proof if (old self).keeps_numbers_apart() {
     as_if_never_approved.restores(was, @registry.history, bundle, entries)
   }
-}
-
-// This may be part of a bundle, so that one bad request needn't keep the others waiting.
-pub fn Office.send_back(edit self, requests: List<Request>, reason: Str, today: Date) {
-  claim succeeds == (old self).has_open(requests)
-  claim if fails {
-    identical(self, old self)
-  } else {
-    @follows(
-      Office { ..old self, awaited: (old self).holds_passed_on(requests) },
-      Decision { on: today, verdict: :returned(reason), requests },
-    )
-  }
-
-  @check_open(requests)
-  @awaited = @holds_passed_on(requests)
-  @close(Decision { on: today, verdict: :returned(reason), requests })
-}
-
-// They may be on hold already, as when two tabs have asked the question.
-pub fn Office.hold(edit self, requests: List<Request>, documents: List<Document>, today: Date) {
-  claim succeeds == (old self).has_open(requests)
-  claim if succeeds {
-    every request in requests { @awaited.has(request.id) }
-  }
-
-  claim if fails {
-    identical(self, old self)
-  } else {
-    @follows(old self, Decision { on: today, verdict: :held(documents), requests })
-  }
-
-  @check_open(requests)
-  holds.add_to_all(edit @awaited, requests, documents)
-  @decisions.push(Decision { on: today, verdict: :held(documents), requests })
-}
-
-pub fn Office.release(edit self, requests: List<Request>, today: Date) {
-  claim succeeds == ((old self).has_open(requests) and (old self).is_held(requests))
-  claim if fails {
-    identical(self, old self)
-  } else {
-    @follows(old self, Decision { on: today, verdict: :released, requests })
-  }
-
-  @check_open(requests)
-  if not @is_held(requests) { fail Refusal.out_of_date }
-  lift_holds(edit @awaited, requests)
-  @decisions.push(Decision { on: today, verdict: :released, requests })
-}
-
-fn lift_holds(edit awaited: Map<RequestId, List<Document>>, requests: [Request]) {
-  claim every id: RequestId {
-    awaited.get(id) == if is_among(id, requests) { none } else { (old awaited).get(id) }
-  }
-
-  for request in requests { awaited.swap_remove(request.id) }
 }

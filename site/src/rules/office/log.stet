@@ -38,7 +38,7 @@ fn Office.close(edit self, take decision: Decision) {
   }
 
   @open.retain(request => not decision.requests.has(request))
-  lift_holds(edit @awaited, decision.requests)
+  holds.lift_all(edit @awaited, decision.requests)
   @decisions.push(decision)
 }
 
