@@ -1,4 +1,5 @@
 // The office has the registry, the bands and the queue, and everything that a clerk can do to them.
+// Each kind of step has a part in office/, and the claims on `Office` here cover all of the parts.
 import json { Json }
 import time { Date }
 import ./bundles
@@ -14,7 +15,7 @@ import ./schedule { Revision, Schedule }
 import ./proofs/as_if_never_approved
 import ./proofs/entry_order
 
-part office/holding, office/log, office/taking_back
+part office/approving, office/filing, office/holding, office/log, office/taking_back
 
 pub type Document = identity | birth | address | income | custody | death
 
@@ -29,9 +30,6 @@ pub type Verdict =
   | taken_back(approval: Int, reason: Text)  // `approval` is a position in the log, from 0.
 
 pub data Decision { on: Date, verdict: Verdict, requests: List<Request> }
-
-// What became of an earlier request that said the same. `filed` is in the queue or approved.
-pub type Repeat = filed | corrected | returned
 
 pub type Refusal =
   | unknown_household
@@ -132,26 +130,6 @@ spec fn Office.keeps_numbers_apart(self) -> Bool {
   }
 }
 
-// Whoever has the name and birthday that the entry brings has been told apart from its person.
-spec fn Office.has_cleared(self, entry: Entry, history: History) -> Bool {
-  every id: PersonId {
-    if doubles.meets(entry, id, history) { @are_told_apart(entry.change.subject(), id) }
-  }
-}
-
-// Whether the request can join the queue, if need be in place of another.
-spec fn Office.has_room_for(self, ask: Ask, replacing: RequestId?) -> Bool {
-  @households.has(ask.filed_by)
-    and (every household in ask.change.households() { @households.has(household) })
-    and ask.date >= @registry.history.opened
-    and (if ask.change is :enter(_, person) {
-      person.born <= ask.date and person.age(ask.date) <= 130
-    })
-    and every other in @open {
-      other.id == replacing or Ask { ..other.ask, note: ask.note } != ask
-    }
-}
-
 pub fn Office.new(
   households: Map<HouseholdId, Text>,
   registry: Registry,
@@ -210,212 +188,3 @@ pub fn Office.name_household(edit self, id: HouseholdId, name: Str) {
 }
 
 pub fn Office.bundles(self) -> List<List<Request>> { bundles.gather(@open, @registry.history) }
-
-fn Office.check_ask(self, ask: Ask, replacing: RequestId? = none) {
-  if (ask.change.households() + [ask.filed_by]).any(household => not @households.has(household)) {
-    fail Refusal.unknown_household
-  }
-
-  if ask.date < @registry.history.opened { fail Refusal.before_opening }
-  if ask.change is :enter(_, person) {
-    if person.born > ask.date { fail Refusal.not_born_yet }
-    if person.age(ask.date) > oldest_age { fail Refusal.too_old }
-  }
-
-  if @open.any(request => request.id != replacing and request.ask.repeats(ask)) {
-    fail Refusal.already_filed
-  }
-}
-
-pub fn Office.has_approved(self, ask: Ask) -> Bool {
-  claim result == any at, decision in @decisions {
-    @stands(at) and any request in decision.requests { request.ask.repeats(ask) }
-  }
-
-  for at, decision in @decisions {
-    if decision.requests.any(it => it.ask.repeats(ask)) and @stands(at) { return true }
-  }
-
-  false
-}
-
-fn Office.has_returned(self, ask: Ask) -> Bool {
-  @decisions.any(
-    decision => decision.verdict is :returned(_)
-      and decision.requests.any(it => it.ask.repeats(ask))
-  )
-}
-
-// A figure that was both corrected and returned counts as corrected, so that asking for the
-// returned ones again never undoes a correction.
-pub fn Office.repeat_of(self, ask: Ask) -> Repeat? {
-  if @open.any(request => request.ask.repeats(ask)) or @has_approved(ask) { return :filed }
-  if @corrected.any(earlier => earlier.repeats(ask)) { return :corrected }
-  if @has_returned(ask) { :returned } else { none }
-}
-
-pub fn Office.file(edit self, ask: Ask) -> RequestId {
-  claim succeeds == (old self).has_room_for(ask, none)
-  claim if fails {
-    identical(self, old self)
-  } else {
-    @open == old @open + [Request { id: result, ask }] and @repeat_of(ask) == :filed
-  }
-
-  @check_ask(ask)
-  id = RequestId(@next_id)
-  @open.push(Request { id, ask })
-  @next_id += 1
-  id
-}
-
-// A request that's on hold stays on hold, and so does the rest of its bundle.
-pub fn Office.correct(edit self, seen: Request, ask: Ask) {
-  claim succeeds == ((old @open).has(seen) and (old self).has_room_for(ask, seen.id))
-  claim if fails {
-    identical(self, old self)
-  } else {
-    @open == (old @open).map(it => if it == seen { Request { id: seen.id, ask } } else { it })
-      and @awaited == (old self).holds_passed_on([seen])
-  }
-
-  at = @open.find(seen) else fail Refusal.out_of_date
-  @check_ask(ask, replacing: seen.id)
-  @awaited = @holds_passed_on([seen])
-  if not ask.repeats(seen.ask) { @corrected.push(seen.ask) }
-  @open[at].ask = ask
-}
-
-fn Office.are_told_apart(self, one: PersonId, other: PersonId) -> Bool {
-  @decisions.any(
-    decision => decision.verdict == :told_apart(one, other)
-      or decision.verdict == :told_apart(other, one)
-  )
-}
-
-// Whom these entries might count twice, leaving out the pairs that a clerk has told apart.
-pub fn Office.doubles_in(self, entries: [Entry]) -> List<Obstacle> {
-  claim if result.is_empty() and @registry.history.plus(entries) returns proposed {
-    every entry in entries { @has_cleared(entry, proposed) }
-  }
-
-  if not entries.any(entry => entry.change is :enter(_, _)) { return [] }
-  proposed = @registry.history.plus(entries)
-  entries.flat_map(
-    entry => doubles.of(entry, proposed)
-      .filter(other => not @are_told_apart(entry.change.subject(), other.id))
-      .map(other => Obstacle.double(entry, other))
-  )
-}
-
-// Records that the person whom a request brings isn't `other`. The request still waits its turn.
-pub fn Office.tell_apart(edit self, seen: Request, other: PersonId, today: Date) {
-  spec own = seen.ask.change.subject()
-  claim succeeds == ((old @open).has(seen) and not (old self).are_told_apart(own, other))
-  claim if fails {
-    identical(self, old self)
-  } else {
-    @decisions
-      == old @decisions
-        + [Decision { on: today, verdict: :told_apart(own, other), requests: [seen] }]
-  }
-
-  claim @open == old @open
-
-  id = seen.ask.change.subject()
-  if not @open.has(seen) or @are_told_apart(id, other) { fail Refusal.out_of_date }
-  @decisions.push(Decision { on: today, verdict: :told_apart(id, other), requests: [seen] })
-}
-
-// `bundle` is what the clerk saw, so nothing is approved that wasn't on the screen.
-pub fn Office.approve(edit self, bundle: List<Request>, today: Date) {
-  spec was = old @registry.history
-  spec added = draft.shown(bundle, was)
-  claim if fails {
-    identical(self, old self)
-  } else {
-    @follows(old self, Decision { on: today, verdict: :approved, requests: bundle })
-  }
-
-  // The history gains what the bundle asked for, with both halves of each move in one entry.
-  claim if succeeds {
-    is_permutation(@registry.history.entries, was.entries + added)
-      and @registry.history.entries == entry_order.merged(was.entries, added)
-      and identical(@registry.history.start, was.start)
-      and @registry.history.opened == was.opened
-  }
-
-  claim if succeeds {
-    every entry in @registry.history.entries {
-      was.entries.has(entry) or draft.is_asked_for(entry, bundle)
-    }
-  }
-
-  claim if succeeds {
-    every request in bundle { draft.is_granted(request, added) }
-  }
-
-  // It can be taken back, which would remove these entries and no others.
-  claim if succeeds { @stands((old @decisions).size) }
-  claim if succeeds and (old self).keeps_numbers_apart() {
-    (every entry in added { draft.is_numbered_from(entry, bundle) })
-      and every entry in was.entries { not as_if_never_approved.is_of(entry, bundle) }
-  }
-
-  // Only open requests are approved, none of them is on hold, and nothing related is left behind.
-  claim if succeeds {
-    every request in bundle {
-      (old @open).has(request) and not (old @awaited).has(request.id)
-    }
-  }
-
-  claim if succeeds {
-    every left in @open {
-      not bundle.has(left)
-        and every request in bundle { not bundles.are_related(request, left, was) }
-    }
-  }
-
-  claim if succeeds { obstacles.gives_own_incomes(bundle, @registry.history) }
-
-  claim if succeeds {
-    every entry in added { (old self).has_cleared(entry, @registry.history) }
-  }
-
-  // Every change that was approved before stays with its person.
-  claim if succeeds {
-    every entry in was.entries { not doubles.passes_on(entry, was, @registry.history) }
-  }
-
-  // Nothing else stands in a bundle's way.
-  claim succeeds
-    == ((old self).bundles().has(bundle)
-      and not (old self).is_held(bundle)
-      and draft.of(bundle).lone.is_empty()
-      and obstacles.are_consistent(bundle, was.plus(added))
-      and (old self).doubles_in(added).is_empty()
-      and doubles.misdirected(was, was.plus(added)).is_empty()
-      and was.plus(added).is_sound())
-
-  if not @bundles().has(bundle) { fail Refusal.out_of_date }
-  if @is_held(bundle) { fail Refusal.on_hold }
-
-  entries = draft.shown(bundle, @registry.history)
-  proposed = @registry.history.plus(entries)
-  if not obstacles.in_requests(bundle, proposed).is_empty() { fail Refusal.has_obstacles }
-  if not @doubles_in(entries).is_empty() { fail Refusal.has_obstacles }
-  if not doubles.misdirected(@registry.history, proposed).is_empty() { fail Refusal.has_obstacles }
-  @registry = Registry.of(proposed) catch _ { fail Refusal.has_obstacles }
-  @close(Decision { on: today, verdict: :approved, requests: bundle })
-  prove every request in bundle {
-    Int(request.id) < @next_id and not is_among(request.id, @open)
-  }
-
-  prove every entry in @registry.history.entries {
-    was.entries.has(entry) or draft.is_numbered_from(entry, bundle)
-  }
-
-  proof if (old self).keeps_numbers_apart() {
-    as_if_never_approved.restores(was, @registry.history, bundle, entries)
-  }
-}
