@@ -188,7 +188,7 @@
   "site/src/views/loader.Say.changed_set: {set}: {count, plural, one {# band} other {# bands}}, to replace the current ones": "{set}: {count, plural, one {# faixa} other {# faixas}}, para substituir as atuais",
   "site/src/views/loader.Say.choose: Choose files": "Escolher arquivos",
   "site/src/views/loader.Say.corrected: {count, plural, one {# was corrected, and is skipped} other {# were corrected, and are skipped}}": "{count, plural, one {# foi corrigido e será ignorado} other {# foram corrigidos e serão ignorados}}",
-  "site/src/views/loader.Say.double: {first} and {second} have the same name and birthday. If they’re one person, take one row out.": "{first} e {second} têm o mesmo nome e a mesma data de nascimento. Se forem a mesma pessoa, retire uma das linhas.",
+  "site/src/views/loader.Say.namesake: {first} and {second} have the same name and birthday. If they’re one person, take one row out.": "{first} e {second} têm o mesmo nome e a mesma data de nascimento. Se forem a mesma pessoa, retire uma das linhas.",
   "site/src/views/loader.Say.drop: Drop CSV files of families, requests or bands here.": "Solte aqui arquivos CSV de famílias, pedidos ou faixas.",
   "site/src/views/loader.Say.families: {count, plural, one {# person} other {# people}}, to replace the registry, the queue and the decisions": "{count, plural, one {# pessoa} other {# pessoas}}, para substituir o cadastro, a fila e as decisões",
   "site/src/views/loader.Say.line: Line {line}: {mistake}": "Linha {line}: {mistake}",
@@ -239,7 +239,7 @@
   "site/src/views/notices.Say.already_registered: that person’s code is already in {household}": "o código dessa pessoa já está na família {household}",
   "site/src/views/notices.Say.awaited: On hold until the family brings: {documents}.": "Em espera até a família trazer: {documents}.",
   "site/src/views/notices.Say.conflict: Requests {first} and {second} give different answers for the same day. Correct or return one of them.": "Os pedidos {first} e {second} dão informações diferentes para o mesmo dia. Corrija ou devolva um deles.",
-  "site/src/views/notices.Say.double: {name} has the same name and birthday as {code} in {household}, and would be counted twice if they’re one person. If so, return or correct request {number}. Someone who changes household needs a move.": "{name} tem o mesmo nome e a mesma data de nascimento de {code}, da família {household}, e contaria duas vezes se for a mesma pessoa. Nesse caso, devolva ou corrija o pedido {number}. Quem muda de família precisa de uma saída e uma entrada.",
+  "site/src/views/notices.Say.namesake: {name} has the same name and birthday as {code} in {household}, and would be counted twice if they’re one person. If so, return or correct request {number}. Someone who changes household needs a move.": "{name} tem o mesmo nome e a mesma data de nascimento de {code}, da família {household}, e contaria duas vezes se for a mesma pessoa. Nesse caso, devolva ou corrija o pedido {number}. Quem muda de família precisa de uma saída e uma entrada.",
   "site/src/views/notices.Say.file_half: File the other half": "Registrar a outra parte",
   "site/src/views/notices.Say.lives_elsewhere: they would be living in {household} then": "a pessoa estaria na família {household} nessa data",
   "site/src/views/notices.Say.lone_half: {household} hasn’t confirmed {name}’s move. Both halves have to take effect together.": "A família {household} não confirmou a mudança de {name}. A saída e a entrada têm de valer juntas.",
@@ -293,7 +293,7 @@
   "site/src/views/take_back.Say.approved: “{change}” is approved for {day, date, long}.": "“{change}” foi aprovado para {day, date, long}.",
   "site/src/views/take_back.Say.cancel: Cancel": "Cancelar",
   "site/src/views/take_back.Say.confirm: Take back the approval": "Anular a aprovação",
-  "site/src/views/take_back.Say.double: {code} would still be in {household} with the same name and birthday, so one person might be counted twice.": "{code} continuaria na família {household} com o mesmo nome e a mesma data de nascimento, e uma pessoa poderia contar duas vezes.",
+  "site/src/views/take_back.Say.namesake: {code} would still be in {household} with the same name and birthday, so one person might be counted twice.": "{code} continuaria na família {household} com o mesmo nome e a mesma data de nascimento, e uma pessoa poderia contar duas vezes.",
   "site/src/views/take_back.Say.effect: Its changes leave the registry, and its requests go back to the queue.": "As alterações saem do cadastro, e os pedidos voltam para a fila.",
   "site/src/views/take_back.Say.first: Take back No. {order} ({requests}) first.": "Anule antes o nº {order} ({requests}).",
   "site/src/views/take_back.Say.misdirected: It would fall on {name}, who would still have that code.": "Isso passaria a valer para {name}, que continuaria com esse código.",

@@ -1,8 +1,8 @@
 // Loads the files that staff have chosen. Either all of them go in, or nothing changes.
 import time { Date }
 import ../rules/bands { Band, Bands }
-import ../rules/doubles
 import ../rules/impact { Impact }
+import ../rules/namesakes
 import ../rules/office { Office }
 import ../rules/person { PersonId }
 import ../rules/schedule { Revision }
@@ -21,7 +21,7 @@ pub data Report {
   content: Content? = none,
   rows: Int = 0,
   fates: List<Fate> = [],
-  doubles: List<(PersonId, PersonId)> = [],
+  namesakes: List<(PersonId, PersonId)> = [],
   revisions: List<Revision> = [],
   problems: List<Problem> = [],
 }
@@ -107,7 +107,7 @@ fn load(
   match content {
     :families => {
       loaded = families.read(file, opened)
-      report.doubles = doubles.within(loaded.registry.history.start)
+      report.namesakes = namesakes.within(loaded.registry.history.start)
       office = Office(loaded.names, loaded.registry, office.bands)
     }
     :bands => for set in read_bands(file) { report.revisions.push(put(edit office, set, today)) }

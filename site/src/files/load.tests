@@ -19,7 +19,7 @@ fn problems_in(text: Str) -> List<(Int?, Mistake)> {
   outcome.reports[0].problems.map(problem => (problem.line, problem.mistake))
 }
 
-test "files are told apart by their headings, and loaded in an order that works" {
+test "files are recognized by their headings, and loaded in an order that works" {
   office = loading([
     "data;família;tipo;pessoa;outra família\n10/03/2026;A;Saída;1;B\n",
     "band,up_to,eligible\nLow,300,yes\n",

@@ -248,7 +248,7 @@ fn Counter.release(edit self, chosen: Review) {
 
 fn Counter.tell_apart(edit self, chosen: Review) {
   for obstacle in chosen.obstacles {
-    :double(entry, other) = obstacle else continue
+    :namesake(entry, other) = obstacle else continue
     seen = chosen.requests.first_where(it => it.id == entry.requests[0]) else panic("it's there")
     @office.tell_apart(seen, other.id, today)
     @model.told_apart.push(Set.of([Text(entry.change.subject()), Text(other.id)]))

@@ -25,7 +25,7 @@ pub fn Names.of(office: Office) -> Names {
   var subjects = Map<RequestId, Text>()
   note_subjects(edit subjects, history)
   note_subjects(edit subjects, history.plus(draft.shown(office.open, history)))
-  Names { people, subjects, households: told_apart(office.households) }
+  Names { people, subjects, households: with_codes_where_shared(office.households) }
 }
 
 // A request that has a name already keeps it.
@@ -47,7 +47,7 @@ fn note_subjects(edit subjects: Map<RequestId, Text>, history: History) {
 }
 
 // Many families share a surname, and a clerk has to know which Silva is meant.
-fn told_apart(households: Map<HouseholdId, Text>) -> Map<HouseholdId, Text> {
+fn with_codes_where_shared(households: Map<HouseholdId, Text>) -> Map<HouseholdId, Text> {
   var uses = Map<Text, Int>()
   for _, name in households { uses.get_or_insert(name, 0) += 1 }
 

@@ -1,7 +1,7 @@
 // Whatever stands in the way of approving a bundle.
-import ./doubles { Double }
 import ./draft
 import ./history { Entry, Fault, History }
+import ./namesakes { Namesake }
 import ./person { Income, Person }
 import ./request { Ask, Request }
 
@@ -10,7 +10,8 @@ pub type Obstacle =
   | conflict(first: Request, second: Request)
   // A household gave the income of someone who isn't its own that day.
   | stranger(request: Request)
-  | double(entry: Entry, other: Double)  // Whom the entry brings may be in the registry already.
+  // Whom the entry brings may be in the registry already.
+  | namesake(entry: Entry, other: Namesake)
   | misdirected(entry: Entry, onto: Person)  // An approved change would fall on someone else.
   | fault(Fault)
 

@@ -3,14 +3,16 @@
 import json { Json }
 import time { Date }
 import ./bundles
-import ./doubles { Double }
 import ./draft
 import ./history { Entry, Fault, History, RequestId }
 import ./holds { Holds }
+import ./identity
+import ./namesakes { Namesake }
 import ./obstacles { Obstacle }
 import ./person { HouseholdId, Person, PersonId, oldest_age }
 import ./registry { Registry }
 import ./request { Ask, Request }
+import ./reused_codes
 import ./schedule { Revision, Schedule }
 import ./proofs/as_if_never_approved
 import ./proofs/entry_order

@@ -431,7 +431,7 @@ test "an exit isn't taken back once its person has come in again under another c
   office.approve_first()
   if is_refused {
     expect office.hindrances(0)
-      == [:double(office.registry.history.entries[1], Double { id: ana, home: silva })]
+      == [:namesake(office.registry.history.entries[1], Namesake { id: ana, home: silva })]
     expect office.take_back_at(0) fails Refusal.relied_on
   } else {
     expect office.take_back_at(0) succeeds

@@ -3,7 +3,6 @@
 import time { Date, YearMonth }
 import ./bands { Bands }
 import ./bundles
-import ./doubles
 import ./draft
 import ./history { Entry, History, RequestId }
 import ./holds
@@ -11,6 +10,7 @@ import ./obstacles { Obstacle }
 import ./office { Document, Office }
 import ./person { HouseholdId }
 import ./request { Request }
+import ./reused_codes
 import ./roll { Roll }
 import ./schedule { Schedule }
 import ./standing { Shift, Standing }
@@ -63,8 +63,9 @@ fn of(bundle: [Request], office: Office) -> Review {
   }
 
   found = obstacles.in_requests(bundle, after)
-    + office.doubles_in(entries)
-    + doubles.misdirected(before, after).map((entry, onto) => Obstacle.misdirected(entry, onto))
+    + office.namesakes_in(entries)
+    + reused_codes.misdirected(before, after)
+      .map((entry, onto) => Obstacle.misdirected(entry, onto))
     + faults_among(households, after)
   day = entries[entries.size - 1].date
   Review {

@@ -61,7 +61,7 @@ test "a person who was picked from another household isn't filed" {
   expect tab.texts(css("dialog .alert")) == ["“Person” still needs an answer."]
 }
 
-test "two households with one name are told apart by their codes" {
+test "two households with one name are shown with their codes" {
   tab = open_tab("/")
   begin(tab, "Departure", "Cardoso")
   tab.type("Going to", "Cardoso")
@@ -146,7 +146,7 @@ test "someone who is given a code that another has left goes by their own name" 
   expect tab.texts(css(".changes li"))[1] == "Diego Ribeiro leaves the registry Dec 10, 2026"
 }
 
-test "two people with one name in a household are told apart by their codes" {
+test "two people with one name in a household are shown with their codes" {
   tab = open_tab("/")
   add_adult(tab, "Gomes", "P90", "Sebastião Gomes", "1985-01-01")
   begin(tab, "Exit from the registry", "Gomes")

@@ -18,27 +18,27 @@ import ./words
 const most_problems = 8
 const most_bytes = 5_000_000  // A browser won't save more than about this much for one site.
 
-table Say                            | text: Literal? {
-  drop                               | `Drop CSV files of families, requests or bands here.`
-  choose                             | `Choose files`
-  unreadable(name: Text)             | `{name} couldn’t be read, or is over 5 MB.`
-  families(count: Int)               | `{count, plural, one {# person} other {# people}}, to replace the registry, the queue and the decisions`
-  new_set(set: Text, count: Int)     | `{set}: {count, plural, one {# band} other {# bands}}, as a new set`
-  changed_set(set: Text, count: Int) | `{set}: {count, plural, one {# band} other {# bands}}, to replace the current ones`
-  same_set(set: Text)                | `{set}: the same as now`
-  requests(count: Int)               | `{count, plural, one {# request} other {# requests}}, to add to the queue`
-  repeats(count: Int)                | `{count, plural, one {# was filed before, and is skipped} other {# were filed before, and are skipped}}`
-  corrected(count: Int)              | `{count, plural, one {# was corrected, and is skipped} other {# were corrected, and are skipped}}`
-  returned(count: Int)               | `{count, plural, one {# was returned, and is skipped} other {# were returned, and are skipped}}`
-  refile                             | `File the returned requests again`
-  double(first: Text, second: Text)  | `{first} and {second} have the same name and birthday. If they’re one person, take one row out.`
-  remove(name: Text)                 | `Remove {name}`
-  line(line: Int, mistake: Text)     | `Line {line}: {mistake}`
-  more(count: Int)                   | `And {count} more.`
-  as_of                              | `The families are as they were on`
-  new_households(names: Text)        | `The requests name new households: {names}.`
-  load                               | `Load`
-  loaded                             | `The files are loaded.`
+table Say                             | text: Literal? {
+  drop                                | `Drop CSV files of families, requests or bands here.`
+  choose                              | `Choose files`
+  unreadable(name: Text)              | `{name} couldn’t be read, or is over 5 MB.`
+  families(count: Int)                | `{count, plural, one {# person} other {# people}}, to replace the registry, the queue and the decisions`
+  new_set(set: Text, count: Int)      | `{set}: {count, plural, one {# band} other {# bands}}, as a new set`
+  changed_set(set: Text, count: Int)  | `{set}: {count, plural, one {# band} other {# bands}}, to replace the current ones`
+  same_set(set: Text)                 | `{set}: the same as now`
+  requests(count: Int)                | `{count, plural, one {# request} other {# requests}}, to add to the queue`
+  repeats(count: Int)                 | `{count, plural, one {# was filed before, and is skipped} other {# were filed before, and are skipped}}`
+  corrected(count: Int)               | `{count, plural, one {# was corrected, and is skipped} other {# were corrected, and are skipped}}`
+  returned(count: Int)                | `{count, plural, one {# was returned, and is skipped} other {# were returned, and are skipped}}`
+  refile                              | `File the returned requests again`
+  namesake(first: Text, second: Text) | `{first} and {second} have the same name and birthday. If they’re one person, take one row out.`
+  remove(name: Text)                  | `Remove {name}`
+  line(line: Int, mistake: Text)      | `Line {line}: {mistake}`
+  more(count: Int)                    | `And {count} more.`
+  as_of                               | `The families are as they were on`
+  new_households(names: Text)         | `The requests name new households: {names}.`
+  load                                | `Load`
+  loaded                              | `The files are loaded.`
 }
 
 Say is translated
@@ -137,11 +137,11 @@ view FileReport(report: Report, on.remove) {
         count = report.fates.count(fate => fate == :skipped(repeat))
         if count > 0 { <p>{skipped(repeat, count)}</p> }
       }
-      for (first, second) in report.doubles[..min(report.doubles.size, most_problems)] key second {
-        <p class="warning">{say(:double(Text(first), Text(second)))}</p>
+      for (one, other) in report.namesakes[..min(report.namesakes.size, most_problems)] key other {
+        <p class="warning">{say(:namesake(Text(one), Text(other)))}</p>
       }
-      if report.doubles.size > most_problems {
-        <p>{say(:more(report.doubles.size - most_problems))}</p>
+      if report.namesakes.size > most_problems {
+        <p>{say(:more(report.namesakes.size - most_problems))}</p>
       }
       for at, problem in report.problems[..min(report.problems.size, most_problems)] key at {
         mistake = mistakes.explain(problem.mistake)

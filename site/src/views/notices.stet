@@ -30,7 +30,7 @@ table Say                                        | text: Literal? {
   lives_elsewhere(household: Text)               | `they would be living in {household} then`
   too_young(age: Int)                            | `they would be under {age}`
   nobody_responsible(household: Text)            | `{household} would have no responsible person. That’s allowed, since it would have no children.`
-  double(name: Text, code: Text, household: Text, number: Text) | `{name} has the same name and birthday as {code} in {household}, and would be counted twice if they’re one person. If so, return or correct request {number}. Someone who changes household needs a move.`
+  namesake(name: Text, code: Text, household: Text, number: Text) | `{name} has the same name and birthday as {code} in {household}, and would be counted twice if they’re one person. If so, return or correct request {number}. Someone who changes household needs a move.`
   awaited(documents: Text)                       | `On hold until the family brings: {documents}.`
   file_half                                      | `File the other half`
   tell_apart                                     | `They’re different people`
@@ -55,7 +55,7 @@ pub view Notices(review: Review) {
           {say(:file_half)}
         </button>
         // With a key for each pair, a double click can't reach the next one.
-        :double(entry, other) => <button
+        :namesake(entry, other) => <button
           key={(entry.requests[0], other.id)}
           on.click={decide.tell_apart(request_for(entry, review), other.id)}
         >
@@ -101,7 +101,7 @@ fn explain(obstacle: Obstacle, review: Review) -> Text {
     )
     :conflict(first, second) => :conflict(words.number(first.id), words.number(second.id))
     :stranger(request) => stranger(request, review)
-    :double(entry, other) => :double(
+    :namesake(entry, other) => :namesake(
       desk.names.subject(entry.requests[0], entry.change),
       Text(other.id),
       words.household(other.home),

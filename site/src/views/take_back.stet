@@ -20,7 +20,7 @@ table Say                                | text: Literal? {
   cancel                                 | `Cancel`
   approved(change: Text, day: Date)      | `“{change}” is approved for {day, date, long}.`
   misfit(reason: Text)                   | `It would be impossible, because {reason}.`
-  double(code: Text, household: Text)    | `{code} would still be in {household} with the same name and birthday, so one person might be counted twice.`
+  namesake(code: Text, household: Text)  | `{code} would still be in {household} with the same name and birthday, so one person might be counted twice.`
   misdirected(name: Text)                | `It would fall on {name}, who would still have that code.`
   first(order: Int, requests: Text)      | `Take back No. {order} ({requests}) first.`
   unattended(household: Text, day: Date) | `From {day, date, long}, the children in {household} would have no responsible person. First approve one, or take back the change that would leave them without.`
@@ -90,7 +90,7 @@ fn explain(hindrance: Hindrance) -> Text {
     :fault(:unattended(home, since)) => return say(:unattended(words.household(home), since))
     :fault(:too_early(_)) => panic("the entries that remain are still in order")
     :fault(:misfit(entry, why)) => (copy entry, :misfit(notices.reason(why)))
-    :double(entry, other) => (copy entry, :double(Text(other.id), words.household(other.home)))
+    :namesake(entry, other) => (copy entry, :namesake(Text(other.id), words.household(other.home)))
     :misdirected(entry, onto) => (copy entry, :misdirected(onto.name))
   }
 

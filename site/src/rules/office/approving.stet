@@ -58,7 +58,7 @@ pub fn Office.approve(edit self, bundle: List<Request>, today: Date) {
 
   // Every change that was approved before stays with its person.
   claim if succeeds {
-    every entry in was.entries { not doubles.passes_on(entry, was, @registry.history) }
+    every entry in was.entries { not reused_codes.passes_on(entry, was, @registry.history) }
   }
 
   // Nothing else stands in a bundle's way.
@@ -67,8 +67,8 @@ pub fn Office.approve(edit self, bundle: List<Request>, today: Date) {
       and not (old self).is_held(bundle)
       and draft.of(bundle).lone.is_empty()
       and obstacles.are_consistent(bundle, was.plus(added))
-      and (old self).doubles_in(added).is_empty()
-      and doubles.misdirected(was, was.plus(added)).is_empty()
+      and (old self).namesakes_in(added).is_empty()
+      and reused_codes.misdirected(was, was.plus(added)).is_empty()
       and was.plus(added).is_sound())
 
   if not @bundles().has(bundle) { fail Refusal.out_of_date }
@@ -77,8 +77,11 @@ pub fn Office.approve(edit self, bundle: List<Request>, today: Date) {
   entries = draft.shown(bundle, @registry.history)
   proposed = @registry.history.plus(entries)
   if not obstacles.in_requests(bundle, proposed).is_empty() { fail Refusal.has_obstacles }
-  if not @doubles_in(entries).is_empty() { fail Refusal.has_obstacles }
-  if not doubles.misdirected(@registry.history, proposed).is_empty() { fail Refusal.has_obstacles }
+  if not @namesakes_in(entries).is_empty() { fail Refusal.has_obstacles }
+  if not reused_codes.misdirected(@registry.history, proposed).is_empty() {
+    fail Refusal.has_obstacles
+  }
+
   @registry = Registry.of(proposed) catch _ { fail Refusal.has_obstacles }
   @close(Decision { on: today, verdict: :approved, requests: bundle })
   prove every request in bundle {
@@ -123,12 +126,12 @@ fn Office.are_told_apart(self, one: PersonId, other: PersonId) -> Bool {
 // Whoever has the name and birthday that the entry brings has been told apart from its person.
 spec fn Office.has_cleared(self, entry: Entry, history: History) -> Bool {
   every id: PersonId {
-    if doubles.meets(entry, id, history) { @are_told_apart(entry.change.subject(), id) }
+    if namesakes.meets(entry, id, history) { @are_told_apart(entry.change.subject(), id) }
   }
 }
 
 // Whom these entries might count twice, leaving out the pairs that a clerk has told apart.
-pub fn Office.doubles_in(self, entries: [Entry]) -> List<Obstacle> {
+pub fn Office.namesakes_in(self, entries: [Entry]) -> List<Obstacle> {
   claim if result.is_empty() and @registry.history.plus(entries) returns proposed {
     every entry in entries { @has_cleared(entry, proposed) }
   }
@@ -136,8 +139,8 @@ pub fn Office.doubles_in(self, entries: [Entry]) -> List<Obstacle> {
   if not entries.any(entry => entry.change is :enter(_, _)) { return [] }
   proposed = @registry.history.plus(entries)
   entries.flat_map(
-    entry => doubles.of(entry, proposed)
+    entry => namesakes.of(entry, proposed)
       .filter(other => not @are_told_apart(entry.change.subject(), other.id))
-      .map(other => Obstacle.double(entry, other))
+      .map(other => Obstacle.namesake(entry, other))
   )
 }

@@ -4,7 +4,7 @@ part of office
 // What would go wrong with the other approvals if one were taken back.
 pub type Hindrance =
   | fault(Fault)
-  | double(entry: Entry, other: Double)      // Whom the entry brought would meet a namesake.
+  | namesake(entry: Entry, other: Namesake)  // Whom the entry brought would meet a namesake.
   | misdirected(entry: Entry, onto: Person)  // Someone else would have the entry's code.
 
 // `seen` is what the clerk saw at this position in the log, which another tab may have replaced.
@@ -92,7 +92,7 @@ pub fn Office.hindrances(self, at: Int) -> List<Hindrance> {
   if not faults.is_empty() { return faults.map(fault => Hindrance.fault(fault)) }
   if @is_on_top(at) { return [] }
 
-  @new_doubles(now) + @misdirections(at, now)
+  @new_namesakes(now) + @misdirections(at, now)
 }
 
 // The next three are why the newest approval is never refused for the others' sake. The newest
@@ -130,24 +130,24 @@ spec fn Office.can_spare_newest(self) -> Bool {
 // Whoever an entry would newly find with its person's name and birthday has been told apart.
 spec fn Office.meets_nobody_new(self, entry: Entry, now: History) -> Bool {
   every id: PersonId {
-    if doubles.finds_there(entry, id, now) {
-      doubles.finds_there(entry, id, @registry.history)
+    if namesakes.finds_there(entry, id, now) {
+      namesakes.finds_there(entry, id, @registry.history)
         or @are_told_apart(entry.change.subject(), id)
     }
   }
 }
 
-fn Office.new_doubles(self, now: History) -> List<Hindrance> {
+fn Office.new_namesakes(self, now: History) -> List<Hindrance> {
   claim result.is_empty() == every entry in now.entries { @meets_nobody_new(entry, now) }
 
   var found = List<Hindrance>()
   for at, entry in now.entries {
     invariant found.is_empty() == every done in now.entries[..at] { @meets_nobody_new(done, now) }
 
-    met = doubles.newly_met(entry, @registry.history, now)
+    met = namesakes.newly_met(entry, @registry.history, now)
       .filter(other => not @are_told_apart(entry.change.subject(), other.id))
     prove met.is_empty() == @meets_nobody_new(entry, now)
-    found.append(met.map(other => Hindrance.double(entry, other)))
+    found.append(met.map(other => Hindrance.namesake(entry, other)))
   }
 
   found
@@ -156,18 +156,18 @@ fn Office.new_doubles(self, now: History) -> List<Hindrance> {
 // The entry falls on the same person in `now`, or goes back to the one whom it had before the
 // approval at this position. Earlier releases let an approval take a change from its person.
 spec fn Office.finds_its_person(self, entry: Entry, at: Int, now: History) -> Bool {
-  not doubles.passes_on(entry, @registry.history, now)
-    or doubles.falls_alike(entry, @history_before(at), now)
+  not reused_codes.passes_on(entry, @registry.history, now)
+    or reused_codes.falls_on_same_person(entry, @history_before(at), now)
 }
 
 fn Office.misdirections(self, at: Int, now: History) -> List<Hindrance> {
   claim result.is_empty() == every entry: Entry { @finds_its_person(entry, at, now) }
 
-  moved = doubles.misdirected(@registry.history, now)
+  moved = reused_codes.misdirected(@registry.history, now)
   if moved.is_empty() { return [] }
-  meant = doubles.subjects(@history_before(at))
+  meant = reused_codes.subjects(@history_before(at))
   moved
-    .filter((entry, onto) => not (meant.get(entry) is some(own) and doubles.look_alike(own, onto)))
+    .filter((entry, onto) => not (meant.get(entry) is some(own) and identity.matches(own, onto)))
     .map((entry, onto) => Hindrance.misdirected(entry, onto))
 }
 

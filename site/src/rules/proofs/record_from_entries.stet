@@ -71,15 +71,16 @@ pub proof fn goes_on_from(first: Person?, early: [Entry], late: [Entry]) {
   if late.size > 0 { goes_on_from(first, early, late[..late.size - 1]) }
 }
 
-pub spec fn is_same_person(one: Person, other: Person) -> Bool {
+// To the letter, which is more than `identity.matches` asks.
+pub spec fn are_written_alike(one: Person, other: Person) -> Bool {
   one.name == other.name and one.born == other.born
 }
 
 // A record's name and birthday are those that it started or came with.
 pub proof fn came_with_name(first: Person?, entries: [Entry], id: PersonId, day: Date) {
   claim if after_all(first, own(entry_order.until(entries, day), id)) is some(now) {
-    (first is some(was) and is_same_person(was, now)) or any entry in entries {
-      entry.change is :enter(who, came) and who == id and is_same_person(came, now)
+    (first is some(was) and are_written_alike(was, now)) or any entry in entries {
+      entry.change is :enter(who, came) and who == id and are_written_alike(came, now)
     }
   }
 
@@ -91,12 +92,12 @@ pub proof fn keeps_name(first: Person?, entries: [Entry], id: PersonId, since: D
   require entry_order.is_by_date(entries) and since <= day
   claim if after_all(first, own(entry_order.until(entries, day), id)) is some(now) {
     (after_all(first, own(entry_order.until(entries, since), id)) is some(was)
-        and is_same_person(was, now))
+        and are_written_alike(was, now))
       or any entry in entries {
         entry.date > since
           and entry.change is :enter(who, came)
           and who == id
-          and is_same_person(came, now)
+          and are_written_alike(came, now)
       }
   }
 

@@ -4,7 +4,7 @@ import ./roll { Change }
 
 type Story = was_loaded | came_earlier | comes_later | has_moved | has_left | leaves_later
 
-test "a newcomer's double is found however they came, unless they have left" (
+test "a newcomer's namesake is found however they came, unless they have left" (
   story: Story,
   has_same_birthday: Bool,
 ) {
@@ -31,7 +31,7 @@ test "a newcomer's double is found however they came, unless they have left" (
 
   found = of(entry, History { opened: day("2026-01-01"), start }.plus(approved + [entry]))
   if has_same_birthday and name != "João Lira" and story != :has_left {
-    expect found == [Double { id: first, home: if story == :has_moved { costa } else { silva } }]
+    expect found == [Namesake { id: first, home: if story == :has_moved { costa } else { silva } }]
   } else {
     expect found == []
   }
