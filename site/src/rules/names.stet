@@ -3,6 +3,7 @@ import ./draft
 import ./history { History, RequestId }
 import ./office { Office }
 import ./person { HouseholdId, PersonId }
+import ./reused_codes
 import ./roll { Change }
 
 pub type Names {
@@ -30,19 +31,12 @@ pub fn Names.of(office: Office) -> Names {
 
 // A request that has a name already keeps it.
 fn note_subjects(edit subjects: Map<RequestId, Text>, history: History) {
-  var roll = copy history.start
-  for entry in history.entries {
-    subject = if entry.change is :enter(_, person) {
-      some(person)
-    } else {
-      roll.people.get(entry.change.subject())
-    }
-
+  holders = reused_codes.holders_in(history)
+  for at, entry in history.entries {
+    subject = if entry.change is :enter(_, person) { person } else { holders[at] else continue }
     for id in entry.requests {
-      if subject is some(person) and not subjects.has(id) { subjects[id] = person.name }
+      if not subjects.has(id) { subjects[id] = subject.name }
     }
-
-    roll.apply(entry.change, entry.date)
   }
 }
 

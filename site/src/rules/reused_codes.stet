@@ -38,23 +38,42 @@ pub fn misdirected(was: History, now: History) -> Map<Entry, Person> {
 pub fn subjects(history: History) -> Map<Entry, Person> {
   claim every entry: Entry { result.get(entry) == falls_on(entry, history) }
 
-  var found = Map<Entry, Person>(), seen = Set<Entry>(), roll = copy history.start
+  holders = holders_in(history)
+  var found = Map<Entry, Person>(), seen = Set<Entry>()
   for at, entry in history.entries {
-    invariant every id: PersonId {
-      roll.people.get(id) == record_after(history.start, history.entries[..at], id)
-    }
-
     invariant every done: Entry {
       seen.has(done) == history.entries[..at].has(done)
         and found.get(done) == if seen.has(done) { falls_on(done, history) } else { none }
     }
 
-    if seen.add(entry) and roll.people.get(entry.change.subject()) is some(person) {
-      found[entry] = person
-    }
-
-    roll.apply(entry.change, entry.date)
+    if seen.add(entry) and holders[at] is some(person) { found[entry] = person }
   }
 
   found
+}
+
+// For each of a history's entries in turn, who holds its code just before it takes effect.
+pub fn holders_in(history: History) -> List<Person?> {
+  claim result.size == history.entries.size and are_holders(result, history)
+
+  var holders = List<Person?>(), roll = copy history.start
+  for at, entry in history.entries {
+    invariant every id: PersonId {
+      roll.people.get(id) == record_after(history.start, history.entries[..at], id)
+    }
+
+    invariant holders.size == at and are_holders(holders, history)
+
+    holders.push(roll.people.get(entry.change.subject()))
+    roll.apply(entry.change, entry.date)
+  }
+
+  holders
+}
+
+spec fn are_holders(holders: [Person?], history: History) -> Bool {
+  every at, holder in holders {
+    history.entries.get(at) is some(entry)
+      and holder == record_after(history.start, history.entries[..at], entry.change.subject())
+  }
 }
