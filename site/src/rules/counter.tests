@@ -248,7 +248,7 @@ fn Counter.release(edit self, chosen: Review) {
 
 fn Counter.tell_apart(edit self, chosen: Review) {
   for obstacle in chosen.obstacles {
-    :namesake(entry, other) = obstacle else continue
+    :harm(:namesake(entry, other)) = obstacle else continue
     seen = chosen.requests.first_where(it => it.id == entry.requests[0]) else panic("it's there")
     @office.tell_apart(seen, other.id, today)
     @model.told_apart.push(Set.of([Text(entry.change.subject()), Text(other.id)]))
@@ -528,7 +528,7 @@ fn Counter.take_back(edit self, at: Int) {
   seen = before.decisions[position]
   is_on_top = at == @approvals.size - 1 and not @approvals[at].is_disturbed
   is_possible = is_on_top or @model.would_take_back(at)
-  expect before.hindrances(position).is_empty() == is_possible
+  expect before.harms_without(position).is_empty() == is_possible
   if not is_possible {
     expect @office.take_back(position, seen, "Wrong", today) fails Refusal.relied_on
     expect @office == before

@@ -2,7 +2,7 @@
 // hold has to be passed on before a request is returned or corrected, which may break the bundle
 // up.
 import ./history { RequestId }
-import ./office { Document }
+import ./office { Document, is_among }
 import ./request { Request }
 
 // It has just the requests that are on hold.
@@ -123,8 +123,7 @@ pub fn add_to_all(edit holds: Holds, requests: [Request], documents: [Document])
 
 pub fn lift_all(edit holds: Holds, requests: [Request]) {
   claim every id: RequestId {
-    holds.get(id)
-      == if any request in requests { request.id == id } { none } else { (old holds).get(id) }
+    holds.get(id) == if is_among(id, requests) { none } else { (old holds).get(id) }
   }
 
   for request in requests { holds.swap_remove(request.id) }

@@ -1,19 +1,50 @@
-// Whatever stands in the way of approving a bundle.
+// Whatever stands in the way of approving a bundle, apart from a hold.
 import ./draft
 import ./history { Entry, Fault, History }
 import ./namesakes { Namesake }
+import ./office { Office }
 import ./person { Income, Person }
 import ./request { Ask, Request }
+import ./reused_codes
 
 pub type Obstacle =
   | lone_half(request: Request)
   | conflict(first: Request, second: Request)
   // A household gave the income of someone who isn't its own that day.
   | stranger(request: Request)
-  // Whom the entry brings may be in the registry already.
-  | namesake(entry: Entry, other: Namesake)
+  | harm(Harm)
+
+// What would be wrong with the registry after an approval, or after a take-back.
+pub type Harm =
+  | namesake(entry: Entry, other: Namesake)  // Whom the entry brings might be counted twice.
   | misdirected(entry: Entry, onto: Person)  // An approved change would fall on someone else.
   | fault(Fault)
+
+// Whom the entry brings may be in the registry already.
+
+// `entries` are the bundle's, and `after` is `before` with them in it. An approval passes the whole
+// registry, and a review just the part that the bundle touches. Either way, namesakes are looked
+// for in the whole.
+pub fn of(
+  bundle: [Request],
+  entries: [Entry],
+  before: History,
+  after: History,
+  office: Office,
+) -> List<Obstacle> {
+  claim result.is_empty()
+    == (draft.of(bundle).lone.is_empty()
+      and are_consistent(bundle, after)
+      and office.namesakes_in(entries).is_empty()
+      and reused_codes.misdirected(before, after).is_empty()
+      and after.is_sound())
+  claim if result.is_empty() { gives_own_incomes(bundle, after) }
+
+  harms = office.namesakes_in(entries)
+    + reused_codes.misdirected(before, after).map((entry, onto) => Harm.misdirected(entry, onto))
+    + after.faults().map(fault => Harm.fault(fault))
+  in_requests(bundle, after) + harms.map(harm => Obstacle.harm(harm))
+}
 
 // The request says what its person earns. A birth doesn't.
 spec fn states(ask: Ask, amount: Income) -> Bool {
@@ -70,7 +101,7 @@ pub spec fn gives_own_incomes(bundle: [Request], history: History) -> Bool {
 }
 
 // What's wrong with the requests themselves. `proposed` is the history with the bundle in it.
-pub fn in_requests(bundle: [Request], proposed: History) -> List<Obstacle> {
+fn in_requests(bundle: [Request], proposed: History) -> List<Obstacle> {
   claim result.is_empty() == (draft.of(bundle).lone.is_empty() and are_consistent(bundle, proposed))
   claim if result.is_empty() { gives_own_incomes(bundle, proposed) }
 

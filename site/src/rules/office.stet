@@ -8,7 +8,7 @@ import ./history { Entry, Fault, History, RequestId }
 import ./holds { Holds }
 import ./identity
 import ./namesakes { Namesake }
-import ./obstacles { Obstacle }
+import ./obstacles { Harm }
 import ./person { HouseholdId, Person, PersonId, oldest_age }
 import ./registry { Registry }
 import ./request { Ask, Request }
@@ -121,7 +121,7 @@ pub type Office {
 
 pub Office is Json { is_saved = true }
 
-spec fn is_among(id: RequestId, requests: [Request]) -> Bool {
+pub spec fn is_among(id: RequestId, requests: [Request]) -> Bool {
   any request in requests { request.id == id }
 }
 

@@ -430,7 +430,7 @@ test "an exit isn't taken back once its person has come in again under another c
   if not is_refused { office.tell_apart(copy office.open[0], ana, today) }
   office.approve_first()
   if is_refused {
-    expect office.hindrances(0)
+    expect office.harms_without(0)
       == [:namesake(office.registry.history.entries[1], Namesake { id: ana, home: silva })]
     expect office.take_back_at(0) fails Refusal.relied_on
   } else {

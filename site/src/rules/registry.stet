@@ -11,13 +11,20 @@ pub type Registry { pub readonly history: History }
   claim all_take_effect(@history.start, @history.entries)
   claim @history.is_in_order()
 
-// This is the only way to make a registry, so every approval and every file goes through it.
 pub fn Registry.of(take history: History) -> Registry {
   claim succeeds == history.faults().is_empty()
   claim succeeds == history.is_sound()
   claim if succeeds { identical(result.history, history) }
 
   if not history.faults().is_empty() { fail Unsound {} }
+  Registry { history }
+}
+
+// For a caller that has just looked for faults itself, so that the history isn't replayed twice.
+pub fn Registry.of_sound(take history: History) -> Registry {
+  proved require history.is_sound()
+  claim identical(result.history, history)
+
   Registry { history }
 }
 

@@ -10,7 +10,6 @@ import ./obstacles { Obstacle }
 import ./office { Document, Office }
 import ./person { HouseholdId }
 import ./request { Request }
-import ./reused_codes
 import ./roll { Roll }
 import ./schedule { Schedule }
 import ./standing { Shift, Standing }
@@ -62,11 +61,8 @@ fn of(bundle: [Request], office: Office) -> Review {
     part_suffices.is_enough(before, after, whole, now, entries, people, households)
   }
 
-  found = obstacles.in_requests(bundle, after)
-    + office.namesakes_in(entries)
-    + reused_codes.misdirected(before, after)
-      .map((entry, onto) => Obstacle.misdirected(entry, onto))
-    + faults_among(households, after)
+  found = obstacles.of(bundle, entries, before, after, office)
+    .filter(obstacle => not is_false_alarm(obstacle, households))
   day = entries[entries.size - 1].date
   Review {
     id: bundle[0].id,
@@ -88,12 +84,10 @@ fn of(bundle: [Request], office: Office) -> Review {
   }
 }
 
-// Other households are only partly in this history, so they may seem to have nobody responsible.
-fn faults_among(households: [HouseholdId], history: History) -> List<Obstacle> {
-  history.faults().filter_map(fault => match fault {
-    :unattended(household, _) if not households.has(household) => none
-    else => some(Obstacle.fault(fault))
-  })
+// Other households are only partly in a review's history, so they may seem to have nobody
+// responsible.
+fn is_false_alarm(obstacle: Obstacle, households: [HouseholdId]) -> Bool {
+  obstacle is :harm(:fault(:unattended(household, _))) and not households.has(household)
 }
 
 fn compare(households: [HouseholdId], before: Roll, after: Roll, bands: Bands) -> List<Effect> {

@@ -12,7 +12,7 @@ fn per_person(effect: Effect) -> Text {
 test "a move is shown for both households, along with what blocks it" {
   [review] = queue(office_with(ana_moves_out())) else panic("there's one bundle")
   expect review.effects.map(per_person) == ["silva 250.00 300.00 stays", "new - 200.00 gains"]
-  expect review.obstacles == [:fault(:unattended(new_home, day("2026-03-10")))]
+  expect review.obstacles == [:harm(:fault(:unattended(new_home, day("2026-03-10"))))]
   expect review.stage == :blocked
 }
 

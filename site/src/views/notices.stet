@@ -5,7 +5,7 @@ import messages
 import time { Date }
 import ../desk
 import ../rules/history { Entry }
-import ../rules/obstacles { Obstacle }
+import ../rules/obstacles { Harm, Obstacle }
 import ../rules/person { HouseholdId, responsible_age }
 import ../rules/request { Ask, Request }
 import ../rules/review { Review }
@@ -55,13 +55,16 @@ pub view Notices(review: Review) {
           {say(:file_half)}
         </button>
         // With a key for each pair, a double click can't reach the next one.
-        :namesake(entry, other) => <button
+        :harm(:namesake(entry, other)) => <button
           key={(entry.requests[0], other.id)}
           on.click={decide.tell_apart(request_for(entry, review), other.id)}
         >
           {say(:tell_apart)}
         </button>
-        :fault(:unattended(household, since)) => <NameSomeone household={household} day={since}/>
+        :harm(:fault(:unattended(household, since))) => <NameSomeone
+          household={household}
+          day={since}
+        />
         else => {}
       }
     </div>
@@ -101,6 +104,12 @@ fn explain(obstacle: Obstacle, review: Review) -> Text {
     )
     :conflict(first, second) => :conflict(words.number(first.id), words.number(second.id))
     :stranger(request) => stranger(request, review)
+    :harm(harm) => describe(harm, review)
+  })
+}
+
+fn describe(harm: Harm, review: Review) -> Say {
+  match harm {
     :namesake(entry, other) => :namesake(
       desk.names.subject(entry.requests[0], entry.change),
       Text(other.id),
@@ -113,7 +122,7 @@ fn explain(obstacle: Obstacle, review: Review) -> Text {
     :fault(:misfit(entry, why)) if review.entries.has(entry) =>
       :misfit(words.entry(entry), entry.date, reason(why))
     :fault(:misfit(entry, why)) => :upsets(words.entry(entry), entry.date, reason(why))
-  })
+  }
 }
 
 fn stranger(request: Request, review: Review) -> Say {

@@ -8,7 +8,8 @@ import widgets/toasts
 import ../desk
 import ../rules/draft
 import ../rules/history { Entry }
-import ../rules/office { Decision, Hindrance }
+import ../rules/obstacles { Harm }
+import ../rules/office { Decision }
 import ./notices
 import ./words
 
@@ -80,13 +81,13 @@ pub view TakeBackDialog(at: Int, seen: Decision, on.close) {
 
 fn objections_to(at: Int, seen: Decision) -> List<Text> {
   desk.office.check_standing(at, seen) catch refusal { return [words.refusal(refusal)] }
-  hindrances = desk.office.hindrances(at)
-  if hindrances.is_empty() { return [] }
-  [words.refusal(:relied_on)] + hindrances.map(hindrance => explain(hindrance))
+  harms = desk.office.harms_without(at)
+  if harms.is_empty() { return [] }
+  [words.refusal(:relied_on)] + harms.map(harm => explain(harm))
 }
 
-fn explain(hindrance: Hindrance) -> Text {
-  (entry, harm): (Entry, Say) = match hindrance {
+fn explain(harm: Harm) -> Text {
+  (entry, outcome): (Entry, Say) = match harm {
     :fault(:unattended(home, since)) => return say(:unattended(words.household(home), since))
     :fault(:too_early(_)) => panic("the entries that remain are still in order")
     :fault(:misfit(entry, why)) => (copy entry, :misfit(notices.reason(why)))
@@ -94,7 +95,7 @@ fn explain(hindrance: Hindrance) -> Text {
     :misdirected(entry, onto) => (copy entry, :misdirected(onto.name))
   }
 
-  var sentences: List<Say> = [:approved(words.entry(entry), entry.date), harm]
+  var sentences: List<Say> = [:approved(words.entry(entry), entry.date), outcome]
   for at, decision in desk.office.decisions {
     if entry.comes_from(decision.requests) and desk.office.stands(at) {
       sentences.push(:first(at + 1, words.numbers(decision.requests)))

@@ -76,13 +76,11 @@ pub fn Office.approve(edit self, bundle: List<Request>, today: Date) {
 
   entries = draft.shown(bundle, @registry.history)
   proposed = @registry.history.plus(entries)
-  if not obstacles.in_requests(bundle, proposed).is_empty() { fail Refusal.has_obstacles }
-  if not @namesakes_in(entries).is_empty() { fail Refusal.has_obstacles }
-  if not reused_codes.misdirected(@registry.history, proposed).is_empty() {
+  if not obstacles.of(bundle, entries, @registry.history, proposed, self).is_empty() {
     fail Refusal.has_obstacles
   }
 
-  @registry = Registry.of(proposed) catch _ { fail Refusal.has_obstacles }
+  @registry = Registry.of_sound(proposed)
   @close(Decision { on: today, verdict: :approved, requests: bundle })
   prove every request in bundle {
     Int(request.id) < @next_id and not is_among(request.id, @open)
@@ -131,7 +129,7 @@ spec fn Office.has_cleared(self, entry: Entry, history: History) -> Bool {
 }
 
 // Whom these entries might count twice, leaving out the pairs that a clerk has told apart.
-pub fn Office.namesakes_in(self, entries: [Entry]) -> List<Obstacle> {
+pub fn Office.namesakes_in(self, entries: [Entry]) -> List<Harm> {
   claim if result.is_empty() and @registry.history.plus(entries) returns proposed {
     every entry in entries { @has_cleared(entry, proposed) }
   }
@@ -141,6 +139,6 @@ pub fn Office.namesakes_in(self, entries: [Entry]) -> List<Obstacle> {
   entries.flat_map(
     entry => namesakes.of(entry, proposed)
       .filter(other => not @are_told_apart(entry.change.subject(), other.id))
-      .map(other => Obstacle.namesake(entry, other))
+      .map(other => Harm.namesake(entry, other))
   )
 }

@@ -1,12 +1,6 @@
 // Taking back an approval, which is refused if the other approvals rely on it.
 part of office
 
-// What would go wrong with the other approvals if one were taken back.
-pub type Hindrance =
-  | fault(Fault)
-  | namesake(entry: Entry, other: Namesake)  // Whom the entry brought would meet a namesake.
-  | misdirected(entry: Entry, onto: Person)  // Someone else would have the entry's code.
-
 // `seen` is what the clerk saw at this position in the log, which another tab may have replaced.
 pub fn Office.take_back(edit self, at: Int, seen: Decision, reason: Str, today: Date) {
   spec was = old @registry.history
@@ -55,13 +49,13 @@ pub fn Office.take_back(edit self, at: Int, seen: Decision, reason: Str, today: 
       and (old self).stands(at)
       and not reason.is_blank()
       and are_numbered_apart(old @open + seen.requests, old @next_id)
-      and (old self).hindrances(at).is_empty())
+      and (old self).harms_without(at).is_empty())
 
   @check_standing(at, seen)
   if reason.is_blank() { fail Refusal.no_reason }
 
   open = with_reopened(@open, seen.requests, @next_id) else fail Refusal.out_of_date
-  if not @hindrances(at).is_empty() { fail Refusal.relied_on }
+  if not @harms_without(at).is_empty() { fail Refusal.relied_on }
   @registry = Registry.of(@registry.history.without(seen.requests)) catch _ {
     fail Refusal.relied_on
   }
@@ -76,7 +70,7 @@ pub fn Office.check_standing(self, at: Int, seen: Decision) {
 }
 
 // Why the changes that the approval at this position made can't leave the registry.
-pub fn Office.hindrances(self, at: Int) -> List<Hindrance> {
+pub fn Office.harms_without(self, at: Int) -> List<Harm> {
   require 0 <= at < @decisions.size
   spec left = @registry.history.without(@decisions[at].requests)
   claim result.is_empty()
@@ -89,15 +83,16 @@ pub fn Office.hindrances(self, at: Int) -> List<Hindrance> {
 
   // The other two would be judged from a history in which some changes were passed over.
   faults = now.faults()
-  if not faults.is_empty() { return faults.map(fault => Hindrance.fault(fault)) }
+  if not faults.is_empty() { return faults.map(fault => Harm.fault(fault)) }
   if @is_on_top(at) { return [] }
 
   @new_namesakes(now) + @misdirections(at, now)
 }
 
 // The next three are why the newest approval is never refused for the others' sake. The newest
-// (`is_newest`) is always on top (`is_on_top`), so `hindrances` asks only that the history be sound
-// without it. That it is (`can_spare_newest`) is something that every method of Office keeps true.
+// (`is_newest`) is always on top (`is_on_top`), so `harms_without` asks only that the history be
+// sound without it. That it is (`can_spare_newest`) is something that every method of Office keeps
+// true.
 
 // This is an approval, and nothing has been approved or taken back since.
 spec fn Office.is_newest(self, at: Int) -> Bool {
@@ -137,17 +132,17 @@ spec fn Office.meets_nobody_new(self, entry: Entry, now: History) -> Bool {
   }
 }
 
-fn Office.new_namesakes(self, now: History) -> List<Hindrance> {
+fn Office.new_namesakes(self, now: History) -> List<Harm> {
   claim result.is_empty() == every entry in now.entries { @meets_nobody_new(entry, now) }
 
-  var found = List<Hindrance>()
+  var found = List<Harm>()
   for at, entry in now.entries {
     invariant found.is_empty() == every done in now.entries[..at] { @meets_nobody_new(done, now) }
 
     met = namesakes.newly_met(entry, @registry.history, now)
       .filter(other => not @are_told_apart(entry.change.subject(), other.id))
     prove met.is_empty() == @meets_nobody_new(entry, now)
-    found.append(met.map(other => Hindrance.namesake(entry, other)))
+    found.append(met.map(other => Harm.namesake(entry, other)))
   }
 
   found
@@ -160,7 +155,7 @@ spec fn Office.finds_its_person(self, entry: Entry, at: Int, now: History) -> Bo
     or reused_codes.falls_on_same_person(entry, @history_before(at), now)
 }
 
-fn Office.misdirections(self, at: Int, now: History) -> List<Hindrance> {
+fn Office.misdirections(self, at: Int, now: History) -> List<Harm> {
   claim result.is_empty() == every entry: Entry { @finds_its_person(entry, at, now) }
 
   moved = reused_codes.misdirected(@registry.history, now)
@@ -168,7 +163,7 @@ fn Office.misdirections(self, at: Int, now: History) -> List<Hindrance> {
   meant = reused_codes.subjects(@history_before(at))
   moved
     .filter((entry, onto) => not (meant.get(entry) is some(own) and identity.matches(own, onto)))
-    .map((entry, onto) => Hindrance.misdirected(entry, onto))
+    .map((entry, onto) => Harm.misdirected(entry, onto))
 }
 
 // The history that the approvals before this position in the log make by themselves.
