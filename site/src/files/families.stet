@@ -1,24 +1,23 @@
 // Reads a file of families, which has a row for each person.
 import time { Date }
 import ../rules/history { History }
+import ../rules/household_names { HouseholdNames }
 import ../rules/person { HouseholdId, Person, PersonId, oldest_age }
 import ../rules/registry { Registry }
 import ../rules/roll { Roll }
 import ./sheet { Mistake, Problem, Rejected, Row, Sheet }
 
-pub data Families { names: Map<HouseholdId, Text>, registry: Registry }
+pub data Families { names: HouseholdNames, registry: Registry }
 
 // `opened` is the day that the file describes.
 pub fn read(file: Sheet, opened: Date) -> Families {
-  var start = Roll {}, names = Map<HouseholdId, Text>()
+  var start = Roll {}, names = HouseholdNames()
   file.each_row(row => {
     home = HouseholdId(row.needed(:household))
-    if names.get(home) is some(known) { row.check_household_name(known) }
-    name = row.text(:household_name)
-    if not name.is_empty() or not names.has(home) {
-      names[home] = if name.is_empty() { Text(home) } else { name }
-    }
+    household_names.add_if_unknown(edit names, home)
 
+    // Rows may differ in a name's capitals and accents, and the last one's spelling is kept.
+    if row.household_name(names) is some(name) { names[home] = name }
     add_person(edit start, row, home, opened)
   })
 

@@ -22,25 +22,30 @@ pub type Fate = added | refiled | skipped(Repeat)
 // Rows that the office has had before are skipped, so that a file can be loaded again. A code that
 // isn't known starts a new, empty household.
 pub fn file_all(file: Sheet, edit office: Office, refiles_returned: Bool) -> List<Fate> {
-  for row in file.rows {
-    name = row.text(:household_name)
-    if not name.is_empty() {
-      office.note_household(HouseholdId(row.text(:household)), name)
-    }
-  }
+  add_named_households(file, edit office)
 
   var fates = List<Fate>()
   file.each_row(row => {
     ask = ask_in(row)
-    if office.households.get(ask.filed_by) is some(known) { row.check_household_name(known) }
-    for household in ask.change.households() { office.note_household(household, Text(household)) }
+    name = row.household_name(office.households)
+    for household in ask.change.households() { office.add_household_if_unknown(household) }
 
-    name = row.text(:household_name)
-    if not name.is_empty() { office.name_household(ask.filed_by, name) }
+    if name is some(given) { office.name_household_if_unnamed(ask.filed_by, given) }
     fates.push(file_if_new(ask, edit office, refiles_returned))
   })
 
   fates
+}
+
+// An income doesn't start a household, so that a mistyped code is refused. A new household's income
+// may still come above the row that names it, so all that the file names are added beforehand.
+fn add_named_households(file: Sheet, edit office: Office) {
+  for row in file.rows {
+    name = row.text(:household_name)
+    if not name.is_empty() {
+      office.add_household_if_unknown(HouseholdId(row.text(:household)), name: name)
+    }
+  }
 }
 
 fn file_if_new(ask: Ask, edit office: Office, refiles_returned: Bool) -> Fate {

@@ -3,8 +3,9 @@ import csv
 import time { Date }
 import unicode
 import ../rules/bands { BadBands }
+import ../rules/household_names { HouseholdNames }
 import ../rules/office { Refusal }
-import ../rules/person { Income }
+import ../rules/person { HouseholdId, Income }
 import ./cells
 
 // A heading may be in either language.
@@ -110,12 +111,17 @@ pub fn Row.is_ticked(self, column: Column) -> Bool {
   cells.yes_or_no(@text(column)) else fail Mistake.unreadable(column, @text(column))
 }
 
-// A second name for one code may be a second family. A household with no name goes by its code.
-pub fn Row.check_household_name(self, known: Str) {
+// The name that the row gives its household, if it gives one. It fails if the household already has
+// another, since a second name for one code may be a second family.
+pub fn Row.household_name(self, known: HouseholdNames) -> Text? {
   (code, name) = (@text(:household), @text(:household_name))
-  if not name.is_empty() and known != code and cells.word(name) != cells.word(known) {
-    fail Mistake.other_name(code, known)
+  if name.is_empty() { return none }
+  if household_names.given_to(HouseholdId(code), known) is some(own)
+      and cells.word(name) != cells.word(own) {
+    fail Mistake.other_name(code, own)
   }
+
+  name
 }
 
 // Carries on past a bad row, so that staff can mend them all in one go.

@@ -6,6 +6,7 @@ import ./bundles
 import ./draft
 import ./history { Entry, Fault, History, RequestId }
 import ./holds { Holds }
+import ./household_names
 import ./identity
 import ./namesakes { Namesake }
 import ./obstacles { Harm }
@@ -47,7 +48,7 @@ pub type Refusal =
   | relied_on  // The other approvals can't stand without it.
 
 pub type Office {
-  pub readonly households: Map<HouseholdId, Text>,  // The name of each, including the empty ones.
+  pub readonly households: Map<HouseholdId, Text>,  // Even empty ones. See `household_names`.
   pub readonly registry: Registry,
   pub readonly bands: Schedule,
   pub readonly open: List<Request> = [],
@@ -115,7 +116,7 @@ pub type Office {
   }
 
   claim every method { @decisions.starts_with(old @decisions) }
-  claim every method except [name_household] {
+  claim every method except [name_household_if_unnamed] {
     every id, name in old @households { @households.get(id) == name }
   }
 
@@ -175,18 +176,20 @@ pub fn Office.add_household(edit self, name: Str) -> HouseholdId {
   id
 }
 
-// The same, for a household that a file has given a code. One that's known already keeps its name.
-pub fn Office.note_household(edit self, id: HouseholdId, name: Str) {
-  if not @households.has(id) { @households[id] = name }
+// The same, for a household that a file has given a code. One that's known already stays as it is.
+pub fn Office.add_household_if_unknown(edit self, id: HouseholdId, name: Str? = none) {
+  household_names.add_if_unknown(edit @households, id, name: name)
 }
 
-// A household with no name goes by its code, and takes the first that it's given.
-pub fn Office.name_household(edit self, id: HouseholdId, name: Str) {
+// A household that has only its code takes the first name that it's given.
+pub fn Office.name_household_if_unnamed(edit self, id: HouseholdId, name: Str) {
   claim every other, known in old @households {
     @households.get(other) == if other == id and known == Text(id) { Text(name) } else { known }
   }
 
-  if @households.get(id) == Text(id) { @households[id] = name }
+  if @households.has(id) and household_names.given_to(id, @households) is none {
+    @households[id] = name
+  }
 }
 
 pub fn Office.bundles(self) -> List<List<Request>> { bundles.gather(@open, @registry.history) }

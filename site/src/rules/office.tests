@@ -154,8 +154,8 @@ test "a correction is checked as a new request is" {
 
 test "a new household never takes the code of one that a file brought" {
   var office = office_with([])
-  office.note_household(HouseholdId("H05"), "Lima")
-  office.note_household(HouseholdId("H05"), "Lopes")
+  office.add_household_if_unknown(HouseholdId("H05"), name: "Lima")
+  office.add_household_if_unknown(HouseholdId("H05"), name: "Lopes")
   expect office.add_household("Melo") == HouseholdId("H06")
   expect office.households[HouseholdId("H05")] == "Lima"
 }
