@@ -61,25 +61,19 @@ pub fn change<R: Owned, E>(make: pure fn(edit Office) -> R fails E) -> R fails E
   answer
 }
 
-// Another tab has just changed the office, so a step wouldn't do what the clerk saw.
-pub data Stale {}
-
-// For a change that replaces the whole office, which mustn't erase what this tab hasn't shown.
-pub fn swap_for(edit latest: Office, seen: Office, take next: Office) {
-  if latest != seen { fail Stale {} }
-  latest = next
-}
-
 pub fn undo() {
-  catch_up()
-  var current = copy @saved.value
-  if @steps.undo(edit current) { @saved.set(current) }
+  retrace((edit history, edit current) => history.undo(edit current))
 }
 
 pub fn redo() {
+  retrace((edit history, edit current) => history.redo(edit current))
+}
+
+// `catch_up` forgets the steps once another tab has saved, so this never writes over its work.
+fn retrace(step: fn(edit History<Office>, edit Office) -> Bool) {
   catch_up()
   var current = copy @saved.value
-  if @steps.redo(edit current) { @saved.set(current) }
+  if step(edit @steps, edit current) { @saved.set(current) }
 }
 
 pub fn is_portuguese() -> Bool { locale.language().starts_with("pt") }

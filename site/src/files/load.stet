@@ -36,6 +36,8 @@ pub data Outcome {
   impact: Impact?,
 }
 
+pub fn Outcome.has_families(self) -> Bool { @reports.any(report => report.content == :families) }
+
 pub fn content_of(upload: Upload) -> Content? {
   columns = (sheet.read(upload.text) catch _ { return none }).columns
   if columns.has(:kind) { return :requests }

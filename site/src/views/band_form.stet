@@ -68,7 +68,7 @@ fn entered(rows: [Row], from: Date?, saved: Bands?) -> Entered {
   :good(bands, impact.of_revision(desk.office, revision) catch bad { return :bad(explain(bad)) })
 }
 
-// Returns false, and says why, if another tab has just overtaken it.
+// Returns false, and says why, if another tab has just changed the set or who it affects.
 fn commit(revision: Revision, listed: Impact) -> Bool {
   today = desk.today()
   desk.change(office => impact.save(edit office, revision, listed, today)) catch bad {

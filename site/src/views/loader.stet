@@ -6,13 +6,14 @@ import router
 import time { Date }
 import uploads
 import widgets/toasts
-import ../desk { Stale }
+import ../desk
 import ../files/cells
 import ../files/load { Report, Upload }
 import ../rules/office { Repeat }
 import ../rules/schedule { Revision }
 import ./affected { Affected }
 import ./mistakes
+import ./setup_steps
 import ./words
 
 const most_problems = 8
@@ -49,14 +50,9 @@ pub view Loader() {
   var refiles_returned = false
   var today = desk.today()
 
-  live has_families = @chosen.any(upload => load.content_of(upload) == :families)
-  live outcome = load.all(
-    @chosen,
-    desk.office,
-    @as_of else desk.office.registry.history.opened,
-    @today,
-    refiles_returned: @refiles_returned,
-  )
+  live opened = @as_of else desk.office.registry.history.opened
+  live outcome =
+    load.all(@chosen, desk.office, @opened, @today, refiles_returned: @refiles_returned)
   live has_returned =
     @outcome.reports.any(report => report.fates.any(fate => fate is :refiled | :skipped(:returned)))
 
@@ -75,19 +71,7 @@ pub view Loader() {
   }
 
   fn submit() {
-    (files, opened) = (copy @chosen, @as_of else desk.office.registry.history.opened)
-    (refiles, day) = (@refiles_returned, desk.today())
-    (listed, seen, replaces) = (copy @outcome.impact, copy desk.office, @has_families)
-    desk.change(office => {
-      fresh = load.all(files, office, opened, day, refiles_returned: refiles)
-      if fresh.impact != listed { fail Stale {} }
-      next = fresh.office else fail Stale {}
-      if replaces { desk.swap_for(edit office, seen, next) } else { office = next }
-    }) catch _ {
-      toasts.show(words.stale(), kind: :error)
-      return
-    }
-
+    if not setup_steps.load_files(@chosen, @opened, @refiles_returned, @outcome.impact) { return }
     toasts.show(say(:loaded), kind: :success)
     router.push("/")
   }
@@ -106,7 +90,7 @@ pub view Loader() {
     if @has_returned {
       <label><input type="checkbox" checked={edit @refiles_returned}/>{say(:refile)}</label>
     }
-    if @has_families {
+    if @outcome.has_families() {
       <label>{say(:as_of)} <input type="date" required value={edit @as_of}/></label>
     }
     if not @outcome.new_households.is_empty() {

@@ -387,3 +387,33 @@ test "in a file of families, a household has the last spelling of its name, or e
   tab.click("Households")
   expect tab.texts(css("tbody .row-link")).sorted() == ["B B", "MELO A"]
 }
+
+// Each is saved by another tab just before Load is pressed, and the first tab doesn't hear of it.
+type Meanwhile = approval_that_matters | other_approval | new_families
+
+test "bands and requests are loaded after another tab's save only if they'd do what was shown" {
+  meanwhile = Meanwhile.all[each(0..Meanwhile.all.size)]
+  other = open_tab("/", browser: "other")
+  match meanwhile {
+    :approval_that_matters => clerk.approve_for(other, "Silva")
+    :other_approval => clerk.approve_for(other, "Ferreira")
+    :new_families => {
+      choose_file(other, "familias.csv", families)
+      other.click("Load")
+    }
+  }
+
+  tab = open_tab("/")
+  if meanwhile != :new_families { choose_file(tab, "decreto.csv", decree) }
+  choose_file(tab, "diego.csv", "date,household,kind,person,income\n2026-12-10,H14,income,P39,540")
+  saved = other.stored(:local, "office")
+  tab.store(:local, "office", saved, is_heard: false)
+  tab.click("Load")
+  if meanwhile == :other_approval {
+    expect tab.is_visible("18 requests in 7 bundles")
+    expect decisions(tab)[1].starts_with("6 Ferreira Approved")
+  } else {
+    expect tab.is_visible("Another tab has just changed the office. Have another look.")
+    expect tab.address() == "/setup" and tab.stored(:local, "office") == saved
+  }
+}

@@ -3,14 +3,13 @@ import icons { Icon }
 import messages
 import router
 import widgets/dialog
-import widgets/toasts
 import ../desk
 import ../files/load { Content }
 import ../sample/sample
 import ./band_sets { BandSets }
 import ./layout { Layout }
 import ./loader { Loader }
-import ./words
+import ./setup_steps
 
 table Say          | text: Literal? {
   title            | `Setup`
@@ -36,13 +35,7 @@ action restore() {
     return
   }
 
-  (seen, town) = (copy desk.office, sample.office(desk.file_style()))
-  desk.change(office => desk.swap_for(edit office, seen, town)) catch _ {
-    toasts.show(words.stale(), kind: :error)
-    return
-  }
-
-  router.push("/")
+  if setup_steps.restore_sample() { router.push("/") }
 }
 
 pub view Setup() at "/setup" in Layout {

@@ -30,7 +30,7 @@ table Say                                | text: Literal? {
 Say is translated
 
 // `seen` is the approval that was at this position in the log when its button was pressed. The
-// dialog stays open if another tab overtakes it, to say so.
+// dialog stays open if another tab takes it back or replaces it, to say so.
 pub view TakeBackDialog(at: Int, seen: Decision, on.close) {
   var reason = ""
 
