@@ -39,6 +39,13 @@ pub fn of(
       and reused_codes.misdirected(before, after).is_empty()
       and after.is_sound())
   claim if result.is_empty() { gives_own_incomes(bundle, after) }
+  claim if result.is_empty() and office.registry.history.plus(entries) returns whole {
+    every entry in entries { office.has_cleared(entry, whole) }
+  }
+
+  claim if result.is_empty() {
+    every entry in before.entries { not reused_codes.passes_on(entry, before, after) }
+  }
 
   harms = office.namesakes_in(entries)
     + reused_codes.misdirected(before, after).map((entry, onto) => Harm.misdirected(entry, onto))

@@ -122,7 +122,7 @@ fn Office.are_told_apart(self, one: PersonId, other: PersonId) -> Bool {
 }
 
 // Whoever has the name and birthday that the entry brings has been told apart from its person.
-spec fn Office.has_cleared(self, entry: Entry, history: History) -> Bool {
+pub spec fn Office.has_cleared(self, entry: Entry, history: History) -> Bool {
   every id: PersonId {
     if namesakes.meets(entry, id, history) { @are_told_apart(entry.change.subject(), id) }
   }
