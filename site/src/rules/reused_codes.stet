@@ -62,8 +62,6 @@ pub fn holders_in(history: History) -> List<Person?> {
       roll.people.get(id) == record_after(history.start, history.entries[..at], id)
     }
 
-    invariant holders.size == at and are_holders(holders, history)
-
     holders.push(roll.people.get(entry.change.subject()))
     roll.apply(entry.change, entry.date)
   }

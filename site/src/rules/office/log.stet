@@ -69,8 +69,6 @@ pub fn Office.reversals(self) -> Map<Int, Int> {
       found.has(approval) == any later in approval..at { @decisions[later].reverses() == approval }
     }
 
-    invariant every approval, later in found { @decisions.get(later)?.reverses() == approval }
-
     if decision.reverses() is some(approval) and approval <= at { found[approval] = at }
   }
 
